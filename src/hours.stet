@@ -1,0 +1,112 @@
+// Times on a clock and a calendar, which say when a place is open and when a commitment is held.
+//
+// A moment is a count of minutes since the midnight that begins day 0, which is a Monday.
+
+pub const minutes_per_day = 1440
+
+// Minutes since midnight.
+pub type TimeOfDay = Int where 0 <= it < minutes_per_day
+
+// The upper bounds are thousands of years, and are only here to keep sums from overflowing.
+pub type Day = Int where 0 <= it < 1 << 32
+pub type Minutes = Int where 1 <= it < 1 << 32
+
+pub type Weekday = monday | tuesday | wednesday | thursday | friday | saturday | sunday
+pub type Days = weekly(List<Weekday>) | once(Day)
+
+// A stretch of time that begins on each of some days. If `until` isn't later than `from`, it's a
+// time on the next day, so equal times make 24 hours.
+pub data Hours { days: Days, from: TimeOfDay, until: TimeOfDay }
+
+// The minutes from `start` up to, but not including, `end`.
+internal data Span { start: Int, end: Int }
+
+pub fn Hours.weekly(days: [Weekday], from: TimeOfDay, until: TimeOfDay) -> Hours {
+  Hours { days: :weekly(copy days), from, until }
+}
+
+pub fn Hours.daily(from: TimeOfDay, until: TimeOfDay) -> Hours {
+  Hours.weekly(Weekday.all, from, until)
+}
+
+pub fn Hours.weekdays(from: TimeOfDay, until: TimeOfDay) -> Hours {
+  Hours.weekly([:monday, :tuesday, :wednesday, :thursday, :friday], from, until)
+}
+
+pub fn Hours.weekends(from: TimeOfDay, until: TimeOfDay) -> Hours {
+  Hours.weekly([:saturday, :sunday], from, until)
+}
+
+pub fn Hours.once(day: Day, from: TimeOfDay, until: TimeOfDay) -> Hours {
+  Hours { days: :once(day), from, until }
+}
+
+fn weekday_of(day: Int) -> Weekday { Weekday.all[day.floor_mod(7)] }
+
+fn Days.has(self, day: Int) -> Bool {
+  match self {
+    :weekly(weekdays) => weekdays.has(weekday_of(day))
+    :once(date) => day == date
+  }
+}
+
+// What a person with a clock and a calendar would say. The claims use it, and the code doesn't.
+pub spec fn Hours.covers(self, minute: Int) -> Bool {
+  day = minute.floor_div(1440)
+  time = minute.floor_mod(1440)
+  if @from < @until { return @days.has(day) and @from <= time < @until }
+  (@days.has(day) and time >= @from) or (@days.has(day - 1) and time < @until)
+}
+
+// Returns the stretch that begins on this day, if one does.
+internal fn Hours.span_on(self, day: Int) -> Span? {
+  if not @days.has(day) { return none }
+  last_day = if @from < @until { day } else { day + 1 }
+  Span { start: day * minutes_per_day + @from, end: last_day * minutes_per_day + @until }
+}
+
+// Returns the stretch that is under way at this minute, if one is.
+fn Hours.span_at(self, minute: Int) -> Span? {
+  claim (result is not none) == @covers(minute)
+  claim if result is some(span) {
+    minute < span.end and every later in minute..span.end { @covers(later) }
+  }
+
+  span = try @span_on((minute - @from).floor_div(minutes_per_day))
+  if minute < span.end { span } else { none }
+}
+
+// Whether every minute of the span is in one of these hours, which may touch or overlap.
+internal fn cover_all(hours: [Hours], span: Span) -> Bool {
+  claim result == every minute in span.start..span.end { hours.any(each => each.covers(minute)) }
+
+  var reached = span.start
+  while reached < span.end {
+    invariant every minute in span.start..reached { hours.any(each => each.covers(minute)) }
+    decreases span.end - reached
+
+    reached = end_of_stretch_at(hours, reached) else return false
+  }
+
+  true
+}
+
+fn end_of_stretch_at(hours: [Hours], minute: Int) -> Int? {
+  for each in hours {
+    if each.span_at(minute) is some(span) { return span.end }
+  }
+
+  none
+}
+
+// Writes a moment as in "day 8 (tuesday) 09:05".
+pub fn moment_text(minute: Int) -> Text {
+  "{day_text(minute.floor_div(minutes_per_day))} {clock_text(minute)}"
+}
+
+internal fn day_text(day: Int) -> Text { "day {day} ({weekday_of(day).name})" }
+
+internal fn clock_text(minute: Int) -> Text {
+  time = minute.floor_mod(minutes_per_day)
+  "{(time / 60).zero_pad(2)}:{(time % 60).zero_pad(2)}"
+}
