@@ -6,6 +6,7 @@
 pub module
 
 import ./src/hours
+import ./src/town
 
 pub type Day = hours.Day
 pub type Days = hours.Days
@@ -13,6 +14,11 @@ pub type Hours = hours.Hours
 pub type Minutes = hours.Minutes
 pub type TimeOfDay = hours.TimeOfDay
 pub type Weekday = hours.Weekday
+
+pub type Place = town.Place
+pub type PlaceId = town.PlaceId
+pub type Town = town.Town
+pub type TownError = town.TownError
 
 // A time on the 24-hour clock, as in `at(9, 30)`. Midnight is `at(0)`.
 pub fn at(hour: Int, minute: Int = 0) -> TimeOfDay {
