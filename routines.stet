@@ -5,6 +5,7 @@
 
 pub module
 
+import ./src/diary
 import ./src/hours
 import ./src/town
 
@@ -19,6 +20,11 @@ pub type Place = town.Place
 pub type PlaceId = town.PlaceId
 pub type Town = town.Town
 pub type TownError = town.TownError
+
+pub type Activity = diary.Activity
+pub type Diary = diary.Diary
+pub type Entry = diary.Entry
+pub type Kind = diary.Kind
 
 // A time on the 24-hour clock, as in `at(9, 30)`. Midnight is `at(0)`.
 pub fn at(hour: Int, minute: Int = 0) -> TimeOfDay {

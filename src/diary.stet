@@ -1,0 +1,77 @@
+// One character's unbroken record of stays and trips.
+
+import ./town { PlaceId }
+
+// Why a character is at a place. The numbers are positions in the character's own lists.
+pub type Activity =
+  | at_home
+  | commitment(index: Size)
+  | outing(need: Size)
+  | waiting  // It has come early for a commitment, and has no time to go home.
+
+pub type Kind = stay(place: PlaceId, activity: Activity) | trip(from: PlaceId, to: PlaceId)
+
+// The minutes from `start` up to, but not including, `end`.
+pub data Entry { start: Int, end: Int, kind: Kind }
+
+// A diary begins with a stay at minute 0, and has no gaps, overlaps or jumps.
+pub type Diary { pub readonly entries: List<Entry> }
+  claim @entries.size > 0 and @entries[0].start == 0 and @entries[0].kind is :stay(_, _)
+  claim every entry in @entries { entry.start < entry.end }
+  claim every i in 1..@entries.size {
+    @entries[i].start == @entries[i - 1].end and leads_to(@entries[i - 1].kind, @entries[i].kind)
+  }
+
+// Whether one entry may come straight after another.
+pub spec fn leads_to(earlier: Kind, later: Kind) -> Bool {
+  match (earlier, later) {
+    (:stay(here, _), :stay(there, _)) => there == here
+    (:stay(here, _), :trip(from, to)) => from == here and to != here
+    (:trip(_, to), :stay(there, _)) => there == to
+    (:trip(_, _), :trip(_, _)) => false
+  }
+}
+
+// Begins a diary with a stay of one minute.
+internal fn Diary.new(place: PlaceId, activity: Activity) -> Diary {
+  Diary { entries: [Entry { start: 0, end: 1, kind: :stay(place, activity) }] }
+}
+
+// The first minute that the diary doesn't cover.
+pub fn Diary.end(self) -> Int { @last().end }
+
+internal fn Diary.last(self) -> Entry { @entries[@entries.size - 1] }
+
+// Returns the stay or trip that this minute belongs to, or none if it's outside the diary.
+pub fn Diary.at(self, minute: Int) -> Entry? {
+  claim (result is not none) == (0 <= minute < @end())
+  claim if result is some(found) { @entries.has(found) and found.start <= minute < found.end }
+  claim every entry in @entries {
+    if entry.start <= minute < entry.end { result == entry }
+  }
+
+  if minute < 0 { return none }
+  @entries.get(@entries.partition_point(entry => entry.end <= minute))
+}
+
+// Fills the time from the diary's end up to `until`. More of the same lengthens the last entry,
+// except that each outing gets its own.
+internal fn Diary.add(edit self, kind: Kind, until: Int) {
+  proved require until > @end() and leads_to(@last().kind, kind)
+
+  if kind == @last().kind and kind is not :stay(_, :outing(_)) {
+    @entries[@entries.size - 1].end = until
+  } else {
+    @entries.push(Entry { start: @end(), end: until, kind })
+  }
+}
+
+// Drops everything from `end` on, which may be partway through an entry.
+internal fn Diary.cut(edit self, end: Int) {
+  require 0 < end <= @end()
+  claim @end() == end
+
+  last = @entries.partition_point(entry => entry.end < end)
+  @entries.truncate(last + 1)
+  @entries[last].end = end
+}

@@ -1,0 +1,32 @@
+// At home until minute 60, then a trip of 10 minutes and an outing of 30.
+fn morning() -> Diary {
+  var diary = Diary.new(0, :at_home)
+  diary.add(:stay(0, :at_home), 60)
+  diary.add(:trip(0, 1), 70)
+  diary.add(:stay(1, :outing(0)), 100)
+  diary
+}
+
+fn spans(diary: Diary) -> List<(Int, Int)> { diary.entries.map(entry => (entry.start, entry.end)) }
+
+test "more time at home is the same stay, and a second outing isn't" {
+  var diary = morning()
+  diary.add(:stay(1, :outing(0)), 130)
+  expect spans(diary) == [(0, 60), (60, 70), (70, 100), (100, 130)]
+}
+
+test "a minute on a boundary belongs to the later entry" {
+  diary = morning()
+  expect diary.at(59)?.kind == :stay(0, :at_home)
+  expect diary.at(60)?.kind == :trip(0, 1)
+  expect diary.at(99)?.kind == :stay(1, :outing(0))
+  expect diary.at(-1) is none and diary.at(100) is none
+}
+
+test "a cut shortens the entry that it falls in, and leaves no empty one" {
+  var diary = morning()
+  diary.cut(65)
+  expect spans(diary) == [(0, 60), (60, 65)]
+  diary.cut(60)
+  expect spans(diary) == [(0, 60)]
+}
