@@ -1,0 +1,43 @@
+import ./hours { Hours }
+import ./town { Place }
+
+// The two places are 30 minutes apart.
+fn agenda_of(commitments: [(Str, Hours)]) -> List<Appointment> {
+  town = Town.new([Place { name: "Home" }, Place { name: "Mill" }], (_, _) => 30)
+  agenda_for(town, commitments.map(((place, hours)) => Commitment { place, hours }), 1)
+}
+
+test "appointments come in order, from the one that's under way at minute 0" {
+  agenda = agenda_of([("Mill", Hours.weekdays(540, 1020)), ("Home", Hours.daily(1380, 420))])
+  expect next_appointment(agenda, 0)
+    == Appointment { commitment: 1, place: 0, start: -60, end: 420 }
+  expect next_appointment(agenda, 419)?.start == -60
+  expect next_appointment(agenda, 420)?.start == 540
+  expect next_appointment(agenda, 1020)?.start == 1380
+}
+
+test "there has to be time for the trip between two commitments, and no more" {
+  work = ("Mill", Hours.daily(540, 1020))
+  expect agenda_of([("Home", Hours.once(2, 1050, 1100)), work]).size == 9
+  expect agenda_of([("Home", Hours.once(2, 1049, 1100)), work]) fails :clash(1, 0, 2 * 1440 + 1049)
+}
+
+test "commitments at one place may touch, but not overlap" {
+  work = ("Mill", Hours.once(0, 540, 1020))
+  expect agenda_of([work, ("Mill", Hours.once(0, 1020, 1100))]).size == 2
+  expect agenda_of([work, ("Mill", Hours.once(0, 600, 660))]) fails :clash(0, 1, 600)
+  expect agenda_of([work, work]) fails :clash(0, 1, 540)
+}
+
+test "a clash between Sunday night and Monday morning is found in a run of one day" {
+  late = ("Mill", Hours.weekly([:sunday], 1380, 1435))
+  early = ("Home", Hours.weekly([:monday], 5, 60))
+  expect agenda_of([late, early]) fails :clash(0, 1, 7 * 1440 + 5)
+}
+
+test "what ended before minute 0 clashes with nothing" {
+  late = ("Mill", Hours.weekly([:sunday], 1380, 0))
+  expect agenda_of([late, ("Home", Hours.once(0, 5, 60))]).size == 2
+}
+
+expect agenda_of([("Moon", Hours.once(500, 0, 60))]) fails :unknown_place("Moon")
