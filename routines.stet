@@ -5,11 +5,14 @@
 
 pub module
 
+import ./src/character
 import ./src/diary
 import ./src/hours
 import ./src/town
+import ./src/traveler
 
 pub type Day = hours.Day
+pub type DayCount = traveler.DayCount
 pub type Days = hours.Days
 pub type Hours = hours.Hours
 pub type Minutes = hours.Minutes
@@ -21,10 +24,32 @@ pub type PlaceId = town.PlaceId
 pub type Town = town.Town
 pub type TownError = town.TownError
 
+pub type Character = character.Character
+pub type CharacterError = character.CharacterError
+pub type Commitment = character.Commitment
+pub type Problem = character.Problem
+
 pub type Activity = diary.Activity
 pub type Diary = diary.Diary
 pub type Entry = diary.Entry
 pub type Kind = diary.Kind
+
+// There's a diary for each character, in the order that they were given.
+pub data Routines { diaries: List<Diary> }
+
+// Grows a diary for each character, from minute 0 to the midnight that ends the last day.
+pub fn grow(town: Town, characters: [Character], days: DayCount) -> Routines fails CharacterError {
+  var diaries = List<Diary>()
+  for person in characters {
+    grown = traveler.grow_diary(town, person, days) catch problem {
+      fail CharacterError { character: person.name, problem }
+    }
+
+    diaries.push(grown)
+  }
+
+  Routines { diaries }
+}
 
 // A time on the 24-hour clock, as in `at(9, 30)`. Midnight is `at(0)`.
 pub fn at(hour: Int, minute: Int = 0) -> TimeOfDay {

@@ -32,9 +32,10 @@ pub spec fn leads_to(earlier: Kind, later: Kind) -> Bool {
   }
 }
 
-// Begins a diary with a stay of one minute.
-internal fn Diary.new(place: PlaceId, activity: Activity) -> Diary {
-  Diary { entries: [Entry { start: 0, end: 1, kind: :stay(place, activity) }] }
+internal fn Diary.new(place: PlaceId, activity: Activity, until: Int) -> Diary {
+  proved require until > 0
+
+  Diary { entries: [Entry { start: 0, end: until, kind: :stay(place, activity) }] }
 }
 
 // The first minute that the diary doesn't cover.

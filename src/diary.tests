@@ -1,6 +1,6 @@
 // At home until minute 60, then a trip of 10 minutes and an outing of 30.
 fn morning() -> Diary {
-  var diary = Diary.new(0, :at_home)
+  var diary = Diary.new(0, :at_home, 1)
   diary.add(:stay(0, :at_home), 60)
   diary.add(:trip(0, 1), 70)
   diary.add(:stay(1, :outing(0)), 100)

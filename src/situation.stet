@@ -1,0 +1,58 @@
+// What the clock allows a character to do next. Nothing here is random.
+
+import ./agenda { Appointment }
+import ./diary { Activity }
+import ./town { PlaceId, Town }
+
+// Nobody makes a trip home to be there for less than this many minutes.
+const shortest_rest = 20
+
+// A character at the end of a stay. `next` is the first appointment that isn't over.
+internal data Situation { town: read Town, here: PlaceId, now: Int, next: Appointment? }
+
+// A stay, and the trip to it if it's at another place.
+internal data Step { place: PlaceId, activity: Activity, until: Int }
+
+// A diary begins at home, unless the first appointment can't be reached from there.
+internal fn first_step(town: Town, home: PlaceId, next: Appointment?) -> Step {
+  if next is some(first) and town.minutes_between(home, first.place) >= first.start {
+    if first.start <= 0 { return attend(first) }
+    return Step { place: first.place, activity: :waiting, until: 1 }
+  }
+
+  Step { place: home, activity: :at_home, until: 1 }
+}
+
+fn attend(appointment: Appointment) -> Step {
+  Step {
+    place: appointment.place,
+    activity: :commitment(appointment.commitment),
+    until: appointment.end,
+  }
+}
+
+internal fn Situation.arrival_at(self, place: PlaceId) -> Int {
+  @now + @town.minutes_between(@here, place)
+}
+
+// The last moment for leaving this place and still being on time.
+internal fn Situation.leave_by(self, place: PlaceId) -> Int {
+  next = @next else return Int.max_value()
+  next.start - @town.minutes_between(place, next.place)
+}
+
+// Returns the step that keeps the next appointment, once there's no time for anything else.
+internal fn Situation.duty(self) -> Step? {
+  if @now < @leave_by(@here) { none } else { attend(try @next) }
+}
+
+// Returns the shortest stay that passes the time. That's at home if it's worth the trip, and
+// otherwise at the place of the next appointment.
+internal fn Situation.pause(self, home: PlaceId) -> Step {
+  until = @arrival_at(home) + if @here == home { 1 } else { shortest_rest }
+  if @next is some(next) and next.place != home and until > @leave_by(home) {
+    return Step { place: next.place, activity: :waiting, until: @arrival_at(next.place) + 1 }
+  }
+
+  Step { place: home, activity: :at_home, until: min(until, @leave_by(home)) }
+}
