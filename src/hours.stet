@@ -65,6 +65,11 @@ internal fn Hours.span_on(self, day: Int) -> Span? {
   Span { start: day * minutes_per_day + @from, end: last_day * minutes_per_day + @until }
 }
 
+// Returns the first minute after this one at which a stretch begins, if that's within 24 hours.
+internal fn Hours.next_start(self, minute: Int) -> Int? {
+  @span_on((minute - @from).floor_div(minutes_per_day) + 1)?.start
+}
+
 // Returns the stretch that is under way at this minute, if one is.
 fn Hours.span_at(self, minute: Int) -> Span? {
   claim (result is not none) == @covers(minute)

@@ -2,6 +2,7 @@
 
 import ./agenda { Appointment }
 import ./diary { Activity }
+import ./hours { Minutes, Span }
 import ./town { PlaceId, Town }
 
 // Nobody makes a trip home to be there for less than this many minutes.
@@ -39,6 +40,30 @@ internal fn Situation.arrival_at(self, place: PlaceId) -> Int {
 internal fn Situation.leave_by(self, place: PlaceId) -> Int {
   next = @next else return Int.max_value()
   next.start - @town.minutes_between(place, next.place)
+}
+
+// Whether a character who left now could stay this long while the place is open, and still be on
+// time for the next appointment.
+internal fn Situation.can_visit(self, place: PlaceId, duration: Minutes) -> Bool {
+  start = @arrival_at(place)
+  stay = Span { start, end: start + duration }
+  stay.end <= @leave_by(place) and @town.is_open_for(place, stay)
+}
+
+// Returns the first moment in the next 24 hours at which the character could leave for that visit.
+internal fn Situation.first_chance(self, place: PlaceId, duration: Minutes) -> Int? {
+  if @can_visit(place, duration) { return @now }
+
+  // Waiting only helps if it means arriving just as the place opens.
+  arrival = @arrival_at(place)
+  var first: Int? = none
+  for hours in @town.places[place].open {
+    opening = hours.next_start(arrival) else continue
+    later = Situation { ..self, now: @now + (opening - arrival) }
+    if later.can_visit(place, duration) { first = min(later.now, first else later.now) }
+  }
+
+  first
 }
 
 // Returns the step that keeps the next appointment, once there's no time for anything else.

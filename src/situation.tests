@@ -1,12 +1,14 @@
+import ./hours { Hours }
 import ./town { Place }
 
 const home = 0
 const mill = 1
 const inn = 2
 
-// Every trip takes 10 minutes.
-fn village() -> Town {
-  Town.new([Place { name: "Home" }, Place { name: "Mill" }, Place { name: "Inn" }], (_, _) => 10)
+// Every trip takes 10 minutes. The hours are the inn's.
+fn village(open: [Hours] = []) -> Town {
+  places = [Place { name: "Home" }, Place { name: "Mill" }, Place { name: "Inn", open: copy open }]
+  Town.new(places, (_, _) => 10)
 }
 
 fn shift(start: Int) -> Appointment { Appointment { commitment: 0, place: mill, start, end: 900 } }
@@ -38,4 +40,34 @@ test "a character who is early for a commitment at home is simply at home" {
   town = village()
   expect Situation { town, here: inn, now: 585, next: shift(600) }.pause(mill)
     == Step { place: mill, activity: :at_home, until: 600 }
+}
+
+test "a visit has to fit between opening and closing" {
+  town = village([Hours.daily(300, 400)])
+  (now, fits) = each((289, false), (290, true), (360, true), (361, false))
+  expect Situation { town, here: home, now, next: none }.can_visit(inn, 30) == fits
+}
+
+test "a visit has to leave time to reach the next appointment" {
+  town = village([Hours.daily(0, 0)])
+  expect Situation { town, here: home, now: 550, next: shift(600) }.can_visit(inn, 30)
+  expect not Situation { town, here: home, now: 551, next: shift(600) }.can_visit(inn, 30)
+}
+
+type Minute = Int where 0 <= it < 20_000
+type VisitLength = Int where 1 <= it <= 600
+
+test "the first chance is the one that trying every minute finds" (
+  open: List<Hours>,
+  now: Minute,
+  duration: VisitLength,
+  deadline: Minute?,
+) {
+  town = village(open)
+  next = deadline.map(wait => shift(now + wait))
+  found = List
+    .filled_by(1441, wait => now + wait)
+    .first_where(then => Situation { town, here: home, now: then, next }.can_visit(inn, duration))
+
+  expect Situation { town, here: home, now, next }.first_chance(inn, duration) == found
 }
