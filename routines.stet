@@ -5,9 +5,11 @@
 
 pub module
 
+import random
 import ./src/character
 import ./src/diary
 import ./src/hours
+import ./src/repertoire
 import ./src/town
 import ./src/traveler
 
@@ -27,6 +29,8 @@ pub type TownError = town.TownError
 pub type Character = character.Character
 pub type CharacterError = character.CharacterError
 pub type Commitment = character.Commitment
+pub type Curiosity = repertoire.Curiosity
+pub type Need = character.Need
 pub type Problem = character.Problem
 
 pub type Activity = diary.Activity
@@ -38,10 +42,14 @@ pub type Kind = diary.Kind
 pub data Routines { diaries: List<Diary> }
 
 // Grows a diary for each character, from minute 0 to the midnight that ends the last day.
-pub fn grow(town: Town, characters: [Character], days: DayCount) -> Routines fails CharacterError {
+//
+// It takes one number from `rng` for each character, which seeds all of that character's choices.
+// So adding days, or characters at the end, doesn't change what had already happened.
+pub fn grow(town: Town, characters: [Character], days: DayCount, edit rng: random.Rng) -> Routines
+    fails CharacterError {
   var diaries = List<Diary>()
   for person in characters {
-    grown = traveler.grow_diary(town, person, days) catch problem {
+    grown = traveler.grow_diary(town, person, days, random.new(rng.next())) catch problem {
       fail CharacterError { character: person.name, problem }
     }
 

@@ -1,5 +1,8 @@
+import random
+
 const home = 0
 const mill = 1
+const inn = 2
 
 // Every trip takes 10 minutes.
 fn village(others: [Place] = []) -> Town {
@@ -8,12 +11,13 @@ fn village(others: [Place] = []) -> Town {
 
 fn shift(hours: Hours) -> Commitment { Commitment { place: "Mill", hours } }
 
-fn ada(take commitments: List<Commitment> = []) -> Character {
-  Character { name: "Ada", home: "Home", commitments }
+fn ada(take commitments: List<Commitment> = [], take needs: List<Need> = []) -> Character {
+  Character { name: "Ada", home: "Home", commitments, needs }
 }
 
 fn diary_of(town: Town, person: Character, days: DayCount = 1) -> Diary {
-  grow(town, [person], days).diaries[0]
+  var rng = random.new(1)
+  grow(town, [person], days, edit rng).diaries[0]
 }
 
 // Each entry's start and kind.
@@ -54,6 +58,63 @@ test "a short break is spent waiting" {
     == Entry { start: at(12), end: at(12, 30), kind: :stay(mill, :waiting) }
 }
 
+fn hunger(interval: Minutes, duration: Minutes = 30) -> Need {
+  Need { purpose: "food", interval, duration }
+}
+
+fn with_inn(open: [Hours]) -> Town {
+  village([Place { name: "Inn", purposes: ["food", "company"], open: copy open }])
+}
+
+fn outings(diary: Diary) -> List<Entry> {
+  diary.entries.filter(entry => entry.kind is :stay(_, :outing(_)))
+}
+
+test "a place that's open just long enough is reached as it opens, days after the need is due" {
+  diary = diary_of(with_inn([Hours.once(3, at(19), at(21))]), ada(needs: [hunger(60, 120)]), 5)
+  evening = 3 * 1440 + at(19)
+  expect outline(diary) == [
+    (0, :stay(home, :at_home)),
+    (evening - 10, :trip(home, inn)),
+    (evening, :stay(inn, :outing(0))),
+    (evening + 120, :trip(inn, home)),
+    (evening + 130, :stay(home, :at_home)),
+  ]
+}
+
+test "lunch is taken only if the break is long enough to get back" {
+  (back_at, lunches) = each((at(12, 50), 1), (at(12, 49), 0))
+  shifts = [shift(Hours.daily(at(9), at(12))), shift(Hours.daily(back_at, at(17)))]
+  diary = diary_of(with_inn([Hours.daily(at(11), at(14))]), ada(shifts, [hunger(60)]))
+  expect outings(diary).size == lunches
+}
+
+test "a need is met about as often as it falls due" {
+  diary = diary_of(with_inn([Hours.daily(0, 0)]), ada(needs: [hunger(400)]), 30)
+  meals = outings(diary)
+  expect meals.size >= 80
+  for i in 1..meals.size { expect 310 <= meals[i].start - meals[i - 1].end <= 510 }
+}
+
+test "the most pressing need comes first" {
+  needs = [Need { purpose: "company", interval: 600, duration: 30 }, hunger(100)]
+  diary = diary_of(with_inn([Hours.daily(at(20), at(21))]), ada(needs: needs))
+  expect outings(diary).map(entry => entry.kind) == [:stay(inn, :outing(1)), :stay(inn, :outing(0))]
+}
+
+test "a need that can't be met doesn't hold up one that can" {
+  needs = [hunger(10, duration: 61), Need { purpose: "company", interval: 600, duration: 30 }]
+  diary = diary_of(with_inn([Hours.daily(at(20), at(21))]), ada(needs: needs))
+  expect outings(diary).map(entry => entry.kind) == [:stay(inn, :outing(1))]
+}
+
+test "a commitment can meet a need" {
+  (meets, meals) = each(("food", 0), ("company", 1))
+  dinner = Commitment { place: "Home", hours: Hours.daily(at(18), at(19)), meets: [meets] }
+  diary = diary_of(with_inn([Hours.daily(at(19), at(21))]), ada([dinner], [hunger(300)]))
+  expect outings(diary).size == meals
+}
+
 fn refusal(person: Character) -> Text {
   _ = diary_of(village(), person) catch e { return "{e}" }
   "none"
@@ -62,6 +123,8 @@ fn refusal(person: Character) -> Text {
 test "a refusal says whose plans are impossible, and why" {
   expect refusal(Character { name: "Bo", home: "Barge" })
     == "Bo needs a place named Barge, and the town has none"
+
+  expect refusal(ada(needs: [hunger(300)])) == "Ada needs food, and no place has that purpose"
 
   nap = Commitment { place: "Home", hours: Hours.once(1, at(8), at(8, 55)) }
   expect refusal(ada([shift(Hours.daily(at(9), at(17))), nap]))

@@ -1,15 +1,28 @@
 // What the caller says about each made-up person. Places are given by name.
 
-import ./hours { Hours, moment_text }
+import ./hours { Hours, Minutes, moment_text }
+import ./repertoire { Curiosity }
 
-// A time at which a character has to be at a place, whether or not it's open.
-pub data Commitment { place: Text, hours: Hours }
+// A need falls due about `interval` minutes after it was last met. A stay of `duration` minutes
+// meets it, at any place that has its purpose.
+pub data Need { purpose: Text, interval: Minutes, duration: Minutes }
 
-pub data Character { name: Text, home: Text, commitments: List<Commitment> = [] }
+// A time at which a character has to be at a place, whether or not it's open. `meets` has the
+// purposes of any needs that it takes care of, as a family dinner does for food.
+pub data Commitment { place: Text, hours: Hours, meets: List<Text> = [] }
+
+pub data Character {
+  name: Text,
+  home: Text,
+  needs: List<Need> = [],
+  commitments: List<Commitment> = [],
+  curiosity: Curiosity = 2,
+}
 
 // Why a character can't live in a town.
 pub type Problem =
   | unknown_place(name: Text)
+  | unserved_need(purpose: Text)
   // Two commitments overlap, or leave too little time for the trip between them. They're given by
   // their positions in the character's list, and `start` is when the later one begins.
   | clash(earlier: Size, later: Size, start: Int)
@@ -20,6 +33,7 @@ CharacterError is Shown {
   fn text(self) -> Text {
     match @problem {
       :unknown_place(name) => "{@character} needs a place named {name}, and the town has none"
+      :unserved_need(purpose) => "{@character} needs {purpose}, and no place has that purpose"
       :clash(earlier, later, start) => "{@character} can't get from commitment {earlier} to commitment {later} by {moment_text(start)}"
     }
   }

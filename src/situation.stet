@@ -9,7 +9,13 @@ import ./town { PlaceId, Town }
 const shortest_rest = 20
 
 // A character at the end of a stay. `next` is the first appointment that isn't over.
-internal data Situation { town: read Town, here: PlaceId, now: Int, next: Appointment? }
+internal data Situation {
+  town: read Town,
+  home: PlaceId,
+  here: PlaceId,
+  now: Int,
+  next: Appointment?,
+}
 
 // A stay, and the trip to it if it's at another place.
 internal data Step { place: PlaceId, activity: Activity, until: Int }
@@ -31,6 +37,8 @@ fn attend(appointment: Appointment) -> Step {
     until: appointment.end,
   }
 }
+
+internal fn Situation.is_out(self) -> Bool { @here != @home }
 
 internal fn Situation.arrival_at(self, place: PlaceId) -> Int {
   @now + @town.minutes_between(@here, place)
@@ -73,11 +81,11 @@ internal fn Situation.duty(self) -> Step? {
 
 // Returns the shortest stay that passes the time. That's at home if it's worth the trip, and
 // otherwise at the place of the next appointment.
-internal fn Situation.pause(self, home: PlaceId) -> Step {
-  until = @arrival_at(home) + if @here == home { 1 } else { shortest_rest }
-  if @next is some(next) and next.place != home and until > @leave_by(home) {
+internal fn Situation.pause(self) -> Step {
+  until = @arrival_at(@home) + if @is_out() { shortest_rest } else { 1 }
+  if @next is some(next) and next.place != @home and until > @leave_by(@home) {
     return Step { place: next.place, activity: :waiting, until: @arrival_at(next.place) + 1 }
   }
 
-  Step { place: home, activity: :at_home, until: min(until, @leave_by(home)) }
+  Step { place: @home, activity: :at_home, until: min(until, @leave_by(@home)) }
 }

@@ -23,35 +23,35 @@ test "a diary begins at home only if there's a minute to spare there" {
 
 test "duty calls at the last minute" {
   town = village()
-  expect Situation { town, here: home, now: 589, next: shift(600) }.duty() is none
-  expect Situation { town, here: home, now: 590, next: shift(600) }.duty()?.until == 900
-  expect Situation { town, here: home, now: 590, next: none }.duty() is none
+  expect Situation { town, home, here: home, now: 589, next: shift(600) }.duty() is none
+  expect Situation { town, home, here: home, now: 590, next: shift(600) }.duty()?.until == 900
+  expect Situation { town, home, here: home, now: 590, next: none }.duty() is none
 }
 
 test "a character goes home for 20 minutes, but not for 19" {
   town = village()
-  expect Situation { town, here: inn, now: 560, next: shift(600) }.pause(home)
+  expect Situation { town, home, here: inn, now: 560, next: shift(600) }.pause()
     == Step { place: home, activity: :at_home, until: 590 }
-  expect Situation { town, here: inn, now: 561, next: shift(600) }.pause(home)
+  expect Situation { town, home, here: inn, now: 561, next: shift(600) }.pause()
     == Step { place: mill, activity: :waiting, until: 572 }
 }
 
 test "a character who is early for a commitment at home is simply at home" {
   town = village()
-  expect Situation { town, here: inn, now: 585, next: shift(600) }.pause(mill)
+  expect Situation { town, home: mill, here: inn, now: 585, next: shift(600) }.pause()
     == Step { place: mill, activity: :at_home, until: 600 }
 }
 
 test "a visit has to fit between opening and closing" {
   town = village([Hours.daily(300, 400)])
   (now, fits) = each((289, false), (290, true), (360, true), (361, false))
-  expect Situation { town, here: home, now, next: none }.can_visit(inn, 30) == fits
+  expect Situation { town, home, here: home, now, next: none }.can_visit(inn, 30) == fits
 }
 
 test "a visit has to leave time to reach the next appointment" {
   town = village([Hours.daily(0, 0)])
-  expect Situation { town, here: home, now: 550, next: shift(600) }.can_visit(inn, 30)
-  expect not Situation { town, here: home, now: 551, next: shift(600) }.can_visit(inn, 30)
+  expect Situation { town, home, here: home, now: 550, next: shift(600) }.can_visit(inn, 30)
+  expect not Situation { town, home, here: home, now: 551, next: shift(600) }.can_visit(inn, 30)
 }
 
 type Minute = Int where 0 <= it < 20_000
@@ -67,7 +67,9 @@ test "the first chance is the one that trying every minute finds" (
   next = deadline.map(wait => shift(now + wait))
   found = List
     .filled_by(1441, wait => now + wait)
-    .first_where(then => Situation { town, here: home, now: then, next }.can_visit(inn, duration))
+    .first_where(
+      then => Situation { town, home, here: home, now: then, next }.can_visit(inn, duration)
+    )
 
-  expect Situation { town, here: home, now, next }.first_chance(inn, duration) == found
+  expect Situation { town, home, here: home, now, next }.first_chance(inn, duration) == found
 }

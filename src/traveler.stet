@@ -1,25 +1,31 @@
 // Grows one character's diary, a step at a time.
 
+import random { Rng }
 import ./agenda { agenda_for, next_appointment }
-import ./character { Character, Problem }
+import ./character { Character, Need, Problem }
 import ./diary { Diary }
+import ./habits { Habits }
 import ./hours { Day, minutes_per_day }
 import ./situation { Situation, Step, first_step }
-import ./town { PlaceId, Town }
+import ./town { Town }
 
 pub type DayCount = Day where it >= 1
 
-pub fn grow_diary(town: Town, character: Character, days: DayCount) -> Diary fails Problem {
+pub fn grow_diary(town: Town, character: Character, days: DayCount, take rng: Rng) -> Diary
+    fails Problem {
   home = town.find(character.home) else fail Problem.unknown_place(character.home)
+  refuse_unserved(town, character.needs)
   agenda = agenda_for(town, character.commitments, days)
   end = days * minutes_per_day
 
+  var habits = Habits.new(character, rng)
   var step = first_step(town, home, next_appointment(agenda, 0))
   var diary = Diary.new(step.place, step.activity, step.until)
   while step.until < end {
+    habits.record(character, step)
     next = next_appointment(agenda, step.until)
-    situation = Situation { town, here: step.place, now: step.until, next }
-    step = situation.duty() else pass_time(situation, home)
+    situation = Situation { town, home, here: step.place, now: step.until, next }
+    step = next_step(edit habits, character.needs, situation)
     write_step(edit diary, situation, step)
   }
 
@@ -27,9 +33,21 @@ pub fn grow_diary(town: Town, character: Character, days: DayCount) -> Diary fai
   diary
 }
 
-fn pass_time(situation: Situation, home: PlaceId) -> Step {
-  pause = situation.pause(home)
-  Step { ..pause, until: situation.leave_by(pause.place) }
+// A misspelled purpose would otherwise be a need that's silently never met.
+fn refuse_unserved(town: Town, needs: [Need]) {
+  for need in needs {
+    if town.serving(need.purpose).is_empty() { fail Problem.unserved_need(need.purpose) }
+  }
+}
+
+// Commitments come first and needs second. Any other time passes until one of those calls.
+fn next_step(edit habits: Habits, needs: [Need], situation: Situation) -> Step {
+  if situation.duty() is some(duty) { return duty }
+  if habits.choose_outing(needs, situation) is some(outing) { return outing }
+
+  pause = situation.pause()
+  paused = Situation { ..situation, here: pause.place, now: pause.until }
+  Step { ..pause, until: min(habits.next_outing_time(needs, paused), paused.leave_by(pause.place)) }
 }
 
 fn write_step(edit diary: Diary, situation: Situation, step: Step) {
