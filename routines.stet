@@ -9,6 +9,7 @@ import random
 import ./src/character
 import ./src/diary
 import ./src/hours
+import ./src/occupancy
 import ./src/repertoire
 import ./src/town
 import ./src/traveler
@@ -37,9 +38,10 @@ pub type Activity = diary.Activity
 pub type Diary = diary.Diary
 pub type Entry = diary.Entry
 pub type Kind = diary.Kind
+pub type Occupancy = occupancy.Occupancy
 
-// There's a diary for each character, in the order that they were given.
-pub data Routines { diaries: List<Diary> }
+// There's a diary for each character and a total for each place, in the order that they were given.
+pub data Routines { diaries: List<Diary>, occupancy: List<Occupancy> }
 
 // Grows a diary for each character, from minute 0 to the midnight that ends the last day.
 //
@@ -56,7 +58,7 @@ pub fn grow(town: Town, characters: [Character], days: DayCount, edit rng: rando
     diaries.push(grown)
   }
 
-  Routines { diaries }
+  Routines { occupancy: occupancy.tally(town.places.size, diaries), diaries }
 }
 
 // A time on the 24-hour clock, as in `at(9, 30)`. Midnight is `at(0)`.
