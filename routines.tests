@@ -130,3 +130,32 @@ test "a refusal says whose plans are impossible, and why" {
   expect refusal(ada([shift(Hours.daily(at(9), at(17))), nap]))
     == "Ada can't get from commitment 1 to commitment 0 by day 1 (tuesday) 09:00"
 }
+
+// A regular's meals over a year, in a town with 100 places to eat.
+fn meals_of_a_year(seed: Int) -> List<PlaceId> {
+  town = village(List.filled_by(100, i => Place { name: "Inn {i}", purposes: ["food"] }))
+  var rng = random.new(seed)
+  diary = grow(town, [ada(needs: [hunger(700)])], 365, edit rng).diaries[0]
+  diary.entries.filter_map(entry => {
+    :stay(place, :outing(_)) = entry.kind else return none
+    some(place)
+  })
+}
+
+test "exploring dies down, and a few favorites get most of the visits" {
+  var found_early = 0, found_late = 0, visits = 0, to_favorites = 0
+  for seed in 0..10 {
+    meals = meals_of_a_year(seed)
+    found_early += Set.of(meals[..60]).size
+    found_late += Set.of(meals).size - Set.of(meals[..meals.size - 60]).size
+
+    counts = Set.of(meals).keys().map(place => meals.count(meal => meal == place)).sorted()
+    visits += meals.size
+    to_favorites += counts.last_items(counts.size / 5).sum()
+  }
+
+  expect found_late > 0 and found_early > 4 * found_late
+  expect 2 * to_favorites > visits
+}
+
+expect meals_of_a_year(1) != meals_of_a_year(2)

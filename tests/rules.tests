@@ -1,0 +1,167 @@
+// Checks the rules in NOTES.md a minute at a time, without the package's own arithmetic.
+
+import random
+import routines { Character, Diary, Entry, Hours, Occupancy, Routines, Weekday, grow }
+import ./worlds { World, id_of, make_world }
+
+const days = 3
+const end = days * 1440
+
+// Which minutes of the first `day_count` days these hours cover.
+fn calendar(hours: Hours, day_count: Int) -> List<Bool> {
+  var covered = List.filled(day_count * 1440, false)
+  for day in -1..day_count {
+    begins = match hours.days {
+      :weekly(weekdays) => weekdays.has(Weekday.all[(day + 7) % 7])
+      :once(date) => date == day
+    }
+
+    if not begins { continue }
+    for minute in day * 1440 + hours.from..day * 1440 + hours.from + 1440 {
+      if 0 <= minute < covered.size { covered[minute] = true }
+      if (minute + 1441) % 1440 == hours.until { break }
+    }
+  }
+
+  covered
+}
+
+// Whether someone would have to be at two commitments at once, or between them too quickly. The
+// commitments of the week after the diary count too.
+fn has_clash(world: World, person: Character) -> Bool {
+  calendars = person.commitments.map(commitment => calendar(commitment.hours, days + 7))
+  var last: (Int, Int)? = none
+  for minute in 0..(days + 7) * 1440 {
+    for index, covered in calendars {
+      if not covered[minute] { continue }
+      place = id_of(person.commitments[index].place)
+      if last is some((then, there)) and then + world.travel[there][place] >= minute { return true }
+      last = (minute, place)
+    }
+  }
+
+  false
+}
+
+fn check_continuity(world: World, diary: Diary) {
+  :stay(first_place, _) = diary.entries[0].kind else panic("a diary begins with a stay")
+  var now = 0, here = first_place, has_stayed = false
+  for entry in diary.entries {
+    expect entry.start == now and entry.end > now
+    match entry.kind {
+      :stay(place, _) => expect place == here
+      :trip(from, to) => {
+        expect has_stayed and from == here and entry.end == min(end, now + world.travel[from][to])
+        here = to
+      }
+    }
+
+    has_stayed = entry.kind is :stay(_, _)
+    now = entry.end
+  }
+
+  expect now == end
+}
+
+fn check_commitments(person: Character, diary: Diary) {
+  for index, commitment in person.commitments {
+    for minute, is_due in calendar(commitment.hours, days) {
+      is_there = diary.at(minute)?.kind == :stay(id_of(commitment.place), :commitment(index))
+      expect is_there == is_due
+    }
+  }
+}
+
+fn check_stays(world: World, person: Character, diary: Diary) {
+  open = world.town.places.map(place => place.open.map(hours => calendar(hours, days)))
+  for entry in diary.entries {
+    :stay(place, activity) = entry.kind else continue
+    match activity {
+      :at_home => expect place == id_of(person.home)
+      :waiting | :commitment(_) => expect person.commitments.any(each => id_of(each.place) == place)
+      :outing(index) => {
+        need = person.needs[index]
+        expect world.town.places[place].purposes.has(need.purpose)
+        expect entry.end == min(end, entry.start + need.duration)
+        for minute in entry.start..entry.end { expect open[place].any(covered => covered[minute]) }
+      }
+    }
+  }
+}
+
+fn is_at(diary: Diary, minute: Int, place: Int) -> Bool {
+  diary.at(minute)?.kind is some(:stay(here, _)) and here == place
+}
+
+fn count_heads(diaries: [Diary], place: Int) -> Occupancy {
+  var total = Occupancy {}
+  for minute in 0..end {
+    present = diaries.count(diary => is_at(diary, minute, place))
+    total.minutes += present
+    total.minutes_by_hour[minute % 1440 / 60] += present
+    total.peak = max(total.peak, present)
+    total.visits += diaries.count(d => is_at(d, minute, place) and not is_at(d, minute - 1, place))
+  }
+
+  total
+}
+
+fn run(world: World, people: [Character], day_count: Int, seed: Int) -> Routines {
+  var rng = random.new(seed)
+  grow(world.town, people, day_count, edit rng)
+}
+
+test "the rules hold in made-up worlds, and only a real clash is refused" {
+  set_time_limit(120s)
+  var rng = random.new(each(0..150))
+  world = make_world(edit rng)
+  for person in world.characters.filter(person => has_clash(world, person)) {
+    expect run(world, [person], days, 1) fails routines.CharacterError {
+      problem: :clash(_, _, _),
+      ..,
+    }
+  }
+
+  people = world.characters.filter(person => not has_clash(world, person))
+  grown = run(world, people, days, 1)
+  expect grown.diaries.size == people.size
+  for i, diary in grown.diaries {
+    check_continuity(world, diary)
+    check_commitments(people[i], diary)
+    check_stays(world, people[i], diary)
+  }
+
+  expect grown.occupancy
+    == List.filled_by(world.town.places.size, place => count_heads(grown.diaries, place))
+}
+
+test "the made-up worlds have plenty of clashes, outings and waits" {
+  var clashes = 0, entries = List<Entry>()
+  for seed in 0..150 {
+    var rng = random.new(seed)
+    world = make_world(edit rng)
+    people = world.characters.filter(person => not has_clash(world, person))
+    clashes += world.characters.size - people.size
+    for diary in run(world, people, days, 1).diaries { entries.extend(diary.entries) }
+  }
+
+  expect clashes > 100
+  expect entries.count(entry => entry.kind is :stay(_, :outing(_))) > 1000
+  expect entries.count(entry => entry.kind is :stay(_, :commitment(_))) > 300
+  expect entries.count(entry => entry.kind is :stay(_, :waiting)) > 20
+}
+
+test "a run repeats, and more days or more characters don't change what had happened" {
+  set_time_limit(120s)
+  var rng = random.new(each(0..50))
+  world = make_world(edit rng)
+  people = world.characters.filter(person => not has_clash(world, person))
+  short = run(world, people, days, 5)
+  expect run(world, people, days, 5) == short
+
+  long = run(world, people + people, days + 9, 5)
+  for i, diary in short.diaries {
+    begun = long.diaries[i].entries.filter(entry => entry.start < end)
+    expect diary.entries == begun.map(entry => Entry { ..entry, end: min(entry.end, end) })
+  }
+}

@@ -1,0 +1,60 @@
+// Makes up small, awkward worlds: hours that overlap or pass midnight, trips that are quicker by a
+// detour, homes that serve a purpose, and commitments that often clash.
+
+import random { Rng }
+import routines { Character, Commitment, Hours, Need, Place, Town, Weekday }
+
+const purposes: List<Text> = ["food", "company", "air"]
+
+// The travel times are kept apart from the town, so that a test needn't trust its copy.
+pub data World { town: Town, travel: List<List<Int>>, characters: List<Character> }
+
+pub fn make_world(edit rng: Rng) -> World {
+  count = rng.between(2, 7)
+  places = List.filled_by(count, id => make_place(id, edit rng))
+  travel = List.filled_by(count, from => {
+    List.filled_by(count, to => if from == to { 0 } else { make_minutes(edit rng) })
+  })
+
+  town = Town.new(places, (from, to) => travel[id_of(from.name)][id_of(to.name)]) catch e {
+    panic("{e}")
+  }
+
+  World { town, travel, characters: List.filled_by(4, _ => make_character(count, edit rng)) }
+}
+
+// A place's name is its position.
+pub fn id_of(name: Str) -> Int { name.to_int() else panic("a place's name is a number") }
+
+// The first place has every purpose, so that no need is refused.
+fn make_place(id: Int, edit rng: Rng) -> Place {
+  served = if id == 0 { purposes.size } else { rng.below(3) }
+  open = List.filled_by(rng.below(4), _ => make_hours(rng.between(1, 48) * 30, edit rng))
+  Place { name: "{id}", purposes: rng.sample(purposes, served), open }
+}
+
+// Round numbers make ties likely, and the others land a minute to either side of them.
+fn make_minutes(edit rng: Rng) -> Int {
+  choices = [1, 10, 10, 20, 29, 30, 30, 31, 60, 200]
+  choices[rng.below(choices.size)]
+}
+
+fn make_hours(length: Int, edit rng: Rng) -> Hours {
+  from = rng.below(48) * 30
+  until = (from + length) % 1440
+  if rng.chance(0.25) { return Hours.once(rng.below(4), from, until) }
+  Hours.weekly(rng.sample(Weekday.all, rng.below(8)), from, until)
+}
+
+fn make_character(place_count: Int, edit rng: Rng) -> Character {
+  needs = rng.sample(purposes, rng.below(4)).map(purpose => {
+    Need { purpose, interval: rng.between(1, 900), duration: make_minutes(edit rng) }
+  })
+
+  commitments = List.filled_by(rng.below(5), _ => {
+    hours = make_hours(rng.between(1, 12) * 30, edit rng)
+    Commitment { place: "{rng.below(place_count)}", hours, meets: rng.sample(purposes, 1) }
+  })
+
+  Character { name: "Ada", home: "{rng.below(place_count)}", needs, commitments, curiosity: 2 }
+}
