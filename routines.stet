@@ -24,6 +24,7 @@ pub type Weekday = hours.Weekday
 
 pub type Place = town.Place
 pub type PlaceId = town.PlaceId
+pub type Road = town.Road
 pub type Town = town.Town
 pub type TownError = town.TownError
 

@@ -1,19 +1,30 @@
 // The places that characters can go, and how long it takes to get from each to each.
 
+import graph { Network }
+
 import ./hours { Hours, Minutes, Span, cover_all }
 
 // A place with no purposes, such as a home or an office, is never chosen for an outing.
 pub data Place { name: Text, purposes: List<Text> = [], open: List<Hours> = [Hours.daily(0, 0)] }
 
+// A direct way between two places, which are given by name.
+pub data Road { from: Text, to: Text, minutes: Minutes, is_one_way: Bool = false }
+
 // A position in the town's list of places.
 pub type PlaceId = Size
 
-pub type TownError = duplicate_place(Text) | bad_travel_time(from: Text, to: Text, minutes: Int)
+pub type TownError =
+  | duplicate_place(Text)
+  | bad_travel_time(from: Text, to: Text, minutes: Int)
+  | road_to_nowhere(Text)
+  | no_route(from: Text, to: Text)
 
 TownError is Shown {
   fn text(self) -> Text {
     match self {
       :duplicate_place(name) => "two places are named {name}"
+      :road_to_nowhere(name) => "a road leads to {name}, and the town has no such place"
+      :no_route(from, to) => "no roads lead from {from} to {to}"
       :bad_travel_time(from, to, minutes) =>
         "a trip from {from} to {to} can't take {minutes} minutes"
     }
@@ -35,13 +46,32 @@ pub fn Town.new(take places: List<Place>, minutes_between: fn(Place, Place) -> I
   ids = ids_by_name(places)
   var travel = List<List<u32>>()
   for from, origin in places {
-    var row = List.filled(places.size, u32(0))
-    for to, destination in places {
-      if from == to { continue }
-      row[to] = checked_travel(origin.name, destination.name, minutes_between(origin, destination))
-    }
+    travel.push(travel_from(from, places, to => minutes_between(origin, places[to])))
+  }
 
-    travel.push(row)
+  Town { ids, ids_by_purpose: group_by_purpose(places), places, travel }
+}
+
+// Makes a town in which every trip takes the quickest route along these roads.
+pub fn Town.with_roads(take places: List<Place>, roads: [Road]) -> Town fails TownError {
+  ids = ids_by_name(places)
+  var edges = List<(Int, Int)>(), costs = List<u32>()
+  for road in roads {
+    from = ids.get(road.from) else fail TownError.road_to_nowhere(road.from)
+    to = ids.get(road.to) else fail TownError.road_to_nowhere(road.to)
+    edges.push((from, to))
+    if not road.is_one_way { edges.push((to, from)) }
+    costs.grow_to(edges.size, u32(road.minutes))
+  }
+
+  network =
+    Network.from_edges(places.size, edges) else panic("a town has over 2^30 places or roads")
+  var travel = List<List<u32>>()
+  for from, origin in places {
+    paths = network.shortest_paths([from], costs)
+    travel.push(travel_from(from, places, to => {
+      paths.cost(to) else fail TownError.no_route(origin.name, places[to].name)
+    }))
   }
 
   Town { ids, ids_by_purpose: group_by_purpose(places), places, travel }
@@ -66,8 +96,24 @@ fn group_by_purpose(places: [Place]) -> Map<Text, List<PlaceId>> {
   groups
 }
 
-fn checked_travel(from: Str, to: Str, minutes: Int) -> u32 {
-  u32(Minutes.of(minutes) else fail TownError.bad_travel_time(from, to, minutes))
+// Makes one row of a town's travel times.
+fn travel_from(
+  from: PlaceId,
+  places: [Place],
+  minutes_to: fn(PlaceId) -> Int fails TownError,
+) -> List<u32> {
+  var row = List.filled(places.size, u32(0))
+  for to, destination in places {
+    if to == from { continue }
+    minutes = minutes_to(to)
+    if Minutes.of(minutes) is none {
+      fail TownError.bad_travel_time(places[from].name, destination.name, minutes)
+    }
+
+    row[to] = u32(minutes)
+  }
+
+  row
 }
 
 // Returns the place that has exactly this name.

@@ -35,3 +35,23 @@ test "a travel time that's out of range is refused" {
   problem = TownError.bad_travel_time("Hill", "Inn", minutes)
   expect Town.new(places(), (_, _) => minutes) fails problem
 }
+
+const lane = Road { from: "Hill", to: "Inn", minutes: 4 }
+
+test "a trip takes the quickest roads, and goes only one way down a one-way road" {
+  street = Road { from: "Stall", to: "Inn", minutes: 5 }
+  slide = Road { from: "Hill", to: "Stall", minutes: 2, is_one_way: true }
+  town = Town.with_roads(places(), [slide, Road { ..lane, minutes: 30 }, lane, street])
+  expect town.travel == [[0, 4, 2], [4, 0, 5], [9, 5, 0]]
+}
+
+test "roads have to join the town's places, and no others" {
+  expect Town.with_roads(places(), [lane]) fails :no_route("Hill", "Stall")
+  expect Town.with_roads(places(), [Road { ..lane, to: "Moon" }]) fails :road_to_nowhere("Moon")
+  expect Town.with_roads(places(), [Road { ..lane, from: "Moon" }]) fails :road_to_nowhere("Moon")
+}
+
+test "a route can't add up to more than a trip may take" {
+  longest = Road { from: "Inn", to: "Stall", minutes: (1 << 32) - 1 }
+  expect Town.with_roads(places(), [lane, longest]) fails :bad_travel_time("Hill", "Stall", _)
+}
