@@ -69,4 +69,8 @@ pub fn at(hour: Int, minute: Int = 0) -> TimeOfDay {
   hour * 60 + minute
 }
 
+// Writes a moment's time of day, as in "09:30".
+pub fn clock_text(minute: Int) -> Text { hours.clock_text(minute) }
+
+expect clock_text(3 * 1440 + 570) == "09:30"
 expect at(0) == 0 and at(9, 30) == 570 and at(23, 59) == 1439

@@ -1,5 +1,6 @@
 // One character's unbroken record of stays and trips.
 
+import ./hours { Day, minutes_per_day }
 import ./town { PlaceId }
 
 // Why a character is at a place. The numbers are positions in the character's own lists.
@@ -53,6 +54,20 @@ pub fn Diary.at(self, minute: Int) -> Entry? {
 
   if minute < 0 { return none }
   @entries.get(@entries.partition_point(entry => entry.end <= minute))
+}
+
+// Returns one day's itinerary. An entry that passes either midnight is trimmed to the day.
+pub fn Diary.day(self, day: Day) -> List<Entry> {
+  start = day * minutes_per_day
+  end = start + minutes_per_day
+
+  var itinerary = List<Entry>()
+  for entry in @entries[@entries.partition_point(each => each.end <= start)..] {
+    if entry.start >= end { break }
+    itinerary.push(Entry { ..entry, start: max(entry.start, start), end: min(entry.end, end) })
+  }
+
+  itinerary
 }
 
 // Fills the time from the diary's end up to `until`. More of the same lengthens the last entry,

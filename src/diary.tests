@@ -30,3 +30,13 @@ test "a cut shortens the entry that it falls in, and leaves no empty one" {
   diary.cut(60)
   expect spans(diary) == [(0, 60)]
 }
+
+test "a day's itinerary runs from midnight to midnight" {
+  var diary = morning()
+  diary.add(:stay(1, :waiting), 2 * 1440)
+  diary.add(:stay(1, :commitment(0)), 3 * 1440)
+  expect diary.day(0).map(entry => entry.end) == [60, 70, 100, 1440]
+  expect diary.day(1) == [Entry { start: 1440, end: 2880, kind: :stay(1, :waiting) }]
+  expect diary.day(2) == [Entry { start: 2880, end: 4320, kind: :stay(1, :commitment(0)) }]
+  expect diary.day(3).is_empty()
+}

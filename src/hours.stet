@@ -105,13 +105,12 @@ fn end_of_stretch_at(hours: [Hours], minute: Int) -> Int? {
 }
 
 // Writes a moment as in "day 8 (tuesday) 09:05".
-pub fn moment_text(minute: Int) -> Text {
-  "{day_text(minute.floor_div(minutes_per_day))} {clock_text(minute)}"
+internal fn moment_text(minute: Int) -> Text {
+  day = minute.floor_div(minutes_per_day)
+  "day {day} ({weekday_of(day).name}) {clock_text(minute)}"
 }
 
-internal fn day_text(day: Int) -> Text { "day {day} ({weekday_of(day).name})" }
-
-internal fn clock_text(minute: Int) -> Text {
+pub fn clock_text(minute: Int) -> Text {
   time = minute.floor_mod(minutes_per_day)
   "{(time / 60).zero_pad(2)}:{(time % 60).zero_pad(2)}"
 }
