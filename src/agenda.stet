@@ -14,16 +14,16 @@ const days_ahead = 7
 
 // Returns the appointments in order, with time to travel from each to the next.
 internal fn agenda_for(town: Town, commitments: [Commitment], days: Day) -> List<Appointment> {
+  claim if succeeds {
+    can_be_kept(town, result) and is_complete(town, result, commitments, days)
+  }
+
   var agenda = List<Appointment>()
   for index, commitment in commitments {
-    place = town.find(commitment.place) else fail Problem.unknown_place(commitment.place)
+    invariant is_complete(town, agenda, commitments[..index], days)
+    invariant every appointment in agenda { max(appointment.start, 0) < appointment.end }
 
-    // The night before day 0 may run into it.
-    for day in -1..days + days_ahead {
-      if commitment.hours.span_on(day) is some(span) and span.end > 0 {
-        agenda.push(Appointment { commitment: index, place, start: span.start, end: span.end })
-      }
-    }
+    agenda.append(appointments_of(town, commitment, index, days))
   }
 
   agenda.sort_by_int(appointment => appointment.start)
@@ -31,7 +31,25 @@ internal fn agenda_for(town: Town, commitments: [Commitment], days: Day) -> List
   agenda
 }
 
+fn appointments_of(
+  town: Town,
+  commitment: Commitment,
+  index: Size,
+  days: Day,
+) -> List<Appointment> {
+  claim if succeeds { is_booked(town, result, commitment, index, days) }
+  claim if succeeds {
+    every appointment in result { max(appointment.start, 0) < appointment.end }
+  }
+
+  place = town.find(commitment.place) else fail Problem.unknown_place(commitment.place)
+  spans = commitment.hours.spans(days + days_ahead)
+  spans.map(span => Appointment { commitment: index, place, start: span.start, end: span.end })
+}
+
 fn refuse_clashes(town: Town, agenda: [Appointment]) {
+  claim succeeds == leaves_time(town, agenda)
+
   for i in 1..agenda.size {
     earlier = agenda[i - 1]
     later = agenda[i]
@@ -44,4 +62,43 @@ fn refuse_clashes(town: Town, agenda: [Appointment]) {
 // Returns the appointment that's under way at this minute, or else the next to begin.
 internal fn next_appointment(agenda: [Appointment], now: Int) -> Appointment? {
   agenda.get(agenda.partition_point(appointment => appointment.end <= now))
+}
+
+internal spec fn can_be_kept(town: Town, agenda: [Appointment]) -> Bool {
+  leaves_time(town, agenda) and every each in agenda { max(each.start, 0) < each.end }
+}
+
+// Whether each appointment leaves time for the trip to the one after it.
+spec fn leaves_time(town: Town, agenda: [Appointment]) -> Bool {
+  every i in 1..agenda.size {
+    agenda[i - 1].end + town.travel_time(agenda[i - 1].place, agenda[i].place) <= agenda[i].start
+  }
+}
+
+// Whether no minute of any commitment is missing from the first days of the agenda.
+internal spec fn is_complete(
+  town: Town,
+  agenda: [Appointment],
+  commitments: [Commitment],
+  days: Day,
+) -> Bool {
+  every index, commitment in commitments { is_booked(town, agenda, commitment, index, days) }
+}
+
+internal spec fn is_booked(
+  town: Town,
+  agenda: [Appointment],
+  commitment: Commitment,
+  index: Int,
+  days: Day,
+) -> Bool {
+  every minute in 0..days * 1440 {
+    if commitment.hours.covers(minute) {
+      any each in agenda {
+        each.start <= minute < each.end
+          and each.commitment == index
+          and town.is_named(each.place, commitment.place)
+      }
+    }
+  }
 }

@@ -59,10 +59,35 @@ pub spec fn Hours.covers(self, minute: Int) -> Bool {
 }
 
 // Returns the stretch that begins on this day, if one does.
-internal fn Hours.span_on(self, day: Int) -> Span? {
+fn Hours.span_on(self, day: Int) -> Span? {
+  claim if result is some(span) { span.start < span.end }
+
   if not @days.has(day) { return none }
   last_day = if @from < @until { day } else { day + 1 }
   Span { start: day * minutes_per_day + @from, end: last_day * minutes_per_day + @until }
+}
+
+// Returns the stretches that fall in the first days, counting one from the night before day 0.
+internal fn Hours.spans(self, day_count: Int) -> List<Span> {
+  claim every span in result { max(span.start, 0) < span.end }
+  claim every minute in 0..day_count * 1440 {
+    if @covers(minute) {
+      any span in result { span.start <= minute < span.end }
+    }
+  }
+
+  var spans = List<Span>()
+  for day in -1..day_count {
+    invariant every minute in 0..day * 1440 + @from {
+      if @covers(minute) {
+        any span in spans { span.start <= minute < span.end }
+      }
+    }
+
+    if @span_on(day) is some(span) and span.end > 0 { spans.push(span) }
+  }
+
+  spans
 }
 
 // Returns the first minute after this one at which a stretch begins, if that's within 24 hours.

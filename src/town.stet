@@ -38,6 +38,16 @@ pub type Town {
   // There's a row for each origin, and a column for each destination.
   travel: List<List<u32>>,
 }
+  claim every name, id in @ids { @is_named(id, name) }
+  claim every purpose, group in @ids_by_purpose {
+    every id in group { @serves(id, purpose) }
+  }
+  claim @travel.size == @places.size
+  claim every from, row in @travel { is_travel_row(row, from, @places.size) }
+
+spec fn is_travel_row(row: [u32], from: Int, place_count: Int) -> Bool {
+  row.size == place_count and every to, minutes in row { (minutes == 0) == (to == from) }
+}
 
 // Calls `minutes_between` once for each ordered pair of different places, so a trip may take longer
 // one way than the other. A trip has to take at least a minute, or no diary could show it.
@@ -46,6 +56,8 @@ pub fn Town.new(take places: List<Place>, minutes_between: fn(Place, Place) -> I
   ids = ids_by_name(places)
   var travel = List<List<u32>>()
   for from, origin in places {
+    invariant travel.size == from and every i, row in travel { is_travel_row(row, i, places.size) }
+
     travel.push(travel_from(from, places, to => minutes_between(origin, places[to])))
   }
 
@@ -68,6 +80,8 @@ pub fn Town.with_roads(take places: List<Place>, roads: [Road]) -> Town fails To
     Network.from_edges(places.size, edges) else panic("a town has over 2^30 places or roads")
   var travel = List<List<u32>>()
   for from, origin in places {
+    invariant travel.size == from and every i, row in travel { is_travel_row(row, i, places.size) }
+
     paths = network.shortest_paths([from], costs)
     travel.push(travel_from(from, places, to => {
       paths.cost(to) else fail TownError.no_route(origin.name, places[to].name)
@@ -78,6 +92,10 @@ pub fn Town.with_roads(take places: List<Place>, roads: [Road]) -> Town fails To
 }
 
 fn ids_by_name(places: [Place]) -> Map<Text, PlaceId> {
+  claim if succeeds {
+    every name, id in result { id < places.size and places[id].name == name }
+  }
+
   var ids = Map<Text, PlaceId>()
   for id, place in places {
     if ids.has(place.name) { fail TownError.duplicate_place(place.name) }
@@ -88,6 +106,10 @@ fn ids_by_name(places: [Place]) -> Map<Text, PlaceId> {
 }
 
 fn group_by_purpose(places: [Place]) -> Map<Text, List<PlaceId>> {
+  claim every purpose, group in result {
+    every id in group { id < places.size and places[id].purposes.has(purpose) }
+  }
+
   var groups = Map<Text, List<PlaceId>>()
   for id, place in places {
     for purpose in Set.of(place.purposes) { groups.get_or_insert(purpose, []).push(id) }
@@ -102,6 +124,8 @@ fn travel_from(
   places: [Place],
   minutes_to: fn(PlaceId) -> Int fails TownError,
 ) -> List<u32> {
+  claim if succeeds { is_travel_row(result, from, places.size) }
+
   var row = List.filled(places.size, u32(0))
   for to, destination in places {
     if to == from { continue }
@@ -117,13 +141,48 @@ fn travel_from(
 }
 
 // Returns the place that has exactly this name.
-pub fn Town.find(self, name: Str) -> PlaceId? { @ids.get(name) }
+pub fn Town.find(self, name: Str) -> PlaceId? {
+  claim if result is some(id) { @is_named(id, name) }
+
+  @ids.get(name)
+}
 
 // Staying at a place takes no travel, and any trip takes at least a minute.
-pub fn Town.minutes_between(self, from: PlaceId, to: PlaceId) -> Int { @travel[from][to] }
+pub fn Town.minutes_between(self, from: PlaceId, to: PlaceId) -> Int {
+  claim result == @travel_time(from, to)
 
-internal fn Town.serving(self, purpose: Str) -> [PlaceId] { @ids_by_purpose.get(purpose) else [] }
+  @travel[from][to]
+}
+
+internal fn Town.serving(self, purpose: Str) -> [PlaceId] {
+  claim every id in result { @serves(id, purpose) }
+
+  @ids_by_purpose.get(purpose) else []
+}
 
 internal fn Town.is_open_for(self, place: PlaceId, span: Span) -> Bool {
+  claim result == every minute in span.start..span.end { @is_open_at(place, minute) }
+
   cover_all(@places[place].open, span)
+}
+
+// The claims are written in these terms, which give an answer even for an id that's out of range.
+
+pub spec fn Town.is_named(self, place: PlaceId, name: Str) -> Bool {
+  place < @places.size and @places[place].name == name
+}
+
+pub spec fn Town.serves(self, place: PlaceId, purpose: Str) -> Bool {
+  place < @places.size and @places[place].purposes.has(purpose)
+}
+
+pub spec fn Town.is_open_at(self, place: PlaceId, minute: Int) -> Bool {
+  place < @places.size and @places[place].open.any(hours => hours.covers(minute))
+}
+
+pub spec fn Town.travel_time(self, from: PlaceId, to: PlaceId) -> Int {
+  claim result >= 0 and (result == 0) == (from == to)
+
+  if from < @places.size and to < @places.size { return @travel[from][to] }
+  if from == to { 0 } else { 1 }
 }
