@@ -11,6 +11,7 @@ import ./src/diary
 import ./src/hours
 import ./src/occupancy
 import ./src/repertoire
+import ./src/rules
 import ./src/town
 import ./src/traveler
 
@@ -50,6 +51,13 @@ pub data Routines { diaries: List<Diary>, occupancy: List<Occupancy> }
 // So adding days, or characters at the end, doesn't change what had already happened.
 pub fn grow(town: Town, characters: [Character], days: DayCount, edit rng: random.Rng) -> Routines
     fails CharacterError {
+  claim if succeeds { result.diaries.size == characters.size }
+  claim if succeeds {
+    every i, person in characters {
+      rules.follows_rules(town, person, result.diaries[i], days * 1440)
+    }
+  }
+
   var diaries = List<Diary>()
   for person in characters {
     grown = traveler.grow_diary(town, person, days, random.new(rng.next())) catch problem {

@@ -59,11 +59,6 @@ fn refuse_clashes(town: Town, agenda: [Appointment]) {
   }
 }
 
-// Returns the appointment that's under way at this minute, or else the next to begin.
-internal fn next_appointment(agenda: [Appointment], now: Int) -> Appointment? {
-  agenda.get(agenda.partition_point(appointment => appointment.end <= now))
-}
-
 internal spec fn can_be_kept(town: Town, agenda: [Appointment]) -> Bool {
   leaves_time(town, agenda) and every each in agenda { max(each.start, 0) < each.end }
 }

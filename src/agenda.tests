@@ -9,11 +9,8 @@ fn agenda_of(commitments: [(Str, Hours)]) -> List<Appointment> {
 
 test "appointments come in order, from the one that's under way at minute 0" {
   agenda = agenda_of([("Mill", Hours.weekdays(540, 1020)), ("Home", Hours.daily(1380, 420))])
-  expect next_appointment(agenda, 0)
-    == Appointment { commitment: 1, place: 0, start: -60, end: 420 }
-  expect next_appointment(agenda, 419)?.start == -60
-  expect next_appointment(agenda, 420)?.start == 540
-  expect next_appointment(agenda, 1020)?.start == 1380
+  expect agenda[0] == Appointment { commitment: 1, place: 0, start: -60, end: 420 }
+  expect agenda[..3].map(appointment => appointment.start) == [-60, 540, 1380]
 }
 
 test "there has to be time for the trip between two commitments, and no more" {

@@ -81,13 +81,3 @@ internal fn Diary.add(edit self, kind: Kind, until: Int) {
     @entries.push(Entry { start: @end(), end: until, kind })
   }
 }
-
-// Drops everything from `end` on, which may be partway through an entry.
-internal fn Diary.cut(edit self, end: Int) {
-  require 0 < end <= @end()
-  claim @end() == end
-
-  last = @entries.partition_point(entry => entry.end < end)
-  @entries.truncate(last + 1)
-  @entries[last].end = end
-}

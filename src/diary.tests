@@ -23,14 +23,6 @@ test "a minute on a boundary belongs to the later entry" {
   expect diary.at(-1) is none and diary.at(100) is none
 }
 
-test "a cut shortens the entry that it falls in, and leaves no empty one" {
-  var diary = morning()
-  diary.cut(65)
-  expect spans(diary) == [(0, 60), (60, 65)]
-  diary.cut(60)
-  expect spans(diary) == [(0, 60)]
-}
-
 test "a day's itinerary runs from midnight to midnight" {
   var diary = morning()
   diary.add(:stay(1, :waiting), 2 * 1440)

@@ -17,6 +17,10 @@ internal fn Habits.new(character: Character, take rng: Rng) -> Habits {
 
 // Returns an outing that starts now, for the most pressing need that can be met.
 internal fn Habits.choose_outing(edit self, needs: [Need], situation: Situation) -> Step? {
+  claim if result is some(step) {
+    step.activity is :outing(_) and situation.allows(needs, step)
+  }
+
   for index in @ready_needs(situation) {
     need = needs[index]
     options = options_for(need, situation)
@@ -42,6 +46,11 @@ fn Habits.ready_needs(self, situation: Situation) -> List<Size> {
 }
 
 fn options_for(need: Need, situation: Situation) -> List<Option> {
+  claim every option in result {
+    situation.town.serves(option.place, need.purpose)
+      and situation.can_visit(option.place, need.duration)
+  }
+
   var options = List<Option>()
   for place in situation.town.serving(need.purpose) {
     if situation.can_visit(place, need.duration) {
@@ -55,6 +64,8 @@ fn options_for(need: Need, situation: Situation) -> List<Option> {
 // Returns when a character who stays put will first have an outing to leave for. If that isn't in
 // the next 24 hours, it returns their end, which is when to ask again.
 internal fn Habits.next_outing_time(self, needs: [Need], situation: Situation) -> Int {
+  claim result >= situation.now
+
   var soonest = situation.now + minutes_per_day
   for index, need in needs {
     ready = max(situation.now, @urges[index].ready_at(situation.is_out()))

@@ -1,6 +1,7 @@
 // What the clock allows a character to do next. Nothing here is random.
 
 import ./agenda { Appointment }
+import ./character { Need }
 import ./diary { Activity }
 import ./hours { Minutes, Span }
 import ./town { PlaceId, Town }
@@ -60,6 +61,8 @@ internal fn Situation.can_visit(self, place: PlaceId, duration: Minutes) -> Bool
 
 // Returns the first moment in the next 24 hours at which the character could leave for that visit.
 internal fn Situation.first_chance(self, place: PlaceId, duration: Minutes) -> Int? {
+  claim if result is some(chance) { chance >= @now }
+
   if @can_visit(place, duration) { return @now }
 
   // Waiting only helps if it means arriving just as the place opens.
@@ -88,4 +91,33 @@ internal fn Situation.pause(self) -> Step {
   }
 
   Step { place: @home, activity: :at_home, until: min(until, @leave_by(@home)) }
+}
+
+// Whether the next appointment can still be reached on time.
+internal spec fn Situation.is_on_time(self) -> Bool {
+  next = @next else return true
+  @now + @town.travel_time(@here, next.place) <= next.start < next.end
+}
+
+// Whether a step has a stay, and either keeps the next appointment or leaves time to reach it.
+internal spec fn Situation.allows(self, needs: [Need], step: Step) -> Bool {
+  arrival = @now + @town.travel_time(@here, step.place)
+  if step.until <= arrival { return false }
+  if step.activity is :commitment(index) {
+    return @next is some(next)
+      and index == next.commitment
+      and step.place == next.place
+      and arrival == next.start
+      and step.until == next.end
+  }
+
+  if @next is some(next) and step.until + @town.travel_time(step.place, next.place) > next.start {
+    return false
+  }
+
+  :outing(index) = step.activity else return true
+  index < needs.size
+    and @town.serves(step.place, needs[index].purpose)
+    and step.until == arrival + needs[index].duration
+    and every minute in arrival..step.until { @town.is_open_at(step.place, minute) }
 }

@@ -1,35 +1,72 @@
 // Grows one character's diary, a step at a time.
 
+part proofs/traveler
+
 import random { Rng }
-import ./agenda { agenda_for, next_appointment }
+import ./agenda { Appointment, agenda_for, can_be_kept, is_complete }
 import ./character { Character, Need, Problem }
-import ./diary { Diary }
+import ./diary { Diary, Entry }
 import ./habits { Habits }
 import ./hours { Day, minutes_per_day }
+import ./rules { follows_rules, misses_no_commitment, suits_need, takes_travel_time }
 import ./situation { Situation, Step, first_step }
-import ./town { Town }
+import ./town { PlaceId, Town }
 
 pub type DayCount = Day where it >= 1
 
 pub fn grow_diary(town: Town, character: Character, days: DayCount, take rng: Rng) -> Diary
     fails Problem {
+  claim if succeeds { follows_rules(town, character, result, days * 1440) }
+
   home = town.find(character.home) else fail Problem.unknown_place(character.home)
   refuse_unserved(town, character.needs)
   agenda = agenda_for(town, character.commitments, days)
-  end = days * minutes_per_day
-
-  var habits = Habits.new(character, rng)
-  var step = first_step(town, home, next_appointment(agenda, 0))
-  var diary = Diary.new(step.place, step.activity, step.until)
-  while step.until < end {
-    habits.record(character, step)
-    next = next_appointment(agenda, step.until)
-    situation = Situation { town, home, here: step.place, now: step.until, next }
-    step = next_step(edit habits, character.needs, situation)
-    write_step(edit diary, situation, step)
+  diary = live(town, character, home, agenda, days * minutes_per_day, Habits.new(character, rng))
+  prove every entry in diary.entries { misses_no_commitment(town, character, entry) } by {
+    agenda_is_enough(town, character, agenda, days, entry)
   }
 
-  diary.cut(end)
+  diary
+}
+
+fn live(
+  town: Town,
+  character: Character,
+  home: PlaceId,
+  agenda: [Appointment],
+  end: Int,
+  take habits: Habits,
+) -> Diary {
+  proved require end > 0 and can_be_kept(town, agenda)
+  claim result.end() == end
+  claim every entry in result.entries { is_sound(town, character.needs, agenda, entry, end) }
+
+  var step = first_step(town, home, agenda.get(0)), kept = 0
+  proof in_order(town, agenda)
+  var diary = Diary.new(step.place, step.activity, min(step.until, end))
+  while step.until < end {
+    invariant diary.end() == min(step.until, end)
+    invariant if step.until < end { ends_with_stay(diary, step.place, step.until) }
+    invariant every entry in diary.entries { is_sound(town, character.needs, agenda, entry, end) }
+    invariant is_between(
+      town,
+      agenda,
+      kept + if step.activity is :commitment(_) { 1 } else { 0 },
+      step,
+    )
+    decreases end - step.until
+
+    habits.record(character, step)
+    if step.activity is :commitment(_) { kept += 1 }
+    situation = Situation { town, home, here: step.place, now: step.until, next: agenda.get(kept) }
+    step = next_step(edit habits, character.needs, situation)
+    spec last = diary.last()
+    write_step(edit diary, situation, step, end)
+    prove every entry in diary.entries { is_sound(town, character.needs, agenda, entry, end) } by {
+      step_is_sound(character.needs, agenda, kept, situation, step, last, entry, end)
+    }
+  }
+
   diary
 }
 
@@ -42,6 +79,8 @@ fn refuse_unserved(town: Town, needs: [Need]) {
 
 // Commitments come first and needs second. Any other time passes until one of those calls.
 fn next_step(edit habits: Habits, needs: [Need], situation: Situation) -> Step {
+  claim if situation.is_on_time() { situation.allows(needs, result) }
+
   if situation.duty() is some(duty) { return duty }
   if habits.choose_outing(needs, situation) is some(outing) { return outing }
 
@@ -50,10 +89,22 @@ fn next_step(edit habits: Habits, needs: [Need], situation: Situation) -> Step {
   Step { ..pause, until: min(habits.next_outing_time(needs, paused), paused.leave_by(pause.place)) }
 }
 
-fn write_step(edit diary: Diary, situation: Situation, step: Step) {
-  if step.place != situation.here {
-    diary.add(:trip(situation.here, step.place), situation.arrival_at(step.place))
+// Whatever falls after `end` is left out.
+fn write_step(edit diary: Diary, situation: Situation, step: Step, end: Int) {
+  proved require ends_with_stay(diary, situation.here, situation.now) and situation.now < end
+  proved require situation.now + situation.town.travel_time(situation.here, step.place) < step.until
+  claim diary.end() == min(step.until, end)
+  claim if step.until < end { ends_with_stay(diary, step.place, step.until) }
+  claim every entry in diary.entries {
+    (old diary).entries.has(entry) or records(entry, (old diary).last(), situation, step, end)
   }
 
-  diary.add(:stay(step.place, step.activity), step.until)
+  arrival = situation.arrival_at(step.place)
+  if step.place != situation.here {
+    diary.add(:trip(situation.here, step.place), min(arrival, end))
+  }
+
+  if arrival < end {
+    diary.add(:stay(step.place, step.activity), min(step.until, end))
+  }
 }

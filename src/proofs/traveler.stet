@@ -1,0 +1,89 @@
+// Why a diary that's grown by allowed steps follows the rules.
+
+part of traveler
+
+// Whether a step ends after the first appointments, and in time for the next.
+spec fn is_between(town: Town, agenda: [Appointment], kept: Int, step: Step) -> Bool {
+  0 <= kept <= agenda.size
+    and (kept == 0 or agenda[kept - 1].end <= step.until)
+    and (kept == agenda.size
+      or step.until + town.travel_time(step.place, agenda[kept].place) <= agenda[kept].start)
+}
+
+spec fn is_sound(town: Town, needs: [Need], agenda: [Appointment], entry: Entry, end: Int) -> Bool {
+  takes_travel_time(town, entry, end)
+    and suits_need(town, needs, entry, end)
+    and keeps_to(agenda, entry)
+}
+
+// Whether an entry that shares a minute with an appointment is the stay that keeps it.
+spec fn keeps_to(agenda: [Appointment], entry: Entry) -> Bool {
+  every each in agenda {
+    if each.start < entry.end and entry.start < each.end {
+      entry.kind is :stay(place, :commitment(index))
+        and place == each.place
+        and index == each.commitment
+    }
+  }
+}
+
+spec fn ends_with_stay(diary: Diary, place: PlaceId, now: Int) -> Bool {
+  last = diary.entries[diary.entries.size - 1]
+  last.end == now and last.kind is :stay(here, _) and here == place
+}
+
+// Whether an entry is the step's trip, or its stay, or the last entry lengthened by its stay.
+spec fn records(entry: Entry, last: Entry, situation: Situation, step: Step, end: Int) -> Bool {
+  arrival = situation.now + situation.town.travel_time(situation.here, step.place)
+  if entry.kind == :trip(situation.here, step.place) {
+    return entry.start == situation.now and entry.end == min(arrival, end)
+  }
+
+  is_lengthened = arrival == last.end
+    and entry.start == last.start
+    and entry.kind == last.kind
+    and step.activity is not :outing(_)
+  entry.kind == :stay(step.place, step.activity)
+    and entry.end == min(step.until, end)
+    and (entry.start == arrival or is_lengthened)
+}
+
+proof fn in_order(town: Town, agenda: [Appointment]) {
+  require can_be_kept(town, agenda)
+  claim every j in 0..agenda.size {
+    every i in 0..j { agenda[i].end <= agenda[j].start }
+  }
+}
+
+proof fn step_is_sound(
+  needs: [Need],
+  agenda: [Appointment],
+  kept: Int,
+  situation: Situation,
+  step: Step,
+  last: Entry,
+  entry: Entry,
+  end: Int,
+) {
+  require can_be_kept(situation.town, agenda), 0 <= kept <= agenda.size
+  require kept == 0 or agenda[kept - 1].end <= situation.now
+  require situation.next == agenda.get(kept), situation.is_on_time(), situation.allows(needs, step)
+  require keeps_to(agenda, last), last.end == situation.now
+  claim if records(entry, last, situation, step, end) {
+    is_sound(situation.town, needs, agenda, entry, end)
+  }
+
+  in_order(situation.town, agenda)
+}
+
+proof fn agenda_is_enough(
+  town: Town,
+  character: Character,
+  agenda: [Appointment],
+  days: Day,
+  entry: Entry,
+) {
+  require is_complete(town, agenda, character.commitments, days), keeps_to(agenda, entry)
+  require 0 <= entry.start, entry.end <= days * 1440
+  claim misses_no_commitment(town, character, entry)
+}
