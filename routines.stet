@@ -58,6 +58,15 @@ pub fn grow(town: Town, characters: [Character], days: DayCount, edit rng: rando
     }
   }
 
+  claim if succeeds { result.occupancy.size == town.places.size }
+  claim if succeeds {
+    every place, total in result.occupancy {
+      total.minutes == occupancy.minutes_spent(result.diaries, place)
+    }
+  }
+
+  claim terminates
+
   var diaries = List<Diary>()
   for person in characters {
     grown = traveler.grow_diary(town, person, days, random.new(rng.next())) catch problem {

@@ -16,6 +16,9 @@ pub data Occupancy {
 
 // Returns the totals for each place.
 pub fn tally(place_count: Size, diaries: [Diary]) -> List<Occupancy> {
+  claim result.size == place_count
+  claim every place, total in result { total.minutes == minutes_spent(diaries, place) }
+
   var totals = List.filled(place_count, Occupancy {})
   for diary in diaries { add_diary(edit totals, diary) }
   for place, door in take doors(place_count, diaries) { totals[place].peak = peak(door) }
@@ -23,6 +26,11 @@ pub fn tally(place_count: Size, diaries: [Diary]) -> List<Occupancy> {
 }
 
 fn add_diary(edit totals: [Occupancy], diary: Diary) {
+  claim every place, total in totals {
+    total.minutes
+      == (old totals)[place].minutes + diary.entries.sum(entry => minutes_at(entry, place))
+  }
+
   for i, entry in diary.entries {
     :stay(place, _) = entry.kind else continue
     edit total = totals[place]
@@ -66,4 +74,13 @@ fn peak(take door: Door) -> Int {
   }
 
   most
+}
+
+// The length of all the stays at a place.
+pub spec fn minutes_spent(diaries: [Diary], place: Int) -> Int {
+  diaries.sum(diary => diary.entries.sum(entry => minutes_at(entry, place)))
+}
+
+spec fn minutes_at(entry: Entry, place: Int) -> Int {
+  if entry.kind is :stay(here, _) and here == place { entry.end - entry.start } else { 0 }
 }
