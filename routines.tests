@@ -159,3 +159,26 @@ test "exploring dies down, and a few favorites get most of the visits" {
 }
 
 expect meals_of_a_year(1) != meals_of_a_year(2)
+
+const longest: Minutes = (1 << 32) - 1
+
+test "the longest outing and the longest trip run to the diary's end" {
+  diary = diary_of(with_inn([Hours.daily(0, 0)]), ada(needs: [hunger(1, longest)]), 2)
+  expect diary.entries.last()?.kind == :stay(inn, :outing(0)) and diary.end() == 2 * 1440
+
+  places = [Place { name: "Home" }, Place { name: "Inn", purposes: ["food"] }]
+  far = diary_of(Town.new(places, (_, _) => longest), ada(needs: [hunger(1)]), 2)
+  expect outline(far) == [(0, :stay(home, :at_home)), (1, :trip(home, 1))]
+}
+
+test "the slowest need and the latest commitment leave a diary alone" {
+  person = ada([shift(Hours.once((1 << 32) - 1, at(9), at(17)))], [hunger(longest)])
+  expect outline(diary_of(with_inn([Hours.daily(0, 0)]), person, 30))
+    == [(0, :stay(home, :at_home))]
+}
+
+test "an empty town and an empty cast are allowed" {
+  var rng = random.new(1)
+  expect grow(Town.with_roads([], []), [], 1, edit rng) == Routines { diaries: [], occupancy: [] }
+  expect grow(village(), [], 1, edit rng).occupancy == [Occupancy {}, Occupancy {}]
+}
