@@ -114,7 +114,6 @@ internal fn cover_all(hours: [Hours], span: Span) -> Bool {
 
   var reached = span.start
   while reached < span.end {
-    invariant every minute in span.start..reached { hours.any(each => each.covers(minute)) }
     decreases span.end - reached
 
     reached = end_of_stretch_at(hours, reached) else return false

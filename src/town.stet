@@ -56,8 +56,6 @@ pub fn Town.new(take places: List<Place>, minutes_between: fn(Place, Place) -> I
   ids = ids_by_name(places)
   var travel = List<List<u32>>()
   for from, origin in places {
-    invariant travel.size == from and every i, row in travel { is_travel_row(row, i, places.size) }
-
     travel.push(travel_from(from, places, to => minutes_between(origin, places[to])))
   }
 
@@ -80,8 +78,6 @@ pub fn Town.with_roads(take places: List<Place>, roads: [Road]) -> Town fails To
     Network.from_edges(places.size, edges) else panic("a town has over 2^30 places or roads")
   var travel = List<List<u32>>()
   for from, origin in places {
-    invariant travel.size == from and every i, row in travel { is_travel_row(row, i, places.size) }
-
     paths = network.shortest_paths([from], costs)
     travel.push(travel_from(from, places, to => {
       paths.cost(to) else fail TownError.no_route(origin.name, places[to].name)

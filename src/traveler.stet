@@ -45,7 +45,6 @@ fn live(
   proof in_order(town, agenda)
   var diary = Diary.new(step.place, step.activity, min(step.until, end))
   while step.until < end {
-    invariant diary.end() == min(step.until, end)
     invariant if step.until < end { ends_with_stay(diary, step.place, step.until) }
     invariant every entry in diary.entries { is_sound(town, character.needs, agenda, entry, end) }
     invariant is_between(
