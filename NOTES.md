@@ -15,3 +15,22 @@ SPEC.md is a brief, so these were decided here. The owner may want them otherwis
 5. The more places a character knows, the less likely it is to try a new one.
 6. A place's occupancy totals agree with the diaries.
 7. The same inputs and random numbers give the same diaries.
+
+## Other rules that a user would notice
+- A diary begins at home. If the first commitment is under way, or can't be reached from home after a minute there, it begins at that commitment's place.
+- Weekly hours also apply to the Sunday night before day 0.
+- A need starts partly built up. Each time, it takes from three quarters to five quarters of its interval to fall due.
+- A character who is away from home acts on a need two thirds of the way to its being due.
+- The most pressing need is the one that's furthest along, relative to its own time to build up. A tie goes to the one that's listed first.
+- An outing meets only the need that it was for, even if the place serves others.
+- A character at home or waiting leaves at the first minute that an outing fits, which may mean arriving just as a place opens.
+- A new place's chance goes as 1 / (minutes away + 5)².
+- Only outings make a place known, and the places known for every purpose count together.
+- If the places that will do are all new, even a character with no curiosity explores.
+- Nobody goes home for less than 20 minutes, unless the next commitment is there.
+- Home and waiting ignore opening hours, as commitments do. A home that has purposes is open to everyone's outings.
+- A purpose in `meets` that the character has no need for is ignored, so that characters can share a commitment.
+- Commitments are read to a week past the diary's end. A clash in that week is refused too, and a later one isn't seen. So more days can change a diary's last entries only if an outing and its trips take over a week.
+- Characters don't affect each other, and places never fill up.
+- Names and purposes have to match exactly.
+- A length of time, a day's number and a curiosity are below 2^32.
