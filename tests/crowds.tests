@@ -1,0 +1,121 @@
+// Grows crowds of people who have the same plans, and looks at how their choices are spread.
+
+import random
+import routines { Character, Commitment, Diary, Entry, Hours, Need, Place, PlaceId, Town, at, grow }
+
+const home = 0
+const mill = 1
+const inn = 2
+
+// There's a home, a mill and these inns. A trip to or from an inn takes that many minutes, and one
+// between the home and the mill takes `commute`.
+fn town_with_inns(minutes_away: [Int], commute: Int = 10) -> Town {
+  inns = List.filled_by(minutes_away.size, i => Place { name: "{i}", purposes: ["food"] })
+  Town.new([Place { name: "Home" }, Place { name: "Mill" }] + inns, (from, to) => {
+    i = to.name.to_int() else from.name.to_int() else return commute
+    minutes_away[i]
+  })
+}
+
+const diner = Character {
+  name: "Ada",
+  home: "Home",
+  needs: [Need { purpose: "food", interval: 600, duration: 30 }],
+}
+
+fn crowd(town: Town, person: Character, size: Size, days: Int = 1) -> List<Diary> {
+  var rng = random.new(1)
+  grow(town, List.filled(size, person), days, edit rng).diaries
+}
+
+fn places_visited(diary: Diary) -> List<PlaceId> {
+  diary.entries.filter_map(entry => {
+    :stay(place, :outing(_)) = entry.kind else return none
+    some(place)
+  })
+}
+
+// In 2,000 tries or more, 0.045 is at least four standard deviations.
+fn is_about(hits: Int, tries: Int, chance: F64) -> Bool {
+  tries >= 2000 and (F64(hits) / F64(tries) - chance).abs() <= 0.045
+}
+
+test "people with the same plans live different days" {
+  diaries = crowd(town_with_inns([10, 10, 10]), diner, 50, days: 7)
+  for i, diary in diaries { expect not diaries[..i].has(diary) }
+}
+
+test "each character takes one of the caller's numbers, and its diary depends on no other" {
+  town = town_with_inns([10, 10, 10])
+  var rng = random.new(1)
+  together = grow(town, [diner, diner, diner], 7, edit rng).diaries
+
+  var skipping = random.new(1)
+  for _ in 0..2 { _ = skipping.next() }
+  expect grow(town, [diner], 7, edit skipping).diaries == [together[2]]
+  expect skipping.next() == rng.next()
+}
+
+test "the chance of exploring is curiosity / (curiosity + places known)" {
+  set_time_limit(120s)
+  curiosity = each(1, 2, 6)
+  town = town_with_inns(List.filled(12, 10))
+  var tries = List.filled(13, 0), explored = List.filled(13, 0)
+  for diary in crowd(town, Character { ..diner, curiosity }, 2000, days: 4) {
+    var known = Set<PlaceId>()
+    for place in places_visited(diary) {
+      tries[known.size] += 1
+      if not known.has(place) { explored[known.size] += 1 }
+      known.add(place)
+    }
+  }
+
+  for known in 1..=3 {
+    expect is_about(explored[known], tries[known], F64(curiosity) / F64(curiosity + known))
+  }
+}
+
+test "someone with no curiosity keeps to the first place that it tries" {
+  for diary in crowd(town_with_inns([10, 10, 10]), Character { ..diner, curiosity: 0 }, 50, 7) {
+    expect Set.of(places_visited(diary)).size == 1
+  }
+}
+
+test "a new place that's 5 minutes away draws four times as many as one that's 15" {
+  diaries = crowd(town_with_inns([5, 15]), diner, 2000)
+  expect is_about(diaries.count(diary => places_visited(diary)[0] == inn), diaries.size, 0.8)
+}
+
+fn shift(from: Int, until: Int) -> Commitment {
+  Commitment { place: "Mill", hours: Hours.daily(from, until) }
+}
+
+// Everyone is fed until 01:00. The need then falls due 450 to 750 minutes later, and two thirds of
+// that is 300 to 500.
+fn mill_worker(later_shift: Commitment) -> Character {
+  Character {
+    ..diner,
+    commitments: [Commitment { ..shift(at(0), at(1)), meets: ["food"] }, later_shift],
+  }
+}
+
+fn first_trip(diary: Diary) -> Entry {
+  diary.entries.first_where(entry => entry.kind is :trip(_, _)) else panic("nobody stays all day")
+}
+
+test "someone whose need is two thirds of the way there meets it on the way home" {
+  (minutes_since_fed, destination) = each((299, home), (500, inn))
+  worker = mill_worker(shift(at(1), at(1) + minutes_since_fed))
+  for diary in crowd(town_with_inns([10]), worker, 200) {
+    expect first_trip(diary).kind == :trip(mill, destination)
+  }
+}
+
+test "someone who is waiting leaves when a need is two thirds of the way there" {
+  // Home is too far for the break between the shifts.
+  diaries = crowd(town_with_inns([10], commute: 600), mill_worker(shift(at(20), at(23))), 2000)
+  expect diaries.all(diary => first_trip(diary).kind == :trip(mill, inn))
+
+  waits = diaries.map(diary => first_trip(diary).start - at(1))
+  expect waits.min() == 300 and waits.max() == 500
+}
