@@ -1,30 +1,12 @@
 // Checks the rules in NOTES.md a minute at a time, without the package's own arithmetic.
 
 import random
-import routines { Character, Diary, Entry, Hours, Occupancy, Routines, Weekday, grow }
-import ./worlds { World, id_of, make_world }
+import routines { Character, Diary, Entry, Occupancy, PlaceId, Routines, grow }
+import ./plans { Plans }
+import ./worlds { World, calendar, id_of, make_world }
 
 const days = 3
 const end = days * 1440
-
-// Which minutes of the first `day_count` days these hours cover.
-fn calendar(hours: Hours, day_count: Int) -> List<Bool> {
-  var covered = List.filled(day_count * 1440, false)
-  for day in -1..day_count {
-    begins = match hours.days {
-      :weekly(weekdays) => weekdays.has(Weekday.all[(day + 7) % 7])
-      :once(date) => date == day
-    }
-
-    if not begins { continue }
-    for minute in day * 1440 + hours.from..day * 1440 + hours.from + 1440 {
-      if 0 <= minute < covered.size { covered[minute] = true }
-      if (minute + 1441) % 1440 == hours.until { break }
-    }
-  }
-
-  covered
-}
 
 // Whether someone would have to be at two commitments at once, or between them too quickly. The
 // commitments of the week after the diary count too.
@@ -89,6 +71,71 @@ fn check_stays(world: World, person: Character, diary: Diary) {
   }
 }
 
+// The minutes at which a character chooses to pass the time at home or waiting, and where it is
+// then. Someone who has made a trip to do that is bound to stay a little while.
+fn idle_moments(diary: Diary) -> List<(Int, PlaceId)> {
+  var moments = List<(Int, PlaceId)>()
+  for i, entry in diary.entries {
+    :stay(place, activity) = entry.kind else continue
+    if activity is not (:at_home | :waiting) { continue }
+
+    var least_stay = if i == 0 { 1 } else { 0 }
+    if i > 0 and diary.entries[i - 1].kind is :trip(from, _) {
+      moments.push((diary.entries[i - 1].start, from))
+      least_stay = if activity is :at_home { 20 } else { 1 }
+    }
+
+    for minute in entry.start + least_stay..entry.end { moments.push((minute, place)) }
+  }
+
+  moments
+}
+
+// When the diary last shows a need being met, up to this minute.
+fn last_met(person: Character, diary: Diary, need: Int, minute: Int) -> Int? {
+  diary.entries.last_where(entry => {
+    entry.end <= minute and match entry.kind {
+      :stay(_, :outing(chosen)) => chosen == need
+      :stay(_, :commitment(kept)) => person.commitments[kept].meets.has(person.needs[need].purpose)
+      else => false
+    }
+  })?.end
+}
+
+// Whatever the random numbers were, a need falls due within five quarters of its interval.
+fn check_goes_out_when_it_can(world: World, person: Character, diary: Diary) {
+  plans = Plans.new(world, person, days)
+  for (minute, here) in idle_moments(diary) {
+    for index, need in person.needs {
+      waited = minute - (last_met(person, diary, index, minute) else 0)
+      thirds = if here == id_of(person.home) { 3 } else { 2 }
+      if 12 * waited >= thirds * 5 * need.interval {
+        expect plans.places_for(need, here, minute).is_empty()
+      }
+    }
+  }
+}
+
+// Nor does it fall due in less than three quarters. Each outing also has to fit as a whole, even
+// one that the diary's end cuts short.
+fn check_goes_out_only_when_it_should(world: World, person: Character, diary: Diary) {
+  plans = Plans.new(world, person, days)
+  for i, entry in diary.entries {
+    :stay(place, :outing(index)) = entry.kind else continue
+    (left_at, from) = match diary.entries[i - 1].kind {
+      :trip(origin, _) => (diary.entries[i - 1].start, origin)
+      :stay(_, _) => (entry.start, place)
+    }
+
+    need = person.needs[index]
+    expect plans.places_for(need, from, left_at).has(place)
+    if last_met(person, diary, index, left_at) is some(met) {
+      thirds = if from == id_of(person.home) { 3 } else { 2 }
+      expect 12 * (left_at - met) >= thirds * 3 * need.interval
+    }
+  }
+}
+
 fn is_at(diary: Diary, minute: Int, place: Int) -> Bool {
   diary.at(minute)?.kind is some(:stay(here, _)) and here == place
 }
@@ -133,6 +180,17 @@ test "the rules hold in made-up worlds, and only a real clash is refused" {
 
   expect grown.occupancy
     == List.filled_by(world.town.places.size, place => count_heads(grown.diaries, place))
+}
+
+test "in made-up worlds, characters go out when they can, and not before they need to" {
+  set_time_limit(120s)
+  var rng = random.new(each(0..150))
+  world = make_world(edit rng)
+  people = world.characters.filter(person => not has_clash(world, person))
+  for i, diary in run(world, people, days, 2).diaries {
+    check_goes_out_when_it_can(world, people[i], diary)
+    check_goes_out_only_when_it_should(world, people[i], diary)
+  }
 }
 
 test "the made-up worlds have plenty of clashes, outings and waits" {

@@ -26,6 +26,25 @@ pub fn make_world(edit rng: Rng) -> World {
 // A place's name is its position.
 pub fn id_of(name: Str) -> Int { name.to_int() else panic("a place's name is a number") }
 
+// Which minutes of the first `day_count` days these hours cover.
+pub fn calendar(hours: Hours, day_count: Int) -> List<Bool> {
+  var covered = List.filled(day_count * 1440, false)
+  for day in -1..day_count {
+    begins = match hours.days {
+      :weekly(weekdays) => weekdays.has(Weekday.all[(day + 7) % 7])
+      :once(date) => date == day
+    }
+
+    if not begins { continue }
+    for minute in day * 1440 + hours.from..day * 1440 + hours.from + 1440 {
+      if 0 <= minute < covered.size { covered[minute] = true }
+      if (minute + 1441) % 1440 == hours.until { break }
+    }
+  }
+
+  covered
+}
+
 // The first place has every purpose, so that no need is refused.
 fn make_place(id: Int, edit rng: Rng) -> Place {
   served = if id == 0 { purposes.size } else { rng.below(3) }

@@ -1,0 +1,53 @@
+// Answers questions about one character's time by looking at each minute, without the package's own
+// arithmetic.
+
+import routines { Character, Need, PlaceId }
+import ./worlds { World, calendar, id_of }
+
+// The next minute of a commitment, which has this position in the character's list.
+pub data Duty { minute: Int, commitment: Int, place: PlaceId }
+
+pub type Plans {
+  world: World,
+  // For each place, whether it's open in each minute.
+  open: List<List<Bool>>,
+  // For each minute, the first duty from then on.
+  duties: List<Duty?>,
+}
+
+// In a made-up world, two more days are enough for any outing and its trips.
+pub fn Plans.new(world: World, person: Character, days: Int) -> Plans {
+  minutes = (days + 2) * 1440
+  open = world.town.places.map(place => {
+    calendars = place.open.map(hours => calendar(hours, days + 2))
+    List.filled_by(minutes, minute => calendars.any(covered => covered[minute]))
+  })
+
+  calendars = person.commitments.map(commitment => calendar(commitment.hours, days + 2))
+  var duties = List<Duty?>.filled(minutes, none), next: Duty? = none
+  for minute in reverse 0..minutes {
+    if calendars.find_where(covered => covered[minute]) is some(commitment) {
+      next = Duty { minute, commitment, place: id_of(person.commitments[commitment].place) }
+    }
+
+    duties[minute] = next
+  }
+
+  Plans { world, open, duties }
+}
+
+// Whether someone who is at this place until `minute` is in time for the first duty from `now` on.
+pub fn Plans.is_in_time(self, now: Int, place: PlaceId, minute: Int) -> Bool {
+  duty = @duties[now] else return true
+  minute + @world.travel[place][duty.place] <= duty.minute
+}
+
+// The places that would do for an outing that leaves now.
+pub fn Plans.places_for(self, need: Need, here: PlaceId, now: Int) -> List<PlaceId> {
+  List.filled_by(@open.size, place => PlaceId(place)).filter(place => {
+    start = now + @world.travel[here][place]
+    @world.town.places[place].purposes.has(need.purpose)
+      and @open[place][start..start + need.duration].all(is_open => is_open)
+      and @is_in_time(now, place, start + need.duration)
+  })
+}
