@@ -36,6 +36,8 @@ pub fn Plans.new(world: World, person: Character, days: Int) -> Plans {
   Plans { world, open, duties }
 }
 
+pub fn Plans.duty_from(self, now: Int) -> Duty? { @duties[now] }
+
 // Whether someone who is at this place until `minute` is in time for the first duty from `now` on.
 pub fn Plans.is_in_time(self, now: Int, place: PlaceId, minute: Int) -> Bool {
   duty = @duties[now] else return true

@@ -2,6 +2,7 @@
 
 import random
 import routines { Character, Diary, Entry, Occupancy, PlaceId, Routines, grow }
+import ./model
 import ./plans { Plans }
 import ./worlds { World, calendar, id_of, make_world }
 
@@ -190,6 +191,22 @@ test "in made-up worlds, characters go out when they can, and not before they ne
   for i, diary in run(world, people, days, 2).diaries {
     check_goes_out_when_it_can(world, people[i], diary)
     check_goes_out_only_when_it_should(world, people[i], diary)
+  }
+}
+
+test "in made-up worlds, every minute is the one that the plain model gives" {
+  set_time_limit(120s)
+  seed = each(0..300)
+  var rng = random.new(seed)
+  world = make_world(edit rng)
+  people = world.characters.filter(person => not has_clash(world, person))
+
+  var seeds = random.new(seed)
+  for i, diary in run(world, people, days, seed).diaries {
+    minutes = model.live(world, people[i], days, random.new(seeds.next()))
+    for minute, kind in minutes {
+      expect (minute, diary.at(minute)?.kind) == (minute, some(kind))
+    }
   }
 }
 

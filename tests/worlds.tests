@@ -66,7 +66,8 @@ fn make_hours(length: Int, edit rng: Rng) -> Hours {
 }
 
 fn make_character(place_count: Int, edit rng: Rng) -> Character {
-  needs = rng.sample(purposes, rng.below(4)).map(purpose => {
+  // Two needs may have one purpose.
+  needs = rng.sample(purposes + purposes, rng.below(4)).map(purpose => {
     Need { purpose, interval: rng.between(1, 900), duration: make_minutes(edit rng) }
   })
 
@@ -75,5 +76,6 @@ fn make_character(place_count: Int, edit rng: Rng) -> Character {
     Commitment { place: "{rng.below(place_count)}", hours, meets: rng.sample(purposes, 1) }
   })
 
-  Character { name: "Ada", home: "{rng.below(place_count)}", needs, commitments, curiosity: 2 }
+  home = "{rng.below(place_count)}"
+  Character { name: "Ada", home, needs, commitments, curiosity: rng.below(5) }
 }

@@ -1,0 +1,150 @@
+// A slow, plain character, who follows README.md and NOTES.md and decides afresh every minute.
+//
+// It shares no code with the package, but it draws random numbers in the same order. So a change to
+// that order, which would give every user's seed other diaries, shows up as a difference too.
+
+import random { Rng }
+import routines { Activity, Character, Kind, PlaceId }
+import ./plans { Duty, Plans }
+import ./worlds { World, id_of }
+
+data Urge { met: Int, length: Int }
+
+data Life {
+  world: World,
+  person: Character,
+  plans: Plans,
+  rng: Rng,
+  home: PlaceId,
+  here: PlaceId,
+  urges: List<Urge> = [],
+  // The place of each outing so far.
+  outings: List<PlaceId> = [],
+  minutes: List<Kind> = [],
+}
+
+// Returns what the character is doing in each minute.
+pub fn live(world: World, person: Character, days: Int, take rng: Rng) -> List<Kind> {
+  home = id_of(person.home)
+  var life = Life { world, person, plans: Plans.new(world, person, days), rng, home, here: home }
+  for need in person.needs {
+    met = -life.rng.below(need.interval)
+    life.urges.push(life.new_urge(met, need.interval))
+  }
+
+  life.begin()
+  while life.now() < days * 1440 { life.decide() }
+  life.minutes[..days * 1440]
+}
+
+fn Life.now(self) -> Int { @minutes.size }
+
+fn Life.minutes_to(self, place: PlaceId) -> Int { @world.travel[@here][place] }
+
+fn Life.go(edit self, place: PlaceId) {
+  @minutes.grow_by(@minutes_to(place), :trip(@here, place))
+  @here = place
+}
+
+fn Life.stay(edit self, activity: Activity, length: Int) {
+  @minutes.grow_by(length, :stay(@here, activity))
+}
+
+fn Life.begin(edit self) {
+  if @plans.is_in_time(0, @home, 1) {
+    @stay(:at_home, 1)
+  } else if @plans.duty_from(0) is some(duty) {
+    @here = duty.place
+    if duty.minute > 0 { @stay(:waiting, 1) }
+  }
+}
+
+fn Life.decide(edit self) {
+  if @plans.duty_from(@now()) is some(duty) and not @plans.is_in_time(@now(), @here, @now() + 1) {
+    @attend(duty)
+  } else if @most_pressing_need() is some(index) {
+    @go_out(index)
+  } else {
+    @pass_time()
+  }
+}
+
+fn Life.attend(edit self, duty: Duty) {
+  @go(duty.place)
+  while @plans.duty_from(@now()) == Duty { ..duty, minute: @now() } {
+    @stay(:commitment(duty.commitment), 1)
+  }
+
+  meets = copy @person.commitments[duty.commitment].meets
+  for index in 0..@urges.size {
+    if meets.has(@person.needs[index].purpose) { @meet(index) }
+  }
+}
+
+fn Life.most_pressing_need(self) -> Int? {
+  var best: Int? = none
+  for index, urge in @urges {
+    waited = @now() - urge.met
+    thirds = if @here == @home { 3 } else { 2 }
+    if 3 * waited < thirds * urge.length { continue }
+    if @plans.places_for(@person.needs[index], @here, @now()).is_empty() { continue }
+
+    rival = @urges[best else index]
+    if best is none or waited * rival.length > (@now() - rival.met) * urge.length { best = index }
+  }
+
+  best
+}
+
+fn Life.go_out(edit self, index: Int) {
+  place = @choose(@plans.places_for(@person.needs[index], @here, @now()))
+  @go(place)
+  @stay(:outing(index), @person.needs[index].duration)
+  @outings.push(place)
+  @meet(index)
+}
+
+fn Life.choose(edit self, places: [PlaceId]) -> PlaceId {
+  known = places.filter(place => @outings.has(place))
+  new = places.filter(place => not @outings.has(place))
+  if not known.is_empty() and (new.is_empty() or not @rolls_to_explore()) {
+    weights = known.map(place => F64(@outings.count(each => each == place)))
+    return known[@rng.weighted(weights) else panic("a known place has had a visit")]
+  }
+
+  weights = new.map(place => 1.0 / F64((@minutes_to(place) + 5).pow(2)))
+  new[@rng.weighted(weights) else panic("some place will do")]
+}
+
+fn Life.rolls_to_explore(edit self) -> Bool {
+  chance = F64(@person.curiosity) / F64(@person.curiosity + Set.of(@outings).size)
+  F64(u32.wrap(@rng.next())) / F64(1 << 32) < chance
+}
+
+fn Life.pass_time(edit self) {
+  if @here == @home { return @stay(:at_home, 1) }
+  if @minutes.last() is some(:stay(_, :waiting)) { return @stay(:waiting, 1) }
+
+  arrival = @now() + @minutes_to(@home)
+  var rest = 20
+  if @plans.duty_from(@now()) is some(duty)
+      and not @plans.is_in_time(@now(), @home, arrival + rest) {
+    if duty.place != @home {
+      @go(duty.place)
+      return @stay(:waiting, 1)
+    }
+
+    rest = duty.minute - arrival
+  }
+
+  @go(@home)
+  @stay(:at_home, rest)
+}
+
+fn Life.meet(edit self, index: Int) {
+  @urges[index] = @new_urge(@now(), @person.needs[index].interval)
+}
+
+fn Life.new_urge(edit self, met: Int, interval: Int) -> Urge {
+  Urge { met, length: @rng.between((3 * interval).ceil_div(4), 5 * interval / 4) }
+}
