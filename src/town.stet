@@ -39,11 +39,17 @@ pub type Town {
   travel: List<List<u32>>,
 }
   claim every name, id in @ids { @is_named(id, name) }
+  claim every id, place in @places { @ids.get(place.name) == id }
   claim every purpose, group in @ids_by_purpose {
     every id in group { @serves(id, purpose) }
   }
+  claim every id, place in @places { is_grouped(@ids_by_purpose, id, place.purposes) }
   claim @travel.size == @places.size
   claim every from, row in @travel { is_travel_row(row, from, @places.size) }
+
+spec fn is_grouped(groups: Map<Text, List<PlaceId>>, id: Int, purposes: [Text]) -> Bool {
+  every purpose in purposes { groups.get(purpose) is some(group) and group.has(id) }
+}
 
 spec fn is_travel_row(row: [u32], from: Int, place_count: Int) -> Bool {
   row.size == place_count and every to, minutes in row { (minutes == 0) == (to == from) }
@@ -53,9 +59,25 @@ spec fn is_travel_row(row: [u32], from: Int, place_count: Int) -> Bool {
 // one way than the other. A trip has to take at least a minute, or no diary could show it.
 pub fn Town.new(take places: List<Place>, minutes_between: fn(Place, Place) -> Int) -> Town
     fails TownError {
+  claim if succeeds { result.places == old places }
+  claim if succeeds {
+    every from, origin in result.places {
+      every to, destination in result.places {
+        to == from or result.travel_time(from, to) == minutes_between(origin, destination)
+      }
+    }
+  }
+
   ids = ids_by_name(places)
   var travel = List<List<u32>>()
   for from, origin in places {
+    invariant travel.size == from
+    invariant every done, row in travel {
+      row.size == places.size and every to, minutes in row {
+        to == done or minutes == minutes_between(places[done], places[to])
+      }
+    }
+
     travel.push(travel_from(from, places, to => minutes_between(origin, places[to])))
   }
 
@@ -92,6 +114,10 @@ fn ids_by_name(places: [Place]) -> Map<Text, PlaceId> {
     every name, id in result { id < places.size and places[id].name == name }
   }
 
+  claim if succeeds {
+    every id, place in places { result.get(place.name) == id }
+  }
+
   var ids = Map<Text, PlaceId>()
   for id, place in places {
     if ids.has(place.name) { fail TownError.duplicate_place(place.name) }
@@ -106,9 +132,21 @@ fn group_by_purpose(places: [Place]) -> Map<Text, List<PlaceId>> {
     every id in group { id < places.size and places[id].purposes.has(purpose) }
   }
 
+  claim every id, place in places { is_grouped(result, id, place.purposes) }
+
   var groups = Map<Text, List<PlaceId>>()
   for id, place in places {
-    for purpose in Set.of(place.purposes) { groups.get_or_insert(purpose, []).push(id) }
+    invariant every earlier in 0..id { is_grouped(groups, earlier, places[earlier].purposes) }
+
+    purposes = Set.of(place.purposes)
+    for purpose in purposes {
+      invariant every earlier in 0..id { is_grouped(groups, earlier, places[earlier].purposes) }
+      invariant every each in place.purposes {
+        _rest.has(each) or (groups.get(each) is some(group) and group.has(id))
+      }
+
+      groups.get_or_insert(purpose, []).push(id)
+    }
   }
 
   groups
@@ -139,6 +177,9 @@ fn travel_from(
 // Returns the place that has exactly this name.
 pub fn Town.find(self, name: Str) -> PlaceId? {
   claim if result is some(id) { @is_named(id, name) }
+  claim every id, place in @places {
+    if place.name == name { result == id }
+  }
 
   @ids.get(name)
 }
@@ -152,6 +193,9 @@ pub fn Town.minutes_between(self, from: PlaceId, to: PlaceId) -> Int {
 
 internal fn Town.serving(self, purpose: Str) -> [PlaceId] {
   claim every id in result { @serves(id, purpose) }
+  claim every id in 0..@places.size {
+    if @serves(id, purpose) { result.has(id) }
+  }
 
   @ids_by_purpose.get(purpose) else []
 }
