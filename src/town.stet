@@ -1,5 +1,7 @@
 // The places that characters can go, and how long it takes to get from each to each.
 
+part proofs/town
+
 import graph { Network }
 
 import ./hours { Hours, Minutes, Span, cover_all }
@@ -86,27 +88,64 @@ pub fn Town.new(take places: List<Place>, minutes_between: fn(Place, Place) -> I
 
 // Makes a town in which every trip takes the quickest route along these roads.
 pub fn Town.with_roads(take places: List<Place>, roads: [Road]) -> Town fails TownError {
-  ids = ids_by_name(places)
-  var edges = List<(Int, Int)>(), costs = List<u32>()
-  for road in roads {
-    from = ids.get(road.from) else fail TownError.road_to_nowhere(road.from)
-    to = ids.get(road.to) else fail TownError.road_to_nowhere(road.to)
-    edges.push((from, to))
-    if not road.is_one_way { edges.push((to, from)) }
-    costs.grow_to(edges.size, u32(road.minutes))
+  claim if succeeds { result.places == old places }
+  claim if succeeds {
+    every from in 0..result.places.size {
+      is_quickest(result.places, roads, from, result.travel_times(from))
+    }
   }
 
+  ids = ids_by_name(places)
+  lanes = lanes_of(places, ids, roads)
   network =
-    Network.from_edges(places.size, edges) else panic("a town has over 2^30 places or roads")
+    Network.from_edges(places.size, lanes.ends) else panic("a town has over 2^30 places or roads")
   var travel = List<List<u32>>()
-  for from, origin in places {
-    paths = network.shortest_paths([from], costs)
-    travel.push(travel_from(from, places, to => {
-      paths.cost(to) else fail TownError.no_route(origin.name, places[to].name)
-    }))
+  for from in 0..places.size {
+    invariant travel.size == from
+    invariant every done, row in travel {
+      is_travel_row(row, done, places.size) and is_quickest(places, roads, done, row)
+    }
+
+    row = quickest_from(from, places, network, lanes)
+    proof lanes_are_enough(places, roads, lanes, from, row)
+    travel.push(row)
   }
 
   Town { ids, ids_by_purpose: group_by_purpose(places), places, travel }
+}
+
+// Each way that a road can be taken, as the places that it joins and its time.
+data Lanes { ends: List<(Int, Int)> = [], minutes: List<u32> = [] }
+
+fn lanes_of(places: [Place], ids: Map<Text, PlaceId>, roads: [Road]) -> Lanes {
+  proved require every name, id in ids { id < places.size and places[id].name == name }
+  proved require every id, place in places { ids.get(place.name) == id }
+  claim if succeeds { are_lanes_of(result, places, roads) }
+
+  var lanes = Lanes {}
+  for done, road in roads {
+    invariant are_lanes_of(lanes, places, roads[..done])
+
+    from = ids.get(road.from) else fail TownError.road_to_nowhere(road.from)
+    to = ids.get(road.to) else fail TownError.road_to_nowhere(road.to)
+    lanes.ends.push((from, to))
+    if not road.is_one_way { lanes.ends.push((to, from)) }
+    lanes.minutes.grow_to(lanes.ends.size, u32(road.minutes))
+  }
+
+  lanes
+}
+
+fn quickest_from(from: PlaceId, places: [Place], network: Network, lanes: Lanes) -> List<u32> {
+  require from < network.graph.node_count
+  proved require Network.from_edges(places.size, lanes.ends) == network
+  claim if succeeds { is_travel_row(result, from, places.size) }
+  claim if succeeds { is_quickest_by_lanes(lanes, from, result) }
+
+  paths = network.shortest_paths([from], lanes.minutes)
+  travel_from(from, places, to => {
+    paths.cost(to) else fail TownError.no_route(places[from].name, places[to].name)
+  })
 }
 
 fn ids_by_name(places: [Place]) -> Map<Text, PlaceId> {
@@ -225,4 +264,28 @@ pub spec fn Town.travel_time(self, from: PlaceId, to: PlaceId) -> Int {
 
   if from < @places.size and to < @places.size { return @travel[from][to] }
   if from == to { 0 } else { 1 }
+}
+
+pub spec fn Town.travel_times(self, from: Int) -> [u32] { @travel.get(from) else [] }
+
+// Whether these are the times of the quickest routes from a place. No road is a short cut, and
+// every other place's time is that of some neighbor plus the road from there.
+pub spec fn is_quickest(places: [Place], roads: [Road], origin: Int, times: [u32]) -> Bool {
+  times.size == places.size and every to in 0..places.size {
+    (every from in 0..places.size {
+      every road in roads {
+        if road.leads(places[from], places[to]) { times[to] <= times[from] + road.minutes }
+      }
+    })
+      and (to == origin or any from in 0..places.size {
+        any road in roads {
+          road.leads(places[from], places[to]) and times[to] == times[from] + road.minutes
+        }
+      })
+  }
+}
+
+pub spec fn Road.leads(self, from: Place, to: Place) -> Bool {
+  (@from == from.name and @to == to.name)
+    or (not @is_one_way and @from == to.name and @to == from.name)
 }

@@ -55,3 +55,35 @@ test "a route can't add up to more than a trip may take" {
   longest = Road { from: "Inn", to: "Stall", minutes: (1 << 32) - 1 }
   expect Town.with_roads(places(), [lane, longest]) fails :bad_travel_time("Hill", "Stall", _)
 }
+
+type Stop = Int where 0 <= it < 3
+type ShortTime = Int where 1 <= it <= 9
+
+test "roads are refused only if they leave a place out of reach" (
+  ways: List<(Stop, Stop, ShortTime, Bool)>,
+) {
+  names = places().map(place => place.name)
+  roads = ways.map(((from, to, minutes, is_one_way)) => {
+    Road { from: names[from], to: names[to], minutes, is_one_way }
+  })
+
+  // With three places, a route is one road or two.
+  no_road = 100
+  var direct =
+    List.filled_by(3, from => List.filled_by(3, to => if to == from { 0 } else { no_road }))
+  for (from, to, minutes, is_one_way) in ways {
+    direct[from][to] = min(direct[from][to], minutes)
+    if not is_one_way { direct[to][from] = min(direct[to][from], minutes) }
+  }
+
+  quickest = direct.map(row => List.filled_by(3, to => {
+    min(row[0] + direct[0][to], min(row[1] + direct[1][to], row[2] + direct[2][to]))
+  }))
+
+  if quickest.any(row => row.any(minutes => minutes >= no_road)) {
+    expect Town.with_roads(places(), roads) fails :no_route(_, _)
+  } else {
+    expect Town.with_roads(places(), roads).travel.map(row => row.map(minutes => Int(minutes)))
+      == quickest
+  }
+}
