@@ -22,28 +22,51 @@ pub data Hours { days: Days, from: TimeOfDay, until: TimeOfDay }
 internal data Span { start: Int, end: Int }
 
 pub fn Hours.weekly(days: [Weekday], from: TimeOfDay, until: TimeOfDay) -> Hours {
+  claim result.from == from and result.until == until
+  claim every day: Int {
+    result.days.includes(day) == any weekday in days { falls_on(day, weekday) }
+  }
+
   Hours { days: :weekly(copy days), from, until }
 }
 
 pub fn Hours.daily(from: TimeOfDay, until: TimeOfDay) -> Hours {
+  claim result.from == from and result.until == until
+  claim every day: Int { result.days.includes(day) }
+
   Hours.weekly(Weekday.all, from, until)
 }
 
 pub fn Hours.weekdays(from: TimeOfDay, until: TimeOfDay) -> Hours {
+  claim result.from == from and result.until == until
+  claim every day: Int { result.days.includes(day) == (day.floor_mod(7) < 5) }
+
   Hours.weekly([:monday, :tuesday, :wednesday, :thursday, :friday], from, until)
 }
 
 pub fn Hours.weekends(from: TimeOfDay, until: TimeOfDay) -> Hours {
+  claim result.from == from and result.until == until
+  claim every day: Int { result.days.includes(day) == (day.floor_mod(7) >= 5) }
+
   Hours.weekly([:saturday, :sunday], from, until)
 }
 
 pub fn Hours.once(day: Day, from: TimeOfDay, until: TimeOfDay) -> Hours {
+  claim result.from == from and result.until == until
+  claim every other: Int { result.days.includes(other) == (other == day) }
+
   Hours { days: :once(day), from, until }
 }
 
-fn weekday_of(day: Int) -> Weekday { Weekday.all[day.floor_mod(7)] }
+fn weekday_of(day: Int) -> Weekday {
+  claim falls_on(day, result)
+
+  Weekday.all[day.floor_mod(7)]
+}
 
 fn Days.has(self, day: Int) -> Bool {
+  claim result == @includes(day)
+
   match self {
     :weekly(weekdays) => weekdays.has(weekday_of(day))
     :once(date) => day == date
@@ -54,8 +77,27 @@ fn Days.has(self, day: Int) -> Bool {
 pub spec fn Hours.covers(self, minute: Int) -> Bool {
   day = minute.floor_div(1440)
   time = minute.floor_mod(1440)
-  if @from < @until { return @days.has(day) and @from <= time < @until }
-  (@days.has(day) and time >= @from) or (@days.has(day - 1) and time < @until)
+  if @from < @until { return @days.includes(day) and @from <= time < @until }
+  (@days.includes(day) and time >= @from) or (@days.includes(day - 1) and time < @until)
+}
+
+pub spec fn Days.includes(self, day: Int) -> Bool {
+  match self {
+    :weekly(weekdays) => any weekday in weekdays { falls_on(day, weekday) }
+    :once(date) => day == date
+  }
+}
+
+pub spec fn falls_on(day: Int, weekday: Weekday) -> Bool {
+  day.floor_mod(7) == match weekday {
+    :monday => 0
+    :tuesday => 1
+    :wednesday => 2
+    :thursday => 3
+    :friday => 4
+    :saturday => 5
+    :sunday => 6
+  }
 }
 
 // Returns the stretch that begins on this day, if one does.
