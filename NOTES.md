@@ -11,7 +11,7 @@ SPEC.md is a brief, so these were decided here. The owner may want them otherwis
 1. Every minute of a diary belongs to exactly one stay or trip.
 2. Nobody teleports: a trip starts where the last stay ended, takes its travel time, and leads to the next stay.
 3. Nobody misses a minute of a commitment.
-4. An outing is to a place that serves the need, and that is open for the whole stay.
+4. An outing is to a place that serves the need, and that is open for the whole stay. It leaves time to reach the next commitment, even one after the diary's end.
 5. The more places a character knows, the less likely it is to try a new one.
 6. A place's occupancy totals agree with the diaries.
 7. The same inputs and random numbers give the same diaries.
@@ -30,7 +30,7 @@ SPEC.md is a brief, so these were decided here. The owner may want them otherwis
 - Nobody goes home for less than 20 minutes, unless the next commitment is there.
 - Home and waiting ignore opening hours, as commitments do. A home that has purposes is open to everyone's outings.
 - A purpose in `meets` that the character has no need for is ignored, so that characters can share a commitment.
-- Commitments are read to a week past the diary's end. A clash in that week is refused too, and a later one isn't seen. So more days can change a diary's last entries only if an outing and its trips take over a week.
+- Commitments are read to a week past the diary's end, or if none begins in that week, through the day of the next one. A clash in that time is refused too, and a later one isn't seen. So more days can get a run refused, but can't change what had happened.
 - Characters don't affect each other, and places never fill up.
 - Names and purposes have to match exactly.
 - A length of time, a day's number and a curiosity are below 2^32.

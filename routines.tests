@@ -182,3 +182,15 @@ test "an empty town and an empty cast are allowed" {
   expect grow(Town.with_roads([], []), [], 1, edit rng) == Routines { diaries: [], occupancy: [] }
   expect grow(village(), [], 1, edit rng).occupancy == [Occupancy {}, Occupancy {}]
 }
+
+test "an outing has to leave time for a commitment that's long after the diary's end" {
+  (day, count) = each((9, 0), (11, 1))
+  person = ada([shift(Hours.once(day, at(9), at(17)))], [hunger(60, duration: 10 * 1440)])
+  expect outings(diary_of(with_inn([Hours.daily(0, 0)]), person)).size == count
+}
+
+test "a character sets out in time for a commitment that's over a week's travel away" {
+  town = Town.new([Place { name: "Home" }, Place { name: "Mill" }], (_, _) => 20 * 1440)
+  expect outline(diary_of(town, ada([shift(Hours.once(20, at(9), at(17)))])))
+    == [(0, :stay(home, :at_home)), (at(9), :trip(home, mill))]
+}

@@ -8,22 +8,19 @@ import ./town { PlaceId, Town }
 // One occurrence of the commitment that has this position in the character's list.
 internal data Appointment { commitment: Size, place: PlaceId, start: Int, end: Int }
 
-// The agenda runs past the end of the diary, so that the last evening is planned like any other,
-// and so that a clash between weekly commitments is found however short the diary is.
-const days_ahead = 7
-
 // Returns the appointments in order, with time to travel from each to the next.
 internal fn agenda_for(town: Town, commitments: [Commitment], days: Day) -> List<Appointment> {
   claim if succeeds {
     can_be_kept(town, result) and is_complete(town, result, commitments, days)
   }
 
+  horizon = days_to_plan(commitments, days)
   var agenda = List<Appointment>()
   for index, commitment in commitments {
-    invariant is_complete(town, agenda, commitments[..index], days)
+    invariant is_complete(town, agenda, commitments[..index], horizon)
     invariant every appointment in agenda { max(appointment.start, 0) < appointment.end }
 
-    agenda.append(appointments_of(town, commitment, index, days))
+    agenda.append(appointments_of(town, commitment, index, horizon))
   }
 
   agenda.sort_by_int(appointment => appointment.start)
@@ -31,11 +28,21 @@ internal fn agenda_for(town: Town, commitments: [Commitment], days: Day) -> List
   agenda
 }
 
+// The agenda runs a week past the end of the diary, so that a clash between weekly commitments is
+// found however short the diary is. It always reaches the next commitment after the diary, so that
+// the last evening is planned like any other.
+fn days_to_plan(commitments: [Commitment], days: Day) -> Int {
+  claim result >= days
+
+  next = commitments.filter_map(commitment => commitment.hours.days.first_from(days)).min()
+  max(days + 7, (next else days) + 1)
+}
+
 fn appointments_of(
   town: Town,
   commitment: Commitment,
   index: Size,
-  days: Day,
+  days: Int,
 ) -> List<Appointment> {
   claim if succeeds { is_booked(town, result, commitment, index, days) }
   claim if succeeds {
@@ -43,7 +50,7 @@ fn appointments_of(
   }
 
   place = town.find(commitment.place) else fail Problem.unknown_place(commitment.place)
-  spans = commitment.hours.spans(days + days_ahead)
+  spans = commitment.hours.spans(days)
   spans.map(span => Appointment { commitment: index, place, start: span.start, end: span.end })
 }
 
@@ -75,7 +82,7 @@ internal spec fn is_complete(
   town: Town,
   agenda: [Appointment],
   commitments: [Commitment],
-  days: Day,
+  days: Int,
 ) -> Bool {
   every index, commitment in commitments { is_booked(town, agenda, commitment, index, days) }
 }
@@ -85,7 +92,7 @@ internal spec fn is_booked(
   agenda: [Appointment],
   commitment: Commitment,
   index: Int,
-  days: Day,
+  days: Int,
 ) -> Bool {
   every minute in 0..days * 1440 {
     if commitment.hours.covers(minute) {

@@ -37,4 +37,12 @@ test "what ended before minute 0 clashes with nothing" {
   expect agenda_of([late, ("Home", Hours.once(0, 5, 60))]).size == 2
 }
 
+test "the agenda reaches the next commitment however late it is, and stops there" {
+  latest = ("Mill", Hours.once((1 << 32) - 1, 0, 60))
+  expect agenda_of([latest, ("Home", Hours.weekly([], 0, 60))]).size == 1
+  expect agenda_of([latest, ("Home", Hours.once(500, 0, 60))]).map(each => each.start)
+    == [500 * 1440]
+  expect agenda_of([latest, ("Home", Hours.daily(0, 60))]).size == 8
+}
+
 expect agenda_of([("Moon", Hours.once(500, 0, 60))]) fails :unknown_place("Moon")

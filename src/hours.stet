@@ -73,6 +73,24 @@ fn Days.has(self, day: Int) -> Bool {
   }
 }
 
+// Returns the first of these days that isn't before this one.
+internal fn Days.first_from(self, day: Int) -> Int? {
+  claim if result is some(first) { first >= day and @includes(first) }
+  claim every later: Int {
+    if later >= day and @includes(later) { result is some(first) and first <= later }
+  }
+
+  if self is :once(date) {
+    return if date >= day { date } else { none }
+  }
+
+  for later in day..day + 7 {
+    if @has(later) { return later }
+  }
+
+  none
+}
+
 // What a person with a clock and a calendar would say. The claims use it, and the code doesn't.
 pub spec fn Hours.covers(self, minute: Int) -> Bool {
   day = minute.floor_div(1440)
@@ -118,15 +136,19 @@ internal fn Hours.spans(self, day_count: Int) -> List<Span> {
     }
   }
 
-  var spans = List<Span>()
-  for day in -1..day_count {
+  // A single date may be millions of years away, so this skips the days in between.
+  var spans = List<Span>(), day = -1
+  while @days.first_from(day) is some(next) and next < day_count {
     invariant every minute in 0..day * 1440 + @from {
       if @covers(minute) {
         any span in spans { span.start <= minute < span.end }
       }
     }
 
-    if @span_on(day) is some(span) and span.end > 0 { spans.push(span) }
+    decreases day_count - day
+
+    if @span_on(next) is some(span) and span.end > 0 { spans.push(span) }
+    day = next + 1
   }
 
   spans
