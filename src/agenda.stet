@@ -14,10 +14,15 @@ internal fn agenda_for(town: Town, commitments: [Commitment], days: Day) -> List
     can_be_kept(town, result) and is_complete(town, result, commitments, days)
   }
 
+  claim if succeeds {
+    every each in result { is_genuine(town, each, commitments) }
+  }
+
   horizon = days_to_plan(commitments, days)
   var agenda = List<Appointment>()
   for index, commitment in commitments {
     invariant is_complete(town, agenda, commitments[..index], horizon)
+    invariant every each in agenda { is_genuine(town, each, commitments) }
     invariant every appointment in agenda { max(appointment.start, 0) < appointment.end }
 
     agenda.append(appointments_of(town, commitment, index, horizon))
@@ -46,7 +51,11 @@ fn appointments_of(
 ) -> List<Appointment> {
   claim if succeeds { is_booked(town, result, commitment, index, days) }
   claim if succeeds {
-    every appointment in result { max(appointment.start, 0) < appointment.end }
+    every each in result {
+      max(each.start, 0) < each.end
+        and each.commitment == index
+        and is_occurrence_of(town, each, commitment)
+    }
   }
 
   place = town.find(commitment.place) else fail Problem.unknown_place(commitment.place)
@@ -75,6 +84,16 @@ spec fn leaves_time(town: Town, agenda: [Appointment]) -> Bool {
   every i in 1..agenda.size {
     agenda[i - 1].end + town.travel_time(agenda[i - 1].place, agenda[i].place) <= agenda[i].start
   }
+}
+
+// Whether an appointment is for a real commitment.
+internal spec fn is_genuine(town: Town, each: Appointment, commitments: [Commitment]) -> Bool {
+  each.commitment < commitments.size and is_occurrence_of(town, each, commitments[each.commitment])
+}
+
+internal spec fn is_occurrence_of(town: Town, each: Appointment, commitment: Commitment) -> Bool {
+  town.is_named(each.place, commitment.place)
+    and every minute in each.start..each.end { commitment.hours.covers(minute) }
 }
 
 // Whether no minute of any commitment is missing from the first days of the agenda.

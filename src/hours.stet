@@ -121,6 +121,9 @@ pub spec fn falls_on(day: Int, weekday: Weekday) -> Bool {
 // Returns the stretch that begins on this day, if one does.
 fn Hours.span_on(self, day: Int) -> Span? {
   claim if result is some(span) { span.start < span.end }
+  claim if result is some(span) {
+    every minute in span.start..span.end { @covers(minute) }
+  }
 
   if not @days.has(day) { return none }
   last_day = if @from < @until { day } else { day + 1 }
@@ -130,6 +133,10 @@ fn Hours.span_on(self, day: Int) -> Span? {
 // Returns the stretches that fall in the first days, counting one from the night before day 0.
 internal fn Hours.spans(self, day_count: Int) -> List<Span> {
   claim every span in result { max(span.start, 0) < span.end }
+  claim every span in result {
+    every minute in span.start..span.end { @covers(minute) }
+  }
+
   claim every minute in 0..day_count * 1440 {
     if @covers(minute) {
       any span in result { span.start <= minute < span.end }

@@ -10,6 +10,7 @@ pub spec fn follows_rules(town: Town, character: Character, diary: Diary, end: I
     takes_travel_time(town, entry, end)
       and suits_need(town, character.needs, entry, end)
       and misses_no_commitment(town, character, entry)
+      and is_labeled_truly(town, character, entry)
   }
 }
 
@@ -38,5 +39,17 @@ pub spec fn misses_no_commitment(town: Town, character: Character, entry: Entry)
           and town.is_named(place, commitment.place)
       }
     }
+  }
+}
+
+// A stay at home is at the character's own, and a stay for a commitment is within its hours.
+pub spec fn is_labeled_truly(town: Town, character: Character, entry: Entry) -> Bool {
+  match entry.kind {
+    :stay(place, :at_home) => town.is_named(place, character.home)
+    :stay(_, :commitment(index)) => index < character.commitments.size
+      and every minute in entry.start..entry.end {
+        character.commitments[index].hours.covers(minute)
+      }
+    else => true
   }
 }

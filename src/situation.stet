@@ -115,7 +115,8 @@ internal spec fn Situation.allows(self, needs: [Need], step: Step) -> Bool {
     return false
   }
 
-  :outing(index) = step.activity else return true
+  if step.activity is :at_home { return step.place == @home }
+  :outing(index) = step.activity else return @next is some(next) and step.place == next.place
   index < needs.size
     and @town.serves(step.place, needs[index].purpose)
     and step.until == arrival + needs[index].duration

@@ -3,12 +3,14 @@
 part proofs/traveler
 
 import random { Rng }
-import ./agenda { Appointment, agenda_for, can_be_kept, is_complete }
+import ./agenda { Appointment, agenda_for, can_be_kept, is_complete, is_genuine }
 import ./character { Character, Need, Problem }
 import ./diary { Diary, Entry }
 import ./habits { Habits }
 import ./hours { Day, minutes_per_day }
-import ./rules { follows_rules, misses_no_commitment, suits_need, takes_travel_time }
+import ./rules {
+  follows_rules, is_labeled_truly, misses_no_commitment, suits_need, takes_travel_time,
+}
 import ./situation { Situation, Step, first_step }
 import ./town { PlaceId, Town }
 
@@ -38,15 +40,17 @@ fn live(
   take habits: Habits,
 ) -> Diary {
   proved require end > 0 and can_be_kept(town, agenda)
+  proved require town.is_named(home, character.home)
+  proved require every each in agenda { is_genuine(town, each, character.commitments) }
   claim result.end() == end
-  claim every entry in result.entries { is_sound(town, character.needs, agenda, entry, end) }
+  claim every entry in result.entries { is_sound(town, character, agenda, entry, end) }
 
   var step = first_step(town, home, agenda.get(0)), kept = 0
   proof in_order(town, agenda)
   var diary = Diary.new(step.place, step.activity, min(step.until, end))
   while step.until < end {
     invariant if step.until < end { ends_with_stay(diary, step.place, step.until) }
-    invariant every entry in diary.entries { is_sound(town, character.needs, agenda, entry, end) }
+    invariant every entry in diary.entries { is_sound(town, character, agenda, entry, end) }
     invariant is_between(
       town,
       agenda,
@@ -61,8 +65,8 @@ fn live(
     step = next_step(edit habits, character.needs, situation)
     spec last = diary.last()
     write_step(edit diary, situation, step, end)
-    prove every entry in diary.entries { is_sound(town, character.needs, agenda, entry, end) } by {
-      step_is_sound(character.needs, agenda, kept, situation, step, last, entry, end)
+    prove every entry in diary.entries { is_sound(town, character, agenda, entry, end) } by {
+      step_is_sound(character, agenda, kept, situation, step, last, entry, end)
     }
   }
 

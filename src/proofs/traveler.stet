@@ -10,9 +10,16 @@ spec fn is_between(town: Town, agenda: [Appointment], kept: Int, step: Step) -> 
       or step.until + town.travel_time(step.place, agenda[kept].place) <= agenda[kept].start)
 }
 
-spec fn is_sound(town: Town, needs: [Need], agenda: [Appointment], entry: Entry, end: Int) -> Bool {
+spec fn is_sound(
+  town: Town,
+  character: Character,
+  agenda: [Appointment],
+  entry: Entry,
+  end: Int,
+) -> Bool {
   takes_travel_time(town, entry, end)
-    and suits_need(town, needs, entry, end)
+    and suits_need(town, character.needs, entry, end)
+    and is_labeled_truly(town, character, entry)
     and keeps_to(agenda, entry)
 }
 
@@ -56,7 +63,7 @@ proof fn in_order(town: Town, agenda: [Appointment]) {
 }
 
 proof fn step_is_sound(
-  needs: [Need],
+  character: Character,
   agenda: [Appointment],
   kept: Int,
   situation: Situation,
@@ -67,10 +74,14 @@ proof fn step_is_sound(
 ) {
   require can_be_kept(situation.town, agenda), 0 <= kept <= agenda.size
   require kept == 0 or agenda[kept - 1].end <= situation.now
-  require situation.next == agenda.get(kept), situation.is_on_time(), situation.allows(needs, step)
-  require keeps_to(agenda, last), last.end == situation.now
+  require situation.next == agenda.get(kept),
+    situation.is_on_time(),
+    situation.allows(character.needs, step)
+  require situation.town.is_named(situation.home, character.home)
+  require every each in agenda { is_genuine(situation.town, each, character.commitments) }
+  require is_sound(situation.town, character, agenda, last, end), last.end == situation.now
   claim if records(entry, last, situation, step, end) {
-    is_sound(situation.town, needs, agenda, entry, end)
+    is_sound(situation.town, character, agenda, entry, end)
   }
 
   in_order(situation.town, agenda)
