@@ -3,6 +3,7 @@
 
 import ./character { Commitment, Problem }
 import ./hours { Day }
+import ./rules { is_next }
 import ./town { PlaceId, Town }
 
 // One occurrence of the commitment that has this position in the character's list.
@@ -17,6 +18,8 @@ internal fn agenda_for(town: Town, commitments: [Commitment], days: Day) -> List
   claim if succeeds {
     every each in result { is_genuine(town, each, commitments) }
   }
+
+  claim if succeeds { reaches_next(town, result, commitments, days) }
 
   horizon = days_to_plan(commitments, days)
   var agenda = List<Appointment>()
@@ -38,8 +41,23 @@ internal fn agenda_for(town: Town, commitments: [Commitment], days: Day) -> List
 // the last evening is planned like any other.
 fn days_to_plan(commitments: [Commitment], days: Day) -> Int {
   claim result >= days
+  claim every commitment in commitments {
+    every minute: Int {
+      if is_next(commitments, commitment, days * 1440, minute) { minute < result * 1440 }
+    }
+  }
 
   next = commitments.filter_map(commitment => commitment.hours.days.first_from(days)).min()
+  prove every commitment in commitments {
+    every day: Int {
+      if day >= days and commitment.hours.days.includes(day) { next is not none }
+    }
+  }
+
+  prove if next is some(day) {
+    day >= days and any first in commitments { first.hours.covers(day * 1440 + first.hours.from) }
+  }
+
   max(days + 7, (next else days) + 1)
 }
 
@@ -114,12 +132,36 @@ internal spec fn is_booked(
   days: Int,
 ) -> Bool {
   every minute in 0..days * 1440 {
-    if commitment.hours.covers(minute) {
-      any each in agenda {
-        each.start <= minute < each.end
-          and each.commitment == index
-          and town.is_named(each.place, commitment.place)
+    if commitment.hours.covers(minute) { has_minute(town, agenda, commitment, index, minute) }
+  }
+}
+
+// Whether the agenda has the first minute of a commitment after those days, if there's one at all.
+internal spec fn reaches_next(
+  town: Town,
+  agenda: [Appointment],
+  commitments: [Commitment],
+  days: Int,
+) -> Bool {
+  every index, commitment in commitments {
+    every minute: Int {
+      if is_next(commitments, commitment, days * 1440, minute) {
+        has_minute(town, agenda, commitment, index, minute)
       }
     }
+  }
+}
+
+internal spec fn has_minute(
+  town: Town,
+  agenda: [Appointment],
+  commitment: Commitment,
+  index: Int,
+  minute: Int,
+) -> Bool {
+  any each in agenda {
+    each.start <= minute < each.end
+      and each.commitment == index
+      and town.is_named(each.place, commitment.place)
   }
 }

@@ -1,9 +1,9 @@
 // What every diary promises, in terms of the caller's own town and character. None of this is
 // built. That a diary has no gaps, overlaps or jumps is claimed by its type.
 
-import ./character { Character, Need }
+import ./character { Character, Commitment, Need }
 import ./diary { Diary, Entry }
-import ./town { Town }
+import ./town { PlaceId, Town }
 
 pub spec fn follows_rules(town: Town, character: Character, diary: Diary, end: Int) -> Bool {
   diary.end() == end and every entry in diary.entries {
@@ -11,6 +11,7 @@ pub spec fn follows_rules(town: Town, character: Character, diary: Diary, end: I
       and suits_need(town, character.needs, entry, end)
       and misses_no_commitment(town, character, entry)
       and is_labeled_truly(town, character, entry)
+      and heeds_next_commitment(town, character, entry)
   }
 }
 
@@ -20,13 +21,16 @@ pub spec fn takes_travel_time(town: Town, entry: Entry, end: Int) -> Bool {
   entry.end == min(end, entry.start + town.travel_time(from, to))
 }
 
-// An outing lasts as long as its need asks, at a place that serves the need and stays open.
+// An outing lasts as long as its need asks, at a place that serves the need and stays open. It
+// has to stay open even for what the diary's end cuts off.
 pub spec fn suits_need(town: Town, needs: [Need], entry: Entry, end: Int) -> Bool {
   :stay(place, :outing(index)) = entry.kind else return true
   index < needs.size
     and town.serves(place, needs[index].purpose)
     and entry.end == min(end, entry.start + needs[index].duration)
-    and every minute in entry.start..entry.end { town.is_open_at(place, minute) }
+    and every minute in entry.start..entry.start + needs[index].duration {
+      town.is_open_at(place, minute)
+    }
 }
 
 // In each minute of a commitment, the character is at its place, and there for that commitment.
@@ -42,7 +46,8 @@ pub spec fn misses_no_commitment(town: Town, character: Character, entry: Entry)
   }
 }
 
-// A stay at home is at the character's own, and a stay for a commitment is within its hours.
+// A stay at home is at the character's own, a stay for a commitment is within its hours, and a wait
+// is where the character has some commitment.
 pub spec fn is_labeled_truly(town: Town, character: Character, entry: Entry) -> Bool {
   match entry.kind {
     :stay(place, :at_home) => town.is_named(place, character.home)
@@ -50,6 +55,41 @@ pub spec fn is_labeled_truly(town: Town, character: Character, entry: Entry) -> 
       and every minute in entry.start..entry.end {
         character.commitments[index].hours.covers(minute)
       }
+    :stay(place, :waiting) => any commitment in character.commitments {
+      town.is_named(place, commitment.place)
+    }
     else => true
+  }
+}
+
+// A whole outing leaves time for the trip to the next commitment, and a wait is at that
+// commitment's place. It may be any time after the diary's end.
+pub spec fn heeds_next_commitment(town: Town, character: Character, entry: Entry) -> Bool {
+  every commitment in character.commitments {
+    every minute: Int {
+      if is_next(character.commitments, commitment, entry.start, minute) {
+        any there in 0..town.places.size {
+          town.is_named(there, commitment.place)
+            and heeds(town, character.needs, entry, there, minute)
+        }
+      }
+    }
+  }
+}
+
+// Whether an entry allows for having to be `there` at this minute.
+pub spec fn heeds(town: Town, needs: [Need], entry: Entry, there: PlaceId, minute: Int) -> Bool {
+  match entry.kind {
+    :stay(place, :outing(index)) => index < needs.size
+      and entry.start + needs[index].duration + town.travel_time(place, there) <= minute
+    :stay(place, :waiting) => place == there
+    else => true
+  }
+}
+
+// Whether this minute of this commitment is the first that any of them has from `now` on.
+pub spec fn is_next(all: [Commitment], commitment: Commitment, now: Int, minute: Int) -> Bool {
+  minute >= now and commitment.hours.covers(minute) and every other in all {
+    every earlier in now..minute { not other.hours.covers(earlier) }
   }
 }

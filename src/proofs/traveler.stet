@@ -21,6 +21,20 @@ spec fn is_sound(
     and suits_need(town, character.needs, entry, end)
     and is_labeled_truly(town, character, entry)
     and keeps_to(agenda, entry)
+    and heeds_next_appointment(town, character.needs, agenda, entry)
+}
+
+spec fn heeds_next_appointment(
+  town: Town,
+  needs: [Need],
+  agenda: [Appointment],
+  entry: Entry,
+) -> Bool {
+  every i, each in agenda {
+    if entry.start < each.end and (i == 0 or agenda[i - 1].end <= entry.start) {
+      heeds(town, needs, entry, each.place, each.start)
+    }
+  }
 }
 
 // Whether an entry that shares a minute with an appointment is the stay that keeps it.
@@ -97,4 +111,37 @@ proof fn agenda_is_enough(
   require is_complete(town, agenda, character.commitments, days), keeps_to(agenda, entry)
   require 0 <= entry.start, entry.end <= days * 1440
   claim misses_no_commitment(town, character, entry)
+}
+
+proof fn next_appointment_is_enough(
+  town: Town,
+  character: Character,
+  agenda: [Appointment],
+  days: Day,
+  entry: Entry,
+) {
+  require is_complete(town, agenda, character.commitments, days)
+  require reaches_next(town, agenda, character.commitments, days)
+  require can_be_kept(town, agenda),
+    every each in agenda { is_genuine(town, each, character.commitments) }
+  require heeds_next_appointment(town, character.needs, agenda, entry)
+  require 0 <= entry.start < days * 1440
+  claim heeds_next_commitment(town, character, entry)
+
+  spec all = character.commitments
+  prove every index, commitment in all {
+    every minute: Int {
+      if is_next(all, commitment, entry.start, minute) {
+        has_minute(town, agenda, commitment, index, minute)
+      }
+    }
+  }
+
+  prove every i in 1..agenda.size {
+    all[agenda[i - 1].commitment].hours.covers(agenda[i - 1].end - 1)
+  }
+}
+
+proof fn is_within(diary: Diary) {
+  claim every entry in diary.entries { 0 <= entry.start < entry.end <= diary.end() }
 }
