@@ -60,9 +60,7 @@ pub fn grow(town: Town, characters: [Character], days: DayCount, edit rng: rando
 
   claim if succeeds { result.occupancy.size == town.places.size }
   claim if succeeds {
-    every place, total in result.occupancy {
-      total.minutes == occupancy.minutes_spent(result.diaries, place)
-    }
+    every place, total in result.occupancy { occupancy.adds_up(total, result.diaries, place) }
   }
 
   claim terminates

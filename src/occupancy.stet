@@ -17,11 +17,22 @@ pub data Occupancy {
 // Returns the totals for each place.
 pub fn tally(place_count: Size, diaries: [Diary]) -> List<Occupancy> {
   claim result.size == place_count
-  claim every place, total in result { total.minutes == minutes_spent(diaries, place) }
+  claim every place, total in result { adds_up(total, diaries, place) }
 
   var totals = List.filled(place_count, Occupancy {})
-  for diary in diaries { add_diary(edit totals, diary) }
-  for place, door in take doors(place_count, diaries) { totals[place].peak = peak(door) }
+  for done, diary in diaries {
+    invariant totals.size == place_count
+    invariant every place, total in totals { adds_up(total, diaries[..done], place) }
+
+    add_diary(edit totals, diary)
+  }
+
+  for place, door in take doors(place_count, diaries) {
+    invariant every each, total in totals { adds_up(total, diaries, each) }
+
+    totals[place].peak = peak(door)
+  }
+
   totals
 }
 
@@ -29,6 +40,23 @@ fn add_diary(edit totals: [Occupancy], diary: Diary) {
   claim every place, total in totals {
     total.minutes
       == (old totals)[place].minutes + diary.entries.sum(entry => minutes_at(entry, place))
+  }
+
+  claim every place, total in totals {
+    total.minutes_by_hour.sum() - total.minutes
+      == (old totals)[place].minutes_by_hour.sum() - (old totals)[place].minutes
+  }
+
+  claim every place, total in totals {
+    every hour in 0..24 {
+      total.minutes_by_hour[hour]
+        == (old totals)[place].minutes_by_hour[hour]
+          + diary.entries.sum(entry => minutes_at_in(entry, place, hour))
+    }
+  }
+
+  claim every place, total in totals {
+    total.visits == (old totals)[place].visits + arrivals(diary, place)
   }
 
   for i, entry in diary.entries {
@@ -41,7 +69,22 @@ fn add_diary(edit totals: [Occupancy], diary: Diary) {
 }
 
 fn spread_over_hours(edit minutes_by_hour: [Int; 24], entry: Entry) {
+  proved require 0 <= entry.start < entry.end
+  claim minutes_by_hour.sum() == (old minutes_by_hour).sum() + entry.end - entry.start
+  claim every each in 0..24 {
+    minutes_by_hour[each] == (old minutes_by_hour)[each] + minutes_in(entry.start, entry.end, each)
+  }
+
   for hour in entry.start / 60..entry.end.ceil_div(60) {
+    invariant minutes_by_hour.sum()
+      == (old minutes_by_hour).sum() + (hour * 60).clamp(entry.start, entry.end) - entry.start
+    invariant every each in 0..24 {
+      minutes_by_hour[each]
+        == (old minutes_by_hour)[each]
+          + minutes_in(entry.start, (hour * 60).clamp(entry.start, entry.end), each)
+    }
+
+    proof add_hour(entry.start, max(entry.start, hour * 60), min(entry.end, hour * 60 + 60), hour)
     minutes_by_hour[hour % 24] += min(entry.end, hour * 60 + 60) - max(entry.start, hour * 60)
   }
 }
@@ -76,6 +119,16 @@ fn peak(take door: Door) -> Int {
   most
 }
 
+// Whether a place's minutes and visits are the ones in the diaries.
+pub spec fn adds_up(total: Occupancy, diaries: [Diary], place: Int) -> Bool {
+  total.minutes == minutes_spent(diaries, place)
+    and total.minutes_by_hour.sum() == total.minutes
+    and total.visits == visits_to(diaries, place)
+    and every hour in 0..24 {
+      total.minutes_by_hour[hour] == minutes_spent_in(diaries, place, hour)
+    }
+}
+
 // The length of all the stays at a place.
 pub spec fn minutes_spent(diaries: [Diary], place: Int) -> Int {
   diaries.sum(diary => diary.entries.sum(entry => minutes_at(entry, place)))
@@ -83,4 +136,50 @@ pub spec fn minutes_spent(diaries: [Diary], place: Int) -> Int {
 
 spec fn minutes_at(entry: Entry, place: Int) -> Int {
   if entry.kind is :stay(here, _) and here == place { entry.end - entry.start } else { 0 }
+}
+
+// The minutes of those stays in which a clock showed this hour.
+pub spec fn minutes_spent_in(diaries: [Diary], place: Int, hour: Int) -> Int {
+  diaries.sum(diary => diary.entries.sum(entry => minutes_at_in(entry, place, hour)))
+}
+
+spec fn minutes_at_in(entry: Entry, place: Int, hour: Int) -> Int {
+  if entry.kind is :stay(here, _) and here == place {
+    minutes_in(entry.start, entry.end, hour)
+  } else {
+    0
+  }
+}
+
+spec fn minutes_in(start: Int, end: Int, hour: Int) -> Int {
+  range_list(start, end).count(minute => minute % 1440 / 60 == hour)
+}
+
+// How often someone came to a place, or began a diary there.
+pub spec fn visits_to(diaries: [Diary], place: Int) -> Int {
+  diaries.sum(diary => arrivals(diary, place))
+}
+
+spec fn arrivals(diary: Diary, place: Int) -> Int {
+  range_list(0, diary.entries.size)
+    .count(i => is_at(diary, i, place) and not is_at(diary, i - 1, place))
+}
+
+spec fn is_at(diary: Diary, i: Int, place: Int) -> Bool {
+  diary.entries.get(i) is some(entry) and entry.kind is :stay(here, _) and here == place
+}
+
+proof fn add_hour(start: Int, from: Int, until: Int, hour: Int) {
+  require 0 <= start <= from <= until, hour * 60 <= from, until <= hour * 60 + 60
+  claim every each in 0..24 {
+    minutes_in(start, until, each)
+      == minutes_in(start, from, each) + if each == hour % 24 { until - from } else { 0 }
+  }
+
+  decreases until - from
+
+  if from < until {
+    add_hour(start, from, until - 1, hour)
+    prove (until - 1) % 1440 / 60 == hour % 24
+  }
 }
