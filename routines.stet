@@ -60,7 +60,10 @@ pub fn grow(town: Town, characters: [Character], days: DayCount, edit rng: rando
 
   claim if succeeds { result.occupancy.size == town.places.size }
   claim if succeeds {
-    every place, total in result.occupancy { occupancy.adds_up(total, result.diaries, place) }
+    every place, total in result.occupancy {
+      occupancy.adds_up(total, result.diaries, place)
+        and occupancy.is_peak(total.peak, result.diaries, place)
+    }
   }
 
   claim terminates

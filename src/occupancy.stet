@@ -1,5 +1,7 @@
 // Adds up the time that characters spend at each place.
 
+part proofs/occupancy
+
 import ./diary { Diary, Entry }
 
 // Every kind of stay counts, including time at home and time spent waiting.
@@ -18,6 +20,7 @@ pub data Occupancy {
 pub fn tally(place_count: Size, diaries: [Diary]) -> List<Occupancy> {
   claim result.size == place_count
   claim every place, total in result { adds_up(total, diaries, place) }
+  claim every place, total in result { is_peak(total.peak, diaries, place) }
 
   var totals = List.filled(place_count, Occupancy {})
   for done, diary in diaries {
@@ -29,6 +32,7 @@ pub fn tally(place_count: Size, diaries: [Diary]) -> List<Occupancy> {
 
   for place, door in take doors(place_count, diaries) {
     invariant every each, total in totals { adds_up(total, diaries, each) }
+    invariant every each in 0..place { is_peak(totals[each].peak, diaries, each) }
 
     totals[place].peak = peak(door)
   }
@@ -93,9 +97,28 @@ fn spread_over_hours(edit minutes_by_hour: [Int; 24], entry: Entry) {
 data Door { starts: List<Int> = [], ends: List<Int> = [] }
 
 fn doors(place_count: Size, diaries: [Diary]) -> List<Door> {
+  claim result.size == place_count
+  claim every place, door in result {
+    every minute: Int { door.inside(minute) == people_at(diaries, place, minute) }
+  }
+
   var all = List.filled(place_count, Door {})
-  for diary in diaries {
-    for entry in diary.entries {
+  for done, diary in diaries {
+    invariant every place, door in all {
+      every minute: Int {
+        door.inside(minute) == people_at(diaries[..done], place, minute)
+      }
+    }
+
+    for i, entry in diary.entries {
+      invariant every place, door in all {
+        every minute: Int {
+          door.inside(minute)
+            == people_at(diaries[..done], place, minute)
+              + stays_at(diary.entries[..i], place, minute)
+        }
+      }
+
       :stay(place, _) = entry.kind else continue
       all[place].starts.push(entry.start)
       all[place].ends.push(entry.end)
@@ -107,13 +130,38 @@ fn doors(place_count: Size, diaries: [Diary]) -> List<Door> {
 
 // Someone who leaves just as another arrives isn't there at the same time.
 fn peak(take door: Door) -> Int {
+  claim every minute: Int { (old door).inside(minute) <= result }
+  claim result == 0 or any minute: Int { (old door).inside(minute) == result }
+
   door.starts.sort_by_int(start => start)
   door.ends.sort_by_int(end => end)
+  prove every minute: Int { door.inside(minute) == (old door).inside(minute) }
 
   var most = 0, gone = 0
   for earlier, start in door.starts {
+    invariant 0 <= gone <= door.ends.size and most >= 0
+    invariant if earlier == 0 {
+      gone == 0
+    } else {
+      gone == up_to(door.ends, door.starts[earlier - 1])
+    }
+
+    invariant every i in 0..earlier { i + 1 - up_to(door.ends, door.starts[i]) <= most }
+    invariant most == 0 or any i in 0..earlier { most <= door.inside(door.starts[i]) }
+
+    proof come_first(door.ends, start)
+    proof come_first(door.starts, start)
+    proof if earlier > 0 { come_first(door.ends, door.starts[earlier - 1]) }
     gone += door.ends[gone..].partition_point(end => end <= start)
     most = max(most, earlier + 1 - gone)
+  }
+
+  prove every minute: Int { door.inside(minute) <= most } by {
+    come_first(door.starts, minute)
+    spec begun = up_to(door.starts, minute)
+    prove if begun > 0 {
+      up_to(door.ends, door.starts[begun - 1]) <= up_to(door.ends, minute)
+    }
   }
 
   most
@@ -169,17 +217,18 @@ spec fn is_at(diary: Diary, i: Int, place: Int) -> Bool {
   diary.entries.get(i) is some(entry) and entry.kind is :stay(here, _) and here == place
 }
 
-proof fn add_hour(start: Int, from: Int, until: Int, hour: Int) {
-  require 0 <= start <= from <= until, hour * 60 <= from, until <= hour * 60 + 60
-  claim every each in 0..24 {
-    minutes_in(start, until, each)
-      == minutes_in(start, from, each) + if each == hour % 24 { until - from } else { 0 }
-  }
+// Whether this many people were at a place in some minute, and there were never more.
+pub spec fn is_peak(most: Int, diaries: [Diary], place: Int) -> Bool {
+  (every minute: Int { people_at(diaries, place, minute) <= most })
+    and (most == 0 or any minute: Int { people_at(diaries, place, minute) == most })
+}
 
-  decreases until - from
+spec fn people_at(diaries: [Diary], place: Int, minute: Int) -> Int {
+  diaries.sum(diary => stays_at(diary.entries, place, minute))
+}
 
-  if from < until {
-    add_hour(start, from, until - 1, hour)
-    prove (until - 1) % 1440 / 60 == hour % 24
-  }
+spec fn stays_at(entries: [Entry], place: Int, minute: Int) -> Int {
+  entries.count(
+    entry => entry.kind is :stay(here, _) and here == place and entry.start <= minute < entry.end
+  )
 }
