@@ -40,7 +40,11 @@ internal fn Diary.new(place: PlaceId, activity: Activity, until: Int) -> Diary {
 }
 
 // The first minute that the diary doesn't cover.
-pub fn Diary.end(self) -> Int { @last().end }
+pub fn Diary.end(self) -> Int {
+  claim result == @entries[@entries.size - 1].end
+
+  @last().end
+}
 
 internal fn Diary.last(self) -> Entry { @entries[@entries.size - 1] }
 
@@ -58,16 +62,37 @@ pub fn Diary.at(self, minute: Int) -> Entry? {
 
 // Returns one day's itinerary. An entry that passes either midnight is trimmed to the day.
 pub fn Diary.day(self, day: Day) -> List<Entry> {
+  claim every entry in result { day * 1440 <= entry.start < entry.end <= (day + 1) * 1440 }
+  claim every i in 1..result.size { result[i].start == result[i - 1].end }
+  claim every piece in result {
+    any entry in @entries { is_trimmed(piece, entry, day) }
+  }
+
+  claim every entry in @entries {
+    if entry.end > day * 1440 and entry.start < (day + 1) * 1440 {
+      any piece in result { is_trimmed(piece, entry, day) }
+    }
+  }
+
   start = day * minutes_per_day
   end = start + minutes_per_day
 
-  var itinerary = List<Entry>()
-  for entry in @entries[@entries.partition_point(each => each.end <= start)..] {
-    if entry.start >= end { break }
-    itinerary.push(Entry { ..entry, start: max(entry.start, start), end: min(entry.end, end) })
-  }
+  proof is_in_order(self)
+  first = @entries.partition_point(entry => entry.end <= start)
+  after = @entries.partition_point(entry => entry.start < end)
+  prove every i, entry in @entries { (entry.end <= start) == (i < first) }
+  prove every i, entry in @entries { (entry.start < end) == (i < after) }
+  @entries[first..after].map(entry => Entry {
+    ..entry,
+    start: max(entry.start, start),
+    end: min(entry.end, end),
+  })
+}
 
-  itinerary
+pub spec fn is_trimmed(piece: Entry, entry: Entry, day: Int) -> Bool {
+  piece.kind == entry.kind
+    and piece.start == max(entry.start, day * 1440)
+    and piece.end == min(entry.end, (day + 1) * 1440)
 }
 
 // Fills the time from the diary's end up to `until`. More of the same lengthens the last entry,
@@ -79,5 +104,12 @@ internal fn Diary.add(edit self, kind: Kind, until: Int) {
     @entries[@entries.size - 1].end = until
   } else {
     @entries.push(Entry { start: @end(), end: until, kind })
+  }
+}
+
+internal proof fn is_in_order(diary: Diary) {
+  claim every entry in diary.entries { 0 <= entry.start < entry.end <= diary.end() }
+  claim every j, later in diary.entries {
+    every i in 0..j { diary.entries[i].end <= later.start }
   }
 }

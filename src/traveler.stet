@@ -6,7 +6,7 @@ import random { Rng }
 import ./agenda { Appointment, agenda_for, can_be_kept, is_complete, is_genuine }
 import ./agenda { has_minute, reaches_next }
 import ./character { Character, Need, Problem }
-import ./diary { Diary, Entry }
+import ./diary { Diary, Entry, is_in_order }
 import ./habits { Habits }
 import ./hours { Day, minutes_per_day }
 import ./rules { heeds, heeds_next_commitment, is_next }
@@ -26,7 +26,7 @@ pub fn grow_diary(town: Town, character: Character, days: DayCount, take rng: Rn
   refuse_unserved(town, character.needs)
   agenda = agenda_for(town, character.commitments, days)
   diary = live(town, character, home, agenda, days * minutes_per_day, Habits.new(character, rng))
-  proof is_within(diary)
+  proof is_in_order(diary)
   prove every entry in diary.entries { misses_no_commitment(town, character, entry) } by {
     agenda_is_enough(town, character, agenda, days, entry)
   }

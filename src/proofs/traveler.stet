@@ -141,7 +141,3 @@ proof fn next_appointment_is_enough(
     all[agenda[i - 1].commitment].hours.covers(agenda[i - 1].end - 1)
   }
 }
-
-proof fn is_within(diary: Diary) {
-  claim every entry in diary.entries { 0 <= entry.start < entry.end <= diary.end() }
-}
