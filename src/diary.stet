@@ -99,12 +99,22 @@ pub spec fn is_trimmed(piece: Entry, entry: Entry, day: Int) -> Bool {
 // except that each outing gets its own.
 internal fn Diary.add(edit self, kind: Kind, until: Int) {
   proved require until > @end() and leads_to(@last().kind, kind)
+  claim @outings() == (old self).outings() + outing_in(kind)
 
   if kind == @last().kind and kind is not :stay(_, :outing(_)) {
     @entries[@entries.size - 1].end = until
   } else {
     @entries.push(Entry { start: @end(), end: until, kind })
   }
+}
+
+// The place of each outing, in order.
+internal spec fn Diary.outings(self) -> [PlaceId] {
+  @entries.flat_map(entry => outing_in(entry.kind))
+}
+
+internal spec fn outing_in(kind: Kind) -> [PlaceId] {
+  if kind is :stay(place, :outing(_)) { [place] } else { [] }
 }
 
 internal proof fn is_in_order(diary: Diary) {

@@ -3,14 +3,21 @@
 import random { Rng }
 import ./character { Character, Need }
 import ./hours { minutes_per_day }
-import ./repertoire { Option, Repertoire }
+import ./repertoire { Option, Repertoire, calls_for_exploring, next_roll }
 import ./situation { Situation, Step }
+import ./town { PlaceId }
 import ./urge { Urge }
 
 // There's an urge for each of the character's needs.
-internal type Habits { urges: List<Urge>, repertoire: Repertoire, rng: Rng }
+internal type Habits {
+  urges: List<Urge>,
+  internal readonly repertoire: Repertoire,
+  internal readonly rng: Rng,
+}
 
 internal fn Habits.new(character: Character, take rng: Rng) -> Habits {
+  claim result.repertoire.is_of(character.curiosity, [])
+
   urges = character.needs.map(need => Urge.at_start(need.interval, edit rng))
   Habits { urges, repertoire: Repertoire.new(character.curiosity), rng }
 }
@@ -19,6 +26,13 @@ internal fn Habits.new(character: Character, take rng: Rng) -> Habits {
 internal fn Habits.choose_outing(edit self, needs: [Need], situation: Situation) -> Step? {
   claim if result is some(step) {
     step.activity is :outing(_) and situation.allows(needs, step)
+  }
+
+  claim if result is some(step) {
+    (old self).explains(needs, situation, step)
+      and @repertoire.is_after_visit(old @repertoire, step.place)
+  } else {
+    identical(self, old self)
   }
 
   for index in @ready_needs(situation) {
@@ -47,8 +61,14 @@ fn Habits.ready_needs(self, situation: Situation) -> List<Size> {
 
 fn options_for(need: Need, situation: Situation) -> List<Option> {
   claim every option in result {
-    situation.town.serves(option.place, need.purpose)
-      and situation.can_visit(option.place, need.duration)
+    situation.will_do(need, option.place)
+      and option.minutes_away == situation.town.travel_time(situation.here, option.place)
+  }
+
+  claim every place: PlaceId {
+    if situation.will_do(need, place) {
+      any option in result { option.place == place }
+    }
   }
 
   var options = List<Option>()
@@ -81,6 +101,8 @@ internal fn Habits.next_outing_time(self, needs: [Need], situation: Situation) -
 
 // The needs that a step meets start to build up again when it ends.
 internal fn Habits.record(edit self, character: Character, step: Step) {
+  claim identical(@repertoire, old @repertoire)
+
   for index, need in character.needs {
     is_met = match step.activity {
       :outing(chosen) => chosen == index
@@ -92,4 +114,17 @@ internal fn Habits.record(edit self, character: Character, step: Step) {
       @urges[index] = Urge.met_at(step.until, need.interval, edit @rng)
     }
   }
+}
+
+// Whether an outing is to a new place just when these habits call for one.
+internal spec fn Habits.explains(self, needs: [Need], situation: Situation, step: Step) -> Bool {
+  :outing(index) = step.activity else return true
+  need = needs.get(index) else return false
+  @repertoire.knows(step.place) != calls_for_exploring(
+    any place: PlaceId { situation.will_do(need, place) and @repertoire.knows(place) },
+    any place: PlaceId {
+      situation.will_do(need, place) and not @repertoire.knows(place)
+    },
+    @repertoire.explores_on(next_roll(@rng)),
+  )
 }

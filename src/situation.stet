@@ -54,6 +54,8 @@ internal fn Situation.leave_by(self, place: PlaceId) -> Int {
 // Whether a character who left now could stay this long while the place is open, and still be on
 // time for the next appointment.
 internal fn Situation.can_visit(self, place: PlaceId, duration: Minutes) -> Bool {
+  claim result == @fits(@here, @now, place, duration)
+
   start = @arrival_at(place)
   stay = Span { start, end: start + duration }
   stay.end <= @leave_by(place) and @town.is_open_for(place, stay)
@@ -91,6 +93,29 @@ internal fn Situation.pause(self) -> Step {
   }
 
   Step { place: @home, activity: :at_home, until: min(until, @leave_by(@home)) }
+}
+
+// Whether someone who left `from` at that minute would find the place open for the whole stay, and
+// be on time for the next appointment afterward.
+internal spec fn Situation.fits(
+  self,
+  from: PlaceId,
+  leaving: Int,
+  place: PlaceId,
+  duration: Int,
+) -> Bool {
+  arrival = leaving + @town.travel_time(from, place)
+  if @next is some(next)
+      and arrival + duration + @town.travel_time(place, next.place) > next.start {
+    return false
+  }
+
+  every minute in arrival..arrival + duration { @town.is_open_at(place, minute) }
+}
+
+// Whether an outing that left now could meet the need at this place.
+internal spec fn Situation.will_do(self, need: Need, place: PlaceId) -> Bool {
+  @town.serves(place, need.purpose) and @fits(@here, @now, place, need.duration)
 }
 
 // Whether the next appointment can still be reached on time.

@@ -6,9 +6,12 @@ import random { Rng }
 import ./agenda { Appointment, agenda_for, can_be_kept, is_complete, is_genuine }
 import ./agenda { has_minute, reaches_next }
 import ./character { Character, Need, Problem }
-import ./diary { Diary, Entry, is_in_order }
+import ./diary { Diary, Entry, is_in_order, outing_in }
 import ./habits { Habits }
 import ./hours { Day, minutes_per_day }
+import ./repertoire {
+  calls_for_exploring, count_distinct, is_roll_to_explore, next_roll, visit_is_remembered,
+}
 import ./rules { heeds, heeds_next_commitment, is_next }
 import ./rules {
   follows_rules, is_labeled_truly, misses_no_commitment, suits_need, takes_travel_time,
@@ -49,6 +52,7 @@ fn live(
   proved require end > 0 and can_be_kept(town, agenda)
   proved require town.is_named(home, character.home)
   proved require every each in agenda { is_genuine(town, each, character.commitments) }
+  proved require habits.repertoire.is_of(character.curiosity, [])
   claim result.end() == end
   claim every entry in result.entries { is_sound(town, character, agenda, entry, end) }
 
@@ -64,12 +68,16 @@ fn live(
       kept + if step.activity is :commitment(_) { 1 } else { 0 },
       step,
     )
+    invariant if step.until < end {
+      habits.repertoire.is_of(character.curiosity, diary.outings())
+    }
+
     decreases end - step.until
 
     habits.record(character, step)
     if step.activity is :commitment(_) { kept += 1 }
     situation = Situation { town, home, here: step.place, now: step.until, next: agenda.get(kept) }
-    step = next_step(edit habits, character.needs, situation)
+    step = next_step(edit habits, character, proof_only(diary), situation)
     spec last = diary.last()
     write_step(edit diary, situation, step, end)
     prove every entry in diary.entries { is_sound(town, character, agenda, entry, end) } by {
@@ -88,11 +96,34 @@ fn refuse_unserved(town: Town, needs: [Need]) {
 }
 
 // Commitments come first and needs second. Any other time passes until one of those calls.
-fn next_step(edit habits: Habits, needs: [Need], situation: Situation) -> Step {
-  claim if situation.is_on_time() { situation.allows(needs, result) }
+fn next_step(
+  edit habits: Habits,
+  character: Character,
+  so_far: ProofOnly<Diary>,
+  situation: Situation,
+) -> Step {
+  proved require habits.repertoire.is_of(character.curiosity, so_far.outings())
+  claim if situation.is_on_time() { situation.allows(character.needs, result) }
+  claim follows_roll(character, so_far, situation, next_roll(old habits.rng), result)
+  claim habits.repertoire.is_of(
+    character.curiosity,
+    so_far.outings() + outing_in(:stay(result.place, result.activity)),
+  )
 
+  needs = character.needs
   if situation.duty() is some(duty) { return duty }
-  if habits.choose_outing(needs, situation) is some(outing) { return outing }
+
+  spec before = habits.repertoire
+  if habits.choose_outing(needs, situation) is some(outing) {
+    proof visit_is_remembered(
+      before,
+      habits.repertoire,
+      character.curiosity,
+      so_far.outings(),
+      outing.place,
+    )
+    return outing
+  }
 
   pause = situation.pause()
   paused = Situation { ..situation, here: pause.place, now: pause.until }
@@ -105,6 +136,10 @@ fn write_step(edit diary: Diary, situation: Situation, step: Step, end: Int) {
   proved require situation.now + situation.town.travel_time(situation.here, step.place) < step.until
   claim diary.end() == min(step.until, end)
   claim if step.until < end { ends_with_stay(diary, step.place, step.until) }
+  claim if step.until < end {
+    diary.outings() == (old diary).outings() + outing_in(:stay(step.place, step.activity))
+  }
+
   claim every entry in diary.entries {
     (old diary).entries.has(entry) or records(entry, (old diary).last(), situation, step, end)
   }
@@ -117,4 +152,23 @@ fn write_step(edit diary: Diary, situation: Situation, step: Step, end: Int) {
   if arrival < end {
     diary.add(:stay(step.place, step.activity), min(step.until, end))
   }
+}
+
+// Whether an outing is to a new place just when the roll says so, given the character's curiosity
+// and the number of different places that its diary has outings to.
+spec fn follows_roll(
+  character: Character,
+  diary: Diary,
+  situation: Situation,
+  roll: u32,
+  step: Step,
+) -> Bool {
+  :outing(index) = step.activity else return true
+  need = character.needs.get(index) else return false
+  known = diary.outings()
+  known.has(step.place) != calls_for_exploring(
+    any place: PlaceId { situation.will_do(need, place) and known.has(place) },
+    any place: PlaceId { situation.will_do(need, place) and not known.has(place) },
+    is_roll_to_explore(character.curiosity, count_distinct(known), roll),
+  )
 }
