@@ -164,6 +164,9 @@ internal fn Hours.spans(self, day_count: Int) -> List<Span> {
 // Returns the first minute after this one at which a stretch begins, if that's within 24 hours.
 internal fn Hours.next_start(self, minute: Int) -> Int? {
   claim if result is some(start) { minute < start <= minute + 1440 }
+  claim every later in minute + 1..=minute + 1440 {
+    if @covers(later) and not @covers(later - 1) { result == later }
+  }
 
   @span_on((minute - @from).floor_div(minutes_per_day) + 1)?.start
 }

@@ -1,9 +1,11 @@
 // What the clock allows a character to do next. Nothing here is random.
 
+part proofs/situation
+
 import ./agenda { Appointment }
 import ./character { Need }
 import ./diary { Activity }
-import ./hours { Minutes, Span }
+import ./hours { Hours, Minutes, Span }
 import ./town { PlaceId, Town }
 
 // Nobody makes a trip home to be there for less than this many minutes.
@@ -63,17 +65,35 @@ internal fn Situation.can_visit(self, place: PlaceId, duration: Minutes) -> Bool
 
 // Returns the first moment in the next 24 hours at which the character could leave for that visit.
 internal fn Situation.first_chance(self, place: PlaceId, duration: Minutes) -> Int? {
-  claim if result is some(chance) { chance >= @now }
+  claim if result is some(chance) { chance >= @now and @fits(@here, chance, place, duration) }
+  claim every minute in @now..=@now + 1440 {
+    if @fits(@here, minute, place, duration) { result is some(chance) and chance <= minute }
+  }
 
   if @can_visit(place, duration) { return @now }
 
   // Waiting only helps if it means arriving just as the place opens.
   arrival = @arrival_at(place)
   var first: Int? = none
-  for hours in @town.places[place].open {
+  for done, hours in @town.places[place].open {
+    invariant if first is some(chance) { chance >= @now and @fits(@here, chance, place, duration) }
+    invariant every earlier in @town.places[place].open[..done] {
+      every minute in @now + 1..=@now + 1440 {
+        if opens_at(earlier, minute + arrival - @now) and @fits(@here, minute, place, duration) {
+          first is some(chance) and chance <= minute
+        }
+      }
+    }
+
     opening = hours.next_start(arrival) else continue
     later = Situation { ..self, now: @now + (opening - arrival) }
     if later.can_visit(place, duration) { first = min(later.now, first else later.now) }
+  }
+
+  prove every minute in @now..=@now + 1440 {
+    if @fits(@here, minute, place, duration) { first is some(chance) and chance <= minute }
+  } by {
+    begins_at_an_opening(self, place, duration, minute)
   }
 
   first
