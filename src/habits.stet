@@ -2,6 +2,7 @@
 
 import random { Rng }
 import ./character { Character, Need }
+import ./choices { meets }
 import ./hours { minutes_per_day }
 import ./repertoire { Option, Repertoire, calls_for_exploring, next_roll }
 import ./situation { Situation, Step }
@@ -10,13 +11,17 @@ import ./urge { Urge }
 
 // There's an urge for each of the character's needs.
 internal type Habits {
-  urges: List<Urge>,
+  internal readonly urges: List<Urge>,
   internal readonly repertoire: Repertoire,
   internal readonly rng: Rng,
 }
 
 internal fn Habits.new(character: Character, take rng: Rng) -> Habits {
   claim result.repertoire.is_of(character.curiosity, [])
+  claim result.urges.size == character.needs.size
+  claim every index, urge in result.urges {
+    urge.met <= 0 and urge.builds_over(character.needs[index].interval)
+  }
 
   urges = character.needs.map(need => Urge.at_start(need.interval, edit rng))
   Habits { urges, repertoire: Repertoire.new(character.curiosity), rng }
@@ -35,6 +40,12 @@ internal fn Habits.choose_outing(edit self, needs: [Need], situation: Situation)
     identical(self, old self)
   }
 
+  claim identical(@urges, old @urges)
+  claim (result is not none) == @wants_out(needs, situation, situation.now)
+  claim if result is some(step) and step.activity is :outing(index) {
+    index < @urges.size and @urges[index].is_ready(situation.now, situation.here != situation.home)
+  }
+
   for index in @ready_needs(situation) {
     need = needs[index]
     options = options_for(need, situation)
@@ -50,6 +61,12 @@ internal fn Habits.choose_outing(edit self, needs: [Need], situation: Situation)
 
 // The most pressing comes first, and a tie goes to the one that was listed first.
 fn Habits.ready_needs(self, situation: Situation) -> List<Size> {
+  claim every index: Size {
+    result.has(index)
+      == (index < @urges.size
+        and @urges[index].is_ready(situation.now, situation.here != situation.home))
+  }
+
   var ready = List<Size>()
   for index, urge in @urges {
     if urge.ready_at(situation.is_out()) <= situation.now { ready.push(index) }
@@ -85,12 +102,27 @@ fn options_for(need: Need, situation: Situation) -> List<Option> {
 // the next 24 hours, it returns their end, which is when to ask again.
 internal fn Habits.next_outing_time(self, needs: [Need], situation: Situation) -> Int {
   claim result >= situation.now
+  claim every minute in situation.now..result { not @wants_out(needs, situation, minute) }
 
   var soonest = situation.now + minutes_per_day
   for index, need in needs {
+    invariant soonest <= situation.now + 1440
+    invariant every minute in situation.now..soonest {
+      not @wants_out(needs[..index], situation, minute)
+    }
+
     ready = max(situation.now, @urges[index].ready_at(situation.is_out()))
     then = Situation { ..situation, now: ready }
-    for place in situation.town.serving(need.purpose) {
+    places = situation.town.serving(need.purpose)
+    spec bound = soonest
+    for done, place in places {
+      invariant soonest <= bound
+      invariant every earlier in places[..done] {
+        every minute in ready..soonest {
+          not situation.fits(situation.here, minute, earlier, need.duration)
+        }
+      }
+
       if soonest <= ready { break }
       if then.first_chance(place, need.duration) is some(chance) { soonest = min(soonest, chance) }
     }
@@ -101,7 +133,15 @@ internal fn Habits.next_outing_time(self, needs: [Need], situation: Situation) -
 
 // The needs that a step meets start to build up again when it ends.
 internal fn Habits.record(edit self, character: Character, step: Step) {
-  claim identical(@repertoire, old @repertoire)
+  proved require @urges.size == character.needs.size
+  claim identical(@repertoire, old @repertoire) and @urges.size == character.needs.size
+  claim every index, urge in @urges {
+    if meets(character, :stay(step.place, step.activity), index) {
+      urge.met == step.until and urge.builds_over(character.needs[index].interval)
+    } else {
+      urge == (old @urges)[index]
+    }
+  }
 
   for index, need in character.needs {
     is_met = match step.activity {
@@ -127,4 +167,13 @@ internal spec fn Habits.explains(self, needs: [Need], situation: Situation, step
     },
     @repertoire.explores_on(next_roll(@rng)),
   )
+}
+
+// Whether someone who stays put until this minute is then ready for an outing that fits.
+internal spec fn Habits.wants_out(self, needs: [Need], situation: Situation, minute: Int) -> Bool {
+  any index, need in needs {
+    index < @urges.size
+      and @urges[index].is_ready(minute, situation.here != situation.home)
+      and situation.has_place_for(need, situation.here, minute)
+  }
 }

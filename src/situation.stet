@@ -138,6 +138,13 @@ internal spec fn Situation.will_do(self, need: Need, place: PlaceId) -> Bool {
   @town.serves(place, need.purpose) and @fits(@here, @now, place, need.duration)
 }
 
+// Whether an outing that left `from` at that minute could meet the need somewhere.
+internal spec fn Situation.has_place_for(self, need: Need, from: PlaceId, leaving: Int) -> Bool {
+  any place: PlaceId {
+    @town.serves(place, need.purpose) and @fits(from, leaving, place, need.duration)
+  }
+}
+
 // Whether the next appointment can still be reached on time.
 internal spec fn Situation.is_on_time(self) -> Bool {
   next = @next else return true

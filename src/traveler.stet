@@ -3,21 +3,22 @@
 part proofs/traveler
 
 import random { Rng }
-import ./agenda { Appointment, agenda_for, can_be_kept, is_complete, is_genuine }
-import ./agenda { has_minute, reaches_next }
+import ./agenda {
+  Appointment, agenda_for, can_be_kept, has_minute, is_complete, is_genuine, reaches_next,
+}
 import ./character { Character, Need, Problem }
+import ./choices { follows_roll, goes_out_no_sooner, goes_out_when_due, meets, must_go_out }
 import ./diary { Diary, Entry, is_in_order, outing_in }
 import ./habits { Habits }
 import ./hours { Day, minutes_per_day }
-import ./repertoire {
-  calls_for_exploring, count_distinct, is_roll_to_explore, next_roll, visit_is_remembered,
-}
-import ./rules { heeds, heeds_next_commitment, is_next }
+import ./repertoire { next_roll, visit_is_remembered }
 import ./rules {
-  follows_rules, is_labeled_truly, misses_no_commitment, suits_need, takes_travel_time,
+  follows_rules, heeds, heeds_next_commitment, is_labeled_truly, is_next, misses_no_commitment,
+  suits_need, takes_travel_time,
 }
 import ./situation { Situation, Step, first_step }
 import ./town { PlaceId, Town }
+import ./urge { Urge }
 
 pub type DayCount = Day where it >= 1
 
@@ -53,6 +54,11 @@ fn live(
   proved require town.is_named(home, character.home)
   proved require every each in agenda { is_genuine(town, each, character.commitments) }
   proved require habits.repertoire.is_of(character.curiosity, [])
+  proved require habits.urges.size == character.needs.size
+  proved require every index, urge in habits.urges {
+    urge.met <= 0 and urge.builds_over(character.needs[index].interval)
+  }
+
   claim result.end() == end
   claim every entry in result.entries { is_sound(town, character, agenda, entry, end) }
 
@@ -72,9 +78,13 @@ fn live(
       habits.repertoire.is_of(character.curiosity, diary.outings())
     }
 
+    invariant habits.urges.size == character.needs.size
+    invariant if step.until < end { awaits_record(habits.urges, character, diary, step) }
     decreases end - step.until
 
     habits.record(character, step)
+    proof is_in_order(diary)
+    prove are_up_to_date(habits.urges, character, diary)
     if step.activity is :commitment(_) { kept += 1 }
     situation = Situation { town, home, here: step.place, now: step.until, next: agenda.get(kept) }
     step = next_step(edit habits, character, proof_only(diary), situation)
@@ -103,8 +113,12 @@ fn next_step(
   situation: Situation,
 ) -> Step {
   proved require habits.repertoire.is_of(character.curiosity, so_far.outings())
+  proved require are_up_to_date(habits.urges, character, so_far)
   claim if situation.is_on_time() { situation.allows(character.needs, result) }
   claim follows_roll(character, so_far, situation, next_roll(old habits.rng), result)
+  claim goes_out_when_due(character, so_far, situation, result)
+  claim goes_out_no_sooner(character, so_far, situation, result)
+  claim identical(habits.urges, old habits.urges)
   claim habits.repertoire.is_of(
     character.curiosity,
     so_far.outings() + outing_in(:stay(result.place, result.activity)),
@@ -127,6 +141,8 @@ fn next_step(
 
   pause = situation.pause()
   paused = Situation { ..situation, here: pause.place, now: pause.until }
+  proof overdue_is_ready(habits, character, so_far, situation, situation)
+  proof overdue_is_ready(habits, character, so_far, situation, paused)
   Step { ..pause, until: min(habits.next_outing_time(needs, paused), paused.leave_by(pause.place)) }
 }
 
@@ -138,6 +154,11 @@ fn write_step(edit diary: Diary, situation: Situation, step: Step, end: Int) {
   claim if step.until < end { ends_with_stay(diary, step.place, step.until) }
   claim if step.until < end {
     diary.outings() == (old diary).outings() + outing_in(:stay(step.place, step.activity))
+  }
+
+  claim if step.until < end { diary.last().kind == :stay(step.place, step.activity) }
+  claim every earlier in (old diary).entries {
+    diary.entries.has(earlier) or earlier.kind == :stay(step.place, step.activity)
   }
 
   claim every entry in diary.entries {
@@ -152,23 +173,4 @@ fn write_step(edit diary: Diary, situation: Situation, step: Step, end: Int) {
   if arrival < end {
     diary.add(:stay(step.place, step.activity), min(step.until, end))
   }
-}
-
-// Whether an outing is to a new place just when the roll says so, given the character's curiosity
-// and the number of different places that its diary has outings to.
-spec fn follows_roll(
-  character: Character,
-  diary: Diary,
-  situation: Situation,
-  roll: u32,
-  step: Step,
-) -> Bool {
-  :outing(index) = step.activity else return true
-  need = character.needs.get(index) else return false
-  known = diary.outings()
-  known.has(step.place) != calls_for_exploring(
-    any place: PlaceId { situation.will_do(need, place) and known.has(place) },
-    any place: PlaceId { situation.will_do(need, place) and not known.has(place) },
-    is_roll_to_explore(character.curiosity, count_distinct(known), roll),
-  )
 }

@@ -141,3 +141,44 @@ proof fn next_appointment_is_enough(
     all[agenda[i - 1].commitment].hours.covers(agenda[i - 1].end - 1)
   }
 }
+
+// Whether an urge began to build when the diary last shows its need being met.
+spec fn is_up_to_date(urge: Urge, character: Character, diary: Diary, index: Int) -> Bool {
+  need = character.needs.get(index) else return false
+  urge.builds_over(need.interval)
+    and (every entry in diary.entries {
+      if meets(character, entry.kind, index) { entry.end <= urge.met }
+    })
+    and (urge.met <= 0 or any entry in diary.entries {
+      meets(character, entry.kind, index) and entry.end == urge.met
+    })
+}
+
+spec fn are_up_to_date(urges: [Urge], character: Character, diary: Diary) -> Bool {
+  urges.size == character.needs.size
+    and every index, urge in urges { is_up_to_date(urge, character, diary, index) }
+}
+
+// Whether the diary ends with a step, and the urges take account of all but that.
+spec fn awaits_record(urges: [Urge], character: Character, diary: Diary, step: Step) -> Bool {
+  kind = diary.entries[diary.entries.size - 1].kind
+  kind == :stay(step.place, step.activity) and every index, urge in urges {
+    meets(character, kind, index) or is_up_to_date(urge, character, diary, index)
+  }
+}
+
+proof fn overdue_is_ready(
+  habits: Habits,
+  character: Character,
+  diary: Diary,
+  situation: Situation,
+  moved: Situation,
+) {
+  require are_up_to_date(habits.urges, character, diary)
+  require identical(moved, Situation { ..situation, here: moved.here, now: moved.now })
+  claim every minute: Int {
+    if must_go_out(character, diary, situation, moved.here, minute) {
+      habits.wants_out(character.needs, moved, minute)
+    }
+  }
+}

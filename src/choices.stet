@@ -1,0 +1,102 @@
+// What each of a character's choices promises, in terms of its diary so far. None of this is built.
+
+import ./character { Character }
+import ./diary { Diary, Kind }
+import ./repertoire { calls_for_exploring, count_distinct, is_roll_to_explore }
+import ./situation { Situation, Step }
+import ./town { PlaceId }
+
+// Whether an outing is to a new place just when the roll says so, given the character's curiosity
+// and the number of different places that its diary has outings to.
+internal spec fn follows_roll(
+  character: Character,
+  diary: Diary,
+  situation: Situation,
+  roll: u32,
+  step: Step,
+) -> Bool {
+  :outing(index) = step.activity else return true
+  need = character.needs.get(index) else return false
+  known = diary.outings()
+  known.has(step.place) != calls_for_exploring(
+    any place: PlaceId { situation.will_do(need, place) and known.has(place) },
+    any place: PlaceId { situation.will_do(need, place) and not known.has(place) },
+    is_roll_to_explore(character.curiosity, count_distinct(known), roll),
+  )
+}
+
+// Whether a stay meets the need that has this position in the character's list.
+internal spec fn meets(character: Character, kind: Kind, need: Int) -> Bool {
+  match kind {
+    :stay(_, :outing(chosen)) => chosen == need
+    :stay(_, :commitment(kept)) => character.commitments.get(kept) is some(commitment)
+      and character.needs.get(need) is some(each)
+      and commitment.meets.has(each.purpose)
+    else => false
+  }
+}
+
+// Whether so many quarters of a need's interval have passed since `since`. For someone who is out,
+// two thirds of that will do.
+internal spec fn has_passed(
+  quarters: Int,
+  interval: Int,
+  since: Int,
+  now: Int,
+  is_out: Bool,
+) -> Bool {
+  12 * (now - since) >= (if is_out { 2 } else { 3 }) * quarters * interval
+}
+
+// Whether someone who is `here` at this minute has an overdue need, and a place to meet it.
+internal spec fn must_go_out(
+  character: Character,
+  diary: Diary,
+  situation: Situation,
+  here: PlaceId,
+  minute: Int,
+) -> Bool {
+  is_out = here != situation.home
+  any index, need in character.needs {
+    has_passed(5, need.interval, 0, minute, is_out)
+      and (every entry in diary.entries {
+        if meets(character, entry.kind, index) {
+          has_passed(5, need.interval, entry.end, minute, is_out)
+        }
+      })
+      and situation.has_place_for(need, here, minute)
+  }
+}
+
+// Nobody chooses to pass the time when it must go out, or goes on doing so once it must. But a trip
+// home is followed by 20 minutes there, and one to wait somewhere by a minute.
+internal spec fn goes_out_when_due(
+  character: Character,
+  diary: Diary,
+  situation: Situation,
+  step: Step,
+) -> Bool {
+  if step.activity is not (:at_home | :waiting) { return true }
+  arrival = situation.now + situation.town.travel_time(situation.here, step.place)
+  least_stay = if step.activity is :at_home and step.place != situation.here { 20 } else { 1 }
+  not must_go_out(character, diary, situation, situation.here, situation.now)
+    and every minute in arrival + least_stay..step.until {
+      not must_go_out(character, diary, situation, step.place, minute)
+    }
+}
+
+// Nobody goes out for a need that was met too lately to be due.
+internal spec fn goes_out_no_sooner(
+  character: Character,
+  diary: Diary,
+  situation: Situation,
+  step: Step,
+) -> Bool {
+  :outing(index) = step.activity else return true
+  need = character.needs.get(index) else return false
+  every entry in diary.entries {
+    if meets(character, entry.kind, index) {
+      has_passed(3, need.interval, entry.end, situation.now, situation.here != situation.home)
+    }
+  }
+}
