@@ -66,6 +66,10 @@ pub fn grow(town: Town, characters: [Character], days: DayCount, edit rng: rando
     }
   }
 
+  claim if fails {
+    any person in characters { rules.is_impossible(town, person) }
+  }
+
   claim terminates
 
   var diaries = List<Diary>()

@@ -1,9 +1,11 @@
 // Turns a character's commitments into dated appointments, and refuses those that can't all be
 // kept.
 
+part proofs/agenda
+
 import ./character { Commitment, Problem }
 import ./hours { Day }
-import ./rules { is_next }
+import ./rules { cannot_be_kept, clashes, is_next }
 import ./town { PlaceId, Town }
 
 // One occurrence of the commitment that has this position in the character's list.
@@ -20,18 +22,24 @@ internal fn agenda_for(town: Town, commitments: [Commitment], days: Day) -> List
   }
 
   claim if succeeds { reaches_next(town, result, commitments, days) }
+  claim if fails { cannot_be_kept(town, commitments) }
 
   horizon = days_to_plan(commitments, days)
   var agenda = List<Appointment>()
   for index, commitment in commitments {
     invariant is_complete(town, agenda, commitments[..index], horizon)
     invariant every each in agenda { is_genuine(town, each, commitments) }
-    invariant every appointment in agenda { max(appointment.start, 0) < appointment.end }
+    invariant every each in agenda {
+      max(each.start, 0) < each.end and each.start < horizon * 1440 and each.commitment < index
+    }
+
+    invariant never_overlaps_itself(agenda)
 
     agenda.append(appointments_of(town, commitment, index, horizon))
   }
 
   agenda.sort_by_int(appointment => appointment.start)
+  proof only_a_clash_leaves_no_time(town, commitments, agenda, horizon, agenda.size)
   refuse_clashes(town, agenda)
   agenda
 }
@@ -67,10 +75,15 @@ fn appointments_of(
   index: Size,
   days: Int,
 ) -> List<Appointment> {
-  claim if succeeds { is_booked(town, result, commitment, index, days) }
+  claim succeeds == town.has_place(commitment.place)
+  claim if succeeds {
+    is_booked(town, result, commitment, index, days) and never_overlaps_itself(result)
+  }
+
   claim if succeeds {
     every each in result {
       max(each.start, 0) < each.end
+        and each.start < days * 1440
         and each.commitment == index
         and is_occurrence_of(town, each, commitment)
     }

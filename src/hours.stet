@@ -132,7 +132,14 @@ fn Hours.span_on(self, day: Int) -> Span? {
 
 // Returns the stretches that fall in the first days, counting one from the night before day 0.
 internal fn Hours.spans(self, day_count: Int) -> List<Span> {
-  claim every span in result { max(span.start, 0) < span.end }
+  claim every span in result {
+    max(span.start, 0) < span.end and span.start < day_count * 1440
+  }
+
+  claim every j, later in result {
+    every i in 0..j { result[i].end <= later.start }
+  }
+
   claim every span in result {
     every minute in span.start..span.end { @covers(minute) }
   }
@@ -146,6 +153,7 @@ internal fn Hours.spans(self, day_count: Int) -> List<Span> {
   // A single date may be millions of years away, so this skips the days in between.
   var spans = List<Span>(), day = -1
   while @days.first_from(day) is some(next) and next < day_count {
+    invariant every span in spans { span.end <= day * 1440 + @from }
     invariant every minute in 0..day * 1440 + @from {
       if @covers(minute) {
         any span in spans { span.start <= minute < span.end }

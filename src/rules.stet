@@ -93,3 +93,31 @@ pub spec fn is_next(all: [Commitment], commitment: Commitment, now: Int, minute:
     every earlier in now..minute { not other.hours.covers(earlier) }
   }
 }
+
+// Whether there's a reason to refuse a character.
+pub spec fn is_impossible(town: Town, character: Character) -> Bool {
+  not town.has_place(character.home)
+    or (any need in character.needs { not town.has_purpose(need.purpose) })
+    or cannot_be_kept(town, character.commitments)
+}
+
+pub spec fn cannot_be_kept(town: Town, commitments: [Commitment]) -> Bool {
+  (any commitment in commitments { not town.has_place(commitment.place) })
+    or any i, earlier in commitments {
+      any j, later in commitments { i != j and clashes(town, commitments, earlier, later) }
+    }
+}
+
+// Whether a minute of one commitment is also a minute of another, or is followed by one too soon
+// for the trip, with no commitment between them.
+pub spec fn clashes(town: Town, all: [Commitment], earlier: Commitment, later: Commitment) -> Bool {
+  from = town.find(earlier.place) else return false
+  to = town.find(later.place) else return false
+  any last: Int {
+    last >= 0
+      and earlier.hours.covers(last)
+      and (later.hours.covers(last) or any first in last + 1..=last + town.travel_time(from, to) {
+        is_next(all, later, last + 1, first)
+      })
+  }
+}

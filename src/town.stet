@@ -255,6 +255,14 @@ pub spec fn Town.serves(self, place: PlaceId, purpose: Str) -> Bool {
   place < @places.size and @places[place].purposes.has(purpose)
 }
 
+pub spec fn Town.has_place(self, name: Str) -> Bool {
+  any place in @places { place.name == name }
+}
+
+pub spec fn Town.has_purpose(self, purpose: Str) -> Bool {
+  any place in @places { place.purposes.has(purpose) }
+}
+
 pub spec fn Town.is_open_at(self, place: PlaceId, minute: Int) -> Bool {
   place < @places.size and @places[place].open.any(hours => hours.covers(minute))
 }

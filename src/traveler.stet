@@ -4,7 +4,7 @@ part proofs/traveler
 
 import random { Rng }
 import ./agenda {
-  Appointment, agenda_for, can_be_kept, has_minute, is_complete, is_genuine, reaches_next,
+  Appointment, agenda_for, can_be_kept, has_minute, in_order, is_complete, is_genuine, reaches_next,
 }
 import ./character { Character, Need, Problem }
 import ./choices { follows_roll, goes_out_no_sooner, goes_out_when_due, meets, must_go_out }
@@ -13,8 +13,8 @@ import ./habits { Habits }
 import ./hours { Day, minutes_per_day }
 import ./repertoire { next_roll, visit_is_remembered }
 import ./rules {
-  follows_rules, heeds, heeds_next_commitment, is_labeled_truly, is_next, misses_no_commitment,
-  suits_need, takes_travel_time,
+  follows_rules, heeds, heeds_next_commitment, is_impossible, is_labeled_truly, is_next,
+  misses_no_commitment, suits_need, takes_travel_time,
 }
 import ./situation { Situation, Step, first_step }
 import ./town { PlaceId, Town }
@@ -25,6 +25,7 @@ pub type DayCount = Day where it >= 1
 pub fn grow_diary(town: Town, character: Character, days: DayCount, take rng: Rng) -> Diary
     fails Problem {
   claim if succeeds { follows_rules(town, character, result, days * 1440) }
+  claim if fails { is_impossible(town, character) }
 
   home = town.find(character.home) else fail Problem.unknown_place(character.home)
   refuse_unserved(town, character.needs)

@@ -69,13 +69,6 @@ spec fn records(entry: Entry, last: Entry, situation: Situation, step: Step, end
     and (entry.start == arrival or is_lengthened)
 }
 
-proof fn in_order(town: Town, agenda: [Appointment]) {
-  require can_be_kept(town, agenda)
-  claim every j in 0..agenda.size {
-    every i in 0..j { agenda[i].end <= agenda[j].start }
-  }
-}
-
 proof fn step_is_sound(
   character: Character,
   agenda: [Appointment],
