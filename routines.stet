@@ -50,7 +50,7 @@ pub data Routines { diaries: List<Diary>, occupancy: List<Occupancy> }
 // It takes one number from `rng` for each character, which seeds all of that character's choices.
 // So adding days, or characters at the end, doesn't change what had already happened.
 pub fn grow(town: Town, characters: [Character], days: DayCount, edit rng: random.Rng) -> Routines
-    fails CharacterError {
+    fails CharacterError uses nothing {
   claim if succeeds { result.diaries.size == characters.size }
   claim if succeeds {
     every i, person in characters {

@@ -58,6 +58,15 @@ test "a short break is spent waiting" {
     == Entry { start: at(12), end: at(12, 30), kind: :stay(mill, :waiting) }
 }
 
+test "a wait or a commitment that goes on for days is one stay" {
+  town = Town.new([Place { name: "Home" }, Place { name: "Mill" }], (_, _) => 5 * 1440)
+  expect outline(diary_of(town, ada([shift(Hours.once(3, at(9), at(9)))]), 4))
+    == [(0, :stay(mill, :waiting)), (3 * 1440 + at(9), :stay(mill, :commitment(0)))]
+
+  expect outline(diary_of(town, ada([shift(Hours.daily(at(9), at(9)))]), 4))
+    == [(0, :stay(mill, :commitment(0)))]
+}
+
 fn hunger(interval: Minutes, duration: Minutes = 30) -> Need {
   Need { purpose: "food", interval, duration }
 }
@@ -130,6 +139,22 @@ test "a refusal says whose plans are impossible, and why" {
   expect refusal(ada([shift(Hours.daily(at(9), at(17))), nap]))
     == "Ada can't get from commitment 1 to commitment 0 by day 1 (tuesday) 09:00"
 }
+
+test "a refusal names the first character who is at fault, whichever of its needs is" {
+  needs = [hunger(300), Need { purpose: "music", interval: 300, duration: 30 }]
+  people = [
+    ada(),
+    Character { ..ada(needs: needs), name: "Bo" },
+    Character { name: "Cy", home: "Barge" },
+  ]
+  var rng = random.new(1)
+  expect grow(with_inn([]), people, 1, edit rng) fails CharacterError {
+    character: "Bo",
+    problem: :unserved_need("music"),
+  }
+}
+
+expect ada().curiosity == 2
 
 // A regular's meals over a year, in a town with 100 places to eat.
 fn meals_of_a_year(seed: Int) -> List<PlaceId> {

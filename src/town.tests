@@ -12,6 +12,16 @@ test "a trip can take longer one way than the other" {
   expect town.minutes_between(0, 0) == 0
 }
 
+test "the time of each trip is asked for once" {
+  var asked = List<Text>()
+  _ = Town.new(places(), (from, to) => {
+    asked.push("{from.name}-{to.name}")
+    asked.size
+  })
+
+  expect asked == ["Hill-Inn", "Hill-Stall", "Inn-Hill", "Inn-Stall", "Stall-Hill", "Stall-Inn"]
+}
+
 test "places are found by name and by purpose" {
   town = Town.new(places(), (_, _) => 5)
   expect town.find("Inn") == 1 and town.find("inn") is none
@@ -34,6 +44,17 @@ test "a travel time that's out of range is refused" {
   minutes = each(0, -1, 1 << 32, Int.max_value())
   problem = TownError.bad_travel_time("Hill", "Inn", minutes)
   expect Town.new(places(), (_, _) => minutes) fails problem
+}
+
+test "a refusal says what's wrong with the town" {
+  (error, text) = each(
+    (TownError.duplicate_place("Inn"), "two places are named Inn"),
+    (TownError.road_to_nowhere("Moon"), "a road leads to Moon, and the town has no such place"),
+    (TownError.no_route("Hill", "Inn"), "no roads lead from Hill to Inn"),
+    (TownError.bad_travel_time("Hill", "Inn", 0), "a trip from Hill to Inn can't take 0 minutes"),
+  )
+
+  expect "{error}" == text
 }
 
 const lane = Road { from: "Hill", to: "Inn", minutes: 4 }
