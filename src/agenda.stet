@@ -56,11 +56,6 @@ fn days_to_plan(commitments: [Commitment], days: Day) -> Int {
   }
 
   next = commitments.filter_map(commitment => commitment.hours.days.first_from(days)).min()
-  prove every commitment in commitments {
-    every day: Int {
-      if day >= days and commitment.hours.days.includes(day) { next is not none }
-    }
-  }
 
   prove if next is some(day) {
     day >= days and any first in commitments { first.hours.covers(day * 1440 + first.hours.from) }

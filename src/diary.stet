@@ -80,8 +80,6 @@ pub fn Diary.day(self, day: Day) -> List<Entry> {
   proof is_in_order(self)
   first = @entries.partition_point(entry => entry.end <= start)
   after = @entries.partition_point(entry => entry.start < end)
-  prove every i, entry in @entries { (entry.end <= start) == (i < first) }
-  prove every i, entry in @entries { (entry.start < end) == (i < after) }
   @entries[first..after].map(entry => Entry {
     ..entry,
     start: max(entry.start, start),

@@ -107,6 +107,8 @@ internal fn Habits.next_outing_time(self, needs: [Need], situation: Situation) -
   var soonest = situation.now + minutes_per_day
   for index, need in needs {
     invariant soonest <= situation.now + 1440
+
+    // None of the needs so far has an outing that's sooner.
     invariant every minute in situation.now..soonest {
       not @wants_out(needs[..index], situation, minute)
     }

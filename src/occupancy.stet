@@ -24,14 +24,12 @@ pub fn tally(place_count: Size, diaries: [Diary]) -> List<Occupancy> {
 
   var totals = List.filled(place_count, Occupancy {})
   for done, diary in diaries {
-    invariant totals.size == place_count
     invariant every place, total in totals { adds_up(total, diaries[..done], place) }
 
     add_diary(edit totals, diary)
   }
 
   for place, door in take doors(place_count, diaries) {
-    invariant every each, total in totals { adds_up(total, diaries, each) }
     invariant every each in 0..place { is_peak(totals[each].peak, diaries, each) }
 
     totals[place].peak = peak(door)

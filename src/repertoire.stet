@@ -112,15 +112,3 @@ internal spec fn Repertoire.is_after_visit(self, before: Repertoire, place: Plac
       other == place or @visits.get(other) == before.visits.get(other)
     }
 }
-
-internal proof fn visit_is_remembered(
-  before: Repertoire,
-  after: Repertoire,
-  curiosity: Int,
-  outings: [PlaceId],
-  place: PlaceId,
-) {
-  claim if before.is_of(curiosity, outings) and after.is_after_visit(before, place) {
-    after.is_of(curiosity, outings + [place])
-  }
-}

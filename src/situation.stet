@@ -76,7 +76,6 @@ internal fn Situation.first_chance(self, place: PlaceId, duration: Minutes) -> I
   arrival = @arrival_at(place)
   var first: Int? = none
   for done, hours in @town.places[place].open {
-    invariant if first is some(chance) { chance >= @now and @fits(@here, chance, place, duration) }
     invariant every earlier in @town.places[place].open[..done] {
       every minute in @now + 1..=@now + 1440 {
         if opens_at(earlier, minute + arrival - @now) and @fits(@here, minute, place, duration) {

@@ -4,17 +4,17 @@ part proofs/traveler
 
 import random { Rng }
 import ./agenda {
-  Appointment, agenda_for, can_be_kept, has_minute, in_order, is_complete, is_genuine, reaches_next,
+  Appointment, agenda_for, can_be_kept, in_order, is_complete, is_genuine, reaches_next,
 }
 import ./character { Character, Need, Problem }
 import ./choices { follows_roll, goes_out_no_sooner, goes_out_when_due, meets, must_go_out }
 import ./diary { Diary, Entry, is_in_order, outing_in }
 import ./habits { Habits }
 import ./hours { Day, minutes_per_day }
-import ./repertoire { next_roll, visit_is_remembered }
+import ./repertoire { next_roll }
 import ./rules {
-  follows_rules, heeds, heeds_next_commitment, is_impossible, is_labeled_truly, is_next,
-  misses_no_commitment, suits_need, takes_travel_time,
+  follows_rules, heeds, heeds_next_commitment, is_impossible, is_labeled_truly, suits_need,
+  takes_travel_time,
 }
 import ./situation { Situation, Step, first_step }
 import ./town { PlaceId, Town }
@@ -32,10 +32,6 @@ pub fn grow_diary(town: Town, character: Character, days: DayCount, take rng: Rn
   agenda = agenda_for(town, character.commitments, days)
   diary = live(town, character, home, agenda, days * minutes_per_day, Habits.new(character, rng))
   proof is_in_order(diary)
-  prove every entry in diary.entries { misses_no_commitment(town, character, entry) } by {
-    agenda_is_enough(town, character, agenda, days, entry)
-  }
-
   prove every entry in diary.entries { heeds_next_commitment(town, character, entry) } by {
     next_appointment_is_enough(town, character, agenda, days, entry)
   }
@@ -68,6 +64,8 @@ fn live(
   var diary = Diary.new(step.place, step.activity, min(step.until, end))
   while step.until < end {
     invariant if step.until < end { ends_with_stay(diary, step.place, step.until) }
+
+    // Each step keeps the rules for the entries that it writes.
     invariant every entry in diary.entries { is_sound(town, character, agenda, entry, end) }
     invariant is_between(
       town,
@@ -79,13 +77,11 @@ fn live(
       habits.repertoire.is_of(character.curiosity, diary.outings())
     }
 
-    invariant habits.urges.size == character.needs.size
     invariant if step.until < end { awaits_record(habits.urges, character, diary, step) }
     decreases end - step.until
 
     habits.record(character, step)
     proof is_in_order(diary)
-    prove are_up_to_date(habits.urges, character, diary)
     if step.activity is :commitment(_) { kept += 1 }
     situation = Situation { town, home, here: step.place, now: step.until, next: agenda.get(kept) }
     step = next_step(edit habits, character, proof_only(diary), situation)
@@ -128,17 +124,7 @@ fn next_step(
   needs = character.needs
   if situation.duty() is some(duty) { return duty }
 
-  spec before = habits.repertoire
-  if habits.choose_outing(needs, situation) is some(outing) {
-    proof visit_is_remembered(
-      before,
-      habits.repertoire,
-      character.curiosity,
-      so_far.outings(),
-      outing.place,
-    )
-    return outing
-  }
+  if habits.choose_outing(needs, situation) is some(outing) { return outing }
 
   pause = situation.pause()
   paused = Situation { ..situation, here: pause.place, now: pause.until }

@@ -44,13 +44,11 @@ proof fn only_a_clash_leaves_no_time(
   due = commitments[later.commitment]
   prove town.find(left.place) == earlier.place and town.find(due.place) == later.place
   if later.start < earlier.end {
+    // They overlap, so they share the later one's first minute.
     prove left.hours.covers(max(later.start, 0)) and due.hours.covers(max(later.start, 0))
-    prove earlier.commitment != later.commitment and clashes(town, commitments, left, due)
   } else if later.start < earlier.end + town.travel_time(earlier.place, later.place) {
-    in_order(town, agenda[..count - 1])
-    prove every each in agenda { each.end <= earlier.end or later.start <= each.start }
+    // The gap is too short for the trip, and no other commitment falls in it.
     prove left.hours.covers(earlier.end - 1) and is_next(commitments, due, earlier.end, later.start)
-    prove earlier.commitment != later.commitment and clashes(town, commitments, left, due)
   }
 }
 

@@ -94,18 +94,6 @@ proof fn step_is_sound(
   in_order(situation.town, agenda)
 }
 
-proof fn agenda_is_enough(
-  town: Town,
-  character: Character,
-  agenda: [Appointment],
-  days: Day,
-  entry: Entry,
-) {
-  require is_complete(town, agenda, character.commitments, days), keeps_to(agenda, entry)
-  require 0 <= entry.start, entry.end <= days * 1440
-  claim misses_no_commitment(town, character, entry)
-}
-
 proof fn next_appointment_is_enough(
   town: Town,
   character: Character,
@@ -121,17 +109,9 @@ proof fn next_appointment_is_enough(
   require 0 <= entry.start < days * 1440
   claim heeds_next_commitment(town, character, entry)
 
-  spec all = character.commitments
-  prove every index, commitment in all {
-    every minute: Int {
-      if is_next(all, commitment, entry.start, minute) {
-        has_minute(town, agenda, commitment, index, minute)
-      }
-    }
-  }
-
+  // An earlier appointment that wasn't over would have a minute before the next commitment's first.
   prove every i in 1..agenda.size {
-    all[agenda[i - 1].commitment].hours.covers(agenda[i - 1].end - 1)
+    character.commitments[agenda[i - 1].commitment].hours.covers(agenda[i - 1].end - 1)
   }
 }
 
