@@ -15,6 +15,9 @@ SPEC.md is a brief, so these were decided here. The owner may want them otherwis
 5. The more places a character knows, the less likely it is to try a new one.
 6. A place's occupancy totals agree with the diaries.
 7. The same inputs and random numbers give the same diaries.
+8. A character whose need is due goes out when an outing for it fits, once any short rest is over.
+9. A stay is what it says: at the character's own home, in a commitment's hours, or waiting at the next commitment's place.
+10. Only a character whose plans are impossible is refused.
 
 ## Other rules that a user would notice
 - A diary begins at home. If the first commitment is under way, or can't be reached from home after a minute there, it begins at that commitment's place.

@@ -90,21 +90,39 @@ Making a town fails with a `TownError` for a repeated name, a road to an unknown
 Time grows with the number of outings times the places that could serve each. A year of 1,000 characters took 3 seconds with 100 places and 14 with 1,000, in 400 MB. A town takes 4 bytes for each pair of places.
 
 ## What's proved
-These hold for any town, characters and random numbers that `grow` accepts.
-- Every minute of a diary belongs to exactly one stay or trip, and `diary.at` finds it.
+These hold for any town, characters and random numbers, in every call that doesn't panic.
+
+**Diaries** (src/rules.stet and src/diary.stet)
+- Every minute of a diary belongs to exactly one stay or trip. `diary.at` finds it, and `diary.day` gives that day's entries, trimmed and in order.
 - Each trip starts where the last stay ended, and the next stay is where it leads. It takes the town's travel time, unless the diary ends first.
 - In every minute of a commitment, the character is at that commitment's place.
-- An outing is to a place that serves the need and is open in every minute of the stay. It lasts as long as the need asks, unless the diary ends first.
-- A place's `minutes` is the length of all the stays there.
-- `grow` never loops forever.
+- An outing is to a place that serves the need, and lasts as long as the need asks, unless the diary ends first. The place is open throughout, and there's time afterward to reach the next commitment. Both hold past the diary's end too.
+- A stay `:at_home` is at the character's home, one for a `:commitment` is within its hours, and `:waiting` is at the next commitment's place.
+- `grow` never loops forever. It fails only if some character has an unknown place, a need that no place serves, or two commitments that really clash.
 
-The roll that decides whether to explore is also proved never to get easier as more places are known.
+**Choices** (src/choices.stet). These are proved of each step as it's chosen, given the diary so far, and not stated of the finished diary.
+- Nobody chooses to go home or wait, or stays there, when a need is overdue and an outing for it fits. A need is overdue five quarters of its interval after it was last met, or after minute 0, and for someone who is out, after two thirds of that. The exceptions are a diary's first minute, the 20 minutes after a trip home, and the minute after a trip to wait.
+- Nobody goes out again for a need in under three quarters of its interval, or in under half of it if already out.
+- If both new and known places will do, a character explores just when its roll is in the lowest `curiosity / (curiosity + places known)` of the range. That's its own curiosity, and the different places that its diary has outings to. So knowing more never makes exploring easier. That the rolls are evenly spread is only tested.
+
+**Occupancy** (src/occupancy.stet)
+- A place's `minutes`, `minutes_by_hour`, `visits` and `peak` are the ones in the diaries, and `minutes_by_hour` adds up to `minutes`.
+
+**Towns and hours** (src/town.stet and src/hours.stet)
+- A town has the places that you gave, in order, and `town.find` finds each by its name.
+- With `Town.new`, a trip takes what your function says. The proof covers a function that has no effects.
+- With `Town.with_roads`, a trip takes the time of the quickest route. The proof relies on the claims of Stet's `graph` package.
+- `daily`, `weekdays`, `weekends`, `weekly` and `once` fall on the days that they say, with day 0 a Monday.
 
 ## What's only tested
-- That characters do go out when they can, and the odds with which they choose places.
-- That only impossible input is refused.
-- That a town's travel times are the ones that you gave, or the quickest by road, and which days weekly or single hours fall on.
-- `visits`, `peak`, `minutes_by_hour` and `diary.day`.
-- That the same inputs and seed give the same diaries, and that adding days, or characters at the end of the list, doesn't change what had happened.
+In 300 made-up worlds, every minute of every diary is compared with a plain model of a character (tests/model.tests). In 150, the rules are also checked directly (tests/rules.tests). Crowds of identical people show the odds (tests/crowds.tests).
+- Which new or known place is chosen: the pull of nearness and of past visits.
+- Which need is the most pressing, and just when a need falls due between the limits above.
+- Where a diary begins, and whether idle time is spent at home or waiting.
+- That each character has random numbers of its own.
+- That the same inputs and seed give the same diaries, and that adding days, or characters at the end of the list, doesn't change what had happened. The compiler does check that `grow` reads nothing but its arguments.
+- That each kind of impossible character is refused, and that the failure names the right character and problem.
+- Which towns are refused, and the wording of failures.
+- `at` and `clock_text`.
 
 Indexes, sums and the ranges of numbers are checked at run time. So `at(25)`, a duration of 0 or a place's position from another town is a panic, where the compiler doesn't refuse it first.
