@@ -9,8 +9,9 @@ const inn = 2
 
 // There's a home, a mill and these inns. A trip to or from an inn takes that many minutes, and one
 // between the home and the mill takes `commute`.
-fn town_with_inns(minutes_away: [Int], commute: Int = 10) -> Town {
-  inns = List.filled_by(minutes_away.size, i => Place { name: "{i}", purposes: ["food"] })
+fn town_with_inns(minutes_away: [Int], commute: Int = 10, open: Hours = Hours.daily(0, 0)) -> Town {
+  inns =
+    List.filled_by(minutes_away.size, i => Place { name: "{i}", purposes: ["food"], open: [open] })
   Town.new([Place { name: "Home" }, Place { name: "Mill" }] + inns, (from, to) => {
     i = to.name.to_int() else from.name.to_int() else return commute
     minutes_away[i]
@@ -84,6 +85,12 @@ test "someone with no curiosity keeps to the first place that it tries" {
 test "a new place that's 5 minutes away draws four times as many as one that's 15" {
   diaries = crowd(town_with_inns([5, 15]), diner, 2000)
   expect is_about(diaries.count(diary => places_visited(diary)[0] == inn), diaries.size, 0.8)
+}
+
+test "the nearer inn draws as many when the need falls due before the inns open" {
+  diaries = crowd(town_with_inns([5, 15], open: Hours.daily(at(19), at(23))), diner, 2000)
+  near = diaries.count(diary => places_visited(diary)[0] == inn)
+  expect is_about(near, diaries.size, 0.8)
 }
 
 fn shift(from: Int, until: Int) -> Commitment {
