@@ -132,9 +132,25 @@ internal spec fn Situation.fits(
   every minute in arrival..arrival + duration { @town.is_open_at(place, minute) }
 }
 
-// Whether an outing that left now could meet the need at this place.
+// Whether this place is one of those to choose from for the need. It isn't left out for being so
+// near that it's too early to leave.
 internal spec fn Situation.will_do(self, need: Need, place: PlaceId) -> Bool {
-  @town.serves(place, need.purpose) and @fits(@here, @now, place, need.duration)
+  @town.serves(place, need.purpose) and any leaving in @now..=@now + 1440 {
+    @fits(@here, leaving, place, need.duration)
+      and (leaving == @now or @is_worth_waiting(need, leaving + @town.travel_time(@here, place)))
+  }
+}
+
+// Whether someone who could leave for the need now may wait instead, to begin its stay at that
+// minute. It has to be at home or at its next appointment's place, and lose no time by waiting.
+internal spec fn Situation.is_worth_waiting(self, need: Need, arrival: Int) -> Bool {
+  (@here == @home or (@next is some(next) and next.place == @here))
+    and @has_place_for(need, @here, @now)
+    and every other: PlaceId {
+      if @town.serves(other, need.purpose) and @fits(@here, @now, other, need.duration) {
+        arrival <= @now + @town.travel_time(@here, other)
+      }
+    }
 }
 
 // Whether an outing that left `from` at that minute could meet the need somewhere.

@@ -93,6 +93,34 @@ test "the nearer inn draws as many when the need falls due before the inns open"
   expect is_about(near, diaries.size, 0.8)
 }
 
+type TripLength = Int where 1 <= it <= 120
+type OpeningTime = Int where 12 * 60 <= it <= 20 * 60
+type SpareMinutes = Int where 0 <= it <= 120
+
+// The need is due every day before the inns open, and they close before it's due again.
+test "the most curious try all of the inns that open together, and are there as they open" (
+  minutes_away: [TripLength; 4],
+  opens: OpeningTime,
+  spare: SpareMinutes,
+  is_away_from_home: Bool,
+) {
+  open = Hours.daily(opens, opens + 30 + spare)
+  town = town_with_inns(minutes_away.map(minutes => Int(minutes)), commute: 30 * 1440, open: open)
+  far_shift = Commitment { place: "Mill", hours: Hours.once(9, at(9), at(17)) }
+  person = Character {
+    ..diner,
+    needs: [Need { purpose: "food", interval: 480, duration: 30 }],
+    commitments: if is_away_from_home { [far_shift] } else { [] },
+    curiosity: (1 << 32) - 1,
+  }
+
+  diary = crowd(town, person, 1, days: 4)[0]
+  expect places_visited(diary).sorted() == [inn, inn + 1, inn + 2, inn + 3]
+  for day in 0..4 {
+    expect diary.at(day * 1440 + opens)?.kind is some(:stay(_, :outing(_)))
+  }
+}
+
 fn shift(from: Int, until: Int) -> Commitment {
   Commitment { place: "Mill", hours: Hours.daily(from, until) }
 }
