@@ -15,7 +15,7 @@ SPEC.md is a brief, so these were decided here. The owner may want them otherwis
 5. The more places a character knows, the less likely it is to try a new one.
 6. A place's occupancy totals agree with the diaries.
 7. The same inputs and random numbers give the same diaries.
-8. A character whose need is due goes out when an outing for it fits, once any short rest is over.
+8. A character whose need is due goes out when an outing for it fits, once any short rest is over. It leaves later only for an outing that begins just as soon.
 9. A stay is what it says: at the character's own home, in a commitment's hours, or waiting at the next commitment's place.
 10. Only a character whose plans are impossible is refused.
 
@@ -26,7 +26,7 @@ SPEC.md is a brief, so these were decided here. The owner may want them otherwis
 - A character who is away from home acts on a need two thirds of the way to its being due.
 - The most pressing need is the one that's furthest along, relative to its own time to build up. A tie goes to the one that's listed first.
 - An outing meets only the need that it was for, even if the place serves others.
-- A character at home or waiting leaves at the first minute that an outing fits, which may mean arriving just as a place opens.
+- A character at home or waiting chooses at the first minute that any outing fits. It leaves at the first minute that the chosen one does, which may mean arriving just as the place opens, and doesn't think again in between.
 - A new place's chance goes as 1 / (minutes away + 5)².
 - Only outings make a place known, and the places known for every purpose count together.
 - If the places that will do are all new, even a character with no curiosity explores.

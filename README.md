@@ -76,7 +76,7 @@ Making a town fails with a `TownError` for a repeated name, a road to an unknown
 | Name | What it is |
 |-|-|
 | `diary.entries` | Each has a `start`, an `end` that it doesn't include, and a `kind`, which is `:stay(place, activity)` or `:trip(from, to)`. The last is cut short where the diary ends. |
-| An activity | `:at_home`, `:outing(need)`, `:commitment(index)`, or `:waiting` for a commitment. The numbers are positions in the character's lists. |
+| An activity | `:at_home`, `:outing(need)`, `:commitment(index)`, or `:waiting` at the next commitment's place. The numbers are positions in the character's lists. |
 | `diary.at(minute)` | The entry that a minute belongs to. |
 | `diary.day(n)` | One day's entries, trimmed at both midnights. |
 | `Occupancy` | The `minutes` that people spent there, those `minutes_by_hour` of the day, the number of `visits`, and the `peak` number there at once. Every kind of stay counts. |
@@ -84,8 +84,9 @@ Making a town fails with a `TownError` for a repeated name, a road to an unknown
 ## How a character decides
 1. It leaves for its next commitment at the last minute, if it isn't there already.
 2. Otherwise it takes its most pressing need that some place can meet. The place has to be open for the whole stay, and leave time to reach the next commitment.
-3. If both new and known places will do, it explores with a chance of `curiosity / (curiosity + places known)`. A new place is likelier if it's near, and a known one in proportion to past visits.
-4. With nothing to do, it goes home. If there's no time for that, it goes and waits at its next commitment.
+3. If it's at home or at its next commitment's place, somewhere that isn't open yet will do too, if it can leave later and still be there as soon as anywhere else. So places that open together compete, however near they are.
+4. If both new and known places will do, it explores with a chance of `curiosity / (curiosity + places known)`. A new place is likelier if it's near, and a known one in proportion to past visits.
+5. With nothing to do, it goes home. If there's no time for that, it goes and waits at its next commitment.
 
 Time grows with the number of outings times the places that could serve each. A year of 1,000 characters took 3 seconds with 100 places and 14 with 1,000, in 400 MB. A town takes 4 bytes for each pair of places.
 
@@ -101,9 +102,10 @@ These hold for any town, characters and random numbers, in every call that doesn
 - `grow` never loops forever. It fails only if some character has an unknown place, a need that no place serves, or two commitments that really clash.
 
 **Choices** (src/choices.stet). These are proved of each step as it's chosen, given the diary so far, and not stated of the finished diary.
-- Nobody chooses to go home or wait, or stays there, when a need is overdue and an outing for it fits. A need is overdue five quarters of its interval after it was last met, or after minute 0, and for someone who is out, after two thirds of that. The exceptions are a diary's first minute, the 20 minutes after a trip home, and the minute after a trip to wait.
+- Nobody chooses to go home or wait, or stays there, when a need is overdue and an outing for it fits. A need is overdue five quarters of its interval after it was last met, or after minute 0, and for someone who is out, after two thirds of that. The exceptions are a diary's first minute, the 20 minutes after a trip home, the minute after a trip to wait, and the wait for an outing that's already chosen.
+- That wait loses no time: the outing begins as soon as any for that need that the character could have left for at once.
 - Nobody goes out again for a need in under three quarters of its interval, or in under half of it if already out.
-- If both new and known places will do, a character explores just when its roll is in the lowest `curiosity / (curiosity + places known)` of the range. That's its own curiosity, and the different places that its diary has outings to. So knowing more never makes exploring easier. That the rolls are evenly spread is only tested.
+- If both new and known places will do, a character explores just when its roll is in the lowest `curiosity / (curiosity + places known)` of the range. That's its own curiosity, and the different places that its diary has outings to. So knowing more never makes exploring easier. The places that will do include those of step 3 above, if the wait is at most 24 hours. That the rolls are evenly spread is only tested.
 
 **Occupancy** (src/occupancy.stet)
 - A place's `minutes`, `minutes_by_hour`, `visits` and `peak` are the ones in the diaries, and `minutes_by_hour` adds up to `minutes`.

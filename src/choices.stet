@@ -1,6 +1,6 @@
 // What each of a character's choices promises, in terms of its diary so far. None of this is built.
 
-import ./character { Character }
+import ./character { Character, Need }
 import ./diary { Diary, Kind }
 import ./repertoire { calls_for_exploring, count_distinct, is_roll_to_explore }
 import ./situation { Situation, Step }
@@ -83,6 +83,14 @@ internal spec fn goes_out_when_due(
     and every minute in arrival + least_stay..step.until {
       not must_go_out(character, diary, situation, step.place, minute)
     }
+}
+
+// Nobody puts off leaving, unless its outing begins as soon as any that it could leave for now.
+internal spec fn loses_no_time(needs: [Need], situation: Situation, step: Step) -> Bool {
+  if step.delay == 0 { return true }
+  :outing(index) = step.activity else return false
+  need = needs.get(index) else return false
+  situation.is_worth_waiting(need, situation.stay_start(step))
 }
 
 // Nobody goes out for a need that was met too lately to be due.

@@ -8,7 +8,7 @@ pub type Activity =
   | at_home
   | commitment(index: Size)
   | outing(need: Size)
-  | waiting  // It has come early for a commitment, and has no time to go home.
+  | waiting  // It's early for a commitment, and has no time to go home or is soon going out.
 
 pub type Kind = stay(place: PlaceId, activity: Activity) | trip(from: PlaceId, to: PlaceId)
 

@@ -2,7 +2,7 @@
 
 import random { Rng }
 import ./character { Character, Need }
-import ./choices { meets }
+import ./choices { loses_no_time, meets }
 import ./hours { minutes_per_day }
 import ./repertoire { Option, Repertoire, calls_for_exploring, next_roll }
 import ./situation { Situation, Step }
@@ -27,7 +27,7 @@ internal fn Habits.new(character: Character, take rng: Rng) -> Habits {
   Habits { urges, repertoire: Repertoire.new(character.curiosity), rng }
 }
 
-// Returns an outing that starts now, for the most pressing need that can be met.
+// Returns an outing for the most pressing need that the character could leave to meet now.
 internal fn Habits.choose_outing(edit self, needs: [Need], situation: Situation) -> Step? {
   claim if result is some(step) {
     step.activity is :outing(_) and situation.allows(needs, step)
@@ -41,6 +41,7 @@ internal fn Habits.choose_outing(edit self, needs: [Need], situation: Situation)
   }
 
   claim identical(@urges, old @urges)
+  claim if result is some(step) { loses_no_time(needs, situation, step) }
   claim (result is not none) == @wants_out(needs, situation, situation.now)
   claim if result is some(step) and step.activity is :outing(index) {
     index < @urges.size and @urges[index].is_ready(situation.now, situation.here != situation.home)
@@ -52,8 +53,10 @@ internal fn Habits.choose_outing(edit self, needs: [Need], situation: Situation)
     if options.is_empty() { continue }
 
     place = @repertoire.visit_one_of(options, edit @rng)
-    until = situation.arrival_at(place) + need.duration
-    return Step { place, activity: :outing(index), until }
+    leaving = situation.first_chance(place, need.duration) else panic("every option can be visited")
+    delay = leaving - situation.now
+    until = situation.arrival_at(place) + delay + need.duration
+    return Step { place, activity: :outing(index), until, delay }
   }
 
   none
@@ -88,10 +91,63 @@ fn options_for(need: Need, situation: Situation) -> List<Option> {
     }
   }
 
+  options = options_at_once(need, situation)
+  if not situation.can_stay_put() { return options }
+  shortest_trip = options.map(option => option.minutes_away).min() else return options
+
+  // Of the places that open together, the farthest is the first that it's time to leave for. The
+  // nearer ones have to be options too, or they'd never be chosen.
+  options + options_after_a_wait(need, situation, shortest_trip)
+}
+
+fn options_at_once(need: Need, situation: Situation) -> List<Option> {
+  claim every option in result {
+    situation.town.serves(option.place, need.purpose)
+      and situation.fits(situation.here, situation.now, option.place, need.duration)
+      and option.minutes_away == situation.town.travel_time(situation.here, option.place)
+  }
+
+  claim every place: PlaceId {
+    if situation.town.serves(place, need.purpose)
+        and situation.fits(situation.here, situation.now, place, need.duration) {
+      any option in result { option.place == place }
+    }
+  }
+
   var options = List<Option>()
   for place in situation.town.serving(need.purpose) {
     if situation.can_visit(place, need.duration) {
       options.push(Option { place, minutes_away: situation.arrival_at(place) - situation.now })
+    }
+  }
+
+  options
+}
+
+// Returns the places that are less than `limit` minutes away, and where a stay could begin in that
+// time.
+fn options_after_a_wait(need: Need, situation: Situation, limit: Int) -> List<Option> {
+  claim every option in result {
+    situation.town.serves(option.place, need.purpose)
+      and situation.can_begin_by(option.place, need.duration, situation.now + limit)
+      and option.minutes_away == situation.town.travel_time(situation.here, option.place)
+  }
+
+  claim every place: PlaceId {
+    if situation.town.serves(place, need.purpose)
+        and situation.town.travel_time(situation.here, place) < limit
+        and situation.can_begin_by(place, need.duration, situation.now + limit) {
+      any option in result { option.place == place }
+    }
+  }
+
+  var options = List<Option>()
+  for place in situation.town.serving(need.purpose) {
+    minutes_away = situation.arrival_at(place) - situation.now
+    if minutes_away < limit
+        and situation.first_chance(place, need.duration) is some(leaving)
+        and leaving + minutes_away <= situation.now + limit {
+      options.push(Option { place, minutes_away })
     }
   }
 

@@ -20,8 +20,9 @@ internal data Situation {
   next: Appointment?,
 }
 
-// A stay, and the trip to it if it's at another place.
-internal data Step { place: PlaceId, activity: Activity, until: Int }
+// A stay, and the trip to it if it's at another place. The character first stays put for `delay`
+// minutes, so as not to arrive before the place opens.
+internal data Step { place: PlaceId, activity: Activity, until: Int, delay: Int = 0 }
 
 // A diary begins at home, unless the first appointment can't be reached from there.
 internal fn first_step(town: Town, home: PlaceId, next: Appointment?) -> Step {
@@ -42,6 +43,9 @@ fn attend(appointment: Appointment) -> Step {
 }
 
 internal fn Situation.is_out(self) -> Bool { @here != @home }
+
+// Time is only ever passed at home or at the place of the next appointment.
+internal fn Situation.can_stay_put(self) -> Bool { @here == @home or @next?.place == @here }
 
 internal fn Situation.arrival_at(self, place: PlaceId) -> Int {
   @now + @town.minutes_between(@here, place)
@@ -65,7 +69,10 @@ internal fn Situation.can_visit(self, place: PlaceId, duration: Minutes) -> Bool
 
 // Returns the first moment in the next 24 hours at which the character could leave for that visit.
 internal fn Situation.first_chance(self, place: PlaceId, duration: Minutes) -> Int? {
-  claim if result is some(chance) { chance >= @now and @fits(@here, chance, place, duration) }
+  claim if result is some(chance) {
+    @now <= chance <= @now + 1440 and @fits(@here, chance, place, duration)
+  }
+
   claim every minute in @now..=@now + 1440 {
     if @fits(@here, minute, place, duration) { result is some(chance) and chance <= minute }
   }
@@ -132,6 +139,13 @@ internal spec fn Situation.fits(
   every minute in arrival..arrival + duration { @town.is_open_at(place, minute) }
 }
 
+// Whether a visit that left in the next 24 hours could fit, and begin by this minute.
+internal spec fn Situation.can_begin_by(self, place: PlaceId, duration: Int, minute: Int) -> Bool {
+  any leaving in @now..=@now + 1440 {
+    @fits(@here, leaving, place, duration) and leaving + @town.travel_time(@here, place) <= minute
+  }
+}
+
 // Whether this place is one of those to choose from for the need. It isn't left out for being so
 // near that it's too early to leave.
 internal spec fn Situation.will_do(self, need: Need, place: PlaceId) -> Bool {
@@ -144,13 +158,15 @@ internal spec fn Situation.will_do(self, need: Need, place: PlaceId) -> Bool {
 // Whether someone who could leave for the need now may wait instead, to begin its stay at that
 // minute. It has to be at home or at its next appointment's place, and lose no time by waiting.
 internal spec fn Situation.is_worth_waiting(self, need: Need, arrival: Int) -> Bool {
-  (@here == @home or (@next is some(next) and next.place == @here))
-    and @has_place_for(need, @here, @now)
-    and every other: PlaceId {
-      if @town.serves(other, need.purpose) and @fits(@here, @now, other, need.duration) {
-        arrival <= @now + @town.travel_time(@here, other)
-      }
+  @is_at_home_or_early() and @has_place_for(need, @here, @now) and every other: PlaceId {
+    if @town.serves(other, need.purpose) and @fits(@here, @now, other, need.duration) {
+      arrival <= @now + @town.travel_time(@here, other)
     }
+  }
+}
+
+internal spec fn Situation.is_at_home_or_early(self) -> Bool {
+  @here == @home or (@next is some(next) and next.place == @here)
 }
 
 // Whether an outing that left `from` at that minute could meet the need somewhere.
@@ -166,10 +182,18 @@ internal spec fn Situation.is_on_time(self) -> Bool {
   @now + @town.travel_time(@here, next.place) <= next.start < next.end
 }
 
+internal spec fn Situation.stay_start(self, step: Step) -> Int {
+  @now + step.delay + @town.travel_time(@here, step.place)
+}
+
 // Whether a step has a stay, and either keeps the next appointment or leaves time to reach it.
 internal spec fn Situation.allows(self, needs: [Need], step: Step) -> Bool {
-  arrival = @now + @town.travel_time(@here, step.place)
-  if step.until <= arrival { return false }
+  arrival = @stay_start(step)
+  if step.delay < 0 or step.until <= arrival { return false }
+  if step.delay > 0 and not (step.activity is :outing(_) and @is_at_home_or_early()) {
+    return false
+  }
+
   if step.activity is :commitment(index) {
     return @next is some(next)
       and index == next.commitment

@@ -7,8 +7,10 @@ import ./agenda {
   Appointment, agenda_for, can_be_kept, in_order, is_complete, is_genuine, reaches_next,
 }
 import ./character { Character, Need, Problem }
-import ./choices { follows_roll, goes_out_no_sooner, goes_out_when_due, meets, must_go_out }
-import ./diary { Diary, Entry, is_in_order, outing_in }
+import ./choices {
+  follows_roll, goes_out_no_sooner, goes_out_when_due, loses_no_time, meets, must_go_out,
+}
+import ./diary { Activity, Diary, Entry, is_in_order, outing_in }
 import ./habits { Habits }
 import ./hours { Day, minutes_per_day }
 import ./repertoire { next_roll }
@@ -115,6 +117,7 @@ fn next_step(
   claim follows_roll(character, so_far, situation, next_roll(old habits.rng), result)
   claim goes_out_when_due(character, so_far, situation, result)
   claim goes_out_no_sooner(character, so_far, situation, result)
+  claim loses_no_time(character.needs, situation, result)
   claim identical(habits.urges, old habits.urges)
   claim habits.repertoire.is_of(
     character.curiosity,
@@ -136,7 +139,8 @@ fn next_step(
 // Whatever falls after `end` is left out.
 fn write_step(edit diary: Diary, situation: Situation, step: Step, end: Int) {
   proved require ends_with_stay(diary, situation.here, situation.now) and situation.now < end
-  proved require situation.now + situation.town.travel_time(situation.here, step.place) < step.until
+  proved require step.delay == 0 or (step.delay > 0 and step.activity is :outing(_))
+  proved require situation.stay_start(step) < step.until
   claim diary.end() == min(step.until, end)
   claim if step.until < end { ends_with_stay(diary, step.place, step.until) }
   claim if step.until < end {
@@ -145,15 +149,23 @@ fn write_step(edit diary: Diary, situation: Situation, step: Step, end: Int) {
 
   claim if step.until < end { diary.last().kind == :stay(step.place, step.activity) }
   claim every earlier in (old diary).entries {
-    diary.entries.has(earlier) or earlier.kind == :stay(step.place, step.activity)
+    diary.entries.has(earlier)
+      or earlier.kind == :stay(step.place, step.activity)
+      or earlier.kind is :stay(_, :at_home | :waiting)
   }
 
   claim every entry in diary.entries {
     (old diary).entries.has(entry) or records(entry, (old diary).last(), situation, step, end)
   }
 
-  arrival = situation.arrival_at(step.place)
-  if step.place != situation.here {
+  leaving = situation.now + step.delay
+  arrival = situation.arrival_at(step.place) + step.delay
+  if step.delay > 0 {
+    activity: Activity = if situation.is_out() { :waiting } else { :at_home }
+    diary.add(:stay(situation.here, activity), min(leaving, end))
+  }
+
+  if step.place != situation.here and leaving < end {
     diary.add(:trip(situation.here, step.place), min(arrival, end))
   }
 

@@ -97,9 +97,21 @@ fn Life.most_pressing_need(self) -> Int? {
 }
 
 fn Life.go_out(edit self, index: Int) {
-  place = @choose(@plans.places_for(@person.needs[index], @here, @now()))
+  need = copy @person.needs[index]
+  var ways = @plans.places_for(need, @here, @now()).map(place => (place, @now()))
+  if @here == @home or @plans.duty_from(@now())?.place == @here {
+    ways.append(@plans.places_to_wait_for(need, @here, @now()))
+  }
+
+  place = @choose(ways.map(way => way.0))
+  for (option, leaving) in ways {
+    if option == place {
+      @stay(if @here == @home { :at_home } else { :waiting }, leaving - @now())
+    }
+  }
+
   @go(place)
-  @stay(:outing(index), @person.needs[index].duration)
+  @stay(:outing(index), need.duration)
   @outings.push(place)
   @meet(index)
 }

@@ -46,10 +46,32 @@ pub fn Plans.is_in_time(self, now: Int, place: PlaceId, minute: Int) -> Bool {
 
 // The places that would do for an outing that leaves now.
 pub fn Plans.places_for(self, need: Need, here: PlaceId, now: Int) -> List<PlaceId> {
-  List.filled_by(@open.size, place => PlaceId(place)).filter(place => {
-    start = now + @world.travel[here][place]
-    @world.town.places[place].purposes.has(need.purpose)
-      and @open[place][start..start + need.duration].all(is_open => is_open)
-      and @is_in_time(now, place, start + need.duration)
-  })
+  List
+    .filled_by(@open.size, place => PlaceId(place))
+    .filter(place => @fits(need, here, now, now, place))
+}
+
+// The other places that would do for someone who stays put first, and is there as soon as it could
+// be at any that it can leave for now. Each comes with the first minute to leave for it.
+pub fn Plans.places_to_wait_for(self, need: Need, here: PlaceId, now: Int) -> List<(PlaceId, Int)> {
+  at_once = @places_for(need, here, now)
+  soonest = at_once.map(place => now + @world.travel[here][place]).min() else return []
+  var later = List<(PlaceId, Int)>()
+  for place in 0..@open.size {
+    for leaving in now..=soonest - @world.travel[here][place] {
+      if @fits(need, here, now, leaving, place) {
+        if leaving > now { later.push((place, leaving)) }
+        break
+      }
+    }
+  }
+
+  later
+}
+
+fn Plans.fits(self, need: Need, here: PlaceId, now: Int, leaving: Int, place: PlaceId) -> Bool {
+  start = leaving + @world.travel[here][place]
+  @world.town.places[place].purposes.has(need.purpose)
+    and @open[place][start..start + need.duration].all(is_open => is_open)
+    and @is_in_time(now, place, start + need.duration)
 }

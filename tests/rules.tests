@@ -103,15 +103,32 @@ fn last_met(person: Character, diary: Diary, need: Int, minute: Int) -> Int? {
   })?.end
 }
 
-// Whatever the random numbers were, a need falls due within five quarters of its interval.
+// Whether someone who is idle at this minute is waiting to leave for an outing, which begins as
+// soon as any that it could have left for when the wait began.
+fn is_about_to_go_out(plans: Plans, person: Character, diary: Diary, minute: Int) -> Bool {
+  idle = diary.at(minute) else return false
+  :stay(here, _) = idle.kind else return false
+  stay = diary.entries.first_where(entry => entry.start >= idle.end and entry.kind is :stay(_, _))
+  some(:stay(place, :outing(index))) = stay?.kind else return false
+  for began in reverse idle.start..=minute {
+    ways = plans.places_to_wait_for(person.needs[index], here, began)
+    if ways.has((place, idle.end)) { return true }
+  }
+
+  false
+}
+
+// Whatever the random numbers were, a need falls due within five quarters of its interval. The
+// diary has a day more than is checked, to show what the last wait was for.
 fn check_goes_out_when_it_can(world: World, person: Character, diary: Diary) {
   plans = Plans.new(world, person, days)
-  for (minute, here) in idle_moments(diary) {
+  for (minute, here) in idle_moments(diary).filter(moment => moment.0 < end) {
     for index, need in person.needs {
       waited = minute - (last_met(person, diary, index, minute) else 0)
       thirds = if here == id_of(person.home) { 3 } else { 2 }
       if 12 * waited >= thirds * 5 * need.interval {
         expect plans.places_for(need, here, minute).is_empty()
+          or is_about_to_go_out(plans, person, diary, minute)
       }
     }
   }
@@ -188,8 +205,9 @@ test "in made-up worlds, characters go out when they can, and not before they ne
   var rng = random.new(each(0..150))
   world = make_world(edit rng)
   people = world.characters.filter(person => not has_clash(world, person))
+  longer = run(world, people, days + 1, 2).diaries
   for i, diary in run(world, people, days, 2).diaries {
-    check_goes_out_when_it_can(world, people[i], diary)
+    check_goes_out_when_it_can(world, people[i], longer[i])
     check_goes_out_only_when_it_should(world, people[i], diary)
   }
 }

@@ -53,20 +53,33 @@ spec fn ends_with_stay(diary: Diary, place: PlaceId, now: Int) -> Bool {
   last.end == now and last.kind is :stay(here, _) and here == place
 }
 
-// Whether an entry is the step's trip, or its stay, or the last entry lengthened by its stay.
+// Whether an entry is the step's delay, its trip or its stay.
 spec fn records(entry: Entry, last: Entry, situation: Situation, step: Step, end: Int) -> Bool {
-  arrival = situation.now + situation.town.travel_time(situation.here, step.place)
+  leaving = situation.now + step.delay
+  arrival = situation.stay_start(step)
   if entry.kind == :trip(situation.here, step.place) {
-    return entry.start == situation.now and entry.end == min(arrival, end)
+    return entry.start == leaving and entry.end == min(arrival, end)
   }
 
-  is_lengthened = arrival == last.end
+  :stay(place, activity) = entry.kind else return false
+  if step.delay > 0 and activity is :at_home | :waiting {
+    return place == situation.here
+      and (activity is :at_home) == (place == situation.home)
+      and runs(entry, last, situation.now, min(leaving, end))
+  }
+
+  place == step.place
+    and activity == step.activity
+    and runs(entry, last, arrival, min(step.until, end))
+}
+
+// Whether an entry is for just these minutes, or is the last entry lengthened by them.
+spec fn runs(entry: Entry, last: Entry, start: Int, end: Int) -> Bool {
+  is_lengthened = start == last.end
     and entry.start == last.start
     and entry.kind == last.kind
-    and step.activity is not :outing(_)
-  entry.kind == :stay(step.place, step.activity)
-    and entry.end == min(step.until, end)
-    and (entry.start == arrival or is_lengthened)
+    and entry.kind is not :stay(_, :outing(_))
+  entry.end == end and (entry.start == start or is_lengthened)
 }
 
 proof fn step_is_sound(
