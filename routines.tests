@@ -67,6 +67,21 @@ test "a wait or a commitment that goes on for days is one stay" {
     == [(0, :stay(mill, :commitment(0)))]
 }
 
+test "someone who has gone to wait goes home from there, if that's a quicker way" {
+  places = [Place { name: "Home" }, Place { name: "Mill" }, Place { name: "Inn" }]
+  town =
+    Town.new(places, (from, to) => if (from.name, to.name) == ("Inn", "Home") { 600 } else { 10 })
+  breakfast = Commitment { place: "Inn", hours: Hours.once(0, at(7), at(8)) }
+  expect outline(diary_of(town, ada([breakfast, shift(Hours.once(0, at(17), at(0)))])))[3..] == [
+    (at(8), :trip(inn, mill)),
+    (at(8, 10), :stay(mill, :waiting)),
+    (at(8, 11), :trip(mill, home)),
+    (at(8, 21), :stay(home, :at_home)),
+    (at(16, 50), :trip(home, mill)),
+    (at(17), :stay(mill, :commitment(1))),
+  ]
+}
+
 fn hunger(interval: Minutes, duration: Minutes = 30) -> Need {
   Need { purpose: "food", interval, duration }
 }
