@@ -85,6 +85,23 @@ internal spec fn goes_out_when_due(
     }
 }
 
+// Nobody chooses to wait, or goes on waiting, while there's time to go home. But a trip to wait is
+// followed by a minute there.
+internal spec fn waits_only_if_it_must(situation: Situation, step: Step) -> Bool {
+  if step.activity is not :waiting { return true }
+  not has_time_to_go_home(situation, situation.here, situation.now)
+    and every minute in situation.stay_start(step) + 1..step.until {
+      not has_time_to_go_home(situation, step.place, minute)
+    }
+}
+
+// Whether someone who left `from` at this minute could have 20 minutes at home, and be on time.
+spec fn has_time_to_go_home(situation: Situation, from: PlaceId, minute: Int) -> Bool {
+  next = situation.next else return true
+  rested = minute + situation.town.travel_time(from, situation.home) + 20
+  rested + situation.town.travel_time(situation.home, next.place) <= next.start
+}
+
 // Nobody puts off leaving, unless its outing begins as soon as any that it could leave for now.
 internal spec fn loses_no_time(needs: [Need], situation: Situation, step: Step) -> Bool {
   if step.delay == 0 { return true }

@@ -9,6 +9,7 @@ import ./agenda {
 import ./character { Character, Need, Problem }
 import ./choices {
   follows_roll, goes_out_no_sooner, goes_out_when_due, loses_no_time, meets, must_go_out,
+  waits_only_if_it_must,
 }
 import ./diary { Activity, Diary, Entry, is_in_order, outing_in }
 import ./habits { Habits }
@@ -118,6 +119,7 @@ fn next_step(
   claim goes_out_when_due(character, so_far, situation, result)
   claim goes_out_no_sooner(character, so_far, situation, result)
   claim loses_no_time(character.needs, situation, result)
+  claim if situation.is_on_time() { waits_only_if_it_must(situation, result) }
   claim identical(habits.urges, old habits.urges)
   claim habits.repertoire.is_of(
     character.curiosity,

@@ -135,7 +135,6 @@ fn Life.rolls_to_explore(edit self) -> Bool {
 
 fn Life.pass_time(edit self) {
   if @here == @home { return @stay(:at_home, 1) }
-  if @minutes.last() is some(:stay(_, :waiting)) { return @stay(:waiting, 1) }
 
   arrival = @now() + @minutes_to(@home)
   var rest = 20
