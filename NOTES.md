@@ -31,6 +31,7 @@ SPEC.md is a brief, so these were decided here. The owner may want them otherwis
 - Only outings make a place known, and the places known for every purpose count together.
 - If the places that will do are all new, even a character with no curiosity explores.
 - Nobody goes home for less than 20 minutes, unless the next commitment is there.
+- Every trip is direct, even if the caller's times make a detour quicker. But someone who has gone to wait goes home a minute later, if there's time from there.
 - Home and waiting ignore opening hours, as commitments do. A home that has purposes is open to everyone's outings.
 - A purpose in `meets` that the character has no need for is ignored, so that characters can share a commitment.
 - Commitments are read to a week past the diary's end, or if none begins in that week, through the day of the next one. A clash in that time is refused too, and a later one isn't seen. So more days can get a run refused, but can't change what had happened.

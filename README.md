@@ -104,6 +104,7 @@ These hold for any town, characters and random numbers, in every call that doesn
 **Choices** (src/choices.stet). These are proved of each step as it's chosen, given the diary so far, and not stated of the finished diary.
 - Nobody chooses to go home or wait, or stays there, when a need is overdue and an outing for it fits. A need is overdue five quarters of its interval after it was last met, or after minute 0, and for someone who is out, after two thirds of that. The exceptions are a diary's first minute, the 20 minutes after a trip home, the minute after a trip to wait, and the wait for an outing that's already chosen.
 - That wait loses no time: the outing begins as soon as any for that need that the character could have left for at once.
+- Apart from that wait, and the minute after a trip to wait, nobody waits while there's time for 20 minutes at home.
 - Nobody goes out again for a need in under three quarters of its interval, or in under half of it if already out.
 - If both new and known places will do, a character explores just when its roll is in the lowest `curiosity / (curiosity + places known)` of the range. That's its own curiosity, and the different places that its diary has outings to. So knowing more never makes exploring easier. The places that will do include those of step 3 above, if the wait is at most 24 hours. That the rolls are evenly spread is only tested.
 
@@ -120,7 +121,7 @@ These hold for any town, characters and random numbers, in every call that doesn
 In 300 made-up worlds, every minute of every diary is compared with a plain model of a character (tests/model.tests). In 150, the rules are also checked directly (tests/rules.tests). Crowds of identical people show the odds (tests/crowds.tests).
 - Which new or known place is chosen: the pull of nearness and of past visits.
 - Which need is the most pressing, and just when a need falls due between the limits above.
-- Where a diary begins, and whether idle time is spent at home or waiting.
+- Where a diary begins, and that nobody goes home for less than 20 minutes.
 - That each character has random numbers of its own.
 - That the same inputs and seed give the same diaries, and that adding days, or characters at the end of the list, doesn't change what had happened. The compiler does check that `grow` reads nothing but its arguments.
 - That each kind of impossible character is refused, and that the failure names the right character and problem.
