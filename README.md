@@ -68,7 +68,7 @@ Lengths of time are in minutes. A moment is the minutes since the midnight that 
 | `Commitment` | A place and hours. Sleep is one too: without it, a character goes out at night. `meets: ["food"]` makes it count as a meal. |
 | `Character` | A name, a home, needs, commitments and a `curiosity`, which is 2 by default. |
 
-Making a town fails with a `TownError` for a repeated name, a road to an unknown place, a place that can't be reached, or a trip of less than a minute. `grow` fails with a `CharacterError` for an unknown place, a need that no place serves, or commitments that overlap or leave no time for the trip between them.
+Making a town fails with a `TownError` for a repeated name, a road to an unknown place, a place that can't be reached, or a trip of less than a minute or of 2^32 or more. `grow` fails with a `CharacterError` for an unknown place, a need that no place serves, or commitments that overlap or leave no time for the trip between them.
 
 ## What comes out
 `diaries` is in the order of your characters, and `occupancy` in the order of your places. An entry gives a place by its position in that list, which `town.find(name)` looks up.
@@ -113,7 +113,7 @@ These hold for any town, characters and random numbers, in every call that doesn
 
 **Towns and hours** (src/town.stet and src/hours.stet)
 - A town has the places that you gave, in order, and `town.find` finds each by its name.
-- With `Town.new`, a trip takes what your function says. The proof covers a function that has no effects.
+- With `Town.new`, a trip takes what your function says, and the town is refused just when a name repeats or a time is out of range. The proof covers a function that has no effects.
 - With `Town.with_roads`, a trip takes the time of the quickest route. The proof relies on the claims of Stet's `graph` package.
 - `daily`, `weekdays`, `weekends`, `weekly` and `once` fall on the days that they say, with day 0 a Monday.
 
@@ -125,7 +125,7 @@ In 300 made-up worlds, every minute of every diary is compared with a plain mode
 - That each character has random numbers of its own.
 - That the same inputs and seed give the same diaries, and that adding days, or characters at the end of the list, doesn't change what had happened. The compiler does check that `grow` reads nothing but its arguments.
 - That each kind of impossible character is refused, and that the failure names the right character and problem.
-- Which towns are refused, and the wording of failures.
+- Which towns `Town.with_roads` refuses, and the wording of failures.
 - `at` and `clock_text`.
 
 Indexes, sums and the ranges of numbers are checked at run time. So `at(25)`, a duration of 0 or a place's position from another town is a panic, where the compiler doesn't refuse it first.

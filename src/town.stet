@@ -61,6 +61,13 @@ spec fn is_travel_row(row: [u32], from: Int, place_count: Int) -> Bool {
 // one way than the other. A trip has to take at least a minute, or no diary could show it.
 pub fn Town.new(take places: List<Place>, minutes_between: fn(Place, Place) -> Int) -> Town
     fails TownError {
+  claim succeeds
+    == (has_distinct_names(old places) and every from, origin in old places {
+      every to, destination in old places {
+        to == from or 1 <= minutes_between(origin, destination) < 1 << 32
+      }
+    })
+
   claim if succeeds { result.places == old places }
   claim if succeeds {
     every from, origin in result.places {
@@ -149,6 +156,7 @@ fn quickest_from(from: PlaceId, places: [Place], network: Network, lanes: Lanes)
 }
 
 fn ids_by_name(places: [Place]) -> Map<Text, PlaceId> {
+  claim succeeds == has_distinct_names(places)
   claim if succeeds {
     every name, id in result { id < places.size and places[id].name == name }
   }
@@ -159,6 +167,8 @@ fn ids_by_name(places: [Place]) -> Map<Text, PlaceId> {
 
   var ids = Map<Text, PlaceId>()
   for id, place in places {
+    invariant every name, earlier in ids { earlier < id and places[earlier].name == name }
+
     if ids.has(place.name) { fail TownError.duplicate_place(place.name) }
     ids[place.name] = id
   }
@@ -246,6 +256,12 @@ internal fn Town.is_open_for(self, place: PlaceId, span: Span) -> Bool {
 }
 
 // The claims are written in these terms, which give an answer even for an id that's out of range.
+
+pub spec fn has_distinct_names(places: [Place]) -> Bool {
+  every j, later in places {
+    every i in 0..j { places[i].name != later.name }
+  }
+}
 
 pub spec fn Town.is_named(self, place: PlaceId, name: Str) -> Bool {
   place < @places.size and @places[place].name == name
