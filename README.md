@@ -99,7 +99,7 @@ These hold for any town, characters and random numbers, in every call that doesn
 - In every minute of a commitment, the character is at that commitment's place.
 - An outing is to a place that serves the need, and lasts as long as the need asks, unless the diary ends first. The place is open throughout, and there's time afterward to reach the next commitment. Both hold past the diary's end too.
 - A stay `:at_home` is at the character's home, one for a `:commitment` is within its hours, and `:waiting` is at the next commitment's place.
-- `grow` never loops forever. It fails only if some character has an unknown place, a need that no place serves, or two commitments that really clash.
+- `grow` never loops forever. It fails only if some character has an unknown place, a need that no place serves, or two commitments that really clash. It always fails for an unknown home or a need that no place serves.
 
 **Choices** (src/choices.stet). These are proved of each step as it's chosen, given the diary so far, and not stated of the finished diary.
 - Nobody chooses to go home or wait, or stays there, when a need is overdue and an outing for it fits. A need is overdue five quarters of its interval after it was last met, or after minute 0, and for someone who is out, after two thirds of that. The exceptions are a diary's first minute, the 20 minutes after a trip home, the minute after a trip to wait, and the wait for an outing that's already chosen.
@@ -124,7 +124,7 @@ In 300 made-up worlds, every minute of every diary is compared with a plain mode
 - Where a diary begins, and that nobody goes home for less than 20 minutes.
 - That each character has random numbers of its own.
 - That the same inputs and seed give the same diaries, and that adding days, or characters at the end of the list, doesn't change what had happened. The compiler does check that `grow` reads nothing but its arguments.
-- That each kind of impossible character is refused, and that the failure names the right character and problem.
+- That a commitment at an unknown place, or a clash, is refused even if it's after the diary's end, and that a failure names the right character and problem.
 - Which towns `Town.with_roads` refuses, and the wording of failures.
 - `at` and `clock_text`.
 

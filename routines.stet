@@ -66,6 +66,10 @@ pub fn grow(town: Town, characters: [Character], days: DayCount, edit rng: rando
     }
   }
 
+  claim if succeeds {
+    every person in characters { rules.has_all_it_needs(town, person) }
+  }
+
   claim if fails {
     any person in characters { rules.is_impossible(town, person) }
   }

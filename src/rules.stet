@@ -94,6 +94,12 @@ pub spec fn is_next(all: [Commitment], commitment: Commitment, now: Int, minute:
   }
 }
 
+// Whether the town has the character's home, and some place for each of its needs.
+pub spec fn has_all_it_needs(town: Town, character: Character) -> Bool {
+  town.has_place(character.home)
+    and every need in character.needs { town.has_purpose(need.purpose) }
+}
+
 // Whether there's a reason to refuse a character.
 pub spec fn is_impossible(town: Town, character: Character) -> Bool {
   not town.has_place(character.home)

@@ -16,8 +16,8 @@ import ./habits { Habits }
 import ./hours { Day, minutes_per_day }
 import ./repertoire { next_roll }
 import ./rules {
-  follows_rules, heeds, heeds_next_commitment, is_impossible, is_labeled_truly, suits_need,
-  takes_travel_time,
+  follows_rules, has_all_it_needs, heeds, heeds_next_commitment, is_impossible, is_labeled_truly,
+  suits_need, takes_travel_time,
 }
 import ./situation { Situation, Step, first_step }
 import ./town { PlaceId, Town }
@@ -28,6 +28,7 @@ pub type DayCount = Day where it >= 1
 pub fn grow_diary(town: Town, character: Character, days: DayCount, take rng: Rng) -> Diary
     fails Problem {
   claim if succeeds { follows_rules(town, character, result, days * 1440) }
+  claim if succeeds { has_all_it_needs(town, character) }
   claim if fails { is_impossible(town, character) }
 
   home = town.find(character.home) else fail Problem.unknown_place(character.home)
