@@ -126,6 +126,12 @@ test "the most pressing need comes first" {
   expect outings(diary).map(entry => entry.kind) == [:stay(inn, :outing(1)), :stay(inn, :outing(0))]
 }
 
+test "the most pressing need comes first, however long both have been overdue" {
+  needs = [Need { purpose: "company", interval: 200, duration: 30 }, hunger(100)]
+  diary = diary_of(with_inn([Hours.once(300, at(20), at(21))]), ada(needs: needs), 301)
+  expect outings(diary).map(entry => entry.kind) == [:stay(inn, :outing(1)), :stay(inn, :outing(0))]
+}
+
 test "a need that can't be met doesn't hold up one that can" {
   needs = [hunger(10, duration: 61), Need { purpose: "company", interval: 600, duration: 30 }]
   diary = diary_of(with_inn([Hours.daily(at(20), at(21))]), ada(needs: needs))

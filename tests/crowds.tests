@@ -121,6 +121,15 @@ test "the most curious try all of the inns that open together, and are there as 
   }
 }
 
+test "a diary can end while its character is waiting to leave for the nearer inn" {
+  town = town_with_inns([5, 60], open: Hours.once(1, at(0, 30), at(3)))
+  last_entries = crowd(town, diner, 200).map(diary => diary.entries.last())
+  at_home = Entry { start: 0, end: 1440, kind: :stay(home, :at_home) }
+  on_the_way = Entry { start: at(23, 30), end: 1440, kind: :trip(home, inn + 1) }
+  expect last_entries.all(last => last == at_home or last == on_the_way)
+  expect last_entries.count(last => last == at_home) > 190
+}
+
 fn shift(from: Int, until: Int) -> Commitment {
   Commitment { place: "Mill", hours: Hours.daily(from, until) }
 }
