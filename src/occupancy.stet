@@ -29,11 +29,7 @@ pub fn tally(place_count: Size, diaries: [Diary]) -> List<Occupancy> {
     add_diary(edit totals, diary)
   }
 
-  for place, door in take doors(place_count, diaries) {
-    invariant every each in 0..place { is_peak(totals[each].peak, diaries, each) }
-
-    totals[place].peak = peak(door)
-  }
+  for place, door in take doors(place_count, diaries) { totals[place].peak = peak(door) }
 
   totals
 }

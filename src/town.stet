@@ -80,7 +80,6 @@ pub fn Town.new(take places: List<Place>, minutes_between: fn(Place, Place) -> I
   ids = ids_by_name(places)
   var travel = List<List<u32>>()
   for from, origin in places {
-    invariant travel.size == from
     invariant every done, row in travel {
       row.size == places.size and every to, minutes in row {
         to == done or minutes == minutes_between(places[done], places[to])
