@@ -2,6 +2,9 @@
 
 ## Open questions
 SPEC.md is a brief, so these were decided here. The owner may want them otherwise.
+- **May a character stay on wherever it is, to wait for a place to open?** Here it waits only at home or at its next commitment's place, and a trip home commits it to 20 minutes there. So someone whose shift ends at 16:30, in a town whose pubs open at 17:00, only ever goes straight on to one that's 30 minutes away or more. And someone who lives 10 minutes from work spends every 12:00 to 13:00 break at home, and misses a canteen that opens at 12:10. The alternative is a new kind of stay, which would count in a place's occupancy.
+- **Should a hungry character wait a little longer for a place that it prefers?** Here it never waits if that would make its outing later. So if a need falls due overnight, the place that opens first gets every visit, even if it's 45 minutes away and one nearby opens five minutes later. The alternative is a patience, in minutes, for each character.
+- **Which needs should be refused?** Here, one whose purpose no place has, even if a commitment `meets` it. One whose places are never open for long enough is accepted, and silently never met. Either could go the other way.
 - **Do opening hours bind a commitment?** Here they don't, since a baker starts before the shop opens. They bind outings only, and for the whole stay.
 - **What if a character's own commitments clash?** Here the run is refused, and the failure names both. Neither gives way, even if one is a single date and the other is weekly.
 - **What does a character do with time that no need claims?** Here each has a home, and goes there.
@@ -26,7 +29,7 @@ SPEC.md is a brief, so these were decided here. The owner may want them otherwis
 - A character who is away from home acts on a need two thirds of the way to its being due.
 - The most pressing need is the one that's furthest along, relative to its own time to build up. A tie goes to the one that's listed first.
 - An outing meets only the need that it was for, even if the place serves others.
-- A character at home or waiting chooses at the first minute that any outing fits. It leaves at the first minute that the chosen one does, which may mean arriving just as the place opens, and doesn't think again in between.
+- A character at home or waiting chooses at the first minute that any outing fits. It leaves at the first minute that the chosen one does, which may mean arriving just as the place opens, and doesn't think again in between. It never waits over 24 hours for an outing that it has chosen.
 - A new place's chance goes as 1 / (minutes away + 5)².
 - Only outings make a place known, and the places known for every purpose count together.
 - If the places that will do are all new, even a character with no curiosity explores.
@@ -35,6 +38,7 @@ SPEC.md is a brief, so these were decided here. The owner may want them otherwis
 - Home and waiting ignore opening hours, as commitments do. A home that has purposes is open to everyone's outings.
 - A purpose in `meets` that the character has no need for is ignored, so that characters can share a commitment.
 - Commitments are read to a week past the diary's end, or if none begins in that week, through the day of the next one. A clash in that time is refused too, and a later one isn't seen. So more days can get a run refused, but can't change what had happened.
+- A refused run has still taken a random number for each character up to the one at fault, so a retry needs a fresh generator to repeat a seed.
 - Characters don't affect each other, and places never fill up.
 - Names and purposes have to match exactly.
 - A length of time, a day's number and a curiosity are below 2^32.
