@@ -121,7 +121,7 @@ These hold for any town, characters and random numbers, in every call that doesn
 In 300 made-up worlds, every minute of every diary is compared with a plain model of a character (tests/model.tests). In 150, the rules are also checked directly (tests/rules.tests). Crowds of identical people show the odds (tests/crowds.tests).
 - Which new or known place is chosen: the pull of nearness and of past visits.
 - Which need is the most pressing, and just when a need falls due between the limits above.
-- Where a diary begins, and that nobody goes home for less than 20 minutes.
+- Where a diary begins, and that someone with too little time to go home waits instead.
 - That each character has random numbers of its own.
 - That the same inputs and seed give the same diaries, and that adding days, or characters at the end of the list, doesn't change what had happened. The compiler does check that `grow` reads nothing but its arguments.
 - That a commitment at an unknown place, or a clash, is refused even if it's after the diary's end, and that a failure names the right character and problem.
