@@ -124,6 +124,7 @@ In 300 made-up worlds, every minute of every diary is compared with a plain mode
 - Where a diary begins, and that someone with too little time to go home waits instead.
 - That each character has random numbers of its own.
 - That the same inputs and seed give the same diaries, and that adding days, or characters at the end of the list, doesn't change what had happened. The compiler does check that `grow` reads nothing but its arguments.
+- That a new release of Stet hasn't changed a seed's diaries. `random` doesn't promise that of the `between` and `weighted` that this package calls, so tests/example.tests holds the diary of the example above, entry by entry.
 - That a commitment at an unknown place, or a clash, is refused even if it's after the diary's end, and that a failure names the right character and problem.
 - Which towns `Town.with_roads` refuses, and the wording of failures.
 - `at` and `clock_text`.
