@@ -1,0 +1,66 @@
+// Small towns in which a few minutes decide whether a place is worth waiting for.
+
+import random
+import routines { Character, Commitment, Diary, Hours, Need, Place, PlaceId, Road, Town, at, grow }
+
+const home = 0
+const mill = 1
+const near = 2
+const far = 3
+
+// There's a home, a mill and these places. A trip that has no road takes 50 minutes.
+fn town_of(others: [Place], roads: [Road]) -> Town {
+  Town.new([Place { name: "Home" }, Place { name: "Mill" }] + others, (from, to) => {
+    ends = [from.name, to.name]
+    roads.first_where(road => ends.has(road.from) and ends.has(road.to))?.minutes else 50
+  })
+}
+
+fn daily(name: Str, purpose: Str, from: Int, until: Int) -> Place {
+  Place { name, purposes: [purpose], open: [Hours.daily(from, until)] }
+}
+
+fn shift(from: Int, until: Int) -> Commitment {
+  Commitment { place: "Mill", hours: Hours.daily(from, until) }
+}
+
+fn crowd(town: Town, person: Character) -> List<Diary> {
+  var rng = random.new(1)
+  grow(town, List.filled(100, person), 28, edit rng).diaries
+}
+
+fn has_a_quarter_of_the_visits(diaries: [Diary], place: PlaceId) -> Bool {
+  visited = diaries.flat_map(diary => {
+    diary.entries.filter_map(entry => {
+      :stay(there, :outing(_)) = entry.kind else return none
+      some(there)
+    })
+  })
+
+  visited.size >= 2700 and 4 * visited.count(there => there == place) >= visited.size
+}
+
+fn pubs(names: [Str]) -> Town {
+  town_of(names.map(name => daily(name, "company", at(17), at(19))), [
+    Road { from: "Mill", to: "Near", minutes: 5 },
+    Road { from: "Mill", to: "Far", minutes: 45 },
+    Road { from: "Mill", to: "Home", minutes: 20 },
+    Road { from: "Home", to: "Near", minutes: 25 },
+  ])
+}
+
+const drinker = Character {
+  name: "Ada",
+  home: "Home",
+  needs: [Need { purpose: "company", interval: 720, duration: 60 }],
+  commitments: [
+    shift(at(9), at(16, 30)),
+    Commitment { place: "Home", hours: Hours.daily(at(23), at(7)) },
+  ],
+}
+
+test "after work, the near pub and the far one both get visits" {
+  diaries = crowd(pubs(["Near", "Far"]), drinker)
+  expect has_a_quarter_of_the_visits(diaries, near)
+  expect has_a_quarter_of_the_visits(diaries, far)
+}
