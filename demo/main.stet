@@ -70,6 +70,7 @@ fn describe(town: Town, person: Character, entry: Entry) -> Text {
     :trip(_, to) => "  on the way to {town.places[to].name}"
     :stay(place, :at_home) => "{town.places[place].name}, at home"
     :stay(place, :waiting) => "{town.places[place].name}, waiting"
+    :stay(place, :staying_on) => "{town.places[place].name}, staying on"
     :stay(place, :commitment(_)) => "{town.places[place].name}, for a commitment"
     :stay(place, :outing(need)) => "{town.places[place].name}, for {person.needs[need].purpose}"
   }
@@ -78,7 +79,7 @@ fn describe(town: Town, person: Character, entry: Entry) -> Text {
 fn symbol(town: Town, entry: Entry) -> Str {
   match entry.kind {
     :trip(_, _) => ">"
-    :stay(_, :at_home | :waiting) => "."
+    :stay(_, :at_home | :waiting | :staying_on) => "."
     :stay(_, :commitment(_)) => "="
     :stay(place, :outing(_)) => town.places[place].name.first_bytes(1)
   }

@@ -8,7 +8,8 @@ pub type Activity =
   | at_home
   | commitment(index: Size)
   | outing(need: Size)
-  | waiting  // It's early for a commitment, and has no time to go home or is soon going out.
+  | waiting     // It's early for a commitment, and has no time to go home or is soon going out.
+  | staying_on  // It's soon going out, from neither its home nor its next commitment's place.
 
 pub type Kind = stay(place: PlaceId, activity: Activity) | trip(from: PlaceId, to: PlaceId)
 

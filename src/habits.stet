@@ -205,7 +205,7 @@ internal fn Habits.record(edit self, character: Character, step: Step) {
     is_met = match step.activity {
       :outing(chosen) => chosen == index
       :commitment(kept) => character.commitments[kept].meets.has(need.purpose)
-      :at_home | :waiting => false
+      :at_home | :waiting | :staying_on => false
     }
 
     if is_met {

@@ -18,6 +18,7 @@ internal data Situation {
   here: PlaceId,
   now: Int,
   next: Appointment?,
+  is_after_outing: Bool = false,
 }
 
 // A stay, and the trip to it if it's at another place. The character first stays put for `delay`
@@ -142,7 +143,9 @@ internal spec fn Situation.fits(
 // Whether a visit that left in the next 24 hours could fit, and begin by this minute.
 internal spec fn Situation.can_begin_by(self, place: PlaceId, duration: Int, minute: Int) -> Bool {
   any leaving in @now..=@now + 1440 {
-    @fits(@here, leaving, place, duration) and leaving + @town.travel_time(@here, place) <= minute
+    @fits(@here, leaving, place, duration)
+      and @may_stay_until(leaving)
+      and leaving + @town.travel_time(@here, place) <= minute
   }
 }
 
@@ -151,18 +154,27 @@ internal spec fn Situation.can_begin_by(self, place: PlaceId, duration: Int, min
 internal spec fn Situation.will_do(self, need: Need, place: PlaceId) -> Bool {
   @town.serves(place, need.purpose) and any leaving in @now..=@now + 1440 {
     @fits(@here, leaving, place, need.duration)
+      and @may_stay_until(leaving)
       and (leaving == @now or @is_worth_waiting(need, leaving + @town.travel_time(@here, place)))
   }
 }
 
 // Whether someone who could leave for the need now may wait instead, to begin its stay at that
-// minute. It has to be at home or at its next appointment's place, and lose no time by waiting.
+// minute. It has to lose no time by waiting.
 internal spec fn Situation.is_worth_waiting(self, need: Need, arrival: Int) -> Bool {
-  @is_at_home_or_early() and @has_place_for(need, @here, @now) and every other: PlaceId {
+  @has_place_for(need, @here, @now) and every other: PlaceId {
     if @town.serves(other, need.purpose) and @fits(@here, @now, other, need.duration) {
       arrival <= @now + @town.travel_time(@here, other)
     }
   }
+}
+
+// Whether the character may stay put until then. Opening hours only bind someone who is staying on
+// after an outing.
+internal spec fn Situation.may_stay_until(self, leaving: Int) -> Bool {
+  @is_at_home_or_early()
+    or not @is_after_outing
+    or every minute in @now..leaving { @town.is_open_at(@here, minute) }
 }
 
 internal spec fn Situation.is_at_home_or_early(self) -> Bool {
@@ -190,7 +202,7 @@ internal spec fn Situation.stay_start(self, step: Step) -> Int {
 internal spec fn Situation.allows(self, needs: [Need], step: Step) -> Bool {
   arrival = @stay_start(step)
   if step.delay < 0 or step.until <= arrival { return false }
-  if step.delay > 0 and not (step.activity is :outing(_) and @is_at_home_or_early()) {
+  if step.delay > 0 and not (step.activity is :outing(_) and @may_stay_until(@now + step.delay)) {
     return false
   }
 
@@ -206,6 +218,7 @@ internal spec fn Situation.allows(self, needs: [Need], step: Step) -> Bool {
     return false
   }
 
+  if step.activity is :staying_on { return false }
   if step.activity is :at_home { return step.place == @home }
   :outing(index) = step.activity else return @next is some(next) and step.place == next.place
   index < needs.size

@@ -87,7 +87,15 @@ fn live(
     habits.record(character, step)
     proof is_in_order(diary)
     if step.activity is :commitment(_) { kept += 1 }
-    situation = Situation { town, home, here: step.place, now: step.until, next: agenda.get(kept) }
+    situation = Situation {
+      town,
+      home,
+      here: step.place,
+      now: step.until,
+      next: agenda.get(kept),
+      is_after_outing: step.activity is :outing(_),
+    }
+
     step = next_step(edit habits, character, proof_only(diary), situation)
     spec last = diary.last()
     write_step(edit diary, situation, step, end)

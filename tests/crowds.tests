@@ -96,21 +96,33 @@ test "the nearer inn draws as many when the need falls due before the inns open"
 type TripLength = Int where 1 <= it <= 120
 type OpeningTime = Int where 12 * 60 <= it <= 20 * 60
 type SpareMinutes = Int where 0 <= it <= 120
+type StartingPoint = home | next_shift | last_shift
 
 // The need is due every day before the inns open, and they close before it's due again.
 test "the most curious try all of the inns that open together, and are there as they open" (
   minutes_away: [TripLength; 4],
   opens: OpeningTime,
   spare: SpareMinutes,
-  is_away_from_home: Bool,
+  from: StartingPoint,
 ) {
   open = Hours.daily(opens, opens + 30 + spare)
-  town = town_with_inns(minutes_away.map(minutes => Int(minutes)), commute: 30 * 1440, open: open)
-  far_shift = Commitment { place: "Mill", hours: Hours.once(9, at(9), at(17)) }
+  trips = minutes_away.map(minutes => Int(minutes))
+  town =
+    town_with_inns(trips, commute: if from is :next_shift { 30 * 1440 } else { 10 }, open: open)
+  commitments: List<Commitment> = match from {
+    :home => []
+    :next_shift => [Commitment { place: "Mill", hours: Hours.once(9, at(9), at(17)) }]
+    // The shift ends just in time for the longest trip.
+    :last_shift => [
+      shift(at(4), opens - (trips.max() else panic("there are four inns"))),
+      Commitment { place: "Home", hours: Hours.daily(at(1), at(3)) },
+    ]
+  }
+
   person = Character {
     ..diner,
     needs: [Need { purpose: "food", interval: 480, duration: 30 }],
-    commitments: if is_away_from_home { [far_shift] } else { [] },
+    commitments,
     curiosity: (1 << 32) - 1,
   }
 

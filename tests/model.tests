@@ -99,21 +99,29 @@ fn Life.most_pressing_need(self) -> Int? {
 fn Life.go_out(edit self, index: Int) {
   need = copy @person.needs[index]
   var ways = @plans.places_for(need, @here, @now()).map(place => (place, @now()))
-  if @here == @home or @plans.duty_from(@now())?.place == @here {
-    ways.append(@plans.places_to_wait_for(need, @here, @now()))
-  }
+  later = @plans.places_to_wait_for(need, @here, @now())
+  ways.append(later.filter(((_, leaving)) => @may_stay_until(leaving)))
 
   place = @choose(ways.map(way => way.0))
   for (option, leaving) in ways {
-    if option == place {
-      @stay(if @here == @home { :at_home } else { :waiting }, leaving - @now())
-    }
+    if option == place { @stay(@idle_activity(), leaving - @now()) }
   }
 
   @go(place)
   @stay(:outing(index), need.duration)
   @outings.push(place)
   @meet(index)
+}
+
+fn Life.idle_activity(self) -> Activity {
+  if @here == @home { return :at_home }
+  if @plans.duty_from(@now())?.place == @here { :waiting } else { :staying_on }
+}
+
+fn Life.may_stay_until(self, leaving: Int) -> Bool {
+  if @idle_activity() is not :staying_on { return true }
+  came_for = @minutes.last_where(kind => kind is not :stay(_, :staying_on))
+  came_for is some(:stay(_, :commitment(_))) or @plans.is_open(@here, @now(), leaving)
 }
 
 fn Life.choose(edit self, places: [PlaceId]) -> PlaceId {

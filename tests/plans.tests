@@ -44,6 +44,10 @@ pub fn Plans.is_in_time(self, now: Int, place: PlaceId, minute: Int) -> Bool {
   minute + @world.travel[place][duty.place] <= duty.minute
 }
 
+pub fn Plans.is_open(self, place: PlaceId, from: Int, until: Int) -> Bool {
+  @open[place][from..until].all(is_open => is_open)
+}
+
 // The places that would do for an outing that leaves now.
 pub fn Plans.places_for(self, need: Need, here: PlaceId, now: Int) -> List<PlaceId> {
   List
@@ -72,6 +76,6 @@ pub fn Plans.places_to_wait_for(self, need: Need, here: PlaceId, now: Int) -> Li
 fn Plans.fits(self, need: Need, here: PlaceId, now: Int, leaving: Int, place: PlaceId) -> Bool {
   start = leaving + @world.travel[here][place]
   @world.town.places[place].purposes.has(need.purpose)
-    and @open[place][start..start + need.duration].all(is_open => is_open)
+    and @is_open(place, start, start + need.duration)
     and @is_in_time(now, place, start + need.duration)
 }

@@ -62,6 +62,7 @@ fn check_stays(world: World, person: Character, diary: Diary) {
     match activity {
       :at_home => expect place == id_of(person.home)
       :waiting | :commitment(_) => expect person.commitments.any(each => id_of(each.place) == place)
+      :staying_on => expect place != id_of(person.home)
       :outing(index) => {
         need = person.needs[index]
         expect world.town.places[place].purposes.has(need.purpose)
@@ -72,13 +73,13 @@ fn check_stays(world: World, person: Character, diary: Diary) {
   }
 }
 
-// The minutes at which a character chooses to pass the time at home or waiting, and where it is
-// then. Someone who has made a trip to do that is bound to stay a little while.
+// The minutes at which a character chooses to pass the time, and where it is then.
+// Someone who has made a trip to do that is bound to stay a little while.
 fn idle_moments(diary: Diary) -> List<(Int, PlaceId)> {
   var moments = List<(Int, PlaceId)>()
   for i, entry in diary.entries {
     :stay(place, activity) = entry.kind else continue
-    if activity is not (:at_home | :waiting) { continue }
+    if activity is not (:at_home | :waiting | :staying_on) { continue }
 
     var least_stay = if i == 0 { 1 } else { 0 }
     if i > 0 and diary.entries[i - 1].kind is :trip(from, _) {
