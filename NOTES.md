@@ -2,7 +2,6 @@
 
 ## Open questions
 SPEC.md is a brief, so these were decided here. The owner may want them otherwise.
-- **May a character stay on wherever it is, to wait for a place to open?** Here it waits only at home or at its next commitment's place, and a trip home commits it to 20 minutes there. So someone whose shift ends at 16:30, in a town whose pubs open at 17:00, only ever goes straight on to one that's 30 minutes away or more. And someone who lives 10 minutes from work spends every 12:00 to 13:00 break at home, and misses a canteen that opens at 12:10. The alternative is a new kind of stay, which would count in a place's occupancy.
 - **Should a hungry character wait a little longer for a place that it prefers?** Here it never waits if that would make its outing later. So if a need falls due overnight, the place that opens first gets every visit, even if it's 45 minutes away and one nearby opens five minutes later. The alternative is a patience, in minutes, for each character.
 - **Which needs should be refused?** Here, one whose purpose no place has, even if a commitment `meets` it. One whose places are never open for long enough is accepted, and silently never met. Either could go the other way.
 - **Do opening hours bind a commitment?** Here they don't, since a baker starts before the shop opens. They bind outings only, and for the whole stay.
@@ -19,7 +18,7 @@ SPEC.md is a brief, so these were decided here. The owner may want them otherwis
 6. A place's occupancy totals agree with the diaries.
 7. The same inputs and random numbers give the same diaries.
 8. A character whose need is due goes out when an outing for it fits, once any short rest is over. It leaves later only for an outing that begins just as soon.
-9. A stay is what it says: at the character's own home, in a commitment's hours, or waiting at the next commitment's place.
+9. A stay is what it says: at the character's own home, in a commitment's hours, waiting at the next commitment's place, or staying on somewhere else.
 10. Only a character whose plans are impossible is refused.
 
 ## Other rules that a user would notice
@@ -35,7 +34,8 @@ SPEC.md is a brief, so these were decided here. The owner may want them otherwis
 - If the places that will do are all new, even a character with no curiosity explores.
 - Nobody goes home for less than 20 minutes, unless the next commitment is there.
 - Every trip is direct, even if the caller's times make a detour quicker. But someone who has gone to wait goes home a minute later, if there's time from there.
-- Home and waiting ignore opening hours, as commitments do. A home that has purposes is open to everyone's outings.
+- Staying on meets no need and makes no place known. It's part of the same visit as the stay before it.
+- Home and waiting ignore opening hours, even after an outing there, and so does staying on after a commitment. A home that has purposes is open to everyone's outings.
 - A purpose in `meets` that the character has no need for is ignored, so that characters can share a commitment.
 - Commitments are read to a week past the diary's end, or if none begins in that week, through the day of the next one. A clash in that time is refused too, and a later one isn't seen. So more days can get a run refused, but can't change what had happened.
 - A refused run has still taken a random number for each character up to the one at fault, so a retry needs a fresh generator to repeat a seed.

@@ -76,7 +76,7 @@ Making a town fails with a `TownError` for a repeated name, a road to an unknown
 | Name | What it is |
 |-|-|
 | `diary.entries` | Each has a `start`, an `end` that it doesn't include, and a `kind`, which is `:stay(place, activity)` or `:trip(from, to)`. The last is cut short where the diary ends. |
-| An activity | `:at_home`, `:outing(need)`, `:commitment(index)`, or `:waiting` at the next commitment's place. The numbers are positions in the character's lists. |
+| An activity | `:at_home`, `:outing(need)`, `:commitment(index)`, `:waiting` at the next commitment's place, or `:staying_on` anywhere else until it's time to leave for an outing. The numbers are positions in the character's lists. |
 | `diary.at(minute)` | The entry that a minute belongs to. |
 | `diary.day(n)` | One day's entries, trimmed at both midnights. |
 | `Occupancy` | The `minutes` that people spent there, those `minutes_by_hour` of the day, the number of `visits`, and the `peak` number there at once. Every kind of stay counts. |
@@ -84,7 +84,7 @@ Making a town fails with a `TownError` for a repeated name, a road to an unknown
 ## How a character decides
 1. It leaves for its next commitment at the last minute, if it isn't there already.
 2. Otherwise it takes its most pressing need that some place can meet. The place has to be open for the whole stay, and leave time to reach the next commitment.
-3. If it's at home or at its next commitment's place, somewhere that isn't open yet will do too, if it can leave later and still be there as soon as anywhere else. So places that open together compete, however near they are.
+3. Somewhere that isn't open yet will do too, if it can leave later and still be there as soon as anywhere else. So places that open together compete, however near they are. After an outing, it can only stay on while that place is open.
 4. If both new and known places will do, it explores with a chance of `curiosity / (curiosity + places known)`. A new place is likelier if it's near, and a known one in proportion to past visits.
 5. With nothing to do, it goes home. If there's no time for that, it goes and waits at its next commitment.
 
@@ -98,7 +98,7 @@ These hold for any town, characters and random numbers, in every call that doesn
 - Each trip starts where the last stay ended, and the next stay is where it leads. It takes the town's travel time, unless the diary ends first.
 - In every minute of a commitment, the character is at that commitment's place.
 - An outing is to a place that serves the need, and lasts as long as the need asks, unless the diary ends first. The place is open throughout, and there's time afterward to reach the next commitment. Both hold past the diary's end too.
-- A stay `:at_home` is at the character's home, one for a `:commitment` is within its hours, and `:waiting` is at the next commitment's place.
+- A stay `:at_home` is at the character's home, one for a `:commitment` is within its hours, `:waiting` is at the next commitment's place, and `:staying_on` is neither there nor at home.
 - `grow` never loops forever. It fails only if some character has an unknown place, a need that no place serves, or two commitments that really clash. It always fails for an unknown home or a need that no place serves.
 
 **Choices** (src/choices.stet). These are proved of each step as it's chosen, given the diary so far, and not stated of the finished diary.

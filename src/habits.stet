@@ -53,7 +53,8 @@ internal fn Habits.choose_outing(edit self, needs: [Need], situation: Situation)
     if options.is_empty() { continue }
 
     place = @repertoire.visit_one_of(options, edit @rng)
-    leaving = situation.first_chance(place, need.duration) else panic("every option can be visited")
+    leaving =
+      situation.departure_for(place, need.duration) else panic("every option can be visited")
     delay = leaving - situation.now
     until = situation.arrival_at(place) + delay + need.duration
     return Step { place, activity: :outing(index), until, delay }
@@ -92,7 +93,6 @@ fn options_for(need: Need, situation: Situation) -> List<Option> {
   }
 
   options = options_at_once(need, situation)
-  if not situation.can_stay_put() { return options }
   shortest_trip = options.map(option => option.minutes_away).min() else return options
 
   // Of the places that open together, the farthest is the first that it's time to leave for. The
@@ -142,10 +142,18 @@ fn options_after_a_wait(need: Need, situation: Situation, limit: Int) -> List<Op
   }
 
   var options = List<Option>()
-  for place in situation.town.serving(need.purpose) {
+  places = situation.town.serving(need.purpose)
+  for done, place in places {
+    invariant every earlier in places[..done] {
+      if situation.town.travel_time(situation.here, earlier) < limit
+          and situation.can_begin_by(earlier, need.duration, situation.now + limit) {
+        any option in options { option.place == earlier }
+      }
+    }
+
     minutes_away = situation.arrival_at(place) - situation.now
     if minutes_away < limit
-        and situation.first_chance(place, need.duration) is some(leaving)
+        and situation.departure_for(place, need.duration) is some(leaving)
         and leaving + minutes_away <= situation.now + limit {
       options.push(Option { place, minutes_away })
     }

@@ -46,8 +46,8 @@ pub spec fn misses_no_commitment(town: Town, character: Character, entry: Entry)
   }
 }
 
-// A stay at home is at the character's own, a stay for a commitment is within its hours, and a wait
-// is where the character has some commitment.
+// A stay at home is at the character's own, a stay for a commitment is within its hours, a wait is
+// where the character has some commitment, and nobody stays on at home.
 pub spec fn is_labeled_truly(town: Town, character: Character, entry: Entry) -> Bool {
   match entry.kind {
     :stay(place, :at_home) => town.is_named(place, character.home)
@@ -55,6 +55,7 @@ pub spec fn is_labeled_truly(town: Town, character: Character, entry: Entry) -> 
       and every minute in entry.start..entry.end {
         character.commitments[index].hours.covers(minute)
       }
+    :stay(place, :staying_on) => not town.is_named(place, character.home)
     :stay(place, :waiting) => any commitment in character.commitments {
       town.is_named(place, commitment.place)
     }
@@ -62,8 +63,8 @@ pub spec fn is_labeled_truly(town: Town, character: Character, entry: Entry) -> 
   }
 }
 
-// A whole outing leaves time for the trip to the next commitment, and a wait is at that
-// commitment's place. It may be any time after the diary's end.
+// A whole outing leaves time for the trip to the next commitment, a wait is at that commitment's
+// place, and staying on isn't. The commitment may be any time after the diary's end.
 pub spec fn heeds_next_commitment(town: Town, character: Character, entry: Entry) -> Bool {
   every commitment in character.commitments {
     every minute: Int {
@@ -83,6 +84,7 @@ pub spec fn heeds(town: Town, needs: [Need], entry: Entry, there: PlaceId, minut
     :stay(place, :outing(index)) => index < needs.size
       and entry.start + needs[index].duration + town.travel_time(place, there) <= minute
     :stay(place, :waiting) => place == there
+    :stay(place, :staying_on) => place != there
     else => true
   }
 }

@@ -45,8 +45,11 @@ fn attend(appointment: Appointment) -> Step {
 
 internal fn Situation.is_out(self) -> Bool { @here != @home }
 
-// Time is only ever passed at home or at the place of the next appointment.
-internal fn Situation.can_stay_put(self) -> Bool { @here == @home or @next?.place == @here }
+// What time that's passed here counts as.
+internal fn Situation.idle_activity(self) -> Activity {
+  if @here == @home { return :at_home }
+  if @next?.place == @here { :waiting } else { :staying_on }
+}
 
 internal fn Situation.arrival_at(self, place: PlaceId) -> Int {
   @now + @town.minutes_between(@here, place)
@@ -106,6 +109,19 @@ internal fn Situation.first_chance(self, place: PlaceId, duration: Minutes) -> I
   first
 }
 
+// Returns that moment, if the character can stay put until then.
+internal fn Situation.departure_for(self, place: PlaceId, duration: Minutes) -> Int? {
+  claim if result is some(leaving) { @can_leave_at(leaving, place, duration) }
+  claim every minute: Int {
+    if @can_leave_at(minute, place, duration) { result is some(leaving) and leaving <= minute }
+  }
+
+  leaving = try @first_chance(place, duration)
+  needs_open = @is_after_outing and @idle_activity() is :staying_on
+  if needs_open and not @town.is_open_for(@here, Span { start: @now, end: leaving }) { return none }
+  leaving
+}
+
 // Returns the step that keeps the next appointment, once there's no time for anything else.
 internal fn Situation.duty(self) -> Step? {
   if @now < @leave_by(@here) { none } else { attend(try @next) }
@@ -140,12 +156,18 @@ internal spec fn Situation.fits(
   every minute in arrival..arrival + duration { @town.is_open_at(place, minute) }
 }
 
-// Whether a visit that left in the next 24 hours could fit, and begin by this minute.
+// Whether the character could stay put until this minute of the next 24 hours, and then leave for a
+// visit that fits.
+internal spec fn Situation.can_leave_at(self, leaving: Int, place: PlaceId, duration: Int) -> Bool {
+  @now <= leaving <= @now + 1440
+    and @may_stay_until(leaving)
+    and @fits(@here, leaving, place, duration)
+}
+
+// Whether such a visit could begin by this minute.
 internal spec fn Situation.can_begin_by(self, place: PlaceId, duration: Int, minute: Int) -> Bool {
   any leaving in @now..=@now + 1440 {
-    @fits(@here, leaving, place, duration)
-      and @may_stay_until(leaving)
-      and leaving + @town.travel_time(@here, place) <= minute
+    @can_leave_at(leaving, place, duration) and leaving + @town.travel_time(@here, place) <= minute
   }
 }
 
@@ -153,8 +175,7 @@ internal spec fn Situation.can_begin_by(self, place: PlaceId, duration: Int, min
 // near that it's too early to leave.
 internal spec fn Situation.will_do(self, need: Need, place: PlaceId) -> Bool {
   @town.serves(place, need.purpose) and any leaving in @now..=@now + 1440 {
-    @fits(@here, leaving, place, need.duration)
-      and @may_stay_until(leaving)
+    @can_leave_at(leaving, place, need.duration)
       and (leaving == @now or @is_worth_waiting(need, leaving + @town.travel_time(@here, place)))
   }
 }

@@ -11,7 +11,7 @@ import ./choices {
   follows_roll, goes_out_no_sooner, goes_out_when_due, loses_no_time, meets, must_go_out,
   waits_only_if_it_must,
 }
-import ./diary { Activity, Diary, Entry, is_in_order, outing_in }
+import ./diary { Diary, Entry, is_in_order, outing_in }
 import ./habits { Habits }
 import ./hours { Day, minutes_per_day }
 import ./repertoire { next_roll }
@@ -166,7 +166,7 @@ fn write_step(edit diary: Diary, situation: Situation, step: Step, end: Int) {
   claim every earlier in (old diary).entries {
     diary.entries.has(earlier)
       or earlier.kind == :stay(step.place, step.activity)
-      or earlier.kind is :stay(_, :at_home | :waiting)
+      or earlier.kind is :stay(_, :at_home | :waiting | :staying_on)
   }
 
   claim every entry in diary.entries {
@@ -176,8 +176,7 @@ fn write_step(edit diary: Diary, situation: Situation, step: Step, end: Int) {
   leaving = situation.now + step.delay
   arrival = situation.arrival_at(step.place) + step.delay
   if step.delay > 0 {
-    activity: Activity = if situation.is_out() { :waiting } else { :at_home }
-    diary.add(:stay(situation.here, activity), min(leaving, end))
+    diary.add(:stay(situation.here, situation.idle_activity()), min(leaving, end))
   }
 
   if step.place != situation.here and leaving < end {

@@ -1,7 +1,8 @@
 // Small towns in which a few minutes decide whether a place is worth waiting for.
 
 import random
-import routines { Character, Commitment, Diary, Hours, Need, Place, PlaceId, Road, Town, at, grow }
+import routines { Character, Commitment, Diary, Hours, Kind, Need, Place, PlaceId, Road, Town }
+import routines { at, grow }
 
 const home = 0
 const mill = 1
@@ -27,6 +28,13 @@ fn shift(from: Int, until: Int) -> Commitment {
 fn crowd(town: Town, person: Character) -> List<Diary> {
   var rng = random.new(1)
   grow(town, List.filled(100, person), 28, edit rng).diaries
+}
+
+// The start, end and kind of each entry that begins between these times of a day.
+fn outline(diary: Diary, day: Int, from: Int, until: Int) -> List<(Int, Int, Kind)> {
+  diary.day(day)
+    .map(entry => (entry.start - day * 1440, entry.end - day * 1440, entry.kind))
+    .filter(((start, _, _)) => from <= start < until)
 }
 
 fn has_a_quarter_of_the_visits(diaries: [Diary], place: PlaceId) -> Bool {
@@ -59,8 +67,20 @@ const drinker = Character {
   ],
 }
 
+const straight_to_near: List<(Int, Int, Kind)> = [
+  (at(16, 30), at(16, 55), :stay(mill, :staying_on)),
+  (at(16, 55), at(17), :trip(mill, near)),
+  (at(17), at(18), :stay(near, :outing(0))),
+]
+
 test "after work, the near pub and the far one both get visits" {
   diaries = crowd(pubs(["Near", "Far"]), drinker)
   expect has_a_quarter_of_the_visits(diaries, near)
   expect has_a_quarter_of_the_visits(diaries, far)
+  for diary in diaries {
+    for day in 0..28 {
+      evening = outline(diary, day, at(16, 30), at(18))
+      expect evening == straight_to_near or evening[0] == (at(16, 30), at(17, 15), :trip(mill, far))
+    }
+  }
 }

@@ -62,9 +62,10 @@ spec fn records(entry: Entry, last: Entry, situation: Situation, step: Step, end
   }
 
   :stay(place, activity) = entry.kind else return false
-  if step.delay > 0 and activity is :at_home | :waiting {
+  if step.delay > 0 and activity is :at_home | :waiting | :staying_on {
     return place == situation.here
       and (activity is :at_home) == (place == situation.home)
+      and (activity is :staying_on) != situation.is_at_home_or_early()
       and runs(entry, last, situation.now, min(leaving, end))
   }
 
