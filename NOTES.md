@@ -20,6 +20,7 @@ SPEC.md is a brief, so these were decided here. The owner may want them otherwis
 8. A character whose need is due goes out when an outing for it fits, once any short rest is over. It leaves later only for an outing that begins just as soon.
 9. A stay is what it says: at the character's own home, in a commitment's hours, waiting at the next commitment's place, or staying on somewhere else.
 10. Only a character whose plans are impossible is refused.
+11. Nobody stays on except for an outing. After an outing, the place is open until it leaves.
 
 ## Other rules that a user would notice
 - A diary begins at home. If the first commitment is under way, or can't be reached from home after a minute there, it begins at that commitment's place.

@@ -99,6 +99,7 @@ These hold for any town, characters and random numbers, in every call that doesn
 - In every minute of a commitment, the character is at that commitment's place.
 - An outing is to a place that serves the need, and lasts as long as the need asks, unless the diary ends first. The place is open throughout, and there's time afterward to reach the next commitment. Both hold past the diary's end too.
 - A stay `:at_home` is at the character's home, one for a `:commitment` is within its hours, `:waiting` is at the next commitment's place, and `:staying_on` is neither there nor at home.
+- Staying on leads straight to an outing, or to the trip to one, unless the diary ends first. If it follows an outing, the place is open throughout.
 - `grow` never loops forever. It fails only if some character has an unknown place, a need that no place serves, or two commitments that really clash. It always fails for an unknown home or a need that no place serves.
 
 **Choices** (src/choices.stet). These are proved of each step as it's chosen, given the diary so far, and not stated of the finished diary.

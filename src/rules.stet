@@ -6,7 +6,7 @@ import ./diary { Diary, Entry }
 import ./town { PlaceId, Town }
 
 pub spec fn follows_rules(town: Town, character: Character, diary: Diary, end: Int) -> Bool {
-  diary.end() == end and every entry in diary.entries {
+  diary.end() == end and stays_on_for_outings(town, diary) and every entry in diary.entries {
     takes_travel_time(town, entry, end)
       and suits_need(town, character.needs, entry, end)
       and misses_no_commitment(town, character, entry)
@@ -61,6 +61,28 @@ pub spec fn is_labeled_truly(town: Town, character: Character, entry: Entry) -> 
     }
     else => true
   }
+}
+
+// Nobody stays on except to go straight to an outing, or after an outing in a place that has
+// closed.
+pub spec fn stays_on_for_outings(town: Town, diary: Diary) -> Bool {
+  every i, entry in diary.entries {
+    if entry.kind is :stay(place, :staying_on) {
+      is_outing_next(diary, i)
+        and i > 0
+        and if diary.entries[i - 1].kind is :stay(_, :outing(_)) {
+          every minute in entry.start..entry.end { town.is_open_at(place, minute) }
+        }
+    }
+  }
+}
+
+// Whether the first stay after this entry is an outing, unless the diary ends first.
+pub spec fn is_outing_next(diary: Diary, i: Int) -> Bool {
+  next = diary.entries.get(i + 1) else return true
+  if next.kind is :stay(_, activity) { return activity is :outing(_) }
+  after_trip = diary.entries.get(i + 2) else return true
+  after_trip.kind is :stay(_, :outing(_))
 }
 
 // A whole outing leaves time for the trip to the next commitment, a wait is at that commitment's

@@ -17,7 +17,7 @@ import ./hours { Day, minutes_per_day }
 import ./repertoire { next_roll }
 import ./rules {
   follows_rules, has_all_it_needs, heeds, heeds_next_commitment, is_impossible, is_labeled_truly,
-  suits_need, takes_travel_time,
+  stays_on_for_outings, suits_need, takes_travel_time,
 }
 import ./situation { Situation, Step, first_step }
 import ./town { PlaceId, Town }
@@ -60,7 +60,7 @@ fn live(
     urge.met <= 0 and urge.builds_over(character.needs[index].interval)
   }
 
-  claim result.end() == end
+  claim result.end() == end and stays_on_for_outings(town, result)
   claim every entry in result.entries { is_sound(town, character, agenda, entry, end) }
 
   var step = first_step(town, home, agenda.get(0)), kept = 0
@@ -71,6 +71,7 @@ fn live(
 
     // Each step keeps the rules for the entries that it writes.
     invariant every entry in diary.entries { is_sound(town, character, agenda, entry, end) }
+    invariant stays_on_for_outings(town, diary) and step.activity is not :staying_on
     invariant is_between(
       town,
       agenda,
@@ -156,6 +157,11 @@ fn write_step(edit diary: Diary, situation: Situation, step: Step, end: Int) {
   proved require ends_with_stay(diary, situation.here, situation.now) and situation.now < end
   proved require step.delay == 0 or (step.delay > 0 and step.activity is :outing(_))
   proved require situation.stay_start(step) < step.until
+  proved require situation.may_stay_until(situation.now + step.delay)
+  proved require situation.is_after_outing == (diary.last().kind is :stay(_, :outing(_)))
+  proved require diary.last().kind is not :stay(_, :staying_on) and step.activity is not :staying_on
+  proved require stays_on_for_outings(situation.town, diary)
+  claim stays_on_for_outings(situation.town, diary)
   claim diary.end() == min(step.until, end)
   claim if step.until < end { ends_with_stay(diary, step.place, step.until) }
   claim if step.until < end {

@@ -73,6 +73,20 @@ fn check_stays(world: World, person: Character, diary: Diary) {
   }
 }
 
+fn check_staying_on(world: World, person: Character, diary: Diary) {
+  plans = Plans.new(world, person, days)
+  for i, entry in diary.entries {
+    :stay(place, :staying_on) = entry.kind else continue
+    expect plans.duty_from(entry.start)?.place != place
+    expect diary.entries[i - 1].kind is :stay(_, :commitment(_))
+      or (diary.entries[i - 1].kind is :stay(_, :outing(_))
+        and plans.is_open(place, entry.start, entry.end))
+    if diary.entries[i + 1..].first_where(later => later.kind is :stay(_, _)) is some(next) {
+      expect next.kind is :stay(_, :outing(_))
+    }
+  }
+}
+
 // The minutes at which a character chooses to pass the time, and where it is then.
 // Someone who has made a trip to do that is bound to stay a little while.
 fn idle_moments(diary: Diary) -> List<(Int, PlaceId)> {
@@ -195,6 +209,7 @@ test "the rules hold in made-up worlds, and only a real clash is refused" {
     check_continuity(world, diary)
     check_commitments(people[i], diary)
     check_stays(world, people[i], diary)
+    check_staying_on(world, people[i], diary)
   }
 
   expect grown.occupancy
