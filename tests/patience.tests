@@ -84,3 +84,22 @@ test "after work, the near pub and the far one both get visits" {
     }
   }
 }
+
+fn cafes() -> Town {
+  town_of(
+    [daily("Near", "food", at(7, 5), at(10)), daily("Far", "food", at(7), at(10))],
+    [Road { from: "Home", to: "Near", minutes: 5 }, Road { from: "Home", to: "Far", minutes: 45 }],
+  )
+}
+
+const breakfaster = Character {
+  name: "Ada",
+  home: "Home",
+  needs: [Need { purpose: "food", interval: 720, duration: 30 }],
+}
+
+test "a cafe that opens five minutes later competes for the breakfasts" {
+  diaries = crowd(cafes(), breakfaster)
+  expect has_a_quarter_of_the_visits(diaries, near)
+  expect has_a_quarter_of_the_visits(diaries, far)
+}
