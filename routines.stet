@@ -34,6 +34,7 @@ pub type CharacterError = character.CharacterError
 pub type Commitment = character.Commitment
 pub type Curiosity = repertoire.Curiosity
 pub type Need = character.Need
+pub type Patience = character.Patience
 pub type Problem = character.Problem
 
 pub type Activity = diary.Activity

@@ -175,7 +175,8 @@ test "a refusal names the first character who is at fault, whichever of its need
   }
 }
 
-expect ada().curiosity == 2
+expect ada().curiosity == 2 and ada().patience == 30
+expect [-1, 0, 1440, 1441].filter(minutes => Patience.of(minutes) is not none) == [0, 1440]
 
 // A regular's meals over a year, in a town with 100 places to eat.
 fn meals_of_a_year(seed: Int) -> List<PlaceId> {

@@ -11,12 +11,16 @@ pub data Need { purpose: Text, interval: Minutes, duration: Minutes }
 // purposes of any needs that it takes care of, as a family dinner does for food.
 pub data Commitment { place: Text, hours: Hours, meets: List<Text> = [] }
 
+// The minutes that a character will wait for a place to open.
+pub type Patience = Int where 0 <= it <= 1440
+
 pub data Character {
   name: Text,
   home: Text,
   needs: List<Need> = [],
   commitments: List<Commitment> = [],
   curiosity: Curiosity = 2,
+  patience: Patience = 30,
 }
 
 // Why a character can't live in a town.

@@ -102,8 +102,9 @@ spec fn has_time_to_go_home(situation: Situation, from: PlaceId, minute: Int) ->
   rested + situation.town.travel_time(situation.home, next.place) <= next.start
 }
 
-// Nobody puts off leaving, unless its outing begins as soon as any that it could leave for now.
-internal spec fn loses_no_time(needs: [Need], situation: Situation, step: Step) -> Bool {
+// Nobody puts off leaving, unless its outing begins within its patience of the soonest that it
+// could leave for now.
+internal spec fn is_within_patience(needs: [Need], situation: Situation, step: Step) -> Bool {
   if step.delay == 0 { return true }
   :outing(index) = step.activity else return false
   need = needs.get(index) else return false

@@ -2,7 +2,7 @@
 
 import random { Rng }
 import ./character { Character, Need }
-import ./choices { loses_no_time, meets }
+import ./choices { is_within_patience, meets }
 import ./hours { minutes_per_day }
 import ./repertoire { Option, Repertoire, calls_for_exploring, next_roll }
 import ./situation { Situation, Step }
@@ -41,7 +41,7 @@ internal fn Habits.choose_outing(edit self, needs: [Need], situation: Situation)
   }
 
   claim identical(@urges, old @urges)
-  claim if result is some(step) { loses_no_time(needs, situation, step) }
+  claim if result is some(step) { is_within_patience(needs, situation, step) }
   claim (result is not none) == @wants_out(needs, situation, situation.now)
   claim if result is some(step) and step.activity is :outing(index) {
     index < @urges.size and @urges[index].is_ready(situation.now, situation.here != situation.home)

@@ -3,7 +3,7 @@
 part proofs/situation
 
 import ./agenda { Appointment }
-import ./character { Need }
+import ./character { Need, Patience }
 import ./diary { Activity }
 import ./hours { Hours, Minutes, Span }
 import ./town { PlaceId, Town }
@@ -18,6 +18,7 @@ internal data Situation {
   here: PlaceId,
   now: Int,
   next: Appointment?,
+  patience: Patience = 0,
   is_after_outing: Bool = false,
 }
 
@@ -181,11 +182,12 @@ internal spec fn Situation.will_do(self, need: Need, place: PlaceId) -> Bool {
 }
 
 // Whether someone who could leave for the need now may wait instead, to begin its stay at that
-// minute. It has to lose no time by waiting.
+// minute. That can't be more than its patience after the soonest of the stays that it could leave
+// for.
 internal spec fn Situation.is_worth_waiting(self, need: Need, arrival: Int) -> Bool {
   @has_place_for(need, @here, @now) and every other: PlaceId {
     if @town.serves(other, need.purpose) and @fits(@here, @now, other, need.duration) {
-      arrival <= @now + @town.travel_time(@here, other)
+      arrival <= @now + @town.travel_time(@here, other) + @patience
     }
   }
 }

@@ -8,7 +8,7 @@ import ./agenda {
 }
 import ./character { Character, Need, Problem }
 import ./choices {
-  follows_roll, goes_out_no_sooner, goes_out_when_due, loses_no_time, meets, must_go_out,
+  follows_roll, goes_out_no_sooner, goes_out_when_due, is_within_patience, meets, must_go_out,
   waits_only_if_it_must,
 }
 import ./diary { Diary, Entry, is_in_order, outing_in }
@@ -94,6 +94,7 @@ fn live(
       here: step.place,
       now: step.until,
       next: agenda.get(kept),
+      patience: character.patience,
       is_after_outing: step.activity is :outing(_),
     }
 
@@ -124,11 +125,13 @@ fn next_step(
 ) -> Step {
   proved require habits.repertoire.is_of(character.curiosity, so_far.outings())
   proved require are_up_to_date(habits.urges, character, so_far)
+  proved require situation.patience == character.patience
+  proved require situation.is_after_outing == (so_far.last().kind is :stay(_, :outing(_)))
   claim if situation.is_on_time() { situation.allows(character.needs, result) }
   claim follows_roll(character, so_far, situation, next_roll(old habits.rng), result)
   claim goes_out_when_due(character, so_far, situation, result)
   claim goes_out_no_sooner(character, so_far, situation, result)
-  claim loses_no_time(character.needs, situation, result)
+  claim is_within_patience(character.needs, situation, result)
   claim if situation.is_on_time() { waits_only_if_it_must(situation, result) }
   claim identical(habits.urges, old habits.urges)
   claim habits.repertoire.is_of(

@@ -9,21 +9,22 @@ pub data Duty { minute: Int, commitment: Int, place: PlaceId }
 
 pub type Plans {
   world: World,
+  patience: Int,
   // For each place, whether it's open in each minute.
   open: List<List<Bool>>,
   // For each minute, the first duty from then on.
   duties: List<Duty?>,
 }
 
-// In a made-up world, two more days are enough for any outing and its trips.
+// In a made-up world, three more days are enough for any outing, with its waits and trips.
 pub fn Plans.new(world: World, person: Character, days: Int) -> Plans {
-  minutes = (days + 2) * 1440
+  minutes = (days + 3) * 1440
   open = world.town.places.map(place => {
-    calendars = place.open.map(hours => calendar(hours, days + 2))
+    calendars = place.open.map(hours => calendar(hours, days + 3))
     List.filled_by(minutes, minute => calendars.any(covered => covered[minute]))
   })
 
-  calendars = person.commitments.map(commitment => calendar(commitment.hours, days + 2))
+  calendars = person.commitments.map(commitment => calendar(commitment.hours, days + 3))
   var duties = List<Duty?>.filled(minutes, none), next: Duty? = none
   for minute in reverse 0..minutes {
     if calendars.find_where(covered => covered[minute]) is some(commitment) {
@@ -33,7 +34,7 @@ pub fn Plans.new(world: World, person: Character, days: Int) -> Plans {
     duties[minute] = next
   }
 
-  Plans { world, open, duties }
+  Plans { world, patience: person.patience, open, duties }
 }
 
 pub fn Plans.duty_from(self, now: Int) -> Duty? { @duties[now] }
@@ -55,14 +56,14 @@ pub fn Plans.places_for(self, need: Need, here: PlaceId, now: Int) -> List<Place
     .filter(place => @fits(need, here, now, now, place))
 }
 
-// The other places that would do for someone who stays put first, and is there as soon as it could
-// be at any that it can leave for now. Each comes with the first minute to leave for it.
+// The other places that would do for someone who stays put first, and is there within its patience
+// of the soonest that it can leave for now. Each comes with the first minute to leave for it.
 pub fn Plans.places_to_wait_for(self, need: Need, here: PlaceId, now: Int) -> List<(PlaceId, Int)> {
   at_once = @places_for(need, here, now)
   soonest = at_once.map(place => now + @world.travel[here][place]).min() else return []
   var later = List<(PlaceId, Int)>()
   for place in 0..@open.size {
-    for leaving in now..=soonest - @world.travel[here][place] {
+    for leaving in now..=min(now + 1440, soonest + @patience - @world.travel[here][place]) {
       if @fits(need, here, now, leaving, place) {
         if leaving > now { later.push((place, leaving)) }
         break

@@ -118,8 +118,8 @@ fn last_met(person: Character, diary: Diary, need: Int, minute: Int) -> Int? {
   })?.end
 }
 
-// Whether someone who is idle at this minute is waiting to leave for an outing, which begins as
-// soon as any that it could have left for when the wait began.
+// Whether someone who is idle at this minute is waiting to leave for an outing, which begins within
+// its patience of the soonest that it could have left for when the wait began.
 fn is_about_to_go_out(plans: Plans, person: Character, diary: Diary, minute: Int) -> Bool {
   idle = diary.at(minute) else return false
   :stay(here, _) = idle.kind else return false
@@ -134,7 +134,7 @@ fn is_about_to_go_out(plans: Plans, person: Character, diary: Diary, minute: Int
 }
 
 // Whatever the random numbers were, a need falls due within five quarters of its interval. The
-// diary has a day more than is checked, to show what the last wait was for.
+// diary has two days more than is checked, to show what the last wait was for.
 fn check_goes_out_when_it_can(world: World, person: Character, diary: Diary) {
   plans = Plans.new(world, person, days)
   for (minute, here) in idle_moments(diary).filter(moment => moment.0 < end) {
@@ -221,7 +221,7 @@ test "in made-up worlds, characters go out when they can, and not before they ne
   var rng = random.new(each(0..150))
   world = make_world(edit rng)
   people = world.characters.filter(person => not has_clash(world, person))
-  longer = run(world, people, days + 1, 2).diaries
+  longer = run(world, people, days + 2, 2).diaries
   for i, diary in run(world, people, days, 2).diaries {
     check_goes_out_when_it_can(world, people[i], longer[i])
     check_goes_out_only_when_it_should(world, people[i], diary)

@@ -77,5 +77,7 @@ fn make_character(place_count: Int, edit rng: Rng) -> Character {
   })
 
   home = "{rng.below(place_count)}"
-  Character { name: "Ada", home, needs, commitments, curiosity: rng.below(5) }
+  patiences = [0, 1, 29, 30, 30, 60, 120, 240, 600, 1440]
+  patience = patiences[rng.below(patiences.size)]
+  Character { name: "Ada", home, needs, commitments, curiosity: rng.below(5), patience }
 }
