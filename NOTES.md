@@ -2,7 +2,6 @@
 
 ## Open questions
 SPEC.md is a brief, so these were decided here. The owner may want them otherwise.
-- **Should a hungry character wait a little longer for a place that it prefers?** Here it never waits if that would make its outing later. So if a need falls due overnight, the place that opens first gets every visit, even if it's 45 minutes away and one nearby opens five minutes later. The alternative is a patience, in minutes, for each character.
 - **Which needs should be refused?** Here, one whose purpose no place has, even if a commitment `meets` it. One whose places are never open for long enough is accepted, and silently never met. Either could go the other way.
 - **Do opening hours bind a commitment?** Here they don't, since a baker starts before the shop opens. They bind outings only, and for the whole stay.
 - **What if a character's own commitments clash?** Here the run is refused, and the failure names both. Neither gives way, even if one is a single date and the other is weekly.
@@ -17,7 +16,7 @@ SPEC.md is a brief, so these were decided here. The owner may want them otherwis
 5. The more places a character knows, the less likely it is to try a new one.
 6. A place's occupancy totals agree with the diaries.
 7. The same inputs and random numbers give the same diaries.
-8. A character whose need is due goes out when an outing for it fits, once any short rest is over. It leaves later only for an outing that begins just as soon.
+8. A character whose need is due goes out when an outing for it fits, once any short rest is over. One who puts off leaving begins its outing at most its patience after the soonest that it could have left for.
 9. A stay is what it says: at the character's own home, in a commitment's hours, waiting at the next commitment's place, or staying on somewhere else.
 10. Only a character whose plans are impossible is refused.
 11. Nobody stays on except for an outing. After an outing, the place is open until it leaves.
@@ -28,6 +27,7 @@ SPEC.md is a brief, so these were decided here. The owner may want them otherwis
 - A need starts partly built up. Each time, it takes from three quarters to five quarters of its interval to fall due.
 - A character who is away from home acts on a need two thirds of the way to its being due.
 - The most pressing need is the one that's furthest along, relative to its own time to build up. A tie goes to the one that's listed first.
+- Patience doesn't change which need is chosen, or the odds among the places that will do.
 - An outing meets only the need that it was for, even if the place serves others.
 - A character at home or waiting chooses at the first minute that any outing fits. It leaves at the first minute that the chosen one does, which may mean arriving just as the place opens, and doesn't think again in between. It never waits over 24 hours for an outing that it has chosen.
 - A new place's chance goes as 1 / (minutes away + 5)².

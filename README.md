@@ -66,7 +66,7 @@ Lengths of time are in minutes. A moment is the minutes since the midnight that 
 | `Town.new(places, (from, to) => minutes)` | Trips take what you say, as from a timetable or a map. |
 | `Need` | It falls due about `interval` minutes after it was last met, and a stay of `duration` minutes meets it. |
 | `Commitment` | A place and hours. Sleep is one too: without it, a character goes out at night. `meets: ["food"]` makes it count as a meal. |
-| `Character` | A name, a home, needs, commitments and a `curiosity`, which is 2 by default. |
+| `Character` | A name, a home, needs, commitments, a `curiosity`, which is 2 by default, and a `patience` of 0 to 1,440 minutes, which is 30 by default. |
 
 Making a town fails with a `TownError` for a repeated name, a road to an unknown place, a place that can't be reached, or a trip of less than a minute or of 2^32 or more. `grow` fails with a `CharacterError` for an unknown place, a need that no place serves, or commitments that overlap or leave no time for the trip between them.
 
@@ -84,7 +84,7 @@ Making a town fails with a `TownError` for a repeated name, a road to an unknown
 ## How a character decides
 1. It leaves for its next commitment at the last minute, if it isn't there already.
 2. Otherwise it takes its most pressing need that some place can meet. The place has to be open for the whole stay, and leave time to reach the next commitment.
-3. Somewhere that isn't open yet will do too, if it can leave later and still be there as soon as anywhere else. So places that open together compete, however near they are. After an outing, it can only stay on while that place is open.
+3. Somewhere that isn't open yet will do too, if the stay could begin no more than its `patience` after the soonest one that it can leave for now. So places that open at about the same time compete, however near they are. After an outing, it can only stay on while that place is open.
 4. If both new and known places will do, it explores with a chance of `curiosity / (curiosity + places known)`. A new place is likelier if it's near, and a known one in proportion to past visits.
 5. With nothing to do, it goes home. If there's no time for that, it goes and waits at its next commitment.
 
@@ -104,7 +104,7 @@ These hold for any town, characters and random numbers, in every call that doesn
 
 **Choices** (src/choices.stet). These are proved of each step as it's chosen, given the diary so far, and not stated of the finished diary.
 - Nobody chooses to go home or wait, or stays there, when a need is overdue and an outing for it fits. A need is overdue five quarters of its interval after it was last met, or after minute 0, and for someone who is out, after two thirds of that. The exceptions are a diary's first minute, the 20 minutes after a trip home, the minute after a trip to wait, and the wait for an outing that's already chosen.
-- That wait loses no time: the outing begins as soon as any for that need that the character could have left for at once.
+- After that wait, the outing begins no more than the character's patience after the soonest one for that need that it could have left for at once.
 - Apart from that wait, and the minute after a trip to wait, nobody waits while there's time for 20 minutes at home.
 - Nobody goes out again for a need in under three quarters of its interval, or in under half of it if already out.
 - If both new and known places will do, a character explores just when its roll is in the lowest `curiosity / (curiosity + places known)` of the range. That's its own curiosity, and the different places that its diary has outings to. So knowing more never makes exploring easier. The places that will do include those of step 3 above, if the wait is at most 24 hours. That the rolls are evenly spread is only tested.

@@ -95,9 +95,9 @@ fn options_for(need: Need, situation: Situation) -> List<Option> {
   options = options_at_once(need, situation)
   shortest_trip = options.map(option => option.minutes_away).min() else return options
 
-  // Of the places that open together, the farthest is the first that it's time to leave for. The
-  // nearer ones have to be options too, or they'd never be chosen.
-  options + options_after_a_wait(need, situation, shortest_trip)
+  // The first place that it's time to leave for is the farthest, or the first to open. The others
+  // have to be options too, or they'd never be chosen.
+  options + options_after_a_wait(need, situation, shortest_trip + situation.patience)
 }
 
 fn options_at_once(need: Need, situation: Situation) -> List<Option> {
@@ -124,8 +124,8 @@ fn options_at_once(need: Need, situation: Situation) -> List<Option> {
   options
 }
 
-// Returns the places that are less than `limit` minutes away, and where a stay could begin in that
-// time.
+// Returns the places that it's too early to leave for, and where a stay could begin within `limit`
+// minutes.
 fn options_after_a_wait(need: Need, situation: Situation, limit: Int) -> List<Option> {
   claim every option in result {
     situation.town.serves(option.place, need.purpose)
@@ -135,7 +135,7 @@ fn options_after_a_wait(need: Need, situation: Situation, limit: Int) -> List<Op
 
   claim every place: PlaceId {
     if situation.town.serves(place, need.purpose)
-        and situation.town.travel_time(situation.here, place) < limit
+        and not situation.fits(situation.here, situation.now, place, need.duration)
         and situation.can_begin_by(place, need.duration, situation.now + limit) {
       any option in result { option.place == place }
     }
@@ -145,7 +145,7 @@ fn options_after_a_wait(need: Need, situation: Situation, limit: Int) -> List<Op
   places = situation.town.serving(need.purpose)
   for done, place in places {
     invariant every earlier in places[..done] {
-      if situation.town.travel_time(situation.here, earlier) < limit
+      if not situation.fits(situation.here, situation.now, earlier, need.duration)
           and situation.can_begin_by(earlier, need.duration, situation.now + limit) {
         any option in options { option.place == earlier }
       }
@@ -154,6 +154,7 @@ fn options_after_a_wait(need: Need, situation: Situation, limit: Int) -> List<Op
     minutes_away = situation.arrival_at(place) - situation.now
     if minutes_away < limit
         and situation.departure_for(place, need.duration) is some(leaving)
+        and leaving > situation.now
         and leaving + minutes_away <= situation.now + limit {
       options.push(Option { place, minutes_away })
     }

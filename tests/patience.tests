@@ -74,7 +74,7 @@ const straight_to_near: List<(Int, Int, Kind)> = [
 ]
 
 test "after work, the near pub and the far one both get visits" {
-  diaries = crowd(pubs(["Near", "Far"]), drinker)
+  diaries = crowd(pubs(["Near", "Far"]), Character { ..drinker, patience: each(0, 30) })
   expect has_a_quarter_of_the_visits(diaries, near)
   expect has_a_quarter_of_the_visits(diaries, far)
   for diary in diaries {
@@ -99,7 +99,47 @@ const breakfaster = Character {
 }
 
 test "a cafe that opens five minutes later competes for the breakfasts" {
-  diaries = crowd(cafes(), breakfaster)
+  diaries = crowd(cafes(), Character { ..breakfaster, patience: each(5, 30) })
   expect has_a_quarter_of_the_visits(diaries, near)
   expect has_a_quarter_of_the_visits(diaries, far)
+}
+
+test "someone who is hungry by 06:15 waits for the later cafe only if it has the patience" {
+  (patience, waits) = each((5, true), (4, false))
+
+  // From day 1 on, everyone is hungry by then.
+  var mornings = List<List<(Int, Int, Kind)>>()
+  for diary in crowd(cafes(), Character { ..breakfaster, patience }) {
+    for day in 1..28 { mornings.push(outline(diary, day, 0, at(7, 6))) }
+  }
+
+  to_far: List<(Int, Int, Kind)> = [
+    (0, at(6, 15), :stay(home, :at_home)),
+    (at(6, 15), at(7), :trip(home, far)),
+    (at(7), at(7, 30), :stay(far, :outing(0))),
+  ]
+
+  to_near: List<(Int, Int, Kind)> = [
+    (0, at(7), :stay(home, :at_home)),
+    (at(7), at(7, 5), :trip(home, near)),
+    (at(7, 5), at(7, 35), :stay(near, :outing(0))),
+  ]
+
+  expect mornings.all(morning => morning == to_far or morning == to_near)
+  expect mornings.has(to_far) and mornings.has(to_near) == waits
+}
+
+test "nobody waits over 24 hours for the place that it has chosen" {
+  // The far inn is 100 minutes away, so at minute 1 the limit of its patience is minute 1,541.
+  (opens, will_do) = each((6, true), (7, false))
+  town = town_of(
+    [
+      Place { name: "Near", purposes: ["food"], open: [Hours.once(1, opens, at(12))] },
+      Place { name: "Far", purposes: ["food"] },
+    ],
+    [Road { from: "Home", to: "Near", minutes: 5 }, Road { from: "Home", to: "Far", minutes: 100 }],
+  )
+  needs = [Need { purpose: "food", interval: 1, duration: 600 }]
+  diaries = crowd(town, Character { ..breakfaster, needs, patience: 1440 })
+  expect diaries.any(diary => diary.entries[1].kind == :trip(home, near)) == will_do
 }
