@@ -143,3 +143,40 @@ test "nobody waits over 24 hours for the place that it has chosen" {
   diaries = crowd(town, Character { ..breakfaster, needs, patience: 1440 })
   expect diaries.any(diary => diary.entries[1].kind == :trip(home, near)) == will_do
 }
+
+fn canteen() -> Town {
+  town_of(
+    [daily("Canteen", "food", at(12, 10), at(13))],
+    [
+      Road { from: "Mill", to: "Canteen", minutes: 5 },
+      Road { from: "Mill", to: "Home", minutes: 10 },
+      Road { from: "Home", to: "Canteen", minutes: 15 },
+    ],
+  )
+}
+
+const worker = Character {
+  name: "Ada",
+  home: "Home",
+  needs: [Need { purpose: "food", interval: 300, duration: 30 }],
+  commitments: [shift(at(9), at(12)), shift(at(13), at(17))],
+}
+
+// Expects everyone in a crowd to spend these hours of every day like this.
+fn expect_daily(town: Town, person: Character, expected: [(Int, Int, Kind)]) {
+  for diary in crowd(town, person) {
+    for day in 0..28 {
+      expect outline(diary, day, expected[0].0, expected[expected.size - 1].1) == expected
+    }
+  }
+}
+
+test "a hungry worker waits for the canteen to open" {
+  expect_daily(canteen(), worker, [
+    (at(12), at(12, 5), :stay(mill, :waiting)),
+    (at(12, 5), at(12, 10), :trip(mill, near)),
+    (at(12, 10), at(12, 40), :stay(near, :outing(0))),
+    (at(12, 40), at(12, 45), :trip(near, mill)),
+    (at(12, 45), at(13), :stay(mill, :waiting)),
+  ])
+}
