@@ -48,6 +48,22 @@ internal spec fn has_passed(
   12 * (now - since) >= (if is_out { 2 } else { 3 }) * quarters * interval
 }
 
+// Whether a need has surely fallen due by this minute, whatever the random numbers were.
+internal spec fn is_overdue(
+  character: Character,
+  diary: Diary,
+  index: Int,
+  minute: Int,
+  is_out: Bool,
+) -> Bool {
+  need = character.needs.get(index) else return false
+  has_passed(5, need.interval, 0, minute, is_out) and every entry in diary.entries {
+    if meets(character, entry.kind, index) {
+      has_passed(5, need.interval, entry.end, minute, is_out)
+    }
+  }
+}
+
 // Whether someone who is `here` at this minute has an overdue need, and a place to meet it.
 internal spec fn must_go_out(
   character: Character,
@@ -56,14 +72,8 @@ internal spec fn must_go_out(
   here: PlaceId,
   minute: Int,
 ) -> Bool {
-  is_out = here != situation.home
   any index, need in character.needs {
-    has_passed(5, need.interval, 0, minute, is_out)
-      and (every entry in diary.entries {
-        if meets(character, entry.kind, index) {
-          has_passed(5, need.interval, entry.end, minute, is_out)
-        }
-      })
+    is_overdue(character, diary, index, minute, here != situation.home)
       and situation.has_place_for(need, here, minute)
   }
 }
@@ -83,6 +93,20 @@ internal spec fn goes_out_when_due(
     and every minute in arrival + least_stay..step.until {
       not must_go_out(character, diary, situation, step.place, minute)
     }
+}
+
+// Nobody who is out gives up on an overdue need that it could leave for within its patience.
+internal spec fn waits_when_it_can(
+  character: Character,
+  diary: Diary,
+  situation: Situation,
+  step: Step,
+) -> Bool {
+  if situation.here == situation.home or step.activity is not (:at_home | :waiting) { return true }
+  every index, need in character.needs {
+    not (is_overdue(character, diary, index, situation.now, true)
+      and situation.can_leave_soon_for(need))
+  }
 }
 
 // Nobody chooses to wait, or goes on waiting, while there's time to go home. But a trip to wait is

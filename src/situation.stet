@@ -172,6 +172,14 @@ internal spec fn Situation.can_begin_by(self, place: PlaceId, duration: Int, min
   }
 }
 
+// Whether the character could leave to meet the need within its patience.
+internal spec fn Situation.can_leave_soon_for(self, need: Need) -> Bool {
+  any place: PlaceId {
+    @town.serves(place, need.purpose)
+      and any leaving in @now..=@now + @patience { @can_leave_at(leaving, place, need.duration) }
+  }
+}
+
 // Whether this place is one of those to choose from for the need. It isn't left out for being so
 // near that it's too early to leave.
 internal spec fn Situation.will_do(self, need: Need, place: PlaceId) -> Bool {

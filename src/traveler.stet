@@ -9,7 +9,7 @@ import ./agenda {
 import ./character { Character, Need, Problem }
 import ./choices {
   follows_roll, goes_out_no_sooner, goes_out_when_due, is_within_patience, meets, must_go_out,
-  waits_only_if_it_must,
+  waits_only_if_it_must, waits_when_it_can,
 }
 import ./diary { Diary, Entry, is_in_order, outing_in }
 import ./habits { Habits }
@@ -130,6 +130,7 @@ fn next_step(
   claim if situation.is_on_time() { situation.allows(character.needs, result) }
   claim follows_roll(character, so_far, situation, next_roll(old habits.rng), result)
   claim goes_out_when_due(character, so_far, situation, result)
+  claim waits_when_it_can(character, so_far, situation, result)
   claim goes_out_no_sooner(character, so_far, situation, result)
   claim is_within_patience(character.needs, situation, result)
   claim if situation.is_on_time() { waits_only_if_it_must(situation, result) }

@@ -64,6 +64,8 @@ fn Life.decide(edit self) {
     @attend(duty)
   } else if @most_pressing_need() is some(index) {
     @go_out(index)
+  } else if @here != @home and @can_leave_soon() {
+    @stay_for_an_outing()
   } else {
     @pass_time()
   }
@@ -81,12 +83,35 @@ fn Life.attend(edit self, duty: Duty) {
   }
 }
 
+fn Life.is_ready(self, urge: Urge) -> Bool {
+  thirds = if @here == @home { 3 } else { 2 }
+  3 * (@now() - urge.met) >= thirds * urge.length
+}
+
+fn Life.can_leave_soon(self) -> Bool {
+  for index, need in @person.needs {
+    if @is_ready(@urges[index])
+        and @plans.first_departure(need, @here, @now()) is some(leaving)
+        and @may_stay_until(leaving) {
+      return true
+    }
+  }
+
+  false
+}
+
+fn Life.stay_for_an_outing(edit self) {
+  loop {
+    @stay(@idle_activity(), 1)
+    if @most_pressing_need() is some(index) { return @go_out(index) }
+  }
+}
+
 fn Life.most_pressing_need(self) -> Int? {
   var best: Int? = none
   for index, urge in @urges {
     waited = @now() - urge.met
-    thirds = if @here == @home { 3 } else { 2 }
-    if 3 * waited < thirds * urge.length { continue }
+    if not @is_ready(urge) { continue }
     if @plans.places_for(@person.needs[index], @here, @now()).is_empty() { continue }
 
     rival = @urges[best else index]

@@ -74,6 +74,17 @@ pub fn Plans.places_to_wait_for(self, need: Need, here: PlaceId, now: Int) -> Li
   later
 }
 
+// The first minute, from now to the end of the character's patience, to leave for any place.
+pub fn Plans.first_departure(self, need: Need, here: PlaceId, now: Int) -> Int? {
+  for leaving in now..=now + @patience {
+    for place in 0..@open.size {
+      if @fits(need, here, now, leaving, place) { return leaving }
+    }
+  }
+
+  none
+}
+
 fn Plans.fits(self, need: Need, here: PlaceId, now: Int, leaving: Int, place: PlaceId) -> Bool {
   start = leaving + @world.travel[here][place]
   @world.town.places[place].purposes.has(need.purpose)
