@@ -29,13 +29,15 @@ SPEC.md is a brief, so these were decided here. The owner may want them otherwis
 - The most pressing need is the one that's furthest along, relative to its own time to build up. A tie goes to the one that's listed first.
 - Patience doesn't change which need is chosen, or the odds among the places that will do.
 - An outing meets only the need that it was for, even if the place serves others.
-- A character at home or waiting chooses at the first minute that any outing fits. It leaves at the first minute that the chosen one does, which may mean arriving just as the place opens, and doesn't think again in between. It never waits over 24 hours for an outing that it has chosen.
+- A character who is at home, waiting or staying on chooses at the first minute that any outing fits. It leaves at the first minute that the chosen one does, which may mean arriving just as the place opens, and doesn't think again in between. It never waits over 24 hours for an outing that it has chosen.
+- Patience and those 24 hours are measured afresh when a character chooses. So one who has stayed on until some outing fits may then stay on longer, for a place that opens later.
 - A new place's chance goes as 1 / (minutes away + 5)².
 - Only outings make a place known, and the places known for every purpose count together.
 - If the places that will do are all new, even a character with no curiosity explores.
 - Nobody goes home for less than 20 minutes, unless the next commitment is there.
 - Every trip is direct, even if the caller's times make a detour quicker. But someone who has gone to wait goes home a minute later, if there's time from there.
 - Staying on meets no need and makes no place known. It's part of the same visit as the stay before it.
+- A character may wait for an outing past the last minute for the direct trip to its next commitment, if it will be on time by way of the outing.
 - Home and waiting ignore opening hours, even after an outing there, and so does staying on after a commitment. A home that has purposes is open to everyone's outings.
 - A purpose in `meets` that the character has no need for is ignored, so that characters can share a commitment.
 - Commitments are read to a week past the diary's end, or if none begins in that week, through the day of the next one. A clash in that time is refused too, and a later one isn't seen. So more days can get a run refused, but can't change what had happened.

@@ -86,7 +86,8 @@ Making a town fails with a `TownError` for a repeated name, a road to an unknown
 2. Otherwise it takes its most pressing need that some place can meet. The place has to be open for the whole stay, and leave time to reach the next commitment.
 3. Somewhere that isn't open yet will do too, if the stay could begin no more than its `patience` after the soonest one that it can leave for now. So places that open at about the same time compete, however near they are. After an outing, it can only stay on while that place is open.
 4. If both new and known places will do, it explores with a chance of `curiosity / (curiosity + places known)`. A new place is likelier if it's near, and a known one in proportion to past visits.
-5. With nothing to do, it goes home. If there's no time for that, it goes and waits at its next commitment.
+5. If it's away from home with no outing to leave for, but could leave within its `patience` for a need that it's ready to act on, it stays where it is. It chooses at the first minute that any outing fits. The same limit applies after an outing.
+6. With nothing to do, it goes home. If there's no time for that, it goes and waits at its next commitment.
 
 Time grows with the number of outings times the places that could serve each. A year of 1,000 characters took 3 seconds with 100 places and 14 with 1,000, in 400 MB. A town takes 4 bytes for each pair of places.
 
@@ -104,8 +105,10 @@ These hold for any town, characters and random numbers, in every call that doesn
 
 **Choices** (src/choices.stet). These are proved of each step as it's chosen, given the diary so far, and not stated of the finished diary.
 - Nobody chooses to go home or wait, or stays there, when a need is overdue and an outing for it fits. A need is overdue five quarters of its interval after it was last met, or after minute 0, and for someone who is out, after two thirds of that. The exceptions are a diary's first minute, the 20 minutes after a trip home, the minute after a trip to wait, and the wait for an outing that's already chosen.
-- After that wait, the outing begins no more than the character's patience after the soonest one for that need that it could have left for at once.
-- Apart from that wait, and the minute after a trip to wait, nobody waits while there's time for 20 minutes at home.
+- After that wait, the outing begins no more than the character's patience after the soonest one for that need that it could have left for when it chose.
+- Nobody who is out chooses to go home or to wait for a commitment, when it could leave within its patience for an overdue need.
+- Someone who stays put to choose later is away from home, and could leave within its patience for a need that was met at least half its interval ago, if at all. It chooses within its patience, and no later than an outing fits for an overdue need.
+- Apart from those waits for an outing, and the minute after a trip to wait, nobody waits while there's time for 20 minutes at home.
 - Nobody goes out again for a need in under three quarters of its interval, or in under half of it if already out.
 - If both new and known places will do, a character explores just when its roll is in the lowest `curiosity / (curiosity + places known)` of the range. That's its own curiosity, and the different places that its diary has outings to. So knowing more never makes exploring easier. The places that will do include those of step 3 above, if the wait is at most 24 hours. That the rolls are evenly spread is only tested.
 

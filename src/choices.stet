@@ -126,13 +126,35 @@ spec fn has_time_to_go_home(situation: Situation, from: PlaceId, minute: Int) ->
   rested + situation.town.travel_time(situation.home, next.place) <= next.start
 }
 
-// Nobody puts off leaving, unless its outing begins within its patience of the soonest that it
-// could leave for now.
+// Nobody stays put before it has chosen an outing, unless it's out and could leave within its
+// patience for a need that may be due. It chooses within its patience, and as soon as it must go
+// out.
+internal spec fn puts_off_choosing_rightly(
+  character: Character,
+  diary: Diary,
+  situation: Situation,
+  step: Step,
+) -> Bool {
+  chosen_at = step.chosen_at else return true
+  step.activity is :outing(_)
+    and situation.here != situation.home
+    and situation.now < chosen_at <= situation.now + min(step.delay, character.patience)
+    and (any index, need in character.needs {
+      may_be_due(character, diary, situation, index) and situation.can_leave_soon_for(need)
+    })
+    and every minute in situation.now..chosen_at {
+      not must_go_out(character, diary, situation, situation.here, minute)
+    }
+}
+
+// Nobody puts off leaving once it has chosen, unless its outing begins within its patience of the
+// soonest that it could then have left for.
 internal spec fn is_within_patience(needs: [Need], situation: Situation, step: Step) -> Bool {
-  if step.delay == 0 { return true }
+  choosing = situation.on_choosing(step)
+  if situation.now + step.delay == choosing.now { return true }
   :outing(index) = step.activity else return false
   need = needs.get(index) else return false
-  situation.is_worth_waiting(need, situation.stay_start(step))
+  choosing.is_worth_waiting(need, situation.stay_start(step))
 }
 
 // Nobody goes out for a need that was met too lately to be due.
@@ -143,6 +165,10 @@ internal spec fn goes_out_no_sooner(
   step: Step,
 ) -> Bool {
   :outing(index) = step.activity else return true
+  may_be_due(character, diary, situation, index)
+}
+
+spec fn may_be_due(character: Character, diary: Diary, situation: Situation, index: Int) -> Bool {
   need = character.needs.get(index) else return false
   every entry in diary.entries {
     if meets(character, entry.kind, index) {

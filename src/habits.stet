@@ -30,7 +30,7 @@ internal fn Habits.new(character: Character, take rng: Rng) -> Habits {
 // Returns an outing for the most pressing need that the character could leave to meet now.
 internal fn Habits.choose_outing(edit self, needs: [Need], situation: Situation) -> Step? {
   claim if result is some(step) {
-    step.activity is :outing(_) and situation.allows(needs, step)
+    step.activity is :outing(_) and situation.allows(needs, step) and step.chosen_at is none
   }
 
   claim if result is some(step) {
@@ -163,15 +163,49 @@ fn options_after_a_wait(need: Need, situation: Situation, limit: Int) -> List<Op
   options
 }
 
+// Whether the character could leave within its patience for a need that it's already ready to act
+// on.
+internal fn Habits.can_leave_soon(self, needs: [Need], situation: Situation) -> Bool {
+  claim result == any index, need in needs {
+    index < @urges.size
+      and @urges[index].is_ready(situation.now, situation.here != situation.home)
+      and situation.can_leave_soon_for(need)
+  }
+
+  for index, need in needs {
+    if @urges[index].ready_at(situation.is_out()) <= situation.now
+        and has_place_soon(need, situation) {
+      return true
+    }
+  }
+
+  false
+}
+
+fn has_place_soon(need: Need, situation: Situation) -> Bool {
+  claim result == situation.can_leave_soon_for(need)
+
+  for place in situation.town.serving(need.purpose) {
+    if situation.departure_for(place, need.duration) is some(leaving)
+        and leaving <= situation.now + situation.patience {
+      return true
+    }
+  }
+
+  false
+}
+
 // Returns when a character who stays put will first have an outing to leave for. If that isn't in
 // the next 24 hours, it returns their end, which is when to ask again.
 internal fn Habits.next_outing_time(self, needs: [Need], situation: Situation) -> Int {
   claim result >= situation.now
+  claim result == situation.now + 1440 or @wants_out(needs, situation, result)
   claim every minute in situation.now..result { not @wants_out(needs, situation, minute) }
 
   var soonest = situation.now + minutes_per_day
   for index, need in needs {
     invariant soonest <= situation.now + 1440
+    invariant soonest == situation.now + 1440 or @wants_out(needs, situation, soonest)
 
     // None of the needs so far has an outing that's sooner.
     invariant every minute in situation.now..soonest {
@@ -184,6 +218,7 @@ internal fn Habits.next_outing_time(self, needs: [Need], situation: Situation) -
     spec bound = soonest
     for done, place in places {
       invariant soonest <= bound
+      invariant soonest == situation.now + 1440 or @wants_out(needs, situation, soonest)
       invariant every earlier in places[..done] {
         every minute in ready..soonest {
           not situation.fits(situation.here, minute, earlier, need.duration)

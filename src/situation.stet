@@ -23,8 +23,15 @@ internal data Situation {
 }
 
 // A stay, and the trip to it if it's at another place. The character first stays put for `delay`
-// minutes, so as not to arrive before the place opens.
-internal data Step { place: PlaceId, activity: Activity, until: Int, delay: Int = 0 }
+// minutes, so as not to arrive before the place opens. If it had no outing to choose when that
+// began, `chosen_at` is when it did choose, which only the claims need.
+internal data Step {
+  place: PlaceId,
+  activity: Activity,
+  until: Int,
+  delay: Int = 0,
+  chosen_at: Int? = none,
+}
 
 // A diary begins at home, unless the first appointment can't be reached from there.
 internal fn first_step(town: Town, home: PlaceId, next: Appointment?) -> Step {
@@ -223,6 +230,10 @@ internal spec fn Situation.has_place_for(self, need: Need, from: PlaceId, leavin
 internal spec fn Situation.is_on_time(self) -> Bool {
   next = @next else return true
   @now + @town.travel_time(@here, next.place) <= next.start < next.end
+}
+
+internal spec fn Situation.on_choosing(self, step: Step) -> Situation {
+  Situation { ..self, now: step.chosen_at else @now }
 }
 
 internal spec fn Situation.stay_start(self, step: Step) -> Int {

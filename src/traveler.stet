@@ -9,7 +9,7 @@ import ./agenda {
 import ./character { Character, Need, Problem }
 import ./choices {
   follows_roll, goes_out_no_sooner, goes_out_when_due, is_within_patience, meets, must_go_out,
-  waits_only_if_it_must, waits_when_it_can,
+  puts_off_choosing_rightly, waits_only_if_it_must, waits_when_it_can,
 }
 import ./diary { Diary, Entry, is_in_order, outing_in }
 import ./habits { Habits }
@@ -128,10 +128,17 @@ fn next_step(
   proved require situation.patience == character.patience
   proved require situation.is_after_outing == (so_far.last().kind is :stay(_, :outing(_)))
   claim if situation.is_on_time() { situation.allows(character.needs, result) }
-  claim follows_roll(character, so_far, situation, next_roll(old habits.rng), result)
+  claim follows_roll(
+    character,
+    so_far,
+    situation.on_choosing(result),
+    next_roll(old habits.rng),
+    result,
+  )
   claim goes_out_when_due(character, so_far, situation, result)
   claim waits_when_it_can(character, so_far, situation, result)
-  claim goes_out_no_sooner(character, so_far, situation, result)
+  claim goes_out_no_sooner(character, so_far, situation.on_choosing(result), result)
+  claim puts_off_choosing_rightly(character, so_far, situation, result)
   claim is_within_patience(character.needs, situation, result)
   claim if situation.is_on_time() { waits_only_if_it_must(situation, result) }
   claim identical(habits.urges, old habits.urges)
@@ -144,6 +151,17 @@ fn next_step(
   if situation.duty() is some(duty) { return duty }
 
   if habits.choose_outing(needs, situation) is some(outing) { return outing }
+
+  // The wait and its outing are one step, so that nothing can come between them.
+  if situation.is_out() and habits.can_leave_soon(needs, situation) {
+    later = Situation { ..situation, now: habits.next_outing_time(needs, situation) }
+    proof overdue_is_ready(habits, character, so_far, situation, situation)
+
+    // This rules out the panic.
+    prove habits.wants_out(needs, later, later.now)
+    outing = habits.choose_outing(needs, later) else panic("an outing fits by then")
+    return Step { ..outing, delay: later.now - situation.now + outing.delay, chosen_at: later.now }
+  }
 
   pause = situation.pause()
   paused = Situation { ..situation, here: pause.place, now: pause.until }

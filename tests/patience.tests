@@ -37,6 +37,15 @@ fn outline(diary: Diary, day: Int, from: Int, until: Int) -> List<(Int, Int, Kin
     .filter(((start, _, _)) => from <= start < until)
 }
 
+// Expects everyone in a crowd to spend these hours of every day like this.
+fn expect_daily(town: Town, person: Character, expected: [(Int, Int, Kind)]) {
+  for diary in crowd(town, person) {
+    for day in 0..28 {
+      expect outline(diary, day, expected[0].0, expected[expected.size - 1].1) == expected
+    }
+  }
+}
+
 fn has_a_quarter_of_the_visits(diaries: [Diary], place: PlaceId) -> Bool {
   visited = diaries.flat_map(diary => {
     diary.entries.filter_map(entry => {
@@ -83,6 +92,16 @@ test "after work, the near pub and the far one both get visits" {
       expect evening == straight_to_near or evening[0] == (at(16, 30), at(17, 15), :trip(mill, far))
     }
   }
+}
+
+test "someone stays on for the only pub if it has the patience, and otherwise goes home first" {
+  expect_daily(pubs(["Near"]), Character { ..drinker, patience: 25 }, straight_to_near)
+  expect_daily(pubs(["Near"]), Character { ..drinker, patience: 24 }, [
+    (at(16, 30), at(16, 50), :trip(mill, home)),
+    (at(16, 50), at(17, 10), :stay(home, :at_home)),
+    (at(17, 10), at(17, 35), :trip(home, near)),
+    (at(17, 35), at(18, 35), :stay(near, :outing(0))),
+  ])
 }
 
 fn cafes() -> Town {
@@ -162,15 +181,6 @@ const worker = Character {
   commitments: [shift(at(9), at(12)), shift(at(13), at(17))],
 }
 
-// Expects everyone in a crowd to spend these hours of every day like this.
-fn expect_daily(town: Town, person: Character, expected: [(Int, Int, Kind)]) {
-  for diary in crowd(town, person) {
-    for day in 0..28 {
-      expect outline(diary, day, expected[0].0, expected[expected.size - 1].1) == expected
-    }
-  }
-}
-
 test "a hungry worker waits for the canteen to open" {
   expect_daily(canteen(), worker, [
     (at(12), at(12, 5), :stay(mill, :waiting)),
@@ -179,4 +189,63 @@ test "a hungry worker waits for the canteen to open" {
     (at(12, 40), at(12, 45), :trip(near, mill)),
     (at(12, 45), at(13), :stay(mill, :waiting)),
   ])
+}
+
+test "a worker with too little patience goes home for its break, and never eats" {
+  person = Character { ..worker, patience: 4 }
+  expect_daily(canteen(), person, [(at(12, 10), at(12, 50), :stay(home, :at_home))])
+  for diary in crowd(canteen(), person) {
+    expect not diary.entries.any(entry => entry.kind is :stay(_, :outing(_)))
+  }
+}
+
+// One day of someone who is free from 15:55, and wants food and company.
+fn bakery_then_pub(bakery_closes: Int) -> routines.Routines {
+  places = [daily("Bakery", "food", at(16), bakery_closes), daily("Pub", "company", at(17), at(19))]
+  town = town_of(places, [
+    Road { from: "Bakery", to: "Home", minutes: 5 },
+    Road { from: "Bakery", to: "Pub", minutes: 5 },
+    Road { from: "Home", to: "Pub", minutes: 10 },
+  ])
+
+  person = Character {
+    name: "Ada",
+    home: "Home",
+    needs: [
+      Need { purpose: "food", interval: 600, duration: 30 },
+      Need { purpose: "company", interval: 600, duration: 60 },
+    ],
+    commitments: [Commitment { place: "Home", hours: Hours.once(0, 0, at(15, 55)) }],
+  }
+
+  var rng = random.new(each(0..20))
+  grow(town, [person], 1, edit rng)
+}
+
+const bakery = 2
+const tavern = 3
+
+test "someone stays on after an outing until the place closes, as part of the same visit" {
+  grown = bakery_then_pub(at(16, 55))
+  expect outline(grown.diaries[0], 0, at(16), at(18)) == [
+    (at(16), at(16, 30), :stay(bakery, :outing(0))),
+    (at(16, 30), at(16, 55), :stay(bakery, :staying_on)),
+    (at(16, 55), at(17), :trip(bakery, tavern)),
+    (at(17), at(18), :stay(tavern, :outing(1))),
+  ]
+
+  expect grown.occupancy[bakery].minutes == 55 and grown.occupancy[bakery].visits == 1
+}
+
+test "nobody stays on after an outing if the place would close first" {
+  grown = bakery_then_pub(at(16, 54))
+  expect outline(grown.diaries[0], 0, at(16), at(18)) == [
+    (at(16), at(16, 30), :stay(bakery, :outing(0))),
+    (at(16, 30), at(16, 35), :trip(bakery, home)),
+    (at(16, 35), at(16, 55), :stay(home, :at_home)),
+    (at(16, 55), at(17, 5), :trip(home, tavern)),
+    (at(17, 5), at(18, 5), :stay(tavern, :outing(1))),
+  ]
+
+  expect grown.occupancy[bakery].minutes == 30 and grown.occupancy[bakery].visits == 1
 }

@@ -16,15 +16,15 @@ pub type Plans {
   duties: List<Duty?>,
 }
 
-// In a made-up world, three more days are enough for any outing, with its waits and trips.
+// In a made-up world, another week is enough for any outing, and to show the next commitment.
 pub fn Plans.new(world: World, person: Character, days: Int) -> Plans {
-  minutes = (days + 3) * 1440
+  minutes = (days + 7) * 1440
   open = world.town.places.map(place => {
-    calendars = place.open.map(hours => calendar(hours, days + 3))
+    calendars = place.open.map(hours => calendar(hours, days + 7))
     List.filled_by(minutes, minute => calendars.any(covered => covered[minute]))
   })
 
-  calendars = person.commitments.map(commitment => calendar(commitment.hours, days + 3))
+  calendars = person.commitments.map(commitment => calendar(commitment.hours, days + 7))
   var duties = List<Duty?>.filled(minutes, none), next: Duty? = none
   for minute in reverse 0..minutes {
     if calendars.find_where(covered => covered[minute]) is some(commitment) {
