@@ -89,7 +89,7 @@ Making a town fails with a `TownError` for a repeated name, a road to an unknown
 5. If it's away from home with no outing to leave for, but could leave within its `patience` for a need that it's ready to act on, it stays where it is. It chooses at the first minute that any outing fits. The same limit applies after an outing.
 6. With nothing to do, it goes home. If there's no time for that, it goes and waits at its next commitment.
 
-Time grows with the number of outings times the places that could serve each. A year of 1,000 characters took 3 seconds with 100 places and 14 with 1,000, in 400 MB. A town takes 4 bytes for each pair of places.
+Time grows with the number of outings times the places that could serve each. A year of 1,000 characters took 3 seconds with 100 places and 26 with 1,000, in 420 MB. A town takes 4 bytes for each pair of places.
 
 ## What's proved
 These hold for any town, characters and random numbers, in every call that doesn't panic.

@@ -92,16 +92,17 @@ fn options_for(need: Need, situation: Situation) -> List<Option> {
     }
   }
 
-  options = options_at_once(need, situation)
+  (options, others) = options_at_once(need, situation)
   shortest_trip = options.map(option => option.minutes_away).min() else return options
 
   // The first place that it's time to leave for is the farthest, or the first to open. The others
   // have to be options too, or they'd never be chosen.
-  options + options_after_a_wait(need, situation, shortest_trip + situation.patience)
+  options + options_after_a_wait(others, need, situation, shortest_trip + situation.patience)
 }
 
-fn options_at_once(need: Need, situation: Situation) -> List<Option> {
-  claim every option in result {
+// Returns the places for a need that the character could leave for now, and then the others.
+fn options_at_once(need: Need, situation: Situation) -> (List<Option>, List<PlaceId>) {
+  claim every option in result.0 {
     situation.town.serves(option.place, need.purpose)
       and situation.fits(situation.here, situation.now, option.place, need.duration)
       and option.minutes_away == situation.town.travel_time(situation.here, option.place)
@@ -110,52 +111,68 @@ fn options_at_once(need: Need, situation: Situation) -> List<Option> {
   claim every place: PlaceId {
     if situation.town.serves(place, need.purpose)
         and situation.fits(situation.here, situation.now, place, need.duration) {
-      any option in result { option.place == place }
+      any option in result.0 { option.place == place }
     }
   }
 
-  var options = List<Option>()
-  for place in situation.town.serving(need.purpose) {
+  claim every place: PlaceId {
+    result.1.has(place)
+      == (situation.town.serves(place, need.purpose)
+        and not situation.fits(situation.here, situation.now, place, need.duration))
+  }
+
+  var options = List<Option>(), others = List<PlaceId>()
+  places = situation.town.serving(need.purpose)
+  for done, place in places {
+    invariant every earlier in places[..done] {
+      others.has(earlier) or situation.fits(situation.here, situation.now, earlier, need.duration)
+    }
+
     if situation.can_visit(place, need.duration) {
       options.push(Option { place, minutes_away: situation.arrival_at(place) - situation.now })
+    } else {
+      others.push(place)
     }
   }
 
-  options
+  (options, others)
 }
 
-// Returns the places that it's too early to leave for, and where a stay could begin within `limit`
-// minutes.
-fn options_after_a_wait(need: Need, situation: Situation, limit: Int) -> List<Option> {
+// Of these places, which the character can't leave for now, returns those where a stay could begin
+// within `limit` minutes.
+fn options_after_a_wait(
+  places: [PlaceId],
+  need: Need,
+  situation: Situation,
+  limit: Int,
+) -> List<Option> {
+  proved require every place in places {
+    not situation.fits(situation.here, situation.now, place, need.duration)
+  }
+
   claim every option in result {
-    situation.town.serves(option.place, need.purpose)
+    places.has(option.place)
       and situation.can_begin_by(option.place, need.duration, situation.now + limit)
       and option.minutes_away == situation.town.travel_time(situation.here, option.place)
   }
 
-  claim every place: PlaceId {
-    if situation.town.serves(place, need.purpose)
-        and not situation.fits(situation.here, situation.now, place, need.duration)
-        and situation.can_begin_by(place, need.duration, situation.now + limit) {
+  claim every place in places {
+    if situation.can_begin_by(place, need.duration, situation.now + limit) {
       any option in result { option.place == place }
     }
   }
 
   var options = List<Option>()
-  places = situation.town.serving(need.purpose)
   for done, place in places {
     invariant every earlier in places[..done] {
-      if not situation.fits(situation.here, situation.now, earlier, need.duration)
-          and situation.can_begin_by(earlier, need.duration, situation.now + limit) {
+      if situation.can_begin_by(earlier, need.duration, situation.now + limit) {
         any option in options { option.place == earlier }
       }
     }
 
     minutes_away = situation.arrival_at(place) - situation.now
-    if minutes_away < limit
-        and situation.departure_for(place, need.duration) is some(leaving)
-        and leaving > situation.now
-        and leaving + minutes_away <= situation.now + limit {
+    wait = min(limit - minutes_away, minutes_per_day)
+    if wait > 0 and situation.departure_for(place, need.duration, wait) is not none {
       options.push(Option { place, minutes_away })
     }
   }
@@ -186,10 +203,7 @@ fn has_place_soon(need: Need, situation: Situation) -> Bool {
   claim result == situation.can_leave_soon_for(need)
 
   for place in situation.town.serving(need.purpose) {
-    if situation.departure_for(place, need.duration) is some(leaving)
-        and leaving <= situation.now + situation.patience {
-      return true
-    }
+    if situation.departure_for(place, need.duration, situation.patience) is not none { return true }
   }
 
   false

@@ -11,6 +11,9 @@ pub type TimeOfDay = Int where 0 <= it < minutes_per_day
 pub type Day = Int where 0 <= it < 1 << 32
 pub type Minutes = Int where 1 <= it < 1 << 32
 
+// How many minutes ahead to look for a place to open.
+pub type Wait = Int where 0 <= it <= minutes_per_day
+
 pub type Weekday = monday | tuesday | wednesday | thursday | friday | saturday | sunday
 pub type Days = weekly(List<Weekday>) | once(Day)
 
@@ -169,14 +172,15 @@ internal fn Hours.spans(self, day_count: Int) -> List<Span> {
   spans
 }
 
-// Returns the first minute after this one at which a stretch begins, if that's within 24 hours.
-internal fn Hours.next_start(self, minute: Int) -> Int? {
-  claim if result is some(start) { minute < start <= minute + 1440 }
-  claim every later in minute + 1..=minute + 1440 {
+// Returns the first minute after this one at which a stretch begins, if it's within the wait.
+internal fn Hours.next_start(self, minute: Int, wait: Wait) -> Int? {
+  claim if result is some(start) { minute < start <= minute + wait }
+  claim every later in minute + 1..=minute + wait {
     if @covers(later) and not @covers(later - 1) { result == later }
   }
 
-  @span_on((minute - @from).floor_div(minutes_per_day) + 1)?.start
+  day = (minute - @from).floor_div(minutes_per_day) + 1
+  if day * minutes_per_day + @from <= minute + wait { @span_on(day)?.start } else { none }
 }
 
 // Returns the stretch that is under way at this minute, if one is.

@@ -5,7 +5,7 @@ part proofs/situation
 import ./agenda { Appointment }
 import ./character { Need, Patience }
 import ./diary { Activity }
-import ./hours { Hours, Minutes, Span }
+import ./hours { Hours, Minutes, Span, Wait }
 import ./town { PlaceId, Town }
 
 // Nobody makes a trip home to be there for less than this many minutes.
@@ -79,13 +79,18 @@ internal fn Situation.can_visit(self, place: PlaceId, duration: Minutes) -> Bool
   stay.end <= @leave_by(place) and @town.is_open_for(place, stay)
 }
 
-// Returns the first moment in the next 24 hours at which the character could leave for that visit.
-internal fn Situation.first_chance(self, place: PlaceId, duration: Minutes) -> Int? {
+// Returns the first moment within the wait at which the character could leave for that visit.
+internal fn Situation.first_chance(
+  self,
+  place: PlaceId,
+  duration: Minutes,
+  wait: Wait = 1440,
+) -> Int? {
   claim if result is some(chance) {
-    @now <= chance <= @now + 1440 and @fits(@here, chance, place, duration)
+    @now <= chance <= @now + wait and @fits(@here, chance, place, duration)
   }
 
-  claim every minute in @now..=@now + 1440 {
+  claim every minute in @now..=@now + wait {
     if @fits(@here, minute, place, duration) { result is some(chance) and chance <= minute }
   }
 
@@ -96,19 +101,19 @@ internal fn Situation.first_chance(self, place: PlaceId, duration: Minutes) -> I
   var first: Int? = none
   for done, hours in @town.places[place].open {
     invariant every earlier in @town.places[place].open[..done] {
-      every minute in @now + 1..=@now + 1440 {
+      every minute in @now + 1..=@now + wait {
         if opens_at(earlier, minute + arrival - @now) and @fits(@here, minute, place, duration) {
           first is some(chance) and chance <= minute
         }
       }
     }
 
-    opening = hours.next_start(arrival) else continue
+    opening = hours.next_start(arrival, wait) else continue
     later = Situation { ..self, now: @now + (opening - arrival) }
     if later.can_visit(place, duration) { first = min(later.now, first else later.now) }
   }
 
-  prove every minute in @now..=@now + 1440 {
+  prove every minute in @now..=@now + wait {
     if @fits(@here, minute, place, duration) { first is some(chance) and chance <= minute }
   } by {
     begins_at_an_opening(self, place, duration, minute)
@@ -118,13 +123,21 @@ internal fn Situation.first_chance(self, place: PlaceId, duration: Minutes) -> I
 }
 
 // Returns that moment, if the character can stay put until then.
-internal fn Situation.departure_for(self, place: PlaceId, duration: Minutes) -> Int? {
-  claim if result is some(leaving) { @can_leave_at(leaving, place, duration) }
-  claim every minute: Int {
+internal fn Situation.departure_for(
+  self,
+  place: PlaceId,
+  duration: Minutes,
+  wait: Wait = 1440,
+) -> Int? {
+  claim if result is some(leaving) {
+    leaving <= @now + wait and @can_leave_at(leaving, place, duration)
+  }
+
+  claim every minute in @now..=@now + wait {
     if @can_leave_at(minute, place, duration) { result is some(leaving) and leaving <= minute }
   }
 
-  leaving = try @first_chance(place, duration)
+  leaving = try @first_chance(place, duration, wait)
   needs_open = @is_after_outing and @idle_activity() is :staying_on
   if needs_open and not @town.is_open_for(@here, Span { start: @now, end: leaving }) { return none }
   leaving
