@@ -249,3 +249,58 @@ test "nobody stays on after an outing if the place would close first" {
 
   expect grown.occupancy[bakery].minutes == 30 and grown.occupancy[bakery].visits == 1
 }
+
+test "someone stays on past the last minute for the direct trip, if the outing is on a quicker way" {
+  town = town_of(
+    [daily("Near", "company", at(17), at(19))],
+    [Road { from: "Mill", to: "Near", minutes: 5 }, Road { from: "Near", to: "Home", minutes: 5 }],
+  )
+
+  // The trip straight home would have to begin at 16:45.
+  dinner = Commitment { place: "Home", hours: Hours.daily(at(17, 35), at(19)) }
+  needs = [Need { purpose: "company", interval: 720, duration: 30 }]
+  expect_daily(town, Character { ..drinker, needs, commitments: drinker.commitments + [dinner] }, [
+    (at(16, 30), at(16, 55), :stay(mill, :staying_on)),
+    (at(16, 55), at(17), :trip(mill, near)),
+    (at(17), at(17, 30), :stay(near, :outing(0))),
+    (at(17, 30), at(17, 35), :trip(near, home)),
+    (at(17, 35), at(19), :stay(home, :commitment(2))),
+  ])
+}
+
+test "someone who is staying on chooses when an outing first fits, even for another need" {
+  town = town_of(
+    [daily("Near", "company", at(17), at(19)), daily("Far", "air", at(16), at(20))],
+    [Road { from: "Mill", to: "Near", minutes: 5 }],
+  )
+
+  // The shift meets the need for air, which the character is ready to act on 2 minutes later.
+  person = Character {
+    ..drinker,
+    needs: drinker.needs + [Need { purpose: "air", interval: 3, duration: 100 }],
+    commitments: [
+      Commitment { ..shift(at(9), at(16, 30)), meets: ["air"] },
+      drinker.commitments[1],
+    ],
+  }
+
+  expect_daily(town, person, [
+    (at(16, 30), at(16, 32), :stay(mill, :staying_on)),
+    (at(16, 32), at(17, 22), :trip(mill, far)),
+  ])
+}
+
+test "a diary can end while its character is staying on" {
+  town = town_of(
+    [daily("Near", "company", at(0, 15), at(2))],
+    [Road { from: "Mill", to: "Near", minutes: 5 }],
+  )
+  var rng = random.new(1)
+  person = Character {
+    ..drinker,
+    commitments: [Commitment { place: "Mill", hours: Hours.once(0, 0, at(23, 50)) }],
+  }
+
+  expect grow(town, [person], 1, edit rng).diaries[0].entries.last()
+    == routines.Entry { start: at(23, 50), end: 1440, kind: :stay(mill, :staying_on) }
+}

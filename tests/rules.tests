@@ -258,6 +258,7 @@ test "the made-up worlds have plenty of clashes, outings and waits" {
   expect entries.count(entry => entry.kind is :stay(_, :outing(_))) > 1000
   expect entries.count(entry => entry.kind is :stay(_, :commitment(_))) > 300
   expect entries.count(entry => entry.kind is :stay(_, :waiting)) > 20
+  expect entries.count(entry => entry.kind is :stay(_, :staying_on)) > 20
 }
 
 test "a run repeats, and more days or more characters don't change what had happened" {
