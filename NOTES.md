@@ -1,17 +1,14 @@
 # Notes
 
 ## Open questions
-SPEC.md is a brief, so these were decided here. The owner may want them otherwise.
-- **Which needs should be refused?** Here, one whose purpose no place has, even if a commitment `meets` it. One whose places are never open for long enough is accepted, and silently never met. Either could go the other way.
-- **Do opening hours bind a commitment?** Here they don't, since a baker starts before the shop opens. They bind outings only, and for the whole stay.
-- **What if a character's own commitments clash?** Here the run is refused, and the failure names both. Neither gives way, even if one is a single date and the other is weekly.
-- **What does a character do with time that no need claims?** Here each has a home, and goes there.
-- **In what form do random numbers come?** Here the caller passes a generator.
+These were decided here. The owner may want them otherwise.
+- **Do a character's two waits share one limit?** Here they don't. It stays on for up to its patience until some outing fits. Its patience and the 24 hours are then measured afresh, from the minute that it chooses. So with the default patience it can stay on for an hour, or longer if the outing that first fits is a long trip away.
+- **May a character wait for an outing past the last minute for the direct trip to its next commitment?** Here it may, since it will be on time by way of the outing. This only arises if the caller's times make a detour quicker.
 
 ## What must always hold
 1. Every minute of a diary belongs to exactly one stay or trip.
 2. Nobody teleports: a trip starts where the last stay ended, takes its travel time, and leads to the next stay.
-3. Nobody misses a minute of a commitment.
+3. Nobody misses a minute of a commitment, whatever it has waited for.
 4. An outing is to a place that serves the need, and that is open for the whole stay. It leaves time to reach the next commitment, even one after the diary's end.
 5. The more places a character knows, the less likely it is to try a new one.
 6. A place's occupancy totals agree with the diaries.
@@ -30,15 +27,15 @@ SPEC.md is a brief, so these were decided here. The owner may want them otherwis
 - Patience doesn't change which need is chosen, or the odds among the places that will do.
 - An outing meets only the need that it was for, even if the place serves others.
 - A character who is at home, waiting or staying on chooses at the first minute that any outing fits. It leaves at the first minute that the chosen one does, which may mean arriving just as the place opens, and doesn't think again in between. It never waits over 24 hours for an outing that it has chosen.
-- Patience and those 24 hours are measured afresh when a character chooses. So one who has stayed on until some outing fits may then stay on longer, for a place that opens later.
 - A new place's chance goes as 1 / (minutes away + 5)².
 - Only outings make a place known, and the places known for every purpose count together.
 - If the places that will do are all new, even a character with no curiosity explores.
 - Nobody goes home for less than 20 minutes, unless the next commitment is there.
 - Every trip is direct, even if the caller's times make a detour quicker. But someone who has gone to wait goes home a minute later, if there's time from there.
 - Staying on meets no need and makes no place known. It's part of the same visit as the stay before it.
-- A character may wait for an outing past the last minute for the direct trip to its next commitment, if it will be on time by way of the outing.
-- Home and waiting ignore opening hours, even after an outing there, and so does staying on after a commitment. A home that has purposes is open to everyone's outings.
+- Opening hours don't bind a commitment, or staying on after one. Nor do they bind time at home or waiting, even after an outing there. A home that has purposes is open to everyone's outings.
+- A need whose purpose no place has is refused, even if a commitment `meets` it.
+- If a character's commitments clash, the run is refused, and the failure names both. Neither gives way, even if one is a single date and the other is weekly.
 - A purpose in `meets` that the character has no need for is ignored, so that characters can share a commitment.
 - Commitments are read to a week past the diary's end, or if none begins in that week, through the day of the next one. A clash in that time is refused too, and a later one isn't seen. So more days can get a run refused, but can't change what had happened.
 - A refused run has still taken a random number for each character up to the one at fault, so a retry needs a fresh generator to repeat a seed.

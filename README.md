@@ -68,7 +68,7 @@ Lengths of time are in minutes. A moment is the minutes since the midnight that 
 | `Commitment` | A place and hours. Sleep is one too: without it, a character goes out at night. `meets: ["food"]` makes it count as a meal. |
 | `Character` | A name, a home, needs, commitments, a `curiosity`, which is 2 by default, and a `patience` of 0 to 1,440 minutes, which is 30 by default. |
 
-Making a town fails with a `TownError` for a repeated name, a road to an unknown place, a place that can't be reached, or a trip of less than a minute or of 2^32 or more. `grow` fails with a `CharacterError` for an unknown place, a need that no place serves, or commitments that overlap or leave no time for the trip between them.
+Making a town fails with a `TownError` for a repeated name, a road to an unknown place, a place that can't be reached, or a trip of less than a minute or of 2^32 or more. `grow` fails with a `CharacterError` for an unknown place, a need that no place serves, or commitments that overlap or leave no time for the trip between them. A need whose places are never open long enough is accepted, and never met.
 
 ## What comes out
 `diaries` is in the order of your characters, and `occupancy` in the order of your places. An entry gives a place by its position in that list, which `town.find(name)` looks up.
@@ -82,11 +82,11 @@ Making a town fails with a `TownError` for a repeated name, a road to an unknown
 | `Occupancy` | The `minutes` that people spent there, those `minutes_by_hour` of the day, the number of `visits`, and the `peak` number there at once. Every kind of stay counts. |
 
 ## How a character decides
-1. It leaves for its next commitment at the last minute, if it isn't there already.
+1. It leaves for its next commitment at the last minute, if it isn't there already or waiting to leave for an outing.
 2. Otherwise it takes its most pressing need that some place can meet. The place has to be open for the whole stay, and leave time to reach the next commitment.
 3. Somewhere that isn't open yet will do too, if the stay could begin no more than its `patience` after the soonest one that it can leave for now. So places that open at about the same time compete, however near they are. After an outing, it can only stay on while that place is open.
 4. If both new and known places will do, it explores with a chance of `curiosity / (curiosity + places known)`. A new place is likelier if it's near, and a known one in proportion to past visits.
-5. If it's away from home with no outing to leave for, but could leave within its `patience` for a need that it's ready to act on, it stays where it is. It chooses at the first minute that any outing fits. The same limit applies after an outing.
+5. If it's away from home with no outing to leave for, but could leave within its `patience` for a need that it's ready to act on, it stays where it is. It chooses at the first minute that any outing fits. After an outing, this too needs the place to stay open.
 6. With nothing to do, it goes home. If there's no time for that, it goes and waits at its next commitment.
 
 Time grows with the number of outings times the places that could serve each. A year of 1,000 characters took 3 seconds with 100 places and 26 with 1,000, in 420 MB. A town takes 4 bytes for each pair of places.
@@ -110,7 +110,7 @@ These hold for any town, characters and random numbers, in every call that doesn
 - Someone who stays put to choose later is away from home, and could leave within its patience for a need that was met at least half its interval ago, if at all. It chooses within its patience, and no later than an outing fits for an overdue need.
 - Apart from those waits for an outing, and the minute after a trip to wait, nobody waits while there's time for 20 minutes at home.
 - Nobody goes out again for a need in under three quarters of its interval, or in under half of it if already out.
-- If both new and known places will do, a character explores just when its roll is in the lowest `curiosity / (curiosity + places known)` of the range. That's its own curiosity, and the different places that its diary has outings to. So knowing more never makes exploring easier. The places that will do include those of step 3 above, if the wait is at most 24 hours. That the rolls are evenly spread is only tested.
+- If both new and known places will do, a character explores just when its roll is in the lowest `curiosity / (curiosity + places known)` of the range. That's its own curiosity, and the different places that its diary has outings to. So knowing more never makes exploring easier. The places that will do include those of step 3 above, if the wait from the minute of choosing is at most 24 hours. That the rolls are evenly spread is only tested.
 
 **Occupancy** (src/occupancy.stet)
 - A place's `minutes`, `minutes_by_hour`, `visits` and `peak` are the ones in the diaries, and `minutes_by_hour` adds up to `minutes`.
@@ -122,9 +122,10 @@ These hold for any town, characters and random numbers, in every call that doesn
 - `daily`, `weekdays`, `weekends`, `weekly` and `once` fall on the days that they say, with day 0 a Monday.
 
 ## What's only tested
-In 300 made-up worlds, every minute of every diary is compared with a plain model of a character (tests/model.tests). In 150, the rules are also checked directly (tests/rules.tests). Crowds of identical people show the odds (tests/crowds.tests).
+In 300 made-up worlds, every minute of every diary is compared with a plain model of a character (tests/model.tests). In 150, the rules are also checked directly (tests/rules.tests). Crowds of identical people show the odds (tests/crowds.tests), and what a minute of patience changes (tests/patience.tests).
 - Which new or known place is chosen: the pull of nearness and of past visits.
 - Which need is the most pressing, and just when a need falls due between the limits above.
+- That someone who is out stays put for a need that it's ready to act on, but that isn't yet overdue.
 - Where a diary begins, and that someone with too little time to go home waits instead.
 - That each character has random numbers of its own.
 - That the same inputs and seed give the same diaries, and that adding days, or characters at the end of the list, doesn't change what had happened. The compiler does check that `grow` reads nothing but its arguments.
