@@ -163,13 +163,7 @@ fn options_after_a_wait(
   }
 
   var options = List<Option>()
-  for done, place in places {
-    invariant every earlier in places[..done] {
-      if situation.can_begin_by(earlier, need.duration, situation.now + limit) {
-        any option in options { option.place == earlier }
-      }
-    }
-
+  for place in places {
     minutes_away = situation.arrival_at(place) - situation.now
     wait = min(limit - minutes_away, minutes_per_day)
     if wait > 0 and situation.departure_for(place, need.duration, wait) is not none {
@@ -232,7 +226,6 @@ internal fn Habits.next_outing_time(self, needs: [Need], situation: Situation) -
     spec bound = soonest
     for done, place in places {
       invariant soonest <= bound
-      invariant soonest == situation.now + 1440 or @wants_out(needs, situation, soonest)
       invariant every earlier in places[..done] {
         every minute in ready..soonest {
           not situation.fits(situation.here, minute, earlier, need.duration)

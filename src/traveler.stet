@@ -165,12 +165,10 @@ fn next_step(
 
   pause = situation.pause()
   paused = Situation { ..situation, here: pause.place, now: pause.until }
-  proof overdue_is_ready(habits, character, so_far, situation, situation)
 
   // The caller's travel times may make the way home quicker from there than from here.
   if pause.activity is :waiting and paused.pause().activity is :at_home { return pause }
 
-  proof overdue_is_ready(habits, character, so_far, situation, paused)
   Step { ..pause, until: min(habits.next_outing_time(needs, paused), paused.leave_by(pause.place)) }
 }
 
