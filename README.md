@@ -106,7 +106,7 @@ These hold for any town, characters and random numbers, in every call that doesn
 **Choices** (src/choices.stet). These are proved of each step as it's chosen, given the diary so far, and not stated of the finished diary.
 - Nobody chooses to go home or wait, or stays there, when a need is overdue and an outing for it fits. A need is overdue five quarters of its interval after it was last met, or after minute 0, and for someone who is out, after two thirds of that. The exceptions are a diary's first minute, the 20 minutes after a trip home, the minute after a trip to wait, and the wait for an outing that's already chosen.
 - After that wait, the outing begins no more than the character's patience after the soonest one for that need that it could have left for when it chose.
-- Nobody who is out chooses to go home or to wait for a commitment, when it could leave within its patience for an overdue need.
+- Nobody who is out chooses to go home or to wait for a commitment, when step 5 above would have it stay for an overdue need.
 - Someone who stays put to choose later is away from home, and could leave within its patience for a need that was met at least half its interval ago, if at all. It chooses within its patience, and no later than an outing fits for an overdue need.
 - Apart from those waits for an outing, and the minute after a trip to wait, nobody waits while there's time for 20 minutes at home.
 - Nobody goes out again for a need in under three quarters of its interval, or in under half of it if already out.
