@@ -2,24 +2,29 @@
 
 ## Open questions
 These were decided here. The owner may want them otherwise.
-- **Do a character's two waits share one limit?** Here they don't. It stays on for up to its patience until some outing fits. Its patience and the 24 hours are then measured afresh, from the minute that it chooses. So with the default patience it can stay on for an hour, or longer if the outing that first fits is a long trip away.
-- **May a character wait for an outing past the last minute for the direct trip to its next commitment?** Here it may, since it will be on time by way of the outing. This only arises if the caller's times make a detour quicker.
+- **Does a repeated name rule out a change of town alone?** Here it does, since the ticket refuses any change then, though nobody has to be matched by name. A cast with repeated names can still be carried on unchanged, or given the same town and cast again.
+- **Does a change alter the rest after a trip home?** Here it doesn't. If the 20 minutes pass the midnight, a new commitment that begins in them is refused, even one at that home. If an old commitment there was to cut them short, they still end then, even if it's gone.
+- **Does a stay that's being finished meet a need that's new or altered?** Here it doesn't, even if the purpose is the same. It meets only the needs that are exactly as before, so someone may eat twice running.
 
 ## What must always hold
-1. Every minute of a diary belongs to exactly one stay or trip.
-2. Nobody teleports: a trip starts where the last stay ended, takes its travel time, and leads to the next stay.
-3. Nobody misses a minute of a commitment, whatever it has waited for.
+1. Every minute of a diary belongs to exactly one stay or trip, and a run's next diary begins where its last one ended.
+2. Nobody teleports: a trip starts where the last stay ended, takes its travel time, and leads to the next stay. That holds across a join or a change too.
+3. Nobody misses a minute of a commitment that binds it, whatever it has waited for.
 4. An outing is to a place that serves the need, and that is open for the whole stay. It leaves time to reach the next commitment, even one after the diary's end.
 5. The more places a character knows, the less likely it is to try a new one.
 6. A place's occupancy totals agree with the diaries.
 7. The same inputs and random numbers give the same diaries.
 8. A character whose need is due goes out when an outing for it fits, once any short rest is over. One who puts off leaving begins its outing at most its patience after the soonest that it could have left for.
 9. A stay is what it says: at the character's own home, in a commitment's hours, waiting at the next commitment's place, or staying on somewhere else.
-10. Only a character whose plans are impossible is refused.
+10. Only a character whose plans are impossible is refused, or a change that moves a place, has a repeated name or would make someone late.
 11. Nobody stays on except for an outing. After an outing, the place is open until it leaves.
+12. However a run is cut up, and however often it's given the same town and cast again, its diaries are those of one unbroken run.
+13. After a change, everyone first finishes what it has set about. Each entry keeps these rules for the town and character that it was planned under.
+14. A refusal leaves a run as it was.
+15. The time and memory that carrying on takes don't grow with the days already lived, except as people know more places.
 
 ## Other rules that a user would notice
-- A diary begins at home. If the first commitment is under way, or can't be reached from home after a minute there, it begins at that commitment's place.
+- A character's first diary begins at home. If the first commitment is under way, or can't be reached from home after a minute there, it begins at that commitment's place.
 - Weekly hours also apply to the Sunday night before day 0.
 - A need starts partly built up. Each time, it takes from three quarters to five quarters of its interval to fall due.
 - A character who is away from home acts on a need two thirds of the way to its being due.
@@ -27,6 +32,8 @@ These were decided here. The owner may want them otherwise.
 - Patience doesn't change which need is chosen, or the odds among the places that will do.
 - An outing meets only the need that it was for, even if the place serves others.
 - A character who is at home, waiting or staying on chooses at the first minute that any outing fits. It leaves at the first minute that the chosen one does, which may mean arriving just as the place opens, and doesn't think again in between. It never waits over 24 hours for an outing that it has chosen.
+- A character's two waits don't share a limit. It stays on for up to its patience until some outing fits, and its patience and the 24 hours are then measured afresh from the minute that it chooses.
+- A character may wait for an outing past the last minute for the direct trip to its next commitment, if it will be on time by way of the outing.
 - A new place's chance goes as 1 / (minutes away + 5)².
 - Only outings make a place known, and the places known for every purpose count together.
 - If the places that will do are all new, even a character with no curiosity explores.
@@ -38,7 +45,15 @@ These were decided here. The owner may want them otherwise.
 - If a character's commitments clash, the run is refused, and the failure names both. Neither gives way, even if one is a single date and the other is weekly.
 - A purpose in `meets` that the character has no need for is ignored, so that characters can share a commitment.
 - Commitments are read to a week past the diary's end, or if none begins in that week, through the day of the next one. A clash in that time is refused too, and a later one isn't seen. So more days can get a run refused, but can't change what had happened.
-- A refused run has still taken a random number for each character up to the one at fault, so a retry needs a fresh generator to repeat a seed.
+- A refused `grow` or `start` has still taken a random number for each character up to the one at fault, so a retry needs a fresh generator to repeat a seed. A refused `carry_on` takes none.
+- Giving a run a town and cast that equal its own is no change.
+- What a character has set about is what it had decided by 23:59. So a trip or a commitment that would begin at the midnight itself is reconsidered, unless it's for an outing that the character was staying put for, or ends a trip.
+- Someone who is waiting for a commitment at 23:59, and could leave within its patience for a need that it's ready to act on, is staying put for that outing.
+- Being on time after a change means by the direct trip, in the new town, from where the character finishes.
+- A newcomer is bound by a commitment that's under way at its midnight. Someone who was left out and comes back is a newcomer.
+- A new or altered need is partly built up at the midnight of the change, by the character's own random numbers.
+- After a change, time at an old home, or where a commitment used to be, is time away from home. A character may stay on there for an outing, whatever the place's hours.
+- A commitment that's being finished and a new one that follows it at once are one entry, if they have the same place and number.
 - Characters don't affect each other, and places never fill up.
 - Names and purposes have to match exactly.
 - A length of time, a day's number and a curiosity are below 2^32.
