@@ -16,9 +16,9 @@ pub type Kind = stay(place: PlaceId, activity: Activity) | trip(from: PlaceId, t
 // The minutes from `start` up to, but not including, `end`.
 pub data Entry { start: Int, end: Int, kind: Kind }
 
-// A diary begins with a stay at minute 0, and has no gaps, overlaps or jumps.
+// A diary has no gaps, overlaps or jumps. One that carries a run on may begin with a trip.
 pub type Diary { pub readonly entries: List<Entry> }
-  claim @entries.size > 0 and @entries[0].start == 0 and @entries[0].kind is :stay(_, _)
+  claim @entries.size > 0 and @entries[0].start >= 0
   claim every entry in @entries { entry.start < entry.end }
   claim every i in 1..@entries.size {
     @entries[i].start == @entries[i - 1].end and leads_to(@entries[i - 1].kind, @entries[i].kind)
@@ -34,10 +34,17 @@ pub spec fn leads_to(earlier: Kind, later: Kind) -> Bool {
   }
 }
 
-internal fn Diary.new(place: PlaceId, activity: Activity, until: Int) -> Diary {
-  proved require until > 0
+internal fn Diary.new(place: PlaceId, activity: Activity, until: Int, start: Int = 0) -> Diary {
+  proved require 0 <= start < until
 
-  Diary { entries: [Entry { start: 0, end: until, kind: :stay(place, activity) }] }
+  Diary { entries: [Entry { start, end: until, kind: :stay(place, activity) }] }
+}
+
+// The first minute that the diary covers.
+pub fn Diary.start(self) -> Int {
+  claim result == @entries[0].start
+
+  @entries[0].start
 }
 
 // The first minute that the diary doesn't cover.
@@ -51,13 +58,13 @@ internal fn Diary.last(self) -> Entry { @entries[@entries.size - 1] }
 
 // Returns the stay or trip that this minute belongs to, or none if it's outside the diary.
 pub fn Diary.at(self, minute: Int) -> Entry? {
-  claim (result is not none) == (0 <= minute < @end())
+  claim (result is not none) == (@start() <= minute < @end())
   claim if result is some(found) { @entries.has(found) and found.start <= minute < found.end }
   claim every entry in @entries {
     if entry.start <= minute < entry.end { result == entry }
   }
 
-  if minute < 0 { return none }
+  if minute < @start() { return none }
   @entries.get(@entries.partition_point(entry => entry.end <= minute))
 }
 
@@ -66,12 +73,12 @@ pub fn Diary.day(self, day: Day) -> List<Entry> {
   claim every entry in result { day * 1440 <= entry.start < entry.end <= (day + 1) * 1440 }
   claim every i in 1..result.size { result[i].start == result[i - 1].end }
   claim every piece in result {
-    any entry in @entries { is_trimmed(piece, entry, day) }
+    any entry in @entries { is_trimmed(piece, entry, day * 1440, (day + 1) * 1440) }
   }
 
   claim every entry in @entries {
     if entry.end > day * 1440 and entry.start < (day + 1) * 1440 {
-      any piece in result { is_trimmed(piece, entry, day) }
+      any piece in result { is_trimmed(piece, entry, day * 1440, (day + 1) * 1440) }
     }
   }
 
@@ -88,10 +95,44 @@ pub fn Diary.day(self, day: Day) -> List<Entry> {
   })
 }
 
-pub spec fn is_trimmed(piece: Entry, entry: Entry, day: Int) -> Bool {
+pub spec fn is_trimmed(piece: Entry, entry: Entry, start: Int, end: Int) -> Bool {
   piece.kind == entry.kind
-    and piece.start == max(entry.start, day * 1440)
-    and piece.end == min(entry.end, (day + 1) * 1440)
+    and piece.start == max(entry.start, start)
+    and piece.end == min(entry.end, end)
+}
+
+// Leaves just the minutes from `start` up to `end`.
+internal fn Diary.trim(edit self, start: Int, end: Int) {
+  proved require @start() <= start < end <= @end()
+  claim @is_part_of(old self, start, end)
+
+  proof is_in_order(self)
+  first = @entries.partition_point(entry => entry.end <= start)
+  after = @entries.partition_point(entry => entry.start < end)
+  @entries[first].start = start
+  @entries[after - 1].end = end
+  @entries.truncate(after)
+  @entries.remove_range(0, first)
+}
+
+// Whether these are the entries that a longer diary has from `start` up to `end`.
+pub spec fn Diary.is_part_of(self, whole: Diary, start: Int, end: Int) -> Bool {
+  @start() == start and @end() == end and any first in 0..=whole.entries.size - @entries.size {
+    every i, piece in @entries { is_trimmed(piece, whole.entries[first + i], start, end) }
+  }
+}
+
+// Returns the entry that this minute belongs to and those after it, untrimmed.
+internal fn Diary.onward(self, minute: Int) -> Diary {
+  proved require @start() <= minute < @end()
+  claim result.is_end_of(self, minute)
+
+  proof is_in_order(self)
+  Diary { entries: copy @entries[@entries.partition_point(entry => entry.end <= minute)..] }
+}
+
+pub spec fn Diary.is_end_of(self, whole: Diary, minute: Int) -> Bool {
+  @entries == whole.entries.last_items(@entries.size) and @start() <= minute < @entries[0].end
 }
 
 // Fills the time from the diary's end up to `until`. More of the same lengthens the last entry,
@@ -117,7 +158,7 @@ internal spec fn outing_in(kind: Kind) -> [PlaceId] {
 }
 
 internal proof fn is_in_order(diary: Diary) {
-  claim every entry in diary.entries { 0 <= entry.start < entry.end <= diary.end() }
+  claim every entry in diary.entries { diary.start() <= entry.start < entry.end <= diary.end() }
   claim every j, later in diary.entries {
     every i in 0..j { diary.entries[i].end <= later.start }
   }

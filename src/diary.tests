@@ -32,3 +32,27 @@ test "a day's itinerary runs from midnight to midnight" {
   expect diary.day(2) == [Entry { start: 2880, end: 4320, kind: :stay(1, :commitment(0)) }]
   expect diary.day(3).is_empty()
 }
+
+test "a trimmed diary keeps its minutes' numbers, and may begin with a trip" {
+  var diary = morning()
+  diary.trim(65, 90)
+  expect spans(diary) == [(65, 70), (70, 90)] and diary.start() == 65
+  expect diary.at(64) is none and diary.at(65)?.kind == :trip(0, 1) and diary.at(90) is none
+}
+
+test "trimming on a boundary leaves no empty entry" {
+  var diary = morning()
+  diary.trim(60, 70)
+  expect spans(diary) == [(60, 70)]
+}
+
+test "a later diary's days are numbered from day 0" {
+  diary = Diary.new(0, :at_home, 4 * 1440, start: 2 * 1440)
+  expect diary.day(each(0, 1, 4)).is_empty()
+  expect diary.day(2) == [Entry { start: 2880, end: 4320, kind: :stay(0, :at_home) }]
+}
+
+test "the entries from a minute onward are whole" {
+  expect spans(morning().onward(each(60, 69))) == [(60, 70), (70, 100)]
+  expect spans(morning().onward(99)) == [(70, 100)]
+}

@@ -6,13 +6,20 @@ import ./diary { Diary, Entry }
 import ./town { PlaceId, Town }
 
 pub spec fn follows_rules(town: Town, character: Character, diary: Diary, end: Int) -> Bool {
-  diary.end() == end and stays_on_for_outings(town, diary) and every entry in diary.entries {
-    takes_travel_time(town, entry, end)
-      and suits_need(town, character.needs, entry, end)
-      and misses_no_commitment(town, character, entry)
-      and is_labeled_truly(town, character, entry)
-      and heeds_next_commitment(town, character, entry)
-  }
+  begins_with_stay(diary, 0)
+    and diary.end() == end
+    and stays_on_for_outings(town, diary)
+    and every entry in diary.entries {
+      takes_travel_time(town, entry, end)
+        and suits_need(town, character.needs, entry, end)
+        and misses_no_commitment(town, character, entry)
+        and is_labeled_truly(town, character, entry)
+        and heeds_next_commitment(town, character, entry)
+    }
+}
+
+pub spec fn begins_with_stay(diary: Diary, start: Int) -> Bool {
+  diary.start() == start and diary.entries[0].kind is :stay(_, _)
 }
 
 // A trip takes its travel time, unless the diary ends first.
