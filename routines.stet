@@ -72,7 +72,9 @@ pub fn grow(town: Town, characters: [Character], days: DayCount, edit rng: rando
   }
 
   claim if fails {
-    any person in characters { rules.is_impossible(town, person) }
+    any person in characters {
+      rules.is_impossible(town, person, 0, character.from_the_first)
+    }
   }
 
   claim terminates

@@ -1,10 +1,20 @@
+import ./character { from_the_first }
 import ./hours { Hours }
 import ./town { Place }
 
-// The two places are 30 minutes apart.
-fn agenda_of(commitments: [(Str, Hours)]) -> List<Appointment> {
+// The two places are 30 minutes apart, and the diary is for one day.
+fn agenda_of(
+  commitments: [(Str, Hours)],
+  day: Day = 0,
+  bound_from: Int = from_the_first,
+) -> List<Appointment> {
   town = Town.new([Place { name: "Home" }, Place { name: "Mill" }], (_, _) => 30)
-  agenda_for(town, commitments.map(((place, hours)) => Commitment { place, hours }), 1)
+  agenda_for(
+    town,
+    commitments.map(((place, hours)) => Commitment { place, hours }),
+    Period { first: day, after: day + 1 },
+    bound_from,
+  )
 }
 
 test "appointments come in order, from the one that's under way at minute 0" {
@@ -46,3 +56,20 @@ test "the agenda reaches the next commitment however late it is, and stops there
 }
 
 expect agenda_of([("Moon", Hours.once(500, 0, 60))]) fails :unknown_place("Moon")
+
+test "a later day's agenda runs from the appointment that's under way to a week past the day" {
+  agenda = agenda_of([("Home", Hours.daily(1380, 420))], day: 500)
+  expect agenda.map(each => each.start) == List.filled_by(9, i => (500 + i) * 1440 - 60)
+}
+
+test "what's past clashes with nothing" {
+  late = ("Mill", Hours.once(4, 1380, 0))
+  expect agenda_of([late, late, ("Home", Hours.once(5, 5, 60))], day: 5).size == 1
+}
+
+test "what's passed over clashes with nothing, and isn't the next commitment" {
+  early = ("Mill", Hours.once(20, 59, 120))
+  commitments = [early, early, ("Home", Hours.once(30, 0, 60))]
+  expect agenda_of(commitments, bound_from: 20 * 1440 + 60).map(each => each.commitment) == [2]
+  expect agenda_of(commitments, bound_from: 20 * 1440 + 59) fails :clash(0, 1, _)
+}

@@ -11,6 +11,15 @@ pub data Need { purpose: Text, interval: Minutes, duration: Minutes }
 // purposes of any needs that it takes care of, as a family dinner does for food.
 pub data Commitment { place: Text, hours: Hours, meets: List<Text> = [] }
 
+// Whether this is a minute of the commitment, for a character who passes over the occurrences that
+// begin before `bound_from`.
+pub spec fn Commitment.binds(self, minute: Int, bound_from: Int) -> Bool {
+  @hours.covers(minute) and @hours.began(minute) >= bound_from
+}
+
+// As a `bound_from`, this passes over nothing, not even an occurrence from the night before day 0.
+pub const from_the_first = -1440
+
 // The minutes that a character will wait for a place to open.
 pub type Patience = Int where 0 <= it <= 1440
 

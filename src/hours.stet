@@ -24,6 +24,12 @@ pub data Hours { days: Days, from: TimeOfDay, until: TimeOfDay }
 // The minutes from `start` up to, but not including, `end`.
 internal data Span { start: Int, end: Int }
 
+// The days from `first` up to, but not including, `after`.
+pub data Period { first: Day, after: Day } where first < after
+
+pub fn Period.start(self) -> Int { @first * minutes_per_day }
+pub fn Period.end(self) -> Int { @after * minutes_per_day }
+
 pub fn Hours.weekly(days: [Weekday], from: TimeOfDay, until: TimeOfDay) -> Hours {
   claim result.from == from and result.until == until
   claim every day: Int {
@@ -77,7 +83,7 @@ fn Days.has(self, day: Int) -> Bool {
 }
 
 // Returns the first of these days that isn't before this one.
-internal fn Days.first_from(self, day: Int) -> Int? {
+fn Days.first_from(self, day: Int) -> Int? {
   claim if result is some(first) { first >= day and @includes(first) }
   claim every later: Int {
     if later >= day and @includes(later) { result is some(first) and first <= later }
@@ -94,6 +100,18 @@ internal fn Days.first_from(self, day: Int) -> Int? {
   none
 }
 
+// Returns the first day on which a stretch begins at this minute or later.
+internal fn Hours.first_day_from(self, minute: Int) -> Int? {
+  claim if result is some(first) { first * 1440 + @from >= minute and @days.includes(first) }
+  claim every later: Int {
+    if later * 1440 + @from >= minute and @days.includes(later) {
+      result is some(first) and first <= later
+    }
+  }
+
+  @days.first_from((minute - @from).ceil_div(minutes_per_day))
+}
+
 // What a person with a clock and a calendar would say. The claims use it, and the code doesn't.
 pub spec fn Hours.covers(self, minute: Int) -> Bool {
   day = minute.floor_div(1440)
@@ -101,6 +119,9 @@ pub spec fn Hours.covers(self, minute: Int) -> Bool {
   if @from < @until { return @days.includes(day) and @from <= time < @until }
   (@days.includes(day) and time >= @from) or (@days.includes(day - 1) and time < @until)
 }
+
+// When the stretch that covers this minute began.
+pub spec fn Hours.began(self, minute: Int) -> Int { minute - (minute - @from).floor_mod(1440) }
 
 pub spec fn Days.includes(self, day: Int) -> Bool {
   match self {
@@ -125,7 +146,7 @@ pub spec fn falls_on(day: Int, weekday: Weekday) -> Bool {
 fn Hours.span_on(self, day: Int) -> Span? {
   claim if result is some(span) { span.start < span.end }
   claim if result is some(span) {
-    every minute in span.start..span.end { @covers(minute) }
+    every minute in span.start..span.end { @covers(minute) and @began(minute) == span.start }
   }
 
   if not @days.has(day) { return none }
@@ -133,10 +154,11 @@ fn Hours.span_on(self, day: Int) -> Span? {
   Span { start: day * minutes_per_day + @from, end: last_day * minutes_per_day + @until }
 }
 
-// Returns the stretches that fall in the first days, counting one from the night before day 0.
-internal fn Hours.spans(self, day_count: Int) -> List<Span> {
+// Returns the stretches that fall in the days from `first` up to `after`, counting one from the
+// night before.
+internal fn Hours.spans(self, first: Day, after: Int) -> List<Span> {
   claim every span in result {
-    max(span.start, 0) < span.end and span.start < day_count * 1440
+    max(span.start, first * 1440) < span.end and span.start < after * 1440
   }
 
   claim every j, later in result {
@@ -144,28 +166,28 @@ internal fn Hours.spans(self, day_count: Int) -> List<Span> {
   }
 
   claim every span in result {
-    every minute in span.start..span.end { @covers(minute) }
+    every minute in span.start..span.end { @covers(minute) and @began(minute) == span.start }
   }
 
-  claim every minute in 0..day_count * 1440 {
+  claim every minute in first * 1440..after * 1440 {
     if @covers(minute) {
       any span in result { span.start <= minute < span.end }
     }
   }
 
   // A single date may be millions of years away, so this skips the days in between.
-  var spans = List<Span>(), day = -1
-  while @days.first_from(day) is some(next) and next < day_count {
+  var spans = List<Span>(), day = first - 1
+  while @days.first_from(day) is some(next) and next < after {
     invariant every span in spans { span.end <= day * 1440 + @from }
-    invariant every minute in 0..day * 1440 + @from {
+    invariant every minute in first * 1440..day * 1440 + @from {
       if @covers(minute) {
         any span in spans { span.start <= minute < span.end }
       }
     }
 
-    decreases day_count - day
+    decreases after - day
 
-    if @span_on(next) is some(span) and span.end > 0 { spans.push(span) }
+    if @span_on(next) is some(span) and span.end > first * minutes_per_day { spans.push(span) }
     day = next + 1
   }
 

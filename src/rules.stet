@@ -1,7 +1,7 @@
 // What every diary promises, in terms of the caller's own town and character. None of this is
 // built. That a diary has no gaps, overlaps or jumps is claimed by its type.
 
-import ./character { Character, Commitment, Need }
+import ./character { Character, Commitment, Need, from_the_first }
 import ./diary { Diary, Entry }
 import ./town { PlaceId, Town }
 
@@ -12,9 +12,9 @@ pub spec fn follows_rules(town: Town, character: Character, diary: Diary, end: I
     and every entry in diary.entries {
       takes_travel_time(town, entry, end)
         and suits_need(town, character.needs, entry, end)
-        and misses_no_commitment(town, character, entry)
+        and misses_no_commitment(town, character, entry, from_the_first)
         and is_labeled_truly(town, character, entry)
-        and heeds_next_commitment(town, character, entry)
+        and heeds_next_commitment(town, character, entry, from_the_first)
     }
 }
 
@@ -41,10 +41,15 @@ pub spec fn suits_need(town: Town, needs: [Need], entry: Entry, end: Int) -> Boo
 }
 
 // In each minute of a commitment, the character is at its place, and there for that commitment.
-pub spec fn misses_no_commitment(town: Town, character: Character, entry: Entry) -> Bool {
+pub spec fn misses_no_commitment(
+  town: Town,
+  character: Character,
+  entry: Entry,
+  bound_from: Int,
+) -> Bool {
   every index, commitment in character.commitments {
     every minute in entry.start..entry.end {
-      if commitment.hours.covers(minute) {
+      if commitment.binds(minute, bound_from) {
         entry.kind is :stay(place, :commitment(kept))
           and kept == index
           and town.is_named(place, commitment.place)
@@ -94,10 +99,15 @@ pub spec fn is_outing_next(diary: Diary, i: Int) -> Bool {
 
 // A whole outing leaves time for the trip to the next commitment, a wait is at that commitment's
 // place, and staying on isn't. The commitment may be any time after the diary's end.
-pub spec fn heeds_next_commitment(town: Town, character: Character, entry: Entry) -> Bool {
+pub spec fn heeds_next_commitment(
+  town: Town,
+  character: Character,
+  entry: Entry,
+  bound_from: Int,
+) -> Bool {
   every commitment in character.commitments {
     every minute: Int {
-      if is_next(character.commitments, commitment, entry.start, minute) {
+      if is_next(character.commitments, commitment, entry.start, minute, bound_from) {
         any there in 0..town.places.size {
           town.is_named(there, commitment.place)
             and heeds(town, character.needs, entry, there, minute)
@@ -119,9 +129,15 @@ pub spec fn heeds(town: Town, needs: [Need], entry: Entry, there: PlaceId, minut
 }
 
 // Whether this minute of this commitment is the first that any of them has from `now` on.
-pub spec fn is_next(all: [Commitment], commitment: Commitment, now: Int, minute: Int) -> Bool {
-  minute >= now and commitment.hours.covers(minute) and every other in all {
-    every earlier in now..minute { not other.hours.covers(earlier) }
+pub spec fn is_next(
+  all: [Commitment],
+  commitment: Commitment,
+  now: Int,
+  minute: Int,
+  bound_from: Int,
+) -> Bool {
+  minute >= now and commitment.binds(minute, bound_from) and every other in all {
+    every earlier in now..minute { not other.binds(earlier, bound_from) }
   }
 }
 
@@ -131,30 +147,45 @@ pub spec fn has_all_it_needs(town: Town, character: Character) -> Bool {
     and every need in character.needs { town.has_purpose(need.purpose) }
 }
 
-// Whether there's a reason to refuse a character.
-pub spec fn is_impossible(town: Town, character: Character) -> Bool {
+// Whether there's a reason to refuse a character, from `start` on.
+pub spec fn is_impossible(town: Town, character: Character, start: Int, bound_from: Int) -> Bool {
   not town.has_place(character.home)
     or (any need in character.needs { not town.has_purpose(need.purpose) })
-    or cannot_be_kept(town, character.commitments)
+    or cannot_be_kept(town, character.commitments, start, bound_from)
 }
 
-pub spec fn cannot_be_kept(town: Town, commitments: [Commitment]) -> Bool {
+pub spec fn cannot_be_kept(
+  town: Town,
+  commitments: [Commitment],
+  start: Int,
+  bound_from: Int,
+) -> Bool {
   (any commitment in commitments { not town.has_place(commitment.place) })
     or any i, earlier in commitments {
-      any j, later in commitments { i != j and clashes(town, commitments, earlier, later) }
+      any j, later in commitments {
+        i != j and clashes(town, commitments, earlier, later, start, bound_from)
+      }
     }
 }
 
 // Whether a minute of one commitment is also a minute of another, or is followed by one too soon
 // for the trip, with no commitment between them.
-pub spec fn clashes(town: Town, all: [Commitment], earlier: Commitment, later: Commitment) -> Bool {
+pub spec fn clashes(
+  town: Town,
+  all: [Commitment],
+  earlier: Commitment,
+  later: Commitment,
+  start: Int,
+  bound_from: Int,
+) -> Bool {
   from = town.find(earlier.place) else return false
   to = town.find(later.place) else return false
   any last: Int {
-    last >= 0
-      and earlier.hours.covers(last)
-      and (later.hours.covers(last) or any first in last + 1..=last + town.travel_time(from, to) {
-        is_next(all, later, last + 1, first)
-      })
+    last >= start
+      and earlier.binds(last, bound_from)
+      and (later.binds(last, bound_from)
+        or any first in last + 1..=last + town.travel_time(from, to) {
+          is_next(all, later, last + 1, first, bound_from)
+        })
   }
 }

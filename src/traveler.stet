@@ -6,14 +6,14 @@ import random { Rng }
 import ./agenda {
   Appointment, agenda_for, can_be_kept, in_order, is_complete, is_genuine, reaches_next,
 }
-import ./character { Character, Need, Problem }
+import ./character { Character, Need, Problem, from_the_first }
 import ./choices {
   follows_roll, goes_out_no_sooner, goes_out_when_due, is_within_patience, meets, must_go_out,
   puts_off_choosing_rightly, waits_only_if_it_must, waits_when_it_can,
 }
 import ./diary { Diary, Entry, is_in_order, outing_in }
 import ./habits { Habits }
-import ./hours { Day, minutes_per_day }
+import ./hours { Day, Period, minutes_per_day }
 import ./repertoire { next_roll }
 import ./rules {
   follows_rules, has_all_it_needs, heeds, heeds_next_commitment, is_impossible, is_labeled_truly,
@@ -29,14 +29,16 @@ pub fn grow_diary(town: Town, character: Character, days: DayCount, take rng: Rn
     fails Problem {
   claim if succeeds { follows_rules(town, character, result, days * 1440) }
   claim if succeeds { has_all_it_needs(town, character) }
-  claim if fails { is_impossible(town, character) }
+  claim if fails { is_impossible(town, character, 0, from_the_first) }
 
   home = town.find(character.home) else fail Problem.unknown_place(character.home)
   refuse_unserved(town, character.needs)
-  agenda = agenda_for(town, character.commitments, days)
+  agenda = agenda_for(town, character.commitments, Period { first: 0, after: days }, from_the_first)
   diary = live(town, character, home, agenda, days * minutes_per_day, Habits.new(character, rng))
   proof is_in_order(diary)
-  prove every entry in diary.entries { heeds_next_commitment(town, character, entry) } by {
+  prove every entry in diary.entries {
+    heeds_next_commitment(town, character, entry, from_the_first)
+  } by {
     next_appointment_is_enough(town, character, agenda, days, entry)
   }
 
@@ -51,9 +53,12 @@ fn live(
   end: Int,
   take habits: Habits,
 ) -> Diary {
-  proved require end > 0 and can_be_kept(town, agenda)
+  proved require end > 0 and can_be_kept(town, agenda, 0)
   proved require town.is_named(home, character.home)
-  proved require every each in agenda { is_genuine(town, each, character.commitments) }
+  proved require every each in agenda {
+    is_genuine(town, each, character.commitments, from_the_first)
+  }
+
   proved require habits.repertoire.is_of(character.curiosity, [])
   proved require habits.urges.size == character.needs.size
   proved require every index, urge in habits.urges {
@@ -64,7 +69,7 @@ fn live(
   claim every entry in result.entries { is_sound(town, character, agenda, entry, end) }
 
   var step = first_step(town, home, agenda.get(0)), kept = 0
-  proof in_order(town, agenda)
+  proof in_order(town, agenda, 0)
   var diary = Diary.new(step.place, step.activity, min(step.until, end))
   while step.until < end {
     invariant if step.until < end { ends_with_stay(diary, step.place, step.until) }

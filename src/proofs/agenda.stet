@@ -16,27 +16,29 @@ proof fn only_a_clash_leaves_no_time(
   town: Town,
   commitments: [Commitment],
   agenda: [Appointment],
-  days: Int,
+  start: Int,
+  end: Int,
+  bound_from: Int,
   count: Int,
 ) {
   require 0 <= count <= agenda.size,
-    is_complete(town, agenda, commitments, days),
+    is_complete(town, agenda, commitments, start, end, bound_from),
     never_overlaps_itself(agenda)
   require every each in agenda {
-    is_genuine(town, each, commitments)
-      and max(each.start, 0) < each.end
-      and each.start < days * 1440
+    is_genuine(town, each, commitments, bound_from)
+      and max(each.start, start) < each.end
+      and each.start < end
   }
 
   require every j, later in agenda {
     every i in 0..j { agenda[i].start <= later.start }
   }
 
-  claim cannot_be_kept(town, commitments) or leaves_time(town, agenda[..count])
+  claim cannot_be_kept(town, commitments, start, bound_from) or leaves_time(town, agenda[..count])
   decreases count
 
-  if count < 2 or cannot_be_kept(town, commitments) { return }
-  only_a_clash_leaves_no_time(town, commitments, agenda, days, count - 1)
+  if count < 2 or cannot_be_kept(town, commitments, start, bound_from) { return }
+  only_a_clash_leaves_no_time(town, commitments, agenda, start, end, bound_from, count - 1)
 
   earlier = agenda[count - 2]
   later = agenda[count - 1]
@@ -45,15 +47,17 @@ proof fn only_a_clash_leaves_no_time(
   prove town.find(left.place) == earlier.place and town.find(due.place) == later.place
   if later.start < earlier.end {
     // They overlap, so they share the later one's first minute.
-    prove left.hours.covers(max(later.start, 0)) and due.hours.covers(max(later.start, 0))
+    prove left.binds(max(later.start, start), bound_from)
+      and due.binds(max(later.start, start), bound_from)
   } else if later.start < earlier.end + town.travel_time(earlier.place, later.place) {
     // The gap is too short for the trip, and no other commitment falls in it.
-    prove left.hours.covers(earlier.end - 1) and is_next(commitments, due, earlier.end, later.start)
+    prove left.binds(earlier.end - 1, bound_from)
+      and is_next(commitments, due, earlier.end, later.start, bound_from)
   }
 }
 
-internal proof fn in_order(town: Town, agenda: [Appointment]) {
-  require can_be_kept(town, agenda)
+internal proof fn in_order(town: Town, agenda: [Appointment], start: Int) {
+  require can_be_kept(town, agenda, start)
   claim every j in 0..agenda.size {
     every i in 0..j { agenda[i].end <= agenda[j].start }
   }

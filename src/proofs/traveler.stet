@@ -93,19 +93,22 @@ proof fn step_is_sound(
   entry: Entry,
   end: Int,
 ) {
-  require can_be_kept(situation.town, agenda), 0 <= kept <= agenda.size
+  require can_be_kept(situation.town, agenda, 0), 0 <= kept <= agenda.size
   require kept == 0 or agenda[kept - 1].end <= situation.now
   require situation.next == agenda.get(kept),
     situation.is_on_time(),
     situation.allows(character.needs, step)
   require situation.town.is_named(situation.home, character.home)
-  require every each in agenda { is_genuine(situation.town, each, character.commitments) }
+  require every each in agenda {
+    is_genuine(situation.town, each, character.commitments, from_the_first)
+  }
+
   require is_sound(situation.town, character, agenda, last, end), last.end == situation.now
   claim if records(entry, last, situation, step, end) {
     is_sound(situation.town, character, agenda, entry, end)
   }
 
-  in_order(situation.town, agenda)
+  in_order(situation.town, agenda, 0)
 }
 
 proof fn next_appointment_is_enough(
@@ -115,13 +118,16 @@ proof fn next_appointment_is_enough(
   days: Day,
   entry: Entry,
 ) {
-  require is_complete(town, agenda, character.commitments, days)
-  require reaches_next(town, agenda, character.commitments, days)
-  require can_be_kept(town, agenda),
-    every each in agenda { is_genuine(town, each, character.commitments) }
+  require is_complete(town, agenda, character.commitments, 0, days * 1440, from_the_first)
+  require reaches_next(town, agenda, character.commitments, days * 1440, from_the_first)
+  require can_be_kept(town, agenda, 0),
+    every each in agenda {
+      is_genuine(town, each, character.commitments, from_the_first)
+    }
+
   require heeds_next_appointment(town, character.needs, agenda, entry)
   require 0 <= entry.start < days * 1440
-  claim heeds_next_commitment(town, character, entry)
+  claim heeds_next_commitment(town, character, entry, from_the_first)
 
   // An earlier appointment that wasn't over would have a minute before the next commitment's first.
   prove every i in 1..agenda.size {
