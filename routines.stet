@@ -55,7 +55,7 @@ pub fn grow(town: Town, characters: [Character], days: DayCount, edit rng: rando
   claim if succeeds { result.diaries.size == characters.size }
   claim if succeeds {
     every i, person in characters {
-      rules.follows_rules(town, person, result.diaries[i], days * 1440)
+      rules.follows_rules(town, person, result.diaries[i], 0, days * 1440)
     }
   }
 
@@ -79,9 +79,10 @@ pub fn grow(town: Town, characters: [Character], days: DayCount, edit rng: rando
 
   claim terminates
 
+  period = hours.Period { first: 0, after: days }
   var diaries = List<Diary>()
   for person in characters {
-    grown = traveler.grow_diary(town, person, days, random.new(rng.next())) catch problem {
+    (_, grown) = traveler.begin(town, person, period, random.new(rng.next())) catch problem {
       fail CharacterError { character: person.name, problem }
     }
 

@@ -1,23 +1,40 @@
 // What each of a character's choices promises, in terms of its diary so far. None of this is built.
 
 import ./character { Character, Need }
-import ./diary { Diary, Kind }
+import ./diary { Diary, Entry, Kind }
 import ./repertoire { calls_for_exploring, count_distinct, is_roll_to_explore }
 import ./situation { Situation, Step }
 import ./town { PlaceId }
+import ./urge { Urge }
+
+// A character's life so far. Up to the minute `since`, the diary may have been planned for other
+// needs, and the `urges` are how this character's stood then.
+internal spec data Story {
+  diary: Diary,
+  since: Int,
+  urges: List<Urge>,
+  // The place of each outing before the diary's first entry.
+  earlier_outings: List<PlaceId>,
+}
+
+internal spec fn Story.outings(self) -> [PlaceId] { @earlier_outings + @diary.outings() }
+
+internal spec fn Story.is_met_by(self, entry: Entry, character: Character, need: Int) -> Bool {
+  entry.end > @since and meets(character, entry.kind, need)
+}
 
 // Whether an outing is to a new place just when the roll says so, given the character's curiosity
-// and the number of different places that its diary has outings to.
+// and the number of different places that it has had outings to.
 internal spec fn follows_roll(
   character: Character,
-  diary: Diary,
+  story: Story,
   situation: Situation,
   roll: u32,
   step: Step,
 ) -> Bool {
   :outing(index) = step.activity else return true
   need = character.needs.get(index) else return false
-  known = diary.outings()
+  known = story.outings()
   known.has(step.place) != calls_for_exploring(
     any place: PlaceId { situation.will_do(need, place) and known.has(place) },
     any place: PlaceId { situation.will_do(need, place) and not known.has(place) },
@@ -51,14 +68,15 @@ internal spec fn has_passed(
 // Whether a need has surely fallen due by this minute, whatever the random numbers were.
 internal spec fn is_overdue(
   character: Character,
-  diary: Diary,
+  story: Story,
   index: Int,
   minute: Int,
   is_out: Bool,
 ) -> Bool {
   need = character.needs.get(index) else return false
-  has_passed(5, need.interval, 0, minute, is_out) and every entry in diary.entries {
-    if meets(character, entry.kind, index) {
+  urge = story.urges.get(index) else return false
+  has_passed(5, need.interval, urge.met, minute, is_out) and every entry in story.diary.entries {
+    if story.is_met_by(entry, character, index) {
       has_passed(5, need.interval, entry.end, minute, is_out)
     }
   }
@@ -67,13 +85,13 @@ internal spec fn is_overdue(
 // Whether someone who is `here` at this minute has an overdue need, and a place to meet it.
 internal spec fn must_go_out(
   character: Character,
-  diary: Diary,
+  story: Story,
   situation: Situation,
   here: PlaceId,
   minute: Int,
 ) -> Bool {
   any index, need in character.needs {
-    is_overdue(character, diary, index, minute, here != situation.home)
+    is_overdue(character, story, index, minute, here != situation.home)
       and situation.has_place_for(need, here, minute)
   }
 }
@@ -82,29 +100,29 @@ internal spec fn must_go_out(
 // home is followed by 20 minutes there, and one to wait somewhere by a minute.
 internal spec fn goes_out_when_due(
   character: Character,
-  diary: Diary,
+  story: Story,
   situation: Situation,
   step: Step,
 ) -> Bool {
   if step.activity is not (:at_home | :waiting) { return true }
   arrival = situation.now + situation.town.travel_time(situation.here, step.place)
   least_stay = if step.activity is :at_home and step.place != situation.here { 20 } else { 1 }
-  not must_go_out(character, diary, situation, situation.here, situation.now)
+  not must_go_out(character, story, situation, situation.here, situation.now)
     and every minute in arrival + least_stay..step.until {
-      not must_go_out(character, diary, situation, step.place, minute)
+      not must_go_out(character, story, situation, step.place, minute)
     }
 }
 
 // Nobody who is out gives up on an overdue need that it could leave for within its patience.
 internal spec fn waits_when_it_can(
   character: Character,
-  diary: Diary,
+  story: Story,
   situation: Situation,
   step: Step,
 ) -> Bool {
   if situation.here == situation.home or step.activity is not (:at_home | :waiting) { return true }
   every index, need in character.needs {
-    not (is_overdue(character, diary, index, situation.now, true)
+    not (is_overdue(character, story, index, situation.now, true)
       and situation.can_leave_soon_for(need))
   }
 }
@@ -131,7 +149,7 @@ spec fn has_time_to_go_home(situation: Situation, from: PlaceId, minute: Int) ->
 // out.
 internal spec fn puts_off_choosing_rightly(
   character: Character,
-  diary: Diary,
+  story: Story,
   situation: Situation,
   step: Step,
 ) -> Bool {
@@ -140,10 +158,10 @@ internal spec fn puts_off_choosing_rightly(
     and situation.here != situation.home
     and situation.now < chosen_at <= situation.now + min(step.delay, character.patience)
     and (any index, need in character.needs {
-      may_be_due(character, diary, situation, index) and situation.can_leave_soon_for(need)
+      may_be_due(character, story, situation, index) and situation.can_leave_soon_for(need)
     })
     and every minute in situation.now..chosen_at {
-      not must_go_out(character, diary, situation, situation.here, minute)
+      not must_go_out(character, story, situation, situation.here, minute)
     }
 }
 
@@ -160,19 +178,22 @@ internal spec fn is_within_patience(needs: [Need], situation: Situation, step: S
 // Nobody goes out for a need that was met too lately to be due.
 internal spec fn goes_out_no_sooner(
   character: Character,
-  diary: Diary,
+  story: Story,
   situation: Situation,
   step: Step,
 ) -> Bool {
   :outing(index) = step.activity else return true
-  may_be_due(character, diary, situation, index)
+  may_be_due(character, story, situation, index)
 }
 
-spec fn may_be_due(character: Character, diary: Diary, situation: Situation, index: Int) -> Bool {
+spec fn may_be_due(character: Character, story: Story, situation: Situation, index: Int) -> Bool {
   need = character.needs.get(index) else return false
-  every entry in diary.entries {
-    if meets(character, entry.kind, index) {
-      has_passed(3, need.interval, entry.end, situation.now, situation.here != situation.home)
+  urge = story.urges.get(index) else return false
+  is_out = situation.here != situation.home
+  has_passed(3, need.interval, urge.met, situation.now, is_out)
+    and every entry in story.diary.entries {
+      if story.is_met_by(entry, character, index) {
+        has_passed(3, need.interval, entry.end, situation.now, is_out)
+      }
     }
-  }
 }

@@ -16,14 +16,14 @@ internal type Habits {
   internal readonly rng: Rng,
 }
 
-internal fn Habits.new(character: Character, take rng: Rng) -> Habits {
+internal fn Habits.new(character: Character, now: Int, take rng: Rng) -> Habits {
   claim result.repertoire.is_of(character.curiosity, [])
   claim result.urges.size == character.needs.size
   claim every index, urge in result.urges {
-    urge.met <= 0 and urge.builds_over(character.needs[index].interval)
+    urge.met <= now and urge.builds_over(character.needs[index].interval)
   }
 
-  urges = character.needs.map(need => Urge.at_start(need.interval, edit rng))
+  urges = character.needs.map(need => Urge.at_start(now, need.interval, edit rng))
   Habits { urges, repertoire: Repertoire.new(character.curiosity), rng }
 }
 

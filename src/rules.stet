@@ -5,8 +5,17 @@ import ./character { Character, Commitment, Need, from_the_first }
 import ./diary { Diary, Entry }
 import ./town { PlaceId, Town }
 
-pub spec fn follows_rules(town: Town, character: Character, diary: Diary, end: Int) -> Bool {
-  begins_with_stay(diary, 0)
+// As a diary's `end`, this cuts nothing short.
+pub const unending = Int.max_value()
+
+pub spec fn follows_rules(
+  town: Town,
+  character: Character,
+  diary: Diary,
+  start: Int,
+  end: Int,
+) -> Bool {
+  begins_with_stay(diary, start)
     and diary.end() == end
     and stays_on_for_outings(town, diary)
     and every entry in diary.entries {

@@ -34,13 +34,13 @@ internal data Step {
 }
 
 // A diary begins at home, unless the first appointment can't be reached from there.
-internal fn first_step(town: Town, home: PlaceId, next: Appointment?) -> Step {
-  if next is some(first) and town.minutes_between(home, first.place) >= first.start {
-    if first.start <= 0 { return attend(first) }
-    return Step { place: first.place, activity: :waiting, until: 1 }
+internal fn first_step(town: Town, home: PlaceId, next: Appointment?, now: Int = 0) -> Step {
+  if next is some(first) and now + town.minutes_between(home, first.place) >= first.start {
+    if first.start <= now { return attend(first) }
+    return Step { place: first.place, activity: :waiting, until: now + 1 }
   }
 
-  Step { place: home, activity: :at_home, until: 1 }
+  Step { place: home, activity: :at_home, until: now + 1 }
 }
 
 fn attend(appointment: Appointment) -> Step {

@@ -73,3 +73,11 @@ test "the first chance is the one that trying every minute finds" (
 
   expect Situation { town, home, here: home, now, next }.first_chance(inn, duration) == found
 }
+
+test "a newcomer begins as it would on day 0" {
+  expect first_step(village(), home, shift(511), now: 500)
+    == Step { place: home, activity: :at_home, until: 501 }
+  expect first_step(village(), home, shift(510), now: 500)
+    == Step { place: mill, activity: :waiting, until: 501 }
+  expect first_step(village(), home, shift(each(500, 440)), now: 500).activity == :commitment(0)
+}

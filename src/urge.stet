@@ -14,10 +14,10 @@ internal fn Urge.met_at(now: Int, interval: Minutes, edit rng: Rng) -> Urge {
 }
 
 // A need starts partly built up, so that a town's people don't all feel it at once.
-internal fn Urge.at_start(interval: Minutes, edit rng: Rng) -> Urge {
-  claim result.met <= 0 and result.builds_over(interval)
+internal fn Urge.at_start(now: Int, interval: Minutes, edit rng: Rng) -> Urge {
+  claim now - interval < result.met <= now and result.builds_over(interval)
 
-  met = -rng.below(interval)
+  met = now - rng.below(interval)
   Urge.met_at(met, interval, edit rng)
 }
 

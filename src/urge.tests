@@ -9,7 +9,7 @@ test "a need falls due within a quarter of its interval, either way" {
 
 test "needs start at every stage" {
   var rng = random.new(1)
-  mets = List.filled_by(2000, _ => Urge.at_start(100, edit rng).met)
+  mets = List.filled_by(2000, _ => Urge.at_start(0, 100, edit rng).met)
   expect mets.min() == -99 and mets.max() == 0
 }
 

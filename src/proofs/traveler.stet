@@ -135,42 +135,37 @@ proof fn next_appointment_is_enough(
   }
 }
 
-// Whether an urge began to build when the diary last shows its need being met.
-spec fn is_up_to_date(urge: Urge, character: Character, diary: Diary, index: Int) -> Bool {
+// Whether an urge began to build when the story last shows its need being met.
+spec fn is_up_to_date(urge: Urge, character: Character, story: Story, index: Int) -> Bool {
   need = character.needs.get(index) else return false
+  first = story.urges.get(index) else return false
   urge.builds_over(need.interval)
-    and (every entry in diary.entries {
-      if meets(character, entry.kind, index) { entry.end <= urge.met }
+    and first.met <= story.since
+    and first.met <= urge.met
+    and (every entry in story.diary.entries {
+      if story.is_met_by(entry, character, index) { entry.end <= urge.met }
     })
-    and (urge.met <= 0 or any entry in diary.entries {
-      meets(character, entry.kind, index) and entry.end == urge.met
+    and (urge.met == first.met or any entry in story.diary.entries {
+      story.is_met_by(entry, character, index) and entry.end == urge.met
     })
 }
 
-spec fn are_up_to_date(urges: [Urge], character: Character, diary: Diary) -> Bool {
+spec fn are_up_to_date(urges: [Urge], character: Character, story: Story) -> Bool {
   urges.size == character.needs.size
-    and every index, urge in urges { is_up_to_date(urge, character, diary, index) }
-}
-
-// Whether the diary ends with a step, and the urges take account of all but that.
-spec fn awaits_record(urges: [Urge], character: Character, diary: Diary, step: Step) -> Bool {
-  kind = diary.entries[diary.entries.size - 1].kind
-  kind == :stay(step.place, step.activity) and every index, urge in urges {
-    meets(character, kind, index) or is_up_to_date(urge, character, diary, index)
-  }
+    and every index, urge in urges { is_up_to_date(urge, character, story, index) }
 }
 
 proof fn overdue_is_ready(
   habits: Habits,
   character: Character,
-  diary: Diary,
+  story: Story,
   situation: Situation,
   moved: Situation,
 ) {
-  require are_up_to_date(habits.urges, character, diary)
+  require are_up_to_date(habits.urges, character, story)
   require identical(moved, Situation { ..situation, here: moved.here, now: moved.now })
   claim every minute: Int {
-    if must_go_out(character, diary, situation, moved.here, minute) {
+    if must_go_out(character, story, situation, moved.here, minute) {
       habits.wants_out(character.needs, moved, minute)
     }
   }
