@@ -12,6 +12,7 @@ import ./src/hours
 import ./src/occupancy
 import ./src/repertoire
 import ./src/rules
+import ./src/run
 import ./src/town
 import ./src/traveler
 
@@ -42,9 +43,9 @@ pub type Diary = diary.Diary
 pub type Entry = diary.Entry
 pub type Kind = diary.Kind
 pub type Occupancy = occupancy.Occupancy
+pub type Routines = run.Routines
 
-// There's a diary for each character and a total for each place, in the order that they were given.
-pub data Routines { diaries: List<Diary>, occupancy: List<Occupancy> }
+pub type Run = run.Run
 
 // Grows a diary for each character, from minute 0 to the midnight that ends the last day.
 //

@@ -46,10 +46,7 @@ pub fn begin(town: Town, character: Character, period: Period, take rng: Rng) ->
     is_impossible(town, character, period.start(), from_the_first)
   }
 
-  home = town.find(character.home) else fail Problem.unknown_place(character.home)
-  refuse_unserved(town, character.needs)
-  agenda = agenda_for(town, character.commitments, period, from_the_first)
-
+  (home, agenda) = settle(town, character, period, from_the_first)
   step = first_step(town, home, agenda.get(0), period.start())
   plan = Diary.new(step.place, step.activity, step.until, period.start())
   var habits = Habits.new(character, period.start(), rng)
@@ -63,22 +60,59 @@ pub fn begin(town: Town, character: Character, period: Period, take rng: Rng) ->
   habits.record(character, step)
 
   var traveler = Traveler { plan, step, habits }
-  traveler.live(town, character, home, agenda, period.end(), proof_only(story))
+  kept = if step.activity is :commitment(_) { 1 } else { 0 }
+  traveler.live(town, character, home, agenda, kept, period.end(), proof_only(story))
   diary = traveler.hand_over(period)
   (traveler, diary)
 }
 
-// Adds whole steps to the plan until it reaches `end`.
+// Returns the diary for the period that comes straight after its last.
+internal fn Traveler.carry_on(
+  edit self,
+  town: Town,
+  character: Character,
+  period: Period,
+) -> Diary {
+  (home, agenda) = settle(town, character, period, from_the_first)
+  kept = if agenda.get(0) is some(first) and @is_keeping(first) { 1 } else { 0 }
+
+  spec story = Story { diary: @plan, since: @step.until, earlier_outings: [], urges: @habits.urges }
+  @live(town, character, home, agenda, kept, period.end(), proof_only(story))
+  @hand_over(period)
+}
+
+// Returns the character's home and its appointments, unless its plans are impossible.
+fn settle(
+  town: Town,
+  character: Character,
+  period: Period,
+  bound_from: Int,
+) -> (PlaceId, List<Appointment>) {
+  home = town.find(character.home) else fail Problem.unknown_place(character.home)
+  refuse_unserved(town, character.needs)
+  (home, agenda_for(town, character.commitments, period, bound_from))
+}
+
+// Whether the plan has this appointment already.
+fn Traveler.is_keeping(self, appointment: Appointment) -> Bool {
+  last = @plan.last()
+  last.kind == :stay(appointment.place, :commitment(appointment.commitment))
+    and last.start <= appointment.start
+    and appointment.end <= last.end
+}
+
+// Adds whole steps to the plan until it reaches `end`. It has kept the first appointments already.
 fn Traveler.live(
   edit self,
   town: Town,
   character: Character,
   home: PlaceId,
   agenda: [Appointment],
+  already_kept: Int,
   end: Int,
   story: ProofOnly<Story>,
 ) {
-  var kept = if @step.activity is :commitment(_) { 1 } else { 0 }
+  var kept = already_kept
   while @step.until < end {
     decreases end - @step.until
 

@@ -5,7 +5,9 @@
 // Change example.txt only along with a rule.
 
 import random
-import routines { Character, Commitment, Entry, Hours, Need, Place, Road, Town, at, clock_text }
+import routines {
+  Character, Commitment, Entry, Hours, Need, Place, Road, Run, Town, at, clock_text,
+}
 
 const expected: [u8] = embed "example.txt"
 
@@ -55,4 +57,26 @@ test "README.md's example gives the same diary as ever with seed 7" {
   lines = expected.utf8_lossy().lines().map(line => Text(line))
   for i, entry in entries { expect lines.get(i) == describe(town, entry) }
   expect entries.size == lines.size
+}
+
+test "the example is the same if it's grown for 1 day, and carried on for 1, 5 and 7" {
+  town = village()
+  var rng = random.new(7)
+  whole = routines.grow(town, [ada], 14, edit rng)
+
+  rng = random.new(7)
+  var (run, first) = Run.start(town, [ada], 1, edit rng)
+  var parts = [first] + List<routines.Routines>()
+  for days in [1, 5, 7] { parts.push(run.carry_on(days)) }
+
+  for day in 0..14 {
+    expect parts.flat_map(part => part.diaries[0].day(day)) == whole.diaries[0].day(day)
+  }
+
+  for place, total in whole.occupancy {
+    expect parts.sum(part => part.occupancy[place].minutes) == total.minutes
+  }
+
+  expect parts[1].diaries[0].entries[0]
+    == Entry { start: 1440, end: 1440 + at(7), kind: :stay(0, :commitment(0)) }
 }

@@ -1,7 +1,7 @@
 // Checks the rules in NOTES.md a minute at a time, without the package's own arithmetic.
 
 import random
-import routines { Character, Diary, Entry, Occupancy, PlaceId, Routines, grow }
+import routines { Character, Diary, Entry, Occupancy, PlaceId, Routines, Run, grow }
 import ./model
 import ./plans { Plans }
 import ./worlds { World, calendar, id_of, make_world }
@@ -173,9 +173,9 @@ fn is_at(diary: Diary, minute: Int, place: Int) -> Bool {
   diary.at(minute)?.kind is some(:stay(here, _)) and here == place
 }
 
-fn count_heads(diaries: [Diary], place: Int) -> Occupancy {
+fn count_heads(diaries: [Diary], place: Int, from: Int = 0, until: Int = end) -> Occupancy {
   var total = Occupancy {}
-  for minute in 0..end {
+  for minute in from..until {
     present = diaries.count(diary => is_at(diary, minute, place))
     total.minutes += present
     total.minutes_by_hour[minute % 1440 / 60] += present
@@ -273,5 +273,35 @@ test "a run repeats, and more days or more characters don't change what had happ
   for i, diary in short.diaries {
     begun = long.diaries[i].entries.filter(entry => entry.start < end)
     expect diary.entries == begun.map(entry => Entry { ..entry, end: min(entry.end, end) })
+  }
+}
+
+fn trimmed(diary: Diary, from: Int, until: Int) -> List<Entry> {
+  diary.entries
+    .filter(entry => entry.end > from and entry.start < until)
+    .map(entry => Entry { ..entry, start: max(entry.start, from), end: min(entry.end, until) })
+}
+
+test "however a run is cut up, its diaries are those of one unbroken run" {
+  set_time_limit(120s)
+  var rng = random.new(each(0..300))
+  world = make_world(edit rng)
+  people = world.characters.filter(person => not has_clash(world, person))
+  whole = run(world, people, 12, 5).diaries
+
+  var seeds = random.new(5)
+  var (kept, part) = Run.start(world.town, people, 1, edit seeds)
+  var from = 0
+  loop {
+    until = kept.days * 1440
+    expect part.diaries.map(diary => diary.entries)
+      == whole.map(diary => trimmed(diary, from, until))
+    for place, total in part.occupancy {
+      expect total == count_heads(part.diaries, place, from, until)
+    }
+
+    if kept.days >= 10 { break }
+    from = until
+    part = kept.carry_on(max(rng.between(0, 3), 1))
   }
 }
