@@ -6,6 +6,7 @@
 pub module
 
 import random
+import ./src/change
 import ./src/character
 import ./src/diary
 import ./src/hours
@@ -45,6 +46,7 @@ pub type Kind = diary.Kind
 pub type Occupancy = occupancy.Occupancy
 pub type Routines = run.Routines
 
+pub type ChangeError = change.ChangeError
 pub type Run = run.Run
 
 // Grows a diary for each character, from minute 0 to the midnight that ends the last day.

@@ -1,7 +1,8 @@
 // A town and its people, kept so that their lives can be carried on.
 
 import random { Rng }
-import ./character { Character, CharacterError }
+import ./change { ChangeError, refuse_moved_places }
+import ./character { Character, CharacterError, Problem }
 import ./diary { Diary }
 import ./hours { Period }
 import ./occupancy { Occupancy, tally }
@@ -42,19 +43,26 @@ pub fn Run.start(
   (Run { town, characters, days, travelers }, routines)
 }
 
-// Lives this many more days, and returns the diaries and occupancy of just those. A refusal leaves
-// the run as it was.
-pub fn Run.carry_on(edit self, days: DayCount) -> Routines fails CharacterError uses nothing {
+// Lives this many more days, and returns the diaries and occupancy of just those. A new town comes
+// in at the midnight that they begin with. A refusal leaves the run as it was.
+pub fn Run.carry_on(edit self, days: DayCount, take town: Town? = none) -> Routines
+    fails CharacterError | ChangeError uses nothing {
   period = Period { first: @days, after: @days + days }
+  new_town = town else @town
+  is_change = town is not none and new_town != @town
+  if is_change { refuse_moved_places(@town, new_town) }
+
   var travelers = copy @travelers, diaries = List<Diary>()
   for i, person in @characters {
-    diary = travelers[i].carry_on(@town, person, period) catch problem {
+    if is_change { travelers[i].adapt(period.start()) }
+    diary = travelers[i].carry_on(new_town, person, period) catch Problem(problem) {
       fail CharacterError { character: person.name, problem }
     }
 
     diaries.push(diary)
   }
 
+  if take town is some(given) { @town = given }
   @days = period.after
   @travelers = travelers
   Routines { occupancy: tally(@town.places.size, diaries), diaries }

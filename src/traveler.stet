@@ -6,6 +6,7 @@ import random { Rng }
 import ./agenda {
   Appointment, agenda_for, can_be_kept, in_order, is_complete, is_genuine, reaches_next,
 }
+import ./change { ChangeError }
 import ./character { Character, Need, Problem, from_the_first }
 import ./choices {
   Story, follows_roll, goes_out_no_sooner, goes_out_when_due, is_within_patience, meets,
@@ -32,6 +33,8 @@ pub type Traveler {
   // The plan's last step. The habits are as they will be when that's over.
   step: Step,
   habits: Habits,
+  // Since the latest change, it passes over the occurrences of commitments that begin before this.
+  bound_from: Int = from_the_first,
 }
 
 // Begins a character's life, and returns its first diary.
@@ -66,6 +69,11 @@ pub fn begin(town: Town, character: Character, period: Period, take rng: Rng) ->
   (traveler, diary)
 }
 
+// Readies the traveler for a change that comes at this midnight.
+internal fn Traveler.adapt(edit self, midnight: Int) {
+  @bound_from = if @step.activity is :commitment(_) { @step.until } else { midnight }
+}
+
 // Returns the diary for the period that comes straight after its last.
 internal fn Traveler.carry_on(
   edit self,
@@ -73,8 +81,12 @@ internal fn Traveler.carry_on(
   character: Character,
   period: Period,
 ) -> Diary {
-  (home, agenda) = settle(town, character, period, from_the_first)
+  (home, agenda) = settle(town, character, period, @bound_from)
   kept = if agenda.get(0) is some(first) and @is_keeping(first) { 1 } else { 0 }
+  if agenda.get(kept) is some(next)
+      and @step.until + town.minutes_between(@step.place, next.place) > next.start {
+    fail ChangeError.too_late(character.name, next.commitment, next.start)
+  }
 
   spec story = Story { diary: @plan, since: @step.until, earlier_outings: [], urges: @habits.urges }
   @live(town, character, home, agenda, kept, period.end(), proof_only(story))
