@@ -1,6 +1,7 @@
 // What a character wants, and where it goes to get it. All of the randomness is behind this type.
 
 import random { Rng }
+import ./change { match_need }
 import ./character { Character, Need }
 import ./choices { is_within_patience, meets }
 import ./hours { minutes_per_day }
@@ -25,6 +26,20 @@ internal fn Habits.new(character: Character, now: Int, take rng: Rng) -> Habits 
 
   urges = character.needs.map(need => Urge.at_start(now, need.interval, edit rng))
   Habits { urges, repertoire: Repertoire.new(character.curiosity), rng }
+}
+
+// Takes on the character's new needs and curiosity. Past visits still count.
+internal fn Habits.adapt(edit self, before: [Need], character: Character, now: Int) {
+  var urges = List<Urge>()
+  for index, need in character.needs {
+    urges.push(match match_need(before, character.needs, index) {
+      some(i) => @urges[i]
+      none => Urge.at_start(now, need.interval, edit @rng)
+    })
+  }
+
+  @urges = urges
+  @repertoire.set_curiosity(character.curiosity)
 }
 
 // Returns an outing for the most pressing need that the character could leave to meet now.

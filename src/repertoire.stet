@@ -13,6 +13,8 @@ internal type Repertoire { curiosity: Curiosity, visits: Map<PlaceId, Int> = Map
 
 internal fn Repertoire.new(curiosity: Curiosity) -> Repertoire { Repertoire { curiosity } }
 
+internal fn Repertoire.set_curiosity(edit self, curiosity: Curiosity) { @curiosity = curiosity }
+
 // Chooses a place and counts the visit. If the options are all new or all known, there's no choice
 // between exploring and returning, and curiosity plays no part.
 internal fn Repertoire.visit_one_of(edit self, options: [Option], edit rng: Rng) -> PlaceId {

@@ -70,7 +70,8 @@ pub fn begin(town: Town, character: Character, period: Period, take rng: Rng) ->
 }
 
 // Readies the traveler for a change that comes at this midnight.
-internal fn Traveler.adapt(edit self, midnight: Int) {
+internal fn Traveler.adapt(edit self, before: Character, after: Character, midnight: Int) {
+  @habits.adapt(before.needs, after, midnight)
   @bound_from = if @step.activity is :commitment(_) { @step.until } else { midnight }
 }
 

@@ -1,7 +1,9 @@
 // Runs whose town or cast changes.
 
 import random
-import routines { ChangeError, Character, CharacterError, Commitment, Diary, Hours, Kind, Need }
+import routines {
+  ChangeError, Character, CharacterError, Commitment, Diary, Entry, Hours, Kind, Need,
+}
 import routines { Occupancy, Place, Run, Town, at }
 
 const home = 0
@@ -40,8 +42,8 @@ fn bo(hours: Hours) -> Character {
 }
 
 test "a trip that's under way takes its old time, and later ones take the new" {
-  var run = run_of(mill_town(20), [bo(Hours.daily(at(16), at(23, 50)))])
-  grown = run.carry_on(1, town: mill_town(40))
+  var run = run_of(mill_town(20), [bo(Hours.daily(at(16), at(23, 50)))]), rng = random.new(2)
+  grown = run.carry_on(1, edit rng, town: mill_town(40))
   expect outline(grown.diaries[0]) == [
     (0, :trip(mill, home)),
     (10, :stay(home, :at_home)),
@@ -51,18 +53,19 @@ test "a trip that's under way takes its old time, and later ones take the new" {
   ]
 
   expect minutes_and_visits(grown.occupancy[mill]) == (470, 1)
-  expect run.carry_on(1).diaries[0].entries[0].end == 2 * 1440 + 30
+  expect run.carry_on(1, edit rng).diaries[0].entries[0].end == 2 * 1440 + 30
 }
 
 test "a new town is refused if a longer trip would make someone late" {
-  var run = run_of(mill_town(20), [bo(Hours.daily(at(0, 30), at(8)))])
-  expect run.carry_on(1, town: mill_town(31)) fails ChangeError.too_late("Bo", 0, 1470)
-  expect outline(run.carry_on(1, town: mill_town(30)).diaries[0])[0] == (0, :trip(home, mill))
+  var run = run_of(mill_town(20), [bo(Hours.daily(at(0, 30), at(8)))]), rng = random.new(2)
+  expect run.carry_on(1, edit rng, town: mill_town(31)) fails ChangeError.too_late("Bo", 0, 1470)
+  expect outline(run.carry_on(1, edit rng, town: mill_town(30)).diaries[0])[0]
+    == (0, :trip(home, mill))
 }
 
 test "someone who is on the way to a commitment is on time, however long that trip now takes" {
-  var run = run_of(mill_town(20), [bo(Hours.daily(at(0, 19), at(8)))])
-  expect outline(run.carry_on(1, town: mill_town(300)).diaries[0])[..2]
+  var run = run_of(mill_town(20), [bo(Hours.daily(at(0, 19), at(8)))]), rng = random.new(2)
+  expect outline(run.carry_on(1, edit rng, town: mill_town(300)).diaries[0])[..2]
     == [(0, :trip(home, mill)), (19, :stay(mill, :commitment(0)))]
 }
 
@@ -85,9 +88,9 @@ const cy = Character {
 }
 
 test "someone finishes an outing at a place that has closed, and then goes to a new one" {
-  var run = run_of(pub_town(), [cy])
+  var run = run_of(pub_town(), [cy]), rng = random.new(2)
   the_inn = Place { name: "Inn", purposes: ["company"], open: [Hours.daily(at(18), at(22))] }
-  grown = run.carry_on(7, town: pub_town([the_pub([]), the_inn]))
+  grown = run.carry_on(7, edit rng, town: pub_town([the_pub([]), the_inn]))
   diary = grown.diaries[0]
   expect outline(diary)[..3]
     == [(0, :stay(pub_id, :outing(0))), (30, :trip(pub_id, home)), (40, :stay(home, :at_home))]
@@ -102,17 +105,19 @@ test "someone finishes an outing at a place that has closed, and then goes to a 
 }
 
 test "a new town has to keep the old places in order, and serve every need" {
-  var run = run_of(pub_town(), [cy])
+  var run = run_of(pub_town(), [cy]), rng = random.new(2)
   expect run.carry_on(
     1,
+    edit rng,
     town: town_of([the_pub()] + named(["Home"]), []),
   ) fails ChangeError.moved_place("Home", 0)
-  expect run.carry_on(1, town: pub_town([])) fails ChangeError.moved_place("Pub", 1)
+  expect run.carry_on(1, edit rng, town: pub_town([])) fails ChangeError.moved_place("Pub", 1)
   expect run.carry_on(
     1,
+    edit rng,
     town: pub_town(named(["Inn"]) + [the_pub()]),
   ) fails ChangeError.moved_place("Pub", 1)
-  expect run.carry_on(1, town: pub_town(named(["Pub"]))) fails CharacterError {
+  expect run.carry_on(1, edit rng, town: pub_town(named(["Pub"]))) fails CharacterError {
     character: "Cy",
     problem: :unserved_need("company"),
   }
@@ -124,3 +129,127 @@ expect "{ChangeError.moved_place("Pub", 1)}" == "the new town has to keep Pub as
 
 expect "{ChangeError.too_late("Cy", 1, 1479)}"
   == "Cy can't finish what it has set about, and get to commitment 1 by day 1 (tuesday) 00:39"
+
+expect "{ChangeError.repeated_name("Cy")}" == "two characters are named Cy"
+
+fn cy_at_home(from: Int) -> Character {
+  second = Commitment { place: "Home", hours: Hours.once(1, from, at(2)) }
+  Character { ..cy, commitments: cy.commitments + [second] }
+}
+
+test "refusals leave a run and the generator as they were" {
+  var rng = random.new(1)
+  unbroken = routines.grow(pub_town(), [cy], 2, edit rng).diaries[0]
+
+  var run = run_of(pub_town(), [cy]), untouched = copy rng
+  newcomer = Character { ..cy, name: "Al" }
+  expect run.carry_on(1, edit rng, characters: [cy_at_home(at(0, 39))]) fails ChangeError.too_late(
+    "Cy",
+    1,
+    1479,
+  )
+  expect run.carry_on(1, edit rng, characters: [
+    newcomer,
+    cy_at_home(at(0, 39)),
+  ]) fails ChangeError.too_late("Cy", 1, 1479)
+  expect run.carry_on(
+    1,
+    edit rng,
+    town: town_of([the_pub()] + named(["Home"]), []),
+  ) fails ChangeError.moved_place("Home", 0)
+  expect run.carry_on(1, edit rng, characters: [cy, cy]) fails ChangeError.repeated_name("Cy")
+  expect run.carry_on(1, edit rng, characters: [
+    cy,
+    Character { ..newcomer, home: "Barge" },
+  ]) fails CharacterError { character: "Al", problem: :unknown_place("Barge") }
+
+  expect run.carry_on(1, edit rng).diaries.map(diary => diary.entries) == [unbroken.day(1)]
+  expect rng.next() == untouched.next()
+}
+
+test "a new commitment is kept if there's just time for it" {
+  var run = run_of(pub_town(), [cy]), rng = random.new(2)
+  diary = run.carry_on(1, edit rng, characters: [cy_at_home(at(0, 40))]).diaries[0]
+  expect diary.entries[2]
+    == Entry { start: day_1 + 40, end: day_1 + 120, kind: :stay(home, :commitment(1)) }
+}
+
+test "a cast with a repeated name can be carried on, but not changed" {
+  var run = run_of(pub_town(), [cy, cy]), rng = random.new(2)
+  expect run.carry_on(1, edit rng, characters: [cy]) fails ChangeError.repeated_name("Cy")
+  expect run.carry_on(1, edit rng, town: pub_town([the_pub([])])) fails ChangeError.repeated_name(
+    "Cy"
+  )
+  expect run.carry_on(1, edit rng).diaries.size == 2
+  expect run.carry_on(1, edit rng, pub_town(), [cy, cy]).diaries.size == 2
+}
+
+fn di(house: Str) -> Character {
+  commitments = [
+    Commitment { place: house, hours: Hours.daily(at(23), at(7)) },
+    Commitment { place: "Mill", hours: Hours.daily(at(9), at(17)) },
+  ]
+
+  Character { name: "Di", home: house, commitments }
+}
+
+test "someone who moves house finishes the night at the old one" {
+  (cottage, flat) = (0, 2)
+  town =
+    town_of(named(["Cottage", "Mill", "Flat"]), [("Flat", "Cottage", 10), ("Flat", "Mill", 30)])
+  var run = run_of(town, [di("Cottage")]), rng = random.new(2)
+  expect outline(run.carry_on(1, edit rng, characters: [di("Flat")]).diaries[0]) == [
+    (0, :stay(cottage, :commitment(0))),
+    (at(7), :trip(cottage, flat)),
+    (at(7, 10), :stay(flat, :at_home)),
+    (at(8, 30), :trip(flat, mill)),
+    (at(9), :stay(mill, :commitment(1))),
+    (at(17), :trip(mill, flat)),
+    (at(17, 30), :stay(flat, :at_home)),
+    (at(23), :stay(flat, :commitment(0))),
+  ]
+}
+
+// A hundred of one kind, who are named by a letter and a number.
+fn hundred(letter: Str, kind: Character) -> List<Character> {
+  List.filled_by(100, i => Character { ..kind, name: "{letter}{i}" })
+}
+
+fn food(interval: Int) -> Need { Need { purpose: "food", interval, duration: 30 } }
+
+fn cafe_town(cafes: [(Str, Int)]) -> Town {
+  places = named(["Home"]) + cafes.map(((name, _)) => Place { name, purposes: ["food"] })
+  town_of(places, cafes.map(((name, minutes)) => ("Home", name, minutes)))
+}
+
+fn goes_to(diary: Diary, place: Int) -> Bool {
+  diary.entries.any(entry => entry.kind is :stay(there, :outing(_)) and there == place)
+}
+
+test "regulars keep to the old cafe, whoever comes and goes, and newcomers try the new one" {
+  diner = Character { name: "", home: "Home", needs: [food(600)], curiosity: 0 }
+  regulars = hundred("R", diner)
+  var run = run_of(cafe_town([("Old Cafe", 20)]), regulars, days: 7), rng = random.new(2)
+  town = cafe_town([("Old Cafe", 20), ("New Cafe", 5)])
+  var same_cast = copy run
+  theirs = same_cast.carry_on(7, edit rng, town).diaries
+
+  diaries = run.carry_on(7, edit rng, town, hundred("N", diner) + regulars[1..].reversed()).diaries
+  expect diaries[100..] == theirs[1..].reversed()
+  expect diaries[100..].all(diary => goes_to(diary, 1) and not goes_to(diary, 2))
+  expect diaries[..100].count(diary => goes_to(diary, 2)) > 50
+}
+
+test "a need goes on building up only if it's exactly as before" {
+  feast = Commitment { place: "Home", hours: Hours.once(0, at(0), at(23)), meets: ["food"] }
+  diner = Character { name: "", home: "Home", needs: [food(2400)], commitments: [feast] }
+  var run = run_of(cafe_town([("Cafe", 5)]), hundred("D", diner)), rng = random.new(2)
+  var twin = copy run
+
+  curious = run.carry_on(1, edit rng, characters: hundred("D", Character { ..diner, curiosity: 9 }))
+  expect curious.diaries.count(diary => goes_to(diary, 1)) == 0
+
+  slower =
+    twin.carry_on(1, edit rng, characters: hundred("D", Character { ..diner, needs: [food(2401)] }))
+  expect slower.diaries.count(diary => goes_to(diary, 1)) > 25
+}

@@ -67,7 +67,16 @@ test "the example is the same if it's grown for 1 day, and carried on for 1, 5 a
   rng = random.new(7)
   var (run, first) = Run.start(town, [ada], 1, edit rng)
   var parts = [first] + List<routines.Routines>()
-  for days in [1, 5, 7] { parts.push(run.carry_on(days)) }
+  is_given_again = each(false, true)
+  for days in [1, 5, 7] {
+    parts.push(
+      if is_given_again {
+        run.carry_on(days, edit rng, town, [ada])
+      } else {
+        run.carry_on(days, edit rng)
+      }
+    )
+  }
 
   for day in 0..14 {
     expect parts.flat_map(part => part.diaries[0].day(day)) == whole.diaries[0].day(day)

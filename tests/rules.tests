@@ -302,6 +302,6 @@ test "however a run is cut up, its diaries are those of one unbroken run" {
 
     if kept.days >= 10 { break }
     from = until
-    part = kept.carry_on(max(rng.between(0, 3), 1))
+    part = kept.carry_on(max(rng.between(0, 3), 1), edit seeds)
   }
 }
