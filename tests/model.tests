@@ -8,36 +8,83 @@ import routines { Activity, Character, Kind, PlaceId }
 import ./plans { Duty, Plans }
 import ./worlds { World, id_of }
 
-data Urge { met: Int, length: Int }
+pub data Urge { met: Int, length: Int }
 
-data Life {
+pub data Life {
   world: World,
   person: Character,
   plans: Plans,
   rng: Rng,
   home: PlaceId,
   here: PlaceId,
+  born: Int,
+  bound_from: Int = -1440,
   urges: List<Urge> = [],
   // The place of each outing so far.
   outings: List<PlaceId> = [],
+  // Each minute since it was born. They run on to the end of whatever it has set about.
   minutes: List<Kind> = [],
 }
 
 // Returns what the character is doing in each minute.
 pub fn live(world: World, person: Character, days: Int, take rng: Rng) -> List<Kind> {
-  home = id_of(person.home)
-  var life = Life { world, person, plans: Plans.new(world, person, days), rng, home, here: home }
-  for need in person.needs {
-    met = -life.rng.below(need.interval)
-    life.urges.push(life.new_urge(met, need.interval))
-  }
-
-  life.begin()
-  while life.now() < days * 1440 { life.decide() }
-  life.minutes[..days * 1440]
+  var life = Life.new(world, person, 0, days, rng)
+  life.minutes_between(0, days * 1440)
 }
 
-fn Life.now(self) -> Int { @minutes.size }
+// It's born at a midnight, and may live until the end of these days.
+pub fn Life.new(world: World, person: Character, born: Int, days: Int, take rng: Rng) -> Life {
+  home = id_of(person.home)
+  var life = Life {
+    world,
+    person,
+    plans: Plans.new(world, person, days),
+    rng,
+    home,
+    here: home,
+    born,
+  }
+
+  for need in person.needs { life.add_partly_built_urge(born, need.interval) }
+  life.begin()
+  life
+}
+
+// Lives on as far as it has to, to say what it's doing in these minutes.
+pub fn Life.minutes_between(edit self, from: Int, until: Int) -> List<Kind> {
+  while @now() < until { @decide() }
+  @minutes[from - @born..until - @born]
+}
+
+// What it has already decided stands.
+pub fn Life.change(edit self, world: World, person: Character, midnight: Int, days: Int) {
+  var old_needs = List.filled_by(@urges.size, i => (@person.needs[i], @urges[i]))
+  @urges = []
+  for need in person.needs {
+    match old_needs.find_where(pair => pair.0 == need) {
+      some(i) => @urges.push(old_needs.remove(i).1)
+      none => @add_partly_built_urge(midnight, need.interval)
+    }
+  }
+
+  @bound_from = if @minutes.last() is some(:stay(_, :commitment(_))) { @now() } else { midnight }
+  @plans = Plans.new(world, person, days, @bound_from)
+  @world = world
+  @person = person
+  @home = id_of(person.home)
+}
+
+// The first commitment that binds it since a change, if it can't be there in time.
+pub fn Life.missed_duty(self) -> Duty? {
+  if @plans.is_in_time(@bound_from, @here, @now()) { none } else { @plans.duty_from(@bound_from) }
+}
+
+fn Life.add_partly_built_urge(edit self, now: Int, interval: Int) {
+  met = now - @rng.below(interval)
+  @urges.push(@new_urge(met, interval))
+}
+
+fn Life.now(self) -> Int { @born + @minutes.size }
 
 fn Life.minutes_to(self, place: PlaceId) -> Int { @world.travel[@here][place] }
 
@@ -51,11 +98,11 @@ fn Life.stay(edit self, activity: Activity, length: Int) {
 }
 
 fn Life.begin(edit self) {
-  if @plans.is_in_time(0, @home, 1) {
+  if @plans.is_in_time(@born, @home, @born + 1) {
     @stay(:at_home, 1)
-  } else if @plans.duty_from(0) is some(duty) {
+  } else if @plans.duty_from(@born) is some(duty) {
     @here = duty.place
-    if duty.minute > 0 { @stay(:waiting, 1) }
+    if duty.minute > @born { @stay(:waiting, 1) }
   }
 }
 
@@ -146,7 +193,7 @@ fn Life.idle_activity(self) -> Activity {
 fn Life.may_stay_until(self, leaving: Int) -> Bool {
   if @idle_activity() is not :staying_on { return true }
   came_for = @minutes.last_where(kind => kind is not :stay(_, :staying_on))
-  came_for is some(:stay(_, :commitment(_))) or @plans.is_open(@here, @now(), leaving)
+  came_for is not some(:stay(_, :outing(_))) or @plans.is_open(@here, @now(), leaving)
 }
 
 fn Life.choose(edit self, places: [PlaceId]) -> PlaceId {

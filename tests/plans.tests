@@ -17,14 +17,14 @@ pub type Plans {
 }
 
 // In a made-up world, another week is enough for any outing, and to show the next commitment.
-pub fn Plans.new(world: World, person: Character, days: Int) -> Plans {
+pub fn Plans.new(world: World, person: Character, days: Int, bound_from: Int = -1440) -> Plans {
   minutes = (days + 7) * 1440
   open = world.town.places.map(place => {
     calendars = place.open.map(hours => calendar(hours, days + 7))
     List.filled_by(minutes, minute => calendars.any(covered => covered[minute]))
   })
 
-  calendars = person.commitments.map(commitment => calendar(commitment.hours, days + 7))
+  calendars = person.commitments.map(commitment => calendar(commitment.hours, days + 7, bound_from))
   var duties = List<Duty?>.filled(minutes, none), next: Duty? = none
   for minute in reverse 0..minutes {
     if calendars.find_where(covered => covered[minute]) is some(commitment) {
@@ -35,6 +35,29 @@ pub fn Plans.new(world: World, person: Character, days: Int) -> Plans {
   }
 
   Plans { world, patience: person.patience, open, duties }
+}
+
+// Whether someone would have to be at two commitments at once, or between them too quickly, from
+// this minute on. The commitments of the week after the diary count too.
+pub fn has_clash_from(
+  world: World,
+  person: Character,
+  from: Int,
+  days: Int,
+  bound_from: Int = -1440,
+) -> Bool {
+  calendars = person.commitments.map(commitment => calendar(commitment.hours, days + 7, bound_from))
+  var last: (Int, Int)? = none
+  for minute in from..(days + 7) * 1440 {
+    for index, covered in calendars {
+      if not covered[minute] { continue }
+      place = id_of(person.commitments[index].place)
+      if last is some((then, there)) and then + world.travel[there][place] >= minute { return true }
+      last = (minute, place)
+    }
+  }
+
+  false
 }
 
 pub fn Plans.duty_from(self, now: Int) -> Duty? { @duties[now] }

@@ -3,28 +3,13 @@
 import random
 import routines { Character, Diary, Entry, Occupancy, PlaceId, Routines, Run, grow }
 import ./model
-import ./plans { Plans }
+import ./plans { Plans, has_clash_from }
 import ./worlds { World, calendar, id_of, make_world }
 
 const days = 3
 const end = days * 1440
 
-// Whether someone would have to be at two commitments at once, or between them too quickly. The
-// commitments of the week after the diary count too.
-fn has_clash(world: World, person: Character) -> Bool {
-  calendars = person.commitments.map(commitment => calendar(commitment.hours, days + 7))
-  var last: (Int, Int)? = none
-  for minute in 0..(days + 7) * 1440 {
-    for index, covered in calendars {
-      if not covered[minute] { continue }
-      place = id_of(person.commitments[index].place)
-      if last is some((then, there)) and then + world.travel[there][place] >= minute { return true }
-      last = (minute, place)
-    }
-  }
-
-  false
-}
+fn has_clash(world: World, person: Character) -> Bool { has_clash_from(world, person, 0, days) }
 
 fn check_continuity(world: World, diary: Diary) {
   :stay(first_place, _) = diary.entries[0].kind else panic("a diary begins with a stay")

@@ -11,6 +11,11 @@ pub data World { town: Town, travel: List<List<Int>>, characters: List<Character
 
 pub fn make_world(edit rng: Rng) -> World {
   count = rng.between(2, 7)
+  world = make_empty_world(count, edit rng)
+  World { ..world, characters: List.filled_by(4, _ => make_character(count, edit rng)) }
+}
+
+fn make_empty_world(count: Int, edit rng: Rng) -> World {
   places = List.filled_by(count, id => make_place(id, edit rng))
   travel = List.filled_by(count, from => {
     List.filled_by(count, to => if from == to { 0 } else { make_minutes(edit rng) })
@@ -20,14 +25,57 @@ pub fn make_world(edit rng: Rng) -> World {
     panic("{e}")
   }
 
-  World { town, travel, characters: List.filled_by(4, _ => make_character(count, edit rng)) }
+  World { town, travel, characters: [] }
+}
+
+// Returns the world with a new town, a new cast, both or neither. A newcomer may take the name of
+// someone who left earlier.
+pub fn change_world(world: World, edit rng: Rng) -> World {
+  count = world.town.places.size
+  var changed = if rng.chance(0.5) {
+    make_empty_world(count + rng.below(2), edit rng)
+  } else {
+    copy world
+  }
+
+  changed.characters = copy world.characters
+  if rng.chance(0.4) { return changed }
+
+  changed.characters = []
+  for name in rng.sample(["Ada", "Bo", "Cy", "Di", "Ed"], 4) {
+    other = Character { ..make_character(changed.town.places.size, edit rng), name }
+    known = world.characters.first_where(person => person.name == name)
+    changed.characters.push(
+      if known is some(person) { blend(person, other, edit rng) } else { other }
+    )
+  }
+
+  changed
+}
+
+// Needs may be reordered, repeated, dropped or new.
+fn blend(person: Character, other: Character, edit rng: Rng) -> Character {
+  var mixed = copy person
+  if rng.chance(0.3) { mixed.home = other.home }
+  if rng.chance(0.5) {
+    mixed.needs = rng.sample(person.needs + person.needs + other.needs, 3)
+  }
+
+  if rng.chance(0.5) {
+    mixed.commitments = rng.sample(person.commitments + other.commitments, 3)
+  }
+
+  if rng.chance(0.3) { mixed.curiosity = other.curiosity }
+  if rng.chance(0.3) { mixed.patience = other.patience }
+  mixed
 }
 
 // A place's name is its position.
 pub fn id_of(name: Str) -> Int { name.to_int() else panic("a place's name is a number") }
 
-// Which minutes of the first `day_count` days these hours cover.
-pub fn calendar(hours: Hours, day_count: Int) -> List<Bool> {
+// Which minutes of the first `day_count` days these hours cover, leaving out any stretch that
+// begins before `bound_from`.
+pub fn calendar(hours: Hours, day_count: Int, bound_from: Int = -1440) -> List<Bool> {
   var covered = List.filled(day_count * 1440, false)
   for day in -1..day_count {
     begins = match hours.days {
@@ -35,7 +83,7 @@ pub fn calendar(hours: Hours, day_count: Int) -> List<Bool> {
       :once(date) => date == day
     }
 
-    if not begins { continue }
+    if not begins or day * 1440 + hours.from < bound_from { continue }
     for minute in day * 1440 + hours.from..day * 1440 + hours.from + 1440 {
       if 0 <= minute < covered.size { covered[minute] = true }
       if (minute + 1441) % 1440 == hours.until { break }
