@@ -253,3 +253,125 @@ test "a need goes on building up only if it's exactly as before" {
     twin.carry_on(1, edit rng, characters: hundred("D", Character { ..diner, needs: [food(2401)] }))
   expect slower.diaries.count(diary => goes_to(diary, 1)) > 25
 }
+
+fn with_commitments(person: Character, commitments: [(Str, Hours)]) -> Character {
+  Character {
+    ..person,
+    commitments: commitments.map(((place, hours)) => Commitment { place, hours }),
+  }
+}
+
+// Returns day 1's outline for someone whose commitments change after day 0, 20 minutes from a mill.
+fn recommitted(before: [(Str, Hours)], after: [(Str, Hours)]) -> List<(Int, Kind)> {
+  person = Character { name: "Bo", home: "Home" }
+  var run = run_of(mill_town(20), [with_commitments(person, before)]), rng = random.new(2)
+  outline(run.carry_on(1, edit rng, characters: [with_commitments(person, after)]).diaries[0])
+}
+
+test "a new commitment that began before the midnight is passed over, and can't clash" {
+  night = ("Mill", Hours.once(0, at(23, 59), at(7)))
+  expect recommitted([], [night, night]) == [(0, :stay(home, :at_home))]
+  expect recommitted([], [("Home", Hours.once(1, at(0), at(7)))])[0]
+    == (0, :stay(home, :commitment(0)))
+  expect recommitted([], [("Mill", Hours.once(1, at(0), at(7)))]) fails ChangeError.too_late(
+    "Bo",
+    0,
+    1440,
+  )
+}
+
+test "so is one that begins before the end of a commitment that's being finished, but no other" {
+  night = ("Mill", Hours.once(0, at(23), at(7)))
+  expect recommitted([night], [("Home", Hours.once(1, at(6, 59), at(12)))]) == [
+    (0, :stay(mill, :commitment(0))),
+    (at(7), :trip(mill, home)),
+    (at(7, 20), :stay(home, :at_home)),
+  ]
+  expect recommitted([night], [("Home", Hours.once(1, at(7), at(12)))]) fails ChangeError.too_late(
+    "Bo",
+    0,
+    1860,
+  )
+}
+
+test "what was passed over stays so when the run is next carried on" {
+  var run = run_of(mill_town(20), [bo(Hours.once(1, at(0, 10), at(0, 10)))]), rng = random.new(2)
+  _ = run.carry_on(1, edit rng, characters: [bo(Hours.once(2, at(0, 5), at(9)))])
+  expect outline(run.carry_on(1, edit rng).diaries[0]) == [
+    (1440, :stay(mill, :commitment(0))),
+    (1450, :trip(mill, home)),
+    (1470, :stay(home, :at_home)),
+  ]
+}
+
+test "a commitment that's dropped is kept only by someone who has left for it" {
+  expect recommitted([("Mill", Hours.once(1, at(0, 20), at(8)))], [])
+    == [(0, :stay(home, :at_home))]
+  expect recommitted([("Mill", Hours.once(1, at(0, 19), at(8)))], [])[1]
+    == (19, :stay(mill, :commitment(0)))
+  expect recommitted([("Mill", Hours.once(1, at(0), at(8)))], [])[0]
+    == (0, :stay(mill, :commitment(0)))
+  expect recommitted([("Home", Hours.once(1, at(0), at(8)))], []) == [(0, :stay(home, :at_home))]
+}
+
+test "the 20 minutes after a trip home come before a new commitment" {
+  evening = ("Mill", Hours.once(0, at(16), at(23, 35)))
+  expect recommitted([evening], [("Mill", Hours.once(1, at(0, 35), at(8)))])[1]
+    == (15, :trip(home, mill))
+  expect recommitted(
+    [evening],
+    [("Mill", Hours.once(1, at(0, 34), at(8)))],
+  ) fails ChangeError.too_late("Bo", 0, 1474)
+  expect recommitted(
+    [evening],
+    [("Home", Hours.once(1, at(0, 14), at(8)))],
+  ) fails ChangeError.too_late("Bo", 0, 1454)
+}
+
+test "waiting is reconsidered at the midnight" {
+  shifts = [("Mill", Hours.once(0, at(16), at(23, 50))), ("Mill", Hours.once(1, at(0, 30), at(8)))]
+  expect recommitted(shifts, []) == [(0, :trip(mill, home)), (20, :stay(home, :at_home))]
+}
+
+// Cy needs company, and these commitments keep her at a mill that's 10 minutes from a pub, which
+// opens at 00:30. Returns day 1's outline if the pub closes for good at the midnight before.
+fn after_the_pub_closes(patience: Int, shifts: [Hours]) -> List<(Int, Kind)> {
+  trips = [("Mill", "Pub", 10), ("Mill", "Home", 600), ("Home", "Pub", 600)]
+  opened = town_of(named(["Home", "Mill"]) + [the_pub([Hours.once(1, at(0, 30), at(2))])], trips)
+  closed = town_of(named(["Home", "Mill"]) + [the_pub([])], trips)
+  person = with_commitments(Character { ..cy, patience }, shifts.map(hours => ("Mill", hours)))
+  var run = run_of(opened, [person]), rng = random.new(2)
+  outline(run.carry_on(1, edit rng, closed).diaries[0])
+}
+
+test "someone who is staying on for an outing goes on it, though the place has closed" {
+  expect after_the_pub_closes(30, [Hours.once(0, at(0), at(23, 59))])[..3]
+    == [(0, :stay(mill, :staying_on)), (20, :trip(mill, 2)), (30, :stay(2, :outing(0)))]
+  expect after_the_pub_closes(30, [Hours.once(0, at(0), at(0))])[0] == (0, :trip(mill, home))
+}
+
+test "so does someone who is waiting, if the outing is within its patience at 23:59" {
+  shifts = [Hours.once(0, at(0), at(20)), Hours.once(1, at(3), at(8))]
+  expect after_the_pub_closes(21, shifts)[1] == (20, :trip(mill, 2))
+  expect after_the_pub_closes(20, shifts)[1] == (at(3), :stay(mill, :commitment(1)))
+}
+
+test "a newcomer is in a commitment that's under way, and so is someone who has come back" {
+  night_worker = bo(Hours.daily(at(22), at(6)))
+  var run = run_of(mill_town(20), [bo(Hours.daily(at(9), at(17)))]), rng = random.new(2)
+  expect run.carry_on(1, edit rng, characters: []).diaries.is_empty()
+  expect run.carry_on(1, edit rng, characters: [night_worker]).diaries[0].entries[0]
+    == Entry { start: 2 * 1440, end: 2 * 1440 + at(6), kind: :stay(mill, :commitment(0)) }
+}
+
+test "a newcomer lives as it would from day 0, by one of the caller's numbers" {
+  town = cafe_town([("Near", 5), ("Far", 20)])
+  people = hundred("N", Character { name: "", home: "Home", needs: [food(600)] })[..3]
+  var rng = random.new(2), same = random.new(2)
+  var run = run_of(town, people[..1], days: 7)
+  late = run.carry_on(3, edit rng, characters: [people[1], people[0], people[2]]).diaries
+  early = routines.grow(town, people[1..], 3, edit same).diaries
+  expect [late[0], late[2]].map(diary => outline(diary))
+    == early.map(diary => outline(diary).map(((start, kind)) => (start + 7 * 1440, kind)))
+  expect rng.next() == same.next()
+}
