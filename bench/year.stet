@@ -14,7 +14,11 @@ fn make_town(edit rng: Rng) -> Town {
     Place { name: "{i}", purposes: [purposes[i % 3]], open: [hours] }
   })
 
-  Town.new(places, (_, _) => rng.between(3, 30))
+  spots = Map.of(places, place => (place.name, (rng.below(20), rng.below(20))))
+  Town.new(places, (from, to) => {
+    ((x, y), (to_x, to_y)) = (spots[from.name], spots[to.name])
+    3 + (to_x - x).abs() + (to_y - y).abs()
+  })
 }
 
 fn commuter(name: Str, edit rng: Rng) -> Character {

@@ -78,6 +78,7 @@ pub spec fn position_of(cast: [Character], name: Str) -> Int? {
 
 // Returns the old position of a need that's exactly as before. Identical needs pair off in order.
 internal fn match_need(before: [Need], after: [Need], index: Size) -> Size? {
+  require index < after.size
   claim if result is some(i) {
     i < before.size
       and before[i] == after[index]
@@ -88,6 +89,9 @@ internal fn match_need(before: [Need], after: [Need], index: Size) -> Size? {
 
   var paired = after[..index].count(need => need == after[index])
   for i, need in before {
+    invariant paired >= 0
+      and paired + before[..i].count_of(after[index]) == after[..index].count_of(after[index])
+
     if need != after[index] { continue }
     if paired == 0 { return i }
     paired -= 1

@@ -106,9 +106,8 @@ internal spec fn goes_out_when_due(
 ) -> Bool {
   if step.activity is not (:at_home | :waiting) { return true }
   arrival = situation.now + situation.town.travel_time(situation.here, step.place)
-  least_stay = if step.activity is :at_home and step.place != situation.here { 20 } else { 1 }
   not must_go_out(character, story, situation, situation.here, situation.now)
-    and every minute in arrival + least_stay..step.until {
+    and every minute in arrival + least_stay(situation, step)..step.until {
       not must_go_out(character, story, situation, step.place, minute)
     }
 }
@@ -173,6 +172,18 @@ internal spec fn is_within_patience(needs: [Need], situation: Situation, step: S
   :outing(index) = step.activity else return false
   need = needs.get(index) else return false
   choosing.is_worth_waiting(need, situation.stay_start(step))
+}
+
+// Nobody plans to be at home or to wait in the diary's last minute or after it, beyond the least
+// that it has to.
+internal spec fn is_reconsidered_by(end: Int, situation: Situation, step: Step) -> Bool {
+  step.activity is not (:at_home | :waiting)
+    or step.until < end
+    or step.until <= situation.stay_start(step) + least_stay(situation, step)
+}
+
+spec fn least_stay(situation: Situation, step: Step) -> Int {
+  if step.activity is :at_home and step.place != situation.here { 20 } else { 1 }
 }
 
 // Nobody goes out for a need that was met too lately to be due.

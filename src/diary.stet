@@ -41,11 +41,7 @@ internal fn Diary.new(place: PlaceId, activity: Activity, until: Int, start: Int
 }
 
 // The first minute that the diary covers.
-pub fn Diary.start(self) -> Int {
-  claim result == @entries[0].start
-
-  @entries[0].start
-}
+pub fn Diary.start(self) -> Int { @entries[0].start }
 
 // The first minute that the diary doesn't cover.
 pub fn Diary.end(self) -> Int {
@@ -126,6 +122,7 @@ pub spec fn Diary.is_part_of(self, whole: Diary, start: Int, end: Int) -> Bool {
 internal fn Diary.onward(self, minute: Int) -> Diary {
   proved require @start() <= minute < @end()
   claim result.is_end_of(self, minute)
+  claim @outings() == @outings_before(result) + result.outings()
 
   proof is_in_order(self)
   Diary { entries: copy @entries[@entries.partition_point(entry => entry.end <= minute)..] }
@@ -133,6 +130,19 @@ internal fn Diary.onward(self, minute: Int) -> Diary {
 
 pub spec fn Diary.is_end_of(self, whole: Diary, minute: Int) -> Bool {
   @entries == whole.entries.last_items(@entries.size) and @start() <= minute < @entries[0].end
+}
+
+// Whether this is an earlier diary with more after it, which may lengthen its last stay.
+pub spec fn Diary.extends(self, earlier: Diary) -> Bool {
+  @entries.size >= earlier.entries.size and every i, entry in earlier.entries {
+    @entries[i].start == entry.start
+      and @entries[i].kind == entry.kind
+      and if i + 1 < earlier.entries.size or entry.kind is :stay(_, :outing(_)) {
+        @entries[i].end == entry.end
+      } else {
+        @entries[i].end >= entry.end
+      }
+  }
 }
 
 // Fills the time from the diary's end up to `until`. More of the same lengthens the last entry,
@@ -151,6 +161,12 @@ internal fn Diary.add(edit self, kind: Kind, until: Int) {
 // The place of each outing, in order.
 internal spec fn Diary.outings(self) -> [PlaceId] {
   @entries.flat_map(entry => outing_in(entry.kind))
+}
+
+// Those that come before an end of the diary.
+internal spec fn Diary.outings_before(self, rest: Diary) -> [PlaceId] {
+  @entries.first_items(max(@entries.size - rest.entries.size, 0))
+    .flat_map(entry => outing_in(entry.kind))
 }
 
 internal spec fn outing_in(kind: Kind) -> [PlaceId] {

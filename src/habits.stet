@@ -30,8 +30,19 @@ internal fn Habits.new(character: Character, now: Int, take rng: Rng) -> Habits 
 
 // Takes on the character's new needs and curiosity. Past visits still count.
 internal fn Habits.adapt(edit self, before: [Need], character: Character, now: Int) {
+  proved require @urges.size == before.size
+  claim @urges.size == character.needs.size
+  claim every index, urge in @urges {
+    (old self).hands_on(before, character.needs, index, now, urge)
+  }
+
   var urges = List<Urge>()
   for index, need in character.needs {
+    invariant urges.size == index
+    invariant every done, urge in urges {
+      (old self).hands_on(before, character.needs, done, now, urge)
+    }
+
     urges.push(match match_need(before, character.needs, index) {
       some(i) => @urges[i]
       none => Urge.at_start(now, need.interval, edit @rng)
@@ -277,6 +288,27 @@ internal fn Habits.record(edit self, character: Character, step: Step) {
     if is_met {
       @urges[index] = Urge.met_at(step.until, need.interval, edit @rng)
     }
+  }
+}
+
+// Whether a need has the urge of the one that it pairs off with, or else one that's partly built
+// up.
+internal spec fn Habits.hands_on(
+  self,
+  before: [Need],
+  after: [Need],
+  index: Int,
+  now: Int,
+  urge: Urge,
+) -> Bool {
+  need = after.get(index) else return false
+  place_in_line = after[..index].count_of(need)
+  if before.count_of(need) <= place_in_line {
+    return now - need.interval < urge.met <= now and urge.builds_over(need.interval)
+  }
+
+  any i, earlier in before {
+    earlier == need and before[..i].count_of(need) == place_in_line and @urges.get(i) == urge
   }
 }
 

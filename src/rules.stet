@@ -17,14 +17,39 @@ pub spec fn follows_rules(
 ) -> Bool {
   begins_with_stay(diary, start)
     and diary.end() == end
-    and stays_on_for_outings(town, diary)
+    and stays_on_for_outings(town, diary, start)
     and every entry in diary.entries {
       takes_travel_time(town, entry, end)
         and suits_need(town, character.needs, entry, end)
         and misses_no_commitment(town, character, entry, from_the_first)
         and is_labeled_truly(town, character, entry)
-        and heeds_next_commitment(town, character, entry, from_the_first)
+        and heeds_next_commitment(town, character, entry, entry.start, from_the_first)
     }
+}
+
+// Whether all that a character planned from `since` on keeps those rules, uncut. An entry that
+// begins after `end` was planned before it, so it heeds the commitment that was next then.
+pub spec fn plans_by_rules(
+  town: Town,
+  character: Character,
+  plan: Diary,
+  since: Int,
+  end: Int,
+  bound_from: Int,
+) -> Bool {
+  stays_on_for_outings(town, plan, since) and every entry in plan.entries {
+    if entry.end > since {
+      part = part_since(entry, since)
+      takes_travel_time(town, part, unending)
+        and suits_need(town, character.needs, part, unending)
+        and is_labeled_truly(town, character, part)
+        and heeds_next_commitment(town, character, part, min(part.start, end), bound_from)
+    }
+  }
+}
+
+pub spec fn part_since(entry: Entry, since: Int) -> Entry {
+  Entry { ..entry, start: max(entry.start, since) }
 }
 
 pub spec fn begins_with_stay(diary: Diary, start: Int) -> Bool {
@@ -84,11 +109,11 @@ pub spec fn is_labeled_truly(town: Town, character: Character, entry: Entry) -> 
   }
 }
 
-// Nobody stays on except to go straight to an outing, or after an outing in a place that has
-// closed.
-pub spec fn stays_on_for_outings(town: Town, diary: Diary) -> Bool {
+// From `since` on, nobody stays on except to go straight to an outing, or after an outing in a
+// place that has closed.
+pub spec fn stays_on_for_outings(town: Town, diary: Diary, since: Int) -> Bool {
   every i, entry in diary.entries {
-    if entry.kind is :stay(place, :staying_on) {
+    if entry.end > since and entry.kind is :stay(place, :staying_on) {
       is_outing_next(diary, i)
         and i > 0
         and if diary.entries[i - 1].kind is :stay(_, :outing(_)) {
@@ -107,16 +132,18 @@ pub spec fn is_outing_next(diary: Diary, i: Int) -> Bool {
 }
 
 // A whole outing leaves time for the trip to the next commitment, a wait is at that commitment's
-// place, and staying on isn't. The commitment may be any time after the diary's end.
+// place, and staying on isn't. The commitment is the next from `now`, and may be any time after the
+// diary's end.
 pub spec fn heeds_next_commitment(
   town: Town,
   character: Character,
   entry: Entry,
+  now: Int,
   bound_from: Int,
 ) -> Bool {
   every commitment in character.commitments {
     every minute: Int {
-      if is_next(character.commitments, commitment, entry.start, minute, bound_from) {
+      if is_next(character.commitments, commitment, now, minute, bound_from) {
         any there in 0..town.places.size {
           town.is_named(there, commitment.place)
             and heeds(town, character.needs, entry, there, minute)

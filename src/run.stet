@@ -1,11 +1,14 @@
 // A town and its people, kept so that their lives can be carried on.
 
 import random { Rng }
-import ./change { ChangeError, match_by_name, refuse_moved_places }
-import ./character { Character, CharacterError, Problem }
+import ./change {
+  ChangeError, has_no_namesakes, keeps_places, match_by_name, position_of, refuse_moved_places,
+}
+import ./character { Character, CharacterError, Problem, from_the_first }
 import ./diary { Diary }
 import ./hours { Period }
-import ./occupancy { Occupancy, tally }
+import ./occupancy { Occupancy, adds_up, is_peak, tally }
+import ./rules { follows_rules, has_all_it_needs, is_impossible }
 import ./town { Town }
 import ./traveler { DayCount, Traveler, begin }
 
@@ -20,6 +23,8 @@ pub type Run {
   pub readonly days: DayCount,
   travelers: List<Traveler>,
 }
+  claim @travelers.size == @characters.size
+  claim every i, traveler in @travelers { traveler.is_ready(@characters[i], @days * 1440) }
 
 // Returns what `grow` does, along with a run that can be carried on from there.
 pub fn Run.start(
@@ -28,9 +33,37 @@ pub fn Run.start(
   days: DayCount,
   edit rng: Rng,
 ) -> (Run, Routines) fails CharacterError uses nothing {
+  claim if succeeds {
+    identical(result.0.town, old town)
+      and result.0.characters == old characters
+      and result.0.days == days
+  }
+
+  claim if succeeds { result.0.is_summed_up_by(result.1) }
+  claim if succeeds {
+    every i, diary in result.1.diaries {
+      has_arrived(result.0.travelers[i], old town, (old characters)[i], diary, Period {
+        first: 0,
+        after: days,
+      })
+    }
+  }
+
+  claim if fails {
+    any person in old characters { is_impossible(old town, person, 0, from_the_first) }
+  }
+
+  claim terminates
+
   period = Period { first: 0, after: days }
   var travelers = List<Traveler>(), diaries = List<Diary>()
-  for person in characters {
+  for done, person in characters {
+    invariant travelers.size == done and diaries.size == done
+    invariant every i, traveler in travelers {
+      traveler.is_ready(characters[i], period.end())
+        and has_arrived(traveler, town, characters[i], diaries[i], period)
+    }
+
     (traveler, diary) = begin(town, person, period, random.new(rng.next())) catch problem {
       fail CharacterError { character: person.name, problem }
     }
@@ -54,6 +87,31 @@ pub fn Run.carry_on(
   take town: Town? = none,
   take characters: List<Character>? = none,
 ) -> Routines fails CharacterError | ChangeError uses nothing {
+  claim if fails { identical(self, old self) and identical(rng, old rng) }
+  claim if succeeds { @days == old @days + days and @is_summed_up_by(result) }
+  claim if succeeds {
+    identical(@town, old town else old @town)
+      and @characters == (old characters else old @characters)
+  }
+
+  claim if succeeds and @differs_from(old self) {
+    keeps_places(old @town, @town)
+      and has_no_namesakes(old @characters)
+      and has_no_namesakes(@characters)
+  }
+
+  claim if succeeds {
+    every diary in result.diaries {
+      diary.start() == old @days * 1440 and diary.end() == @days * 1440
+    }
+  }
+
+  claim if succeeds {
+    every i, diary in result.diaries { @follows_on(old self, i, diary) }
+  }
+
+  claim terminates
+
   period = Period { first: @days, after: @days + days }
   new_town = town else @town
   cast = characters else @characters
@@ -68,6 +126,20 @@ pub fn Run.carry_on(
 
   var seeds = copy rng, travelers = List<Traveler>(), diaries = List<Diary>()
   for i, person in cast {
+    invariant travelers.size == i and diaries.size == i
+    invariant every done, traveler in travelers {
+      traveler.is_ready(cast[done], period.end())
+        and @leads_to(
+          origins[done],
+          traveler,
+          new_town,
+          cast[done],
+          diaries[done],
+          period,
+          is_change,
+        )
+    }
+
     (traveler, diary) = match origins[i] {
       some(origin) => @resume(origin, new_town, person, period, is_change)
       none => begin(new_town, person, period, random.new(seeds.next()))
@@ -96,8 +168,91 @@ fn Run.resume(
   period: Period,
   is_change: Bool,
 ) -> (Traveler, Diary) {
+  proved require origin < @travelers.size and period.first == @days
+  proved require is_change or person == @characters[origin]
+  claim if succeeds { result.0.is_ready(person, period.end()) }
+  claim if succeeds {
+    has_resumed(@travelers[origin], result.0, town, person, result.1, period, is_change)
+  }
+
   var traveler = copy @travelers[origin]
   if is_change { traveler.adapt(@characters[origin], person, period.start()) }
   diary = traveler.carry_on(town, person, period)
   (traveler, diary)
+}
+
+// Whether there's a diary for each character, and each place's totals are the ones in those.
+spec fn Run.is_summed_up_by(self, routines: Routines) -> Bool {
+  routines.diaries.size == @characters.size
+    and routines.occupancy.size == @town.places.size
+    and every place, total in routines.occupancy {
+      adds_up(total, routines.diaries, place) and is_peak(total.peak, routines.diaries, place)
+    }
+}
+
+spec fn Run.differs_from(self, before: Run) -> Bool {
+  @town != before.town or @characters != before.characters
+}
+
+// Whether this is a true diary of the days since, for the character at this position.
+spec fn Run.follows_on(self, before: Run, i: Int, diary: Diary) -> Bool {
+  person = @characters.get(i) else return false
+  is_change = @differs_from(before)
+  origin = if is_change { position_of(before.characters, person.name) } else { some(i) }
+  before.days < @days
+    and before.leads_to(
+      origin,
+      @travelers[i],
+      @town,
+      person,
+      diary,
+      Period { first: before.days, after: @days },
+      is_change,
+    )
+}
+
+spec fn Run.leads_to(
+  self,
+  origin: Int?,
+  traveler: Traveler,
+  town: Town,
+  person: Character,
+  diary: Diary,
+  period: Period,
+  is_change: Bool,
+) -> Bool {
+  position = origin else return has_arrived(traveler, town, person, diary, period)
+  @travelers.get(position) is some(before)
+    and has_resumed(before, traveler, town, person, diary, period, is_change)
+}
+
+spec fn has_arrived(
+  traveler: Traveler,
+  town: Town,
+  person: Character,
+  diary: Diary,
+  period: Period,
+) -> Bool {
+  has_all_it_needs(town, person)
+    and follows_rules(town, person, diary, period.start(), period.end())
+    and traveler.has_begun(town, person, diary, period)
+}
+
+// Only a change lets anyone pass over a commitment.
+spec fn has_resumed(
+  before: Traveler,
+  after: Traveler,
+  town: Town,
+  person: Character,
+  diary: Diary,
+  period: Period,
+  is_change: Bool,
+) -> Bool {
+  has_all_it_needs(town, person)
+    and after.has_carried_on(before, town, person, diary, period)
+    and if is_change {
+      after.is_adapted_from(before, period.start())
+    } else {
+      after.is_bound_as(before)
+    }
 }

@@ -9,16 +9,18 @@ import ./agenda {
 import ./change { ChangeError }
 import ./character { Character, Need, Problem, from_the_first }
 import ./choices {
-  Story, follows_roll, goes_out_no_sooner, goes_out_when_due, is_within_patience, meets,
-  must_go_out, puts_off_choosing_rightly, waits_only_if_it_must, waits_when_it_can,
+  Story, follows_roll, goes_out_no_sooner, goes_out_when_due, is_reconsidered_by,
+  is_within_patience, meets, must_go_out, puts_off_choosing_rightly, waits_only_if_it_must,
+  waits_when_it_can,
 }
-import ./diary { Diary, Entry, is_in_order, outing_in }
+import ./diary { Diary, Entry, Kind, is_in_order, leads_to, outing_in }
 import ./habits { Habits }
 import ./hours { Day, Period }
 import ./repertoire { next_roll }
 import ./rules {
-  follows_rules, has_all_it_needs, heeds, heeds_next_commitment, is_impossible, is_labeled_truly,
-  stays_on_for_outings, suits_need, takes_travel_time, unending,
+  begins_with_stay, follows_rules, has_all_it_needs, heeds, heeds_next_commitment, is_impossible,
+  is_labeled_truly, misses_no_commitment, part_since, plans_by_rules, stays_on_for_outings,
+  suits_need, takes_travel_time, unending,
 }
 import ./situation { Situation, Step, first_step }
 import ./town { PlaceId, Town }
@@ -35,6 +37,10 @@ pub type Traveler {
   habits: Habits,
   // Since the latest change, it passes over the occurrences of commitments that begin before this.
   bound_from: Int = from_the_first,
+  // The whole entries that its latest diary and its plan were both taken from.
+  lived: ProofOnly<Diary>,
+  // The place of each outing before the plan's first entry.
+  earlier_outings: ProofOnly<List<PlaceId>> = proof_only([]),
 }
 
 // Begins a character's life, and returns its first diary.
@@ -44,6 +50,8 @@ pub fn begin(town: Town, character: Character, period: Period, take rng: Rng) ->
     follows_rules(town, character, result.1, period.start(), period.end())
   }
 
+  claim if succeeds { result.0.has_begun(town, character, result.1, period) }
+  claim if succeeds { result.0.is_ready(character, period.end()) }
   claim if succeeds { has_all_it_needs(town, character) }
   claim if fails {
     is_impossible(town, character, period.start(), from_the_first)
@@ -62,15 +70,31 @@ pub fn begin(town: Town, character: Character, period: Period, take rng: Rng) ->
 
   habits.record(character, step)
 
-  var traveler = Traveler { plan, step, habits }
+  var traveler = Traveler { lived: proof_only(plan), plan, step, habits }
   kept = if step.activity is :commitment(_) { 1 } else { 0 }
-  traveler.live(town, character, home, agenda, kept, period.end(), proof_only(story))
+  proof in_order(town, agenda, period.start())
+  traveler.live(town, character, home, agenda, kept, period, proof_only(story))
   diary = traveler.hand_over(period)
+  proof agenda_is_enough(
+    town,
+    character,
+    agenda,
+    period,
+    from_the_first,
+    period.start(),
+    traveler.lived,
+    diary,
+  )
+  proof trimming_keeps_rules(town, character, period, traveler.lived, diary)
   (traveler, diary)
 }
 
 // Readies the traveler for a change that comes at this midnight.
 internal fn Traveler.adapt(edit self, before: Character, after: Character, midnight: Int) {
+  proved require @is_ready(before, midnight)
+  claim @is_ready(after, midnight) and @is_adapted_from(old self, midnight)
+  claim identical(@plan, old @plan)
+
   @habits.adapt(before.needs, after, midnight)
   @bound_from = if @step.activity is :commitment(_) { @step.until } else { midnight }
 }
@@ -82,6 +106,17 @@ internal fn Traveler.carry_on(
   character: Character,
   period: Period,
 ) -> Diary {
+  proved require @is_ready(character, period.start())
+  claim if succeeds { @has_carried_on(old self, town, character, result, period) }
+  claim if succeeds {
+    @is_ready(character, period.end()) and @bound_from == old @bound_from
+  }
+
+  claim if succeeds { has_all_it_needs(town, character) }
+  claim if fails Problem(_) {
+    is_impossible(town, character, period.start(), old @bound_from)
+  }
+
   (home, agenda) = settle(town, character, period, @bound_from)
   kept = if agenda.get(0) is some(first) and @is_keeping(first) { 1 } else { 0 }
   if agenda.get(kept) is some(next)
@@ -89,9 +124,20 @@ internal fn Traveler.carry_on(
     fail ChangeError.too_late(character.name, next.commitment, next.start)
   }
 
-  spec story = Story { diary: @plan, since: @step.until, earlier_outings: [], urges: @habits.urges }
-  @live(town, character, home, agenda, kept, period.end(), proof_only(story))
-  @hand_over(period)
+  spec story = Story {
+    diary: @plan,
+    since: @step.until,
+    earlier_outings: @earlier_outings,
+    urges: @habits.urges,
+  }
+
+  proof in_order(town, agenda, period.start())
+  proof is_in_order(@plan)
+  @live(town, character, home, agenda, kept, period, proof_only(story))
+  diary = @hand_over(period)
+  proof agenda_is_enough(town, character, agenda, period, @bound_from, story.since, @lived, diary)
+  proof nobody_jumps_at_a_join(@lived, diary, period)
+  diary
 }
 
 // Returns the character's home and its appointments, unless its plans are impossible.
@@ -101,6 +147,13 @@ fn settle(
   period: Period,
   bound_from: Int,
 ) -> (PlaceId, List<Appointment>) {
+  claim if succeeds {
+    town.is_named(result.0, character.home) and has_all_it_needs(town, character)
+  }
+
+  claim if succeeds { is_agenda_for(town, character, result.1, period, bound_from) }
+  claim if fails { is_impossible(town, character, period.start(), bound_from) }
+
   home = town.find(character.home) else fail Problem.unknown_place(character.home)
   refuse_unserved(town, character.needs)
   (home, agenda_for(town, character.commitments, period, bound_from))
@@ -114,7 +167,8 @@ fn Traveler.is_keeping(self, appointment: Appointment) -> Bool {
     and appointment.end <= last.end
 }
 
-// Adds whole steps to the plan until it reaches `end`. It has kept the first appointments already.
+// Adds whole steps to the plan until it reaches the period's end. It has kept the first
+// appointments already.
 fn Traveler.live(
   edit self,
   town: Town,
@@ -122,13 +176,26 @@ fn Traveler.live(
   home: PlaceId,
   agenda: [Appointment],
   already_kept: Int,
-  end: Int,
+  period: Period,
   story: ProofOnly<Story>,
 ) {
+  proved require period.start() <= story.since <= @step.until
+  proved require town.is_named(home, character.home) and can_be_kept(town, agenda, period.start())
+  proved require every each in agenda { is_genuine(town, each, character.commitments, @bound_from) }
+  proved require @is_on_course(town, character, agenda, already_kept, period, story)
+  claim @is_sound(town, character, agenda, period, story.since) and @is_in_step(character, story)
+  claim @step.until >= period.end() and @plan.extends(old @plan)
+  claim @bound_from == old @bound_from and @earlier_outings == old @earlier_outings
+
+  end = period.end()
   var kept = already_kept
   while @step.until < end {
+    invariant @is_on_course(town, character, agenda, kept, period, story)
+    invariant @step.until >= story.since and @plan.extends(old @plan)
     decreases end - @step.until
 
+    proof in_order(town, agenda, period.start())
+    proof is_in_order(@plan)
     situation = Situation {
       town,
       home,
@@ -146,7 +213,16 @@ fn Traveler.live(
       situation,
       end,
     )
-    write_step(edit @plan, situation, @step)
+    spec last = @plan.last()
+    write_step(edit @plan, situation, @step, proof_only(story.since))
+    prove every entry in @plan.entries {
+      is_sound(town, character, agenda, entry, story.since, end)
+    } by {
+      step_is_sound(
+        character, agenda, kept, situation, @step, last, entry, period, story.since, @bound_from,
+      )
+    }
+
     @habits.record(character, @step)
     if @step.activity is :commitment(_) { kept += 1 }
   }
@@ -154,7 +230,15 @@ fn Traveler.live(
 
 // Returns the period's diary, and keeps only the entries that the next one may need.
 fn Traveler.hand_over(edit self, period: Period) -> Diary {
+  proved require @plan.start() <= period.start() and period.end() <= @plan.end()
+  claim @has_handed_over(result, period) and identical(@lived, old @plan)
+  claim @earlier_outings + @plan.outings() == old @earlier_outings + (old @plan).outings()
+  claim @plan.last() == (old @plan).last()
+  claim @step == old @step and identical(@habits, old @habits) and @bound_from == old @bound_from
+
   rest = @plan.onward(period.end() - 1)
+  @lived = proof_only(@plan)
+  @earlier_outings = proof_only(@earlier_outings + @plan.outings_before(rest))
   var diary = replace(edit @plan, rest)
   diary.trim(period.start(), period.end())
   diary
@@ -193,6 +277,7 @@ fn next_step(
   claim puts_off_choosing_rightly(character, so_far, situation, result)
   claim is_within_patience(character.needs, situation, result)
   claim if situation.is_on_time() { waits_only_if_it_must(situation, result) }
+  claim is_reconsidered_by(end, situation, result)
   claim identical(habits.urges, old habits.urges)
   claim habits.repertoire.is_of(
     character.curiosity,
@@ -227,15 +312,15 @@ fn next_step(
   Step { ..pause, until: min(habits.next_outing_time(needs, paused), latest) }
 }
 
-fn write_step(edit diary: Diary, situation: Situation, step: Step) {
+fn write_step(edit diary: Diary, situation: Situation, step: Step, since: ProofOnly<Int>) {
   proved require ends_with_stay(diary, situation.here, situation.now)
   proved require step.delay == 0 or (step.delay > 0 and step.activity is :outing(_))
   proved require situation.stay_start(step) < step.until
   proved require situation.may_stay_until(situation.now + step.delay)
   proved require situation.is_after_outing == (diary.last().kind is :stay(_, :outing(_)))
   proved require diary.last().kind is not :stay(_, :staying_on) and step.activity is not :staying_on
-  proved require stays_on_for_outings(situation.town, diary)
-  claim stays_on_for_outings(situation.town, diary)
+  proved require stays_on_for_outings(situation.town, diary, since)
+  claim stays_on_for_outings(situation.town, diary, since) and diary.extends(old diary)
   claim diary.end() == step.until and diary.last().kind == :stay(step.place, step.activity)
   claim diary.outings() == (old diary).outings() + outing_in(:stay(step.place, step.activity))
   claim every earlier in (old diary).entries {
@@ -245,7 +330,7 @@ fn write_step(edit diary: Diary, situation: Situation, step: Step) {
   }
 
   claim every entry in diary.entries {
-    (old diary).entries.has(entry) or records(entry, (old diary).last(), situation, step, unending)
+    (old diary).entries.has(entry) or records(entry, (old diary).last(), situation, step)
   }
 
   if step.delay > 0 {
@@ -257,4 +342,55 @@ fn write_step(edit diary: Diary, situation: Situation, step: Step) {
   }
 
   diary.add(:stay(step.place, step.activity), step.until)
+}
+
+// Whether a newcomer's first diary and its plan are parts of one life that keeps the rules.
+internal spec fn Traveler.has_begun(
+  self,
+  town: Town,
+  character: Character,
+  diary: Diary,
+  period: Period,
+) -> Bool {
+  @has_handed_over(diary, period)
+    and @bound_from == from_the_first
+    and plans_by_rules(town, character, @lived, period.start(), period.end(), from_the_first)
+}
+
+// Whether it finished its old plan and then kept the rules, and missed no commitment that binds it
+// at any time in the diary.
+internal spec fn Traveler.has_carried_on(
+  self,
+  before: Traveler,
+  town: Town,
+  character: Character,
+  diary: Diary,
+  period: Period,
+) -> Bool {
+  @has_handed_over(diary, period)
+    and @lived.extends(before.plan)
+    and (diary.entries[0].kind == before.last_kind()
+      or leads_to(before.last_kind(), diary.entries[0].kind))
+    and plans_by_rules(town, character, @lived, before.plan.end(), period.end(), @bound_from)
+    and every entry in diary.entries { misses_no_commitment(town, character, entry, @bound_from) }
+}
+
+spec fn Traveler.has_handed_over(self, diary: Diary, period: Period) -> Bool {
+  diary.is_part_of(@lived, period.start(), period.end())
+    and @plan.is_end_of(@lived, period.end() - 1)
+    and @last_kind() == diary.last().kind
+}
+
+// What it was doing in its diary's last minute.
+spec fn Traveler.last_kind(self) -> Kind { @plan.entries[0].kind }
+
+// Whether it passes over what began before the midnight, and what begins before the end of a
+// commitment that it's finishing.
+internal spec fn Traveler.is_adapted_from(self, before: Traveler, midnight: Int) -> Bool {
+  last = before.plan.last()
+  @bound_from == if last.kind is :stay(_, :commitment(_)) { last.end } else { midnight }
+}
+
+internal spec fn Traveler.is_bound_as(self, before: Traveler) -> Bool {
+  @bound_from == before.bound_from
 }

@@ -10,18 +10,75 @@ spec fn is_between(town: Town, agenda: [Appointment], kept: Int, step: Step) -> 
       or step.until + town.travel_time(step.place, agenda[kept].place) <= agenda[kept].start)
 }
 
+// Whether it can be carried on from this midnight, as this character.
+internal spec fn Traveler.is_ready(self, character: Character, midnight: Int) -> Bool {
+  @plan.start() < midnight <= @plan.entries[0].end
+    and midnight <= @step.until
+    and @ends_with_step()
+    and @habits.repertoire.is_of(character.curiosity, @earlier_outings + @plan.outings())
+    and @habits.urges.size == character.needs.size
+    and every index, urge in @habits.urges {
+      urge.met <= @step.until and urge.builds_over(character.needs[index].interval)
+    }
+}
+
+spec fn Traveler.ends_with_step(self) -> Bool {
+  @plan.end() == @step.until
+    and @plan.last().kind == :stay(@step.place, @step.activity)
+    and @step.activity is not :staying_on
+}
+
+spec fn Traveler.is_on_course(
+  self,
+  town: Town,
+  character: Character,
+  agenda: [Appointment],
+  kept: Int,
+  period: Period,
+  story: Story,
+) -> Bool {
+  is_between(town, agenda, kept, @step)
+    and @is_sound(town, character, agenda, period, story.since)
+    and @is_in_step(character, story)
+}
+
+spec fn Traveler.is_sound(
+  self,
+  town: Town,
+  character: Character,
+  agenda: [Appointment],
+  period: Period,
+  since: Int,
+) -> Bool {
+  stays_on_for_outings(town, @plan, since) and every entry in @plan.entries {
+    is_sound(town, character, agenda, entry, since, period.end())
+  }
+}
+
+// Whether its habits take account of all of its plan.
+spec fn Traveler.is_in_step(self, character: Character, story: Story) -> Bool {
+  @ends_with_step()
+    and @habits.repertoire.is_of(character.curiosity, story.earlier_outings + @plan.outings())
+    and are_up_to_date(@habits.urges, character, Story { ..story, diary: @plan })
+    and every urge in @habits.urges { urge.met <= @step.until }
+}
+
 spec fn is_sound(
   town: Town,
   character: Character,
   agenda: [Appointment],
   entry: Entry,
+  since: Int,
   end: Int,
 ) -> Bool {
-  takes_travel_time(town, entry, end)
-    and suits_need(town, character.needs, entry, end)
-    and is_labeled_truly(town, character, entry)
-    and keeps_to(agenda, entry)
-    and heeds_next_appointment(town, character.needs, agenda, entry)
+  part = part_since(entry, since)
+  keeps_to(agenda, entry)
+    and if entry.end > since {
+      takes_travel_time(town, part, unending)
+        and suits_need(town, character.needs, part, unending)
+        and is_labeled_truly(town, character, part)
+        and heeds_next_appointment(town, character.needs, agenda, part, min(part.start, end))
+    }
 }
 
 spec fn heeds_next_appointment(
@@ -29,9 +86,10 @@ spec fn heeds_next_appointment(
   needs: [Need],
   agenda: [Appointment],
   entry: Entry,
+  now: Int,
 ) -> Bool {
   every i, each in agenda {
-    if entry.start < each.end and (i == 0 or agenda[i - 1].end <= entry.start) {
+    if now < each.end and (i == 0 or agenda[i - 1].end <= now) {
       heeds(town, needs, entry, each.place, each.start)
     }
   }
@@ -54,11 +112,11 @@ spec fn ends_with_stay(diary: Diary, place: PlaceId, now: Int) -> Bool {
 }
 
 // Whether an entry is the step's delay, its trip or its stay.
-spec fn records(entry: Entry, last: Entry, situation: Situation, step: Step, end: Int) -> Bool {
+spec fn records(entry: Entry, last: Entry, situation: Situation, step: Step) -> Bool {
   leaving = situation.now + step.delay
   arrival = situation.stay_start(step)
   if entry.kind == :trip(situation.here, step.place) {
-    return entry.start == leaving and entry.end == min(arrival, end)
+    return entry.start == leaving and entry.end == arrival
   }
 
   :stay(place, activity) = entry.kind else return false
@@ -66,12 +124,10 @@ spec fn records(entry: Entry, last: Entry, situation: Situation, step: Step, end
     return place == situation.here
       and (activity is :at_home) == (place == situation.home)
       and (activity is :staying_on) != situation.is_at_home_or_early()
-      and runs(entry, last, situation.now, min(leaving, end))
+      and runs(entry, last, situation.now, leaving)
   }
 
-  place == step.place
-    and activity == step.activity
-    and runs(entry, last, arrival, min(step.until, end))
+  place == step.place and activity == step.activity and runs(entry, last, arrival, step.until)
 }
 
 // Whether an entry is for just these minutes, or is the last entry lengthened by them.
@@ -91,47 +147,139 @@ proof fn step_is_sound(
   step: Step,
   last: Entry,
   entry: Entry,
-  end: Int,
+  period: Period,
+  since: Int,
+  bound_from: Int,
 ) {
-  require can_be_kept(situation.town, agenda, 0), 0 <= kept <= agenda.size
+  require can_be_kept(situation.town, agenda, period.start()), 0 <= kept <= agenda.size
   require kept == 0 or agenda[kept - 1].end <= situation.now
   require situation.next == agenda.get(kept),
     situation.is_on_time(),
     situation.allows(character.needs, step)
   require situation.town.is_named(situation.home, character.home)
   require every each in agenda {
-    is_genuine(situation.town, each, character.commitments, from_the_first)
+    is_genuine(situation.town, each, character.commitments, bound_from)
   }
 
-  require is_sound(situation.town, character, agenda, last, end), last.end == situation.now
-  claim if records(entry, last, situation, step, end) {
-    is_sound(situation.town, character, agenda, entry, end)
+  require is_sound(situation.town, character, agenda, last, since, period.end())
+  require last.start < last.end, last.end == situation.now, since <= situation.now < period.end()
+  claim if records(entry, last, situation, step) {
+    is_sound(situation.town, character, agenda, entry, since, period.end())
   }
 
-  in_order(situation.town, agenda, 0)
+  in_order(situation.town, agenda, period.start())
+}
+
+// What's sound by the agenda keeps the rules on commitments.
+proof fn agenda_is_enough(
+  town: Town,
+  character: Character,
+  agenda: [Appointment],
+  period: Period,
+  bound_from: Int,
+  since: Int,
+  whole: Diary,
+  diary: Diary,
+) {
+  require is_agenda_for(town, character, agenda, period, bound_from)
+  require since >= period.start(), diary.is_part_of(whole, period.start(), period.end())
+  require stays_on_for_outings(town, whole, since)
+  require every entry in whole.entries {
+    is_sound(town, character, agenda, entry, since, period.end())
+  }
+
+  claim plans_by_rules(town, character, whole, since, period.end(), bound_from)
+  claim every entry in diary.entries { misses_no_commitment(town, character, entry, bound_from) }
+
+  prove every entry in whole.entries {
+    if entry.end > since {
+      heeds_next_commitment(
+        town,
+        character,
+        part_since(entry, since),
+        min(max(entry.start, since), period.end()),
+        bound_from,
+      )
+    }
+  } by {
+    next_appointment_is_enough(
+      town,
+      character,
+      agenda,
+      period,
+      bound_from,
+      part_since(entry, since),
+      min(max(entry.start, since), period.end()),
+    )
+  }
+}
+
+spec fn is_agenda_for(
+  town: Town,
+  character: Character,
+  agenda: [Appointment],
+  period: Period,
+  bound_from: Int,
+) -> Bool {
+  is_complete(town, agenda, character.commitments, period.start(), period.end(), bound_from)
+    and reaches_next(town, agenda, character.commitments, period.end(), bound_from)
+    and can_be_kept(town, agenda, period.start())
+    and every each in agenda { is_genuine(town, each, character.commitments, bound_from) }
 }
 
 proof fn next_appointment_is_enough(
   town: Town,
   character: Character,
   agenda: [Appointment],
-  days: Day,
+  period: Period,
+  bound_from: Int,
   entry: Entry,
+  now: Int,
 ) {
-  require is_complete(town, agenda, character.commitments, 0, days * 1440, from_the_first)
-  require reaches_next(town, agenda, character.commitments, days * 1440, from_the_first)
-  require can_be_kept(town, agenda, 0),
-    every each in agenda {
-      is_genuine(town, each, character.commitments, from_the_first)
-    }
-
-  require heeds_next_appointment(town, character.needs, agenda, entry)
-  require 0 <= entry.start < days * 1440
-  claim heeds_next_commitment(town, character, entry, from_the_first)
+  require is_agenda_for(town, character, agenda, period, bound_from)
+  require period.start() <= now <= period.end()
+  claim if heeds_next_appointment(town, character.needs, agenda, entry, now) {
+    heeds_next_commitment(town, character, entry, now, bound_from)
+  }
 
   // An earlier appointment that wasn't over would have a minute before the next commitment's first.
   prove every i in 1..agenda.size {
-    character.commitments[agenda[i - 1].commitment].hours.covers(agenda[i - 1].end - 1)
+    character.commitments[agenda[i - 1].commitment].binds(agenda[i - 1].end - 1, bound_from)
+  }
+}
+
+// A diary begins with the entry that has the minute before it, or with the next.
+proof fn nobody_jumps_at_a_join(whole: Diary, diary: Diary, period: Period) {
+  require whole.start() < period.start() <= whole.entries[0].end
+  require diary.is_part_of(whole, period.start(), period.end())
+  claim diary.entries[0].kind == whole.entries[0].kind
+    or leads_to(whole.entries[0].kind, diary.entries[0].kind)
+
+  is_in_order(whole)
+}
+
+// A first diary is its whole entries, with the last cut short.
+proof fn trimming_keeps_rules(
+  town: Town,
+  character: Character,
+  period: Period,
+  whole: Diary,
+  diary: Diary,
+) {
+  require begins_with_stay(whole, period.start()),
+    diary.is_part_of(whole, period.start(), period.end())
+  require plans_by_rules(town, character, whole, period.start(), period.end(), from_the_first)
+  require every entry in diary.entries {
+    misses_no_commitment(town, character, entry, from_the_first)
+  }
+
+  claim follows_rules(town, character, diary, period.start(), period.end())
+
+  is_in_order(whole)
+  is_in_order(diary)
+  prove every i, entry in diary.entries {
+    i < whole.entries.size
+      and entry == Entry { ..whole.entries[i], end: min(whole.entries[i].end, period.end()) }
   }
 }
 
