@@ -124,7 +124,6 @@ internal fn Diary.onward(self, minute: Int) -> Diary {
   claim result.is_end_of(self, minute)
   claim @outings() == @outings_before(result) + result.outings()
 
-  proof is_in_order(self)
   Diary { entries: copy @entries[@entries.partition_point(entry => entry.end <= minute)..] }
 }
 

@@ -38,7 +38,6 @@ internal fn Habits.adapt(edit self, before: [Need], character: Character, now: I
 
   var urges = List<Urge>()
   for index, need in character.needs {
-    invariant urges.size == index
     invariant every done, urge in urges {
       (old self).hands_on(before, character.needs, done, now, urge)
     }

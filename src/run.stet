@@ -59,10 +59,6 @@ pub fn Run.start(
   var travelers = List<Traveler>(), diaries = List<Diary>()
   for done, person in characters {
     invariant travelers.size == done and diaries.size == done
-    invariant every i, traveler in travelers {
-      traveler.is_ready(characters[i], period.end())
-        and has_arrived(traveler, town, characters[i], diaries[i], period)
-    }
 
     (traveler, diary) = begin(town, person, period, random.new(rng.next())) catch problem {
       fail CharacterError { character: person.name, problem }

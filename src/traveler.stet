@@ -194,7 +194,6 @@ fn Traveler.live(
     invariant @step.until >= story.since and @plan.extends(old @plan)
     decreases end - @step.until
 
-    proof in_order(town, agenda, period.start())
     proof is_in_order(@plan)
     situation = Situation {
       town,

@@ -254,8 +254,6 @@ proof fn nobody_jumps_at_a_join(whole: Diary, diary: Diary, period: Period) {
   require diary.is_part_of(whole, period.start(), period.end())
   claim diary.entries[0].kind == whole.entries[0].kind
     or leads_to(whole.entries[0].kind, diary.entries[0].kind)
-
-  is_in_order(whole)
 }
 
 // A first diary is its whole entries, with the last cut short.
