@@ -1,5 +1,5 @@
 # routines
-Grows daily itineraries for made-up people, for transit demos and town games. You supply places, travel times, characters and a random generator. As its needs build up, each character revisits a favorite or tries somewhere new, and explores less as it gets to know the town. You get an unbroken diary for each character, and occupancy totals for each place.
+Grows daily itineraries for made-up people, for transit demos and town games. You supply places, travel times, characters and a random generator. As its needs build up, each character revisits a favorite or tries somewhere new, and explores less as it gets to know the town. You get an unbroken diary for each character, and occupancy totals for each place. A game can carry them on from day to day, in a town that changes.
 
 Add it to a Stet project with `stet add PATH_TO_THIS_FOLDER town/routines`.
 
@@ -75,11 +75,35 @@ Making a town fails with a `TownError` for a repeated name, a road to an unknown
 
 | Name | What it is |
 |-|-|
-| `diary.entries` | Each has a `start`, an `end` that it doesn't include, and a `kind`, which is `:stay(place, activity)` or `:trip(from, to)`. The last is cut short where the diary ends. |
+| `diary.entries` | Each has a `start`, an `end` that it doesn't include, and a `kind`, which is `:stay(place, activity)` or `:trip(from, to)`. The first and last are trimmed to the diary's `start()` and `end()`. |
 | An activity | `:at_home`, `:outing(need)`, `:commitment(index)`, `:waiting` at the next commitment's place, or `:staying_on` anywhere else until it's time to leave for an outing. The numbers are positions in the character's lists. |
 | `diary.at(minute)` | The entry that a minute belongs to. |
 | `diary.day(n)` | One day's entries, trimmed at both midnights. |
 | `Occupancy` | The `minutes` that people spent there, those `minutes_by_hour` of the day, the number of `visits`, and the `peak` number there at once. Every kind of stay counts. |
+
+## Carrying a run on
+`Run.start` takes what `grow` does, and also returns a run. Each `carry_on` then returns the diaries and occupancy of just the new days.
+
+```stet
+var (run, first_day) = routines.Run.start(town, [ada], 1, edit rng)
+second_day = run.carry_on(1, edit rng)
+
+bo = Character { ..ada, name: "Bo" }
+roads_to_cafe = roads + [Road { from: "Mill", to: "Cafe", minutes: 3 }]
+bigger = Town.with_roads(places + [Place { name: "Cafe", purposes: ["food"] }], roads_to_cafe)
+next_week = run.carry_on(7, edit rng, town: bigger, characters: [bo, ada])
+```
+
+Minutes and days are still numbered from day 0, also in `diary.at` and `diary.day`. An entry that passes the join is trimmed on both sides, so a diary may begin with a trip, and a stay that's under way is a visit on both sides. However a run is cut up, its diaries are those of one unbroken run. `run.town`, `run.characters` and `run.days` say where it has got to.
+
+A new `town`, new `characters` or both come in at the midnight of the join.
+- The town has to have the old places' names in the same order, and any new places after them. Hours, purposes and travel times may all differ.
+- Characters are matched by name, and diaries come in the new order. One who is left out is forgotten. A newcomer begins as it would on day 0, and takes one number from `rng`.
+- Past visits still count, even to places that have closed. A need that's exactly as before goes on building up, wherever it's listed, and identical needs pair off in order. Any other need starts partly built up.
+- Everyone first finishes what it has set about, as planned in the old town: a commitment or outing that it's at, a trip and the stay that it leads to, or an outing that it's staying put for. **Those entries keep their old need and commitment numbers,** which may not be in the new lists. Other time at home or waiting is reconsidered at the midnight, or after the 20 minutes or one minute that follow a trip.
+- A continuing character passes over any occurrence of a commitment that began before the midnight, or that begins before the end of a commitment that it's finishing. All the others bind it.
+
+`carry_on` fails with a `CharacterError` as `grow` does, except that what's past or passed over can't clash. A change fails with a `ChangeError` for a `:moved_place`, a `:repeated_name` in the old or new cast, or someone who would be `:too_late` for a commitment after finishing what it has set about. A refusal leaves the run and `rng` as they were.
 
 ## How a character decides
 1. It leaves for its next commitment at the last minute, if it isn't there already or waiting to leave for an outing.
@@ -89,12 +113,12 @@ Making a town fails with a `TownError` for a repeated name, a road to an unknown
 5. If it's away from home with no outing to leave for, but could leave within its `patience` for a need that it's ready to act on, it stays where it is. It chooses at the first minute that any outing fits. After an outing, this too needs the place to stay open.
 6. With nothing to do, it goes home. If there's no time for that, it goes and waits at its next commitment.
 
-Time grows with the number of outings times the places that could serve each. A year of 1,000 characters took 3 seconds with 100 places and 26 with 1,000, in 420 MB. A town takes 4 bytes for each pair of places.
+Time grows with the number of outings times the places that could serve each. A year of 1,000 characters took 3 seconds with 100 places and 26 with 1,000, in 420 MB. A town takes 4 bytes for each pair of places. Carried on a day at a time, such a year with 100 places took 7 ms for day 28 and for day 364, in 10 MB (bench/year.stet).
 
 ## What's proved
 These hold for any town, characters and random numbers, in every call that doesn't panic.
 
-**Diaries** (src/rules.stet and src/diary.stet)
+**Diaries** (src/rules.stet and src/diary.stet). This is about a character's first diary, and the next part is about later ones.
 - Every minute of a diary belongs to exactly one stay or trip. `diary.at` finds it, and `diary.day` gives that day's entries, trimmed and in order.
 - Each trip starts where the last stay ended, and the next stay is where it leads. It takes the town's travel time, unless the diary ends first.
 - In every minute of a commitment, the character is at that commitment's place.
@@ -103,14 +127,22 @@ These hold for any town, characters and random numbers, in every call that doesn
 - Staying on leads straight to an outing, or to the trip to one, unless the diary ends first. If it follows an outing, the place is open throughout.
 - `grow` never loops forever. It fails only if some character has an unknown place, a need that no place serves, or two commitments that really clash. It always fails for an unknown home or a need that no place serves.
 
-**Choices** (src/choices.stet). These are proved of each step as it's chosen, given the diary so far, and not stated of the finished diary.
-- Nobody chooses to go home or wait, or stays there, when a need is overdue and an outing for it fits. A need is overdue five quarters of its interval after it was last met, or after minute 0, and for someone who is out, after two thirds of that. The exceptions are a diary's first minute, the 20 minutes after a trip home, the minute after a trip to wait, and the wait for an outing that's already chosen.
+**Carrying on** (src/run.stet and src/traveler.stet). These are proved of each call, given what the one before it left.
+- Each diary covers just the new days, with no gap, and begins with what its character was last doing or with what may come straight after that. So nobody teleports or loses a minute at a join.
+- A character first finishes the entries that it had planned past the join. Whatever it plans after those keeps the rules above for that call's town and character, even where it runs past the diary's end.
+- In every minute of a commitment that binds it, a character is at that commitment's place. Only a change makes it pass one over, and only by the rule above.
+- At a change, each character is matched by its name, and a newcomer's diary keeps the rules of a first one. A change is never accepted with a moved place or a repeated name.
+- A refusal leaves the run and the generator as they were, and `carry_on` never loops forever. That it refuses only when it should is only tested.
+
+**Choices** (src/choices.stet). These are proved of each step as it's chosen, given the character's life so far, and not stated of the finished diary.
+- Nobody chooses to go home or wait, or stays there, when a need is overdue and an outing for it fits. A need is overdue five quarters of its interval after it was last met, or at most that long after it first had the need, and for someone who is out, after two thirds of that. The exceptions are a character's first minute, what it's finishing after a change, the 20 minutes after a trip home, the minute after a trip to wait, and the wait for an outing that's already chosen.
 - After that wait, the outing begins no more than the character's patience after the soonest one for that need that it could have left for when it chose.
 - Nobody who is out chooses to go home or to wait for a commitment, when step 5 above would have it stay for an overdue need.
 - Someone who stays put to choose later is away from home, and could leave within its patience for a need that was met at least half its interval ago, if at all. It chooses within its patience, and no later than an outing fits for an overdue need.
 - Apart from those waits for an outing, and the minute after a trip to wait, nobody waits while there's time for 20 minutes at home.
+- No time at home or waiting is planned past a diary's end, apart from the 20 minutes or one minute after a trip, and those waits for an outing.
 - Nobody goes out again for a need in under three quarters of its interval, or in under half of it if already out.
-- If both new and known places will do, a character explores just when its roll is in the lowest `curiosity / (curiosity + places known)` of the range. That's its own curiosity, and the different places that its diary has outings to. So knowing more never makes exploring easier. The places that will do include those of step 3 above, if the wait from the minute of choosing is at most 24 hours. That the rolls are evenly spread is only tested.
+- If both new and known places will do, a character explores just when its roll is in the lowest `curiosity / (curiosity + places known)` of the range. That's its own curiosity, and the different places that it has had outings to, before any change too. So knowing more never makes exploring easier. The places that will do include those of step 3 above, if the wait from the minute of choosing is at most 24 hours. That the rolls are evenly spread is only tested.
 
 **Occupancy** (src/occupancy.stet)
 - A place's `minutes`, `minutes_by_hour`, `visits` and `peak` are the ones in the diaries, and `minutes_by_hour` adds up to `minutes`.
@@ -122,7 +154,11 @@ These hold for any town, characters and random numbers, in every call that doesn
 - `daily`, `weekdays`, `weekends`, `weekly` and `once` fall on the days that they say, with day 0 a Monday.
 
 ## What's only tested
-In 300 made-up worlds, every minute of every diary is compared with a plain model of a character (tests/model.tests). In 150, the rules are also checked directly (tests/rules.tests). Crowds of identical people show the odds (tests/crowds.tests), and what a minute of patience changes (tests/patience.tests).
+In 300 made-up worlds, every minute of every diary is compared with a plain model of a character (tests/model.tests). In 150, the rules are also checked directly (tests/rules.tests). Crowds of identical people show the odds (tests/crowds.tests), and what a minute of patience changes (tests/patience.tests). In 600 worlds that keep changing, every minute and every refusal is compared with the model (tests/changing_worlds.tests).
+- That a run gives the same diaries however it's cut up, or given the same town and cast again, and that they're `grow`'s.
+- That needs go on building up across a join or a change. The claims on choices take how they stood at the join as given. Pairing old needs with new is proved only of the function that does it.
+- When carrying on is refused, what the failure names, and the number that a newcomer takes.
+- That carrying on gets neither slower nor larger over a year (test/year.py).
 - Which new or known place is chosen: the pull of nearness and of past visits.
 - Which need is the most pressing, and just when a need falls due between the limits above.
 - That someone who is out stays put for a need that it's ready to act on, but that isn't yet overdue.
