@@ -89,8 +89,9 @@ var (run, first_day) = routines.Run.start(town, [ada], 1, edit rng)
 second_day = run.carry_on(1, edit rng)
 
 bo = Character { ..ada, name: "Bo" }
-roads_to_cafe = roads + [Road { from: "Mill", to: "Cafe", minutes: 3 }]
-bigger = Town.with_roads(places + [Place { name: "Cafe", purposes: ["food"] }], roads_to_cafe)
+cafe = Place { name: "Cafe", purposes: ["food"] }
+lane = Road { from: "Mill", to: "Cafe", minutes: 3 }
+bigger = Town.with_roads(town.places + [cafe], roads[..] + [lane])
 next_week = run.carry_on(7, edit rng, town: bigger, characters: [bo, ada])
 ```
 
@@ -129,7 +130,7 @@ These hold for any town, characters and random numbers, in every call that doesn
 
 **Carrying on** (src/run.stet and src/traveler.stet). These are proved of each call, given what the one before it left.
 - Each diary covers just the new days, with no gap, and begins with what its character was last doing or with what may come straight after that. So nobody teleports or loses a minute at a join.
-- A character first finishes the entries that it had planned past the join. Whatever it plans after those keeps the rules above for that call's town and character, even where it runs past the diary's end.
+- A character first finishes the entries that it had planned past the join. Whatever it plans after those keeps the rules above on trips, outings and kinds of stay, for that call's town and character, even where it runs past the diary's end.
 - In every minute of a commitment that binds it, a character is at that commitment's place. Only a change makes it pass one over, and only by the rule above.
 - At a change, each character is matched by its name, and a newcomer's diary keeps the rules of a first one. A change is never accepted with a moved place or a repeated name.
 - A refusal leaves the run and the generator as they were, and `carry_on` never loops forever. That it refuses only when it should is only tested.
