@@ -1,14 +1,11 @@
 # Notes
 
 ## Open questions
-These were decided here. The owner may want them otherwise.
-- **Does a repeated name rule out a change of town alone?** Here it does, since the ticket refuses any change then, though nobody has to be matched by name. A cast with repeated names can still be carried on unchanged, or given the same town and cast again.
-- **Does a change alter the rest after a trip home?** Here it doesn't. If the 20 minutes pass the midnight, a new commitment that begins in them is refused, even one at that home. If an old commitment there was to cut them short, they still end then, even if it's gone.
-- **Does a stay that's being finished meet a need that's new or altered?** Here it doesn't, even if the purpose is the same. It meets only the needs that are exactly as before, so someone may eat twice running.
+None.
 
 ## What must always hold
 1. Every minute of a diary belongs to exactly one stay or trip, and a run's next diary begins where its last one ended.
-2. Nobody teleports: a trip starts where the last stay ended, takes its travel time, and leads to the next stay. That holds across a join or a change too.
+2. Nobody teleports: a trip starts where the last stay ended, takes the town's time at the character's pace, and leads to the next stay. That holds across a join or a change too.
 3. Nobody misses a minute of a commitment that binds it, whatever it has waited for.
 4. An outing is to a place that serves the need, and that is open for the whole stay. It leaves time to reach the next commitment, even one after the diary's end.
 5. The more places a character knows, the less likely it is to try a new one.
@@ -22,6 +19,8 @@ These were decided here. The owner may want them otherwise.
 13. After a change, everyone first finishes what it has set about. Each entry keeps these rules for the town and character that it was planned under.
 14. A refusal leaves a run as it was.
 15. The time and memory that carrying on takes don't grow with the days already lived, except as people know more places.
+16. One character's pace changes nobody else's diary, and a pace of 100 changes nothing.
+17. A cast with many different paces takes about the time and memory, for each entry, of a cast with one.
 
 ## Other rules that a user would notice
 - A character's first diary begins at home. If the first commitment is under way, or can't be reached from home after a minute there, it begins at that commitment's place.
@@ -34,7 +33,9 @@ These were decided here. The owner may want them otherwise.
 - A character who is at home, waiting or staying on chooses at the first minute that any outing fits. It leaves at the first minute that the chosen one does, which may mean arriving just as the place opens, and doesn't think again in between. It never waits over 24 hours for an outing that it has chosen.
 - A character's two waits don't share a limit. It stays on for up to its patience until some outing fits, and its patience and the 24 hours are then measured afresh from the minute that it chooses.
 - A character may wait for an outing past the last minute for the direct trip to its next commitment, if it will be on time by way of the outing.
-- A new place's chance goes as 1 / (minutes away + 5)².
+- A trip takes the character's pace, as a percentage, of the town's time for the whole route, rounded up to a minute. No other length of time is scaled.
+- Whether there's time for a trip always goes by the character's own minutes. So commitments that are fine at one pace may clash at a slower one.
+- A new place's chance goes as 1 / (minutes away + 5)². The minutes away are the character's own, and the 5 is the same at any pace.
 - Only outings make a place known, and the places known for every purpose count together.
 - If the places that will do are all new, even a character with no curiosity explores.
 - Nobody goes home for less than 20 minutes, unless the next commitment is there.
@@ -47,13 +48,17 @@ These were decided here. The owner may want them otherwise.
 - Commitments are read to a week past the diary's end, or if none begins in that week, through the day of the next one. A clash in that time is refused too, and a later one isn't seen. So more days can get a run refused, but can't change what had happened.
 - A refused `grow` or `start` has still taken a random number for each character up to the one at fault, so a retry needs a fresh generator to repeat a seed. A refused `carry_on` takes none.
 - Giving a run a town and cast that equal its own is no change.
+- A repeated name rules out any change, even one of town alone. Such a cast can still be carried on unchanged, or given the same town and cast again.
 - What a character has set about is what it had decided by 23:59. So a trip or a commitment that would begin at the midnight itself is reconsidered, unless it's for an outing that the character was staying put for, or ends a trip.
 - Someone who is waiting for a commitment at 23:59, and could leave within its patience for a need that it's ready to act on, is staying put for that outing.
-- Being on time after a change means by the direct trip, in the new town, from where the character finishes.
+- A trip that a character has set about keeps its old pace, even if it's still staying put for that outing at the midnight.
+- A change doesn't alter the rest after a trip home. If the 20 minutes pass the midnight, a new commitment that begins in them is refused, even one at that home. If an old commitment there was to cut them short, they still end then, even if it's gone.
+- A stay that's being finished meets only the needs that are exactly as before, and no new or altered one with the same purpose. So someone may eat twice running.
+- Being on time after a change means by the direct trip, in the new town and at the new pace, from where the character finishes.
 - A newcomer is bound by a commitment that's under way at its midnight. Someone who was left out and comes back is a newcomer.
 - A new or altered need is partly built up at the midnight of the change, by the character's own random numbers.
 - After a change, time at an old home, or where a commitment used to be, is time away from home. A character may stay on there for an outing, whatever the place's hours.
 - A commitment that's being finished and a new one that follows it at once are one entry, if they have the same place and number.
 - Characters don't affect each other, and places never fill up.
 - Names and purposes have to match exactly.
-- A length of time, a day's number and a curiosity are below 2^32.
+- A length of time that the caller gives, a day's number and a curiosity are below 2^32. A slow character's trip may take longer than that.
