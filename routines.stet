@@ -36,6 +36,7 @@ pub type CharacterError = character.CharacterError
 pub type Commitment = character.Commitment
 pub type Curiosity = repertoire.Curiosity
 pub type Need = character.Need
+pub type Pace = town.Pace
 pub type Patience = character.Patience
 pub type Problem = character.Problem
 

@@ -175,8 +175,9 @@ test "a refusal names the first character who is at fault, whichever of its need
   }
 }
 
-expect ada().curiosity == 2 and ada().patience == 30
+expect ada().curiosity == 2 and ada().patience == 30 and ada().pace == 100
 expect [-1, 0, 1440, 1441].filter(minutes => Patience.of(minutes) is not none) == [0, 1440]
+expect [0, 9, 10, 1000, 1001].filter(percent => Pace.of(percent) is not none) == [10, 1000]
 
 // A regular's meals over a year, in a town with 100 places to eat.
 fn meals_of_a_year(seed: Int) -> List<PlaceId> {

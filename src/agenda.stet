@@ -6,7 +6,7 @@ part proofs/agenda
 import ./character { Commitment, Problem }
 import ./hours { Day, Period, minutes_per_day }
 import ./rules { cannot_be_kept, clashes, is_next }
-import ./town { PlaceId, Town }
+import ./town { Pace, PlaceId, Town }
 
 // One occurrence of the commitment that has this position in the character's list.
 internal data Appointment { commitment: Size, place: PlaceId, start: Int, end: Int }
@@ -15,12 +15,13 @@ internal data Appointment { commitment: Size, place: PlaceId, start: Int, end: I
 // that are over before the period, and those that begin before `bound_from`.
 internal fn agenda_for(
   town: Town,
+  pace: Pace,
   commitments: [Commitment],
   period: Period,
   bound_from: Int,
 ) -> List<Appointment> {
   claim if succeeds {
-    can_be_kept(town, result, period.start())
+    can_be_kept(town, pace, result, period.start())
       and is_complete(town, result, commitments, period.start(), period.end(), bound_from)
   }
 
@@ -33,7 +34,7 @@ internal fn agenda_for(
   }
 
   claim if fails {
-    cannot_be_kept(town, commitments, period.start(), bound_from)
+    cannot_be_kept(town, pace, commitments, period.start(), bound_from)
   }
 
   horizon = days_to_plan(commitments, period.after, bound_from)
@@ -62,6 +63,7 @@ internal fn agenda_for(
   agenda.sort_by_int(appointment => appointment.start)
   proof only_a_clash_leaves_no_time(
     town,
+    pace,
     commitments,
     agenda,
     period.start(),
@@ -69,7 +71,7 @@ internal fn agenda_for(
     bound_from,
     agenda.size,
   )
-  refuse_clashes(town, agenda)
+  refuse_clashes(town, pace, agenda)
   agenda
 }
 
@@ -126,26 +128,26 @@ fn appointments_of(
   spans.map(span => Appointment { commitment: index, place, start: span.start, end: span.end })
 }
 
-fn refuse_clashes(town: Town, agenda: [Appointment]) {
-  claim succeeds == leaves_time(town, agenda)
+fn refuse_clashes(town: Town, pace: Pace, agenda: [Appointment]) {
+  claim succeeds == leaves_time(town, pace, agenda)
 
   for i in 1..agenda.size {
     earlier = agenda[i - 1]
     later = agenda[i]
-    if earlier.end + town.minutes_between(earlier.place, later.place) > later.start {
+    if earlier.end + town.minutes_at(pace, earlier.place, later.place) > later.start {
       fail Problem.clash(earlier.commitment, later.commitment, later.start)
     }
   }
 }
 
-internal spec fn can_be_kept(town: Town, agenda: [Appointment], start: Int) -> Bool {
-  leaves_time(town, agenda) and every each in agenda { max(each.start, start) < each.end }
+internal spec fn can_be_kept(town: Town, pace: Pace, agenda: [Appointment], start: Int) -> Bool {
+  leaves_time(town, pace, agenda) and every each in agenda { max(each.start, start) < each.end }
 }
 
 // Whether each appointment leaves time for the trip to the one after it.
-spec fn leaves_time(town: Town, agenda: [Appointment]) -> Bool {
+spec fn leaves_time(town: Town, pace: Pace, agenda: [Appointment]) -> Bool {
   every i in 1..agenda.size {
-    agenda[i - 1].end + town.travel_time(agenda[i - 1].place, agenda[i].place) <= agenda[i].start
+    agenda[i - 1].end + town.time_at(pace, agenda[i - 1].place, agenda[i].place) <= agenda[i].start
   }
 }
 

@@ -11,6 +11,7 @@ fn agenda_of(
   town = Town.new([Place { name: "Home" }, Place { name: "Mill" }], (_, _) => 30)
   agenda_for(
     town,
+    100,
     commitments.map(((place, hours)) => Commitment { place, hours }),
     Period { first: day, after: day + 1 },
     bound_from,

@@ -2,6 +2,7 @@
 
 import ./hours { Hours, Minutes, moment_text }
 import ./repertoire { Curiosity }
+import ./town { Pace }
 
 // A need falls due about `interval` minutes after it was last met. A stay of `duration` minutes
 // meets it, at any place that has its purpose.
@@ -30,6 +31,7 @@ pub data Character {
   commitments: List<Commitment> = [],
   curiosity: Curiosity = 2,
   patience: Patience = 30,
+  pace: Pace = 100,
 }
 
 // Why a character can't live in a town.

@@ -108,7 +108,7 @@ fn Habits.ready_needs(self, situation: Situation) -> List<Size> {
 fn options_for(need: Need, situation: Situation) -> List<Option> {
   claim every option in result {
     situation.will_do(need, option.place)
-      and option.minutes_away == situation.town.travel_time(situation.here, option.place)
+      and option.minutes_away == situation.trip_time(situation.here, option.place)
   }
 
   claim every place: PlaceId {
@@ -130,7 +130,7 @@ fn options_at_once(need: Need, situation: Situation) -> (List<Option>, List<Plac
   claim every option in result.0 {
     situation.town.serves(option.place, need.purpose)
       and situation.fits(situation.here, situation.now, option.place, need.duration)
-      and option.minutes_away == situation.town.travel_time(situation.here, option.place)
+      and option.minutes_away == situation.trip_time(situation.here, option.place)
   }
 
   claim every place: PlaceId {
@@ -178,7 +178,7 @@ fn options_after_a_wait(
   claim every option in result {
     places.has(option.place)
       and situation.can_begin_by(option.place, need.duration, situation.now + limit)
-      and option.minutes_away == situation.town.travel_time(situation.here, option.place)
+      and option.minutes_away == situation.trip_time(situation.here, option.place)
   }
 
   claim every place in places {

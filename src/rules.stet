@@ -3,7 +3,7 @@
 
 import ./character { Character, Commitment, Need, from_the_first }
 import ./diary { Diary, Entry }
-import ./town { PlaceId, Town }
+import ./town { Pace, PlaceId, Town }
 
 // As a diary's `end`, this cuts nothing short.
 pub const unending = Int.max_value()
@@ -19,7 +19,7 @@ pub spec fn follows_rules(
     and diary.end() == end
     and stays_on_for_outings(town, diary, start)
     and every entry in diary.entries {
-      takes_travel_time(town, entry, end)
+      takes_travel_time(town, character.pace, entry, end)
         and suits_need(town, character.needs, entry, end)
         and misses_no_commitment(town, character, entry, from_the_first)
         and is_labeled_truly(town, character, entry)
@@ -40,7 +40,7 @@ pub spec fn plans_by_rules(
   stays_on_for_outings(town, plan, since) and every entry in plan.entries {
     if entry.end > since {
       part = part_since(entry, since)
-      takes_travel_time(town, part, unending)
+      takes_travel_time(town, character.pace, part, unending)
         and suits_need(town, character.needs, part, unending)
         and is_labeled_truly(town, character, part)
         and heeds_next_commitment(town, character, part, min(part.start, end), bound_from)
@@ -56,10 +56,10 @@ pub spec fn begins_with_stay(diary: Diary, start: Int) -> Bool {
   diary.start() == start and diary.entries[0].kind is :stay(_, _)
 }
 
-// A trip takes its travel time, unless the diary ends first.
-pub spec fn takes_travel_time(town: Town, entry: Entry, end: Int) -> Bool {
+// A trip takes the town's time at the character's pace, unless the diary ends first.
+pub spec fn takes_travel_time(town: Town, pace: Pace, entry: Entry, end: Int) -> Bool {
   :trip(from, to) = entry.kind else return true
-  entry.end == min(end, entry.start + town.travel_time(from, to))
+  entry.end == min(end, entry.start + town.time_at(pace, from, to))
 }
 
 // An outing lasts as long as its need asks, at a place that serves the need and stays open. It
@@ -145,8 +145,7 @@ pub spec fn heeds_next_commitment(
     every minute: Int {
       if is_next(character.commitments, commitment, now, minute, bound_from) {
         any there in 0..town.places.size {
-          town.is_named(there, commitment.place)
-            and heeds(town, character.needs, entry, there, minute)
+          town.is_named(there, commitment.place) and heeds(town, character, entry, there, minute)
         }
       }
     }
@@ -154,10 +153,16 @@ pub spec fn heeds_next_commitment(
 }
 
 // Whether an entry allows for having to be `there` at this minute.
-pub spec fn heeds(town: Town, needs: [Need], entry: Entry, there: PlaceId, minute: Int) -> Bool {
+pub spec fn heeds(
+  town: Town,
+  character: Character,
+  entry: Entry,
+  there: PlaceId,
+  minute: Int,
+) -> Bool {
   match entry.kind {
-    :stay(place, :outing(index)) => index < needs.size
-      and entry.start + needs[index].duration + town.travel_time(place, there) <= minute
+    :stay(place, :outing(index)) => character.needs.get(index) is some(need)
+      and entry.start + need.duration + town.time_at(character.pace, place, there) <= minute
     :stay(place, :waiting) => place == there
     :stay(place, :staying_on) => place != there
     else => true
@@ -187,11 +192,12 @@ pub spec fn has_all_it_needs(town: Town, character: Character) -> Bool {
 pub spec fn is_impossible(town: Town, character: Character, start: Int, bound_from: Int) -> Bool {
   not town.has_place(character.home)
     or (any need in character.needs { not town.has_purpose(need.purpose) })
-    or cannot_be_kept(town, character.commitments, start, bound_from)
+    or cannot_be_kept(town, character.pace, character.commitments, start, bound_from)
 }
 
 pub spec fn cannot_be_kept(
   town: Town,
+  pace: Pace,
   commitments: [Commitment],
   start: Int,
   bound_from: Int,
@@ -199,7 +205,7 @@ pub spec fn cannot_be_kept(
   (any commitment in commitments { not town.has_place(commitment.place) })
     or any i, earlier in commitments {
       any j, later in commitments {
-        i != j and clashes(town, commitments, earlier, later, start, bound_from)
+        i != j and clashes(town, pace, commitments, earlier, later, start, bound_from)
       }
     }
 }
@@ -208,6 +214,7 @@ pub spec fn cannot_be_kept(
 // for the trip, with no commitment between them.
 pub spec fn clashes(
   town: Town,
+  pace: Pace,
   all: [Commitment],
   earlier: Commitment,
   later: Commitment,
@@ -220,7 +227,7 @@ pub spec fn clashes(
     last >= start
       and earlier.binds(last, bound_from)
       and (later.binds(last, bound_from)
-        or any first in last + 1..=last + town.travel_time(from, to) {
+        or any first in last + 1..=last + town.time_at(pace, from, to) {
           is_next(all, later, last + 1, first, bound_from)
         })
   }

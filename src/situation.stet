@@ -6,7 +6,7 @@ import ./agenda { Appointment }
 import ./character { Need, Patience }
 import ./diary { Activity }
 import ./hours { Hours, Minutes, Span, Wait }
-import ./town { PlaceId, Town }
+import ./town { Pace, PlaceId, Town }
 
 // Nobody makes a trip home to be there for less than this many minutes.
 const shortest_rest = 20
@@ -19,6 +19,7 @@ internal data Situation {
   now: Int,
   next: Appointment?,
   patience: Patience = 0,
+  pace: Pace = 100,
   is_after_outing: Bool = false,
 }
 
@@ -34,8 +35,14 @@ internal data Step {
 }
 
 // A diary begins at home, unless the first appointment can't be reached from there.
-internal fn first_step(town: Town, home: PlaceId, next: Appointment?, now: Int = 0) -> Step {
-  if next is some(first) and now + town.minutes_between(home, first.place) >= first.start {
+internal fn first_step(
+  town: Town,
+  pace: Pace,
+  home: PlaceId,
+  next: Appointment?,
+  now: Int = 0,
+) -> Step {
+  if next is some(first) and now + town.minutes_at(pace, home, first.place) >= first.start {
     if first.start <= now { return attend(first) }
     return Step { place: first.place, activity: :waiting, until: now + 1 }
   }
@@ -60,13 +67,13 @@ internal fn Situation.idle_activity(self) -> Activity {
 }
 
 internal fn Situation.arrival_at(self, place: PlaceId) -> Int {
-  @now + @town.minutes_between(@here, place)
+  @now + @town.minutes_at(@pace, @here, place)
 }
 
 // The last moment for leaving this place and still being on time.
 internal fn Situation.leave_by(self, place: PlaceId) -> Int {
   next = @next else return Int.max_value()
-  next.start - @town.minutes_between(place, next.place)
+  next.start - @town.minutes_at(@pace, place, next.place)
 }
 
 // Whether a character who left now could stay this long while the place is open, and still be on
@@ -159,6 +166,10 @@ internal fn Situation.pause(self) -> Step {
   Step { place: @home, activity: :at_home, until: min(until, @leave_by(@home)) }
 }
 
+internal spec fn Situation.trip_time(self, from: PlaceId, to: PlaceId) -> Int {
+  @town.time_at(@pace, from, to)
+}
+
 // Whether someone who left `from` at that minute would find the place open for the whole stay, and
 // be on time for the next appointment afterward.
 internal spec fn Situation.fits(
@@ -168,9 +179,8 @@ internal spec fn Situation.fits(
   place: PlaceId,
   duration: Int,
 ) -> Bool {
-  arrival = leaving + @town.travel_time(from, place)
-  if @next is some(next)
-      and arrival + duration + @town.travel_time(place, next.place) > next.start {
+  arrival = leaving + @trip_time(from, place)
+  if @next is some(next) and arrival + duration + @trip_time(place, next.place) > next.start {
     return false
   }
 
@@ -188,7 +198,7 @@ internal spec fn Situation.can_leave_at(self, leaving: Int, place: PlaceId, dura
 // Whether such a visit could begin by this minute.
 internal spec fn Situation.can_begin_by(self, place: PlaceId, duration: Int, minute: Int) -> Bool {
   any leaving in @now..=@now + 1440 {
-    @can_leave_at(leaving, place, duration) and leaving + @town.travel_time(@here, place) <= minute
+    @can_leave_at(leaving, place, duration) and leaving + @trip_time(@here, place) <= minute
   }
 }
 
@@ -205,7 +215,7 @@ internal spec fn Situation.can_leave_soon_for(self, need: Need) -> Bool {
 internal spec fn Situation.will_do(self, need: Need, place: PlaceId) -> Bool {
   @town.serves(place, need.purpose) and any leaving in @now..=@now + 1440 {
     @can_leave_at(leaving, place, need.duration)
-      and (leaving == @now or @is_worth_waiting(need, leaving + @town.travel_time(@here, place)))
+      and (leaving == @now or @is_worth_waiting(need, leaving + @trip_time(@here, place)))
   }
 }
 
@@ -215,7 +225,7 @@ internal spec fn Situation.will_do(self, need: Need, place: PlaceId) -> Bool {
 internal spec fn Situation.is_worth_waiting(self, need: Need, arrival: Int) -> Bool {
   @has_place_for(need, @here, @now) and every other: PlaceId {
     if @town.serves(other, need.purpose) and @fits(@here, @now, other, need.duration) {
-      arrival <= @now + @town.travel_time(@here, other) + @patience
+      arrival <= @now + @trip_time(@here, other) + @patience
     }
   }
 }
@@ -242,7 +252,7 @@ internal spec fn Situation.has_place_for(self, need: Need, from: PlaceId, leavin
 // Whether the next appointment can still be reached on time.
 internal spec fn Situation.is_on_time(self) -> Bool {
   next = @next else return true
-  @now + @town.travel_time(@here, next.place) <= next.start < next.end
+  @now + @trip_time(@here, next.place) <= next.start < next.end
 }
 
 internal spec fn Situation.on_choosing(self, step: Step) -> Situation {
@@ -250,7 +260,7 @@ internal spec fn Situation.on_choosing(self, step: Step) -> Situation {
 }
 
 internal spec fn Situation.stay_start(self, step: Step) -> Int {
-  @now + step.delay + @town.travel_time(@here, step.place)
+  @now + step.delay + @trip_time(@here, step.place)
 }
 
 // Whether a step has a stay, and either keeps the next appointment or leaves time to reach it.
@@ -269,7 +279,7 @@ internal spec fn Situation.allows(self, needs: [Need], step: Step) -> Bool {
       and step.until == next.end
   }
 
-  if @next is some(next) and step.until + @town.travel_time(step.place, next.place) > next.start {
+  if @next is some(next) and step.until + @trip_time(step.place, next.place) > next.start {
     return false
   }
 

@@ -14,11 +14,11 @@ fn village(open: [Hours] = []) -> Town {
 fn shift(start: Int) -> Appointment { Appointment { commitment: 0, place: mill, start, end: 900 } }
 
 test "a diary begins at home only if there's a minute to spare there" {
-  expect first_step(village(), home, none).activity == :at_home
-  expect first_step(village(), home, shift(11)).activity == :at_home
-  expect first_step(village(), home, shift(10))
+  expect first_step(village(), 100, home, none).activity == :at_home
+  expect first_step(village(), 100, home, shift(11)).activity == :at_home
+  expect first_step(village(), 100, home, shift(10))
     == Step { place: mill, activity: :waiting, until: 1 }
-  expect first_step(village(), home, shift(each(0, -60))).activity == :commitment(0)
+  expect first_step(village(), 100, home, shift(each(0, -60))).activity == :commitment(0)
 }
 
 test "duty calls at the last minute" {
@@ -75,9 +75,10 @@ test "the first chance is the one that trying every minute finds" (
 }
 
 test "a newcomer begins as it would on day 0" {
-  expect first_step(village(), home, shift(511), now: 500)
+  expect first_step(village(), 100, home, shift(511), now: 500)
     == Step { place: home, activity: :at_home, until: 501 }
-  expect first_step(village(), home, shift(510), now: 500)
+  expect first_step(village(), 100, home, shift(510), now: 500)
     == Step { place: mill, activity: :waiting, until: 501 }
-  expect first_step(village(), home, shift(each(500, 440)), now: 500).activity == :commitment(0)
+  expect first_step(village(), 100, home, shift(each(500, 440)), now: 500).activity
+    == :commitment(0)
 }

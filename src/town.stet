@@ -15,6 +15,9 @@ pub data Road { from: Text, to: Text, minutes: Minutes, is_one_way: Bool = false
 // A position in the town's list of places.
 pub type PlaceId = Size
 
+// How long someone's trips take, as a percentage of the town's times. So a higher pace is slower.
+pub type Pace = Int where 10 <= it <= 1000
+
 pub type TownError =
   | duplicate_place(Text)
   | bad_travel_time(from: Text, to: Text, minutes: Int)
@@ -239,6 +242,13 @@ pub fn Town.minutes_between(self, from: PlaceId, to: PlaceId) -> Int {
   @travel[from][to]
 }
 
+// The town keeps no table for each pace, since a cast may have hundreds of them.
+internal fn Town.minutes_at(self, pace: Pace, from: PlaceId, to: PlaceId) -> Int {
+  claim result == @time_at(pace, from, to)
+
+  (@minutes_between(from, to) * pace).ceil_div(100)
+}
+
 internal fn Town.serving(self, purpose: Str) -> [PlaceId] {
   claim every id in result { @serves(id, purpose) }
   claim every id in 0..@places.size {
@@ -287,6 +297,13 @@ pub spec fn Town.travel_time(self, from: PlaceId, to: PlaceId) -> Int {
 
   if from < @places.size and to < @places.size { return @travel[from][to] }
   if from == to { 0 } else { 1 }
+}
+
+// That percentage of the whole trip's time, rounded up. Even the quickest trip takes a minute.
+pub spec fn Town.time_at(self, pace: Pace, from: PlaceId, to: PlaceId) -> Int {
+  claim result >= 0 and (result == 0) == (from == to)
+
+  (@travel_time(from, to) * pace + 99) / 100
 }
 
 pub spec fn Town.travel_times(self, from: Int) -> [u32] { @travel.get(from) else [] }

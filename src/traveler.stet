@@ -23,7 +23,7 @@ import ./rules {
   suits_need, takes_travel_time, unending,
 }
 import ./situation { Situation, Step, first_step }
-import ./town { PlaceId, Town }
+import ./town { Pace, PlaceId, Town }
 import ./urge { Urge }
 
 pub type DayCount = Day where it >= 1
@@ -58,7 +58,7 @@ pub fn begin(town: Town, character: Character, period: Period, take rng: Rng) ->
   }
 
   (home, agenda) = settle(town, character, period, from_the_first)
-  step = first_step(town, home, agenda.get(0), period.start())
+  step = first_step(town, character.pace, home, agenda.get(0), period.start())
   plan = Diary.new(step.place, step.activity, step.until, period.start())
   var habits = Habits.new(character, period.start(), rng)
   spec story = Story {
@@ -72,7 +72,7 @@ pub fn begin(town: Town, character: Character, period: Period, take rng: Rng) ->
 
   var traveler = Traveler { lived: proof_only(plan), plan, step, habits }
   kept = if step.activity is :commitment(_) { 1 } else { 0 }
-  proof in_order(town, agenda, period.start())
+  proof in_order(town, character.pace, agenda, period.start())
   traveler.live(town, character, home, agenda, kept, period, proof_only(story))
   diary = traveler.hand_over(period)
   proof agenda_is_enough(
@@ -120,7 +120,7 @@ internal fn Traveler.carry_on(
   (home, agenda) = settle(town, character, period, @bound_from)
   kept = if agenda.get(0) is some(first) and @is_keeping(first) { 1 } else { 0 }
   if agenda.get(kept) is some(next)
-      and @step.until + town.minutes_between(@step.place, next.place) > next.start {
+      and @step.until + town.minutes_at(character.pace, @step.place, next.place) > next.start {
     fail ChangeError.too_late(character.name, next.commitment, next.start)
   }
 
@@ -131,7 +131,7 @@ internal fn Traveler.carry_on(
     urges: @habits.urges,
   }
 
-  proof in_order(town, agenda, period.start())
+  proof in_order(town, character.pace, agenda, period.start())
   proof is_in_order(@plan)
   @live(town, character, home, agenda, kept, period, proof_only(story))
   diary = @hand_over(period)
@@ -156,7 +156,7 @@ fn settle(
 
   home = town.find(character.home) else fail Problem.unknown_place(character.home)
   refuse_unserved(town, character.needs)
-  (home, agenda_for(town, character.commitments, period, bound_from))
+  (home, agenda_for(town, character.pace, character.commitments, period, bound_from))
 }
 
 // Whether the plan has this appointment already.
@@ -180,7 +180,8 @@ fn Traveler.live(
   story: ProofOnly<Story>,
 ) {
   proved require period.start() <= story.since <= @step.until
-  proved require town.is_named(home, character.home) and can_be_kept(town, agenda, period.start())
+  proved require town.is_named(home, character.home)
+    and can_be_kept(town, character.pace, agenda, period.start())
   proved require every each in agenda { is_genuine(town, each, character.commitments, @bound_from) }
   proved require @is_on_course(town, character, agenda, already_kept, period, story)
   claim @is_sound(town, character, agenda, period, story.since) and @is_in_step(character, story)
@@ -202,6 +203,7 @@ fn Traveler.live(
       now: @step.until,
       next: agenda.get(kept),
       patience: character.patience,
+      pace: character.pace,
       is_after_outing: @step.activity is :outing(_),
     }
 
@@ -260,7 +262,7 @@ fn next_step(
 ) -> Step {
   proved require habits.repertoire.is_of(character.curiosity, so_far.outings())
   proved require are_up_to_date(habits.urges, character, so_far)
-  proved require situation.patience == character.patience
+  proved require situation.patience == character.patience and situation.pace == character.pace
   proved require situation.is_after_outing == (so_far.diary.last().kind is :stay(_, :outing(_)))
   claim if situation.is_on_time() { situation.allows(character.needs, result) }
   claim follows_roll(

@@ -53,7 +53,8 @@ fn describe(town: Town, entry: Entry) -> Text {
 test "README.md's example gives the same diary as ever with seed 7" {
   town = village()
   var rng = random.new(7)
-  entries = routines.grow(town, [ada], 14, edit rng).diaries[0].entries
+  person = each(ada, Character { ..ada, pace: 100 })
+  entries = routines.grow(town, [person], 14, edit rng).diaries[0].entries
   lines = expected.utf8_lossy().lines().map(line => Text(line))
   for i, entry in entries { expect lines.get(i) == describe(town, entry) }
   expect entries.size == lines.size

@@ -14,6 +14,7 @@ spec fn never_overlaps_itself(agenda: [Appointment]) -> Bool {
 // The first `count` appointments leave time for their trips, unless two commitments clash.
 proof fn only_a_clash_leaves_no_time(
   town: Town,
+  pace: Pace,
   commitments: [Commitment],
   agenda: [Appointment],
   start: Int,
@@ -34,11 +35,12 @@ proof fn only_a_clash_leaves_no_time(
     every i in 0..j { agenda[i].start <= later.start }
   }
 
-  claim cannot_be_kept(town, commitments, start, bound_from) or leaves_time(town, agenda[..count])
+  claim cannot_be_kept(town, pace, commitments, start, bound_from)
+    or leaves_time(town, pace, agenda[..count])
   decreases count
 
-  if count < 2 or cannot_be_kept(town, commitments, start, bound_from) { return }
-  only_a_clash_leaves_no_time(town, commitments, agenda, start, end, bound_from, count - 1)
+  if count < 2 or cannot_be_kept(town, pace, commitments, start, bound_from) { return }
+  only_a_clash_leaves_no_time(town, pace, commitments, agenda, start, end, bound_from, count - 1)
 
   earlier = agenda[count - 2]
   later = agenda[count - 1]
@@ -49,15 +51,15 @@ proof fn only_a_clash_leaves_no_time(
     // They overlap, so they share the later one's first minute.
     prove left.binds(max(later.start, start), bound_from)
       and due.binds(max(later.start, start), bound_from)
-  } else if later.start < earlier.end + town.travel_time(earlier.place, later.place) {
+  } else if later.start < earlier.end + town.time_at(pace, earlier.place, later.place) {
     // The gap is too short for the trip, and no other commitment falls in it.
     prove left.binds(earlier.end - 1, bound_from)
       and is_next(commitments, due, earlier.end, later.start, bound_from)
   }
 }
 
-internal proof fn in_order(town: Town, agenda: [Appointment], start: Int) {
-  require can_be_kept(town, agenda, start)
+internal proof fn in_order(town: Town, pace: Pace, agenda: [Appointment], start: Int) {
+  require can_be_kept(town, pace, agenda, start)
   claim every j in 0..agenda.size {
     every i in 0..j { agenda[i].end <= agenda[j].start }
   }

@@ -15,7 +15,7 @@ proof fn begins_at_an_opening(situation: Situation, place: PlaceId, duration: In
     any minute in situation.now + 1..=later {
       situation.fits(situation.here, minute, place, duration)
         and any hours in situation.town.places[place].open {
-          opens_at(hours, minute + situation.town.travel_time(situation.here, place))
+          opens_at(hours, minute + situation.trip_time(situation.here, place))
         }
     }
   }

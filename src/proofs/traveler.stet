@@ -3,11 +3,11 @@
 part of traveler
 
 // Whether a step ends after the first appointments, and in time for the next.
-spec fn is_between(town: Town, agenda: [Appointment], kept: Int, step: Step) -> Bool {
+spec fn is_between(town: Town, pace: Pace, agenda: [Appointment], kept: Int, step: Step) -> Bool {
   0 <= kept <= agenda.size
     and (kept == 0 or agenda[kept - 1].end <= step.until)
     and (kept == agenda.size
-      or step.until + town.travel_time(step.place, agenda[kept].place) <= agenda[kept].start)
+      or step.until + town.time_at(pace, step.place, agenda[kept].place) <= agenda[kept].start)
 }
 
 // Whether it can be carried on from this midnight, as this character.
@@ -37,7 +37,7 @@ spec fn Traveler.is_on_course(
   period: Period,
   story: Story,
 ) -> Bool {
-  is_between(town, agenda, kept, @step)
+  is_between(town, character.pace, agenda, kept, @step)
     and @is_sound(town, character, agenda, period, story.since)
     and @is_in_step(character, story)
 }
@@ -74,23 +74,23 @@ spec fn is_sound(
   part = part_since(entry, since)
   keeps_to(agenda, entry)
     and if entry.end > since {
-      takes_travel_time(town, part, unending)
+      takes_travel_time(town, character.pace, part, unending)
         and suits_need(town, character.needs, part, unending)
         and is_labeled_truly(town, character, part)
-        and heeds_next_appointment(town, character.needs, agenda, part, min(part.start, end))
+        and heeds_next_appointment(town, character, agenda, part, min(part.start, end))
     }
 }
 
 spec fn heeds_next_appointment(
   town: Town,
-  needs: [Need],
+  character: Character,
   agenda: [Appointment],
   entry: Entry,
   now: Int,
 ) -> Bool {
   every i, each in agenda {
     if now < each.end and (i == 0 or agenda[i - 1].end <= now) {
-      heeds(town, needs, entry, each.place, each.start)
+      heeds(town, character, entry, each.place, each.start)
     }
   }
 }
@@ -151,12 +151,13 @@ proof fn step_is_sound(
   since: Int,
   bound_from: Int,
 ) {
-  require can_be_kept(situation.town, agenda, period.start()), 0 <= kept <= agenda.size
+  require can_be_kept(situation.town, character.pace, agenda, period.start()),
+    0 <= kept <= agenda.size
   require kept == 0 or agenda[kept - 1].end <= situation.now
   require situation.next == agenda.get(kept),
     situation.is_on_time(),
     situation.allows(character.needs, step)
-  require situation.town.is_named(situation.home, character.home)
+  require situation.town.is_named(situation.home, character.home), situation.pace == character.pace
   require every each in agenda {
     is_genuine(situation.town, each, character.commitments, bound_from)
   }
@@ -167,7 +168,7 @@ proof fn step_is_sound(
     is_sound(situation.town, character, agenda, entry, since, period.end())
   }
 
-  in_order(situation.town, agenda, period.start())
+  in_order(situation.town, character.pace, agenda, period.start())
 }
 
 // What's sound by the agenda keeps the rules on commitments.
@@ -223,7 +224,7 @@ spec fn is_agenda_for(
 ) -> Bool {
   is_complete(town, agenda, character.commitments, period.start(), period.end(), bound_from)
     and reaches_next(town, agenda, character.commitments, period.end(), bound_from)
-    and can_be_kept(town, agenda, period.start())
+    and can_be_kept(town, character.pace, agenda, period.start())
     and every each in agenda { is_genuine(town, each, character.commitments, bound_from) }
 }
 
@@ -238,7 +239,7 @@ proof fn next_appointment_is_enough(
 ) {
   require is_agenda_for(town, character, agenda, period, bound_from)
   require period.start() <= now <= period.end()
-  claim if heeds_next_appointment(town, character.needs, agenda, entry, now) {
+  claim if heeds_next_appointment(town, character, agenda, entry, now) {
     heeds_next_commitment(town, character, entry, now, bound_from)
   }
 

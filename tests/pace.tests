@@ -1,0 +1,139 @@
+// Characters who travel at paces of their own.
+
+import random
+import routines { Character, CharacterError, Commitment, Diary, Hours, Kind, Need, Pace }
+import routines { Place, Road, Routines, Town, at, grow }
+
+const home = 0
+const cafe = 1
+
+fn cafe_named(name: Str, hours: Hours = Hours.daily(at(12), at(14))) -> Place {
+  Place { name, purposes: ["food"], open: [hours] }
+}
+
+fn cafe_town(minutes: Int = 15, hours: Hours = Hours.daily(at(12), at(14))) -> Town {
+  Town.new([Place { name: "Home" }, cafe_named("Cafe", hours)], (_, _) => minutes)
+}
+
+const luncher = Character {
+  name: "Lu",
+  home: "Home",
+  needs: [Need { purpose: "food", interval: 400, duration: 30 }],
+  commitments: [Commitment { place: "Home", hours: Hours.daily(at(0), at(12)) }],
+}
+
+fn luncher_at(pace: Pace) -> Character { Character { ..luncher, pace } }
+
+fn grown(town: Town, people: [Character], days: Int = 1) -> Routines {
+  var rng = random.new(1)
+  grow(town, people, days, edit rng)
+}
+
+// Each entry's start, in minutes since that day began, and its kind.
+fn outline(diary: Diary, day: Int = 0) -> List<(Int, Kind)> {
+  diary.day(day).map(entry => (entry.start - day * 1440, entry.kind))
+}
+
+fn day_of(town: Town, person: Character) -> List<(Int, Kind)> {
+  outline(grown(town, [person]).diaries[0])
+}
+
+fn day_with_lunch(from: Int, until: Int, back: Int) -> List<(Int, Kind)> {
+  [
+    (0, :stay(home, :commitment(0))),
+    (at(12), :trip(home, cafe)),
+    (from, :stay(cafe, :outing(0))),
+    (until, :trip(cafe, home)),
+    (back, :stay(home, :at_home)),
+  ]
+}
+
+test "a pace scales the trips to lunch and back, and not the lunch" {
+  town = cafe_town()
+  expect day_of(town, luncher_at(200)) == day_with_lunch(at(12, 30), at(13), at(13, 30))
+  expect day_of(town, luncher_at(50)) == day_with_lunch(at(12, 8), at(12, 38), at(12, 46))
+  expect day_of(town, luncher) == day_with_lunch(at(12, 15), at(12, 45), at(13))
+}
+
+test "a trip is rounded up to a whole minute" {
+  (minutes, pace, taken) = each((15, 101, 16), (15, 10, 2), (15, 1000, 150), (1, 10, 1))
+  expect day_of(cafe_town(minutes, Hours.daily(0, 0)), luncher_at(pace))[1..3]
+    == [(at(12), :trip(home, cafe)), (at(12) + taken, :stay(cafe, :outing(0)))]
+}
+
+test "a route is rounded once, and the town still reports its own time" {
+  town = Town.with_roads(
+    [Place { name: "Home" }, cafe_named("Cafe"), Place { name: "Square" }],
+    [
+      Road { from: "Home", to: "Square", minutes: 5 },
+      Road { from: "Square", to: "Cafe", minutes: 5 },
+    ],
+  )
+
+  expect day_of(town, luncher_at(150))[2] == (at(12, 15), :stay(cafe, :outing(0)))
+  expect town.minutes_between(home, cafe) == 10
+}
+
+test "people with different paces share a place's totals, and leave each other's diaries alone" {
+  people = [luncher_at(200), luncher_at(50), luncher]
+  total = grown(cafe_town(), people).occupancy[cafe]
+  expect (total.minutes, total.visits, total.peak) == (90, 3, 3)
+
+  // Her random numbers only show if the cafe is open long enough for a second meal.
+  town = each(cafe_town(), cafe_town(15, Hours.daily(0, 0)))
+  expect grown(town, people, 14).diaries[2]
+    == grown(town, [luncher, luncher, luncher], 14).diaries[2]
+}
+
+test "nearness goes by the character's own minutes" {
+  (pace, least, most) = each((100, 2, 6), (20, 12, 19))
+  town = Town.with_roads(
+    [Place { name: "Home" }, cafe_named("Near"), cafe_named("Far")],
+    [Road { from: "Home", to: "Near", minutes: 5 }, Road { from: "Home", to: "Far", minutes: 45 }],
+  )
+
+  totals = grown(town, List.filled(2000, luncher_at(pace))).occupancy
+  expect totals[1].visits + totals[2].visits == 2000
+  expect 20 * least <= totals[2].visits <= 20 * most
+}
+
+test "someone who is too slow to finish lunch before closing time stays at home" {
+  expect day_of(cafe_town(), luncher_at(600)) == day_with_lunch(at(13, 30), at(14), at(15, 30))
+  expect day_of(cafe_town(), luncher_at(601))[1..] == [(at(12), :stay(home, :at_home))]
+}
+
+fn waiter(pace: Pace, shift: Hours) -> Character {
+  commitments = luncher.commitments + [Commitment { place: "Cafe", hours: shift }]
+  Character { name: "Wyn", home: "Home", commitments, pace }
+}
+
+test "whether two commitments clash goes by the character's pace" {
+  (pace, start) = each((50, at(12, 8)), (200, at(12, 30)))
+  shift = Hours.daily(start, at(14))
+  expect day_of(cafe_town(), waiter(pace, shift))[1..3]
+    == [(at(12), :trip(home, cafe)), (start, :stay(cafe, :commitment(1)))]
+  expect day_of(cafe_town(), waiter(pace + 4, shift)) fails CharacterError {
+    character: "Wyn",
+    problem: :clash(0, 1, _),
+  }
+}
+
+test "a diary begins at home only if the first commitment can be reached at that pace" {
+  early = Commitment { place: "Cafe", hours: Hours.once(0, at(0, 30), at(8)) }
+  (pace, first) = each((193, Kind.stay(home, :at_home)), (194, Kind.stay(cafe, :waiting)))
+  expect day_of(cafe_town(), Character { name: "Wyn", home: "Home", commitments: [early], pace })[0]
+    == (0, first)
+}
+
+test "the longest trip isn't cut short at the slowest pace" {
+  longest = (1 << 32) - 1
+  (day, time) = (10 * longest / 1440, 10 * longest % 1440)
+  shift = Commitment { place: "Cafe", hours: Hours.once(day + 1, time, time) }
+  person = Character { name: "Wyn", home: "Home", commitments: [shift], pace: 1000 }
+  diary = grown(cafe_town(longest), [person], 2).diaries[0]
+  expect outline(diary, 0) == [(0, :stay(home, :at_home))]
+  expect outline(diary, 1) == [(0, :trip(home, cafe))]
+
+  hungry = Character { ..luncher_at(1000), commitments: [] }
+  expect grown(cafe_town(longest), [hungry], 2).diaries[0].entries.last()?.kind == :trip(home, cafe)
+}
