@@ -81,7 +81,12 @@ internal fn Situation.leave_by(self, place: PlaceId) -> Int {
 internal fn Situation.can_visit(self, place: PlaceId, duration: Minutes) -> Bool {
   claim result == @fits(@here, @now, place, duration)
 
-  start = @arrival_at(place)
+  @can_stay(place, @arrival_at(place), duration)
+}
+
+// The same, for a stay that begins at this minute. It's inline because the search for outings
+// spends most of its time here.
+inline fn Situation.can_stay(self, place: PlaceId, start: Int, duration: Minutes) -> Bool {
   stay = Span { start, end: start + duration }
   stay.end <= @leave_by(place) and @town.is_open_for(place, stay)
 }
@@ -101,10 +106,10 @@ internal fn Situation.first_chance(
     if @fits(@here, minute, place, duration) { result is some(chance) and chance <= minute }
   }
 
-  if @can_visit(place, duration) { return @now }
+  arrival = @arrival_at(place)
+  if @can_stay(place, arrival, duration) { return @now }
 
   // Waiting only helps if it means arriving just as the place opens.
-  arrival = @arrival_at(place)
   var first: Int? = none
   for done, hours in @town.places[place].open {
     invariant every earlier in @town.places[place].open[..done] {
@@ -116,8 +121,8 @@ internal fn Situation.first_chance(
     }
 
     opening = hours.next_start(arrival, wait) else continue
-    later = Situation { ..self, now: @now + (opening - arrival) }
-    if later.can_visit(place, duration) { first = min(later.now, first else later.now) }
+    leaving = @now + (opening - arrival)
+    if @can_stay(place, opening, duration) { first = min(leaving, first else leaving) }
   }
 
   prove every minute in @now..=@now + wait {

@@ -246,7 +246,9 @@ pub fn Town.minutes_between(self, from: PlaceId, to: PlaceId) -> Int {
 internal fn Town.minutes_at(self, pace: Pace, from: PlaceId, to: PlaceId) -> Int {
   claim result == @time_at(pace, from, to)
 
-  (@minutes_between(from, to) * pace).ceil_div(100)
+  // Most characters have the usual pace, and scaling it would cost them over a tenth more time.
+  minutes = @minutes_between(from, to)
+  if pace == 100 { minutes } else { (minutes * pace).ceil_div(100) }
 }
 
 internal fn Town.serving(self, purpose: Str) -> [PlaceId] {
