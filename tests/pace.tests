@@ -1,8 +1,10 @@
 // Characters who travel at paces of their own.
 
 import random
-import routines { Character, CharacterError, Commitment, Diary, Hours, Kind, Need, Pace }
-import routines { Place, Road, Routines, Town, at, grow }
+import routines {
+  ChangeError, Character, CharacterError, Commitment, Diary, Hours, Kind, Need, Pace,
+}
+import routines { Place, Road, Routines, Run, Town, at, grow }
 
 const home = 0
 const cafe = 1
@@ -118,22 +120,71 @@ test "whether two commitments clash goes by the character's pace" {
   }
 }
 
+fn worker(pace: Pace, shift: Hours) -> Character {
+  Character {
+    name: "Wyn",
+    home: "Home",
+    commitments: [Commitment { place: "Cafe", hours: shift }],
+    pace,
+  }
+}
+
 test "a diary begins at home only if the first commitment can be reached at that pace" {
-  early = Commitment { place: "Cafe", hours: Hours.once(0, at(0, 30), at(8)) }
   (pace, first) = each((193, Kind.stay(home, :at_home)), (194, Kind.stay(cafe, :waiting)))
-  expect day_of(cafe_town(), Character { name: "Wyn", home: "Home", commitments: [early], pace })[0]
-    == (0, first)
+  expect day_of(cafe_town(), worker(pace, Hours.once(0, at(0, 30), at(8))))[0] == (0, first)
 }
 
 test "the longest trip isn't cut short at the slowest pace" {
   longest = (1 << 32) - 1
   (day, time) = (10 * longest / 1440, 10 * longest % 1440)
-  shift = Commitment { place: "Cafe", hours: Hours.once(day + 1, time, time) }
-  person = Character { name: "Wyn", home: "Home", commitments: [shift], pace: 1000 }
+  person = worker(1000, Hours.once(day + 1, time, time))
   diary = grown(cafe_town(longest), [person], 2).diaries[0]
   expect outline(diary, 0) == [(0, :stay(home, :at_home))]
   expect outline(diary, 1) == [(0, :trip(home, cafe))]
 
   hungry = Character { ..luncher_at(1000), commitments: [] }
   expect grown(cafe_town(longest), [hungry], 2).diaries[0].entries.last()?.kind == :trip(home, cafe)
+}
+
+// Returns day 1 for someone who is given a new pace after day 0.
+fn day_after_change(person: Character, pace: Pace, town: Town = cafe_town()) -> List<(Int, Kind)> {
+  var rng = random.new(1)
+  var (run, _) = Run.start(town, [person], 1, edit rng)
+  outline(run.carry_on(1, edit rng, characters: [Character { ..person, pace }]).diaries[0], 1)
+}
+
+test "a new cast may give a character a new pace" {
+  expect day_after_change(luncher, 200) == day_with_lunch(at(12, 30), at(13), at(13, 30))
+}
+
+test "a trip that's under way keeps its old pace, and the next has the new" {
+  expect day_after_change(worker(100, Hours.once(1, at(0, 14), at(8))), 1000) == [
+    (0, :trip(home, cafe)),
+    (14, :stay(cafe, :commitment(0))),
+    (at(8), :trip(cafe, home)),
+    (at(10, 30), :stay(home, :at_home)),
+  ]
+}
+
+test "so does the trip to an outing that someone is staying put for" {
+  places = [Place { name: "Home" }, cafe_named("Cafe", Hours.once(1, at(0, 30), at(1)))]
+  town = Town.new(places + [Place { name: "Mill" }], (_, _) => 15)
+  shift = Commitment { place: "Mill", hours: Hours.once(0, at(0), at(23, 59)) }
+  expect day_after_change(Character { ..luncher, commitments: [shift] }, 200, town) == [
+    (0, :stay(2, :staying_on)),
+    (15, :trip(2, cafe)),
+    (30, :stay(cafe, :outing(0))),
+    (at(1), :trip(cafe, home)),
+    (at(1, 30), :stay(home, :at_home)),
+  ]
+}
+
+test "a new pace is refused if it would make someone late, or its commitments clash" {
+  early = worker(100, Hours.once(1, at(0, 30), at(8)))
+  expect day_after_change(early, 200)[0] == (0, :trip(home, cafe))
+  expect day_after_change(early, 201) fails ChangeError.too_late("Wyn", 0, 1470)
+  expect day_after_change(waiter(100, Hours.daily(at(12, 15), at(14))), 101) fails CharacterError {
+    character: "Wyn",
+    problem: :clash(0, 1, _),
+  }
 }
