@@ -86,7 +86,7 @@ fn Life.add_partly_built_urge(edit self, now: Int, interval: Int) {
 
 fn Life.now(self) -> Int { @born + @minutes.size }
 
-fn Life.minutes_to(self, place: PlaceId) -> Int { @world.travel[@here][place] }
+fn Life.minutes_to(self, place: PlaceId) -> Int { @world.trip(@person.pace, @here, place) }
 
 fn Life.go(edit self, place: PlaceId) {
   @minutes.grow_by(@minutes_to(place), :trip(@here, place))

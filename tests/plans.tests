@@ -10,6 +10,7 @@ pub data Duty { minute: Int, commitment: Int, place: PlaceId }
 pub type Plans {
   world: World,
   patience: Int,
+  pace: Int,
   // For each place, whether it's open in each minute.
   open: List<List<Bool>>,
   // For each minute, the first duty from then on.
@@ -34,7 +35,7 @@ pub fn Plans.new(world: World, person: Character, days: Int, bound_from: Int = -
     duties[minute] = next
   }
 
-  Plans { world, patience: person.patience, open, duties }
+  Plans { world, patience: person.patience, pace: person.pace, open, duties }
 }
 
 // Whether someone would have to be at two commitments at once, or between them too quickly, from
@@ -52,7 +53,10 @@ pub fn has_clash_from(
     for index, covered in calendars {
       if not covered[minute] { continue }
       place = id_of(person.commitments[index].place)
-      if last is some((then, there)) and then + world.travel[there][place] >= minute { return true }
+      if last is some((then, there)) and then + world.trip(person.pace, there, place) >= minute {
+        return true
+      }
+
       last = (minute, place)
     }
   }
@@ -60,12 +64,14 @@ pub fn has_clash_from(
   false
 }
 
+fn Plans.trip(self, from: PlaceId, to: PlaceId) -> Int { @world.trip(@pace, from, to) }
+
 pub fn Plans.duty_from(self, now: Int) -> Duty? { @duties[now] }
 
 // Whether someone who is at this place until `minute` is in time for the first duty from `now` on.
 pub fn Plans.is_in_time(self, now: Int, place: PlaceId, minute: Int) -> Bool {
   duty = @duties[now] else return true
-  minute + @world.travel[place][duty.place] <= duty.minute
+  minute + @trip(place, duty.place) <= duty.minute
 }
 
 pub fn Plans.is_open(self, place: PlaceId, from: Int, until: Int) -> Bool {
@@ -83,10 +89,10 @@ pub fn Plans.places_for(self, need: Need, here: PlaceId, now: Int) -> List<Place
 // of the soonest that it can leave for now. Each comes with the first minute to leave for it.
 pub fn Plans.places_to_wait_for(self, need: Need, here: PlaceId, now: Int) -> List<(PlaceId, Int)> {
   at_once = @places_for(need, here, now)
-  soonest = at_once.map(place => now + @world.travel[here][place]).min() else return []
+  soonest = at_once.map(place => now + @trip(here, place)).min() else return []
   var later = List<(PlaceId, Int)>()
   for place in 0..@open.size {
-    for leaving in now..=min(now + 1440, soonest + @patience - @world.travel[here][place]) {
+    for leaving in now..=min(now + 1440, soonest + @patience - @trip(here, place)) {
       if @fits(need, here, now, leaving, place) {
         if leaving > now { later.push((place, leaving)) }
         break
@@ -109,7 +115,7 @@ pub fn Plans.first_departure(self, need: Need, here: PlaceId, now: Int) -> Int? 
 }
 
 fn Plans.fits(self, need: Need, here: PlaceId, now: Int, leaving: Int, place: PlaceId) -> Bool {
-  start = leaving + @world.travel[here][place]
+  start = leaving + @trip(here, place)
   @world.town.places[place].purposes.has(need.purpose)
     and @is_open(place, start, start + need.duration)
     and @is_in_time(now, place, start + need.duration)

@@ -4,14 +4,14 @@ import random
 import routines { Character, Diary, Entry, Occupancy, PlaceId, Routines, Run, grow }
 import ./model
 import ./plans { Plans, has_clash_from }
-import ./worlds { World, calendar, id_of, make_world }
+import ./worlds { World, calendar, id_of, make_pace, make_world }
 
 const days = 3
 const end = days * 1440
 
 fn has_clash(world: World, person: Character) -> Bool { has_clash_from(world, person, 0, days) }
 
-fn check_continuity(world: World, diary: Diary) {
+fn check_continuity(world: World, person: Character, diary: Diary) {
   :stay(first_place, _) = diary.entries[0].kind else panic("a diary begins with a stay")
   var now = 0, here = first_place, has_stayed = false
   for entry in diary.entries {
@@ -19,7 +19,9 @@ fn check_continuity(world: World, diary: Diary) {
     match entry.kind {
       :stay(place, _) => expect place == here
       :trip(from, to) => {
-        expect has_stayed and from == here and entry.end == min(end, now + world.travel[from][to])
+        expect has_stayed
+          and from == here
+          and entry.end == min(end, now + world.trip(person.pace, from, to))
         here = to
       }
     }
@@ -191,7 +193,7 @@ test "the rules hold in made-up worlds, and only a real clash is refused" {
   grown = run(world, people, days, 1)
   expect grown.diaries.size == people.size
   for i, diary in grown.diaries {
-    check_continuity(world, diary)
+    check_continuity(world, people[i], diary)
     check_commitments(people[i], diary)
     check_stays(world, people[i], diary)
     check_staying_on(world, people[i], diary)
@@ -258,6 +260,22 @@ test "a run repeats, and more days or more characters don't change what had happ
   for i, diary in short.diaries {
     begun = long.diaries[i].entries.filter(entry => entry.start < end)
     expect diary.entries == begun.map(entry => Entry { ..entry, end: min(entry.end, end) })
+  }
+}
+
+test "a diary is the same whatever paces the others have" {
+  set_time_limit(120s)
+  var rng = random.new(each(0..50))
+  world = make_world(edit rng)
+  people = world.characters.filter(person => not has_clash(world, person))
+  for i, diary in run(world, people, days, 5).diaries {
+    var cast = copy people
+    for j, person in people {
+      other = Character { ..person, pace: make_pace(edit rng) }
+      if j != i and not has_clash(world, other) { cast[j] = other }
+    }
+
+    expect run(world, cast, days, 5).diaries[i] == diary
   }
 }
 

@@ -2,12 +2,18 @@
 // detour, homes that serve a purpose, and commitments that often clash.
 
 import random { Rng }
-import routines { Character, Commitment, Hours, Need, Place, Town, Weekday }
+import routines { Character, Commitment, Hours, Need, Pace, Place, Town, Weekday }
 
 const purposes: List<Text> = ["food", "company", "air"]
 
 // The travel times are kept apart from the town, so that a test needn't trust its copy.
 pub data World { town: Town, travel: List<List<Int>>, characters: List<Character> }
+
+// The fewest whole minutes that are at least this percentage of the town's time.
+pub fn World.trip(self, pace: Int, from: Int, to: Int) -> Int {
+  hundredths = @travel[from][to] * pace
+  hundredths / 100 + if hundredths % 100 == 0 { 0 } else { 1 }
+}
 
 pub fn make_world(edit rng: Rng) -> World {
   count = rng.between(2, 7)
@@ -67,6 +73,7 @@ fn blend(person: Character, other: Character, edit rng: Rng) -> Character {
 
   if rng.chance(0.3) { mixed.curiosity = other.curiosity }
   if rng.chance(0.3) { mixed.patience = other.patience }
+  if rng.chance(0.3) { mixed.pace = other.pace }
   mixed
 }
 
@@ -106,6 +113,12 @@ fn make_minutes(edit rng: Rng) -> Int {
   choices[rng.below(choices.size)]
 }
 
+// Half have the usual pace. Of the others, some keep the round numbers, and some just miss them.
+pub fn make_pace(edit rng: Rng) -> Pace {
+  choices = [10, 50, 99, 101, 150, 200, 1000, rng.between(10, 1000)]
+  if rng.chance(0.5) { 100 } else { choices[rng.below(choices.size)] }
+}
+
 fn make_hours(length: Int, edit rng: Rng) -> Hours {
   from = rng.below(48) * 30
   until = (from + length) % 1440
@@ -127,5 +140,6 @@ fn make_character(place_count: Int, edit rng: Rng) -> Character {
   home = "{rng.below(place_count)}"
   patiences = [0, 1, 29, 30, 30, 60, 120, 240, 600, 1440]
   patience = patiences[rng.below(patiences.size)]
-  Character { name: "Ada", home, needs, commitments, curiosity: rng.below(5), patience }
+  pace = make_pace(edit rng)
+  Character { name: "Ada", home, needs, commitments, curiosity: rng.below(5), patience, pace }
 }
