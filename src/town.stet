@@ -303,9 +303,20 @@ pub spec fn Town.travel_time(self, from: PlaceId, to: PlaceId) -> Int {
 
 // That percentage of the whole trip's time, rounded up. Even the quickest trip takes a minute.
 pub spec fn Town.time_at(self, pace: Pace, from: PlaceId, to: PlaceId) -> Int {
+  opaque
+
   claim result >= 0 and (result == 0) == (from == to)
 
   (@travel_time(from, to) * pace + 99) / 100
+}
+
+// Nobody is quicker than its pace allows, or loses a whole minute to rounding. So the usual pace
+// changes nothing, and a higher one never makes a trip quicker.
+pub proof fn trips_are_rounded_up(town: Town, pace: Pace, other: Pace, from: PlaceId, to: PlaceId) {
+  spec minutes = town.time_at(pace, from, to)
+  claim 0 <= 100 * minutes - pace * town.travel_time(from, to) < 100
+  claim if pace == 100 { minutes == town.travel_time(from, to) }
+  claim if pace <= other { minutes <= town.time_at(other, from, to) }
 }
 
 pub spec fn Town.travel_times(self, from: Int) -> [u32] { @travel.get(from) else [] }
