@@ -66,9 +66,11 @@ Lengths of time are in minutes. A moment is the minutes since the midnight that 
 | `Town.new(places, (from, to) => minutes)` | Trips take what you say, as from a timetable or a map. |
 | `Need` | It falls due about `interval` minutes after it was last met, and a stay of `duration` minutes meets it. |
 | `Commitment` | A place and hours. Sleep is one too: without it, a character goes out at night. `meets: ["food"]` makes it count as a meal. |
-| `Character` | A name, a home, needs, commitments, a `curiosity`, which is 2 by default, and a `patience` of 0 to 1,440 minutes, which is 30 by default. |
+| `Character` | A name, a home, needs, commitments, a `curiosity`, which is 2 by default, a `patience` of 0 to 1,440 minutes, which is 30 by default, and a `pace` of 10 to 1,000 percent, which is 100 by default. |
 
-Making a town fails with a `TownError` for a repeated name, a road to an unknown place, a place that can't be reached, or a trip of less than a minute or of 2^32 or more. `grow` fails with a `CharacterError` for an unknown place, a need that no place serves, or commitments that overlap or leave no time for the trip between them. A need whose places are never open long enough is accepted, and never met.
+Each of a character's trips takes its `pace` as a percentage of the town's time, rounded up to a whole minute, so **a higher pace is slower.** A 15-minute trip takes 30 at a pace of 200, and 8 at a pace of 50. A route along several roads is rounded once, as a whole. Only trips are scaled: needs, outings, patience and the 20 minutes at home keep their lengths, and `town.minutes_between` still gives the town's own time.
+
+Making a town fails with a `TownError` for a repeated name, a road to an unknown place, a place that can't be reached, or a trip of less than a minute or of 2^32 or more. `grow` fails with a `CharacterError` for an unknown place, a need that no place serves, or commitments that overlap or leave no time for the trip between them at that character's pace. A need whose places are never open long enough is accepted, and never met.
 
 ## What comes out
 `diaries` is in the order of your characters, and `occupancy` in the order of your places. An entry gives a place by its position in that list, which `town.find(name)` looks up.
@@ -100,8 +102,9 @@ Minutes and days are still numbered from day 0, also in `diary.at` and `diary.da
 A new `town`, new `characters` or both come in at the midnight of the join.
 - The town has to have the old places' names in the same order, and any new places after them. Hours, purposes and travel times may all differ.
 - Characters are matched by name, and diaries come in the new order. One who is left out is forgotten. A newcomer begins as it would on day 0, and takes one number from `rng`.
+- A character may have a new pace, which applies to every trip that it hasn't yet set about.
 - Past visits still count, even to places that have closed. A need that's exactly as before goes on building up, wherever it's listed, and identical needs pair off in order. Any other need starts partly built up.
-- Everyone first finishes what it has set about, as planned in the old town: a commitment or outing that it's at, a trip and the stay that it leads to, or an outing that it's staying put for. **Those entries keep their old need and commitment numbers,** which may not be in the new lists. Other time at home or waiting is reconsidered at the midnight, or after the 20 minutes or one minute that follow a trip.
+- Everyone first finishes what it has set about, as planned in the old town and at the old pace: a commitment or outing that it's at, a trip and the stay that it leads to, or an outing that it's staying put for. **Those entries keep their old need and commitment numbers,** which may not be in the new lists. Other time at home or waiting is reconsidered at the midnight, or after the 20 minutes or one minute that follow a trip.
 - A continuing character passes over any occurrence of a commitment that began before the midnight, or that begins before the end of a commitment that it's finishing. All the others bind it.
 
 `carry_on` fails with a `CharacterError` as `grow` does, except that what's past or passed over can't clash. A change fails with a `ChangeError` for a `:moved_place`, a `:repeated_name` in the old or new cast, or someone who would be `:too_late` for a commitment after finishing what it has set about. A refusal leaves the run and `rng` as they were.
@@ -110,18 +113,18 @@ A new `town`, new `characters` or both come in at the midnight of the join.
 1. It leaves for its next commitment at the last minute, if it isn't there already or waiting to leave for an outing.
 2. Otherwise it takes its most pressing need that some place can meet. The place has to be open for the whole stay, and leave time to reach the next commitment.
 3. Somewhere that isn't open yet will do too, if the stay could begin no more than its `patience` after the soonest one that it can leave for now. So places that open at about the same time compete, however near they are. After an outing, it can only stay on while that place is open.
-4. If both new and known places will do, it explores with a chance of `curiosity / (curiosity + places known)`. A new place is likelier if it's near, and a known one in proportion to past visits.
+4. If both new and known places will do, it explores with a chance of `curiosity / (curiosity + places known)`. A new place is likelier if it's near, in the character's own minutes, and a known one in proportion to past visits.
 5. If it's away from home with no outing to leave for, but could leave within its `patience` for a need that it's ready to act on, it stays where it is. It chooses at the first minute that any outing fits. After an outing, this too needs the place to stay open.
 6. With nothing to do, it goes home. If there's no time for that, it goes and waits at its next commitment.
 
-Time grows with the number of outings times the places that could serve each. A year of 1,000 characters took 3 seconds with 100 places and 26 with 1,000, in 420 MB. A town takes 4 bytes for each pair of places. Carried on a day at a time, such a year with 100 places took 7 ms for day 28 and for day 364, in 10 MB (bench/year.stet).
+Time grows with the number of outings times the places that could serve each. A year of 1,000 characters took 3 seconds with 100 places and 26 with 1,000, in 420 MB. A town takes 4 bytes for each pair of places. Carried on a day at a time, such a year with 100 places took 7 ms for day 28 and for day 364, in 10 MB (bench/year.stet). A cast with all 991 paces took about a tenth more time for each entry than one with a pace of 100, and about the same memory (bench/paces.stet).
 
 ## What's proved
-These hold for any town, characters and random numbers, in every call that doesn't panic.
+These hold for any town, characters and random numbers, in every call that doesn't panic. Whether there's time for a trip always goes by the character's pace.
 
 **Diaries** (src/rules.stet and src/diary.stet). This is about a character's first diary, and the next part is about later ones.
 - Every minute of a diary belongs to exactly one stay or trip. `diary.at` finds it, and `diary.day` gives that day's entries, trimmed and in order.
-- Each trip starts where the last stay ended, and the next stay is where it leads. It takes the town's travel time, unless the diary ends first.
+- Each trip starts where the last stay ended, and the next stay is where it leads. It takes the town's time at the character's pace, rounded up to a minute, unless the diary ends first. At a pace of 100 that's the town's own time, and a higher pace never makes it shorter.
 - In every minute of a commitment, the character is at that commitment's place.
 - An outing is to a place that serves the need, and lasts as long as the need asks, unless the diary ends first. The place is open throughout, and there's time afterward to reach the next commitment. Both hold past the diary's end too.
 - A stay `:at_home` is at the character's home, one for a `:commitment` is within its hours, `:waiting` is at the next commitment's place, and `:staying_on` is neither there nor at home.
@@ -150,25 +153,25 @@ These hold for any town, characters and random numbers, in every call that doesn
 
 **Towns and hours** (src/town.stet and src/hours.stet)
 - A town has the places that you gave, in order, and `town.find` finds each by its name.
-- With `Town.new`, a trip takes what your function says, and the town is refused just when a name repeats or a time is out of range. The proof covers a function that has no effects.
-- With `Town.with_roads`, a trip takes the time of the quickest route. The proof relies on the claims of Stet's `graph` package.
+- With `Town.new`, the town's time for a trip is what your function says, and the town is refused just when a name repeats or a time is out of range. The proof covers a function that has no effects.
+- With `Town.with_roads`, it's the time of the quickest route. The proof relies on the claims of Stet's `graph` package.
 - `daily`, `weekdays`, `weekends`, `weekly` and `once` fall on the days that they say, with day 0 a Monday.
 
 ## What's only tested
-In 300 made-up worlds, every minute of every diary is compared with a plain model of a character (tests/model.tests). In 150, the rules are also checked directly (tests/rules.tests). Crowds of identical people show the odds (tests/crowds.tests), and what a minute of patience changes (tests/patience.tests). In 600 worlds that keep changing, every minute and every refusal is compared with the model (tests/changing_worlds.tests).
+In 300 made-up worlds, every minute of every diary is compared with a plain model of a character (tests/model.tests). In 150, the rules are also checked directly (tests/rules.tests). Crowds of identical people show the odds (tests/crowds.tests), and what a minute of patience changes (tests/patience.tests). In 600 worlds that keep changing, every minute and every refusal is compared with the model (tests/changing_worlds.tests). About half of the characters in those worlds have a pace other than 100, and tests/pace.tests has cases that turn on a minute of it.
 - That a run gives the same diaries however it's cut up, or given the same town and cast again, and that they're `grow`'s.
 - That needs go on building up across a join or a change. The claims on choices take how they stood at the join as given. Pairing old needs with new is proved only of the function that does it.
 - When carrying on is refused, what the failure names, and the number that a newcomer takes.
-- That carrying on gets neither slower nor larger over a year (test/year.py).
+- That carrying on gets neither slower nor larger over a year (test/year.py), and that many paces cost about what one does (test/paces.py).
 - Which new or known place is chosen: the pull of nearness and of past visits.
 - Which need is the most pressing, and just when a need falls due between the limits above.
 - That someone who is out stays put for a need that it's ready to act on, but that isn't yet overdue.
 - Where a diary begins, and that someone with too little time to go home waits instead.
-- That each character has random numbers of its own.
+- That each character has random numbers of its own, and that its pace changes nobody else's diary.
 - That the same inputs and seed give the same diaries, and that adding days, or characters at the end of the list, doesn't change what had happened. The compiler does check that `grow` reads nothing but its arguments.
 - That a new release of Stet hasn't changed a seed's diaries. `random` doesn't promise that of the `between` and `weighted` that this package calls, so tests/example.tests holds the diary of the example above, entry by entry.
 - That a commitment at an unknown place, or a clash, is refused even if it's after the diary's end, and that a failure names the right character and problem.
 - Which towns `Town.with_roads` refuses, and the wording of failures.
 - `at` and `clock_text`.
 
-Indexes, sums and the ranges of numbers are checked at run time. So `at(25)`, a duration of 0 or a place's position from another town is a panic, where the compiler doesn't refuse it first.
+Indexes, sums and the ranges of numbers are checked at run time. So `at(25)`, a duration of 0, a pace of 9 or a place's position from another town is a panic, where the compiler doesn't refuse it first.
