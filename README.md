@@ -120,7 +120,7 @@ A new `town`, new `characters` or both come in at the midnight of the join.
 Time grows with the number of outings times the places that could serve each. A year of 1,000 characters took 3 seconds with 100 places and 26 with 1,000, in 420 MB. A town takes 4 bytes for each pair of places. Carried on a day at a time, such a year with 100 places took 7 ms for day 28 and for day 364, in 10 MB (bench/year.stet). A cast with all 991 paces took about a tenth more time for each entry than one with a pace of 100, and about the same memory (bench/paces.stet).
 
 ## What's proved
-These hold for any town, characters and random numbers, in every call that doesn't panic. Whether there's time for a trip always goes by the character's pace.
+These hold for any town, characters and random numbers, in every call that doesn't panic. Where they speak of time to get somewhere, that's at the character's pace.
 
 **Diaries** (src/rules.stet and src/diary.stet). This is about a character's first diary, and the next part is about later ones.
 - Every minute of a diary belongs to exactly one stay or trip. `diary.at` finds it, and `diary.day` gives that day's entries, trimmed and in order.
