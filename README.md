@@ -132,21 +132,24 @@ These hold for any town, characters and random numbers, in every call that doesn
 - `grow` never loops forever. It fails only if some character has an unknown place, a need that no place serves, or two commitments that really clash. It always fails for an unknown home or a need that no place serves.
 
 **Carrying on** (src/run.stet and src/traveler.stet). These are proved of each call, given what the one before it left.
-- Each diary covers just the new days, with no gap, and begins with what its character was last doing or with what may come straight after that. So nobody teleports or loses a minute at a join.
+- Each diary covers just the new days, with no gap, and picks up where its character was. So nobody teleports or loses a minute at a join.
 - A character first finishes the entries that it had planned past the join. Whatever it plans after those keeps the rules above on trips, outings and kinds of stay, for that call's town and character, even where it runs past the diary's end.
-- In every minute of a commitment that binds it, a character is at that commitment's place. Only a change makes it pass one over, and only by the rule above.
+- In every minute of a commitment that binds it, a character is at that commitment's place. Only a change makes it pass one over, and only as "Carrying a run on" says.
 - At a change, each character is matched by its name, and a newcomer's diary keeps the rules of a first one. A change is never accepted with a moved place or a repeated name.
-- A refusal leaves the run and the generator as they were, and `carry_on` never loops forever. That it refuses only when it should is only tested.
+- `carry_on` never loops forever, and if it refuses, the run and the generator are as they were. When it refuses is otherwise only tested.
 
-**Choices** (src/choices.stet). These are proved of each step as it's chosen, given the character's life so far, and not stated of the finished diary.
-- Nobody chooses to go home or wait, or stays there, when a need is overdue and an outing for it fits. A need is overdue five quarters of its interval after it was last met, or at most that long after it first had the need, and for someone who is out, after two thirds of that. The exceptions are a character's first minute, what it's finishing after a change, the 20 minutes after a trip home, the minute after a trip to wait, and the wait for an outing that's already chosen.
-- After that wait, the outing begins no more than the character's patience after the soonest one for that need that it could have left for when it chose.
-- Nobody who is out chooses to go home or to wait for a commitment, when step 5 above would have it stay for an overdue need.
-- Someone who stays put to choose later is away from home, and could leave within its patience for a need that was met at least half its interval ago, if at all. It chooses within its patience, and no later than an outing fits for an overdue need.
-- Apart from those waits for an outing, and the minute after a trip to wait, nobody waits while there's time for 20 minutes at home.
-- No time at home or waiting is planned past a diary's end, apart from the 20 minutes or one minute after a trip, and those waits for an outing.
-- Nobody goes out again for a need in under three quarters of its interval, or in under half of it if already out.
-- If both new and known places will do, a character explores just when its roll is in the lowest `curiosity / (curiosity + places known)` of the range. That's its own curiosity, and the different places that it has had outings to, before any change too. So knowing more never makes exploring easier. The places that will do include those of step 3 above, if the wait from the minute of choosing is at most 24 hours. That the rolls are evenly spread is only tested.
+**Choices** (src/choices.stet). These are proved of each choice as it's made, and not of the finished diary. That needs go on building up across a join or a change is only tested, and a need that a change alters counts as a new one.
+
+Three terms are used here. A need is *overdue* five quarters of its interval after it was last met, or after the character first had it. For someone away from home, it's two thirds of that. A *short rest* is the 20 minutes after a trip home, or the minute after a trip to wait for a commitment. A character is *staying put* while it puts off leaving for an outing, as in steps 3 and 5 of "How a character decides".
+- While an outing fits for an overdue need, nobody sets off home or to wait, or idles there. The exceptions are a character's first minute, a short rest, staying put, and what it's finishing after a change.
+- Nor does someone away from home choose to go home or wait, if it could leave for such an outing within its patience. After an outing, that holds only if the place stays open until then.
+- A character stays put before it has chosen an outing only if it's away from home, and could leave within its patience for a need that it hasn't met for half an interval. It then chooses within its patience, and at once when an outing fits for an overdue need.
+- If it stays put after choosing, the outing begins at most its patience after the soonest one for that need that it could have left for.
+- Nobody waits for a commitment while there's time for 20 minutes at home, apart from a short rest or staying put.
+- With the same exceptions, time at home or waiting is never planned past a cut-off. That the cut-off is the diary's end, so that a change takes effect at its midnight, is only tested.
+- Nobody goes out again for a need in under three quarters of its interval, or in under half of it if already away from home.
+- If both new and known places will do, a character explores just when its random roll is in the lowest `curiosity / (curiosity + places known)` of the range. So knowing more never makes exploring easier. That the rolls are evenly spread is only tested.
+- In that rule, the places known are all that it has had outings to, before any change too. The places that will do include those that it would wait for in step 3, for up to 24 hours.
 
 **Occupancy** (src/occupancy.stet)
 - A place's `minutes`, `minutes_by_hour`, `visits` and `peak` are the ones in the diaries, and `minutes_by_hour` adds up to `minutes`.
