@@ -1,0 +1,85 @@
+// Small towns in which a few minutes decide which of two needs is met first.
+
+import random
+import routines { Character, Commitment, Diary, Hours, Kind, Need, Place, Town, at, grow }
+
+const home = 0
+const cafe = 1
+const pool = 2
+
+// The times are from the home to the cafe, from the home to the pool, and between those two.
+fn pool_town(pool_opens: Int, minutes: [Int; 3] = [15, 15, 15]) -> Town {
+  places = [
+    Place { name: "Home" },
+    Place { name: "Cafe", purposes: ["food"], open: [Hours.daily(at(12), at(14))] },
+    Place { name: "Pool", purposes: ["swim"], open: [Hours.daily(pool_opens, at(18))] },
+  ]
+
+  Town.new(places, (from, to) => {
+    ends = [from.name[..], to.name[..]]
+    minutes[if not ends.has("Pool") { 0 } else if ends.has("Home") { 1 } else { 2 }]
+  })
+}
+
+const lu = Character {
+  name: "Lu",
+  home: "Home",
+  needs: [
+    Need { purpose: "food", interval: 400, duration: 30 },
+    Need { purpose: "swim", interval: 960, duration: 120 },
+  ],
+  commitments: [Commitment { place: "Home", hours: Hours.daily(at(23), at(7)) }],
+}
+
+fn month_of(town: Town, person: Character, seed: Int) -> Diary {
+  var rng = random.new(seed)
+  grow(town, [person], 28, edit rng).diaries[0]
+}
+
+// The start and kind of each entry from the day's first trip until bedtime.
+fn outline(diary: Diary, day: Int) -> List<(Int, Kind)> {
+  diary.day(day)
+    .map(entry => (entry.start - day * 1440, entry.kind))
+    .filter(((start, _)) => at(7) < start < at(23))
+}
+
+test "someone waits five minutes to eat, and doesn't swim through lunch" {
+  person = Character { ..lu, patience: each(5, 30, 1440) }
+  diary = month_of(pool_town(at(11, 55)), person, each(0..10))
+  for day in 1..28 {
+    expect outline(diary, day) == [
+      (at(11, 45), :trip(home, cafe)),
+      (at(12), :stay(cafe, :outing(0))),
+      (at(12, 30), :trip(cafe, pool)),
+      (at(12, 45), :stay(pool, :outing(1))),
+      (at(14, 45), :trip(pool, home)),
+      (at(15), :stay(home, :at_home)),
+    ]
+  }
+}
+
+test "a gap that's longer than its patience still crowds the lunch out" {
+  diary = month_of(pool_town(at(11, 55)), Character { ..lu, patience: 4 }, 1)
+  for day in 1..28 {
+    expect outline(diary, day) == [
+      (at(11, 40), :trip(home, pool)),
+      (at(11, 55), :stay(pool, :outing(1))),
+      (at(13, 55), :trip(pool, home)),
+      (at(14, 10), :stay(home, :at_home)),
+    ]
+  }
+}
+
+test "a lesser need doesn't come first just because its place is farther" {
+  diary = month_of(pool_town(at(12), [5, 45, 40]), Character { ..lu, patience: 0 }, each(0..10))
+  for day in 1..28 {
+    expect outline(diary, day) == [
+      (at(11, 55), :trip(home, cafe)),
+      (at(12), :stay(cafe, :outing(0))),
+      (at(12, 30), :trip(cafe, pool)),
+      (at(13, 10), :stay(pool, :outing(1))),
+      (at(15, 10), :trip(pool, home)),
+      (at(15, 55), :stay(home, :at_home)),
+    ]
+  }
+}
