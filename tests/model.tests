@@ -4,7 +4,7 @@
 // that order, which would give every user's seed other diaries, shows up as a difference too.
 
 import random { Rng }
-import routines { Activity, Character, Kind, PlaceId }
+import routines { Activity, Character, Kind, Need, PlaceId }
 import ./plans { Duty, Plans }
 import ./worlds { World, id_of }
 
@@ -158,8 +158,7 @@ fn Life.most_pressing_need(self) -> Int? {
   var best: Int? = none
   for index, urge in @urges {
     waited = @now() - urge.met
-    if not @is_ready(urge) { continue }
-    if @plans.places_for(@person.needs[index], @here, @now()).is_empty() { continue }
+    if not @is_ready(urge) or @ways_to_meet(@person.needs[index]).is_empty() { continue }
 
     rival = @urges[best else index]
     if best is none or waited * rival.length > (@now() - rival.met) * urge.length { best = index }
@@ -168,12 +167,21 @@ fn Life.most_pressing_need(self) -> Int? {
   best
 }
 
+// Each place that will do for a need, and when to leave for it.
+fn Life.ways_to_meet(self, need: Need) -> List<(PlaceId, Int)> {
+  var ready = List<Need>()
+  for index, urge in @urges {
+    if @is_ready(urge) { ready.push(@person.needs[index]) }
+  }
+
+  later = @plans.places_to_wait_for(need, ready, @here, @now())
+  @plans.places_for(need, @here, @now()).map(place => (place, @now()))
+    + later.filter(((_, leaving)) => @may_stay_until(leaving))
+}
+
 fn Life.go_out(edit self, index: Int) {
   need = copy @person.needs[index]
-  var ways = @plans.places_for(need, @here, @now()).map(place => (place, @now()))
-  later = @plans.places_to_wait_for(need, @here, @now())
-  ways.append(later.filter(((_, leaving)) => @may_stay_until(leaving)))
-
+  ways = @ways_to_meet(need)
   place = @choose(ways.map(way => way.0))
   for (option, leaving) in ways {
     if option == place { @stay(@idle_activity(), leaving - @now()) }

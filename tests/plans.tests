@@ -85,11 +85,22 @@ pub fn Plans.places_for(self, need: Need, here: PlaceId, now: Int) -> List<Place
     .filter(place => @fits(need, here, now, now, place))
 }
 
+// When the soonest stay begins, of those for any of these needs that leave now.
+pub fn Plans.soonest_stay(self, needs: [Need], here: PlaceId, now: Int) -> Int? {
+  needs.flat_map(need => @places_for(need, here, now)).map(place => now + @trip(here, place)).min()
+}
+
 // The other places that would do for someone who stays put first, and is there within its patience
-// of the soonest that it can leave for now. Each comes with the first minute to leave for it.
-pub fn Plans.places_to_wait_for(self, need: Need, here: PlaceId, now: Int) -> List<(PlaceId, Int)> {
-  at_once = @places_for(need, here, now)
-  soonest = at_once.map(place => now + @trip(here, place)).min() else return []
+// of the soonest that it can leave for now. Only if there's none for this need do its `rivals`
+// count. Each place comes with the first minute to leave for it.
+pub fn Plans.places_to_wait_for(
+  self,
+  need: Need,
+  rivals: [Need],
+  here: PlaceId,
+  now: Int,
+) -> List<(PlaceId, Int)> {
+  soonest = @soonest_stay([need], here, now) else @soonest_stay(rivals, here, now) else return []
   var later = List<(PlaceId, Int)>()
   for place in 0..@open.size {
     for leaving in now..=min(now + 1440, soonest + @patience - @trip(here, place)) {

@@ -83,3 +83,15 @@ test "a lesser need doesn't come first just because its place is farther" {
     ]
   }
 }
+
+test "wherever a pool is, nobody goes hungry if lunch is within its patience of the first swim" {
+  var rng = random.new(each(0..300))
+  patience = rng.below(120)
+  pool_opens = at(12) + rng.between(-patience, 30)
+  town = pool_town(pool_opens, [rng.between(1, 90), rng.between(1, 90), rng.between(1, 90)])
+  person = Character { ..lu, needs: rng.sample(lu.needs, 2), patience, pace: rng.between(50, 150) }
+  diary = month_of(town, person, rng.below(1000))
+  for day in 1..28 {
+    expect diary.day(day).any(entry => entry.kind is :stay(place, :outing(_)) and place == cafe)
+  }
+}

@@ -113,7 +113,7 @@ fn is_about_to_go_out(plans: Plans, person: Character, diary: Diary, minute: Int
   stay = diary.entries.first_where(entry => entry.start >= idle.end and entry.kind is :stay(_, _))
   some(:stay(place, :outing(index))) = stay?.kind else return false
   for began in reverse idle.start..=minute {
-    ways = plans.places_to_wait_for(person.needs[index], here, began)
+    ways = plans.places_to_wait_for(person.needs[index], [], here, began)
     if ways.has((place, idle.end)) { return true }
   }
 
