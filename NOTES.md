@@ -11,7 +11,7 @@ None.
 5. The more places a character knows, the less likely it is to try a new one.
 6. A place's occupancy totals agree with the diaries.
 7. The same inputs and random numbers give the same diaries.
-8. A character whose need is due goes out when an outing for it fits, once any short rest is over. One who puts off leaving begins its outing at most its patience after the soonest that it could have left for.
+8. A character whose need is due goes out when an outing for it fits, once any short rest is over. One who puts off leaving begins its outing at most its patience after the soonest that it could have left for: for that need, or if there was none, for any that it was ready to act on. Within that limit, a lesser need never comes before a more pressing one.
 9. A stay is what it says: at the character's own home, in a commitment's hours, waiting at the next commitment's place, or staying on somewhere else.
 10. Only a character whose plans are impossible is refused, or a change that moves a place, has a repeated name or would make someone late.
 11. Nobody stays on except for an outing. After an outing, the place is open until it leaves.
@@ -28,7 +28,9 @@ None.
 - A need starts partly built up. Each time, it takes from three quarters to five quarters of its interval to fall due.
 - A character who is away from home acts on a need two thirds of the way to its being due.
 - The most pressing need is the one that's furthest along, relative to its own time to build up. A tie goes to the one that's listed first.
-- Patience doesn't change which need is chosen, or the odds among the places that will do.
+- Patience doesn't change the odds among the places that will do.
+- If a character can leave for a need now, the wait for that need's other places is measured from its own soonest stay, even if another need has a sooner one.
+- A character doesn't wait for a need that it isn't yet ready to act on when it chooses, however soon that will be.
 - An outing meets only the need that it was for, even if the place serves others.
 - A character who is at home, waiting or staying on chooses at the first minute that any outing fits. It leaves at the first minute that the chosen one does, which may mean arriving just as the place opens, and doesn't think again in between. It never waits over 24 hours for an outing that it has chosen.
 - A character's two waits don't share a limit. It stays on for up to its patience until some outing fits, and its patience and the 24 hours are then measured afresh from the minute that it chooses.

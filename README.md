@@ -111,8 +111,8 @@ A new `town`, new `characters` or both come in at the midnight of the join.
 
 ## How a character decides
 1. It leaves for its next commitment at the last minute, if it isn't there already or waiting to leave for an outing.
-2. Otherwise it takes its most pressing need that some place can meet. The place has to be open for the whole stay, and leave time to reach the next commitment.
-3. Somewhere that isn't open yet will do too, if the stay could begin no more than its `patience` after the soonest one that it can leave for now. So places that open at about the same time compete, however near they are. After an outing, it can only stay on while that place is open.
+2. Otherwise it chooses an outing, if it could leave now for any need that it's ready to act on. The place has to be open for the whole stay, and leave time to reach the next commitment. It takes the most pressing of those needs that it can leave for now, or whose stay could begin no more than its `patience` after the soonest stay that it could leave for. **A longer gap can still crowd a need out,** even every day: with a patience of 30, someone may always swim through lunch if the pool opens 31 minutes before the cafe.
+3. If it has to wait for that need, the places that will do are those whose stay could begin by that limit. If it doesn't, somewhere that isn't open yet will do too, if the stay could begin no more than its `patience` after the soonest one that it can leave for now for that need. So places that open at about the same time compete, however near they are. After an outing, it can only stay on while that place is open.
 4. If both new and known places will do, it explores with a chance of `curiosity / (curiosity + places known)`. A new place is likelier if it's near, in the character's own minutes, and a known one in proportion to past visits.
 5. If it's away from home with no outing to leave for, but could leave within its `patience` for a need that it's ready to act on, it stays where it is. It chooses at the first minute that any outing fits. After an outing, this too needs the place to stay open.
 6. With nothing to do, it goes home. If there's no time for that, it goes and waits at its next commitment.
@@ -138,18 +138,19 @@ These hold for any town, characters and random numbers, in every call that doesn
 - At a change, each character is matched by its name, and a newcomer's diary keeps the rules of a first one. A change is never accepted with a moved place or a repeated name.
 - `carry_on` never loops forever, and if it refuses, the run and the generator are as they were. When it refuses is otherwise only tested.
 
-**Choices** (src/choices.stet). These are proved of each choice as it's made, and not of the finished diary. That needs go on building up across a join or a change is only tested, and a need that a change alters counts as a new one.
+**Choices** (src/choices.stet and src/habits.stet). These are proved of each choice as it's made, and not of the finished diary. That needs go on building up across a join or a change is only tested, and a need that a change alters counts as a new one.
 
-Three terms are used here. A need is *overdue* five quarters of its interval after it was last met, or after the character first had it. For someone away from home, it's two thirds of that. A *short rest* is the 20 minutes after a trip home, or the minute after a trip to wait for a commitment. A character is *staying put* while it puts off leaving for an outing, as in steps 3 and 5 of "How a character decides".
+Three terms are used here. A need is *overdue* five quarters of its interval after it was last met, or after the character first had it. For someone away from home, it's two thirds of that. A *short rest* is the 20 minutes after a trip home, or the minute after a trip to wait for a commitment. A character is *staying put* while it puts off leaving for an outing, as in steps 2, 3 and 5 of "How a character decides".
 - While an outing fits for an overdue need, nobody sets off home or to wait, or idles there. The exceptions are a character's first minute, a short rest, staying put, and what it's finishing after a change.
 - Nor does someone away from home choose to go home or wait, if it could leave for such an outing within its patience. After an outing, that holds only if the place stays open until then.
 - A character stays put before it has chosen an outing only if it's away from home, and could leave within its patience for a need that it hasn't met for half an interval. It then chooses within its patience, and at once when an outing fits for an overdue need.
-- If it stays put after choosing, the outing begins at most its patience after the soonest one for that need that it could have left for.
+- If it stays put after choosing, the outing begins at most its patience after the soonest one for that need that it could have left for. If there was none, that's the soonest for any need that it was ready to act on.
+- It never takes one need if a more pressing one is ready, and has a place that will do by steps 2 and 3. How pressing each need is, is only tested.
 - Nobody waits for a commitment while there's time for 20 minutes at home, apart from a short rest or staying put.
 - With the same exceptions, time at home or waiting is never planned past a cut-off. That the cut-off is the diary's end, so that a change takes effect at its midnight, is only tested.
 - Nobody goes out again for a need in under three quarters of its interval, or in under half of it if already away from home.
 - If both new and known places will do, a character explores just when its random roll is in the lowest `curiosity / (curiosity + places known)` of the range. So knowing more never makes exploring easier. That the rolls are evenly spread is only tested.
-- In that rule, the places known are all that it has had outings to, before any change too. The places that will do include those that it would wait for in step 3, for up to 24 hours.
+- In that rule, the places known are all that it has had outings to, before any change too. The places that will do include those that it would wait for in steps 2 and 3, for up to 24 hours.
 
 **Occupancy** (src/occupancy.stet)
 - A place's `minutes`, `minutes_by_hour`, `visits` and `peak` are the ones in the diaries, and `minutes_by_hour` adds up to `minutes`.
@@ -161,13 +162,13 @@ Three terms are used here. A need is *overdue* five quarters of its interval aft
 - `daily`, `weekdays`, `weekends`, `weekly` and `once` fall on the days that they say, with day 0 a Monday.
 
 ## What's only tested
-In 300 made-up worlds, every minute of every diary is compared with a plain model of a character (tests/model.tests). In 150, the rules are also checked directly (tests/rules.tests). Crowds of identical people show the odds (tests/crowds.tests), and what a minute of patience changes (tests/patience.tests). In 600 worlds that keep changing, every minute and every refusal is compared with the model (tests/changing_worlds.tests). About half of the characters in those worlds have a pace other than 100, and tests/pace.tests has cases that turn on a minute of it.
+In 300 made-up worlds, every minute of every diary is compared with a plain model of a character (tests/model.tests). In 150, the rules are also checked directly (tests/rules.tests). Crowds of identical people show the odds (tests/crowds.tests), and what a minute of patience changes (tests/patience.tests and tests/rival_needs.tests). In 600 worlds that keep changing, every minute and every refusal is compared with the model (tests/changing_worlds.tests). About half of the characters in those worlds have a pace other than 100, and tests/pace.tests has cases that turn on a minute of it.
 - That a run gives the same diaries however it's cut up, or given the same town and cast again, and that they're `grow`'s.
 - That needs go on building up across a join or a change. The claims on choices take how they stood at the join as given. Pairing old needs with new is proved only of the function that does it.
 - When carrying on is refused, what the failure names, and the number that a newcomer takes.
 - That carrying on gets neither slower nor larger over a year (test/year.py), and that many paces cost about what one does (test/paces.py).
 - Which new or known place is chosen: the pull of nearness and of past visits.
-- Which need is the most pressing, and just when a need falls due between the limits above.
+- How pressing a need is, which of two equally pressing ones comes first, and just when a need falls due between the limits above.
 - That someone who is out stays put for a need that it's ready to act on, but that isn't yet overdue.
 - Where a diary begins, and that someone with too little time to go home waits instead.
 - That each character has random numbers of its own, and that its pace changes nobody else's diary.

@@ -36,8 +36,12 @@ internal spec fn follows_roll(
   need = character.needs.get(index) else return false
   known = story.outings()
   known.has(step.place) != calls_for_exploring(
-    any place: PlaceId { situation.will_do(need, place) and known.has(place) },
-    any place: PlaceId { situation.will_do(need, place) and not known.has(place) },
+    any place: PlaceId {
+      situation.will_do(need, place, step.soonest) and known.has(place)
+    },
+    any place: PlaceId {
+      situation.will_do(need, place, step.soonest) and not known.has(place)
+    },
     is_roll_to_explore(character.curiosity, count_distinct(known), roll),
   )
 }
@@ -171,7 +175,26 @@ internal spec fn is_within_patience(needs: [Need], situation: Situation, step: S
   if situation.now + step.delay == choosing.now { return true }
   :outing(index) = step.activity else return false
   need = needs.get(index) else return false
-  choosing.is_worth_waiting(need, situation.stay_start(step))
+  choosing.is_worth_waiting(need, situation.stay_start(step), step.soonest)
+}
+
+// Whether the stay that an outing's wait is measured from is one that the character could have left
+// for, for a need that may be due, and there's none sooner for a need that's overdue.
+internal spec fn knows_soonest_stay(
+  character: Character,
+  story: Story,
+  situation: Situation,
+  step: Step,
+) -> Bool {
+  if step.activity is not :outing(_) { return true }
+  (any index, need in character.needs {
+    may_be_due(character, story, situation, index) and situation.has_stay_at(need, step.soonest)
+  })
+    and every index, need in character.needs {
+      if is_overdue(character, story, index, situation.now, situation.here != situation.home) {
+        situation.has_no_stay_before(need, step.soonest)
+      }
+    }
 }
 
 // Nobody plans to be at home or to wait in the diary's last minute or after it, beyond the least

@@ -52,7 +52,8 @@ internal fn Habits.adapt(edit self, before: [Need], character: Character, now: I
   @repertoire.set_curiosity(character.curiosity)
 }
 
-// Returns an outing for the most pressing need that the character could leave to meet now.
+// Returns an outing if the character could leave for one now. It's for the most pressing need that
+// it could leave for, or that's worth waiting for.
 internal fn Habits.choose_outing(edit self, needs: [Need], situation: Situation) -> Step? {
   claim if result is some(step) {
     step.activity is :outing(_) and situation.allows(needs, step) and step.chosen_at is none
@@ -66,15 +67,25 @@ internal fn Habits.choose_outing(edit self, needs: [Need], situation: Situation)
   }
 
   claim identical(@urges, old @urges)
-  claim if result is some(step) { is_within_patience(needs, situation, step) }
+  claim if result is some(step) {
+    is_within_patience(needs, situation, step) and @is_soonest(needs, situation, step.soonest)
+  }
+
+  claim if result is some(step) { @passes_over_nothing(needs, situation, step) }
   claim (result is not none) == @wants_out(needs, situation, situation.now)
   claim if result is some(step) and step.activity is :outing(index) {
     index < @urges.size and @urges[index].is_ready(situation.now, situation.here != situation.home)
   }
 
-  for index in @ready_needs(situation) {
+  ready = @ready_needs(situation)
+  soonest = try soonest_stay(needs, ready, situation)
+  for done, index in ready {
+    invariant every earlier in ready[..done] {
+      every place: PlaceId { not situation.will_do(needs[earlier], place, soonest) }
+    }
+
     need = needs[index]
-    options = options_for(need, situation)
+    options = options_for(need, situation, soonest)
     if options.is_empty() { continue }
 
     place = @repertoire.visit_one_of(options, edit @rng)
@@ -82,7 +93,7 @@ internal fn Habits.choose_outing(edit self, needs: [Need], situation: Situation)
       situation.departure_for(place, need.duration) else panic("every option can be visited")
     delay = leaving - situation.now
     until = situation.arrival_at(place) + delay + need.duration
-    return Step { place, activity: :outing(index), until, delay }
+    return Step { place, activity: :outing(index), until, delay, soonest }
   }
 
   none
@@ -96,6 +107,12 @@ fn Habits.ready_needs(self, situation: Situation) -> List<Size> {
         and @urges[index].is_ready(situation.now, situation.here != situation.home))
   }
 
+  claim every j, later in result {
+    every i in 0..j {
+      not (@urges[later].pressure(situation.now) > @urges[result[i]].pressure(situation.now))
+    }
+  }
+
   var ready = List<Size>()
   for index, urge in @urges {
     if urge.ready_at(situation.is_out()) <= situation.now { ready.push(index) }
@@ -105,23 +122,68 @@ fn Habits.ready_needs(self, situation: Situation) -> List<Size> {
   ready
 }
 
-fn options_for(need: Need, situation: Situation) -> List<Option> {
+// Returns when the soonest stay would begin, of those that the character could leave for now to
+// meet any of the `ready` needs.
+fn soonest_stay(needs: [Need], ready: [Size], situation: Situation) -> Int? {
+  claim if result is some(start) {
+    any index in ready {
+      index < needs.size and situation.has_stay_at(needs[index], start)
+    }
+  }
+
+  claim every index in ready {
+    index < needs.size
+      and every place: PlaceId { is_no_sooner(situation, needs[index], place, result) }
+  }
+
+  var soonest: Int? = none
+  for done, index in ready {
+    invariant every earlier in ready[..done] {
+      earlier < needs.size
+        and every place: PlaceId { is_no_sooner(situation, needs[earlier], place, soonest) }
+    }
+
+    need = needs[index]
+    places = situation.town.serving(need.purpose)
+    spec bound = soonest
+    for tried, place in places {
+      invariant if bound is some(before) { soonest is some(best) and best <= before }
+      invariant every earlier in places[..tried] { is_no_sooner(situation, need, earlier, soonest) }
+
+      start = situation.arrival_at(place)
+      if soonest is some(best) and best <= start { continue }
+      if situation.can_visit(place, need.duration) { soonest = start }
+    }
+  }
+
+  soonest
+}
+
+// Whether leaving for this place now wouldn't meet the need, or wouldn't improve on the `soonest`.
+spec fn is_no_sooner(situation: Situation, need: Need, place: PlaceId, soonest: Int?) -> Bool {
+  not situation.town.serves(place, need.purpose)
+    or not situation.fits(situation.here, situation.now, place, need.duration)
+    or (soonest is some(start)
+      and start <= situation.now + situation.trip_time(situation.here, place))
+}
+
+// `soonest` is when the soonest stay would begin that the character could leave for, for any need.
+fn options_for(need: Need, situation: Situation, soonest: Int) -> List<Option> {
   claim every option in result {
-    situation.will_do(need, option.place)
+    situation.will_do(need, option.place, soonest)
       and option.minutes_away == situation.trip_time(situation.here, option.place)
   }
 
   claim every place: PlaceId {
-    if situation.will_do(need, place) {
+    if situation.will_do(need, place, soonest) {
       any option in result { option.place == place }
     }
   }
 
-  (options, others) = options_at_once(need, situation)
-  shortest_trip = options.map(option => option.minutes_away).min() else return options
-
   // The first place that it's time to leave for is the farthest, or the first to open. The others
-  // have to be options too, or they'd never be chosen.
+  // have to be options too, for this need or another, or they'd never be chosen.
+  (options, others) = options_at_once(need, situation)
+  shortest_trip = options.map(option => option.minutes_away).min() else (soonest - situation.now)
   options + options_after_a_wait(others, need, situation, shortest_trip + situation.patience)
 }
 
@@ -316,12 +378,41 @@ internal spec fn Habits.explains(self, needs: [Need], situation: Situation, step
   :outing(index) = step.activity else return true
   need = needs.get(index) else return false
   @repertoire.knows(step.place) != calls_for_exploring(
-    any place: PlaceId { situation.will_do(need, place) and @repertoire.knows(place) },
     any place: PlaceId {
-      situation.will_do(need, place) and not @repertoire.knows(place)
+      situation.will_do(need, place, step.soonest) and @repertoire.knows(place)
+    },
+    any place: PlaceId {
+      situation.will_do(need, place, step.soonest) and not @repertoire.knows(place)
     },
     @repertoire.explores_on(next_roll(@rng)),
   )
+}
+
+// Whether the soonest stay that the character could leave for now, for any need that it's ready to
+// act on, begins at this minute.
+internal spec fn Habits.is_soonest(self, needs: [Need], situation: Situation, start: Int) -> Bool {
+  (any index, need in needs {
+    @is_ready_for(index, situation) and situation.has_stay_at(need, start)
+  })
+    and every index, need in needs {
+      if @is_ready_for(index, situation) { situation.has_no_stay_before(need, start) }
+    }
+}
+
+// Whether no place will do for any need that's ready, and more pressing than the outing's.
+spec fn Habits.passes_over_nothing(self, needs: [Need], situation: Situation, step: Step) -> Bool {
+  :outing(chosen) = step.activity else return false
+  chosen < @urges.size and every index, need in needs {
+    if @is_ready_for(index, situation)
+        and @urges[index].pressure(situation.now) > @urges[chosen].pressure(situation.now) {
+      every place: PlaceId { not situation.will_do(need, place, step.soonest) }
+    }
+  }
+}
+
+spec fn Habits.is_ready_for(self, index: Int, situation: Situation) -> Bool {
+  0 <= index < @urges.size
+    and @urges[index].is_ready(situation.now, situation.here != situation.home)
 }
 
 // Whether someone who stays put until this minute is then ready for an outing that fits.

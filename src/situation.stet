@@ -24,14 +24,17 @@ internal data Situation {
 }
 
 // A stay, and the trip to it if it's at another place. The character first stays put for `delay`
-// minutes, so as not to arrive before the place opens. If it had no outing to choose when that
-// began, `chosen_at` is when it did choose, which only the claims need.
+// minutes, so as not to arrive before the place opens.
 internal data Step {
   place: PlaceId,
   activity: Activity,
   until: Int,
   delay: Int = 0,
+  // Only the claims need these two. If the character had no outing to choose when the delay began,
+  // this is when it did choose.
   chosen_at: Int? = none,
+  // For an outing, when the soonest stay would have begun that it could leave for as it chose.
+  soonest: Int = 0,
 }
 
 // A diary begins at home, unless the first appointment can't be reached from there.
@@ -217,20 +220,38 @@ internal spec fn Situation.can_leave_soon_for(self, need: Need) -> Bool {
 
 // Whether this place is one of those to choose from for the need. It isn't left out for being so
 // near that it's too early to leave.
-internal spec fn Situation.will_do(self, need: Need, place: PlaceId) -> Bool {
+internal spec fn Situation.will_do(self, need: Need, place: PlaceId, soonest: Int) -> Bool {
   @town.serves(place, need.purpose) and any leaving in @now..=@now + 1440 {
     @can_leave_at(leaving, place, need.duration)
-      and (leaving == @now or @is_worth_waiting(need, leaving + @trip_time(@here, place)))
+      and (leaving == @now or @is_worth_waiting(need, leaving + @trip_time(@here, place), soonest))
   }
 }
 
-// Whether someone who could leave for the need now may wait instead, to begin its stay at that
-// minute. That can't be more than its patience after the soonest of the stays that it could leave
-// for.
-internal spec fn Situation.is_worth_waiting(self, need: Need, arrival: Int) -> Bool {
-  @has_place_for(need, @here, @now) and every other: PlaceId {
-    if @town.serves(other, need.purpose) and @fits(@here, @now, other, need.duration) {
-      arrival <= @now + @trip_time(@here, other) + @patience
+// Whether the character may wait, to begin its stay for the need at that minute. That can't be more
+// than its patience after the soonest of the stays that it could leave for now. If there's none for
+// this need, it goes by the `soonest` for any need.
+internal spec fn Situation.is_worth_waiting(self, need: Need, arrival: Int, soonest: Int) -> Bool {
+  if @has_place_for(need, @here, @now) {
+    @has_no_stay_before(need, arrival - @patience)
+  } else {
+    arrival <= soonest + @patience
+  }
+}
+
+// Whether the character could leave now for a stay that meets the need and begins at this minute.
+internal spec fn Situation.has_stay_at(self, need: Need, start: Int) -> Bool {
+  any place: PlaceId {
+    @town.serves(place, need.purpose)
+      and @fits(@here, @now, place, need.duration)
+      and @now + @trip_time(@here, place) == start
+  }
+}
+
+// Whether it couldn't for any stay that begins sooner.
+internal spec fn Situation.has_no_stay_before(self, need: Need, start: Int) -> Bool {
+  every place: PlaceId {
+    if @town.serves(place, need.purpose) and @fits(@here, @now, place, need.duration) {
+      start <= @now + @trip_time(@here, place)
     }
   }
 }

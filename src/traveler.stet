@@ -10,8 +10,8 @@ import ./change { ChangeError }
 import ./character { Character, Need, Problem, from_the_first }
 import ./choices {
   Story, follows_roll, goes_out_no_sooner, goes_out_when_due, is_reconsidered_by,
-  is_within_patience, meets, must_go_out, puts_off_choosing_rightly, waits_only_if_it_must,
-  waits_when_it_can,
+  is_within_patience, knows_soonest_stay, meets, must_go_out, puts_off_choosing_rightly,
+  waits_only_if_it_must, waits_when_it_can,
 }
 import ./diary { Diary, Entry, Kind, is_in_order, leads_to, outing_in }
 import ./habits { Habits }
@@ -277,6 +277,7 @@ fn next_step(
   claim goes_out_no_sooner(character, so_far, situation.on_choosing(result), result)
   claim puts_off_choosing_rightly(character, so_far, situation, result)
   claim is_within_patience(character.needs, situation, result)
+  claim knows_soonest_stay(character, so_far, situation.on_choosing(result), result)
   claim if situation.is_on_time() { waits_only_if_it_must(situation, result) }
   claim is_reconsidered_by(end, situation, result)
   claim identical(habits.urges, old habits.urges)

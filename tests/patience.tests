@@ -269,9 +269,11 @@ test "someone stays on past the last minute for the direct trip, if the outing i
 }
 
 test "someone who is staying on chooses when an outing first fits, even for another need" {
+  // Company is more pressing, and is worth waiting for if 17:00 is within its patience of the air.
+  (minutes, patience, waits) = each((2, 25, false), (3, 25, true), (50, 30, true))
   town = town_of(
     [daily("Near", "company", at(17), at(19)), daily("Far", "air", at(16), at(20))],
-    [Road { from: "Mill", to: "Near", minutes: 5 }],
+    [Road { from: "Mill", to: "Near", minutes: 5 }, Road { from: "Mill", to: "Far", minutes }],
   )
 
   // The shift meets the need for air, which the character is ready to act on 2 minutes later.
@@ -282,12 +284,15 @@ test "someone who is staying on chooses when an outing first fits, even for anot
       Commitment { ..shift(at(9), at(16, 30)), meets: ["air"] },
       drinker.commitments[1],
     ],
+    patience,
   }
 
-  expect_daily(town, person, [
+  to_far: List<(Int, Int, Kind)> = [
     (at(16, 30), at(16, 32), :stay(mill, :staying_on)),
-    (at(16, 32), at(17, 22), :trip(mill, far)),
-  ])
+    (at(16, 32), at(16, 34), :trip(mill, far)),
+  ]
+
+  expect_daily(town, person, if waits { straight_to_near } else { to_far })
 }
 
 test "a diary can end while its character is staying on" {

@@ -106,15 +106,18 @@ fn last_met(person: Character, diary: Diary, need: Int, minute: Int) -> Int? {
 }
 
 // Whether someone who is idle at this minute is waiting to leave for an outing, which begins within
-// its patience of the soonest that it could have left for when the wait began.
+// its patience of the soonest that it could have left for when the wait began. The diary doesn't
+// show which needs it was ready to act on, so any of them may have had that one.
 fn is_about_to_go_out(plans: Plans, person: Character, diary: Diary, minute: Int) -> Bool {
   idle = diary.at(minute) else return false
   :stay(here, _) = idle.kind else return false
   stay = diary.entries.first_where(entry => entry.start >= idle.end and entry.kind is :stay(_, _))
   some(:stay(place, :outing(index))) = stay?.kind else return false
   for began in reverse idle.start..=minute {
-    ways = plans.places_to_wait_for(person.needs[index], [], here, began)
-    if ways.has((place, idle.end)) { return true }
+    for rival in person.needs {
+      ways = plans.places_to_wait_for(person.needs[index], [rival], here, began)
+      if ways.has((place, idle.end)) { return true }
+    }
   }
 
   false
