@@ -375,3 +375,49 @@ test "a newcomer lives as it would from day 0, by one of the caller's numbers" {
     == early.map(diary => outline(diary).map(((start, kind)) => (start + 7 * 1440, kind)))
   expect rng.next() == same.next()
 }
+
+test "someone who would be late in a slower town, or at a slower pace, has one trip at the old time" {
+  (minutes, pace) = each((15, 100), (5, 300))
+  person = bo(Hours.daily(at(0, 10), at(8)))
+  var run = run_of(mill_town(5), [person]), rng = random.new(2)
+  grown = run.carry_on(1, edit rng, mill_town(minutes), [Character { ..person, pace }])
+  expect outline(grown.diaries[0]) == [
+    (0, :trip(home, mill)),
+    (5, :stay(mill, :waiting)),
+    (10, :stay(mill, :commitment(0))),
+    (at(8), :trip(mill, home)),
+    (at(8, 15), :stay(home, :at_home)),
+    (at(23, 55), :trip(home, mill)),
+  ]
+}
+
+fn cy_in_bed(from: Int) -> Character {
+  second = Commitment { place: "Home", hours: Hours.once(1, from, at(8)) }
+  Character { ..cy, commitments: cy.commitments + [second] }
+}
+
+fn far_pub_town() -> Town {
+  town_of(named(["Home"]) + [the_pub()], [("Home", "Pub", 20)])
+}
+
+test "the trip at the old time begins when the outing is over, and only if it's needed" {
+  (bedtime, arrival) = each((40, 40), (45, 40), (49, 40), (50, 50))
+  var run = run_of(pub_town(), [cy_in_bed(40)]), rng = random.new(2)
+  var expected: List<(Int, Kind)> = [(0, :stay(pub_id, :outing(0))), (30, :trip(pub_id, home))]
+  if arrival < bedtime { expected.push((arrival, :stay(home, :at_home))) }
+  expected.push((bedtime, :stay(home, :commitment(1))))
+
+  diary = run.carry_on(1, edit rng, far_pub_town(), [cy_in_bed(bedtime)]).diaries[0]
+  expect outline(diary)[..expected.size] == expected
+}
+
+test "someone who would be late at the old time too is refused, and the run is as it was" {
+  var run = run_of(pub_town(), [cy_in_bed(40)]), rng = random.new(2)
+  var untouched = copy run
+  expect run.carry_on(1, edit rng, far_pub_town(), [cy_in_bed(39)]) fails ChangeError.too_late(
+    "Cy",
+    1,
+    1479,
+  )
+  expect run.carry_on(1, edit rng) == untouched.carry_on(1, edit rng)
+}
