@@ -4,7 +4,7 @@ import random { Rng }
 import routines { ChangeError, Character, CharacterError, Diary, Kind, Run }
 import ./model { Life }
 import ./plans { has_clash_from }
-import ./worlds { World, change_world, make_world }
+import ./worlds { World, change_world, make_empty_world, make_pace, make_world }
 
 const days = 8
 
@@ -81,6 +81,7 @@ fn Trial.carry_on(edit self, next: World, count: Int) {
     }
   }
 
+  @seen.grow_by(lives.count(life => life.hurried_trips > 0), "hurried")
   @world = next
   @lives = lives
   @model_seeds = seeds
@@ -118,7 +119,26 @@ test "some changes are refused, and the others come before every kind of entry" 
     expect seen.count(each => each == what) > 100
   }
 
-  for what in ["waiting", "staying_on", "clash", "too late"] {
+  for what in ["waiting", "staying_on", "clash", "too late", "hurried"] {
     expect seen.count(each => each == what) > 5
+  }
+}
+
+test "a new town and new paces make nobody late, so long as a fresh run would accept them" {
+  set_time_limit(120s)
+  var rng = random.new(each(0..300))
+  world = make_world(edit rng)
+  var people = world.characters.filter(person => not has_clash_from(world, person, 0, days))
+  for i in 0..people.size { people[i].name = "{i}" }
+
+  var (run, _) = Run.start(world.town, people, 1, edit rng)
+  while run.days < days {
+    next = make_empty_world(world.town.places.size, edit rng)
+    cast = run.characters.map(person => Character { ..person, pace: make_pace(edit rng) })
+    if cast.any(person => has_clash_from(next, person, 0, days)) {
+      _ = run.carry_on(1, edit rng)
+    } else {
+      _ = run.carry_on(1, edit rng, next.town, cast)
+    }
   }
 }

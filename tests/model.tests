@@ -19,6 +19,9 @@ pub data Life {
   here: PlaceId,
   born: Int,
   bound_from: Int = -1440,
+  end_of_last_duty: Int = 0,
+  // How many of its trips took the time from before a change.
+  hurried_trips: Int = 0,
   urges: List<Urge> = [],
   // The place of each outing so far.
   outings: List<PlaceId> = [],
@@ -56,7 +59,8 @@ pub fn Life.minutes_between(edit self, from: Int, until: Int) -> List<Kind> {
   @minutes[from - @born..until - @born]
 }
 
-// What it has already decided stands.
+// What it has already decided stands. If only the old time would get it to its next commitment, it
+// then goes there in that time.
 pub fn Life.change(edit self, world: World, person: Character, midnight: Int, days: Int) {
   var old_needs = List.filled_by(@urges.size, i => (@person.needs[i], @urges[i]))
   @urges = []
@@ -67,16 +71,32 @@ pub fn Life.change(edit self, world: World, person: Character, midnight: Int, da
     }
   }
 
-  @bound_from = if @minutes.last() is some(:stay(_, :commitment(_))) { @now() } else { midnight }
+  @bound_from = max(midnight, @end_of_last_duty)
   @plans = Plans.new(world, person, days, @bound_from)
-  @world = world
+  old_world = replace(edit @world, copy world)
+  old_pace = @person.pace
   @person = person
   @home = id_of(person.home)
+
+  duty = @missed_duty() else return
+  if duty.place >= old_world.travel.size { return }
+  minutes = old_world.trip(old_pace, @here, duty.place)
+  if @now() + minutes <= duty.minute { @hurry(duty, minutes) }
 }
 
-// The first commitment that binds it since a change, if it can't be there in time.
+// The next commitment that binds it, if it can't be there in time.
 pub fn Life.missed_duty(self) -> Duty? {
-  if @plans.is_in_time(@bound_from, @here, @now()) { none } else { @plans.duty_from(@bound_from) }
+  if @plans.is_in_time(@free_from(), @here, @now()) { none } else { @plans.duty_from(@free_from()) }
+}
+
+fn Life.free_from(self) -> Int { max(@bound_from, @end_of_last_duty) }
+
+fn Life.hurry(edit self, duty: Duty, minutes: Int) {
+  @minutes.grow_by(minutes, :trip(@here, duty.place))
+  @here = duty.place
+  @hurried_trips += 1
+  if @now() == duty.minute { return @attend(duty) }
+  if @here == @home { @stay(:at_home, min(20, duty.minute - @now())) } else { @stay(:waiting, 1) }
 }
 
 fn Life.add_partly_built_urge(edit self, now: Int, interval: Int) {
@@ -124,6 +144,7 @@ fn Life.attend(edit self, duty: Duty) {
     @stay(:commitment(duty.commitment), 1)
   }
 
+  @end_of_last_duty = @now()
   meets = copy @person.commitments[duty.commitment].meets
   for index in 0..@urges.size {
     if meets.has(@person.needs[index].purpose) { @meet(index) }

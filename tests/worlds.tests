@@ -21,7 +21,7 @@ pub fn make_world(edit rng: Rng) -> World {
   World { ..world, characters: List.filled_by(4, _ => make_character(count, edit rng)) }
 }
 
-fn make_empty_world(count: Int, edit rng: Rng) -> World {
+pub fn make_empty_world(count: Int, edit rng: Rng) -> World {
   places = List.filled_by(count, id => make_place(id, edit rng))
   travel = List.filled_by(count, from => {
     List.filled_by(count, to => if from == to { 0 } else { make_minutes(edit rng) })
