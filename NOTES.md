@@ -5,7 +5,7 @@ None.
 
 ## What must always hold
 1. Every minute of a diary belongs to exactly one stay or trip, and a run's next diary begins where its last one ended.
-2. Nobody teleports: a trip starts where the last stay ended, takes the town's time at the character's pace, and leads to the next stay. That holds across a join or a change too.
+2. Nobody teleports: a trip starts where the last stay ended, takes the town's time at the character's pace, and leads to the next stay. That holds across a join or a change too, where a trip that someone has set about takes the old time.
 3. Nobody misses a minute of a commitment that binds it, whatever it has waited for.
 4. An outing is to a place that serves the need, and that is open for the whole stay. It leaves time to reach the next commitment, even one after the diary's end.
 5. The more places a character knows, the less likely it is to try a new one.
@@ -13,7 +13,7 @@ None.
 7. The same inputs and random numbers give the same diaries.
 8. A character whose need is due goes out when an outing for it fits, once any short rest is over. One who puts off leaving begins its outing at most its patience after the soonest that it could have left for: for that need, or if there was none, for any that it was ready to act on. Within that limit, a lesser need never comes before a more pressing one.
 9. A stay is what it says: at the character's own home, in a commitment's hours, waiting at the next commitment's place, or staying on somewhere else.
-10. Only a character whose plans are impossible is refused, or a change that moves a place, has a repeated name or would make someone late.
+10. Only a character whose plans are impossible is refused, or a change that moves a place, has a repeated name or would make someone late at both the new time and the old.
 11. Nobody stays on except for an outing. After an outing, the place is open until it leaves.
 12. However a run is cut up, and however often it's given the same town and cast again, its diaries are those of one unbroken run.
 13. After a change, everyone first finishes what it has set about. Each entry keeps these rules for the town and character that it was planned under.
@@ -56,7 +56,9 @@ None.
 - A trip that a character has set about keeps its old pace, even if it's still staying put for that outing at the midnight.
 - A change doesn't alter the rest after a trip home. If the 20 minutes pass the midnight, a new commitment that begins in them is refused, even one at that home. If an old commitment there was to cut them short, they still end then, even if it's gone.
 - A stay that's being finished meets only the needs that are exactly as before, and no new or altered one with the same purpose. So someone may eat twice running.
-- Being on time after a change means by the direct trip, in the new town and at the new pace, from where the character finishes.
+- Being on time after a change means by the direct trip from where the character finishes, in the new town at the new pace or else in the old town at the old pace. An old town at a new pace isn't tried, nor the other way round.
+- The trip at the old time may be to a commitment that's new or has moved, if its place is old.
+- Someone who is early after that trip has the usual short rest: a minute of waiting, or 20 minutes at home unless the commitment begins sooner. It may then go out or home, if there's time. Someone who arrives just on time has set about the commitment too.
 - A newcomer is bound by a commitment that's under way at its midnight. Someone who was left out and comes back is a newcomer.
 - A new or altered need is partly built up at the midnight of the change, by the character's own random numbers.
 - After a change, time at an old home, or where a commitment used to be, is time away from home. A character may stay on there for an outing, whatever the place's hours.

@@ -105,9 +105,10 @@ A new `town`, new `characters` or both come in at the midnight of the join.
 - A character may have a new pace, which applies to every trip that it hasn't yet set about.
 - Past visits still count, even to places that have closed. A need that's exactly as before goes on building up, wherever it's listed, and identical needs pair off in order. Any other need starts partly built up.
 - Everyone first finishes what it has set about, as planned in the old town and at the old pace: a commitment or outing that it's at, a trip and the stay that it leads to, or an outing that it's staying put for. **Those entries keep their old need and commitment numbers,** which may not be in the new lists. Other time at home or waiting is reconsidered at the midnight, or after the 20 minutes or one minute that follow a trip.
+- Someone who then can't reach its next commitment on time, but could have in the old town at its old pace, leaves as soon as it has finished, and that one trip takes the old time. If it's early, it waits there, or is at home. It has set about that trip from the midnight of the change. "Old" means just before this change, and a new place has no old time.
 - A continuing character passes over any occurrence of a commitment that began before the midnight, or that begins before the end of a commitment that it's finishing. All the others bind it.
 
-`carry_on` fails with a `CharacterError` as `grow` does, except that what's past or passed over can't clash. A change fails with a `ChangeError` for a `:moved_place`, a `:repeated_name` in the old or new cast, or someone who would be `:too_late` for a commitment after finishing what it has set about. A refusal leaves the run and `rng` as they were.
+`carry_on` fails with a `CharacterError` as `grow` does, except that what's past or passed over can't clash. A change fails with a `ChangeError` for a `:moved_place`, a `:repeated_name` in the old or new cast, or someone who would be `:too_late` for a commitment after finishing what it has set about, at both the new time and the old. A refusal leaves the run and `rng` as they were.
 
 ## How a character decides
 1. It leaves for its next commitment at the last minute, if it isn't there already or waiting to leave for an outing.

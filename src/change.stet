@@ -9,7 +9,7 @@ pub type ChangeError =
   | moved_place(name: Text, position: PlaceId)
   | repeated_name(Text)
   // The character can't finish what it has set about, and be on time for the commitment that has
-  // this position in its new list and begins at `start`.
+  // this position in its new list and begins at `start`, even if the trip took its old time.
   | too_late(character: Text, commitment: Size, start: Int)
 
 ChangeError is Shown {

@@ -62,6 +62,27 @@ pub spec fn takes_travel_time(town: Town, pace: Pace, entry: Entry, end: Int) ->
   entry.end == min(end, entry.start + town.time_at(pace, from, to))
 }
 
+// Whether this is a trip that takes the time from before a change, to a commitment that it would
+// otherwise miss.
+pub spec fn needs_old_time(
+  town: Town,
+  character: Character,
+  entry: Entry,
+  bound_from: Int,
+  old_town: Town,
+  old_pace: Pace,
+) -> Bool {
+  :trip(from, to) = entry.kind else return false
+  to < old_town.places.size
+    and entry.end == entry.start + old_town.time_at(old_pace, from, to)
+    and any commitment in character.commitments {
+      town.is_named(to, commitment.place)
+        and any minute in entry.end..entry.start + town.time_at(character.pace, from, to) {
+          commitment.binds(minute, bound_from)
+        }
+    }
+}
+
 // An outing lasts as long as its need asks, at a place that serves the need and stays open. It
 // has to stay open even for what the diary's end cuts off.
 pub spec fn suits_need(town: Town, needs: [Need], entry: Entry, end: Int) -> Bool {

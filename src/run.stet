@@ -168,12 +168,12 @@ fn Run.resume(
   proved require is_change or person == @characters[origin]
   claim if succeeds { result.0.is_ready(person, period.end()) }
   claim if succeeds {
-    has_resumed(@travelers[origin], result.0, town, person, result.1, period, is_change)
+    @has_resumed(origin, result.0, town, person, result.1, period, is_change)
   }
 
   var traveler = copy @travelers[origin]
   if is_change { traveler.adapt(@characters[origin], person, period.start()) }
-  diary = traveler.carry_on(town, person, period)
+  diary = traveler.carry_on(town, person, period, @town, @characters[origin].pace)
   (traveler, diary)
 }
 
@@ -218,8 +218,7 @@ spec fn Run.leads_to(
   is_change: Bool,
 ) -> Bool {
   position = origin else return has_arrived(traveler, town, person, diary, period)
-  @travelers.get(position) is some(before)
-    and has_resumed(before, traveler, town, person, diary, period, is_change)
+  @has_resumed(position, traveler, town, person, diary, period, is_change)
 }
 
 spec fn has_arrived(
@@ -235,8 +234,9 @@ spec fn has_arrived(
 }
 
 // Only a change lets anyone pass over a commitment.
-spec fn has_resumed(
-  before: Traveler,
+spec fn Run.has_resumed(
+  self,
+  origin: Int,
   after: Traveler,
   town: Town,
   person: Character,
@@ -244,8 +244,9 @@ spec fn has_resumed(
   period: Period,
   is_change: Bool,
 ) -> Bool {
+  before = @travelers.get(origin) else return false
   has_all_it_needs(town, person)
-    and after.has_carried_on(before, town, person, diary, period)
+    and after.has_carried_on(before, town, person, diary, period, @town, @characters[origin].pace)
     and if is_change {
       after.is_adapted_from(before, period.start())
     } else {

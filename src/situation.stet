@@ -163,6 +163,17 @@ internal fn Situation.duty(self) -> Step? {
   if @now < @leave_by(@here) { none } else { attend(try @next) }
 }
 
+// Returns the shortest stay that comes of leaving for this appointment now, however early that is.
+internal fn Situation.straight_to(self, next: Appointment) -> Step {
+  arrival = @arrival_at(next.place)
+  if arrival == next.start { return attend(next) }
+  if next.place != @home {
+    return Step { place: next.place, activity: :waiting, until: arrival + 1 }
+  }
+
+  Step { place: @home, activity: :at_home, until: min(arrival + shortest_rest, next.start) }
+}
+
 // Returns the shortest stay that passes the time. That's at home if it's worth the trip, and
 // otherwise at the place of the next appointment.
 internal fn Situation.pause(self) -> Step {

@@ -19,8 +19,8 @@ import ./hours { Day, Period }
 import ./repertoire { next_roll }
 import ./rules {
   begins_with_stay, follows_rules, has_all_it_needs, heeds, heeds_next_commitment, is_impossible,
-  is_labeled_truly, misses_no_commitment, part_since, plans_by_rules, stays_on_for_outings,
-  suits_need, takes_travel_time, unending,
+  is_labeled_truly, misses_no_commitment, needs_old_time, part_since, plans_by_rules,
+  stays_on_for_outings, suits_need, takes_travel_time, unending,
 }
 import ./situation { Situation, Step, first_step }
 import ./town { Pace, PlaceId, Town }
@@ -96,18 +96,30 @@ internal fn Traveler.adapt(edit self, before: Character, after: Character, midni
   claim identical(@plan, old @plan)
 
   @habits.adapt(before.needs, after, midnight)
-  @bound_from = if @step.activity is :commitment(_) { @step.until } else { midnight }
+
+  // After an earlier change, it may still be finishing a commitment that isn't its last step.
+  @bound_from = if @step.activity is :commitment(_) {
+    @step.until
+  } else {
+    max(midnight, @bound_from)
+  }
 }
 
-// Returns the diary for the period that comes straight after its last.
+// Returns the diary for the period that comes straight after its last, which had the old town and
+// pace.
 internal fn Traveler.carry_on(
   edit self,
   town: Town,
   character: Character,
   period: Period,
+  old_town: Town,
+  old_pace: Pace,
 ) -> Diary {
   proved require @is_ready(character, period.start())
-  claim if succeeds { @has_carried_on(old self, town, character, result, period) }
+  claim if succeeds {
+    @has_carried_on(old self, town, character, result, period, old_town, old_pace)
+  }
+
   claim if succeeds {
     @is_ready(character, period.end()) and @bound_from == old @bound_from
   }
@@ -118,19 +130,22 @@ internal fn Traveler.carry_on(
   }
 
   (home, agenda) = settle(town, character, period, @bound_from)
+  spec urges = @habits.urges
+  spec var since = @step.until
+  if agenda.get(0) is some(next)
+      and not @can_reach(town, character.pace, next)
+      and next.place < old_town.places.size
+      and @can_reach(old_town, old_pace, next) {
+    spec since += old_town.time_at(old_pace, @step.place, next.place)
+    @hurry(old_town, old_pace, character, home, next)
+  }
+
   kept = if agenda.get(0) is some(first) and @is_keeping(first) { 1 } else { 0 }
-  if agenda.get(kept) is some(next)
-      and @step.until + town.minutes_at(character.pace, @step.place, next.place) > next.start {
+  if agenda.get(kept) is some(next) and not @can_reach(town, character.pace, next) {
     fail ChangeError.too_late(character.name, next.commitment, next.start)
   }
 
-  spec story = Story {
-    diary: @plan,
-    since: @step.until,
-    earlier_outings: @earlier_outings,
-    urges: @habits.urges,
-  }
-
+  spec story = Story { diary: @plan, since, earlier_outings: @earlier_outings, urges }
   proof in_order(town, character.pace, agenda, period.start())
   proof is_in_order(@plan)
   @live(town, character, home, agenda, kept, period, proof_only(story))
@@ -165,6 +180,36 @@ fn Traveler.is_keeping(self, appointment: Appointment) -> Bool {
   last.kind == :stay(appointment.place, :commitment(appointment.commitment))
     and last.start <= appointment.start
     and appointment.end <= last.end
+}
+
+// Whether it would be on time if it left as soon as its plan was over.
+fn Traveler.can_reach(self, town: Town, pace: Pace, appointment: Appointment) -> Bool {
+  @step.until + town.minutes_at(pace, @step.place, appointment.place) <= appointment.start
+}
+
+// Adds a trip to the next appointment that takes the old time, and the stay that it leads to. As
+// they're in the plan, a later change leaves them alone.
+fn Traveler.hurry(
+  edit self,
+  old_town: Town,
+  old_pace: Pace,
+  character: Character,
+  home: PlaceId,
+  next: Appointment,
+) {
+  situation = Situation {
+    town: old_town,
+    home,
+    here: @step.place,
+    now: @step.until,
+    next,
+    pace: old_pace,
+    is_after_outing: @step.activity is :outing(_),
+  }
+
+  @step = situation.straight_to(next)
+  write_step(edit @plan, situation, @step, proof_only(situation.now))
+  @habits.record(character, @step)
 }
 
 // Adds whole steps to the plan until it reaches the period's end. It has kept the first
@@ -359,8 +404,8 @@ internal spec fn Traveler.has_begun(
     and plans_by_rules(town, character, @lived, period.start(), period.end(), from_the_first)
 }
 
-// Whether it finished its old plan and then kept the rules, and missed no commitment that binds it
-// at any time in the diary.
+// Whether it finished its old plan and then kept the rules, perhaps after one trip at the old time,
+// and missed no commitment that binds it at any time in the diary.
 internal spec fn Traveler.has_carried_on(
   self,
   before: Traveler,
@@ -368,12 +413,18 @@ internal spec fn Traveler.has_carried_on(
   character: Character,
   diary: Diary,
   period: Period,
+  old_town: Town,
+  old_pace: Pace,
 ) -> Bool {
   @has_handed_over(diary, period)
     and @lived.extends(before.plan)
     and (diary.entries[0].kind == before.last_kind()
       or leads_to(before.last_kind(), diary.entries[0].kind))
-    and plans_by_rules(town, character, @lived, before.plan.end(), period.end(), @bound_from)
+    and (plans_by_rules(town, character, @lived, before.plan.end(), period.end(), @bound_from)
+      or (@lived.entries.get(before.plan.entries.size) is some(trip)
+        and trip.start == before.plan.end()
+        and needs_old_time(town, character, trip, @bound_from, old_town, old_pace)
+        and plans_by_rules(town, character, @lived, trip.end, period.end(), @bound_from)))
     and every entry in diary.entries { misses_no_commitment(town, character, entry, @bound_from) }
 }
 
@@ -387,10 +438,15 @@ spec fn Traveler.has_handed_over(self, diary: Diary, period: Period) -> Bool {
 spec fn Traveler.last_kind(self) -> Kind { @plan.entries[0].kind }
 
 // Whether it passes over what began before the midnight, and what begins before the end of a
-// commitment that it's finishing.
+// commitment that it's finishing. What it already passed over stays so.
 internal spec fn Traveler.is_adapted_from(self, before: Traveler, midnight: Int) -> Bool {
   last = before.plan.last()
-  @bound_from == if last.kind is :stay(_, :commitment(_)) { last.end } else { midnight }
+  @bound_from
+    == if last.kind is :stay(_, :commitment(_)) {
+      last.end
+    } else {
+      max(midnight, before.bound_from)
+    }
 }
 
 internal spec fn Traveler.is_bound_as(self, before: Traveler) -> Bool {

@@ -56,11 +56,11 @@ test "a trip that's under way takes its old time, and later ones take the new" {
   expect run.carry_on(1, edit rng).diaries[0].entries[0].end == 2 * 1440 + 30
 }
 
-test "a new town is refused if a longer trip would make someone late" {
+test "a longer trip is made if there's just time for it, and otherwise takes the old time" {
+  (minutes, taken) = each((30, 30), (31, 20))
   var run = run_of(mill_town(20), [bo(Hours.daily(at(0, 30), at(8)))]), rng = random.new(2)
-  expect run.carry_on(1, edit rng, town: mill_town(31)) fails ChangeError.too_late("Bo", 0, 1470)
-  expect outline(run.carry_on(1, edit rng, town: mill_town(30)).diaries[0])[0]
-    == (0, :trip(home, mill))
+  expect run.carry_on(1, edit rng, town: mill_town(minutes)).diaries[0].entries[0]
+    == Entry { start: day_1, end: day_1 + taken, kind: :trip(home, mill) }
 }
 
 test "someone who is on the way to a commitment is on time, however long that trip now takes" {
@@ -420,4 +420,58 @@ test "someone who would be late at the old time too is refused, and the run is a
     1479,
   )
   expect run.carry_on(1, edit rng) == untouched.carry_on(1, edit rng)
+}
+
+test "a new place has no old time" {
+  var run = run_of(town_of(named(["Home"]), []), [Character { name: "Bo", home: "Home" }])
+  var rng = random.new(2)
+  expect run.carry_on(1, edit rng, mill_town(11), [
+    bo(Hours.once(1, 10, 60)),
+  ]) fails ChangeError.too_late("Bo", 0, 1450)
+}
+
+test "the old time is the one from just before this change" {
+  var run = run_of(mill_town(5), [bo(Hours.once(5, 10, 60))]), rng = random.new(2)
+  _ = run.carry_on(1, edit rng, town: mill_town(11))
+  expect run.carry_on(1, edit rng, mill_town(20), [
+    bo(Hours.once(2, 10, 60)),
+  ]) fails ChangeError.too_late("Bo", 0, 2890)
+}
+
+test "commitments that clash in a slower town are still refused" {
+  person = with_commitments(cy, [
+    ("Home", Hours.daily(at(23), at(7))),
+    ("Pub", Hours.daily(at(7, 10), at(9))),
+  ])
+  var run = run_of(pub_town(), [person]), rng = random.new(2)
+  expect run.carry_on(1, edit rng, town: far_pub_town()) fails CharacterError {
+    problem: :clash(0, 1, _),
+    ..,
+  }
+}
+
+// Bo leaves for the mill on day 0, and is there until 00:10 on day 2. On day 1 the way home goes
+// from 20 minutes to 60, and he is due there at 00:55.
+fn with_a_trip_set_about() -> Run {
+  shifts = [
+    ("Mill", Hours.once(1, at(0, 10), at(0, 10))),
+    ("Home", Hours.once(2, at(0, 55), at(8))),
+  ]
+  var run = run_of(mill_town(20), [with_commitments(bo(Hours.daily(0, 0)), shifts)])
+  var rng = random.new(2)
+  _ = run.carry_on(1, edit rng, town: mill_town(60))
+  run
+}
+
+test "a trip at the old time stands through a later change, and so does what was passed over" {
+  var run = with_a_trip_set_about(), rng = random.new(2)
+  person = run.characters[0]
+  early = Commitment { place: "Home", hours: Hours.once(2, at(0, 9), at(0, 20)) }
+  cast = [Character { ..person, commitments: [person.commitments[0], early] }]
+  diary = run.carry_on(1, edit rng, mill_town(each(1, 300)), cast).diaries[0]
+  expect outline(diary) == [
+    (1440, :stay(mill, :commitment(0))),
+    (1450, :trip(mill, home)),
+    (1470, :stay(home, :at_home)),
+  ]
 }

@@ -1,7 +1,7 @@
 // Compares runs with the plain model, in made-up worlds that change at most of their joins.
 
 import random { Rng }
-import routines { ChangeError, Character, CharacterError, Diary, Kind, Run }
+import routines { ChangeError, Character, CharacterError, Commitment, Diary, Hours, Kind, Run }
 import ./model { Life }
 import ./plans { has_clash_from }
 import ./worlds { World, change_world, make_empty_world, make_pace, make_world }
@@ -87,6 +87,18 @@ fn Trial.carry_on(edit self, next: World, count: Int) {
   @model_seeds = seeds
 }
 
+// Someone has to be somewhere soon after the midnight, and may well be late.
+fn add_early_errand(edit world: World, day: Int, edit rng: Rng) {
+  if world.characters.is_empty() { return }
+  from = rng.below(10) * 10
+  errand = Commitment {
+    place: "{rng.below(world.town.places.size)}",
+    hours: Hours.once(day, from, from + 30),
+  }
+
+  world.characters[0].commitments.push(errand)
+}
+
 fn try_world(seed: Int) -> List<Text> {
   var rng = random.new(seed)
   var trial = Trial.new(edit rng)
@@ -94,8 +106,10 @@ fn try_world(seed: Int) -> List<Text> {
     count = max(rng.below(3), 1)
     if trial.run.days + count > days { break }
 
-    // Most clashes are taken out, or few changes would be accepted.
     var next = change_world(trial.world, edit rng), spare = random.new(0)
+    if rng.chance(0.3) { add_early_errand(edit next, trial.run.days, edit rng) }
+
+    // Most clashes are taken out, or few changes would be accepted.
     if rng.chance(0.9) {
       next.characters =
         next.characters.filter(person => trial.life_in(next, person, days, edit spare) is not none)
@@ -138,7 +152,7 @@ test "a new town and new paces make nobody late, so long as a fresh run would ac
     if cast.any(person => has_clash_from(next, person, 0, days)) {
       _ = run.carry_on(1, edit rng)
     } else {
-      _ = run.carry_on(1, edit rng, next.town, cast)
+      expect run.carry_on(1, edit rng, next.town, cast).diaries.size == cast.size
     }
   }
 }

@@ -1,9 +1,7 @@
 // Characters who travel at paces of their own.
 
 import random
-import routines {
-  ChangeError, Character, CharacterError, Commitment, Diary, Hours, Kind, Need, Pace,
-}
+import routines { Character, CharacterError, Commitment, Diary, Hours, Kind, Need, Pace }
 import routines { Place, Road, Routines, Run, Town, at, grow }
 
 const home = 0
@@ -179,10 +177,11 @@ test "so does the trip to an outing that someone is staying put for" {
   ]
 }
 
-test "a new pace is refused if it would make someone late, or its commitments clash" {
+test "a new pace waits for one trip if it would make someone late, and is refused for a clash" {
   early = worker(100, Hours.once(1, at(0, 30), at(8)))
-  expect day_after_change(early, 200)[0] == (0, :trip(home, cafe))
-  expect day_after_change(early, 201) fails ChangeError.too_late("Wyn", 0, 1470)
+  expect day_after_change(early, 200)[..2]
+    == [(0, :trip(home, cafe)), (30, :stay(cafe, :commitment(0)))]
+  expect day_after_change(early, 201)[..2] == [(0, :trip(home, cafe)), (15, :stay(cafe, :waiting))]
   expect day_after_change(waiter(100, Hours.daily(at(12, 15), at(14))), 101) fails CharacterError {
     character: "Wyn",
     problem: :clash(0, 1, _),
