@@ -6,13 +6,21 @@ import random { Rng }
 import routines { Diary, Hours, Place, Run, Town }
 import ./commuters { commuter, make_town }
 
-type Way = weekly | dated
+type Way = weekly | dated | century | pieces | mixed
 
 // Returns the same opening minutes, for at least this many days.
 fn written(daily: Hours, way: Way, days: Int) -> List<Hours> {
+  dates = List.filled_by(if way is :century { 36_525 } else { days + 2 }, day => day)
+  (from, until) = (daily.from, daily.until)
   match way {
     :weekly => [daily]
-    :dated => List.filled_by(days + 2, day => Hours.once(day, daily.from, daily.until))
+    :dated | :century => dates.map(day => Hours.once(day, from, until))
+    // Each day is many stretches of a quarter of an hour, which overlap.
+    :pieces => dates.flat_map(day => {
+      List.filled_by((until - from - 10) / 5, i => Hours.once(day, from + 5 * i, from + 5 * i + 15))
+    })
+    :mixed => dates.filter(day => day % 7 >= 4).map(day => Hours.once(day, from, until))
+      + [Hours.weekdays(from, until)]
   }
 }
 

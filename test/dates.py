@@ -33,5 +33,7 @@ def compare(way, people, days):
 
 os.makedirs("tmp", exist_ok=True)
 subprocess.run(["stet", "build", "bench/dates.stet", "-o", PROGRAM], check=True)
+for way in ("mixed", "pieces", "century"):
+    compare(way, 200, 140)
 compare("dated", 100, 1460)
 compare("dated", 1000, 365)
