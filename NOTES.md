@@ -21,6 +21,7 @@ None.
 15. The time and memory that carrying on takes don't grow with the days already lived, except as people know more places.
 16. One character's pace changes nobody else's diary, and a pace of 100 changes nothing.
 17. A cast with many different paces takes about the time and memory, for each entry, of a cast with one.
+18. The same opening minutes give the same diaries however they're written, in at most about twice the time of weekly hours, however many dates are listed.
 
 ## Other rules that a user would notice
 - A character's first diary begins at home. If the first commitment is under way, or can't be reached from home after a minute there, it begins at that commitment's place.

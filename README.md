@@ -61,7 +61,7 @@ Lengths of time are in minutes. A moment is the minutes since the midnight that 
 | Name | What it is |
 |-|-|
 | `Hours` | `daily`, `weekdays`, `weekends`, `weekly([:friday], …)` or `once(day, …)`, each with two times. Hours that end at or before their start run past midnight, so `at(0)` to `at(0)` is all day. |
-| `Place` | A name, the purposes that it serves, and a list of hours. It's always open if you leave `open` out, and never if the list is empty. |
+| `Place` | A name, the purposes that it serves, and a list of hours. It's always open if you leave `open` out, and never if the list is empty. For a season, list its dates with `once`. They may be in any order, overlap, or be mixed with weekly hours. |
 | `Town.with_roads(places, roads)` | Trips take the quickest route. A road goes both ways unless `is_one_way` is set. |
 | `Town.new(places, (from, to) => minutes)` | Trips take what you say, as from a timetable or a map. |
 | `Need` | It falls due about `interval` minutes after it was last met, and a stay of `duration` minutes meets it. |
@@ -118,7 +118,7 @@ A new `town`, new `characters` or both come in at the midnight of the join.
 5. If it's away from home with no outing to leave for, but could leave within its `patience` for a need that it's ready to act on, it stays where it is. It chooses at the first minute that any outing fits. After an outing, this too needs the place to stay open.
 6. With nothing to do, it goes home. If there's no time for that, it goes and waits at its next commitment.
 
-Time grows with the number of outings times the places that could serve each. A year of 1,000 characters took 3 seconds with 100 places and 26 with 1,000, in 420 MB. A town takes 4 bytes for each pair of places. Carried on a day at a time, such a year with 100 places took 7 ms for day 28 and for day 364, in 10 MB (bench/year.stet). A cast with all 991 paces took about a tenth more time for each entry than one with a pace of 100, and about the same memory (bench/paces.stet).
+Time grows with the number of outings times the places that could serve each. A year of 1,000 characters took 3 seconds with 100 places and 26 with 1,000, in 420 MB. A town takes 4 bytes for each pair of places. Carried on a day at a time, such a year with 100 places took 7 ms for day 28 and for day 364, in 10 MB (bench/year.stet). A cast with all 991 paces took about a tenth more time for each entry than one with a pace of 100, and about the same memory (bench/paces.stet). Opening hours given by date take about as long as weekly ones, however many dates there are (bench/dates.stet).
 
 ## What's proved
 These hold for any town, characters and random numbers, in every call that doesn't panic. Where they speak of time to get somewhere, that's at the character's pace.
@@ -167,7 +167,8 @@ In 300 made-up worlds, every minute of every diary is compared with a plain mode
 - That a run gives the same diaries however it's cut up, or given the same town and cast again, and that they're `grow`'s.
 - That needs go on building up across a join or a change. The claims on choices take how they stood at the join as given. Pairing old needs with new is proved only of the function that does it.
 - When carrying on is refused, what the failure names, and the number that a newcomer takes.
-- That carrying on gets neither slower nor larger over a year (test/year.py), and that many paces cost about what one does (test/paces.py).
+- That carrying on gets neither slower nor larger over a year (test/year.py), that many paces cost about what one does (test/paces.py), and that opening hours by date take at most twice as long as weekly ones (test/dates.py).
+- That the same opening minutes give the same diaries, however they're written (tests/dated_hours.tests).
 - Which new or known place is chosen: the pull of nearness and of past visits.
 - How pressing a need is, which of two equally pressing ones comes first, and just when a need falls due between the limits above.
 - That someone who is out stays put for a need that it's ready to act on, but that isn't yet overdue.

@@ -154,6 +154,16 @@ fn Hours.span_on(self, day: Int) -> Span? {
   Span { start: day * minutes_per_day + @from, end: last_day * minutes_per_day + @until }
 }
 
+// Returns the one stretch of hours that are given by date, or none if they're weekly.
+internal fn Hours.only_span(self) -> Span? {
+  claim if result is some(span) {
+    span.start < span.end
+      and every minute: Int { @covers(minute) == (span.start <= minute < span.end) }
+  }
+
+  if @days is :once(date) { @span_on(date) } else { none }
+}
+
 // Returns the stretches that fall in the days from `first` up to `after`, counting one from the
 // night before.
 internal fn Hours.spans(self, first: Day, after: Int) -> List<Span> {
@@ -206,7 +216,7 @@ internal fn Hours.next_start(self, minute: Int, wait: Wait) -> Int? {
 }
 
 // Returns the stretch that is under way at this minute, if one is.
-fn Hours.span_at(self, minute: Int) -> Span? {
+internal fn Hours.span_at(self, minute: Int) -> Span? {
   claim (result is not none) == @covers(minute)
   claim if result is some(span) {
     minute < span.end and every later in minute..span.end { @covers(later) }
@@ -214,28 +224,6 @@ fn Hours.span_at(self, minute: Int) -> Span? {
 
   span = try @span_on((minute - @from).floor_div(minutes_per_day))
   if minute < span.end { span } else { none }
-}
-
-// Whether every minute of the span is in one of these hours, which may touch or overlap.
-internal fn cover_all(hours: [Hours], span: Span) -> Bool {
-  claim result == every minute in span.start..span.end { hours.any(each => each.covers(minute)) }
-
-  var reached = span.start
-  while reached < span.end {
-    decreases span.end - reached
-
-    reached = end_of_stretch_at(hours, reached) else return false
-  }
-
-  true
-}
-
-fn end_of_stretch_at(hours: [Hours], minute: Int) -> Int? {
-  for each in hours {
-    if each.span_at(minute) is some(span) { return span.end }
-  }
-
-  none
 }
 
 // Writes a moment as in "day 8 (tuesday) 09:05".

@@ -5,7 +5,7 @@ part proofs/situation
 import ./agenda { Appointment }
 import ./character { Need, Patience }
 import ./diary { Activity }
-import ./hours { Hours, Minutes, Span, Wait }
+import ./hours { Minutes, Span, Wait }
 import ./town { Pace, PlaceId, Town }
 
 // Nobody makes a trip home to be there for less than this many minutes.
@@ -84,12 +84,7 @@ internal fn Situation.leave_by(self, place: PlaceId) -> Int {
 internal fn Situation.can_visit(self, place: PlaceId, duration: Minutes) -> Bool {
   claim result == @fits(@here, @now, place, duration)
 
-  @can_stay(place, @arrival_at(place), duration)
-}
-
-// The same, for a stay that begins at this minute. It's inline because the search for outings
-// spends most of its time here.
-inline fn Situation.can_stay(self, place: PlaceId, start: Int, duration: Minutes) -> Bool {
+  start = @arrival_at(place)
   stay = Span { start, end: start + duration }
   stay.end <= @leave_by(place) and @town.is_open_for(place, stay)
 }
@@ -110,31 +105,31 @@ internal fn Situation.first_chance(
   }
 
   arrival = @arrival_at(place)
-  if @can_stay(place, arrival, duration) { return @now }
-
-  // Waiting only helps if it means arriving just as the place opens.
-  var first: Int? = none
-  for done, hours in @town.places[place].open {
-    invariant every earlier in @town.places[place].open[..done] {
-      every minute in @now + 1..=@now + wait {
-        if opens_at(earlier, minute + arrival - @now) and @fits(@here, minute, place, duration) {
-          first is some(chance) and chance <= minute
-        }
-      }
+  latest = @leave_by(place)
+  var start = arrival
+  while start + duration <= latest {
+    invariant arrival <= start <= arrival + wait
+    invariant every minute in @now..@now + start - arrival {
+      not @fits(@here, minute, place, duration)
     }
 
-    opening = hours.next_start(arrival, wait) else continue
-    leaving = @now + (opening - arrival)
-    if @can_stay(place, opening, duration) { first = min(leaving, first else leaving) }
+    decreases arrival + wait - start
+
+    if @town.is_open_for(place, Span { start, end: start + duration }) {
+      return @now + (start - arrival)
+    }
+
+    // Waiting only helps if it means arriving just as the place opens.
+    proof begins_at_an_opening(
+      Situation { ..self, now: @now + start - arrival },
+      place,
+      duration,
+      @now + wait,
+    )
+    start = try @town.next_opening(place, start, arrival + wait - start)
   }
 
-  prove every minute in @now..=@now + wait {
-    if @fits(@here, minute, place, duration) { first is some(chance) and chance <= minute }
-  } by {
-    begins_at_an_opening(self, place, duration, minute)
-  }
-
-  first
+  none
 }
 
 // Returns that moment, if the character can stay put until then.

@@ -4,7 +4,8 @@ part proofs/town
 
 import graph { Network }
 
-import ./hours { Hours, Minutes, Span, cover_all }
+import ./hours { Hours, Minutes, Span, Wait }
+import ./timetable { Timetable }
 
 // A place with no purposes, such as a home or an office, is never chosen for an outing.
 pub data Place { name: Text, purposes: List<Text> = [], open: List<Hours> = [Hours.daily(0, 0)] }
@@ -40,6 +41,7 @@ pub type Town {
   pub readonly places: List<Place>,
   ids: Map<Text, PlaceId>,
   ids_by_purpose: Map<Text, List<PlaceId>>,
+  timetables: List<Timetable>,
   // There's a row for each origin, and a column for each destination.
   travel: List<List<u32>>,
 }
@@ -49,6 +51,8 @@ pub type Town {
     every id in group { @serves(id, purpose) }
   }
   claim every id, place in @places { is_grouped(@ids_by_purpose, id, place.purposes) }
+  claim @timetables.size == @places.size
+  claim every id, place in @places { @timetables[id].is_for(place.open) }
   claim @travel.size == @places.size
   claim every from, row in @travel { is_travel_row(row, from, @places.size) }
 
@@ -92,7 +96,8 @@ pub fn Town.new(take places: List<Place>, minutes_between: fn(Place, Place) -> I
     travel.push(travel_from(from, places, to => minutes_between(origin, places[to])))
   }
 
-  Town { ids, ids_by_purpose: group_by_purpose(places), places, travel }
+  timetables = places.map(place => Timetable.new(place.open))
+  Town { ids, ids_by_purpose: group_by_purpose(places), timetables, places, travel }
 }
 
 // Makes a town in which every trip takes the quickest route along these roads.
@@ -120,7 +125,8 @@ pub fn Town.with_roads(take places: List<Place>, roads: [Road]) -> Town fails To
     travel.push(row)
   }
 
-  Town { ids, ids_by_purpose: group_by_purpose(places), places, travel }
+  timetables = places.map(place => Timetable.new(place.open))
+  Town { ids, ids_by_purpose: group_by_purpose(places), timetables, places, travel }
 }
 
 // Each way that a road can be taken, as the places that it joins and its time.
@@ -263,7 +269,18 @@ internal fn Town.serving(self, purpose: Str) -> [PlaceId] {
 internal fn Town.is_open_for(self, place: PlaceId, span: Span) -> Bool {
   claim result == every minute in span.start..span.end { @is_open_at(place, minute) }
 
-  cover_all(@places[place].open, span)
+  @timetables[place].covers_all(span)
+}
+
+// Returns the first minute after this one at which some of a place's hours begin, if it's within
+// the wait.
+internal fn Town.next_opening(self, place: PlaceId, minute: Int, wait: Wait) -> Int? {
+  claim if result is some(opening) { minute < opening <= minute + wait }
+  claim every later in minute + 1..=minute + wait {
+    if @opens_at(place, later) { result is some(opening) and opening <= later }
+  }
+
+  @timetables[place].next_start(minute, wait)
 }
 
 // The claims are written in these terms, which give an answer even for an id that's out of range.
@@ -292,6 +309,10 @@ pub spec fn Town.has_purpose(self, purpose: Str) -> Bool {
 
 pub spec fn Town.is_open_at(self, place: PlaceId, minute: Int) -> Bool {
   place < @places.size and @places[place].open.any(hours => hours.covers(minute))
+}
+
+internal spec fn Town.opens_at(self, place: PlaceId, minute: Int) -> Bool {
+  @is_open_at(place, minute) and not @is_open_at(place, minute - 1)
 }
 
 pub spec fn Town.travel_time(self, from: PlaceId, to: PlaceId) -> Int {
