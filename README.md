@@ -134,7 +134,7 @@ These hold for any town, characters and random numbers, in every call that doesn
 
 **Carrying on** (src/run.stet and src/traveler.stet). These are proved of each call, given what the one before it left.
 - Each diary covers just the new days, with no gap, and picks up where its character was. So nobody teleports or loses a minute at a join.
-- A character first finishes the entries that it had planned past the join. Whatever it plans after those keeps the rules above on trips, outings and kinds of stay, for that call's town and character, even where it runs past the diary's end.
+- A character first finishes the entries that it had planned past the join. Whatever it plans after those keeps the rules above on trips, outings and kinds of stay, for that call's town and character, even where it runs past the diary's end. The one exception is a first trip that takes the old town's time at the old pace, to an old place, where it would otherwise miss a minute of a commitment.
 - In every minute of a commitment that binds it, a character is at that commitment's place. Only a change makes it pass one over, and only as "Carrying a run on" says.
 - At a change, each character is matched by its name, and a newcomer's diary keeps the rules of a first one. A change is never accepted with a moved place or a repeated name.
 - `carry_on` never loops forever, and if it refuses, the run and the generator are as they were. When it refuses is otherwise only tested.
@@ -156,10 +156,11 @@ Three terms are used here. A need is *overdue* five quarters of its interval aft
 **Occupancy** (src/occupancy.stet)
 - A place's `minutes`, `minutes_by_hour`, `visits` and `peak` are the ones in the diaries, and `minutes_by_hour` adds up to `minutes`.
 
-**Towns and hours** (src/town.stet and src/hours.stet)
+**Towns and hours** (src/town.stet, src/timetable.stet and src/hours.stet)
 - A town has the places that you gave, in order, and `town.find` finds each by its name.
 - With `Town.new`, the town's time for a trip is what your function says, and the town is refused just when a name repeats or a time is out of range. The proof covers a function that has no effects.
 - With `Town.with_roads`, it's the time of the quickest route. The proof relies on the claims of Stet's `graph` package.
+- A town finds a place open in just the minutes that its hours cover, however they're written.
 - `daily`, `weekdays`, `weekends`, `weekly` and `once` fall on the days that they say, with day 0 a Monday.
 
 ## What's only tested

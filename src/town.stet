@@ -275,6 +275,7 @@ internal fn Town.is_open_for(self, place: PlaceId, span: Span) -> Bool {
 // Returns the first minute after this one at which some of a place's hours begin, if it's within
 // the wait.
 internal fn Town.next_opening(self, place: PlaceId, minute: Int, wait: Wait) -> Int? {
+  require minute <= Int.max_value() - wait
   claim if result is some(opening) { minute < opening <= minute + wait }
   claim every later in minute + 1..=minute + wait {
     if @opens_at(place, later) { result is some(opening) and opening <= later }

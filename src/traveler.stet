@@ -137,6 +137,17 @@ internal fn Traveler.carry_on(
       and next.place < old_town.places.size
       and @can_reach(old_town, old_pace, next) {
     spec since += old_town.time_at(old_pace, @step.place, next.place)
+    prove needs_old_time(
+      town,
+      character,
+      Entry { start: @step.until, end: since, kind: :trip(@step.place, next.place) },
+      @bound_from,
+      old_town,
+      old_pace,
+    ) by {
+      prove character.commitments[next.commitment].binds(next.start, @bound_from)
+    }
+
     @hurry(old_town, old_pace, character, home, next)
   }
 
@@ -197,6 +208,37 @@ fn Traveler.hurry(
   home: PlaceId,
   next: Appointment,
 ) {
+  proved require @ends_with_step() and @habits.urges.size == character.needs.size
+  proved require @step.until + old_town.time_at(old_pace, @step.place, next.place)
+    <= next.start
+    < next.end
+  proved require @step.place != next.place
+  spec arrival = old @step.until + old_town.time_at(old_pace, old @step.place, next.place)
+  claim @ends_with_step() and @step.place == next.place and arrival < @step.until
+  claim @plan.entries
+    == old @plan.entries + [
+      Entry { start: old @step.until, end: arrival, kind: :trip(old @step.place, next.place) },
+      Entry { start: arrival, end: @step.until, kind: :stay(next.place, @step.activity) },
+    ]
+  claim if arrival == next.start {
+    @step.activity == :commitment(next.commitment) and @step.until == next.end
+  } else {
+    @step.activity == (if next.place == home { :at_home } else { :waiting })
+      and @step.until <= next.start
+  }
+
+  claim @plan.outings() == (old @plan).outings() and @plan.extends(old @plan)
+  claim @bound_from == old @bound_from and @earlier_outings == old @earlier_outings
+  claim identical(@habits.repertoire, old @habits.repertoire)
+    and @habits.urges.size == character.needs.size
+  claim every index, urge in @habits.urges {
+    if meets(character, :stay(@step.place, @step.activity), index) {
+      urge.met == @step.until and urge.builds_over(character.needs[index].interval)
+    } else {
+      urge == (old @habits.urges)[index]
+    }
+  }
+
   situation = Situation {
     town: old_town,
     home,
