@@ -475,3 +475,49 @@ test "a trip at the old time stands through a later change, and so does what was
     (1470, :stay(home, :at_home)),
   ]
 }
+
+const sleep = Commitment { place: "Home", hours: Hours.daily(at(23), at(7)) }
+const work = Commitment { place: "Mill", hours: Hours.weekdays(at(9), at(17)) }
+
+fn su(commitments: [Commitment]) -> Character {
+  Character { name: "Su", home: "Home", commitments: copy commitments }
+}
+
+fn su_on_day_1(commitments: [Commitment]) -> List<(Int, Kind)> {
+  var run = run_of(mill_town(15), [su([sleep, work])]), rng = random.new(2)
+  outline(run.carry_on(1, edit rng, characters: [su(commitments)]).diaries[0])
+}
+
+test "a commitment that's being finished has its position in the new list" {
+  expect su_on_day_1([work, sleep])[..4] == [
+    (0, :stay(home, :commitment(1))),
+    (at(7), :stay(home, :at_home)),
+    (at(8, 45), :trip(home, mill)),
+    (at(9), :stay(mill, :commitment(0))),
+  ]
+}
+
+test "one that's gone or altered has no number" {
+  earlier = Commitment { ..sleep, hours: Hours.daily(at(22), at(7)) }
+  day = su_on_day_1(if each(true, false) { [] } else { [earlier, work] })
+  expect day[0].1 is not :stay(_, :commitment(_))
+  expect day[1] == (at(7), :stay(home, :at_home))
+}
+
+fn cy_on_day_1(needs: [Need]) -> routines.Routines {
+  var run = run_of(pub_town(), [cy_in_bed(40)]), rng = random.new(2)
+  run.carry_on(1, edit rng, characters: [Character { ..cy_in_bed(40), needs: copy needs }])
+}
+
+test "an outing that's being finished has its need's position in the new list" {
+  grown = cy_on_day_1([Need { purpose: "company", interval: 6000, duration: 30 }] + cy.needs)
+  expect outline(grown.diaries[0])[..2]
+    == [(0, :stay(pub_id, :outing(1))), (30, :trip(pub_id, home))]
+}
+
+test "an outing whose need is gone has no number, and is still a visit" {
+  grown = cy_on_day_1([])
+  expect grown.diaries[0].entries[0].kind is not :stay(_, :outing(_))
+  expect outline(grown.diaries[0])[1] == (30, :trip(pub_id, home))
+  expect minutes_and_visits(grown.occupancy[pub_id]) == (30, 1)
+}
