@@ -130,6 +130,18 @@ pub spec fn is_labeled_truly(town: Town, character: Character, entry: Entry) -> 
   }
 }
 
+// An entry's number is that of a need that lasts so long, or of a commitment with those hours. This
+// holds whichever town and cast the entry was planned for.
+pub spec fn is_numbered_truly(character: Character, entry: Entry) -> Bool {
+  match entry.kind {
+    :stay(_, :outing(index)) =>
+      character.needs.get(index) is some(need) and entry.end - entry.start <= need.duration
+    :stay(_, :commitment(index)) => character.commitments.get(index) is some(commitment)
+      and every minute in entry.start..entry.end { commitment.hours.covers(minute) }
+    else => true
+  }
+}
+
 // From `since` on, nobody stays on except to go straight to an outing, or after an outing in a
 // place that has closed.
 pub spec fn stays_on_for_outings(town: Town, diary: Diary, since: Int) -> Bool {

@@ -8,7 +8,7 @@ import ./character { Character, CharacterError, Problem, from_the_first }
 import ./diary { Diary }
 import ./hours { Period }
 import ./occupancy { Occupancy, adds_up, is_peak, tally }
-import ./rules { follows_rules, has_all_it_needs, is_impossible }
+import ./rules { follows_rules, has_all_it_needs, is_impossible, is_numbered_truly }
 import ./town { Town }
 import ./traveler { DayCount, Traveler, begin }
 
@@ -104,6 +104,12 @@ pub fn Run.carry_on(
 
   claim if succeeds {
     every i, diary in result.diaries { @follows_on(old self, i, diary) }
+  }
+
+  claim if succeeds {
+    every i, diary in result.diaries {
+      every entry in diary.entries { is_numbered_truly(@characters[i], entry) }
+    }
   }
 
   claim terminates
