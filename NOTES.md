@@ -22,6 +22,7 @@ None.
 16. One character's pace changes nobody else's diary, and a pace of 100 changes nothing.
 17. A cast with many different paces takes about the time and memory, for each entry, of a cast with one.
 18. The same opening minutes give the same diaries however they're written, in at most about twice the time of weekly hours, however many dates are listed.
+19. Every need or commitment number in a diary names the right one in the cast that the diary came with.
 
 ## Other rules that a user would notice
 - A character's first diary begins at home. If the first commitment is under way, or can't be reached from home after a minute there, it begins at that commitment's place.
@@ -63,7 +64,10 @@ None.
 - A newcomer is bound by a commitment that's under way at its midnight. Someone who was left out and comes back is a newcomer.
 - A new or altered need is partly built up at the midnight of the change, by the character's own random numbers.
 - After a change, time at an old home, or where a commitment used to be, is time away from home. A character may stay on there for an outing, whatever the place's hours.
-- A commitment that's being finished and a new one that follows it at once are one entry, if they have the same place and number.
+- A commitment that's being finished and one that follows it at once are one entry only if they're the same commitment.
+- A commitment is exactly as before only if its place, hours and `meets` are all written the same.
+- A stay that's `:finishing` stays so, even if a later change brings its need or commitment back before it's over.
+- A `:finishing` stay still counts as what it was. After an outing, staying on needs the place to be open, and what begins before the end of a commitment is passed over.
 - Characters don't affect each other, and places never fill up.
 - Names and purposes have to match exactly.
 - A length of time that the caller gives, a day's number and a curiosity are below 2^32. A slow character's trip may take longer than that.

@@ -78,7 +78,7 @@ Making a town fails with a `TownError` for a repeated name, a road to an unknown
 | Name | What it is |
 |-|-|
 | `diary.entries` | Each has a `start`, an `end` that it doesn't include, and a `kind`, which is `:stay(place, activity)` or `:trip(from, to)`. The first and last are trimmed to the diary's `start()` and `end()`. |
-| An activity | `:at_home`, `:outing(need)`, `:commitment(index)`, `:waiting` at the next commitment's place, or `:staying_on` anywhere else until it's time to leave for an outing. The numbers are positions in the character's lists. |
+| An activity | `:at_home`, `:outing(need)`, `:commitment(index)`, `:waiting` at the next commitment's place, `:staying_on` anywhere else until it's time to leave for an outing, or `:finishing` an outing or commitment that a change has removed or altered. The numbers are positions in the character's lists, in the cast that the diary came with. |
 | `diary.at(minute)` | The entry that a minute belongs to. |
 | `diary.day(n)` | One day's entries, trimmed at both midnights. |
 | `Occupancy` | The `minutes` that people spent there, those `minutes_by_hour` of the day, the number of `visits`, and the `peak` number there at once. Every kind of stay counts. |
@@ -104,7 +104,7 @@ A new `town`, new `characters` or both come in at the midnight of the join.
 - Characters are matched by name, and diaries come in the new order. One who is left out is forgotten. A newcomer begins as it would on day 0, and takes one number from `rng`.
 - A character may have a new pace, which applies to every trip that it hasn't yet set about.
 - Past visits still count, even to places that have closed. A need that's exactly as before goes on building up, wherever it's listed, and identical needs pair off in order. Any other need starts partly built up.
-- Everyone first finishes what it has set about, as planned in the old town and at the old pace: a commitment or outing that it's at, a trip and the stay that it leads to, or an outing that it's staying put for. **Those entries keep their old need and commitment numbers,** which may not be in the new lists. Other time at home or waiting is reconsidered at the midnight, or after the 20 minutes or one minute that follow a trip.
+- Everyone first finishes what it has set about, as planned in the old town and at the old pace: a commitment or outing that it's at, a trip and the stay that it leads to, or an outing that it's staying put for. Those entries give the position, in the new lists, of the need or commitment that's exactly as before, and identical ones pair off in order. **If there's none, the stay is `:finishing`,** which has no number. Other time at home or waiting is reconsidered at the midnight, or after the 20 minutes or one minute that follow a trip.
 - Someone who then can't reach its next commitment on time, but could have in the old town at its old pace, leaves as soon as it has finished, and that one trip takes the old time. If it's early, it waits there, or is at home. It has set about that trip from the midnight of the change. "Old" means just before this change, and a new place has no old time.
 - A continuing character passes over any occurrence of a commitment that began before the midnight, or that begins before the end of a commitment that it's finishing. All the others bind it.
 
@@ -135,6 +135,8 @@ These hold for any town, characters and random numbers, in every call that doesn
 **Carrying on** (src/run.stet and src/traveler.stet). These are proved of each call, given what the one before it left.
 - Each diary covers just the new days, with no gap, and picks up where its character was. So nobody teleports or loses a minute at a join.
 - A character first finishes the entries that it had planned past the join. Whatever it plans after those keeps the rules above on trips, outings and kinds of stay, for that call's town and character, even where it runs past the diary's end. The one exception is a first trip that takes the old town's time at the old pace, to an old place, where it would otherwise miss a minute of a commitment.
+- A change leaves the places and minutes of those planned entries alone. Each gets the number of the need or commitment that's exactly as before, with identical ones paired in order, and is `:finishing` only if there's none. No other stay is `:finishing`.
+- Every number in a diary is a position in that call's cast: of a need that lasts at least as long as the stay, or of a commitment whose hours cover it.
 - In every minute of a commitment that binds it, a character is at that commitment's place. Only a change makes it pass one over, and only as "Carrying a run on" says.
 - At a change, each character is matched by its name, and a newcomer's diary keeps the rules of a first one. A change is never accepted with a moved place or a repeated name.
 - `carry_on` never loops forever, and if it refuses, the run and the generator are as they were. When it refuses is otherwise only tested.

@@ -71,6 +71,7 @@ fn describe(town: Town, person: Character, entry: Entry) -> Text {
     :stay(place, :at_home) => "{town.places[place].name}, at home"
     :stay(place, :waiting) => "{town.places[place].name}, waiting"
     :stay(place, :staying_on) => "{town.places[place].name}, staying on"
+    :stay(place, :finishing) => "{town.places[place].name}, finishing"
     :stay(place, :commitment(_)) => "{town.places[place].name}, for a commitment"
     :stay(place, :outing(need)) => "{town.places[place].name}, for {person.needs[need].purpose}"
   }
@@ -79,7 +80,7 @@ fn describe(town: Town, person: Character, entry: Entry) -> Text {
 fn symbol(town: Town, entry: Entry) -> Str {
   match entry.kind {
     :trip(_, _) => ">"
-    :stay(_, :at_home | :waiting | :staying_on) => "."
+    :stay(_, :at_home | :waiting | :staying_on | :finishing) => "."
     :stay(_, :commitment(_)) => "="
     :stay(place, :outing(_)) => town.places[place].name.first_bytes(1)
   }

@@ -1,6 +1,7 @@
 // How a new town or cast lines up with the old one, and why a change may be refused.
 
-import ./character { Character, Need }
+import ./character { Character }
+import ./diary { Activity, Diary }
 import ./hours { moment_text }
 import ./town { PlaceId, Town }
 
@@ -76,26 +77,88 @@ pub spec fn position_of(cast: [Character], name: Str) -> Int? {
   cast.find_where(person => person.name == name)
 }
 
-// Returns the old position of a need that's exactly as before. Identical needs pair off in order.
-internal fn match_need(before: [Need], after: [Need], index: Size) -> Size? {
-  require index < after.size
+// Returns what an activity that was planned for one character is called for the other.
+internal fn renumbered(activity: Activity, before: Character, after: Character) -> Activity {
+  claim is_renumbered(activity, before, after, result)
+
+  match activity {
+    :outing(need) => if partner(before.needs, need, after.needs) is some(i) {
+      :outing(i)
+    } else {
+      :finishing
+    }
+    :commitment(index) => if partner(before.commitments, index, after.commitments) is some(i) {
+      :commitment(i)
+    } else {
+      :finishing
+    }
+    :at_home | :waiting | :staying_on | :finishing => activity
+  }
+}
+
+// Returns the position in `others` of an item that's exactly like this one. Identical items pair
+// off in order.
+internal fn partner<T: Equal>(items: [T], index: Size, others: [T]) -> Size? {
+  require index < items.size
   claim if result is some(i) {
-    i < before.size
-      and before[i] == after[index]
-      and before[..i].count_of(after[index]) == after[..index].count_of(after[index])
+    are_partners(items, index, others, i)
   } else {
-    before.count_of(after[index]) <= after[..index].count_of(after[index])
+    has_no_partner(items, index, others)
   }
 
-  var paired = after[..index].count(need => need == after[index])
-  for i, need in before {
+  var paired = items[..index].count(item => item == items[index])
+  for i, other in others {
     invariant paired >= 0
-      and paired + before[..i].count_of(after[index]) == after[..index].count_of(after[index])
+      and paired + others[..i].count_of(items[index]) == items[..index].count_of(items[index])
 
-    if need != after[index] { continue }
+    if other != items[index] { continue }
     if paired == 0 { return i }
     paired -= 1
   }
 
   none
+}
+
+spec fn are_partners<T: Exact + Equal>(items: [T], index: Size, others: [T], other: Size) -> Bool {
+  index < items.size
+    and other < others.size
+    and others[other] == items[index]
+    and others[..other].count_of(items[index]) == items[..index].count_of(items[index])
+}
+
+spec fn has_no_partner<T: Exact + Equal>(items: [T], index: Size, others: [T]) -> Bool {
+  index < items.size and others.count_of(items[index]) <= items[..index].count_of(items[index])
+}
+
+// Whether a need or commitment has its partner's number, and is `:finishing` only if there's none.
+spec fn is_renumbered(
+  planned: Activity,
+  before: Character,
+  after: Character,
+  given: Activity,
+) -> Bool {
+  match (planned, given) {
+    (:outing(i), :outing(j)) => are_partners(before.needs, i, after.needs, j)
+    (:outing(i), :finishing) => has_no_partner(before.needs, i, after.needs)
+    (:commitment(i), :commitment(j)) => are_partners(before.commitments, i, after.commitments, j)
+    (:commitment(i), :finishing) => has_no_partner(before.commitments, i, after.commitments)
+    else => given == planned
+  }
+}
+
+// Whether a plan's entries differ from the ones that were planned in just that way.
+internal spec fn are_carried_over(
+  planned: Diary,
+  before: Character,
+  after: Character,
+  given: Diary,
+) -> Bool {
+  given.entries.size == planned.entries.size and every i, earlier in planned.entries {
+    later = given.entries[i]
+    later.start == earlier.start and later.end == earlier.end and match (earlier.kind, later.kind) {
+      (:stay(here, was), :stay(there, activity)) =>
+        there == here and is_renumbered(was, before, after, activity)
+      else => later.kind == earlier.kind
+    }
+  }
 }

@@ -13,11 +13,15 @@ internal spec data Story {
   diary: Diary,
   since: Int,
   urges: List<Urge>,
-  // The place of each outing before the diary's first entry.
+  // The place of each outing up to then.
   earlier_outings: List<PlaceId>,
+  // Whether a stay that's `:finishing` was an outing.
+  finishes_outing: Bool,
 }
 
-internal spec fn Story.outings(self) -> [PlaceId] { @earlier_outings + @diary.outings() }
+internal spec fn Story.outings(self) -> [PlaceId] {
+  @earlier_outings + @diary.outings_after(@since)
+}
 
 internal spec fn Story.is_met_by(self, entry: Entry, character: Character, need: Int) -> Bool {
   entry.end > @since and meets(character, entry.kind, need)

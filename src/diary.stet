@@ -10,6 +10,7 @@ pub type Activity =
   | outing(need: Size)
   | waiting     // It's early for a commitment, and has no time to go home or is soon going out.
   | staying_on  // It's soon going out, from neither its home nor its next commitment's place.
+  | finishing   // It had set about an outing or a commitment that a change has removed or altered.
 
 pub type Kind = stay(place: PlaceId, activity: Activity) | trip(from: PlaceId, to: PlaceId)
 
@@ -122,7 +123,6 @@ pub spec fn Diary.is_part_of(self, whole: Diary, start: Int, end: Int) -> Bool {
 internal fn Diary.onward(self, minute: Int) -> Diary {
   proved require @start() <= minute < @end()
   claim result.is_end_of(self, minute)
-  claim @outings() == @outings_before(result) + result.outings()
 
   Diary { entries: copy @entries[@entries.partition_point(entry => entry.end <= minute)..] }
 }
@@ -148,7 +148,11 @@ pub spec fn Diary.extends(self, earlier: Diary) -> Bool {
 // except that each outing gets its own.
 internal fn Diary.add(edit self, kind: Kind, until: Int) {
   proved require until > @end() and leads_to(@last().kind, kind)
-  claim @outings() == (old self).outings() + outing_in(kind)
+  claim every since: Int {
+    if since <= old @end() {
+      @outings_after(since) == (old self).outings_after(since) + outing_in(kind)
+    }
+  }
 
   if kind == @last().kind and kind is not :stay(_, :outing(_)) {
     @entries[@entries.size - 1].end = until
@@ -157,19 +161,36 @@ internal fn Diary.add(edit self, kind: Kind, until: Int) {
   }
 }
 
-// The place of each outing, in order.
-internal spec fn Diary.outings(self) -> [PlaceId] {
-  @entries.flat_map(entry => outing_in(entry.kind))
+// Gives each stay a new activity.
+internal fn Diary.relabel(edit self, label: pure fn(Activity) -> Activity) {
+  claim @entries.size == old @entries.size and every i, entry in old @entries {
+    @entries[i] == match entry.kind {
+      :stay(place, activity) => Entry { ..entry, kind: :stay(place, label(activity)) }
+      :trip(_, _) => entry
+    }
+  }
+
+  @entries = @entries.map(entry => match entry.kind {
+    :stay(place, activity) => Entry { ..entry, kind: :stay(place, label(activity)) }
+    :trip(_, _) => entry
+  })
 }
 
-// Those that come before an end of the diary.
-internal spec fn Diary.outings_before(self, rest: Diary) -> [PlaceId] {
-  @entries.first_items(max(@entries.size - rest.entries.size, 0))
-    .flat_map(entry => outing_in(entry.kind))
+// The place of each outing that ends after this minute, in order.
+internal spec fn Diary.outings_after(self, since: Int) -> [PlaceId] {
+  @entries.flat_map(entry => if entry.end > since { outing_in(entry.kind) } else { [] })
 }
 
 internal spec fn outing_in(kind: Kind) -> [PlaceId] {
   if kind is :stay(place, :outing(_)) { [place] } else { [] }
+}
+
+internal proof fn has_no_outing_after(diary: Diary, since: Int) {
+  require every entry in diary.entries {
+    entry.end <= since or entry.kind is not :stay(_, :outing(_))
+  }
+
+  claim diary.outings_after(since) == []
 }
 
 internal proof fn is_in_order(diary: Diary) {

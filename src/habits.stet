@@ -1,7 +1,7 @@
 // What a character wants, and where it goes to get it. All of the randomness is behind this type.
 
 import random { Rng }
-import ./change { match_need }
+import ./change { partner }
 import ./character { Character, Need }
 import ./choices { is_within_patience, meets }
 import ./hours { minutes_per_day }
@@ -42,7 +42,7 @@ internal fn Habits.adapt(edit self, before: [Need], character: Character, now: I
       (old self).hands_on(before, character.needs, done, now, urge)
     }
 
-    urges.push(match match_need(before, character.needs, index) {
+    urges.push(match partner(character.needs, index, before) {
       some(i) => @urges[i]
       none => Urge.at_start(now, need.interval, edit @rng)
     })
@@ -343,7 +343,7 @@ internal fn Habits.record(edit self, character: Character, step: Step) {
     is_met = match step.activity {
       :outing(chosen) => chosen == index
       :commitment(kept) => character.commitments[kept].meets.has(need.purpose)
-      :at_home | :waiting | :staying_on => false
+      :at_home | :waiting | :staying_on | :finishing => false
     }
 
     if is_met {

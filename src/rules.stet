@@ -17,7 +17,7 @@ pub spec fn follows_rules(
 ) -> Bool {
   begins_with_stay(diary, start)
     and diary.end() == end
-    and stays_on_for_outings(town, diary, start)
+    and stays_on_for_outings(town, diary, start, false)
     and every entry in diary.entries {
       takes_travel_time(town, character.pace, entry, end)
         and suits_need(town, character.needs, entry, end)
@@ -36,8 +36,9 @@ pub spec fn plans_by_rules(
   since: Int,
   end: Int,
   bound_from: Int,
+  finishes_outing: Bool,
 ) -> Bool {
-  stays_on_for_outings(town, plan, since) and every entry in plan.entries {
+  stays_on_for_outings(town, plan, since, finishes_outing) and every entry in plan.entries {
     if entry.end > since {
       part = part_since(entry, since)
       takes_travel_time(town, character.pace, part, unending)
@@ -114,7 +115,8 @@ pub spec fn misses_no_commitment(
 }
 
 // A stay at home is at the character's own, a stay for a commitment is within its hours, a wait is
-// where the character has some commitment, and nobody stays on at home.
+// where the character has some commitment, nobody stays on at home, and nobody plans to be
+// finishing.
 pub spec fn is_labeled_truly(town: Town, character: Character, entry: Entry) -> Bool {
   match entry.kind {
     :stay(place, :at_home) => town.is_named(place, character.home)
@@ -122,6 +124,7 @@ pub spec fn is_labeled_truly(town: Town, character: Character, entry: Entry) -> 
       and every minute in entry.start..entry.end {
         character.commitments[index].hours.covers(minute)
       }
+    :stay(_, :finishing) => false
     :stay(place, :staying_on) => not town.is_named(place, character.home)
     :stay(place, :waiting) => any commitment in character.commitments {
       town.is_named(place, commitment.place)
@@ -144,16 +147,26 @@ pub spec fn is_numbered_truly(character: Character, entry: Entry) -> Bool {
 
 // From `since` on, nobody stays on except to go straight to an outing, or after an outing in a
 // place that has closed.
-pub spec fn stays_on_for_outings(town: Town, diary: Diary, since: Int) -> Bool {
+pub spec fn stays_on_for_outings(
+  town: Town,
+  diary: Diary,
+  since: Int,
+  finishes_outing: Bool,
+) -> Bool {
   every i, entry in diary.entries {
     if entry.end > since and entry.kind is :stay(place, :staying_on) {
       is_outing_next(diary, i)
         and i > 0
-        and if diary.entries[i - 1].kind is :stay(_, :outing(_)) {
+        and if was_outing(diary.entries[i - 1], finishes_outing) {
           every minute in entry.start..entry.end { town.is_open_at(place, minute) }
         }
     }
   }
+}
+
+// A stay that's `:finishing` doesn't say what it was, so `finishes_outing` does.
+pub spec fn was_outing(entry: Entry, finishes_outing: Bool) -> Bool {
+  entry.kind is :stay(_, :outing(_)) or (finishes_outing and entry.kind is :stay(_, :finishing))
 }
 
 // Whether the first stay after this entry is an outing, unless the diary ends first.

@@ -239,7 +239,7 @@ spec fn has_arrived(
     and traveler.has_begun(town, person, diary, period)
 }
 
-// Only a change lets anyone pass over a commitment.
+// Only a change renumbers a plan, or lets anyone pass over a commitment.
 spec fn Run.has_resumed(
   self,
   origin: Int,
@@ -252,10 +252,19 @@ spec fn Run.has_resumed(
 ) -> Bool {
   before = @travelers.get(origin) else return false
   has_all_it_needs(town, person)
-    and after.has_carried_on(before, town, person, diary, period, @town, @characters[origin].pace)
+    and after.has_carried_on(
+      town,
+      person,
+      diary,
+      period,
+      @town,
+      @characters[origin].pace,
+      before.ends_with_outing(),
+    )
     and if is_change {
       after.is_adapted_from(before, period.start())
+        and after.keeps_plan_of(before, @characters[origin], person)
     } else {
-      after.is_bound_as(before)
+      after.is_unchanged_from(before)
     }
 }

@@ -315,7 +315,7 @@ internal spec fn Situation.allows(self, needs: [Need], step: Step) -> Bool {
     return false
   }
 
-  if step.activity is :staying_on { return false }
+  if step.activity is :staying_on | :finishing { return false }
   if step.activity is :at_home { return step.place == @home }
   :outing(index) = step.activity else return @next is some(next) and step.place == next.place
   index < needs.size

@@ -6,21 +6,21 @@ import random { Rng }
 import ./agenda {
   Appointment, agenda_for, can_be_kept, in_order, is_complete, is_genuine, reaches_next,
 }
-import ./change { ChangeError }
+import ./change { ChangeError, are_carried_over, renumbered }
 import ./character { Character, Need, Problem, from_the_first }
 import ./choices {
   Story, follows_roll, goes_out_no_sooner, goes_out_when_due, is_reconsidered_by,
   is_within_patience, knows_soonest_stay, meets, must_go_out, puts_off_choosing_rightly,
   waits_only_if_it_must, waits_when_it_can,
 }
-import ./diary { Diary, Entry, Kind, is_in_order, leads_to, outing_in }
+import ./diary { Diary, Entry, Kind, has_no_outing_after, is_in_order, leads_to, outing_in }
 import ./habits { Habits }
 import ./hours { Day, Period }
 import ./repertoire { next_roll }
 import ./rules {
   begins_with_stay, follows_rules, has_all_it_needs, heeds, heeds_next_commitment, is_impossible,
   is_labeled_truly, misses_no_commitment, needs_old_time, part_since, plans_by_rules,
-  stays_on_for_outings, suits_need, takes_travel_time, unending,
+  stays_on_for_outings, suits_need, takes_travel_time, unending, was_outing, is_numbered_truly,
 }
 import ./situation { Situation, Step, first_step }
 import ./town { Pace, PlaceId, Town }
@@ -32,15 +32,18 @@ pub type DayCount = Day where it >= 1
 pub type Traveler {
   // The whole entries from the diary's last minute on, which are what it has set about.
   plan: Diary,
-  // The plan's last step. The habits are as they will be when that's over.
+  // The plan's last step, with the activity and number that it had before any change. The habits
+  // are as they will be when that's over.
   step: Step,
   habits: Habits,
   // Since the latest change, it passes over the occurrences of commitments that begin before this.
   bound_from: Int = from_the_first,
   // The whole entries that its latest diary and its plan were both taken from.
   lived: ProofOnly<Diary>,
-  // The place of each outing before the plan's first entry.
-  earlier_outings: ProofOnly<List<PlaceId>> = proof_only([]),
+  // The plan that those began with, after any change had renumbered it.
+  set_about: ProofOnly<Diary>,
+  // The place of each outing that it has had or planned.
+  outings: ProofOnly<List<PlaceId>> = proof_only([]),
 }
 
 // Begins a character's life, and returns its first diary.
@@ -65,25 +68,27 @@ pub fn begin(town: Town, character: Character, period: Period, take rng: Rng) ->
     diary: plan,
     since: period.start(),
     earlier_outings: [],
+    finishes_outing: false,
     urges: habits.urges,
   }
 
   habits.record(character, step)
 
-  var traveler = Traveler { lived: proof_only(plan), plan, step, habits }
+  var traveler = Traveler {
+    lived: proof_only(plan),
+    set_about: proof_only(plan),
+    plan,
+    step,
+    habits,
+  }
+
   kept = if step.activity is :commitment(_) { 1 } else { 0 }
   proof in_order(town, character.pace, agenda, period.start())
+  proof has_no_outing_after(traveler.plan, period.start())
   traveler.live(town, character, home, agenda, kept, period, proof_only(story))
   diary = traveler.hand_over(period)
   proof agenda_is_enough(
-    town,
-    character,
-    agenda,
-    period,
-    from_the_first,
-    period.start(),
-    traveler.lived,
-    diary,
+    town, character, agenda, period, from_the_first, story, traveler.lived, diary,
   )
   proof trimming_keeps_rules(town, character, period, traveler.lived, diary)
   (traveler, diary)
@@ -93,9 +98,10 @@ pub fn begin(town: Town, character: Character, period: Period, take rng: Rng) ->
 internal fn Traveler.adapt(edit self, before: Character, after: Character, midnight: Int) {
   proved require @is_ready(before, midnight)
   claim @is_ready(after, midnight) and @is_adapted_from(old self, midnight)
-  claim identical(@plan, old @plan)
+  claim are_carried_over(old @plan, before, after, @plan) and @step == old @step
 
   @habits.adapt(before.needs, after, midnight)
+  @plan.relabel(activity => renumbered(activity, before, after))
 
   // After an earlier change, it may still be finishing a commitment that isn't its last step.
   @bound_from = if @step.activity is :commitment(_) {
@@ -117,7 +123,16 @@ internal fn Traveler.carry_on(
 ) -> Diary {
   proved require @is_ready(character, period.start())
   claim if succeeds {
-    @has_carried_on(old self, town, character, result, period, old_town, old_pace)
+    identical(@set_about, old @plan)
+      and @has_carried_on(
+        town,
+        character,
+        result,
+        period,
+        old_town,
+        old_pace,
+        old @step.activity is :outing(_),
+      )
   }
 
   claim if succeeds {
@@ -130,7 +145,9 @@ internal fn Traveler.carry_on(
   }
 
   (home, agenda) = settle(town, character, period, @bound_from)
+  @set_about = proof_only(@plan)
   spec urges = @habits.urges
+  spec finishes_outing = @step.activity is :outing(_)
   spec var since = @step.until
   if agenda.get(0) is some(next)
       and not @can_reach(town, character.pace, next)
@@ -156,12 +173,13 @@ internal fn Traveler.carry_on(
     fail ChangeError.too_late(character.name, next.commitment, next.start)
   }
 
-  spec story = Story { diary: @plan, since, earlier_outings: @earlier_outings, urges }
+  spec story = Story { diary: @plan, since, earlier_outings: @outings, finishes_outing, urges }
   proof in_order(town, character.pace, agenda, period.start())
   proof is_in_order(@plan)
+  proof has_no_outing_after(@plan, since)
   @live(town, character, home, agenda, kept, period, proof_only(story))
   diary = @hand_over(period)
-  proof agenda_is_enough(town, character, agenda, period, @bound_from, story.since, @lived, diary)
+  proof agenda_is_enough(town, character, agenda, period, @bound_from, story, @lived, diary)
   proof nobody_jumps_at_a_join(@lived, diary, period)
   diary
 }
@@ -227,8 +245,7 @@ fn Traveler.hurry(
       and @step.until <= next.start
   }
 
-  claim @plan.outings() == (old @plan).outings() and @plan.extends(old @plan)
-  claim @bound_from == old @bound_from and @earlier_outings == old @earlier_outings
+  claim @plan.extends(old @plan)
   claim identical(@habits.repertoire, old @habits.repertoire)
     and @habits.urges.size == character.needs.size
   claim every index, urge in @habits.urges {
@@ -250,7 +267,13 @@ fn Traveler.hurry(
   }
 
   @step = situation.straight_to(next)
-  write_step(edit @plan, situation, @step, proof_only(situation.now))
+  write_step(
+    edit @plan,
+    situation,
+    @step,
+    proof_only(situation.now),
+    proof_only(situation.is_after_outing),
+  )
   @habits.record(character, @step)
 }
 
@@ -271,9 +294,10 @@ fn Traveler.live(
     and can_be_kept(town, character.pace, agenda, period.start())
   proved require every each in agenda { is_genuine(town, each, character.commitments, @bound_from) }
   proved require @is_on_course(town, character, agenda, already_kept, period, story)
-  claim @is_sound(town, character, agenda, period, story.since) and @is_in_step(character, story)
+  claim @is_sound(town, character, agenda, period, story) and @is_in_step(character, story)
   claim @step.until >= period.end() and @plan.extends(old @plan)
-  claim @bound_from == old @bound_from and @earlier_outings == old @earlier_outings
+  claim @bound_from == old @bound_from
+  claim @outings == story.earlier_outings + @plan.outings_after(story.since)
 
   end = period.end()
   var kept = already_kept
@@ -302,7 +326,13 @@ fn Traveler.live(
       end,
     )
     spec last = @plan.last()
-    write_step(edit @plan, situation, @step, proof_only(story.since))
+    write_step(
+      edit @plan,
+      situation,
+      @step,
+      proof_only(story.since),
+      proof_only(story.finishes_outing),
+    )
     prove every entry in @plan.entries {
       is_sound(town, character, agenda, entry, story.since, end)
     } by {
@@ -314,19 +344,19 @@ fn Traveler.live(
     @habits.record(character, @step)
     if @step.activity is :commitment(_) { kept += 1 }
   }
+
+  @outings = proof_only(story.earlier_outings + @plan.outings_after(story.since))
 }
 
 // Returns the period's diary, and keeps only the entries that the next one may need.
 fn Traveler.hand_over(edit self, period: Period) -> Diary {
   proved require @plan.start() <= period.start() and period.end() <= @plan.end()
   claim @has_handed_over(result, period) and identical(@lived, old @plan)
-  claim @earlier_outings + @plan.outings() == old @earlier_outings + (old @plan).outings()
   claim @plan.last() == (old @plan).last()
   claim @step == old @step and identical(@habits, old @habits) and @bound_from == old @bound_from
 
   rest = @plan.onward(period.end() - 1)
   @lived = proof_only(@plan)
-  @earlier_outings = proof_only(@earlier_outings + @plan.outings_before(rest))
   var diary = replace(edit @plan, rest)
   diary.trim(period.start(), period.end())
   diary
@@ -350,7 +380,8 @@ fn next_step(
   proved require habits.repertoire.is_of(character.curiosity, so_far.outings())
   proved require are_up_to_date(habits.urges, character, so_far)
   proved require situation.patience == character.patience and situation.pace == character.pace
-  proved require situation.is_after_outing == (so_far.diary.last().kind is :stay(_, :outing(_)))
+  proved require situation.is_after_outing
+    == was_outing(so_far.diary.last(), so_far.finishes_outing)
   claim if situation.is_on_time() { situation.allows(character.needs, result) }
   claim follows_roll(
     character,
@@ -401,17 +432,25 @@ fn next_step(
   Step { ..pause, until: min(habits.next_outing_time(needs, paused), latest) }
 }
 
-fn write_step(edit diary: Diary, situation: Situation, step: Step, since: ProofOnly<Int>) {
-  proved require ends_with_stay(diary, situation.here, situation.now)
+fn write_step(
+  edit diary: Diary,
+  situation: Situation,
+  step: Step,
+  since: ProofOnly<Int>,
+  finishes_outing: ProofOnly<Bool>,
+) {
+  proved require ends_with_stay(diary, situation.here, situation.now) and since <= situation.now
   proved require step.delay == 0 or (step.delay > 0 and step.activity is :outing(_))
   proved require situation.stay_start(step) < step.until
   proved require situation.may_stay_until(situation.now + step.delay)
-  proved require situation.is_after_outing == (diary.last().kind is :stay(_, :outing(_)))
+  proved require situation.is_after_outing == was_outing(diary.last(), finishes_outing)
   proved require diary.last().kind is not :stay(_, :staying_on) and step.activity is not :staying_on
-  proved require stays_on_for_outings(situation.town, diary, since)
-  claim stays_on_for_outings(situation.town, diary, since) and diary.extends(old diary)
+  proved require stays_on_for_outings(situation.town, diary, since, finishes_outing)
+  claim stays_on_for_outings(situation.town, diary, since, finishes_outing)
+    and diary.extends(old diary)
   claim diary.end() == step.until and diary.last().kind == :stay(step.place, step.activity)
-  claim diary.outings() == (old diary).outings() + outing_in(:stay(step.place, step.activity))
+  claim diary.outings_after(since)
+    == (old diary).outings_after(since) + outing_in(:stay(step.place, step.activity))
   claim every earlier in (old diary).entries {
     diary.entries.has(earlier)
       or earlier.kind == :stay(step.place, step.activity)
@@ -443,54 +482,84 @@ internal spec fn Traveler.has_begun(
 ) -> Bool {
   @has_handed_over(diary, period)
     and @bound_from == from_the_first
-    and plans_by_rules(town, character, @lived, period.start(), period.end(), from_the_first)
+    and (every entry in diary.entries { is_numbered_truly(character, entry) })
+    and plans_by_rules(town, character, @lived, period.start(), period.end(), from_the_first, false)
 }
 
 // Whether it finished its old plan and then kept the rules, perhaps after one trip at the old time,
 // and missed no commitment that binds it at any time in the diary.
 internal spec fn Traveler.has_carried_on(
   self,
-  before: Traveler,
   town: Town,
   character: Character,
   diary: Diary,
   period: Period,
   old_town: Town,
   old_pace: Pace,
+  finishes_outing: Bool,
 ) -> Bool {
+  plan = @set_about
   @has_handed_over(diary, period)
-    and @lived.extends(before.plan)
-    and (diary.entries[0].kind == before.last_kind()
-      or leads_to(before.last_kind(), diary.entries[0].kind))
-    and (plans_by_rules(town, character, @lived, before.plan.end(), period.end(), @bound_from)
-      or (@lived.entries.get(before.plan.entries.size) is some(trip)
-        and trip.start == before.plan.end()
+    and @lived.extends(plan)
+    and (diary.entries[0].kind == plan.entries[0].kind
+      or leads_to(plan.entries[0].kind, diary.entries[0].kind))
+    and (plans_by_rules(
+      town,
+      character,
+      @lived,
+      plan.end(),
+      period.end(),
+      @bound_from,
+      finishes_outing,
+    )
+      or (@lived.entries.get(plan.entries.size) is some(trip)
+        and trip.start == plan.end()
         and needs_old_time(town, character, trip, @bound_from, old_town, old_pace)
-        and plans_by_rules(town, character, @lived, trip.end, period.end(), @bound_from)))
-    and every entry in diary.entries { misses_no_commitment(town, character, entry, @bound_from) }
+        and plans_by_rules(
+          town,
+          character,
+          @lived,
+          trip.end,
+          period.end(),
+          @bound_from,
+          finishes_outing,
+        )))
+    and every entry in diary.entries {
+      misses_no_commitment(town, character, entry, @bound_from)
+        and is_numbered_truly(character, entry)
+    }
 }
 
 spec fn Traveler.has_handed_over(self, diary: Diary, period: Period) -> Bool {
   diary.is_part_of(@lived, period.start(), period.end())
     and @plan.is_end_of(@lived, period.end() - 1)
-    and @last_kind() == diary.last().kind
+    and @plan.entries[0].kind == diary.last().kind
 }
-
-// What it was doing in its diary's last minute.
-spec fn Traveler.last_kind(self) -> Kind { @plan.entries[0].kind }
 
 // Whether it passes over what began before the midnight, and what begins before the end of a
 // commitment that it's finishing. What it already passed over stays so.
 internal spec fn Traveler.is_adapted_from(self, before: Traveler, midnight: Int) -> Bool {
-  last = before.plan.last()
   @bound_from
-    == if last.kind is :stay(_, :commitment(_)) {
-      last.end
+    == if before.step.activity is :commitment(_) {
+      before.plan.end()
     } else {
       max(midnight, before.bound_from)
     }
 }
 
-internal spec fn Traveler.is_bound_as(self, before: Traveler) -> Bool {
-  @bound_from == before.bound_from
+// Whether it began from its old plan, as the change renumbered it.
+internal spec fn Traveler.keeps_plan_of(
+  self,
+  before: Traveler,
+  old_character: Character,
+  character: Character,
+) -> Bool {
+  are_carried_over(before.plan, old_character, character, @set_about)
 }
+
+// Whether it began from its old plan as that was, and passes over no more than it did.
+internal spec fn Traveler.is_unchanged_from(self, before: Traveler) -> Bool {
+  identical(@set_about, before.plan) and @bound_from == before.bound_from
+}
+
+internal spec fn Traveler.ends_with_outing(self) -> Bool { @step.activity is :outing(_) }

@@ -199,7 +199,7 @@ test "someone who moves house finishes the night at the old one" {
     town_of(named(["Cottage", "Mill", "Flat"]), [("Flat", "Cottage", 10), ("Flat", "Mill", 30)])
   var run = run_of(town, [di("Cottage")]), rng = random.new(2)
   expect outline(run.carry_on(1, edit rng, characters: [di("Flat")]).diaries[0]) == [
-    (0, :stay(cottage, :commitment(0))),
+    (0, :stay(cottage, :finishing)),
     (at(7), :trip(cottage, flat)),
     (at(7, 10), :stay(flat, :at_home)),
     (at(8, 30), :trip(flat, mill)),
@@ -283,7 +283,7 @@ test "a new commitment that began before the midnight is passed over, and can't 
 test "so is one that begins before the end of a commitment that's being finished, but no other" {
   night = ("Mill", Hours.once(0, at(23), at(7)))
   expect recommitted([night], [("Home", Hours.once(1, at(6, 59), at(12)))]) == [
-    (0, :stay(mill, :commitment(0))),
+    (0, :stay(mill, :finishing)),
     (at(7), :trip(mill, home)),
     (at(7, 20), :stay(home, :at_home)),
   ]
@@ -297,20 +297,16 @@ test "so is one that begins before the end of a commitment that's being finished
 test "what was passed over stays so when the run is next carried on" {
   var run = run_of(mill_town(20), [bo(Hours.once(1, at(0, 10), at(0, 10)))]), rng = random.new(2)
   _ = run.carry_on(1, edit rng, characters: [bo(Hours.once(2, at(0, 5), at(9)))])
-  expect outline(run.carry_on(1, edit rng).diaries[0]) == [
-    (1440, :stay(mill, :commitment(0))),
-    (1450, :trip(mill, home)),
-    (1470, :stay(home, :at_home)),
-  ]
+  expect outline(run.carry_on(1, edit rng).diaries[0])
+    == [(1440, :stay(mill, :finishing)), (1450, :trip(mill, home)), (1470, :stay(home, :at_home))]
 }
 
 test "a commitment that's dropped is kept only by someone who has left for it" {
   expect recommitted([("Mill", Hours.once(1, at(0, 20), at(8)))], [])
     == [(0, :stay(home, :at_home))]
   expect recommitted([("Mill", Hours.once(1, at(0, 19), at(8)))], [])[1]
-    == (19, :stay(mill, :commitment(0)))
-  expect recommitted([("Mill", Hours.once(1, at(0), at(8)))], [])[0]
-    == (0, :stay(mill, :commitment(0)))
+    == (19, :stay(mill, :finishing))
+  expect recommitted([("Mill", Hours.once(1, at(0), at(8)))], [])[0] == (0, :stay(mill, :finishing))
   expect recommitted([("Home", Hours.once(1, at(0), at(8)))], []) == [(0, :stay(home, :at_home))]
 }
 
@@ -500,8 +496,7 @@ test "a commitment that's being finished has its position in the new list" {
 test "one that's gone or altered has no number" {
   earlier = Commitment { ..sleep, hours: Hours.daily(at(22), at(7)) }
   day = su_on_day_1(if each(true, false) { [] } else { [earlier, work] })
-  expect day[0].1 is not :stay(_, :commitment(_))
-  expect day[1] == (at(7), :stay(home, :at_home))
+  expect day[..2] == [(0, :stay(home, :finishing)), (at(7), :stay(home, :at_home))]
 }
 
 fn cy_on_day_1(needs: [Need]) -> routines.Routines {
@@ -517,7 +512,40 @@ test "an outing that's being finished has its need's position in the new list" {
 
 test "an outing whose need is gone has no number, and is still a visit" {
   grown = cy_on_day_1([])
-  expect grown.diaries[0].entries[0].kind is not :stay(_, :outing(_))
-  expect outline(grown.diaries[0])[1] == (30, :trip(pub_id, home))
+  expect outline(grown.diaries[0])[..2]
+    == [(0, :stay(pub_id, :finishing)), (30, :trip(pub_id, home))]
   expect minutes_and_visits(grown.occupancy[pub_id]) == (30, 1)
+}
+
+test "a commitment that's being finished joins the next occurrence of itself, and of no other" {
+  always = Commitment { place: "Home", hours: Hours.daily(at(7), at(7)) }
+  errand = Commitment { place: "Home", hours: Hours.once(1, at(7), at(8)) }
+  unused = Commitment { place: "Home", hours: Hours.weekly([], 0, 0) }
+  var run = run_of(mill_town(15), [su([always])]), rng = random.new(2)
+  expect outline(run.carry_on(1, edit rng, characters: [su([unused, always])]).diaries[0])
+    == [(0, :stay(home, :commitment(1)))]
+  expect su_on_day_1([errand, Commitment { ..sleep, hours: Hours.once(5, 0, 0) }])[..2]
+    == [(0, :stay(home, :finishing)), (at(7), :stay(home, :commitment(0)))]
+}
+
+test "someone who is still finishing at a second change goes on passing commitments over" {
+  person = bo(Hours.once(1, at(0, 10), at(0, 10)))
+  var run = run_of(mill_town(20), [person]), rng = random.new(2)
+  _ = run.carry_on(1, edit rng, characters: [Character { ..person, commitments: [] }])
+  back = with_commitments(person, [
+    ("Mill", person.commitments[0].hours),
+    ("Home", Hours.once(2, 9, 60)),
+  ])
+  expect outline(run.carry_on(1, edit rng, characters: [back]).diaries[0])
+    == [(1440, :stay(mill, :finishing)), (1450, :trip(mill, home)), (1470, :stay(home, :at_home))]
+}
+
+test "after finishing an outing, someone stays on only while the place is open" {
+  (closes, next) =
+    each((at(0, 50), Kind.stay(pub_id, :staying_on)), (at(0, 49), Kind.trip(pub_id, home)))
+  var run = run_of(pub_town(), [cy]), rng = random.new(2)
+  the_inn = Place { name: "Inn", purposes: ["food"], open: [Hours.once(1, at(1, 40), at(3))] }
+  town = pub_town([the_pub([Hours.daily(at(23, 30), closes)]), the_inn])
+  diary = run.carry_on(1, edit rng, town, [Character { ..cy, needs: [food(1)] }]).diaries[0]
+  expect outline(diary)[..2] == [(0, :stay(pub_id, :finishing)), (30, next)]
 }

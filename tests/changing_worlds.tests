@@ -133,7 +133,7 @@ test "some changes are refused, and the others come before every kind of entry" 
     expect seen.count(each => each == what) > 100
   }
 
-  for what in ["waiting", "staying_on", "clash", "too late", "hurried"] {
+  for what in ["waiting", "staying_on", "finishing", "clash", "too late", "hurried"] {
     expect seen.count(each => each == what) > 5
   }
 }

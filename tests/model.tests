@@ -20,6 +20,7 @@ pub data Life {
   born: Int,
   bound_from: Int = -1440,
   end_of_last_duty: Int = 0,
+  end_of_last_outing: Int = 0,
   // How many of its trips took the time from before a change.
   hurried_trips: Int = 0,
   urges: List<Urge> = [],
@@ -71,6 +72,19 @@ pub fn Life.change(edit self, world: World, person: Character, midnight: Int, da
     }
   }
 
+  for minute in midnight - @born..@minutes.size {
+    if @minutes[minute] is :stay(place, activity) {
+      @minutes[minute] = :stay(place, match activity {
+        :outing(i) =>
+          new_position(@person.needs, i, person.needs).map(j => Activity.outing(j)) else :finishing
+        :commitment(i) => new_position(@person.commitments, i, person.commitments)
+            .map(j => Activity.commitment(j))
+          else :finishing
+        else => activity
+      })
+    }
+  }
+
   @bound_from = max(midnight, @end_of_last_duty)
   @plans = Plans.new(world, person, days, @bound_from)
   old_world = replace(edit @world, copy world)
@@ -82,6 +96,12 @@ pub fn Life.change(edit self, world: World, person: Character, midnight: Int, da
   if duty.place >= old_world.travel.size { return }
   minutes = old_world.trip(old_pace, @here, duty.place)
   if @now() + minutes <= duty.minute { @hurry(duty, minutes) }
+}
+
+// The nth of some identical items becomes the nth of them in the new list.
+fn new_position<T: Equal>(before: [T], index: Int, after: [T]) -> Size? {
+  nth = before[..index].count(item => item == before[index])
+  List.filled_by(after.size, i => Size(i)).filter(i => after[i] == before[index]).get(nth)
 }
 
 // The next commitment that binds it, if it can't be there in time.
@@ -211,6 +231,7 @@ fn Life.go_out(edit self, index: Int) {
   @go(place)
   @stay(:outing(index), need.duration)
   @outings.push(place)
+  @end_of_last_outing = @now()
   @meet(index)
 }
 
@@ -221,8 +242,8 @@ fn Life.idle_activity(self) -> Activity {
 
 fn Life.may_stay_until(self, leaving: Int) -> Bool {
   if @idle_activity() is not :staying_on { return true }
-  came_for = @minutes.last_where(kind => kind is not :stay(_, :staying_on))
-  came_for is not some(:stay(_, :outing(_))) or @plans.is_open(@here, @now(), leaving)
+  came_for = @minutes.find_last_where(kind => kind is not :stay(_, :staying_on))
+  came_for != @end_of_last_outing - @born - 1 or @plans.is_open(@here, @now(), leaving)
 }
 
 fn Life.choose(edit self, places: [PlaceId]) -> PlaceId {

@@ -50,6 +50,7 @@ fn check_stays(world: World, person: Character, diary: Diary) {
       :at_home => expect place == id_of(person.home)
       :waiting | :commitment(_) => expect person.commitments.any(each => id_of(each.place) == place)
       :staying_on => expect place != id_of(person.home)
+      :finishing => panic("only a change leaves someone finishing")
       :outing(index) => {
         need = person.needs[index]
         expect world.town.places[place].purposes.has(need.purpose)

@@ -15,7 +15,8 @@ internal spec fn Traveler.is_ready(self, character: Character, midnight: Int) ->
   @plan.start() < midnight <= @plan.entries[0].end
     and midnight <= @step.until
     and @ends_with_step()
-    and @habits.repertoire.is_of(character.curiosity, @earlier_outings + @plan.outings())
+    and @habits.repertoire.is_of(character.curiosity, @outings)
+    and (every entry in @plan.entries { is_numbered_truly(character, entry) })
     and @habits.urges.size == character.needs.size
     and every index, urge in @habits.urges {
       urge.met <= @step.until and urge.builds_over(character.needs[index].interval)
@@ -23,9 +24,13 @@ internal spec fn Traveler.is_ready(self, character: Character, midnight: Int) ->
 }
 
 spec fn Traveler.ends_with_step(self) -> Bool {
-  @plan.end() == @step.until
-    and @plan.last().kind == :stay(@step.place, @step.activity)
-    and @step.activity is not :staying_on
+  :stay(place, activity) = @plan.last().kind else return false
+  @plan.end() == @step.until and place == @step.place and match @step.activity {
+    :outing(_) => activity is :outing(_) | :finishing
+    :commitment(_) => activity is :commitment(_) | :finishing
+    :at_home | :waiting => activity == @step.activity
+    :staying_on | :finishing => false
+  }
 }
 
 spec fn Traveler.is_on_course(
@@ -38,7 +43,7 @@ spec fn Traveler.is_on_course(
   story: Story,
 ) -> Bool {
   is_between(town, character.pace, agenda, kept, @step)
-    and @is_sound(town, character, agenda, period, story.since)
+    and @is_sound(town, character, agenda, period, story)
     and @is_in_step(character, story)
 }
 
@@ -48,17 +53,22 @@ spec fn Traveler.is_sound(
   character: Character,
   agenda: [Appointment],
   period: Period,
-  since: Int,
+  story: Story,
 ) -> Bool {
-  stays_on_for_outings(town, @plan, since) and every entry in @plan.entries {
-    is_sound(town, character, agenda, entry, since, period.end())
-  }
+  stays_on_for_outings(town, @plan, story.since, story.finishes_outing)
+    and every entry in @plan.entries {
+      is_sound(town, character, agenda, entry, story.since, period.end())
+    }
 }
 
 // Whether its habits take account of all of its plan.
 spec fn Traveler.is_in_step(self, character: Character, story: Story) -> Bool {
   @ends_with_step()
-    and @habits.repertoire.is_of(character.curiosity, story.earlier_outings + @plan.outings())
+    and @habits.repertoire.is_of(
+      character.curiosity,
+      story.earlier_outings + @plan.outings_after(story.since),
+    )
+    and was_outing(@plan.last(), story.finishes_outing) == @ends_with_outing()
     and are_up_to_date(@habits.urges, character, Story { ..story, diary: @plan })
     and every urge in @habits.urges { urge.met <= @step.until }
 }
@@ -73,6 +83,7 @@ spec fn is_sound(
 ) -> Bool {
   part = part_since(entry, since)
   keeps_to(agenda, entry)
+    and is_numbered_truly(character, entry)
     and if entry.end > since {
       takes_travel_time(town, character.pace, part, unending)
         and suits_need(town, character.needs, part, unending)
@@ -178,19 +189,32 @@ proof fn agenda_is_enough(
   agenda: [Appointment],
   period: Period,
   bound_from: Int,
-  since: Int,
+  story: Story,
   whole: Diary,
   diary: Diary,
 ) {
+  spec since = story.since
+
   require is_agenda_for(town, character, agenda, period, bound_from)
-  require since >= period.start(), diary.is_part_of(whole, period.start(), period.end())
-  require stays_on_for_outings(town, whole, since)
+  require period.start() <= since <= whole.end(),
+    diary.is_part_of(whole, period.start(), period.end())
+  require stays_on_for_outings(town, whole, since, story.finishes_outing)
   require every entry in whole.entries {
     is_sound(town, character, agenda, entry, since, period.end())
   }
 
-  claim plans_by_rules(town, character, whole, since, period.end(), bound_from)
-  claim every entry in diary.entries { misses_no_commitment(town, character, entry, bound_from) }
+  claim plans_by_rules(
+    town,
+    character,
+    whole,
+    since,
+    period.end(),
+    bound_from,
+    story.finishes_outing,
+  )
+  claim every entry in diary.entries {
+    misses_no_commitment(town, character, entry, bound_from) and is_numbered_truly(character, entry)
+  }
 
   prove every entry in whole.entries {
     if entry.end > since {
@@ -267,7 +291,15 @@ proof fn trimming_keeps_rules(
 ) {
   require begins_with_stay(whole, period.start()),
     diary.is_part_of(whole, period.start(), period.end())
-  require plans_by_rules(town, character, whole, period.start(), period.end(), from_the_first)
+  require plans_by_rules(
+    town,
+    character,
+    whole,
+    period.start(),
+    period.end(),
+    from_the_first,
+    false,
+  )
   require every entry in diary.entries {
     misses_no_commitment(town, character, entry, from_the_first)
   }
