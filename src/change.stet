@@ -73,6 +73,18 @@ pub spec fn has_no_namesakes(cast: [Character]) -> Bool {
   }
 }
 
+// Whether someone in the new cast has this name, and two in either cast do.
+pub spec fn is_ambiguous(before: [Character], after: [Character], name: Str) -> Bool {
+  (any person in after { person.name == name })
+    and (is_repeated(before, name) or is_repeated(after, name))
+}
+
+spec fn is_repeated(cast: [Character], name: Str) -> Bool {
+  any j, later in cast {
+    later.name == name and any i in 0..j { cast[i].name == name }
+  }
+}
+
 pub spec fn position_of(cast: [Character], name: Str) -> Int? {
   cast.find_where(person => person.name == name)
 }

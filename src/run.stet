@@ -2,7 +2,8 @@
 
 import random { Rng }
 import ./change {
-  ChangeError, has_no_namesakes, keeps_places, match_by_name, position_of, refuse_moved_places,
+  ChangeError, has_no_namesakes, is_ambiguous, keeps_places, match_by_name, position_of,
+  refuse_moved_places,
 }
 import ./character { Character, CharacterError, Problem, from_the_first }
 import ./diary { Diary }
@@ -94,6 +95,11 @@ pub fn Run.carry_on(
     keeps_places(old @town, @town)
       and has_no_namesakes(old @characters)
       and has_no_namesakes(@characters)
+  }
+
+  // So there's always a cast that gets a run past a repeated name.
+  claim if fails ChangeError.repeated_name(name) {
+    is_ambiguous(old @characters, old characters else old @characters, name)
   }
 
   claim if succeeds {
