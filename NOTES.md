@@ -13,7 +13,7 @@ None.
 7. The same inputs and random numbers give the same diaries.
 8. A character whose need is due goes out when an outing for it fits, once any short rest is over. One who puts off leaving begins its outing at most its patience after the soonest that it could have left for: for that need, or if there was none, for any that it was ready to act on. Within that limit, a lesser need never comes before a more pressing one.
 9. A stay is what it says: at the character's own home, in a commitment's hours, waiting at the next commitment's place, or staying on somewhere else.
-10. Only a character whose plans are impossible is refused, or a change that moves a place, has a repeated name or would make someone late at both the new time and the old.
+10. Only a character whose plans are impossible is refused, or a change that moves a place, keeps or brings a repeated name, or would make someone late at both the new time and the old.
 11. Nobody stays on except for an outing. After an outing, the place is open until it leaves.
 12. However a run is cut up, and however often it's given the same town and cast again, its diaries are those of one unbroken run.
 13. After a change, everyone first finishes what it has set about. Each entry keeps these rules for the town and character that it was planned under.
@@ -52,7 +52,7 @@ None.
 - Commitments are read to a week past the diary's end, or if none begins in that week, through the day of the next one. A clash in that time is refused too, and a later one isn't seen. So more days can get a run refused, but can't change what had happened.
 - A refused `grow` or `start` has still taken a random number for each character up to the one at fault, so a retry needs a fresh generator to repeat a seed. A refused `carry_on` takes none.
 - Giving a run a town and cast that equal its own is no change.
-- A repeated name rules out any change, even one of town alone. Such a cast can still be carried on unchanged, or given the same town and cast again.
+- A cast with a repeated name can be carried on unchanged, or given the same town and cast again. Any change, even one of town alone, has to leave that name out.
 - What a character has set about is what it had decided by 23:59. So a trip or a commitment that would begin at the midnight itself is reconsidered, unless it's for an outing that the character was staying put for, or ends a trip.
 - Someone who is waiting for a commitment at 23:59, and could leave within its patience for a need that it's ready to act on, is staying put for that outing.
 - A trip that a character has set about keeps its old pace, even if it's still staying put for that outing at the midnight.

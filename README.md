@@ -101,14 +101,14 @@ Minutes and days are still numbered from day 0, also in `diary.at` and `diary.da
 
 A new `town`, new `characters` or both come in at the midnight of the join.
 - The town has to have the old places' names in the same order, and any new places after them. Hours, purposes and travel times may all differ.
-- Characters are matched by name, and diaries come in the new order. One who is left out is forgotten. A newcomer begins as it would on day 0, and takes one number from `rng`.
+- Characters are matched by name, and diaries come in the new order. One who is left out is forgotten, which is also the way out for two who share a name. A newcomer begins as it would on day 0, and takes one number from `rng`.
 - A character may have a new pace, which applies to every trip that it hasn't yet set about.
 - Past visits still count, even to places that have closed. A need that's exactly as before goes on building up, wherever it's listed, and identical needs pair off in order. Any other need starts partly built up.
 - Everyone first finishes what it has set about, as planned in the old town and at the old pace: a commitment or outing that it's at, a trip and the stay that it leads to, or an outing that it's staying put for. Those entries give the position, in the new lists, of the need or commitment that's exactly as before, and identical ones pair off in order. **If there's none, the stay is `:finishing`,** which has no number. Other time at home or waiting is reconsidered at the midnight, or after the 20 minutes or one minute that follow a trip.
 - Someone who then can't reach its next commitment on time, but could have in the old town at its old pace, leaves as soon as it has finished, and that one trip takes the old time. If it's early, it waits there, or is at home. It has set about that trip from the midnight of the change. "Old" means just before this change, and a new place has no old time.
 - A continuing character passes over any occurrence of a commitment that began before the midnight, or that begins before the end of a commitment that it's finishing. All the others bind it.
 
-`carry_on` fails with a `CharacterError` as `grow` does, except that what's past or passed over can't clash. A change fails with a `ChangeError` for a `:moved_place`, a `:repeated_name` in the old or new cast, or someone who would be `:too_late` for a commitment after finishing what it has set about, at both the new time and the old. A refusal leaves the run and `rng` as they were.
+`carry_on` fails with a `CharacterError` as `grow` does, except that what's past or passed over can't clash. A change fails with a `ChangeError` for a `:moved_place`, a `:repeated_name` if the cast that would carry on has a name that's repeated in either cast, or someone who would be `:too_late` for a commitment after finishing what it has set about, at both the new time and the old. A refusal leaves the run and `rng` as they were.
 
 ## How a character decides
 1. It leaves for its next commitment at the last minute, if it isn't there already or waiting to leave for an outing.
@@ -138,7 +138,7 @@ These hold for any town, characters and random numbers, in every call that doesn
 - A change leaves the places and minutes of those planned entries alone. Each gets the number of the need or commitment that's exactly as before, with identical ones paired in order, and is `:finishing` only if there's none. No other stay is `:finishing`.
 - Every number in a diary is a position in that call's cast: of a need that lasts at least as long as the stay, or of a commitment whose hours cover it.
 - In every minute of a commitment that binds it, a character is at that commitment's place. Only a change makes it pass one over, and only as "Carrying a run on" says.
-- At a change, each character is matched by its name, and a newcomer's diary keeps the rules of a first one. A change is never accepted with a moved place or a repeated name.
+- At a change, each character is matched by its name, and a newcomer's diary keeps the rules of a first one. A change is never accepted with a moved place, or with a character whose name is repeated in either cast. It's refused for no other repeated name.
 - `carry_on` never loops forever, and if it refuses, the run and the generator are as they were. When it refuses is otherwise only tested.
 
 **Choices** (src/choices.stet and src/habits.stet). These are proved of each choice as it's made, and not of the finished diary. That needs go on building up across a join or a change is only tested, and a need that a change alters counts as a new one.

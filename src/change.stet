@@ -8,6 +8,7 @@ import ./town { PlaceId, Town }
 pub type ChangeError =
   // The new town doesn't have this old place at its old position.
   | moved_place(name: Text, position: PlaceId)
+  // Someone in the cast that would carry on has this name, and two in the old or new cast do.
   | repeated_name(Text)
   // The character can't finish what it has set about, and be on time for the commitment that has
   // this position in its new list and begins at `start`, even if the trip took its old time.
@@ -38,28 +39,37 @@ pub spec fn keeps_places(before: Town, after: Town) -> Bool {
 
 // Returns the position that each of the new cast had in the old, or none for a newcomer.
 internal fn match_by_name(before: [Character], after: [Character]) -> List<Size?> {
-  claim succeeds == (has_no_namesakes(before) and has_no_namesakes(after))
+  claim succeeds == has_no_namesakes(before, after)
+  claim if fails ChangeError.repeated_name(name) { is_ambiguous(before, after, name) }
   claim if succeeds {
     result.size == after.size
       and every i, person in after { result[i] == position_of(before, person.name) }
   }
 
-  positions = positions_by_name(before)
-  _ = positions_by_name(after)
+  names = Set.of(after.map(person => person.name))
+  positions = positions_by_name(before, names)
+  _ = positions_by_name(after, names)
   after.map(person => positions.get(person.name))
 }
 
-fn positions_by_name(cast: [Character]) -> Map<Text, Size> {
-  claim succeeds == has_no_namesakes(cast)
+// Only those who have one of these names count.
+fn positions_by_name(cast: [Character], names: Set<Text>) -> Map<Text, Size> {
+  claim if fails ChangeError(e) {
+    e is :repeated_name(name) and names.has(name) and is_repeated(cast, name)
+  }
+
   claim if succeeds {
     (every name, i in result { i < cast.size and cast[i].name == name })
-      and every i, person in cast { result.get(person.name) == i }
+      and every i, person in cast {
+        if names.has(person.name) { result.get(person.name) == i }
+      }
   }
 
   var positions = Map<Text, Size>()
   for i, person in cast {
     invariant every name, earlier in positions { earlier < i and cast[earlier].name == name }
 
+    if not names.has(person.name) { continue }
     if positions.has(person.name) { fail ChangeError.repeated_name(person.name) }
     positions[person.name] = i
   }
@@ -67,9 +77,10 @@ fn positions_by_name(cast: [Character]) -> Map<Text, Size> {
   positions
 }
 
-pub spec fn has_no_namesakes(cast: [Character]) -> Bool {
-  every j, later in cast {
-    every i in 0..j { cast[i].name != later.name }
+// Whether nobody in the new cast has a name that's repeated in either cast.
+pub spec fn has_no_namesakes(before: [Character], after: [Character]) -> Bool {
+  every person in after {
+    not is_repeated(before, person.name) and not is_repeated(after, person.name)
   }
 }
 

@@ -92,9 +92,7 @@ pub fn Run.carry_on(
   }
 
   claim if succeeds and @differs_from(old self) {
-    keeps_places(old @town, @town)
-      and has_no_namesakes(old @characters)
-      and has_no_namesakes(@characters)
+    keeps_places(old @town, @town) and has_no_namesakes(old @characters, @characters)
   }
 
   // So there's always a cast that gets a run past a repeated name.

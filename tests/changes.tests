@@ -174,7 +174,7 @@ test "a new commitment is kept if there's just time for it" {
     == Entry { start: day_1 + 40, end: day_1 + 120, kind: :stay(home, :commitment(1)) }
 }
 
-test "a cast with a repeated name can be carried on, but not changed" {
+test "a cast with a repeated name can be carried on, but not changed while it has that name" {
   var run = run_of(pub_town(), [cy, cy]), rng = random.new(2)
   expect run.carry_on(1, edit rng, characters: [cy]) fails ChangeError.repeated_name("Cy")
   expect run.carry_on(1, edit rng, town: pub_town([the_pub([])])) fails ChangeError.repeated_name(
