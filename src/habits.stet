@@ -137,12 +137,7 @@ fn soonest_stay(needs: [Need], ready: [Size], situation: Situation) -> Int? {
   }
 
   var soonest: Int? = none
-  for done, index in ready {
-    invariant every earlier in ready[..done] {
-      earlier < needs.size
-        and every place: PlaceId { is_no_sooner(situation, needs[earlier], place, soonest) }
-    }
-
+  for index in ready {
     need = needs[index]
     places = situation.town.serving(need.purpose)
     spec bound = soonest

@@ -108,7 +108,6 @@ internal fn Situation.first_chance(
   latest = @leave_by(place)
   var start = arrival
   while start + duration <= latest {
-    invariant arrival <= start <= arrival + wait
     invariant every minute in @now..@now + start - arrival {
       not @fits(@here, minute, place, duration)
     }

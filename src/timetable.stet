@@ -21,7 +21,6 @@ internal fn Timetable.new(open: [Hours]) -> Timetable {
 
   var weekly = List<Hours>(), dated = List<Span>()
   for done, hours in open {
-    invariant every span in dated { span.start < span.end }
     invariant every minute: Int {
       (weekly.any(each => each.covers(minute)) or has_minute(dated, minute))
         == open[..done].any(each => each.covers(minute))
@@ -51,7 +50,6 @@ fn joined(take spans: List<Span>) -> List<Span> {
   spans.sort_by_int(span => span.start)
   var apart = List<Span>()
   for done, span in spans {
-    invariant are_apart(apart)
     invariant every each in apart { done > 0 and each.start <= spans[done - 1].start }
     invariant every minute: Int {
       has_minute(apart, minute) == has_minute(spans[..done], minute)

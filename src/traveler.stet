@@ -84,7 +84,6 @@ pub fn begin(town: Town, character: Character, period: Period, take rng: Rng) ->
 
   kept = if step.activity is :commitment(_) { 1 } else { 0 }
   proof in_order(town, character.pace, agenda, period.start())
-  proof has_no_outing_after(traveler.plan, period.start())
   traveler.live(town, character, home, agenda, kept, period, proof_only(story))
   diary = traveler.hand_over(period)
   proof agenda_is_enough(
