@@ -325,14 +325,7 @@ internal fn Habits.next_outing_time(self, needs: [Need], situation: Situation) -
 // The needs that a step meets start to build up again when it ends.
 internal fn Habits.record(edit self, character: Character, step: Step) {
   proved require @urges.size == character.needs.size
-  claim identical(@repertoire, old @repertoire) and @urges.size == character.needs.size
-  claim every index, urge in @urges {
-    if meets(character, :stay(step.place, step.activity), index) {
-      urge.met == step.until and urge.builds_over(character.needs[index].interval)
-    } else {
-      urge == (old @urges)[index]
-    }
-  }
+  claim @has_recorded(old self, character, step)
 
   for index, need in character.needs {
     is_met = match step.activity {
@@ -345,6 +338,24 @@ internal fn Habits.record(edit self, character: Character, step: Step) {
       @urges[index] = Urge.met_at(step.until, need.interval, edit @rng)
     }
   }
+}
+
+// Whether all that has changed is that the needs which the step meets have started afresh.
+internal spec fn Habits.has_recorded(
+  self,
+  before: Habits,
+  character: Character,
+  step: Step,
+) -> Bool {
+  identical(@repertoire, before.repertoire)
+    and @urges.size == character.needs.size
+    and every index, urge in @urges {
+      if meets(character, :stay(step.place, step.activity), index) {
+        urge.met == step.until and urge.builds_over(character.needs[index].interval)
+      } else {
+        before.urges.get(index) == urge
+      }
+    }
 }
 
 // Whether a need has the urge of the one that it pairs off with, or else one that's partly built

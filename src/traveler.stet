@@ -230,30 +230,9 @@ fn Traveler.hurry(
     <= next.start
     < next.end
   proved require @step.place != next.place
-  spec arrival = old @step.until + old_town.time_at(old_pace, old @step.place, next.place)
-  claim @ends_with_step() and @step.place == next.place and arrival < @step.until
-  claim @plan.entries
-    == old @plan.entries + [
-      Entry { start: old @step.until, end: arrival, kind: :trip(old @step.place, next.place) },
-      Entry { start: arrival, end: @step.until, kind: :stay(next.place, @step.activity) },
-    ]
-  claim if arrival == next.start {
-    @step.activity == :commitment(next.commitment) and @step.until == next.end
-  } else {
-    @step.activity == (if next.place == home { :at_home } else { :waiting })
-      and @step.until <= next.start
-  }
-
-  claim @plan.extends(old @plan)
-  claim identical(@habits.repertoire, old @habits.repertoire)
-    and @habits.urges.size == character.needs.size
-  claim every index, urge in @habits.urges {
-    if meets(character, :stay(@step.place, @step.activity), index) {
-      urge.met == @step.until and urge.builds_over(character.needs[index].interval)
-    } else {
-      urge == (old @habits.urges)[index]
-    }
-  }
+  claim @has_hurried(old self, home, next, old_town.time_at(old_pace, old @step.place, next.place))
+  claim @ends_with_step() and @plan.extends(old @plan)
+  claim @habits.has_recorded(old @habits, character, @step)
 
   situation = Situation {
     town: old_town,
@@ -294,7 +273,7 @@ fn Traveler.live(
   proved require every each in agenda { is_genuine(town, each, character.commitments, @bound_from) }
   proved require @is_on_course(town, character, agenda, already_kept, period, story)
   claim @is_sound(town, character, agenda, period, story) and @is_in_step(character, story)
-  claim @step.until >= period.end() and @plan.extends(old @plan)
+  claim @step.until >= max(period.end(), story.since) and @plan.extends(old @plan)
   claim @bound_from == old @bound_from
   claim @outings == story.earlier_outings + @plan.outings_after(story.since)
 
@@ -416,6 +395,9 @@ fn next_step(
     // This rules out the panic.
     prove habits.wants_out(needs, later, later.now)
     outing = habits.choose_outing(needs, later) else panic("an outing fits by then")
+
+    // The place stays open through both waits.
+    prove situation.may_stay_until(later.now + outing.delay)
     return Step { ..outing, delay: later.now - situation.now + outing.delay, chosen_at: later.now }
   }
 

@@ -33,6 +33,28 @@ spec fn Traveler.ends_with_step(self) -> Bool {
   }
 }
 
+// Whether its plan has gained just a trip of these minutes to an appointment, and a stay there.
+spec fn Traveler.has_hurried(
+  self,
+  before: Traveler,
+  home: PlaceId,
+  next: Appointment,
+  minutes: Int,
+) -> Bool {
+  [trip, stay] = @plan.entries.last_items(2) else return false
+  @plan.entries == before.plan.entries + [trip, stay]
+    and trip.kind == :trip(before.step.place, next.place)
+    and trip.start == before.step.until
+    and trip.end == trip.start + minutes
+    and stay.kind == :stay(next.place, @step.activity)
+    and if stay.start == next.start {
+      @step.activity == :commitment(next.commitment) and stay.end == next.end
+    } else {
+      @step.activity == (if next.place == home { :at_home } else { :waiting })
+        and stay.end <= next.start
+    }
+}
+
 spec fn Traveler.is_on_course(
   self,
   town: Town,
