@@ -12,7 +12,7 @@ None.
 6. A place's occupancy totals agree with the diaries.
 7. The same inputs and random numbers give the same diaries.
 8. A character whose need is due goes out when an outing for it fits, once any short rest is over. One who puts off leaving begins its outing at most its patience after the soonest that it could have left for: for that need, or if there was none, for any that it was ready to act on. Within that limit, a lesser need never comes before a more pressing one.
-9. A stay is what it says: at the character's own home, in a commitment's hours, waiting at the next commitment's place, or staying on somewhere else.
+9. A stay is what it says: at the character's own home, in a commitment's hours, waiting at the next commitment's place, staying on somewhere else, or finishing something that a change has removed or altered.
 10. Only a character whose plans are impossible is refused, or a change that moves a place, keeps or brings a repeated name, or would make someone late at both the new time and the old.
 11. Nobody stays on except for an outing. After an outing, the place is open until it leaves.
 12. However a run is cut up, and however often it's given the same town and cast again, its diaries are those of one unbroken run.

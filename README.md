@@ -118,7 +118,7 @@ A new `town`, new `characters` or both come in at the midnight of the join.
 5. If it's away from home with no outing to leave for, but could leave within its `patience` for a need that it's ready to act on, it stays where it is. It chooses at the first minute that any outing fits. After an outing, this too needs the place to stay open.
 6. With nothing to do, it goes home. If there's no time for that, it goes and waits at its next commitment.
 
-Time grows with the number of outings times the places that could serve each. A year of 1,000 characters took 3 seconds with 100 places and 26 with 1,000, in 420 MB. A town takes 4 bytes for each pair of places. Carried on a day at a time, such a year with 100 places took 7 ms for day 28 and for day 364, in 10 MB (bench/year.stet). A cast with all 991 paces took about a tenth more time for each entry than one with a pace of 100, and about the same memory (bench/paces.stet). Opening hours given by date take about as long as weekly ones, however many dates there are (bench/dates.stet).
+Time grows with the number of outings times the places that could serve each. A year of 1,000 characters took 3 seconds with 100 places and 26 with 1,000, in 420 MB. A town takes 4 bytes for each pair of places. Carried on a day at a time, such a year with 100 places took 7 ms for day 28 and for day 364, in 10 MB (bench/year.stet). A cast with all 991 paces took about a tenth more time for each entry than one with a pace of 100, and about the same memory (bench/paces.stet). Opening hours given by date take about as long as weekly ones, however many dates there are (bench/dates.stet). But a town that you pass to `carry_on` is compared date by date, so leave it out when it hasn't changed.
 
 ## What's proved
 These hold for any town, characters and random numbers, in every call that doesn't panic. Where they speak of time to get somewhere, that's at the character's pace.
@@ -144,11 +144,11 @@ These hold for any town, characters and random numbers, in every call that doesn
 **Choices** (src/choices.stet and src/habits.stet). These are proved of each choice as it's made, and not of the finished diary. That needs go on building up across a join or a change is only tested, and a need that a change alters counts as a new one.
 
 Three terms are used here. A need is *overdue* five quarters of its interval after it was last met, or after the character first had it. For someone away from home, it's two thirds of that. A *short rest* is the 20 minutes after a trip home, or the minute after a trip to wait for a commitment. A character is *staying put* while it puts off leaving for an outing, as in steps 2, 3 and 5 of "How a character decides".
-- While an outing fits for an overdue need, nobody sets off home or to wait, or idles there. The exceptions are a character's first minute, a short rest, staying put, and what it's finishing after a change.
+- While an outing fits for an overdue need, nobody sets off home or to wait, or idles there. The exceptions are a character's first minute, a short rest, staying put, and what it has set about at a change, including a trip at the old time.
 - Nor does someone away from home choose to go home or wait, if it could leave for such an outing within its patience. After an outing, that holds only if the place stays open until then.
 - A character stays put before it has chosen an outing only if it's away from home, and could leave within its patience for a need that it hasn't met for half an interval. It then chooses within its patience, and at once when an outing fits for an overdue need.
 - If it stays put after choosing, the outing begins at most its patience after the soonest one for that need that it could have left for. If there was none, that's the soonest for any need that it was ready to act on.
-- It never takes one need if a more pressing one is ready, and has a place that will do by steps 2 and 3. How pressing each need is, is only tested.
+- It never takes one need if a more pressing one is ready, and has a place that will do by steps 2 and 3. The measure of how pressing a need is has only been tested.
 - Nobody waits for a commitment while there's time for 20 minutes at home, apart from a short rest or staying put.
 - With the same exceptions, time at home or waiting is never planned past a cut-off. That the cut-off is the diary's end, so that a change takes effect at its midnight, is only tested.
 - Nobody goes out again for a need in under three quarters of its interval, or in under half of it if already away from home.
@@ -169,6 +169,7 @@ Three terms are used here. A need is *overdue* five quarters of its interval aft
 In 300 made-up worlds, every minute of every diary is compared with a plain model of a character (tests/model.tests). In 150, the rules are also checked directly (tests/rules.tests). Crowds of identical people show the odds (tests/crowds.tests), and what a minute of patience changes (tests/patience.tests and tests/rival_needs.tests). In 600 worlds that keep changing, every minute and every refusal is compared with the model (tests/changing_worlds.tests). About half of the characters in those worlds have a pace other than 100, and tests/pace.tests has cases that turn on a minute of it.
 - That a run gives the same diaries however it's cut up, or given the same town and cast again, and that they're `grow`'s.
 - That needs go on building up across a join or a change. The claims on choices take how they stood at the join as given. Pairing old needs with new is proved only of the function that does it.
+- That someone who could be on time only at the old time does make that trip, and its short rest afterward.
 - When carrying on is refused, what the failure names, and the number that a newcomer takes.
 - That carrying on gets neither slower nor larger over a year (test/year.py), that many paces cost about what one does (test/paces.py), and that opening hours by date take at most twice as long as weekly ones (test/dates.py).
 - That the same opening minutes give the same diaries, however they're written (tests/dated_hours.tests).
