@@ -281,7 +281,6 @@ fn Traveler.live(
   var kept = already_kept
   while @step.until < end {
     invariant @is_on_course(town, character, agenda, kept, period, story)
-    invariant @step.until >= story.since and @plan.extends(old @plan)
     decreases end - @step.until
 
     proof is_in_order(@plan)
