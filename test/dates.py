@@ -24,7 +24,7 @@ def compare(way, people, days):
             other.append(micros)
             assert checksum == expected
             ratio = min(other) / min(weekly)
-            if not 2 <= ratio < 5:
+            if ratio < 2:
                 break
 
         print(f"{way}, {people} people, {days} days, {stride} at a time: {ratio:.2f} times as long")
