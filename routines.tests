@@ -1,29 +1,7 @@
 import random
+import ./tests/helpers { ada, diary_of, food, home, mill, outline, places_visited, shift, village }
 
-const home = 0
-const mill = 1
 const inn = 2
-
-// Every trip takes 10 minutes.
-fn village(others: [Place] = []) -> Town {
-  Town.new([Place { name: "Home" }, Place { name: "Mill" }] + others, (_, _) => 10)
-}
-
-fn shift(hours: Hours) -> Commitment { Commitment { place: "Mill", hours } }
-
-fn ada(take commitments: List<Commitment> = [], take needs: List<Need> = []) -> Character {
-  Character { name: "Ada", home: "Home", commitments, needs }
-}
-
-fn diary_of(town: Town, person: Character, days: DayCount = 1) -> Diary {
-  var rng = random.new(1)
-  grow(town, [person], days, edit rng).diaries[0]
-}
-
-// Each entry's start and kind.
-fn outline(diary: Diary) -> List<(Int, Kind)> {
-  diary.entries.map(entry => (entry.start, entry.kind))
-}
 
 test "someone with nothing to do stays at home" {
   expect diary_of(village(), ada(), 3).entries
@@ -59,7 +37,7 @@ test "a short break is spent waiting" {
 }
 
 test "a wait or a commitment that goes on for days is one stay" {
-  town = Town.new([Place { name: "Home" }, Place { name: "Mill" }], (_, _) => 5 * 1440)
+  town = village(minutes: 5 * 1440)
   expect outline(diary_of(town, ada([shift(Hours.once(3, at(9), at(9)))]), 4))
     == [(0, :stay(mill, :waiting)), (3 * 1440 + at(9), :stay(mill, :commitment(0)))]
 
@@ -82,10 +60,6 @@ test "someone who has gone to wait goes home from there, if that's a quicker way
   ]
 }
 
-fn hunger(interval: Minutes, duration: Minutes = 30) -> Need {
-  Need { purpose: "food", interval, duration }
-}
-
 fn with_inn(open: [Hours]) -> Town {
   village([Place { name: "Inn", purposes: ["food", "company"], open: copy open }])
 }
@@ -95,7 +69,7 @@ fn outings(diary: Diary) -> List<Entry> {
 }
 
 test "a place that's open just long enough is reached as it opens, days after the need is due" {
-  diary = diary_of(with_inn([Hours.once(3, at(19), at(21))]), ada(needs: [hunger(60, 120)]), 5)
+  diary = diary_of(with_inn([Hours.once(3, at(19), at(21))]), ada(needs: [food(60, 120)]), 5)
   evening = 3 * 1440 + at(19)
   expect outline(diary) == [
     (0, :stay(home, :at_home)),
@@ -109,31 +83,31 @@ test "a place that's open just long enough is reached as it opens, days after th
 test "lunch is taken only if the break is long enough to get back" {
   (back_at, lunches) = each((at(12, 50), 1), (at(12, 49), 0))
   shifts = [shift(Hours.daily(at(9), at(12))), shift(Hours.daily(back_at, at(17)))]
-  diary = diary_of(with_inn([Hours.daily(at(11), at(14))]), ada(shifts, [hunger(60)]))
+  diary = diary_of(with_inn([Hours.daily(at(11), at(14))]), ada(shifts, [food(60)]))
   expect outings(diary).size == lunches
 }
 
 test "a need is met about as often as it falls due" {
-  diary = diary_of(with_inn([Hours.daily(0, 0)]), ada(needs: [hunger(400)]), 30)
+  diary = diary_of(with_inn([Hours.daily(0, 0)]), ada(needs: [food(400)]), 30)
   meals = outings(diary)
   expect meals.size >= 80
   for i in 1..meals.size { expect 310 <= meals[i].start - meals[i - 1].end <= 510 }
 }
 
 test "the most pressing need comes first" {
-  needs = [Need { purpose: "company", interval: 600, duration: 30 }, hunger(100)]
+  needs = [Need { purpose: "company", interval: 600, duration: 30 }, food(100)]
   diary = diary_of(with_inn([Hours.daily(at(20), at(21))]), ada(needs: needs))
   expect outings(diary).map(entry => entry.kind) == [:stay(inn, :outing(1)), :stay(inn, :outing(0))]
 }
 
 test "the most pressing need comes first, however long both have been overdue" {
-  needs = [Need { purpose: "company", interval: 200, duration: 30 }, hunger(100)]
+  needs = [Need { purpose: "company", interval: 200, duration: 30 }, food(100)]
   diary = diary_of(with_inn([Hours.once(300, at(20), at(21))]), ada(needs: needs), 301)
   expect outings(diary).map(entry => entry.kind) == [:stay(inn, :outing(1)), :stay(inn, :outing(0))]
 }
 
 test "a need that can't be met doesn't hold up one that can" {
-  needs = [hunger(10, duration: 61), Need { purpose: "company", interval: 600, duration: 30 }]
+  needs = [food(10, duration: 61), Need { purpose: "company", interval: 600, duration: 30 }]
   diary = diary_of(with_inn([Hours.daily(at(20), at(21))]), ada(needs: needs))
   expect outings(diary).map(entry => entry.kind) == [:stay(inn, :outing(1))]
 }
@@ -141,7 +115,7 @@ test "a need that can't be met doesn't hold up one that can" {
 test "a commitment can meet a need" {
   (meets, meals) = each(("food", 0), ("company", 1))
   dinner = Commitment { place: "Home", hours: Hours.daily(at(18), at(19)), meets: [meets] }
-  diary = diary_of(with_inn([Hours.daily(at(19), at(21))]), ada([dinner], [hunger(300)]))
+  diary = diary_of(with_inn([Hours.daily(at(19), at(21))]), ada([dinner], [food(300)]))
   expect outings(diary).size == meals
 }
 
@@ -154,7 +128,7 @@ test "a refusal says whose plans are impossible, and why" {
   expect refusal(Character { name: "Bo", home: "Barge" })
     == "Bo needs a place named Barge, and the town has none"
 
-  expect refusal(ada(needs: [hunger(300)])) == "Ada needs food, and no place has that purpose"
+  expect refusal(ada(needs: [food(300)])) == "Ada needs food, and no place has that purpose"
 
   nap = Commitment { place: "Home", hours: Hours.once(1, at(8), at(8, 55)) }
   expect refusal(ada([shift(Hours.daily(at(9), at(17))), nap]))
@@ -162,7 +136,7 @@ test "a refusal says whose plans are impossible, and why" {
 }
 
 test "a refusal names the first character who is at fault, whichever of its needs is" {
-  needs = [hunger(300), Need { purpose: "music", interval: 300, duration: 30 }]
+  needs = [food(300), Need { purpose: "music", interval: 300, duration: 30 }]
   people = [
     ada(),
     Character { ..ada(needs: needs), name: "Bo" },
@@ -182,12 +156,7 @@ expect [0, 9, 10, 1000, 1001].filter(percent => Pace.of(percent) is not none) ==
 // A regular's meals over a year, in a town with 100 places to eat.
 fn meals_of_a_year(seed: Int) -> List<PlaceId> {
   town = village(List.filled_by(100, i => Place { name: "Inn {i}", purposes: ["food"] }))
-  var rng = random.new(seed)
-  diary = grow(town, [ada(needs: [hunger(700)])], 365, edit rng).diaries[0]
-  diary.entries.filter_map(entry => {
-    :stay(place, :outing(_)) = entry.kind else return none
-    some(place)
-  })
+  places_visited(diary_of(town, ada(needs: [food(700)]), 365, seed))
 }
 
 test "exploring dies down, and a few favorites get most of the visits" {
@@ -211,16 +180,16 @@ expect meals_of_a_year(1) != meals_of_a_year(2)
 const longest: Minutes = (1 << 32) - 1
 
 test "the longest outing and the longest trip run to the diary's end" {
-  diary = diary_of(with_inn([Hours.daily(0, 0)]), ada(needs: [hunger(1, longest)]), 2)
+  diary = diary_of(with_inn([Hours.daily(0, 0)]), ada(needs: [food(1, longest)]), 2)
   expect diary.entries.last()?.kind == :stay(inn, :outing(0)) and diary.end() == 2 * 1440
 
   places = [Place { name: "Home" }, Place { name: "Inn", purposes: ["food"] }]
-  far = diary_of(Town.new(places, (_, _) => longest), ada(needs: [hunger(1)]), 2)
+  far = diary_of(Town.new(places, (_, _) => longest), ada(needs: [food(1)]), 2)
   expect outline(far) == [(0, :stay(home, :at_home)), (1, :trip(home, 1))]
 }
 
 test "the slowest need and the latest commitment leave a diary alone" {
-  person = ada([shift(Hours.once((1 << 32) - 1, at(9), at(17)))], [hunger(longest)])
+  person = ada([shift(Hours.once((1 << 32) - 1, at(9), at(17)))], [food(longest)])
   expect outline(diary_of(with_inn([Hours.daily(0, 0)]), person, 30))
     == [(0, :stay(home, :at_home))]
 }
@@ -233,12 +202,12 @@ test "an empty town and an empty cast are allowed" {
 
 test "an outing has to leave time for a commitment that's long after the diary's end" {
   (day, count) = each((9, 0), (11, 1))
-  person = ada([shift(Hours.once(day, at(9), at(17)))], [hunger(60, duration: 10 * 1440)])
+  person = ada([shift(Hours.once(day, at(9), at(17)))], [food(60, duration: 10 * 1440)])
   expect outings(diary_of(with_inn([Hours.daily(0, 0)]), person)).size == count
 }
 
 test "a character sets out in time for a commitment that's over a week's travel away" {
-  town = Town.new([Place { name: "Home" }, Place { name: "Mill" }], (_, _) => 20 * 1440)
+  town = village(minutes: 20 * 1440)
   expect outline(diary_of(town, ada([shift(Hours.once(20, at(9), at(17)))])))
     == [(0, :stay(home, :at_home)), (at(9), :trip(home, mill))]
 }

@@ -1,37 +1,19 @@
 // Runs that are carried on with no change.
 
 import random
-import routines { Character, CharacterError, Commitment, Entry, Hours, Need, Place, Run, Town, at }
-
-const home = 0
-const mill = 1
-
-fn village(minutes: Int) -> Town {
-  Town.new([Place { name: "Home" }, Place { name: "Mill", purposes: ["food"] }], (_, _) => minutes)
-}
-
-fn shift(hours: Hours) -> Commitment { Commitment { place: "Mill", hours } }
-
-fn ada(take commitments: List<Commitment>) -> Character {
-  Character { name: "Ada", home: "Home", commitments }
-}
-
-fn after_day_0(town: Town, person: Character) -> Run {
-  var rng = random.new(1)
-  Run.start(town, [person], 1, edit rng).0
-}
+import routines { CharacterError, Commitment, Entry, Hours, Run, at }
+import ./helpers { ada, food, home, mill, named, run_of, shift, town_of, venue, village }
 
 test "a stay that's under way is a visit on both sides of the join" {
   var rng = random.new(1)
-  var (run, first) =
-    Run.start(village(10), [ada([shift(Hours.once(0, at(23), at(2)))])], 1, edit rng)
+  var (run, first) = Run.start(village(), [ada([shift(Hours.once(0, at(23), at(2)))])], 1, edit rng)
   second = run.carry_on(1, edit rng)
   expect [first, second].map(part => (part.occupancy[mill].minutes, part.occupancy[mill].visits))
     == [(60, 1), (120, 1)]
 }
 
 test "a later diary's minutes and days are numbered from day 0" {
-  var run = after_day_0(village(10), ada([])), rng = random.new(2)
+  var run = run_of(village(), [ada()]), rng = random.new(2)
   diary = run.carry_on(2, edit rng).diaries[0]
   expect (diary.start(), diary.end(), run.days) == (1440, 3 * 1440, 3)
   expect diary.at(1439) is none and diary.at(1440) is not none and diary.day(0).is_empty()
@@ -40,7 +22,7 @@ test "a later diary's minutes and days are numbered from day 0" {
 
 test "a commitment that never stops is one stay in each diary" {
   from = each(at(0), at(9))
-  var run = after_day_0(village(10), ada([shift(Hours.daily(from, from))])), rng = random.new(2)
+  var run = run_of(village(), [ada([shift(Hours.daily(from, from))])]), rng = random.new(2)
   for day in [1, 3] {
     expect run.carry_on(2, edit rng).diaries[0].entries
       == [Entry { start: day * 1440, end: (day + 2) * 1440, kind: :stay(mill, :commitment(0)) }]
@@ -48,9 +30,8 @@ test "a commitment that never stops is one stay in each diary" {
 }
 
 test "a trip or an outing may outlast several diaries" {
-  feast = Need { purpose: "food", interval: 1, duration: 3 * 1440 }
-  var run = after_day_0(village(3 * 1440), Character { ..ada([]), needs: [feast] })
-  var rng = random.new(2)
+  town = town_of(named(["Home"]) + [venue("Mill", "food")], minutes: 3 * 1440)
+  var run = run_of(town, [ada(needs: [food(1, duration: 3 * 1440)])]), rng = random.new(2)
   for day in 1..=5 {
     expect run.carry_on(1, edit rng).diaries[0].at(day * 1440 + 1)?.kind
       == if day < 3 { :trip(home, mill) } else { :stay(mill, :outing(0)) }
@@ -59,7 +40,7 @@ test "a trip or an outing may outlast several diaries" {
 
 test "a clash is refused once it's within a week of the end, and the run is left as it was" {
   party = Commitment { place: "Home", hours: Hours.once(20, at(9), at(10)) }
-  var run = after_day_0(village(10), ada([shift(Hours.daily(at(9), at(17))), party]))
+  var run = run_of(village(), [ada([shift(Hours.daily(at(9), at(17))), party])])
   var rng = random.new(2)
   var untouched = copy run
   expect run.carry_on(13, edit rng) fails CharacterError {
@@ -72,7 +53,7 @@ test "a clash is refused once it's within a week of the end, and the run is left
 
 test "a clash with the commitment that someone is on the way to is refused too" {
   shifts = [shift(Hours.once(20, at(23), at(7))), shift(Hours.once(21, at(5), at(9)))]
-  var run = after_day_0(village(20 * 1440), ada(shifts)), rng = random.new(2)
+  var run = run_of(village(minutes: 20 * 1440), [ada(shifts)]), rng = random.new(2)
   _ = run.carry_on(13, edit rng)
   expect run.carry_on(1, edit rng) fails CharacterError { problem: :clash(0, 1, _), .. }
 }

@@ -2,49 +2,23 @@
 
 import random
 import routines {
-  ChangeError, Character, CharacterError, Commitment, Diary, Entry, Hours, Kind, Need,
+  ChangeError, Character, CharacterError, Commitment, Diary, Entry, Hours, Kind, Need, Occupancy,
+  Place, Run, Town, at,
 }
-import routines { Occupancy, Place, Run, Town, at }
+import ./helpers { cafe_town, food, home, mill, named, outline, run_of, town_of, village }
 
-const home = 0
 const day_1 = 1440
 
-// Trips take the same time both ways, and any that isn't given takes 50 minutes.
-fn town_of(places: [Place], trips: [(Str, Str, Int)]) -> Town {
-  Town.new(copy places, (from, to) => {
-    ends = [from.name[..], to.name[..]]
-    trips.first_where(trip => ends.has(trip.0) and ends.has(trip.1))?.2 else 50
-  })
-}
-
-fn named(names: [Str]) -> List<Place> { names.map(name => Place { name }) }
-
-fn run_of(town: Town, people: [Character], days: Int = 1) -> Run {
-  var rng = random.new(1)
-  Run.start(town, copy people, days, edit rng).0
-}
-
-// Each entry's start, in minutes since day 1 began, and its kind.
-fn outline(diary: Diary) -> List<(Int, Kind)> {
-  diary.entries.map(entry => (entry.start - day_1, entry.kind))
-}
-
 fn minutes_and_visits(total: Occupancy) -> (Int, Int) { (total.minutes, total.visits) }
-
-const mill = 1
-
-fn mill_town(minutes: Int) -> Town {
-  town_of(named(["Home", "Mill"]), [("Home", "Mill", minutes)])
-}
 
 fn bo(hours: Hours) -> Character {
   Character { name: "Bo", home: "Home", commitments: [Commitment { place: "Mill", hours }] }
 }
 
 test "a trip that's under way takes its old time, and later ones take the new" {
-  var run = run_of(mill_town(20), [bo(Hours.daily(at(16), at(23, 50)))]), rng = random.new(2)
-  grown = run.carry_on(1, edit rng, town: mill_town(40))
-  expect outline(grown.diaries[0]) == [
+  var run = run_of(village(minutes: 20), [bo(Hours.daily(at(16), at(23, 50)))]), rng = random.new(2)
+  grown = run.carry_on(1, edit rng, town: village(minutes: 40))
+  expect outline(grown.diaries[0], day: 1) == [
     (0, :trip(mill, home)),
     (10, :stay(home, :at_home)),
     (at(15, 20), :trip(home, mill)),
@@ -58,14 +32,14 @@ test "a trip that's under way takes its old time, and later ones take the new" {
 
 test "a longer trip is made if there's just time for it, and otherwise takes the old time" {
   (minutes, taken) = each((30, 30), (31, 20))
-  var run = run_of(mill_town(20), [bo(Hours.daily(at(0, 30), at(8)))]), rng = random.new(2)
-  expect run.carry_on(1, edit rng, town: mill_town(minutes)).diaries[0].entries[0]
+  var run = run_of(village(minutes: 20), [bo(Hours.daily(at(0, 30), at(8)))]), rng = random.new(2)
+  expect run.carry_on(1, edit rng, town: village(minutes: minutes)).diaries[0].entries[0]
     == Entry { start: day_1, end: day_1 + taken, kind: :trip(home, mill) }
 }
 
 test "someone who is on the way to a commitment is on time, however long that trip now takes" {
-  var run = run_of(mill_town(20), [bo(Hours.daily(at(0, 19), at(8)))]), rng = random.new(2)
-  expect outline(run.carry_on(1, edit rng, town: mill_town(300)).diaries[0])[..2]
+  var run = run_of(village(minutes: 20), [bo(Hours.daily(at(0, 19), at(8)))]), rng = random.new(2)
+  expect outline(run.carry_on(1, edit rng, town: village(minutes: 300)).diaries[0], day: 1)[..2]
     == [(0, :trip(home, mill)), (19, :stay(mill, :commitment(0)))]
 }
 
@@ -92,7 +66,7 @@ test "someone finishes an outing at a place that has closed, and then goes to a 
   the_inn = Place { name: "Inn", purposes: ["company"], open: [Hours.daily(at(18), at(22))] }
   grown = run.carry_on(7, edit rng, town: pub_town([the_pub([]), the_inn]))
   diary = grown.diaries[0]
-  expect outline(diary)[..3]
+  expect outline(diary, day: 1)[..3]
     == [(0, :stay(pub_id, :outing(0))), (30, :trip(pub_id, home)), (40, :stay(home, :at_home))]
 
   expect diary.entries
@@ -198,7 +172,7 @@ test "someone who moves house finishes the night at the old one" {
   town =
     town_of(named(["Cottage", "Mill", "Flat"]), [("Flat", "Cottage", 10), ("Flat", "Mill", 30)])
   var run = run_of(town, [di("Cottage")]), rng = random.new(2)
-  expect outline(run.carry_on(1, edit rng, characters: [di("Flat")]).diaries[0]) == [
+  expect outline(run.carry_on(1, edit rng, characters: [di("Flat")]).diaries[0], day: 1) == [
     (0, :stay(cottage, :finishing)),
     (at(7), :trip(cottage, flat)),
     (at(7, 10), :stay(flat, :at_home)),
@@ -213,13 +187,6 @@ test "someone who moves house finishes the night at the old one" {
 // A hundred of one kind, who are named by a letter and a number.
 fn hundred(letter: Str, kind: Character) -> List<Character> {
   List.filled_by(100, i => Character { ..kind, name: "{letter}{i}" })
-}
-
-fn food(interval: Int) -> Need { Need { purpose: "food", interval, duration: 30 } }
-
-fn cafe_town(cafes: [(Str, Int)]) -> Town {
-  places = named(["Home"]) + cafes.map(((name, _)) => Place { name, purposes: ["food"] })
-  town_of(places, cafes.map(((name, minutes)) => ("Home", name, minutes)))
 }
 
 fn goes_to(diary: Diary, place: Int) -> Bool {
@@ -264,8 +231,11 @@ fn with_commitments(person: Character, commitments: [(Str, Hours)]) -> Character
 // Returns day 1's outline for someone whose commitments change after day 0, 20 minutes from a mill.
 fn recommitted(before: [(Str, Hours)], after: [(Str, Hours)]) -> List<(Int, Kind)> {
   person = Character { name: "Bo", home: "Home" }
-  var run = run_of(mill_town(20), [with_commitments(person, before)]), rng = random.new(2)
-  outline(run.carry_on(1, edit rng, characters: [with_commitments(person, after)]).diaries[0])
+  var run = run_of(village(minutes: 20), [with_commitments(person, before)]), rng = random.new(2)
+  outline(
+    run.carry_on(1, edit rng, characters: [with_commitments(person, after)]).diaries[0],
+    day: 1,
+  )
 }
 
 test "a new commitment that began before the midnight is passed over, and can't clash" {
@@ -295,9 +265,10 @@ test "so is one that begins before the end of a commitment that's being finished
 }
 
 test "what was passed over stays so when the run is next carried on" {
-  var run = run_of(mill_town(20), [bo(Hours.once(1, at(0, 10), at(0, 10)))]), rng = random.new(2)
+  var run = run_of(village(minutes: 20), [bo(Hours.once(1, at(0, 10), at(0, 10)))])
+  var rng = random.new(2)
   _ = run.carry_on(1, edit rng, characters: [bo(Hours.once(2, at(0, 5), at(9)))])
-  expect outline(run.carry_on(1, edit rng).diaries[0])
+  expect outline(run.carry_on(1, edit rng).diaries[0], day: 1)
     == [(1440, :stay(mill, :finishing)), (1450, :trip(mill, home)), (1470, :stay(home, :at_home))]
 }
 
@@ -337,7 +308,7 @@ fn after_the_pub_closes(patience: Int, shifts: [Hours]) -> List<(Int, Kind)> {
   closed = town_of(named(["Home", "Mill"]) + [the_pub([])], trips)
   person = with_commitments(Character { ..cy, patience }, shifts.map(hours => ("Mill", hours)))
   var run = run_of(opened, [person]), rng = random.new(2)
-  outline(run.carry_on(1, edit rng, closed).diaries[0])
+  outline(run.carry_on(1, edit rng, closed).diaries[0], day: 1)
 }
 
 test "someone who is staying on for an outing goes on it, though the place has closed" {
@@ -354,7 +325,7 @@ test "so does someone who is waiting, if the outing is within its patience at 23
 
 test "a newcomer is in a commitment that's under way, and so is someone who has come back" {
   night_worker = bo(Hours.daily(at(22), at(6)))
-  var run = run_of(mill_town(20), [bo(Hours.daily(at(9), at(17)))]), rng = random.new(2)
+  var run = run_of(village(minutes: 20), [bo(Hours.daily(at(9), at(17)))]), rng = random.new(2)
   expect run.carry_on(1, edit rng, characters: []).diaries.is_empty()
   expect run.carry_on(1, edit rng, characters: [night_worker]).diaries[0].entries[0]
     == Entry { start: 2 * 1440, end: 2 * 1440 + at(6), kind: :stay(mill, :commitment(0)) }
@@ -367,17 +338,17 @@ test "a newcomer lives as it would from day 0, by one of the caller's numbers" {
   var run = run_of(town, people[..1], days: 7)
   late = run.carry_on(3, edit rng, characters: [people[1], people[0], people[2]]).diaries
   early = routines.grow(town, people[1..], 3, edit same).diaries
-  expect [late[0], late[2]].map(diary => outline(diary))
-    == early.map(diary => outline(diary).map(((start, kind)) => (start + 7 * 1440, kind)))
+  expect [late[0], late[2]].map(diary => outline(diary, day: 1))
+    == early.map(diary => outline(diary, day: 1).map(((start, kind)) => (start + 7 * 1440, kind)))
   expect rng.next() == same.next()
 }
 
 test "someone who would be late in a slower town, or at a slower pace, has one trip at the old time" {
   (minutes, pace) = each((15, 100), (5, 300))
   person = bo(Hours.daily(at(0, 10), at(8)))
-  var run = run_of(mill_town(5), [person]), rng = random.new(2)
-  grown = run.carry_on(1, edit rng, mill_town(minutes), [Character { ..person, pace }])
-  expect outline(grown.diaries[0]) == [
+  var run = run_of(village(minutes: 5), [person]), rng = random.new(2)
+  grown = run.carry_on(1, edit rng, village(minutes: minutes), [Character { ..person, pace }])
+  expect outline(grown.diaries[0], day: 1) == [
     (0, :trip(home, mill)),
     (5, :stay(mill, :waiting)),
     (10, :stay(mill, :commitment(0))),
@@ -404,7 +375,7 @@ test "the trip at the old time begins when the outing is over, and only if it's 
   expected.push((bedtime, :stay(home, :commitment(1))))
 
   diary = run.carry_on(1, edit rng, far_pub_town(), [cy_in_bed(bedtime)]).diaries[0]
-  expect outline(diary)[..expected.size] == expected
+  expect outline(diary, day: 1)[..expected.size] == expected
 }
 
 test "someone who would be late at the old time too is refused, and the run is as it was" {
@@ -421,15 +392,15 @@ test "someone who would be late at the old time too is refused, and the run is a
 test "a new place has no old time" {
   var run = run_of(town_of(named(["Home"]), []), [Character { name: "Bo", home: "Home" }])
   var rng = random.new(2)
-  expect run.carry_on(1, edit rng, mill_town(11), [
+  expect run.carry_on(1, edit rng, village(minutes: 11), [
     bo(Hours.once(1, 10, 60)),
   ]) fails ChangeError.too_late("Bo", 0, 1450)
 }
 
 test "the old time is the one from just before this change" {
-  var run = run_of(mill_town(5), [bo(Hours.once(5, 10, 60))]), rng = random.new(2)
-  _ = run.carry_on(1, edit rng, town: mill_town(11))
-  expect run.carry_on(1, edit rng, mill_town(20), [
+  var run = run_of(village(minutes: 5), [bo(Hours.once(5, 10, 60))]), rng = random.new(2)
+  _ = run.carry_on(1, edit rng, town: village(minutes: 11))
+  expect run.carry_on(1, edit rng, village(minutes: 20), [
     bo(Hours.once(2, 10, 60)),
   ]) fails ChangeError.too_late("Bo", 0, 2890)
 }
@@ -453,9 +424,9 @@ fn with_a_trip_set_about() -> Run {
     ("Mill", Hours.once(1, at(0, 10), at(0, 10))),
     ("Home", Hours.once(2, at(0, 55), at(8))),
   ]
-  var run = run_of(mill_town(20), [with_commitments(bo(Hours.daily(0, 0)), shifts)])
+  var run = run_of(village(minutes: 20), [with_commitments(bo(Hours.daily(0, 0)), shifts)])
   var rng = random.new(2)
-  _ = run.carry_on(1, edit rng, town: mill_town(60))
+  _ = run.carry_on(1, edit rng, town: village(minutes: 60))
   run
 }
 
@@ -464,8 +435,8 @@ test "a trip at the old time stands through a later change, and so does what was
   person = run.characters[0]
   early = Commitment { place: "Home", hours: Hours.once(2, at(0, 9), at(0, 20)) }
   cast = [Character { ..person, commitments: [person.commitments[0], early] }]
-  diary = run.carry_on(1, edit rng, mill_town(each(1, 300)), cast).diaries[0]
-  expect outline(diary) == [
+  diary = run.carry_on(1, edit rng, village(minutes: each(1, 300)), cast).diaries[0]
+  expect outline(diary, day: 1) == [
     (1440, :stay(mill, :commitment(0))),
     (1450, :trip(mill, home)),
     (1470, :stay(home, :at_home)),
@@ -480,8 +451,8 @@ fn su(commitments: [Commitment]) -> Character {
 }
 
 fn su_on_day_1(commitments: [Commitment]) -> List<(Int, Kind)> {
-  var run = run_of(mill_town(15), [su([sleep, work])]), rng = random.new(2)
-  outline(run.carry_on(1, edit rng, characters: [su(commitments)]).diaries[0])
+  var run = run_of(village(minutes: 15), [su([sleep, work])]), rng = random.new(2)
+  outline(run.carry_on(1, edit rng, characters: [su(commitments)]).diaries[0], day: 1)
 }
 
 test "a commitment that's being finished has its position in the new list" {
@@ -506,13 +477,13 @@ fn cy_on_day_1(needs: [Need]) -> routines.Routines {
 
 test "an outing that's being finished has its need's position in the new list" {
   grown = cy_on_day_1([Need { purpose: "company", interval: 6000, duration: 30 }] + cy.needs)
-  expect outline(grown.diaries[0])[..2]
+  expect outline(grown.diaries[0], day: 1)[..2]
     == [(0, :stay(pub_id, :outing(1))), (30, :trip(pub_id, home))]
 }
 
 test "an outing whose need is gone has no number, and is still a visit" {
   grown = cy_on_day_1([])
-  expect outline(grown.diaries[0])[..2]
+  expect outline(grown.diaries[0], day: 1)[..2]
     == [(0, :stay(pub_id, :finishing)), (30, :trip(pub_id, home))]
   expect minutes_and_visits(grown.occupancy[pub_id]) == (30, 1)
 }
@@ -521,8 +492,8 @@ test "a commitment that's being finished joins the next occurrence of itself, an
   always = Commitment { place: "Home", hours: Hours.daily(at(7), at(7)) }
   errand = Commitment { place: "Home", hours: Hours.once(1, at(7), at(8)) }
   unused = Commitment { place: "Home", hours: Hours.weekly([], 0, 0) }
-  var run = run_of(mill_town(15), [su([always])]), rng = random.new(2)
-  expect outline(run.carry_on(1, edit rng, characters: [su([unused, always])]).diaries[0])
+  var run = run_of(village(minutes: 15), [su([always])]), rng = random.new(2)
+  expect outline(run.carry_on(1, edit rng, characters: [su([unused, always])]).diaries[0], day: 1)
     == [(0, :stay(home, :commitment(1)))]
   expect su_on_day_1([errand, Commitment { ..sleep, hours: Hours.once(5, 0, 0) }])[..2]
     == [(0, :stay(home, :finishing)), (at(7), :stay(home, :commitment(0)))]
@@ -530,13 +501,13 @@ test "a commitment that's being finished joins the next occurrence of itself, an
 
 test "someone who is still finishing at a second change goes on passing commitments over" {
   person = bo(Hours.once(1, at(0, 10), at(0, 10)))
-  var run = run_of(mill_town(20), [person]), rng = random.new(2)
+  var run = run_of(village(minutes: 20), [person]), rng = random.new(2)
   _ = run.carry_on(1, edit rng, characters: [Character { ..person, commitments: [] }])
   back = with_commitments(person, [
     ("Mill", person.commitments[0].hours),
     ("Home", Hours.once(2, 9, 60)),
   ])
-  expect outline(run.carry_on(1, edit rng, characters: [back]).diaries[0])
+  expect outline(run.carry_on(1, edit rng, characters: [back]).diaries[0], day: 1)
     == [(1440, :stay(mill, :finishing)), (1450, :trip(mill, home)), (1470, :stay(home, :at_home))]
 }
 
@@ -547,7 +518,7 @@ test "after finishing an outing, someone stays on only while the place is open" 
   the_inn = Place { name: "Inn", purposes: ["food"], open: [Hours.once(1, at(1, 40), at(3))] }
   town = pub_town([the_pub([Hours.daily(at(23, 30), closes)]), the_inn])
   diary = run.carry_on(1, edit rng, town, [Character { ..cy, needs: [food(1)] }]).diaries[0]
-  expect outline(diary)[..2] == [(0, :stay(pub_id, :finishing)), (30, next)]
+  expect outline(diary, day: 1)[..2] == [(0, :stay(pub_id, :finishing)), (30, next)]
 }
 
 fn cast_of(names: [Str]) -> List<Character> { names.map(name => Character { ..cy, name }) }

@@ -2,9 +2,8 @@
 
 import random
 import routines { Character, Commitment, Diary, Entry, Hours, Need, Place, PlaceId, Town, at, grow }
+import ./helpers { crowd, home, mill, places_visited, shift }
 
-const home = 0
-const mill = 1
 const inn = 2
 
 // There's a home, a mill and these inns. A trip to or from an inn takes that many minutes, and one
@@ -22,18 +21,6 @@ const diner = Character {
   name: "Ada",
   home: "Home",
   needs: [Need { purpose: "food", interval: 600, duration: 30 }],
-}
-
-fn crowd(town: Town, person: Character, size: Size, days: Int = 1) -> List<Diary> {
-  var rng = random.new(1)
-  grow(town, List.filled(size, person), days, edit rng).diaries
-}
-
-fn places_visited(diary: Diary) -> List<PlaceId> {
-  diary.entries.filter_map(entry => {
-    :stay(place, :outing(_)) = entry.kind else return none
-    some(place)
-  })
 }
 
 // In 2,000 tries or more, 0.045 is at least four standard deviations.
@@ -114,7 +101,7 @@ test "the most curious try all of the inns that open together, and are there as 
     :next_shift => [Commitment { place: "Mill", hours: Hours.once(9, at(9), at(17)) }]
     // The shift ends just in time for the longest trip.
     :last_shift => [
-      shift(at(4), opens - (trips.max() else panic("there are four inns"))),
+      shift(Hours.daily(at(4), opens - (trips.max() else panic("there are four inns")))),
       Commitment { place: "Home", hours: Hours.daily(at(1), at(3)) },
     ]
   }
@@ -142,16 +129,12 @@ test "a diary can end while its character is waiting to leave for the nearer inn
   expect last_entries.count(last => last == at_home) > 190
 }
 
-fn shift(from: Int, until: Int) -> Commitment {
-  Commitment { place: "Mill", hours: Hours.daily(from, until) }
-}
-
 // Everyone is fed until 01:00. The need then falls due 450 to 750 minutes later, and two thirds of
 // that is 300 to 500.
 fn mill_worker(later_shift: Commitment) -> Character {
   Character {
     ..diner,
-    commitments: [Commitment { ..shift(at(0), at(1)), meets: ["food"] }, later_shift],
+    commitments: [Commitment { ..shift(Hours.daily(at(0), at(1))), meets: ["food"] }, later_shift],
   }
 }
 
@@ -161,7 +144,7 @@ fn first_trip(diary: Diary) -> Entry {
 
 test "someone whose need is two thirds of the way there meets it on the way home" {
   (minutes_since_fed, destination) = each((299, home), (500, inn))
-  worker = mill_worker(shift(at(1), at(1) + minutes_since_fed))
+  worker = mill_worker(shift(Hours.daily(at(1), at(1) + minutes_since_fed)))
   for diary in crowd(town_with_inns([10]), worker, 200) {
     expect first_trip(diary).kind == :trip(mill, destination)
   }
@@ -169,7 +152,8 @@ test "someone whose need is two thirds of the way there meets it on the way home
 
 test "someone who is waiting leaves when a need is two thirds of the way there" {
   // Home is too far for the break between the shifts.
-  diaries = crowd(town_with_inns([10], commute: 600), mill_worker(shift(at(20), at(23))), 2000)
+  diaries =
+    crowd(town_with_inns([10], commute: 600), mill_worker(shift(Hours.daily(at(20), at(23)))), 2000)
   expect diaries.all(diary => first_trip(diary).kind == :trip(mill, inn))
 
   waits = diaries.map(diary => first_trip(diary).start - at(1))

@@ -11,7 +11,7 @@ import routines {
 
 const expected: [u8] = embed "example.txt"
 
-fn village() -> Town {
+fn example_town() -> Town {
   places = [
     Place { name: "Cottage" },
     Place { name: "Mill" },
@@ -51,7 +51,7 @@ fn describe(town: Town, entry: Entry) -> Text {
 }
 
 test "README.md's example gives the same diary as ever with seed 7" {
-  town = village()
+  town = example_town()
   var rng = random.new(7)
   person = each(ada, Character { ..ada, pace: 100 })
   entries = routines.grow(town, [person], 14, edit rng).diaries[0].entries
@@ -61,7 +61,7 @@ test "README.md's example gives the same diary as ever with seed 7" {
 }
 
 test "the example is the same if it's grown for 1 day, and carried on for 1, 5 and 7" {
-  town = village()
+  town = example_town()
   var rng = random.new(7)
   whole = routines.grow(town, [ada], 14, edit rng)
 

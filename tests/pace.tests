@@ -1,18 +1,16 @@
 // Characters who travel at paces of their own.
 
 import random
-import routines { Character, CharacterError, Commitment, Diary, Hours, Kind, Need, Pace }
-import routines { Place, Road, Routines, Run, Town, at, grow }
-
-const home = 0
-const cafe = 1
-
-fn cafe_named(name: Str, hours: Hours = Hours.daily(at(12), at(14))) -> Place {
-  Place { name, purposes: ["food"], open: [hours] }
+import routines {
+  Character, CharacterError, Commitment, Hours, Kind, Need, Pace, Place, Road, Town, at,
 }
+import ./helpers { cafe_town, diary_of, home, outline, routines_of, run_of, venue }
 
-fn cafe_town(minutes: Int = 15, hours: Hours = Hours.daily(at(12), at(14))) -> Town {
-  Town.new([Place { name: "Home" }, cafe_named("Cafe", hours)], (_, _) => minutes)
+const cafe = 1
+const lunchtime = Hours.daily(at(12), at(14))
+
+fn lunch_town(minutes: Int = 15, open: Hours = lunchtime) -> Town {
+  cafe_town([("Cafe", minutes)], open)
 }
 
 const luncher = Character {
@@ -24,19 +22,7 @@ const luncher = Character {
 
 fn luncher_at(pace: Pace) -> Character { Character { ..luncher, pace } }
 
-fn grown(town: Town, people: [Character], days: Int = 1) -> Routines {
-  var rng = random.new(1)
-  grow(town, people, days, edit rng)
-}
-
-// Each entry's start, in minutes since that day began, and its kind.
-fn outline(diary: Diary, day: Int = 0) -> List<(Int, Kind)> {
-  diary.day(day).map(entry => (entry.start - day * 1440, entry.kind))
-}
-
-fn day_of(town: Town, person: Character) -> List<(Int, Kind)> {
-  outline(grown(town, [person]).diaries[0])
-}
+fn day_of(town: Town, person: Character) -> List<(Int, Kind)> { outline(diary_of(town, person)) }
 
 fn day_with_lunch(from: Int, until: Int, back: Int) -> List<(Int, Kind)> {
   [
@@ -49,7 +35,7 @@ fn day_with_lunch(from: Int, until: Int, back: Int) -> List<(Int, Kind)> {
 }
 
 test "a pace scales the trips to lunch and back, and not the lunch" {
-  town = cafe_town()
+  town = lunch_town()
   expect day_of(town, luncher_at(200)) == day_with_lunch(at(12, 30), at(13), at(13, 30))
   expect day_of(town, luncher_at(50)) == day_with_lunch(at(12, 8), at(12, 38), at(12, 46))
   expect day_of(town, luncher) == day_with_lunch(at(12, 15), at(12, 45), at(13))
@@ -57,13 +43,13 @@ test "a pace scales the trips to lunch and back, and not the lunch" {
 
 test "a trip is rounded up to a whole minute" {
   (minutes, pace, taken) = each((15, 101, 16), (15, 10, 2), (15, 1000, 150), (1, 10, 1))
-  expect day_of(cafe_town(minutes, Hours.daily(0, 0)), luncher_at(pace))[1..3]
+  expect day_of(lunch_town(minutes, Hours.daily(0, 0)), luncher_at(pace))[1..3]
     == [(at(12), :trip(home, cafe)), (at(12) + taken, :stay(cafe, :outing(0)))]
 }
 
 test "a route is rounded once, and the town still reports its own time" {
   town = Town.with_roads(
-    [Place { name: "Home" }, cafe_named("Cafe"), Place { name: "Square" }],
+    [Place { name: "Home" }, venue("Cafe", "food", lunchtime), Place { name: "Square" }],
     [
       Road { from: "Home", to: "Square", minutes: 5 },
       Road { from: "Square", to: "Cafe", minutes: 5 },
@@ -76,30 +62,30 @@ test "a route is rounded once, and the town still reports its own time" {
 
 test "people with different paces share a place's totals, and leave each other's diaries alone" {
   people = [luncher_at(200), luncher_at(50), luncher]
-  total = grown(cafe_town(), people).occupancy[cafe]
+  total = routines_of(lunch_town(), people).occupancy[cafe]
   expect (total.minutes, total.visits, total.peak) == (90, 3, 3)
 
   // Her random numbers only show if the cafe is open long enough for a second meal.
-  town = each(cafe_town(), cafe_town(15, Hours.daily(0, 0)))
-  expect grown(town, people, 14).diaries[2]
-    == grown(town, [luncher, luncher, luncher], 14).diaries[2]
+  town = each(lunch_town(), lunch_town(15, Hours.daily(0, 0)))
+  expect routines_of(town, people, 14).diaries[2]
+    == routines_of(town, [luncher, luncher, luncher], 14).diaries[2]
 }
 
 test "nearness goes by the character's own minutes" {
   (pace, least, most) = each((100, 2, 6), (20, 12, 19))
   town = Town.with_roads(
-    [Place { name: "Home" }, cafe_named("Near"), cafe_named("Far")],
+    [Place { name: "Home" }, venue("Near", "food", lunchtime), venue("Far", "food", lunchtime)],
     [Road { from: "Home", to: "Near", minutes: 5 }, Road { from: "Home", to: "Far", minutes: 45 }],
   )
 
-  totals = grown(town, List.filled(2000, luncher_at(pace))).occupancy
+  totals = routines_of(town, List.filled(2000, luncher_at(pace))).occupancy
   expect totals[1].visits + totals[2].visits == 2000
   expect 20 * least <= totals[2].visits <= 20 * most
 }
 
 test "someone who is too slow to finish lunch before closing time stays at home" {
-  expect day_of(cafe_town(), luncher_at(600)) == day_with_lunch(at(13, 30), at(14), at(15, 30))
-  expect day_of(cafe_town(), luncher_at(601))[1..] == [(at(12), :stay(home, :at_home))]
+  expect day_of(lunch_town(), luncher_at(600)) == day_with_lunch(at(13, 30), at(14), at(15, 30))
+  expect day_of(lunch_town(), luncher_at(601))[1..] == [(at(12), :stay(home, :at_home))]
 }
 
 fn waiter(pace: Pace, shift: Hours) -> Character {
@@ -110,9 +96,9 @@ fn waiter(pace: Pace, shift: Hours) -> Character {
 test "whether two commitments clash goes by the character's pace" {
   (pace, start) = each((50, at(12, 8)), (200, at(12, 30)))
   shift = Hours.daily(start, at(14))
-  expect day_of(cafe_town(), waiter(pace, shift))[1..3]
+  expect day_of(lunch_town(), waiter(pace, shift))[1..3]
     == [(at(12), :trip(home, cafe)), (start, :stay(cafe, :commitment(1)))]
-  expect day_of(cafe_town(), waiter(pace + 4, shift)) fails CharacterError {
+  expect day_of(lunch_town(), waiter(pace + 4, shift)) fails CharacterError {
     character: "Wyn",
     problem: :clash(0, 1, _),
   }
@@ -129,25 +115,23 @@ fn worker(pace: Pace, shift: Hours) -> Character {
 
 test "a diary begins at home only if the first commitment can be reached at that pace" {
   (pace, first) = each((193, Kind.stay(home, :at_home)), (194, Kind.stay(cafe, :waiting)))
-  expect day_of(cafe_town(), worker(pace, Hours.once(0, at(0, 30), at(8))))[0] == (0, first)
+  expect day_of(lunch_town(), worker(pace, Hours.once(0, at(0, 30), at(8))))[0] == (0, first)
 }
 
 test "the longest trip isn't cut short at the slowest pace" {
   longest = (1 << 32) - 1
   (day, time) = (10 * longest / 1440, 10 * longest % 1440)
   person = worker(1000, Hours.once(day + 1, time, time))
-  diary = grown(cafe_town(longest), [person], 2).diaries[0]
-  expect outline(diary, 0) == [(0, :stay(home, :at_home))]
-  expect outline(diary, 1) == [(0, :trip(home, cafe))]
+  diary = diary_of(lunch_town(longest), person, 2)
+  expect outline(diary) == [(0, :stay(home, :at_home)), (1440, :trip(home, cafe))]
 
   hungry = Character { ..luncher_at(1000), commitments: [] }
-  expect grown(cafe_town(longest), [hungry], 2).diaries[0].entries.last()?.kind == :trip(home, cafe)
+  expect diary_of(lunch_town(longest), hungry, 2).entries.last()?.kind == :trip(home, cafe)
 }
 
 // Returns day 1 for someone who is given a new pace after day 0.
-fn day_after_change(person: Character, pace: Pace, town: Town = cafe_town()) -> List<(Int, Kind)> {
-  var rng = random.new(1)
-  var (run, _) = Run.start(town, [person], 1, edit rng)
+fn day_after_change(person: Character, pace: Pace, town: Town = lunch_town()) -> List<(Int, Kind)> {
+  var run = run_of(town, [person]), rng = random.new(2)
   outline(run.carry_on(1, edit rng, characters: [Character { ..person, pace }]).diaries[0], 1)
 }
 
@@ -165,7 +149,7 @@ test "a trip that's under way keeps its old pace, and the next has the new" {
 }
 
 test "so does the trip to an outing that someone is staying put for" {
-  places = [Place { name: "Home" }, cafe_named("Cafe", Hours.once(1, at(0, 30), at(1)))]
+  places = [Place { name: "Home" }, venue("Cafe", "food", Hours.once(1, at(0, 30), at(1)))]
   town = Town.new(places + [Place { name: "Mill" }], (_, _) => 15)
   shift = Commitment { place: "Mill", hours: Hours.once(0, at(0), at(23, 59)) }
   expect day_after_change(Character { ..luncher, commitments: [shift] }, 200, town) == [

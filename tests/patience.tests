@@ -1,37 +1,14 @@
 // Small towns in which a few minutes decide whether a place is worth waiting for.
 
 import random
-import routines { Character, Commitment, Diary, Hours, Kind, Need, Place, PlaceId, Road, Town }
-import routines { at, grow }
+import routines { Character, Commitment, Diary, Hours, Kind, Need, Place, PlaceId, Town, at, grow }
+import ./helpers { crowd, home, mill, places_visited, shift, venue, village }
 
-const home = 0
-const mill = 1
 const near = 2
 const far = 3
 
-// There's a home, a mill and these places. A trip that has no road takes 50 minutes.
-fn town_of(others: [Place], roads: [Road]) -> Town {
-  Town.new([Place { name: "Home" }, Place { name: "Mill" }] + others, (from, to) => {
-    ends = [from.name, to.name]
-    roads.first_where(road => ends.has(road.from) and ends.has(road.to))?.minutes else 50
-  })
-}
-
-fn daily(name: Str, purpose: Str, from: Int, until: Int) -> Place {
-  Place { name, purposes: [purpose], open: [Hours.daily(from, until)] }
-}
-
-fn shift(from: Int, until: Int) -> Commitment {
-  Commitment { place: "Mill", hours: Hours.daily(from, until) }
-}
-
-fn crowd(town: Town, person: Character) -> List<Diary> {
-  var rng = random.new(1)
-  grow(town, List.filled(100, person), 28, edit rng).diaries
-}
-
 // The start, end and kind of each entry that begins between these times of a day.
-fn outline(diary: Diary, day: Int, from: Int, until: Int) -> List<(Int, Int, Kind)> {
+fn entries_between(diary: Diary, day: Int, from: Int, until: Int) -> List<(Int, Int, Kind)> {
   diary.day(day)
     .map(entry => (entry.start - day * 1440, entry.end - day * 1440, entry.kind))
     .filter(((start, _, _)) => from <= start < until)
@@ -39,31 +16,24 @@ fn outline(diary: Diary, day: Int, from: Int, until: Int) -> List<(Int, Int, Kin
 
 // Expects everyone in a crowd to spend these hours of every day like this.
 fn expect_daily(town: Town, person: Character, expected: [(Int, Int, Kind)]) {
-  for diary in crowd(town, person) {
+  for diary in crowd(town, person, 100, days: 28) {
     for day in 0..28 {
-      expect outline(diary, day, expected[0].0, expected[expected.size - 1].1) == expected
+      expect entries_between(diary, day, expected[0].0, expected[expected.size - 1].1) == expected
     }
   }
 }
 
 fn has_a_quarter_of_the_visits(diaries: [Diary], place: PlaceId) -> Bool {
-  visited = diaries.flat_map(diary => {
-    diary.entries.filter_map(entry => {
-      :stay(there, :outing(_)) = entry.kind else return none
-      some(there)
-    })
-  })
-
+  visited = diaries.flat_map(diary => places_visited(diary))
   visited.size >= 2700 and 4 * visited.count(there => there == place) >= visited.size
 }
 
 fn pubs(names: [Str]) -> Town {
-  town_of(names.map(name => daily(name, "company", at(17), at(19))), [
-    Road { from: "Mill", to: "Near", minutes: 5 },
-    Road { from: "Mill", to: "Far", minutes: 45 },
-    Road { from: "Mill", to: "Home", minutes: 20 },
-    Road { from: "Home", to: "Near", minutes: 25 },
-  ])
+  village(
+    names.map(name => venue(name, "company", Hours.daily(at(17), at(19)))),
+    [("Mill", "Near", 5), ("Mill", "Far", 45), ("Mill", "Home", 20), ("Home", "Near", 25)],
+    minutes: 50,
+  )
 }
 
 const drinker = Character {
@@ -71,7 +41,7 @@ const drinker = Character {
   home: "Home",
   needs: [Need { purpose: "company", interval: 720, duration: 60 }],
   commitments: [
-    shift(at(9), at(16, 30)),
+    shift(Hours.daily(at(9), at(16, 30))),
     Commitment { place: "Home", hours: Hours.daily(at(23), at(7)) },
   ],
 }
@@ -83,12 +53,13 @@ const straight_to_near: List<(Int, Int, Kind)> = [
 ]
 
 test "after work, the near pub and the far one both get visits" {
-  diaries = crowd(pubs(["Near", "Far"]), Character { ..drinker, patience: each(0, 30) })
+  diaries =
+    crowd(pubs(["Near", "Far"]), Character { ..drinker, patience: each(0, 30) }, 100, days: 28)
   expect has_a_quarter_of_the_visits(diaries, near)
   expect has_a_quarter_of_the_visits(diaries, far)
   for diary in diaries {
     for day in 0..28 {
-      evening = outline(diary, day, at(16, 30), at(18))
+      evening = entries_between(diary, day, at(16, 30), at(18))
       expect evening == straight_to_near or evening[0] == (at(16, 30), at(17, 15), :trip(mill, far))
     }
   }
@@ -105,9 +76,13 @@ test "someone stays on for the only pub if it has the patience, and otherwise go
 }
 
 fn cafes() -> Town {
-  town_of(
-    [daily("Near", "food", at(7, 5), at(10)), daily("Far", "food", at(7), at(10))],
-    [Road { from: "Home", to: "Near", minutes: 5 }, Road { from: "Home", to: "Far", minutes: 45 }],
+  village(
+    [
+      venue("Near", "food", Hours.daily(at(7, 5), at(10))),
+      venue("Far", "food", Hours.daily(at(7), at(10))),
+    ],
+    [("Home", "Near", 5), ("Home", "Far", 45)],
+    minutes: 50,
   )
 }
 
@@ -118,7 +93,7 @@ const breakfaster = Character {
 }
 
 test "a cafe that opens five minutes later competes for the breakfasts" {
-  diaries = crowd(cafes(), Character { ..breakfaster, patience: each(5, 30) })
+  diaries = crowd(cafes(), Character { ..breakfaster, patience: each(5, 30) }, 100, days: 28)
   expect has_a_quarter_of_the_visits(diaries, near)
   expect has_a_quarter_of_the_visits(diaries, far)
 }
@@ -128,8 +103,8 @@ test "someone who is hungry by 06:15 waits for the later cafe only if it has the
 
   // From day 1 on, everyone is hungry by then.
   var mornings = List<List<(Int, Int, Kind)>>()
-  for diary in crowd(cafes(), Character { ..breakfaster, patience }) {
-    for day in 1..28 { mornings.push(outline(diary, day, 0, at(7, 6))) }
+  for diary in crowd(cafes(), Character { ..breakfaster, patience }, 100, days: 28) {
+    for day in 1..28 { mornings.push(entries_between(diary, day, 0, at(7, 6))) }
   }
 
   to_far: List<(Int, Int, Kind)> = [
@@ -151,26 +126,24 @@ test "someone who is hungry by 06:15 waits for the later cafe only if it has the
 test "nobody waits over 24 hours for the place that it has chosen" {
   // The far inn is 100 minutes away, so at minute 1 the limit of its patience is minute 1,541.
   (opens, will_do) = each((6, true), (7, false))
-  town = town_of(
+  town = village(
     [
       Place { name: "Near", purposes: ["food"], open: [Hours.once(1, opens, at(12))] },
       Place { name: "Far", purposes: ["food"] },
     ],
-    [Road { from: "Home", to: "Near", minutes: 5 }, Road { from: "Home", to: "Far", minutes: 100 }],
+    [("Home", "Near", 5), ("Home", "Far", 100)],
+    minutes: 50,
   )
   needs = [Need { purpose: "food", interval: 1, duration: 600 }]
-  diaries = crowd(town, Character { ..breakfaster, needs, patience: 1440 })
+  diaries = crowd(town, Character { ..breakfaster, needs, patience: 1440 }, 100, days: 28)
   expect diaries.any(diary => diary.entries[1].kind == :trip(home, near)) == will_do
 }
 
 fn canteen() -> Town {
-  town_of(
-    [daily("Canteen", "food", at(12, 10), at(13))],
-    [
-      Road { from: "Mill", to: "Canteen", minutes: 5 },
-      Road { from: "Mill", to: "Home", minutes: 10 },
-      Road { from: "Home", to: "Canteen", minutes: 15 },
-    ],
+  village(
+    [venue("Canteen", "food", Hours.daily(at(12, 10), at(13)))],
+    [("Mill", "Canteen", 5), ("Mill", "Home", 10), ("Home", "Canteen", 15)],
+    minutes: 50,
   )
 }
 
@@ -178,7 +151,7 @@ const worker = Character {
   name: "Ada",
   home: "Home",
   needs: [Need { purpose: "food", interval: 300, duration: 30 }],
-  commitments: [shift(at(9), at(12)), shift(at(13), at(17))],
+  commitments: [shift(Hours.daily(at(9), at(12))), shift(Hours.daily(at(13), at(17)))],
 }
 
 test "a hungry worker waits for the canteen to open" {
@@ -194,19 +167,19 @@ test "a hungry worker waits for the canteen to open" {
 test "a worker with too little patience goes home for its break, and never eats" {
   person = Character { ..worker, patience: 4 }
   expect_daily(canteen(), person, [(at(12, 10), at(12, 50), :stay(home, :at_home))])
-  for diary in crowd(canteen(), person) {
+  for diary in crowd(canteen(), person, 100, days: 28) {
     expect not diary.entries.any(entry => entry.kind is :stay(_, :outing(_)))
   }
 }
 
 // One day of someone who is free from 15:55, and wants food and company.
 fn bakery_then_pub(bakery_closes: Int) -> routines.Routines {
-  places = [daily("Bakery", "food", at(16), bakery_closes), daily("Pub", "company", at(17), at(19))]
-  town = town_of(places, [
-    Road { from: "Bakery", to: "Home", minutes: 5 },
-    Road { from: "Bakery", to: "Pub", minutes: 5 },
-    Road { from: "Home", to: "Pub", minutes: 10 },
-  ])
+  places = [
+    venue("Bakery", "food", Hours.daily(at(16), bakery_closes)),
+    venue("Pub", "company", Hours.daily(at(17), at(19))),
+  ]
+  town =
+    village(places, [("Bakery", "Home", 5), ("Bakery", "Pub", 5), ("Home", "Pub", 10)], minutes: 50)
 
   person = Character {
     name: "Ada",
@@ -227,7 +200,7 @@ const tavern = 3
 
 test "someone stays on after an outing until the place closes, as part of the same visit" {
   grown = bakery_then_pub(at(16, 55))
-  expect outline(grown.diaries[0], 0, at(16), at(18)) == [
+  expect entries_between(grown.diaries[0], 0, at(16), at(18)) == [
     (at(16), at(16, 30), :stay(bakery, :outing(0))),
     (at(16, 30), at(16, 55), :stay(bakery, :staying_on)),
     (at(16, 55), at(17), :trip(bakery, tavern)),
@@ -239,7 +212,7 @@ test "someone stays on after an outing until the place closes, as part of the sa
 
 test "nobody stays on after an outing if the place would close first" {
   grown = bakery_then_pub(at(16, 54))
-  expect outline(grown.diaries[0], 0, at(16), at(18)) == [
+  expect entries_between(grown.diaries[0], 0, at(16), at(18)) == [
     (at(16), at(16, 30), :stay(bakery, :outing(0))),
     (at(16, 30), at(16, 35), :trip(bakery, home)),
     (at(16, 35), at(16, 55), :stay(home, :at_home)),
@@ -251,9 +224,10 @@ test "nobody stays on after an outing if the place would close first" {
 }
 
 test "someone stays on past the last minute for the direct trip, if the outing is on a quicker way" {
-  town = town_of(
-    [daily("Near", "company", at(17), at(19))],
-    [Road { from: "Mill", to: "Near", minutes: 5 }, Road { from: "Near", to: "Home", minutes: 5 }],
+  town = village(
+    [venue("Near", "company", Hours.daily(at(17), at(19)))],
+    [("Mill", "Near", 5), ("Near", "Home", 5)],
+    minutes: 50,
   )
 
   // The trip straight home would have to begin at 16:45.
@@ -271,9 +245,13 @@ test "someone stays on past the last minute for the direct trip, if the outing i
 test "someone who is staying on chooses when an outing first fits, even for another need" {
   // Company is more pressing, and is worth waiting for if 17:00 is within its patience of the air.
   (minutes, patience, waits) = each((2, 25, false), (3, 25, true), (50, 30, true))
-  town = town_of(
-    [daily("Near", "company", at(17), at(19)), daily("Far", "air", at(16), at(20))],
-    [Road { from: "Mill", to: "Near", minutes: 5 }, Road { from: "Mill", to: "Far", minutes }],
+  town = village(
+    [
+      venue("Near", "company", Hours.daily(at(17), at(19))),
+      venue("Far", "air", Hours.daily(at(16), at(20))),
+    ],
+    [("Mill", "Near", 5), ("Mill", "Far", minutes)],
+    minutes: 50,
   )
 
   // The shift meets the need for air, which the character is ready to act on 2 minutes later.
@@ -281,7 +259,7 @@ test "someone who is staying on chooses when an outing first fits, even for anot
     ..drinker,
     needs: drinker.needs + [Need { purpose: "air", interval: 3, duration: 100 }],
     commitments: [
-      Commitment { ..shift(at(9), at(16, 30)), meets: ["air"] },
+      Commitment { ..shift(Hours.daily(at(9), at(16, 30))), meets: ["air"] },
       drinker.commitments[1],
     ],
     patience,
@@ -296,9 +274,10 @@ test "someone who is staying on chooses when an outing first fits, even for anot
 }
 
 test "a diary can end while its character is staying on" {
-  town = town_of(
-    [daily("Near", "company", at(0, 15), at(2))],
-    [Road { from: "Mill", to: "Near", minutes: 5 }],
+  town = village(
+    [venue("Near", "company", Hours.daily(at(0, 15), at(2)))],
+    [("Mill", "Near", 5)],
+    minutes: 50,
   )
   var rng = random.new(1)
   person = Character {

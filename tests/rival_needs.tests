@@ -1,9 +1,9 @@
 // Small towns in which a few minutes decide which of two needs is met first.
 
 import random
-import routines { Character, Commitment, Diary, Hours, Kind, Need, Place, Town, at, grow }
+import routines { Character, Commitment, Diary, Hours, Kind, Need, Place, Town, at }
+import ./helpers { diary_of, home, outline, town_of }
 
-const home = 0
 const cafe = 1
 const pool = 2
 
@@ -15,10 +15,7 @@ fn pool_town(pool_opens: Int, minutes: [Int; 3] = [15, 15, 15]) -> Town {
     Place { name: "Pool", purposes: ["swim"], open: [Hours.daily(pool_opens, at(18))] },
   ]
 
-  Town.new(places, (from, to) => {
-    ends = [from.name[..], to.name[..]]
-    minutes[if not ends.has("Pool") { 0 } else if ends.has("Home") { 1 } else { 2 }]
-  })
+  town_of(places, [("Home", "Cafe", minutes[0]), ("Home", "Pool", minutes[1])], minutes[2])
 }
 
 const lu = Character {
@@ -31,23 +28,16 @@ const lu = Character {
   commitments: [Commitment { place: "Home", hours: Hours.daily(at(23), at(7)) }],
 }
 
-fn month_of(town: Town, person: Character, seed: Int) -> Diary {
-  var rng = random.new(seed)
-  grow(town, [person], 28, edit rng).diaries[0]
-}
-
-// The start and kind of each entry from the day's first trip until bedtime.
-fn outline(diary: Diary, day: Int) -> List<(Int, Kind)> {
-  diary.day(day)
-    .map(entry => (entry.start - day * 1440, entry.kind))
-    .filter(((start, _)) => at(7) < start < at(23))
+// The outline of a day, from its first trip until bedtime.
+fn waking_hours(diary: Diary, day: Int) -> List<(Int, Kind)> {
+  outline(diary, day).filter(((start, _)) => at(7) < start < at(23))
 }
 
 test "someone waits five minutes to eat, and doesn't swim through lunch" {
   person = Character { ..lu, patience: each(5, 30, 1440) }
-  diary = month_of(pool_town(at(11, 55)), person, each(0..10))
+  diary = diary_of(pool_town(at(11, 55)), person, 28, seed: each(0..10))
   for day in 1..28 {
-    expect outline(diary, day) == [
+    expect waking_hours(diary, day) == [
       (at(11, 45), :trip(home, cafe)),
       (at(12), :stay(cafe, :outing(0))),
       (at(12, 30), :trip(cafe, pool)),
@@ -59,9 +49,9 @@ test "someone waits five minutes to eat, and doesn't swim through lunch" {
 }
 
 test "a gap that's longer than its patience still crowds the lunch out" {
-  diary = month_of(pool_town(at(11, 55)), Character { ..lu, patience: 4 }, 1)
+  diary = diary_of(pool_town(at(11, 55)), Character { ..lu, patience: 4 }, 28, seed: 1)
   for day in 1..28 {
-    expect outline(diary, day) == [
+    expect waking_hours(diary, day) == [
       (at(11, 40), :trip(home, pool)),
       (at(11, 55), :stay(pool, :outing(1))),
       (at(13, 55), :trip(pool, home)),
@@ -71,9 +61,10 @@ test "a gap that's longer than its patience still crowds the lunch out" {
 }
 
 test "a lesser need doesn't come first just because its place is farther" {
-  diary = month_of(pool_town(at(12), [5, 45, 40]), Character { ..lu, patience: 0 }, each(0..10))
+  diary =
+    diary_of(pool_town(at(12), [5, 45, 40]), Character { ..lu, patience: 0 }, 28, seed: each(0..10))
   for day in 1..28 {
-    expect outline(diary, day) == [
+    expect waking_hours(diary, day) == [
       (at(11, 55), :trip(home, cafe)),
       (at(12), :stay(cafe, :outing(0))),
       (at(12, 30), :trip(cafe, pool)),
@@ -90,7 +81,7 @@ test "wherever a pool is, nobody goes hungry if lunch is within its patience of 
   pool_opens = at(12) + rng.between(-patience, 30)
   town = pool_town(pool_opens, [rng.between(1, 90), rng.between(1, 90), rng.between(1, 90)])
   person = Character { ..lu, needs: rng.sample(lu.needs, 2), patience, pace: rng.between(50, 150) }
-  diary = month_of(town, person, rng.below(1000))
+  diary = diary_of(town, person, 28, seed: rng.below(1000))
   for day in 1..28 {
     expect diary.day(day).any(entry => entry.kind is :stay(place, :outing(_)) and place == cafe)
   }
