@@ -3,7 +3,7 @@
 import random { Rng }
 import routines { ChangeError, Character, CharacterError, Commitment, Diary, Hours, Kind, Run }
 import ./model { Life }
-import ./plans { has_clash_from }
+import ./plans { has_clash_from, without_clashes }
 import ./worlds { World, change_world, make_empty_world, make_pace, make_world }
 
 const days = 8
@@ -142,7 +142,7 @@ test "a new town and new paces make nobody late, so long as a fresh run would ac
   set_time_limit(120s)
   var rng = random.new(each(0..300))
   world = make_world(edit rng)
-  var people = world.characters.filter(person => not has_clash_from(world, person, 0, days))
+  var people = without_clashes(world, days).characters
   for i in 0..people.size { people[i].name = "{i}" }
 
   var (run, _) = Run.start(world.town, people, 1, edit rng)

@@ -2,8 +2,8 @@
 
 import random { Rng }
 import routines { Character, Diary, Hours, Place, Run, Town }
-import ./plans { has_clash_from }
-import ./worlds { World, calendar, id_of, make_world }
+import ./plans { without_clashes }
+import ./worlds { calendar, id_of, make_world }
 
 const days = 4
 
@@ -45,9 +45,8 @@ fn diaries_in(town: Town, people: [Character]) -> List<Diary> {
 test "the same opening minutes give the same diaries, however they're written" {
   set_time_limit(120s)
   var rng = random.new(each(0..300))
-  world = make_world(edit rng)
-  people = world.characters.filter(person => not has_clash_from(world, person, 0, days))
+  world = without_clashes(make_world(edit rng), days)
   places = world.town.places.map(place => rewritten(place, edit rng))
   town = Town.new(places, (from, to) => world.travel[id_of(from.name)][id_of(to.name)])
-  expect diaries_in(town, people) == diaries_in(world.town, people)
+  expect diaries_in(town, world.characters) == diaries_in(world.town, world.characters)
 }

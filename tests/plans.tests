@@ -64,6 +64,12 @@ pub fn has_clash_from(
   false
 }
 
+// Returns the world with just the characters whose commitments can be kept for these days.
+pub fn without_clashes(world: World, days: Int) -> World {
+  characters = world.characters.filter(person => not has_clash_from(world, person, 0, days))
+  World { ..world, characters }
+}
+
 fn Plans.trip(self, from: PlaceId, to: PlaceId) -> Int { @world.trip(@pace, from, to) }
 
 pub fn Plans.duty_from(self, now: Int) -> Duty? { @duties[now] }

@@ -1,9 +1,10 @@
 // Checks the rules in NOTES.md a minute at a time, without the package's own arithmetic.
 
-import random
-import routines { Character, Diary, Entry, Occupancy, PlaceId, Routines, Run, grow }
+import random { Rng }
+import routines { Character, CharacterError, Diary, Entry, Occupancy, PlaceId, Run }
+import ./helpers { diary_of, routines_of }
 import ./model
-import ./plans { Plans, has_clash_from }
+import ./plans { Plans, has_clash_from, without_clashes }
 import ./worlds { World, calendar, id_of, make_pace, make_world }
 
 const days = 3
@@ -177,24 +178,18 @@ fn count_heads(diaries: [Diary], place: Int, from: Int = 0, until: Int = end) ->
   total
 }
 
-fn run(world: World, people: [Character], day_count: Int, seed: Int) -> Routines {
-  var rng = random.new(seed)
-  grow(world.town, people, day_count, edit rng)
-}
+fn make_livable_world(edit rng: Rng) -> World { without_clashes(make_world(edit rng), days) }
 
 test "the rules hold in made-up worlds, and only a real clash is refused" {
   set_time_limit(120s)
   var rng = random.new(each(0..150))
   world = make_world(edit rng)
   for person in world.characters.filter(person => has_clash(world, person)) {
-    expect run(world, [person], days, 1) fails routines.CharacterError {
-      problem: :clash(_, _, _),
-      ..,
-    }
+    expect diary_of(world.town, person, days) fails CharacterError { problem: :clash(_, _, _), .. }
   }
 
-  people = world.characters.filter(person => not has_clash(world, person))
-  grown = run(world, people, days, 1)
+  people = without_clashes(world, days).characters
+  grown = routines_of(world.town, people, days)
   expect grown.diaries.size == people.size
   for i, diary in grown.diaries {
     check_continuity(world, people[i], diary)
@@ -210,12 +205,11 @@ test "the rules hold in made-up worlds, and only a real clash is refused" {
 test "in made-up worlds, characters go out when they can, and not before they need to" {
   set_time_limit(120s)
   var rng = random.new(each(0..150))
-  world = make_world(edit rng)
-  people = world.characters.filter(person => not has_clash(world, person))
-  longer = run(world, people, days + 2, 2).diaries
-  for i, diary in run(world, people, days, 2).diaries {
-    check_goes_out_when_it_can(world, people[i], longer[i])
-    check_goes_out_only_when_it_should(world, people[i], diary)
+  world = make_livable_world(edit rng)
+  longer = routines_of(world.town, world.characters, days + 2, seed: 2).diaries
+  for i, diary in routines_of(world.town, world.characters, days, seed: 2).diaries {
+    check_goes_out_when_it_can(world, world.characters[i], longer[i])
+    check_goes_out_only_when_it_should(world, world.characters[i], diary)
   }
 }
 
@@ -223,12 +217,11 @@ test "in made-up worlds, every minute is the one that the plain model gives" {
   set_time_limit(120s)
   seed = each(0..300)
   var rng = random.new(seed)
-  world = make_world(edit rng)
-  people = world.characters.filter(person => not has_clash(world, person))
+  world = make_livable_world(edit rng)
 
   var seeds = random.new(seed)
-  for i, diary in run(world, people, days, seed).diaries {
-    minutes = model.live(world, people[i], days, random.new(seeds.next()))
+  for i, diary in routines_of(world.town, world.characters, days, seed).diaries {
+    minutes = model.live(world, world.characters[i], days, random.new(seeds.next()))
     for minute, kind in minutes {
       expect (minute, diary.at(minute)?.kind) == (minute, some(kind))
     }
@@ -240,9 +233,9 @@ test "the made-up worlds have plenty of clashes, outings and waits" {
   for seed in 0..150 {
     var rng = random.new(seed)
     world = make_world(edit rng)
-    people = world.characters.filter(person => not has_clash(world, person))
+    people = without_clashes(world, days).characters
     clashes += world.characters.size - people.size
-    for diary in run(world, people, days, 1).diaries { entries.extend(diary.entries) }
+    for diary in routines_of(world.town, people, days).diaries { entries.extend(diary.entries) }
   }
 
   expect clashes > 100
@@ -255,12 +248,11 @@ test "the made-up worlds have plenty of clashes, outings and waits" {
 test "a run repeats, and more days or more characters don't change what had happened" {
   set_time_limit(120s)
   var rng = random.new(each(0..50))
-  world = make_world(edit rng)
-  people = world.characters.filter(person => not has_clash(world, person))
-  short = run(world, people, days, 5)
-  expect run(world, people, days, 5) == short
+  world = make_livable_world(edit rng)
+  short = routines_of(world.town, world.characters, days, seed: 5)
+  expect routines_of(world.town, world.characters, days, seed: 5) == short
 
-  long = run(world, people + people, days + 9, 5)
+  long = routines_of(world.town, world.characters + world.characters, days + 9, seed: 5)
   for i, diary in short.diaries {
     begun = long.diaries[i].entries.filter(entry => entry.start < end)
     expect diary.entries == begun.map(entry => Entry { ..entry, end: min(entry.end, end) })
@@ -270,16 +262,15 @@ test "a run repeats, and more days or more characters don't change what had happ
 test "a diary is the same whatever paces the others have" {
   set_time_limit(120s)
   var rng = random.new(each(0..50))
-  world = make_world(edit rng)
-  people = world.characters.filter(person => not has_clash(world, person))
-  for i, diary in run(world, people, days, 5).diaries {
-    var cast = copy people
-    for j, person in people {
+  world = make_livable_world(edit rng)
+  for i, diary in routines_of(world.town, world.characters, days, seed: 5).diaries {
+    var cast = copy world.characters
+    for j, person in world.characters {
       other = Character { ..person, pace: make_pace(edit rng) }
       if j != i and not has_clash(world, other) { cast[j] = other }
     }
 
-    expect run(world, cast, days, 5).diaries[i] == diary
+    expect routines_of(world.town, cast, days, seed: 5).diaries[i] == diary
   }
 }
 
@@ -292,12 +283,11 @@ fn trimmed(diary: Diary, from: Int, until: Int) -> List<Entry> {
 test "however a run is cut up, its diaries are those of one unbroken run" {
   set_time_limit(120s)
   var rng = random.new(each(0..300))
-  world = make_world(edit rng)
-  people = world.characters.filter(person => not has_clash(world, person))
-  whole = run(world, people, 12, 5).diaries
+  world = make_livable_world(edit rng)
+  whole = routines_of(world.town, world.characters, 12, seed: 5).diaries
 
   var seeds = random.new(5)
-  var (kept, part) = Run.start(world.town, people, 1, edit seeds)
+  var (kept, part) = Run.start(world.town, world.characters, 1, edit seeds)
   var from = 0
   loop {
     until = kept.days * 1440
