@@ -135,6 +135,12 @@ test "a refusal says whose plans are impossible, and why" {
     == "Ada can't get from commitment 1 to commitment 0 by day 1 (tuesday) 09:00"
 }
 
+test "a need that no place serves is refused, even if a commitment meets it" {
+  dinner = Commitment { place: "Home", hours: Hours.daily(at(19), at(20)), meets: ["food"] }
+  di = Character { name: "Di", home: "Home", needs: [food(400)], commitments: [dinner] }
+  expect refusal(di) == "Di needs food, and no place has that purpose"
+}
+
 test "a refusal names the first character who is at fault, whichever of its needs is" {
   needs = [food(300), Need { purpose: "music", interval: 300, duration: 30 }]
   people = [
@@ -147,6 +153,19 @@ test "a refusal names the first character who is at fault, whichever of its need
     character: "Bo",
     problem: :unserved_need("music"),
   }
+}
+
+test "a refused start has taken a number for each character up to the one at fault" {
+  people = [ada(), Character { name: "Bo", home: "Barge" }, ada()]
+  var rng = random.new(1), fresh = random.new(1)
+  if each(true, false) {
+    expect grow(village(), people, 1, edit rng) fails CharacterError { character: "Bo", .. }
+  } else {
+    expect Run.start(village(), people, 1, edit rng) fails CharacterError { character: "Bo", .. }
+  }
+
+  for _ in 0..2 { _ = fresh.next() }
+  expect rng.next() == fresh.next()
 }
 
 expect ada().curiosity == 2 and ada().patience == 30 and ada().pace == 100

@@ -2,7 +2,9 @@
 
 import random
 import routines { Character, Commitment, Diary, Hours, Kind, Need, Place, PlaceId, Town, at, grow }
-import ./helpers { crowd, home, mill, places_visited, shift, venue, village }
+import ./helpers {
+  crowd, diary_of, food, home, mill, outline, places_visited, shift, venue, village,
+}
 
 const near = 2
 const far = 3
@@ -221,6 +223,48 @@ test "nobody stays on after an outing if the place would close first" {
   ]
 
   expect grown.occupancy[bakery].minutes == 30 and grown.occupancy[bakery].visits == 1
+}
+
+const inn = 3
+
+// The evening of someone who has company at an inn until it closes at 19:00, and wants food from a
+// bakery that opens at 19:45. His next commitment is five days off, at this place.
+fn inn_then_bakery(next_place: Str, seed: Int) -> List<(Int, Kind)> {
+  places = [
+    venue("Bakery", "food", Hours.daily(at(19, 45), at(21))),
+    venue("Inn", "company", Hours.daily(at(17), at(19))),
+  ]
+
+  ed = Character {
+    name: "Ed",
+    home: "Home",
+    needs: [Need { purpose: "company", interval: 600, duration: 120 }, food(600)],
+    commitments: [
+      Commitment { place: "Home", hours: Hours.once(0, at(0), at(16, 45)) },
+      Commitment { place: next_place, hours: Hours.once(5, at(18), at(19)) },
+    ],
+    patience: 30,
+  }
+
+  outline(diary_of(village(places, minutes: 15), ed, seed: seed))[2..]
+}
+
+test "someone may wait at a place that has closed, but only if its next commitment is there" {
+  seed = each(0..20)
+  expect inn_then_bakery("Inn", seed)[..4] == [
+    (at(17), :stay(inn, :outing(0))),
+    (at(19), :stay(inn, :waiting)),
+    (at(19, 30), :trip(inn, bakery)),
+    (at(19, 45), :stay(bakery, :outing(1))),
+  ]
+
+  expect inn_then_bakery("Home", seed)[..5] == [
+    (at(17), :stay(inn, :outing(0))),
+    (at(19), :trip(inn, home)),
+    (at(19, 15), :stay(home, :at_home)),
+    (at(19, 35), :trip(home, bakery)),
+    (at(19, 50), :stay(bakery, :outing(1))),
+  ]
 }
 
 test "someone stays on past the last minute for the direct trip, if the outing is on a quicker way" {

@@ -1,7 +1,7 @@
 // What a character finishes after a change, and what it reconsiders.
 
 import random
-import routines { Character, Commitment, Hours, Kind, Place, at }
+import routines { Character, Commitment, Hours, Kind, Need, Place, at }
 import ../helpers { food, home, mill, named, outline, run_of, town_of, village }
 import ./scenes {
   bo, cy, day_1, inn, minutes_and_visits, pub_id, pub_town, recommitted, the_pub, with_commitments,
@@ -47,6 +47,18 @@ test "after finishing an outing, someone stays on only while the place is open" 
   town = pub_town([the_pub([Hours.daily(at(23, 30), closes)]), the_inn])
   diary = run.carry_on(1, edit rng, town, [Character { ..cy, needs: [food(1)] }]).diaries[0]
   expect outline(diary, day: 1)[..2] == [(0, :stay(pub_id, :finishing)), (30, next)]
+}
+
+test "an outing that's being finished doesn't meet an altered need, so another may follow" {
+  var run = run_of(pub_town(), [cy]), rng = random.new(2)
+  needs = [Need { purpose: "company", interval: 1, duration: 30 }]
+  diary = run.carry_on(1, edit rng, characters: [Character { ..cy, needs }]).diaries[0]
+  expect outline(diary, day: 1)[..4] == [
+    (0, :stay(pub_id, :finishing)),
+    (30, :stay(pub_id, :outing(0))),
+    (at(1), :trip(pub_id, home)),
+    (at(1, 10), :stay(home, :at_home)),
+  ]
 }
 
 fn di(house: Str) -> Character {

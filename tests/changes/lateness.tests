@@ -1,8 +1,8 @@
 // Changes that leave someone just enough time, call for a trip at the old time, or are too late.
 
 import random
-import routines { ChangeError, Character, Commitment, Entry, Hours, Kind, Run, at }
-import ../helpers { home, mill, named, outline, run_of, town_of, village }
+import routines { ChangeError, Character, Commitment, Entry, Hours, Kind, Place, Run, at }
+import ../helpers { food, home, mill, named, outline, run_of, town_of, venue, village }
 import ./scenes {
   bo, cy, cy_in_bed, day_1, far_pub_town, pub_id, pub_town, recommitted, with_commitments,
 }
@@ -67,6 +67,24 @@ test "the trip at the old time begins when the outing is over, and only if it's 
   expect outline(diary, day: 1)[..expected.size] == expected
 }
 
+test "someone who is early after the trip at the old time waits a minute, and may then go out" {
+  cafe = 2
+  closed = Place { name: "Cafe", purposes: ["food"], open: [] }
+  before = village([closed], [("Home", "Mill", 5), ("Mill", "Cafe", 5)], minutes: 15)
+  after = village([venue("Cafe", "food")], [("Home", "Mill", 61), ("Mill", "Cafe", 5)], minutes: 15)
+  person = Character { ..bo(Hours.once(1, at(1), at(8))), needs: [food(400)] }
+  var run = run_of(before, [person]), rng = random.new(2)
+  expect outline(run.carry_on(1, edit rng, town: after).diaries[0], day: 1)[..7] == [
+    (0, :trip(home, mill)),
+    (5, :stay(mill, :waiting)),
+    (6, :trip(mill, cafe)),
+    (11, :stay(cafe, :outing(0))),
+    (41, :trip(cafe, mill)),
+    (46, :stay(mill, :waiting)),
+    (at(1), :stay(mill, :commitment(0))),
+  ]
+}
+
 // Bo leaves for the mill on day 0, and is there until 00:10 on day 2. On day 1 the way home goes
 // from 20 minutes to 60, and he is due there at 00:55.
 fn with_a_trip_set_about() -> Run {
@@ -118,6 +136,24 @@ test "the old time is the one from just before this change" {
   expect run.carry_on(1, edit rng, village(minutes: 20), [
     bo(Hours.once(2, 10, 60)),
   ]) fails ChangeError.too_late("Bo", 0, 2890)
+}
+
+test "the old time is the old town's at the old pace, and never at the new" {
+  var run = run_of(village(minutes: 15), [Character { name: "Bo", home: "Home" }])
+  var rng = random.new(2)
+  slower = village(minutes: 40)
+
+  // The old town would take 8 minutes at this pace.
+  late = Character { ..bo(Hours.once(1, at(0, 14), at(8))), pace: 50 }
+  expect run.carry_on(1, edit rng, slower, [late]) fails ChangeError.too_late("Bo", 0, 1454)
+
+  on_time = Character { ..bo(Hours.once(1, at(0, 15), at(8))), pace: 50 }
+  expect outline(run.carry_on(1, edit rng, slower, [on_time]).diaries[0], day: 1) == [
+    (0, :trip(home, mill)),
+    (15, :stay(mill, :commitment(0))),
+    (at(8), :trip(mill, home)),
+    (at(8, 20), :stay(home, :at_home)),
+  ]
 }
 
 expect "{ChangeError.too_late("Cy", 1, 1479)}"

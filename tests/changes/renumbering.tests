@@ -32,6 +32,17 @@ test "one that's gone or altered has no number" {
   expect day[..2] == [(0, :stay(home, :finishing)), (at(7), :stay(home, :at_home))]
 }
 
+test "a commitment is altered even if it only lists what it meets in another order" {
+  before = su([Commitment { ..sleep, meets: ["rest", "warmth"] }])
+  after = su([Commitment { ..sleep, meets: ["warmth", "rest"] }])
+  var run = run_of(village(minutes: 15), [before]), rng = random.new(2)
+  expect outline(run.carry_on(1, edit rng, characters: [after]).diaries[0], day: 1) == [
+    (0, :stay(home, :finishing)),
+    (at(7), :stay(home, :at_home)),
+    (at(23), :stay(home, :commitment(0))),
+  ]
+}
+
 test "a commitment that's being finished joins the next occurrence of itself, and of no other" {
   always = Commitment { place: "Home", hours: Hours.daily(at(7), at(7)) }
   errand = Commitment { place: "Home", hours: Hours.once(1, at(7), at(8)) }
