@@ -1,26 +1,18 @@
 #!/usr/bin/env python3
 """Checks that opening hours by date give the diaries of weekly ones, in at most twice the time."""
 
-import os
-import subprocess
+from measure import build, run
 
-PROGRAM = "tmp/dates"
-
-
-def run(*args):
-    """Returns a checksum of the diaries, and the microseconds that they took."""
-    output = subprocess.run([PROGRAM, *map(str, args)], check=True, stdout=subprocess.PIPE).stdout
-    return tuple(map(int, output.split()))
+program = build("dates")
 
 
 def compare(way, people, days):
     for stride in (days, 1):
-        # The best of up to five runs leaves out what other programs on the machine cost.
         weekly, other = [], []
         for _ in range(5):
-            expected, micros = run("weekly", people, days, stride)
+            expected, micros = run(program, "weekly", people, days, stride).numbers()
             weekly.append(micros)
-            checksum, micros = run(way, people, days, stride)
+            checksum, micros = run(program, way, people, days, stride).numbers()
             other.append(micros)
             assert checksum == expected
             ratio = min(other) / min(weekly)
@@ -31,8 +23,6 @@ def compare(way, people, days):
         assert ratio < 2
 
 
-os.makedirs("tmp", exist_ok=True)
-subprocess.run(["stet", "build", "bench/dates.stet", "-o", PROGRAM], check=True)
 for way in ("mixed", "pieces", "century"):
     compare(way, 200, 140)
 compare("dated", 100, 1460)
