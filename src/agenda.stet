@@ -134,7 +134,7 @@ fn refuse_clashes(town: Town, pace: Pace, agenda: [Appointment]) {
   for i in 1..agenda.size {
     earlier = agenda[i - 1]
     later = agenda[i]
-    if earlier.end + town.minutes_at(pace, earlier.place, later.place) > later.start {
+    if earlier.end + town.paced_minutes(pace, earlier.place, later.place) > later.start {
       fail Problem.clash(earlier.commitment, later.commitment, later.start)
     }
   }
@@ -147,7 +147,8 @@ internal spec fn can_be_kept(town: Town, pace: Pace, agenda: [Appointment], star
 // Whether each appointment leaves time for the trip to the one after it.
 spec fn leaves_time(town: Town, pace: Pace, agenda: [Appointment]) -> Bool {
   every i in 1..agenda.size {
-    agenda[i - 1].end + town.time_at(pace, agenda[i - 1].place, agenda[i].place) <= agenda[i].start
+    agenda[i - 1].end + town.spec_paced_minutes(pace, agenda[i - 1].place, agenda[i].place)
+      <= agenda[i].start
   }
 }
 

@@ -113,7 +113,7 @@ internal spec fn goes_out_when_due(
   step: Step,
 ) -> Bool {
   if step.activity is not (:at_home | :waiting) { return true }
-  arrival = situation.now + situation.trip_time(situation.here, step.place)
+  arrival = situation.now + situation.spec_paced_minutes(situation.here, step.place)
   not must_go_out(character, story, situation, situation.here, situation.now)
     and every minute in arrival + least_stay(situation, step)..step.until {
       not must_go_out(character, story, situation, step.place, minute)
@@ -147,8 +147,8 @@ internal spec fn waits_only_if_it_must(situation: Situation, step: Step) -> Bool
 // Whether someone who left `from` at this minute could have 20 minutes at home, and be on time.
 spec fn has_time_to_go_home(situation: Situation, from: PlaceId, minute: Int) -> Bool {
   next = situation.next else return true
-  rested = minute + situation.trip_time(from, situation.home) + 20
-  rested + situation.trip_time(situation.home, next.place) <= next.start
+  rested = minute + situation.spec_paced_minutes(from, situation.home) + 20
+  rested + situation.spec_paced_minutes(situation.home, next.place) <= next.start
 }
 
 // Nobody stays put before it has chosen an outing, unless it's out and could leave within its

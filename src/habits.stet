@@ -159,14 +159,14 @@ spec fn is_no_sooner(situation: Situation, need: Need, place: PlaceId, soonest: 
   not situation.town.serves(place, need.purpose)
     or not situation.fits(situation.here, situation.now, place, need.duration)
     or (soonest is some(start)
-      and start <= situation.now + situation.trip_time(situation.here, place))
+      and start <= situation.now + situation.spec_paced_minutes(situation.here, place))
 }
 
 // `soonest` is when the soonest stay would begin that the character could leave for, for any need.
 fn options_for(need: Need, situation: Situation, soonest: Int) -> List<Option> {
   claim every option in result {
     situation.will_do(need, option.place, soonest)
-      and option.minutes_away == situation.trip_time(situation.here, option.place)
+      and option.minutes_away == situation.spec_paced_minutes(situation.here, option.place)
   }
 
   claim every place: PlaceId {
@@ -187,7 +187,7 @@ fn options_at_once(need: Need, situation: Situation) -> (List<Option>, List<Plac
   claim every option in result.0 {
     situation.town.serves(option.place, need.purpose)
       and situation.fits(situation.here, situation.now, option.place, need.duration)
-      and option.minutes_away == situation.trip_time(situation.here, option.place)
+      and option.minutes_away == situation.spec_paced_minutes(situation.here, option.place)
   }
 
   claim every place: PlaceId {
@@ -235,7 +235,7 @@ fn options_after_a_wait(
   claim every option in result {
     places.has(option.place)
       and situation.can_begin_by(option.place, need.duration, situation.now + limit)
-      and option.minutes_away == situation.trip_time(situation.here, option.place)
+      and option.minutes_away == situation.spec_paced_minutes(situation.here, option.place)
   }
 
   claim every place in places {

@@ -37,7 +37,7 @@ pub fn tally(place_count: Size, diaries: [Diary]) -> List<Occupancy> {
 fn add_diary(edit totals: [Occupancy], diary: Diary) {
   claim every place, total in totals {
     total.minutes
-      == (old totals)[place].minutes + diary.entries.sum(entry => minutes_at(entry, place))
+      == (old totals)[place].minutes + diary.entries.sum(entry => stay_minutes(entry, place))
   }
 
   claim every place, total in totals {
@@ -49,7 +49,7 @@ fn add_diary(edit totals: [Occupancy], diary: Diary) {
     every hour in 0..24 {
       total.minutes_by_hour[hour]
         == (old totals)[place].minutes_by_hour[hour]
-          + diary.entries.sum(entry => minutes_at_in(entry, place, hour))
+          + diary.entries.sum(entry => stay_minutes_in(entry, place, hour))
     }
   }
 
@@ -173,19 +173,19 @@ pub spec fn adds_up(total: Occupancy, diaries: [Diary], place: Int) -> Bool {
 
 // The length of all the stays at a place.
 pub spec fn minutes_spent(diaries: [Diary], place: Int) -> Int {
-  diaries.sum(diary => diary.entries.sum(entry => minutes_at(entry, place)))
+  diaries.sum(diary => diary.entries.sum(entry => stay_minutes(entry, place)))
 }
 
-spec fn minutes_at(entry: Entry, place: Int) -> Int {
+spec fn stay_minutes(entry: Entry, place: Int) -> Int {
   if entry.kind is :stay(here, _) and here == place { entry.end - entry.start } else { 0 }
 }
 
 // The minutes of those stays in which a clock showed this hour.
 pub spec fn minutes_spent_in(diaries: [Diary], place: Int, hour: Int) -> Int {
-  diaries.sum(diary => diary.entries.sum(entry => minutes_at_in(entry, place, hour)))
+  diaries.sum(diary => diary.entries.sum(entry => stay_minutes_in(entry, place, hour)))
 }
 
-spec fn minutes_at_in(entry: Entry, place: Int, hour: Int) -> Int {
+spec fn stay_minutes_in(entry: Entry, place: Int, hour: Int) -> Int {
   if entry.kind is :stay(here, _) and here == place {
     minutes_in(entry.start, entry.end, hour)
   } else {

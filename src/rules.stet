@@ -60,7 +60,7 @@ pub spec fn begins_with_stay(diary: Diary, start: Int) -> Bool {
 // A trip takes the town's time at the character's pace, unless the diary ends first.
 pub spec fn takes_travel_time(town: Town, pace: Pace, entry: Entry, end: Int) -> Bool {
   :trip(from, to) = entry.kind else return true
-  entry.end == min(end, entry.start + town.time_at(pace, from, to))
+  entry.end == min(end, entry.start + town.spec_paced_minutes(pace, from, to))
 }
 
 // Whether this is a trip that takes the time from before a change, to a commitment that it would
@@ -75,12 +75,13 @@ pub spec fn needs_old_time(
 ) -> Bool {
   :trip(from, to) = entry.kind else return false
   to < old_town.places.size
-    and entry.end == entry.start + old_town.time_at(old_pace, from, to)
+    and entry.end == entry.start + old_town.spec_paced_minutes(old_pace, from, to)
     and any commitment in character.commitments {
       town.is_named(to, commitment.place)
-        and any minute in entry.end..entry.start + town.time_at(character.pace, from, to) {
-          commitment.binds(minute, bound_from)
-        }
+        and any minute in entry.end
+            ..entry.start + town.spec_paced_minutes(character.pace, from, to) {
+              commitment.binds(minute, bound_from)
+            }
     }
 }
 
@@ -208,7 +209,8 @@ pub spec fn heeds(
 ) -> Bool {
   match entry.kind {
     :stay(place, :outing(index)) => character.needs.get(index) is some(need)
-      and entry.start + need.duration + town.time_at(character.pace, place, there) <= minute
+      and entry.start + need.duration + town.spec_paced_minutes(character.pace, place, there)
+        <= minute
     :stay(place, :waiting) => place == there
     :stay(place, :staying_on) => place != there
     else => true
@@ -273,7 +275,7 @@ pub spec fn clashes(
     last >= start
       and earlier.binds(last, bound_from)
       and (later.binds(last, bound_from)
-        or any first in last + 1..=last + town.time_at(pace, from, to) {
+        or any first in last + 1..=last + town.spec_paced_minutes(pace, from, to) {
           is_next(all, later, last + 1, first, bound_from)
         })
   }

@@ -135,7 +135,7 @@ pub fn Run.carry_on(
     invariant travelers.size == i and diaries.size == i
     invariant every done, traveler in travelers {
       traveler.is_ready(cast[done], period.end())
-        and @leads_to(
+        and @accounts_for(
           origins[done],
           traveler,
           new_town,
@@ -206,7 +206,7 @@ spec fn Run.follows_on(self, before: Run, i: Int, diary: Diary) -> Bool {
   is_change = @differs_from(before)
   origin = if is_change { position_of(before.characters, person.name) } else { some(i) }
   before.days < @days
-    and before.leads_to(
+    and before.accounts_for(
       origin,
       @travelers[i],
       @town,
@@ -217,7 +217,9 @@ spec fn Run.follows_on(self, before: Run, i: Int, diary: Diary) -> Bool {
     )
 }
 
-spec fn Run.leads_to(
+// Whether a traveler and its diary come rightly from the one at this `origin`, or are a newcomer's
+// if there's none.
+spec fn Run.accounts_for(
   self,
   origin: Int?,
   traveler: Traveler,

@@ -45,7 +45,7 @@ internal fn first_step(
   next: Appointment?,
   now: Int = 0,
 ) -> Step {
-  if next is some(first) and now + town.minutes_at(pace, home, first.place) >= first.start {
+  if next is some(first) and now + town.paced_minutes(pace, home, first.place) >= first.start {
     if first.start <= now { return attend(first) }
     return Step { place: first.place, activity: :waiting, until: now + 1 }
   }
@@ -70,13 +70,13 @@ internal fn Situation.idle_activity(self) -> Activity {
 }
 
 internal fn Situation.arrival_at(self, place: PlaceId) -> Int {
-  @now + @town.minutes_at(@pace, @here, place)
+  @now + @town.paced_minutes(@pace, @here, place)
 }
 
 // The last moment for leaving this place and still being on time.
 internal fn Situation.leave_by(self, place: PlaceId) -> Int {
   next = @next else return Int.max_value()
-  next.start - @town.minutes_at(@pace, place, next.place)
+  next.start - @town.paced_minutes(@pace, place, next.place)
 }
 
 // Whether a character who left now could stay this long while the place is open, and still be on
@@ -179,8 +179,8 @@ internal fn Situation.pause(self) -> Step {
   Step { place: @home, activity: :at_home, until: min(until, @leave_by(@home)) }
 }
 
-internal spec fn Situation.trip_time(self, from: PlaceId, to: PlaceId) -> Int {
-  @town.time_at(@pace, from, to)
+internal spec fn Situation.spec_paced_minutes(self, from: PlaceId, to: PlaceId) -> Int {
+  @town.spec_paced_minutes(@pace, from, to)
 }
 
 // Whether someone who left `from` at that minute would find the place open for the whole stay, and
@@ -192,8 +192,9 @@ internal spec fn Situation.fits(
   place: PlaceId,
   duration: Int,
 ) -> Bool {
-  arrival = leaving + @trip_time(from, place)
-  if @next is some(next) and arrival + duration + @trip_time(place, next.place) > next.start {
+  arrival = leaving + @spec_paced_minutes(from, place)
+  if @next is some(next)
+      and arrival + duration + @spec_paced_minutes(place, next.place) > next.start {
     return false
   }
 
@@ -211,7 +212,8 @@ internal spec fn Situation.can_leave_at(self, leaving: Int, place: PlaceId, dura
 // Whether such a visit could begin by this minute.
 internal spec fn Situation.can_begin_by(self, place: PlaceId, duration: Int, minute: Int) -> Bool {
   any leaving in @now..=@now + 1440 {
-    @can_leave_at(leaving, place, duration) and leaving + @trip_time(@here, place) <= minute
+    @can_leave_at(leaving, place, duration)
+      and leaving + @spec_paced_minutes(@here, place) <= minute
   }
 }
 
@@ -228,7 +230,8 @@ internal spec fn Situation.can_leave_soon_for(self, need: Need) -> Bool {
 internal spec fn Situation.will_do(self, need: Need, place: PlaceId, soonest: Int) -> Bool {
   @town.serves(place, need.purpose) and any leaving in @now..=@now + 1440 {
     @can_leave_at(leaving, place, need.duration)
-      and (leaving == @now or @is_worth_waiting(need, leaving + @trip_time(@here, place), soonest))
+      and (leaving == @now
+        or @is_worth_waiting(need, leaving + @spec_paced_minutes(@here, place), soonest))
   }
 }
 
@@ -248,7 +251,7 @@ internal spec fn Situation.has_stay_at(self, need: Need, start: Int) -> Bool {
   any place: PlaceId {
     @town.serves(place, need.purpose)
       and @fits(@here, @now, place, need.duration)
-      and @now + @trip_time(@here, place) == start
+      and @now + @spec_paced_minutes(@here, place) == start
   }
 }
 
@@ -256,7 +259,7 @@ internal spec fn Situation.has_stay_at(self, need: Need, start: Int) -> Bool {
 internal spec fn Situation.has_no_stay_before(self, need: Need, start: Int) -> Bool {
   every place: PlaceId {
     if @town.serves(place, need.purpose) and @fits(@here, @now, place, need.duration) {
-      start <= @now + @trip_time(@here, place)
+      start <= @now + @spec_paced_minutes(@here, place)
     }
   }
 }
@@ -283,7 +286,7 @@ internal spec fn Situation.has_place_for(self, need: Need, from: PlaceId, leavin
 // Whether the next appointment can still be reached on time.
 internal spec fn Situation.is_on_time(self) -> Bool {
   next = @next else return true
-  @now + @trip_time(@here, next.place) <= next.start < next.end
+  @now + @spec_paced_minutes(@here, next.place) <= next.start < next.end
 }
 
 internal spec fn Situation.on_choosing(self, step: Step) -> Situation {
@@ -291,7 +294,7 @@ internal spec fn Situation.on_choosing(self, step: Step) -> Situation {
 }
 
 internal spec fn Situation.stay_start(self, step: Step) -> Int {
-  @now + step.delay + @trip_time(@here, step.place)
+  @now + step.delay + @spec_paced_minutes(@here, step.place)
 }
 
 // Whether a step has a stay, and either keeps the next appointment or leaves time to reach it.
@@ -310,7 +313,7 @@ internal spec fn Situation.allows(self, needs: [Need], step: Step) -> Bool {
       and step.until == next.end
   }
 
-  if @next is some(next) and step.until + @trip_time(step.place, next.place) > next.start {
+  if @next is some(next) and step.until + @spec_paced_minutes(step.place, next.place) > next.start {
     return false
   }
 

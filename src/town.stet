@@ -1,4 +1,7 @@
 // The places that characters can go, and how long it takes to get from each to each.
+//
+// A trip has two times: `minutes_between` is the town's own, and `paced_minutes` is a character's.
+// Each has a twin that begins with `spec_`, which is only for claims and shares no code with it.
 
 part proofs/town
 
@@ -79,7 +82,7 @@ pub fn Town.new(take places: List<Place>, minutes_between: fn(Place, Place) -> I
   claim if succeeds {
     every from, origin in result.places {
       every to, destination in result.places {
-        to == from or result.travel_time(from, to) == minutes_between(origin, destination)
+        to == from or result.spec_minutes_between(from, to) == minutes_between(origin, destination)
       }
     }
   }
@@ -105,7 +108,7 @@ pub fn Town.with_roads(take places: List<Place>, roads: [Road]) -> Town fails To
   claim if succeeds { result.places == old places }
   claim if succeeds {
     every from in 0..result.places.size {
-      is_quickest(result.places, roads, from, result.travel_times(from))
+      is_quickest(result.places, roads, from, result.spec_minutes_from(from))
     }
   }
 
@@ -243,14 +246,15 @@ pub fn Town.find(self, name: Str) -> PlaceId? {
 
 // Staying at a place takes no travel, and any trip takes at least a minute.
 pub fn Town.minutes_between(self, from: PlaceId, to: PlaceId) -> Int {
-  claim result == @travel_time(from, to)
+  claim result == @spec_minutes_between(from, to)
 
   @travel[from][to]
 }
 
-// The town keeps no table for each pace, since a cast may have hundreds of them.
-internal fn Town.minutes_at(self, pace: Pace, from: PlaceId, to: PlaceId) -> Int {
-  claim result == @time_at(pace, from, to)
+// Returns the minutes that a trip takes at this pace. The town keeps no table for each pace, since
+// a cast may have hundreds of them.
+internal fn Town.paced_minutes(self, pace: Pace, from: PlaceId, to: PlaceId) -> Int {
+  claim result == @spec_paced_minutes(pace, from, to)
 
   // Most characters have the usual pace, and scaling it would cost them over a tenth more time.
   minutes = @minutes_between(from, to)
@@ -316,7 +320,7 @@ internal spec fn Town.opens_at(self, place: PlaceId, minute: Int) -> Bool {
   @is_open_at(place, minute) and not @is_open_at(place, minute - 1)
 }
 
-pub spec fn Town.travel_time(self, from: PlaceId, to: PlaceId) -> Int {
+pub spec fn Town.spec_minutes_between(self, from: PlaceId, to: PlaceId) -> Int {
   claim result >= 0 and (result == 0) == (from == to)
 
   if from < @places.size and to < @places.size { return @travel[from][to] }
@@ -324,24 +328,24 @@ pub spec fn Town.travel_time(self, from: PlaceId, to: PlaceId) -> Int {
 }
 
 // That percentage of the whole trip's time, rounded up. Even the quickest trip takes a minute.
-pub spec fn Town.time_at(self, pace: Pace, from: PlaceId, to: PlaceId) -> Int {
+pub spec fn Town.spec_paced_minutes(self, pace: Pace, from: PlaceId, to: PlaceId) -> Int {
   opaque
 
   claim result >= 0 and (result == 0) == (from == to)
 
-  (@travel_time(from, to) * pace + 99) / 100
+  (@spec_minutes_between(from, to) * pace + 99) / 100
 }
 
 // Nobody is quicker than its pace allows, or loses a whole minute to rounding. So the usual pace
 // changes nothing, and a higher one never makes a trip quicker.
 pub proof fn trips_are_rounded_up(town: Town, pace: Pace, other: Pace, from: PlaceId, to: PlaceId) {
-  spec minutes = town.time_at(pace, from, to)
-  claim 0 <= 100 * minutes - pace * town.travel_time(from, to) < 100
-  claim if pace == 100 { minutes == town.travel_time(from, to) }
-  claim if pace <= other { minutes <= town.time_at(other, from, to) }
+  spec minutes = town.spec_paced_minutes(pace, from, to)
+  claim 0 <= 100 * minutes - pace * town.spec_minutes_between(from, to) < 100
+  claim if pace == 100 { minutes == town.spec_minutes_between(from, to) }
+  claim if pace <= other { minutes <= town.spec_paced_minutes(other, from, to) }
 }
 
-pub spec fn Town.travel_times(self, from: Int) -> [u32] { @travel.get(from) else [] }
+pub spec fn Town.spec_minutes_from(self, from: Int) -> [u32] { @travel.get(from) else [] }
 
 // Whether these are the times of the quickest routes from a place. No road is a short cut, and
 // every other place's time is that of some neighbor plus the road from there.

@@ -152,7 +152,7 @@ internal fn Traveler.carry_on(
       and not @can_reach(town, character.pace, next)
       and next.place < old_town.places.size
       and @can_reach(old_town, old_pace, next) {
-    spec since += old_town.time_at(old_pace, @step.place, next.place)
+    spec since += old_town.spec_paced_minutes(old_pace, @step.place, next.place)
     prove needs_old_time(
       town,
       character,
@@ -212,7 +212,7 @@ fn Traveler.is_keeping(self, appointment: Appointment) -> Bool {
 
 // Whether it would be on time if it left as soon as its plan was over.
 fn Traveler.can_reach(self, town: Town, pace: Pace, appointment: Appointment) -> Bool {
-  @step.until + town.minutes_at(pace, @step.place, appointment.place) <= appointment.start
+  @step.until + town.paced_minutes(pace, @step.place, appointment.place) <= appointment.start
 }
 
 // Adds a trip to the next appointment that takes the old time, and the stay that it leads to. As
@@ -226,11 +226,16 @@ fn Traveler.hurry(
   next: Appointment,
 ) {
   proved require @ends_with_step() and @habits.urges.size == character.needs.size
-  proved require @step.until + old_town.time_at(old_pace, @step.place, next.place)
+  proved require @step.until + old_town.spec_paced_minutes(old_pace, @step.place, next.place)
     <= next.start
     < next.end
   proved require @step.place != next.place
-  claim @has_hurried(old self, home, next, old_town.time_at(old_pace, old @step.place, next.place))
+  claim @has_hurried(
+    old self,
+    home,
+    next,
+    old_town.spec_paced_minutes(old_pace, old @step.place, next.place),
+  )
   claim @ends_with_step() and @plan.extends(old @plan)
   claim @habits.has_recorded(old @habits, character, @step)
 
@@ -272,7 +277,7 @@ fn Traveler.live(
     and can_be_kept(town, character.pace, agenda, period.start())
   proved require every each in agenda { is_genuine(town, each, character.commitments, @bound_from) }
   proved require @is_on_course(town, character, agenda, already_kept, period, story)
-  claim @is_sound(town, character, agenda, period, story) and @is_in_step(character, story)
+  claim @has_sound_plan(town, character, agenda, period, story) and @is_in_step(character, story)
   claim @step.until >= max(period.end(), story.since) and @plan.extends(old @plan)
   claim @bound_from == old @bound_from
   claim @outings == story.earlier_outings + @plan.outings_after(story.since)
@@ -311,7 +316,7 @@ fn Traveler.live(
       proof_only(story.finishes_outing),
     )
     prove every entry in @plan.entries {
-      is_sound(town, character, agenda, entry, story.since, end)
+      is_sound_entry(town, character, agenda, entry, story.since, end)
     } by {
       step_is_sound(
         character, agenda, kept, situation, @step, last, entry, period, story.since, @bound_from,

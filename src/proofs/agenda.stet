@@ -51,7 +51,7 @@ proof fn only_a_clash_leaves_no_time(
     // They overlap, so they share the later one's first minute.
     prove left.binds(max(later.start, start), bound_from)
       and due.binds(max(later.start, start), bound_from)
-  } else if later.start < earlier.end + town.time_at(pace, earlier.place, later.place) {
+  } else if later.start < earlier.end + town.spec_paced_minutes(pace, earlier.place, later.place) {
     // The gap is too short for the trip, and no other commitment falls in it.
     prove left.binds(earlier.end - 1, bound_from)
       and is_next(commitments, due, earlier.end, later.start, bound_from)

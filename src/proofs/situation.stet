@@ -7,7 +7,7 @@ proof fn begins_at_an_opening(situation: Situation, place: PlaceId, duration: In
   require duration >= 1, last >= situation.now
   require not situation.fits(situation.here, situation.now, place, duration)
 
-  spec trip = situation.trip_time(situation.here, place)
+  spec trip = situation.spec_paced_minutes(situation.here, place)
   claim every later in situation.now..=last {
     if situation.fits(situation.here, later, place, duration) {
       any minute in situation.now + trip + 1..=later + trip {

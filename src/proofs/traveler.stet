@@ -7,7 +7,8 @@ spec fn is_between(town: Town, pace: Pace, agenda: [Appointment], kept: Int, ste
   0 <= kept <= agenda.size
     and (kept == 0 or agenda[kept - 1].end <= step.until)
     and (kept == agenda.size
-      or step.until + town.time_at(pace, step.place, agenda[kept].place) <= agenda[kept].start)
+      or step.until + town.spec_paced_minutes(pace, step.place, agenda[kept].place)
+        <= agenda[kept].start)
 }
 
 // Whether it can be carried on from this midnight, as this character.
@@ -65,11 +66,11 @@ spec fn Traveler.is_on_course(
   story: Story,
 ) -> Bool {
   is_between(town, character.pace, agenda, kept, @step)
-    and @is_sound(town, character, agenda, period, story)
+    and @has_sound_plan(town, character, agenda, period, story)
     and @is_in_step(character, story)
 }
 
-spec fn Traveler.is_sound(
+spec fn Traveler.has_sound_plan(
   self,
   town: Town,
   character: Character,
@@ -79,7 +80,7 @@ spec fn Traveler.is_sound(
 ) -> Bool {
   stays_on_for_outings(town, @plan, story.since, story.finishes_outing)
     and every entry in @plan.entries {
-      is_sound(town, character, agenda, entry, story.since, period.end())
+      is_sound_entry(town, character, agenda, entry, story.since, period.end())
     }
 }
 
@@ -95,7 +96,8 @@ spec fn Traveler.is_in_step(self, character: Character, story: Story) -> Bool {
     and every urge in @habits.urges { urge.met <= @step.until }
 }
 
-spec fn is_sound(
+// Whether an entry keeps to the agenda, and any part of it from `since` on keeps the other rules.
+spec fn is_sound_entry(
   town: Town,
   character: Character,
   agenda: [Appointment],
@@ -195,10 +197,10 @@ proof fn step_is_sound(
     is_genuine(situation.town, each, character.commitments, bound_from)
   }
 
-  require is_sound(situation.town, character, agenda, last, since, period.end())
+  require is_sound_entry(situation.town, character, agenda, last, since, period.end())
   require last.start < last.end, last.end == situation.now, since <= situation.now < period.end()
   claim if records(entry, last, situation, step) {
-    is_sound(situation.town, character, agenda, entry, since, period.end())
+    is_sound_entry(situation.town, character, agenda, entry, since, period.end())
   }
 
   in_order(situation.town, character.pace, agenda, period.start())
@@ -222,7 +224,7 @@ proof fn agenda_is_enough(
     diary.is_part_of(whole, period.start(), period.end())
   require stays_on_for_outings(town, whole, since, story.finishes_outing)
   require every entry in whole.entries {
-    is_sound(town, character, agenda, entry, since, period.end())
+    is_sound_entry(town, character, agenda, entry, since, period.end())
   }
 
   claim plans_by_rules(
