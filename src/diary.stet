@@ -35,7 +35,7 @@ pub spec fn leads_to(earlier: Kind, later: Kind) -> Bool {
   }
 }
 
-internal fn Diary.new(place: PlaceId, activity: Activity, until: Int, start: Int = 0) -> Diary {
+internal fn Diary.new(place: PlaceId, activity: Activity, start: Int, until: Int) -> Diary {
   proved require 0 <= start < until
 
   Diary { entries: [Entry { start, end: until, kind: :stay(place, activity) }] }

@@ -1,6 +1,6 @@
 // At home until minute 60, then a trip of 10 minutes and an outing of 30.
 fn morning() -> Diary {
-  var diary = Diary.new(0, :at_home, 1)
+  var diary = Diary.new(0, :at_home, start: 0, until: 1)
   diary.add(:stay(0, :at_home), 60)
   diary.add(:trip(0, 1), 70)
   diary.add(:stay(1, :outing(0)), 100)
@@ -47,7 +47,7 @@ test "trimming on a boundary leaves no empty entry" {
 }
 
 test "a later diary's days are numbered from day 0" {
-  diary = Diary.new(0, :at_home, 4 * 1440, start: 2 * 1440)
+  diary = Diary.new(0, :at_home, start: 2 * 1440, until: 4 * 1440)
   expect diary.day(each(0, 1, 4)).is_empty()
   expect diary.day(2) == [Entry { start: 2880, end: 4320, kind: :stay(0, :at_home) }]
 }

@@ -2,7 +2,7 @@ type Arrival = Int where 10 < it < 1440
 
 // Someone who lives at place 0, and has two outings in a row at place 1, of 20 minutes each.
 fn visitor(arrival: Arrival) -> Diary {
-  var diary = Diary.new(0, :at_home, arrival - 10)
+  var diary = Diary.new(0, :at_home, start: 0, until: arrival - 10)
   diary.add(:trip(0, 1), arrival)
   diary.add(:stay(1, :outing(0)), arrival + 20)
   diary.add(:stay(1, :outing(1)), arrival + 40)

@@ -18,9 +18,9 @@ internal data Situation {
   here: PlaceId,
   now: Int,
   next: Appointment?,
-  patience: Patience = 0,
-  pace: Pace = 100,
-  is_after_outing: Bool = false,
+  patience: Patience,
+  pace: Pace,
+  is_after_outing: Bool,
 }
 
 // A stay, and the trip to it if it's at another place. The character first stays put for `delay`
@@ -43,7 +43,7 @@ internal fn first_step(
   pace: Pace,
   home: PlaceId,
   next: Appointment?,
-  now: Int = 0,
+  now: Int,
 ) -> Step {
   if next is some(first) and now + town.paced_minutes(pace, home, first.place) >= first.start {
     if first.start <= now { return attend(first) }

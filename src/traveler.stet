@@ -62,7 +62,7 @@ pub fn begin(town: Town, character: Character, period: Period, take rng: Rng) ->
 
   (home, agenda) = settle(town, character, period, from_the_first)
   step = first_step(town, character.pace, home, agenda.get(0), period.start())
-  plan = Diary.new(step.place, step.activity, step.until, period.start())
+  plan = Diary.new(step.place, step.activity, period.start(), step.until)
   var habits = Habits.new(character, period.start(), rng)
   spec story = Story {
     diary: plan,
@@ -245,6 +245,7 @@ fn Traveler.hurry(
     here: @step.place,
     now: @step.until,
     next,
+    patience: character.patience,
     pace: old_pace,
     is_after_outing: @step.activity is :outing(_),
   }
