@@ -59,6 +59,11 @@ pub type Town {
   claim @travel.size == @places.size
   claim every from, row in @travel { is_travel_row(row, from, @places.size) }
 
+spec fn are_ids_of(ids: Map<Text, PlaceId>, places: [Place]) -> Bool {
+  (every name, id in ids { id < places.size and places[id].name == name })
+    and every id, place in places { ids.get(place.name) == id }
+}
+
 spec fn is_grouped(groups: Map<Text, List<PlaceId>>, id: Int, purposes: [Text]) -> Bool {
   every purpose in purposes { groups.get(purpose) is some(group) and group.has(id) }
 }
@@ -99,8 +104,7 @@ pub fn Town.new(take places: List<Place>, minutes_between: fn(Place, Place) -> I
     travel.push(travel_from(from, places, to => minutes_between(origin, places[to])))
   }
 
-  timetables = places.map(place => Timetable.new(place.open))
-  Town { ids, ids_by_purpose: group_by_purpose(places), timetables, places, travel }
+  assemble(places, ids, travel)
 }
 
 // Makes a town in which every trip takes the quickest route along these roads.
@@ -128,6 +132,19 @@ pub fn Town.with_roads(take places: List<Place>, roads: [Road]) -> Town fails To
     travel.push(row)
   }
 
+  assemble(places, ids, travel)
+}
+
+// Makes a town from its checked names and travel times, and adds what it looks places up by.
+fn assemble(
+  take places: List<Place>,
+  take ids: Map<Text, PlaceId>,
+  take travel: List<List<u32>>,
+) -> Town {
+  proved require are_ids_of(ids, places) and travel.size == places.size
+  proved require every from, row in travel { is_travel_row(row, from, places.size) }
+  claim result.places == old places and result.travel == old travel
+
   timetables = places.map(place => Timetable.new(place.open))
   Town { ids, ids_by_purpose: group_by_purpose(places), timetables, places, travel }
 }
@@ -136,8 +153,7 @@ pub fn Town.with_roads(take places: List<Place>, roads: [Road]) -> Town fails To
 data Lanes { ends: List<(Int, Int)> = [], minutes: List<u32> = [] }
 
 fn lanes_of(places: [Place], ids: Map<Text, PlaceId>, roads: [Road]) -> Lanes {
-  proved require every name, id in ids { id < places.size and places[id].name == name }
-  proved require every id, place in places { ids.get(place.name) == id }
+  proved require are_ids_of(ids, places)
   claim if succeeds { are_lanes_of(result, places, roads) }
 
   var lanes = Lanes {}
@@ -168,13 +184,7 @@ fn quickest_from(from: PlaceId, places: [Place], network: Network, lanes: Lanes)
 
 fn ids_by_name(places: [Place]) -> Map<Text, PlaceId> {
   claim succeeds == has_distinct_names(places)
-  claim if succeeds {
-    every name, id in result { id < places.size and places[id].name == name }
-  }
-
-  claim if succeeds {
-    every id, place in places { result.get(place.name) == id }
-  }
+  claim if succeeds { are_ids_of(result, places) }
 
   var ids = Map<Text, PlaceId>()
   for id, place in places {
