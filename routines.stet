@@ -83,17 +83,7 @@ pub fn grow(town: Town, characters: [Character], days: DayCount, edit rng: rando
 
   claim terminates
 
-  period = hours.Period { first: 0, after: days }
-  var diaries = List<Diary>()
-  for person in characters {
-    (_, grown) = traveler.begin(town, person, period, random.new(rng.next())) catch problem {
-      fail CharacterError { character: person.name, problem }
-    }
-
-    diaries.push(grown)
-  }
-
-  Routines { occupancy: occupancy.tally(town.places.size, diaries), diaries }
+  run.begin_all(town, characters, days, edit rng, keeps_travelers: false).1
 }
 
 // A time on the 24-hour clock, as in `at(9, 30)`. Midnight is `at(0)`.

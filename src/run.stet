@@ -56,21 +56,37 @@ pub fn Run.start(
 
   claim terminates
 
+  (travelers, routines) = begin_all(town, characters, days, edit rng, keeps_travelers: true)
+  (Run { town, characters, days, travelers }, routines)
+}
+
+// Lives everyone's first days, for both `grow` and `Run.start`. Only a run has a use for the
+// travelers, and keeping them would cost `grow` time and memory.
+pub fn begin_all(
+  town: Town,
+  characters: [Character],
+  days: DayCount,
+  edit rng: Rng,
+  keeps_travelers: Bool,
+) -> (List<Traveler>, Routines) fails CharacterError {
   period = Period { first: 0, after: days }
   var travelers = List<Traveler>(), diaries = List<Diary>()
   for done, person in characters {
-    invariant travelers.size == done and diaries.size == done
+    invariant diaries.size == done and (travelers.size == done or not keeps_travelers)
 
     (traveler, diary) = begin(town, person, period, random.new(rng.next())) catch problem {
       fail CharacterError { character: person.name, problem }
     }
 
-    travelers.push(traveler)
+    if keeps_travelers { travelers.push(traveler) }
     diaries.push(diary)
   }
 
-  routines = Routines { occupancy: tally(town.places.size, diaries), diaries }
-  (Run { town, characters, days, travelers }, routines)
+  (travelers, with_occupancy(town, diaries))
+}
+
+fn with_occupancy(town: Town, take diaries: List<Diary>) -> Routines {
+  Routines { occupancy: tally(town.places.size, diaries), diaries }
 }
 
 // Lives this many more days, and returns the diaries and occupancy of just those.
@@ -162,7 +178,7 @@ pub fn Run.carry_on(
   @days = period.after
   @travelers = travelers
   rng = seeds
-  Routines { occupancy: tally(@town.places.size, diaries), diaries }
+  with_occupancy(@town, diaries)
 }
 
 // Carries on a copy of the traveler at this position, since a later one may yet be refused.
