@@ -41,10 +41,10 @@ internal spec fn follows_roll(
   known = story.outings()
   known.has(step.place) != calls_for_exploring(
     any place: PlaceId {
-      situation.will_do(need, place, step.soonest) and known.has(place)
+      situation.will_do(need, place, step.choice.soonest_start) and known.has(place)
     },
     any place: PlaceId {
-      situation.will_do(need, place, step.soonest) and not known.has(place)
+      situation.will_do(need, place, step.choice.soonest_start) and not known.has(place)
     },
     is_roll_to_explore(character.curiosity, count_distinct(known), roll),
   )
@@ -160,7 +160,7 @@ internal spec fn puts_off_choosing_rightly(
   situation: Situation,
   step: Step,
 ) -> Bool {
-  chosen_at = step.chosen_at else return true
+  chosen_at = step.choice.put_off_until else return true
   step.activity is :outing(_)
     and situation.here != situation.home
     and situation.now < chosen_at <= situation.now + min(step.delay, character.patience)
@@ -179,7 +179,7 @@ internal spec fn is_within_patience(needs: [Need], situation: Situation, step: S
   if situation.now + step.delay == choosing.now { return true }
   :outing(index) = step.activity else return false
   need = needs.get(index) else return false
-  choosing.is_worth_waiting(need, situation.stay_start(step), step.soonest)
+  choosing.is_worth_waiting(need, situation.stay_start(step), step.choice.soonest_start)
 }
 
 // Whether the stay that an outing's wait is measured from is one that the character could have left
@@ -192,11 +192,12 @@ internal spec fn knows_soonest_stay(
 ) -> Bool {
   if step.activity is not :outing(_) { return true }
   (any index, need in character.needs {
-    may_be_due(character, story, situation, index) and situation.has_stay_at(need, step.soonest)
+    may_be_due(character, story, situation, index)
+      and situation.has_stay_at(need, step.choice.soonest_start)
   })
     and every index, need in character.needs {
       if is_overdue(character, story, index, situation.now, situation.here != situation.home) {
-        situation.has_no_stay_before(need, step.soonest)
+        situation.has_no_stay_before(need, step.choice.soonest_start)
       }
     }
 }

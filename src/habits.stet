@@ -6,7 +6,7 @@ import ./character { Character, Need }
 import ./choices { is_within_patience, meets }
 import ./hours { minutes_per_day }
 import ./repertoire { Option, Repertoire, calls_for_exploring, next_roll }
-import ./situation { Situation, Step }
+import ./situation { Choice, Situation, Step }
 import ./town { PlaceId }
 import ./urge { Urge }
 
@@ -56,7 +56,9 @@ internal fn Habits.adapt(edit self, before: [Need], character: Character, now: I
 // it could leave for, or that's worth waiting for.
 internal fn Habits.choose_outing(edit self, needs: [Need], situation: Situation) -> Step? {
   claim if result is some(step) {
-    step.activity is :outing(_) and situation.allows(needs, step) and step.chosen_at is none
+    step.activity is :outing(_)
+      and situation.allows(needs, step)
+      and step.choice.put_off_until is none
   }
 
   claim if result is some(step) {
@@ -68,7 +70,8 @@ internal fn Habits.choose_outing(edit self, needs: [Need], situation: Situation)
 
   claim identical(@urges, old @urges)
   claim if result is some(step) {
-    is_within_patience(needs, situation, step) and @is_soonest(needs, situation, step.soonest)
+    is_within_patience(needs, situation, step)
+      and @is_soonest(needs, situation, step.choice.soonest_start)
   }
 
   claim if result is some(step) { @passes_over_nothing(needs, situation, step) }
@@ -78,14 +81,14 @@ internal fn Habits.choose_outing(edit self, needs: [Need], situation: Situation)
   }
 
   ready = @ready_needs(situation)
-  soonest = try soonest_stay(needs, ready, situation)
+  soonest_start = try soonest_stay(needs, ready, situation)
   for done, index in ready {
     invariant every earlier in ready[..done] {
-      every place: PlaceId { not situation.will_do(needs[earlier], place, soonest) }
+      every place: PlaceId { not situation.will_do(needs[earlier], place, soonest_start) }
     }
 
     need = needs[index]
-    options = options_for(need, situation, soonest)
+    options = options_for(need, situation, soonest_start)
     if options.is_empty() { continue }
 
     place = @repertoire.visit_one_of(options, edit @rng)
@@ -93,7 +96,7 @@ internal fn Habits.choose_outing(edit self, needs: [Need], situation: Situation)
       situation.departure_for(place, need.duration) else panic("every option can be visited")
     delay = leaving - situation.now
     until = situation.arrival_at(place) + delay + need.duration
-    return Step { place, activity: :outing(index), until, delay, soonest }
+    return Step { place, activity: :outing(index), until, delay, choice: Choice { soonest_start } }
   }
 
   none
@@ -136,50 +139,63 @@ fn soonest_stay(needs: [Need], ready: [Size], situation: Situation) -> Int? {
       and every place: PlaceId { is_no_sooner(situation, needs[index], place, result) }
   }
 
-  var soonest: Int? = none
+  var soonest_start: Int? = none
   for index in ready {
     need = needs[index]
     places = situation.town.serving(need.purpose)
-    spec bound = soonest
+    spec bound = soonest_start
     for tried, place in places {
-      invariant if bound is some(before) { soonest is some(best) and best <= before }
-      invariant every earlier in places[..tried] { is_no_sooner(situation, need, earlier, soonest) }
+      invariant if bound is some(before) { soonest_start is some(best) and best <= before }
+      invariant every earlier in places[..tried] {
+        is_no_sooner(situation, need, earlier, soonest_start)
+      }
 
       start = situation.arrival_at(place)
-      if soonest is some(best) and best <= start { continue }
-      if situation.can_visit(place, need.duration) { soonest = start }
+      if soonest_start is some(best) and best <= start { continue }
+      if situation.can_visit(place, need.duration) { soonest_start = start }
     }
   }
 
-  soonest
+  soonest_start
 }
 
-// Whether leaving for this place now wouldn't meet the need, or wouldn't improve on the `soonest`.
-spec fn is_no_sooner(situation: Situation, need: Need, place: PlaceId, soonest: Int?) -> Bool {
+// Whether leaving for this place now wouldn't meet the need, or wouldn't improve on the
+// `soonest_start`.
+spec fn is_no_sooner(
+  situation: Situation,
+  need: Need,
+  place: PlaceId,
+  soonest_start: Int?,
+) -> Bool {
   not situation.town.serves(place, need.purpose)
     or not situation.fits(situation.here, situation.now, place, need.duration)
-    or (soonest is some(start)
+    or (soonest_start is some(start)
       and start <= situation.now + situation.spec_paced_minutes(situation.here, place))
 }
 
-// `soonest` is when the soonest stay would begin that the character could leave for, for any need.
-fn options_for(need: Need, situation: Situation, soonest: Int) -> List<Option> {
+// Returns the places that will do for a need. The first place that it's time to leave for is only
+// the farthest, or the first to open, so those that are worth a wait have to be options too, or
+// they'd never be chosen.
+fn options_for(need: Need, situation: Situation, soonest_start: Int) -> List<Option> {
   claim every option in result {
-    situation.will_do(need, option.place, soonest)
+    situation.will_do(need, option.place, soonest_start)
       and option.minutes_away == situation.spec_paced_minutes(situation.here, option.place)
   }
 
   claim every place: PlaceId {
-    if situation.will_do(need, place, soonest) {
+    if situation.will_do(need, place, soonest_start) {
       any option in result { option.place == place }
     }
   }
 
-  // The first place that it's time to leave for is the farthest, or the first to open. The others
-  // have to be options too, for this need or another, or they'd never be chosen.
   (options, others) = options_at_once(need, situation)
-  shortest_trip = options.map(option => option.minutes_away).min() else (soonest - situation.now)
-  options + options_after_a_wait(others, need, situation, shortest_trip + situation.patience)
+
+  // A stay is worth a wait if it begins within the character's patience of one that it could leave
+  // for now. That's this need's own soonest stay, so that its places compete with each other. Only
+  // if it has none is it the `soonest_start` of any need, so that it competes with the other needs.
+  own_start = options.map(option => situation.now + option.minutes_away).min()
+  latest_start = (own_start else soonest_start) + situation.patience
+  options + options_after_a_wait(others, need, situation, latest_start)
 }
 
 // Returns the places for a need that the character could leave for now, and then the others.
@@ -221,12 +237,12 @@ fn options_at_once(need: Need, situation: Situation) -> (List<Option>, List<Plac
 }
 
 // Of these places, which the character can't leave for now, returns those where a stay could begin
-// within `limit` minutes.
+// by `latest_start`. Nobody stays put for over 24 hours, however far off that is.
 fn options_after_a_wait(
   places: [PlaceId],
   need: Need,
   situation: Situation,
-  limit: Int,
+  latest_start: Int,
 ) -> List<Option> {
   proved require every place in places {
     not situation.fits(situation.here, situation.now, place, need.duration)
@@ -234,22 +250,22 @@ fn options_after_a_wait(
 
   claim every option in result {
     places.has(option.place)
-      and situation.can_begin_by(option.place, need.duration, situation.now + limit)
+      and situation.can_begin_by(option.place, need.duration, latest_start)
       and option.minutes_away == situation.spec_paced_minutes(situation.here, option.place)
   }
 
   claim every place in places {
-    if situation.can_begin_by(place, need.duration, situation.now + limit) {
+    if situation.can_begin_by(place, need.duration, latest_start) {
       any option in result { option.place == place }
     }
   }
 
   var options = List<Option>()
   for place in places {
-    minutes_away = situation.arrival_at(place) - situation.now
-    wait = min(limit - minutes_away, minutes_per_day)
+    arrival = situation.arrival_at(place)
+    wait = min(latest_start - arrival, minutes_per_day)
     if wait > 0 and situation.departure_for(place, need.duration, wait) is not none {
-      options.push(Option { place, minutes_away })
+      options.push(Option { place, minutes_away: arrival - situation.now })
     }
   }
 
@@ -292,34 +308,34 @@ internal fn Habits.next_outing_time(self, needs: [Need], situation: Situation) -
   claim result == situation.now + 1440 or @wants_out(needs, situation, result)
   claim every minute in situation.now..result { not @wants_out(needs, situation, minute) }
 
-  var soonest = situation.now + minutes_per_day
+  var leaving = situation.now + minutes_per_day
   for index, need in needs {
-    invariant soonest <= situation.now + 1440
-    invariant soonest == situation.now + 1440 or @wants_out(needs, situation, soonest)
+    invariant leaving <= situation.now + 1440
+    invariant leaving == situation.now + 1440 or @wants_out(needs, situation, leaving)
 
-    // None of the needs so far has an outing that's sooner.
-    invariant every minute in situation.now..soonest {
+    // None of the needs so far has an outing to leave for sooner.
+    invariant every minute in situation.now..leaving {
       not @wants_out(needs[..index], situation, minute)
     }
 
     ready = max(situation.now, @urges[index].ready_at(situation.is_out()))
     then = Situation { ..situation, now: ready }
     places = situation.town.serving(need.purpose)
-    spec bound = soonest
+    spec bound = leaving
     for done, place in places {
-      invariant soonest <= bound
+      invariant leaving <= bound
       invariant every earlier in places[..done] {
-        every minute in ready..soonest {
+        every minute in ready..leaving {
           not situation.fits(situation.here, minute, earlier, need.duration)
         }
       }
 
-      if soonest <= ready { break }
-      if then.first_chance(place, need.duration) is some(chance) { soonest = min(soonest, chance) }
+      if leaving <= ready { break }
+      if then.first_chance(place, need.duration) is some(chance) { leaving = min(leaving, chance) }
     }
   }
 
-  soonest
+  leaving
 }
 
 // The needs that a step meets start to build up again when it ends.
@@ -385,10 +401,10 @@ internal spec fn Habits.explains(self, needs: [Need], situation: Situation, step
   need = needs.get(index) else return false
   @repertoire.knows(step.place) != calls_for_exploring(
     any place: PlaceId {
-      situation.will_do(need, place, step.soonest) and @repertoire.knows(place)
+      situation.will_do(need, place, step.choice.soonest_start) and @repertoire.knows(place)
     },
     any place: PlaceId {
-      situation.will_do(need, place, step.soonest) and not @repertoire.knows(place)
+      situation.will_do(need, place, step.choice.soonest_start) and not @repertoire.knows(place)
     },
     @repertoire.explores_on(next_roll(@rng)),
   )
@@ -411,7 +427,9 @@ spec fn Habits.passes_over_nothing(self, needs: [Need], situation: Situation, st
   chosen < @urges.size and every index, need in needs {
     if @is_ready_for(index, situation)
         and @urges[index].pressure(situation.now) > @urges[chosen].pressure(situation.now) {
-      every place: PlaceId { not situation.will_do(need, place, step.soonest) }
+      every place: PlaceId {
+        not situation.will_do(need, place, step.choice.soonest_start)
+      }
     }
   }
 }

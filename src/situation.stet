@@ -30,11 +30,15 @@ internal data Step {
   activity: Activity,
   until: Int,
   delay: Int = 0,
-  // Only the claims need these two. If the character had no outing to choose when the delay began,
-  // this is when it did choose.
-  chosen_at: Int? = none,
-  // For an outing, when the soonest stay would have begun that it could leave for as it chose.
-  soonest: Int = 0,
+  choice: Choice = Choice {},
+}
+
+// How an outing came to be chosen, which only claims need to know.
+internal data Choice {
+  // When the character chose, if it first had to stay put until some outing fitted.
+  put_off_until: Int? = none,
+  // When the soonest stay would have begun, of those that it could leave for as it chose.
+  soonest_start: Int = 0,
 }
 
 // A diary begins at home, unless the first appointment can't be reached from there.
@@ -227,22 +231,27 @@ internal spec fn Situation.can_leave_soon_for(self, need: Need) -> Bool {
 
 // Whether this place is one of those to choose from for the need. It isn't left out for being so
 // near that it's too early to leave.
-internal spec fn Situation.will_do(self, need: Need, place: PlaceId, soonest: Int) -> Bool {
+internal spec fn Situation.will_do(self, need: Need, place: PlaceId, soonest_start: Int) -> Bool {
   @town.serves(place, need.purpose) and any leaving in @now..=@now + 1440 {
     @can_leave_at(leaving, place, need.duration)
       and (leaving == @now
-        or @is_worth_waiting(need, leaving + @spec_paced_minutes(@here, place), soonest))
+        or @is_worth_waiting(need, leaving + @spec_paced_minutes(@here, place), soonest_start))
   }
 }
 
 // Whether the character may wait, to begin its stay for the need at that minute. That can't be more
 // than its patience after the soonest of the stays that it could leave for now. If there's none for
-// this need, it goes by the `soonest` for any need.
-internal spec fn Situation.is_worth_waiting(self, need: Need, arrival: Int, soonest: Int) -> Bool {
+// this need, it goes by the `soonest_start` for any need.
+internal spec fn Situation.is_worth_waiting(
+  self,
+  need: Need,
+  arrival: Int,
+  soonest_start: Int,
+) -> Bool {
   if @has_place_for(need, @here, @now) {
     @has_no_stay_before(need, arrival - @patience)
   } else {
-    arrival <= soonest + @patience
+    arrival <= soonest_start + @patience
   }
 }
 
@@ -290,7 +299,7 @@ internal spec fn Situation.is_on_time(self) -> Bool {
 }
 
 internal spec fn Situation.on_choosing(self, step: Step) -> Situation {
-  Situation { ..self, now: step.chosen_at else @now }
+  Situation { ..self, now: step.choice.put_off_until else @now }
 }
 
 internal spec fn Situation.stay_start(self, step: Step) -> Int {

@@ -22,7 +22,7 @@ import ./rules {
   is_labeled_truly, misses_no_commitment, needs_old_time, part_since, plans_by_rules,
   stays_on_for_outings, suits_need, takes_travel_time, unending, was_outing, is_numbered_truly,
 }
-import ./situation { Situation, Step, first_step }
+import ./situation { Choice, Situation, Step, first_step }
 import ./town { Pace, PlaceId, Town }
 import ./urge { Urge }
 
@@ -403,7 +403,11 @@ fn next_step(
 
     // The place stays open through both waits.
     prove situation.may_stay_until(later.now + outing.delay)
-    return Step { ..outing, delay: later.now - situation.now + outing.delay, chosen_at: later.now }
+    return Step {
+      ..outing,
+      delay: later.now - situation.now + outing.delay,
+      choice: Choice { ..outing.choice, put_off_until: later.now },
+    }
   }
 
   pause = situation.pause()
