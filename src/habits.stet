@@ -77,7 +77,7 @@ internal fn Habits.choose_outing(edit self, needs: [Need], situation: Situation)
   claim if result is some(step) { @passes_over_nothing(needs, situation, step) }
   claim (result is not none) == @wants_out(needs, situation, situation.now)
   claim if result is some(step) and step.activity is :outing(index) {
-    index < @urges.size and @urges[index].is_ready(situation.now, situation.here != situation.home)
+    @is_ready_for(index, situation)
   }
 
   ready = @ready_needs(situation)
@@ -104,11 +104,7 @@ internal fn Habits.choose_outing(edit self, needs: [Need], situation: Situation)
 
 // The most pressing comes first, and a tie goes to the one that was listed first.
 fn Habits.ready_needs(self, situation: Situation) -> List<Size> {
-  claim every index: Size {
-    result.has(index)
-      == (index < @urges.size
-        and @urges[index].is_ready(situation.now, situation.here != situation.home))
-  }
+  claim every index: Size { result.has(index) == @is_ready_for(index, situation) }
 
   claim every j, later in result {
     every i in 0..j {
@@ -276,9 +272,7 @@ fn options_after_a_wait(
 // on.
 internal fn Habits.can_leave_soon(self, needs: [Need], situation: Situation) -> Bool {
   claim result == any index, need in needs {
-    index < @urges.size
-      and @urges[index].is_ready(situation.now, situation.here != situation.home)
-      and situation.can_leave_soon_for(need)
+    @is_ready_for(index, situation) and situation.can_leave_soon_for(need)
   }
 
   for index, need in needs {
@@ -434,7 +428,8 @@ spec fn Habits.passes_over_nothing(self, needs: [Need], situation: Situation, st
   }
 }
 
-spec fn Habits.is_ready_for(self, index: Int, situation: Situation) -> Bool {
+// Whether the character would now act on the need that has this position in its list.
+internal spec fn Habits.is_ready_for(self, index: Int, situation: Situation) -> Bool {
   0 <= index < @urges.size
     and @urges[index].is_ready(situation.now, situation.here != situation.home)
 }
@@ -442,8 +437,7 @@ spec fn Habits.is_ready_for(self, index: Int, situation: Situation) -> Bool {
 // Whether someone who stays put until this minute is then ready for an outing that fits.
 internal spec fn Habits.wants_out(self, needs: [Need], situation: Situation, minute: Int) -> Bool {
   any index, need in needs {
-    index < @urges.size
-      and @urges[index].is_ready(minute, situation.here != situation.home)
+    @is_ready_for(index, Situation { ..situation, now: minute })
       and situation.has_place_for(need, situation.here, minute)
   }
 }
