@@ -225,7 +225,12 @@ internal spec fn goes_out_no_sooner(
   may_be_due(character, story, situation, index)
 }
 
-spec fn may_be_due(character: Character, story: Story, situation: Situation, index: Int) -> Bool {
+internal spec fn may_be_due(
+  character: Character,
+  story: Story,
+  situation: Situation,
+  index: Int,
+) -> Bool {
   need = character.needs.get(index) else return false
   urge = story.urges.get(index) else return false
   is_out = situation.here != situation.home

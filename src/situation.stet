@@ -163,24 +163,29 @@ internal fn Situation.duty(self) -> Step? {
 
 // Returns the shortest stay that comes of leaving for this appointment now, however early that is.
 internal fn Situation.straight_to(self, next: Appointment) -> Step {
-  arrival = @arrival_at(next.place)
-  if arrival == next.start { return attend(next) }
-  if next.place != @home {
-    return Step { place: next.place, activity: :waiting, until: arrival + 1 }
-  }
-
-  Step { place: @home, activity: :at_home, until: min(arrival + shortest_rest, next.start) }
+  if @arrival_at(next.place) == next.start { attend(next) } else { @short_rest(next.place) }
 }
 
 // Returns the shortest stay that passes the time. That's at home if it's worth the trip, and
 // otherwise at the place of the next appointment.
 internal fn Situation.pause(self) -> Step {
-  until = @arrival_at(@home) + if @is_out() { shortest_rest } else { 1 }
-  if @next is some(next) and next.place != @home and until > @leave_by(@home) {
-    return Step { place: next.place, activity: :waiting, until: @arrival_at(next.place) + 1 }
+  if @next is some(next) and @rested_at() > @leave_by(@home) { return @short_rest(next.place) }
+  @short_rest(@home)
+}
+
+// Returns the least that a character stays at a place where it has come to pass the time. That's a
+// minute of waiting, or a rest at home, which an appointment there may cut short.
+fn Situation.short_rest(self, place: PlaceId) -> Step {
+  if place != @home {
+    return Step { place, activity: :waiting, until: @arrival_at(place) + 1 }
   }
 
-  Step { place: @home, activity: :at_home, until: min(until, @leave_by(@home)) }
+  Step { place, activity: :at_home, until: min(@rested_at(), @leave_by(@home)) }
+}
+
+// When a whole rest at home would end. It's only a minute for someone who is there already.
+fn Situation.rested_at(self) -> Int {
+  @arrival_at(@home) + if @is_out() { shortest_rest } else { 1 }
 }
 
 internal spec fn Situation.spec_paced_minutes(self, from: PlaceId, to: PlaceId) -> Int {

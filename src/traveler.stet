@@ -9,8 +9,8 @@ import ./agenda {
 import ./change { ChangeError, are_carried_over, renumbered }
 import ./character { Character, Need, Problem, from_the_first }
 import ./choices {
-  Story, follows_roll, goes_out_no_sooner, goes_out_when_due, is_reconsidered_by,
-  is_within_patience, knows_soonest_stay, meets, must_go_out, puts_off_choosing_rightly,
+  Story, follows_roll, goes_out_no_sooner, goes_out_when_due, is_reconsidered_by, is_overdue,
+  is_within_patience, may_be_due, knows_soonest_stay, meets, must_go_out, puts_off_choosing_rightly,
   waits_only_if_it_must, waits_when_it_can,
 }
 import ./diary { Diary, Entry, Kind, has_no_outing_after, is_in_order, leads_to, outing_in }
@@ -397,8 +397,9 @@ fn next_step(
     later = Situation { ..situation, now: habits.next_outing_time(needs, situation) }
     proof overdue_is_ready(habits, character, so_far, situation, situation)
 
-    // This rules out the panic.
-    prove habits.wants_out(needs, later, later.now)
+    // This rules out the panic, and keeps the first wait within its patience and the place's hours.
+    proof an_outing_fits_soon(habits, needs, situation, later.now)
+    proof readiness_fits_the_story(habits, character, so_far, later)
     outing = habits.choose_outing(needs, later) else panic("an outing fits by then")
 
     // The place stays open through both waits.
@@ -412,6 +413,7 @@ fn next_step(
 
   pause = situation.pause()
   paused = Situation { ..situation, here: pause.place, now: pause.until }
+  proof overdue_is_ready(habits, character, so_far, situation, paused)
 
   // The caller's travel times may make the way home quicker from there than from here.
   if pause.activity is :waiting and paused.pause().activity is :at_home { return pause }

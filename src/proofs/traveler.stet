@@ -358,6 +358,23 @@ spec fn are_up_to_date(urges: [Urge], character: Character, story: Story) -> Boo
     and every index, urge in urges { is_up_to_date(urge, character, story, index) }
 }
 
+// A character is ready to act on any need that's overdue, and only on one that may be due.
+proof fn readiness_fits_the_story(
+  habits: Habits,
+  character: Character,
+  story: Story,
+  situation: Situation,
+) {
+  require are_up_to_date(habits.urges, character, story)
+  claim every index in 0..character.needs.size {
+    if habits.is_ready_for(index, situation) {
+      may_be_due(character, story, situation, index)
+    } else {
+      not is_overdue(character, story, index, situation.now, situation.here != situation.home)
+    }
+  }
+}
+
 proof fn overdue_is_ready(
   habits: Habits,
   character: Character,
@@ -372,4 +389,17 @@ proof fn overdue_is_ready(
       habits.wants_out(character.needs, moved, minute)
     }
   }
+}
+
+// Someone who could leave within its patience can stay put until the first minute that it wants to.
+proof fn an_outing_fits_soon(habits: Habits, needs: [Need], situation: Situation, leaving: Int) {
+  require any index, need in needs {
+    habits.is_ready_for(index, situation) and situation.can_leave_soon_for(need)
+  }
+
+  require situation.now <= leaving
+  require leaving == situation.now + 1440 or habits.wants_out(needs, situation, leaving)
+  require every minute in situation.now..leaving { not habits.wants_out(needs, situation, minute) }
+  claim leaving <= situation.now + situation.patience and situation.may_stay_until(leaving)
+  claim habits.wants_out(needs, Situation { ..situation, now: leaving }, leaving)
 }
