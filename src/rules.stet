@@ -3,7 +3,7 @@
 
 import ./character { Character, Commitment, Need, from_the_first }
 import ./diary { Diary, Entry }
-import ./town { Pace, PlaceId, Town }
+import ./town { Pace, PlaceId, Town, TripTimes }
 
 // As a diary's `end`, this cuts nothing short.
 pub const unending = Int.max_value()
@@ -70,12 +70,11 @@ pub spec fn needs_old_time(
   character: Character,
   entry: Entry,
   bound_from: Int,
-  old_town: Town,
-  old_pace: Pace,
+  old_times: TripTimes,
 ) -> Bool {
   :trip(from, to) = entry.kind else return false
-  to < old_town.places.size
-    and entry.end == entry.start + old_town.spec_paced_minutes(old_pace, from, to)
+  to < old_times.town.places.size
+    and entry.end == entry.start + old_times.town.spec_paced_minutes(old_times.pace, from, to)
     and any commitment in character.commitments {
       town.is_named(to, commitment.place)
         and any minute in entry.end

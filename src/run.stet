@@ -10,7 +10,7 @@ import ./diary { Diary }
 import ./hours { Period }
 import ./occupancy { Occupancy, adds_up, is_peak, tally }
 import ./rules { follows_rules, has_all_it_needs, is_impossible, is_numbered_truly }
-import ./town { Town }
+import ./town { Town, TripTimes }
 import ./traveler { DayCount, Traveler, begin }
 
 // There's a diary for each character and a total for each place, in the order that they were given.
@@ -199,7 +199,8 @@ fn Run.resume(
 
   var traveler = copy @travelers[origin]
   if is_change { traveler.adapt(@characters[origin], person, period.start()) }
-  diary = traveler.carry_on(town, person, period, @town, @characters[origin].pace)
+  old_times = TripTimes { town: @town, pace: @characters[origin].pace }
+  diary = traveler.carry_on(town, person, period, old_times)
   (traveler, diary)
 }
 
@@ -279,8 +280,7 @@ spec fn Run.has_resumed(
       person,
       diary,
       period,
-      @town,
-      @characters[origin].pace,
+      TripTimes { town: @town, pace: @characters[origin].pace },
       before.ends_with_outing(),
     )
     and if is_change {

@@ -22,6 +22,9 @@ pub type PlaceId = Size
 // How long someone's trips take, as a percentage of the town's times. So a higher pace is slower.
 pub type Pace = Int where 10 <= it <= 1000
 
+// All that says how long someone's trips take.
+pub data TripTimes { town: read Town, pace: Pace }
+
 pub type TownError =
   | duplicate_place(Text)
   | bad_travel_time(from: Text, to: Text, minutes: Int)

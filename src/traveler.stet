@@ -23,7 +23,7 @@ import ./rules {
   stays_on_for_outings, suits_need, takes_travel_time, unending, was_outing, is_numbered_truly,
 }
 import ./situation { Choice, Situation, Step, first_step }
-import ./town { Pace, PlaceId, Town }
+import ./town { Pace, PlaceId, Town, TripTimes }
 import ./urge { Urge }
 
 pub type DayCount = Day where it >= 1
@@ -110,15 +110,13 @@ internal fn Traveler.adapt(edit self, before: Character, after: Character, midni
   }
 }
 
-// Returns the diary for the period that comes straight after its last, which had the old town and
-// pace.
+// Returns the diary for the period that comes straight after its last, which had the `old_times`.
 internal fn Traveler.carry_on(
   edit self,
   town: Town,
   character: Character,
   period: Period,
-  old_town: Town,
-  old_pace: Pace,
+  old_times: TripTimes,
 ) -> Diary {
   proved require @is_ready(character, period.start())
   claim if succeeds {
@@ -128,8 +126,7 @@ internal fn Traveler.carry_on(
         character,
         result,
         period,
-        old_town,
-        old_pace,
+        old_times,
         old @step.activity is :outing(_),
       )
   }
@@ -144,31 +141,31 @@ internal fn Traveler.carry_on(
   }
 
   (home, agenda) = settle(town, character, period, @bound_from)
+  times = TripTimes { town, pace: character.pace }
   @set_about = proof_only(@plan)
   spec urges = @habits.urges
   spec finishes_outing = @step.activity is :outing(_)
   spec var since = @step.until
   if agenda.get(0) is some(next)
-      and not @can_reach(town, character.pace, next)
-      and next.place < old_town.places.size
-      and @can_reach(old_town, old_pace, next) {
-    spec since += old_town.spec_paced_minutes(old_pace, @step.place, next.place)
+      and not @can_reach(times, next)
+      and next.place < old_times.town.places.size
+      and @can_reach(old_times, next) {
+    spec since += old_times.town.spec_paced_minutes(old_times.pace, @step.place, next.place)
     prove needs_old_time(
       town,
       character,
       Entry { start: @step.until, end: since, kind: :trip(@step.place, next.place) },
       @bound_from,
-      old_town,
-      old_pace,
+      old_times,
     ) by {
       prove character.commitments[next.commitment].binds(next.start, @bound_from)
     }
 
-    @hurry(old_town, old_pace, character, home, next)
+    @hurry(old_times, character, home, next)
   }
 
   kept = if agenda.get(0) is some(first) and @is_keeping(first) { 1 } else { 0 }
-  if agenda.get(kept) is some(next) and not @can_reach(town, character.pace, next) {
+  if agenda.get(kept) is some(next) and not @can_reach(times, next) {
     fail ChangeError.too_late(character.name, next.commitment, next.start)
   }
 
@@ -211,22 +208,23 @@ fn Traveler.is_keeping(self, appointment: Appointment) -> Bool {
 }
 
 // Whether it would be on time if it left as soon as its plan was over.
-fn Traveler.can_reach(self, town: Town, pace: Pace, appointment: Appointment) -> Bool {
-  @step.until + town.paced_minutes(pace, @step.place, appointment.place) <= appointment.start
+fn Traveler.can_reach(self, times: TripTimes, appointment: Appointment) -> Bool {
+  @step.until + times.town.paced_minutes(times.pace, @step.place, appointment.place)
+    <= appointment.start
 }
 
 // Adds a trip to the next appointment that takes the old time, and the stay that it leads to. As
 // they're in the plan, a later change leaves them alone.
 fn Traveler.hurry(
   edit self,
-  old_town: Town,
-  old_pace: Pace,
+  old_times: TripTimes,
   character: Character,
   home: PlaceId,
   next: Appointment,
 ) {
   proved require @ends_with_step() and @habits.urges.size == character.needs.size
-  proved require @step.until + old_town.spec_paced_minutes(old_pace, @step.place, next.place)
+  proved require @step.until
+      + old_times.town.spec_paced_minutes(old_times.pace, @step.place, next.place)
     <= next.start
     < next.end
   proved require @step.place != next.place
@@ -234,19 +232,19 @@ fn Traveler.hurry(
     old self,
     home,
     next,
-    old_town.spec_paced_minutes(old_pace, old @step.place, next.place),
+    old_times.town.spec_paced_minutes(old_times.pace, old @step.place, next.place),
   )
   claim @ends_with_step() and @plan.extends(old @plan)
   claim @habits.has_recorded(old @habits, character, @step)
 
   situation = Situation {
-    town: old_town,
+    town: old_times.town,
     home,
     here: @step.place,
     now: @step.until,
     next,
     patience: character.patience,
-    pace: old_pace,
+    pace: old_times.pace,
     is_after_outing: @step.activity is :outing(_),
   }
 
@@ -486,8 +484,7 @@ internal spec fn Traveler.has_carried_on(
   character: Character,
   diary: Diary,
   period: Period,
-  old_town: Town,
-  old_pace: Pace,
+  old_times: TripTimes,
   finishes_outing: Bool,
 ) -> Bool {
   plan = @set_about
@@ -506,7 +503,7 @@ internal spec fn Traveler.has_carried_on(
     )
       or (@lived.entries.get(plan.entries.size) is some(trip)
         and trip.start == plan.end()
-        and needs_old_time(town, character, trip, @bound_from, old_town, old_pace)
+        and needs_old_time(town, character, trip, @bound_from, old_times)
         and plans_by_rules(
           town,
           character,
