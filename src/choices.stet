@@ -3,28 +3,27 @@
 import ./character { Character, Need }
 import ./diary { Diary, Entry, Kind }
 import ./repertoire { calls_for_exploring, count_distinct, is_roll_to_explore }
+import ./rules { Outset }
 import ./situation { Situation, Step }
 import ./town { PlaceId }
 import ./urge { Urge }
 
-// A character's life so far. Up to the minute `since`, the diary may have been planned for other
-// needs, and the `urges` are how this character's stood then.
+// A character's life so far. Before the outset, the diary may have been planned for other needs.
 internal spec data Story {
   diary: Diary,
-  since: Int,
+  outset: Outset,
+  // How this character's needs stood at the outset.
   urges: List<Urge>,
-  // The place of each outing up to then.
+  // The place of each outing before then.
   earlier_outings: List<PlaceId>,
-  // Whether a stay that's `:finishing` was an outing.
-  finishes_outing: Bool,
 }
 
 internal spec fn Story.outings(self) -> [PlaceId] {
-  @earlier_outings + @diary.outings_after(@since)
+  @earlier_outings + @diary.outings_after(@outset.minute)
 }
 
 internal spec fn Story.is_met_by(self, entry: Entry, character: Character, need: Int) -> Bool {
-  entry.end > @since and meets(character, entry.kind, need)
+  entry.end > @outset.minute and meets(character, entry.kind, need)
 }
 
 // Whether an outing is to a new place just when the roll says so, given the character's curiosity

@@ -8,6 +8,22 @@ import ./town { Pace, PlaceId, Town, TripTimes }
 // As a diary's `end`, this cuts nothing short.
 pub const unending = Int.max_value()
 
+// Where a call begins to plan for a character. What comes earlier may have been planned for another
+// town and cast.
+pub spec data Outset {
+  minute: Int,
+  // Whether the last stay that had been planned was an outing. One that's `:finishing` doesn't say.
+  is_after_outing: Bool,
+}
+
+// Nothing comes before a character's first diary.
+pub spec fn first_outset(minute: Int) -> Outset { Outset { minute, is_after_outing: false } }
+
+// Whether an entry is an outing, or was one before a change.
+pub spec fn Outset.is_outing(self, entry: Entry) -> Bool {
+  entry.kind is :stay(_, :outing(_)) or (@is_after_outing and entry.kind is :stay(_, :finishing))
+}
+
 pub spec fn follows_rules(
   town: Town,
   character: Character,
@@ -17,7 +33,7 @@ pub spec fn follows_rules(
 ) -> Bool {
   begins_with_stay(diary, start)
     and diary.end() == end
-    and stays_on_for_outings(town, diary, start, false)
+    and stays_on_for_outings(town, diary, first_outset(start))
     and every entry in diary.entries {
       takes_travel_time(town, character.pace, entry, end)
         and suits_need(town, character.needs, entry, end)
@@ -27,20 +43,19 @@ pub spec fn follows_rules(
     }
 }
 
-// Whether all that a character planned from `since` on keeps those rules, uncut. An entry that
+// Whether all that a character planned from the outset on keeps those rules, uncut. An entry that
 // begins after `end` was planned before it, so it heeds the commitment that was next then.
 pub spec fn plans_by_rules(
   town: Town,
   character: Character,
   plan: Diary,
-  since: Int,
+  outset: Outset,
   end: Int,
   bound_from: Int,
-  finishes_outing: Bool,
 ) -> Bool {
-  stays_on_for_outings(town, plan, since, finishes_outing) and every entry in plan.entries {
-    if entry.end > since {
-      part = part_since(entry, since)
+  stays_on_for_outings(town, plan, outset) and every entry in plan.entries {
+    if entry.end > outset.minute {
+      part = part_since(entry, outset.minute)
       takes_travel_time(town, character.pace, part, unending)
         and suits_need(town, character.needs, part, unending)
         and is_labeled_truly(town, character, part)
@@ -145,28 +160,18 @@ pub spec fn is_numbered_truly(character: Character, entry: Entry) -> Bool {
   }
 }
 
-// From `since` on, nobody stays on except to go straight to an outing, or after an outing in a
+// From the outset on, nobody stays on except to go straight to an outing, or after an outing in a
 // place that has closed.
-pub spec fn stays_on_for_outings(
-  town: Town,
-  diary: Diary,
-  since: Int,
-  finishes_outing: Bool,
-) -> Bool {
+pub spec fn stays_on_for_outings(town: Town, diary: Diary, outset: Outset) -> Bool {
   every i, entry in diary.entries {
-    if entry.end > since and entry.kind is :stay(place, :staying_on) {
+    if entry.end > outset.minute and entry.kind is :stay(place, :staying_on) {
       is_outing_next(diary, i)
         and i > 0
-        and if was_outing(diary.entries[i - 1], finishes_outing) {
+        and if outset.is_outing(diary.entries[i - 1]) {
           every minute in entry.start..entry.end { town.is_open_at(place, minute) }
         }
     }
   }
-}
-
-// A stay that's `:finishing` doesn't say what it was, so `finishes_outing` does.
-pub spec fn was_outing(entry: Entry, finishes_outing: Bool) -> Bool {
-  entry.kind is :stay(_, :outing(_)) or (finishes_outing and entry.kind is :stay(_, :finishing))
 }
 
 // Whether the first stay after this entry is an outing, unless the diary ends first.

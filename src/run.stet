@@ -192,6 +192,7 @@ fn Run.resume(
 ) -> (Traveler, Diary) {
   proved require origin < @travelers.size and period.first == @days
   proved require is_change or person == @characters[origin]
+  claim if fails ChangeError(e) { e is :too_late(_, _, _) }
   claim if succeeds { result.0.is_ready(person, period.end()) }
   claim if succeeds {
     @has_resumed(origin, result.0, town, person, result.1, period, is_change)
@@ -275,14 +276,10 @@ spec fn Run.has_resumed(
 ) -> Bool {
   before = @travelers.get(origin) else return false
   has_all_it_needs(town, person)
-    and after.has_carried_on(
-      town,
-      person,
-      diary,
-      period,
-      TripTimes { town: @town, pace: @characters[origin].pace },
-      before.ends_with_outing(),
-    )
+    and after.has_carried_on(town, person, diary, period, TripTimes {
+      town: @town,
+      pace: @characters[origin].pace,
+    })
     and if is_change {
       after.is_adapted_from(before, period.start())
         and after.keeps_plan_of(before, @characters[origin], person)

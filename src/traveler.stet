@@ -9,18 +9,19 @@ import ./agenda {
 import ./change { ChangeError, are_carried_over, renumbered }
 import ./character { Character, Need, Problem, from_the_first }
 import ./choices {
-  Story, follows_roll, goes_out_no_sooner, goes_out_when_due, is_reconsidered_by, is_overdue,
-  is_within_patience, may_be_due, knows_soonest_stay, meets, must_go_out, puts_off_choosing_rightly,
+  Story, follows_roll, goes_out_no_sooner, goes_out_when_due, is_overdue, is_reconsidered_by,
+  is_within_patience, knows_soonest_stay, may_be_due, must_go_out, puts_off_choosing_rightly,
   waits_only_if_it_must, waits_when_it_can,
 }
-import ./diary { Diary, Entry, Kind, has_no_outing_after, is_in_order, leads_to, outing_in }
+import ./diary { Diary, Entry, has_no_outing_after, is_in_order, leads_to, outing_in }
 import ./habits { Habits }
 import ./hours { Day, Period }
 import ./repertoire { next_roll }
 import ./rules {
-  begins_with_stay, follows_rules, has_all_it_needs, heeds, heeds_next_commitment, is_impossible,
-  is_labeled_truly, misses_no_commitment, needs_old_time, part_since, plans_by_rules,
-  stays_on_for_outings, suits_need, takes_travel_time, unending, was_outing, is_numbered_truly,
+  Outset, begins_with_stay, first_outset, follows_rules, has_all_it_needs, heeds,
+  heeds_next_commitment, is_impossible, is_labeled_truly, is_numbered_truly, misses_no_commitment,
+  needs_old_time, part_since, plans_by_rules, stays_on_for_outings, suits_need, takes_travel_time,
+  unending,
 }
 import ./situation { Choice, Situation, Step, first_step }
 import ./town { Pace, PlaceId, Town, TripTimes }
@@ -40,8 +41,8 @@ pub type Traveler {
   bound_from: Int = from_the_first,
   // The whole entries that its latest diary and its plan were both taken from.
   lived: ProofOnly<Diary>,
-  // The plan that those began with, after any change had renumbered it.
-  set_about: ProofOnly<Diary>,
+  // Its story when those began. The diary there is its plan, after any change had renumbered it.
+  opening: ProofOnly<Story>,
   // The place of each outing that it has had or planned.
   outings: ProofOnly<List<PlaceId>> = proof_only([]),
 }
@@ -66,9 +67,8 @@ pub fn begin(town: Town, character: Character, period: Period, take rng: Rng) ->
   var habits = Habits.new(character, period.start(), rng)
   spec story = Story {
     diary: plan,
-    since: period.start(),
+    outset: first_outset(period.start()),
     earlier_outings: [],
-    finishes_outing: false,
     urges: habits.urges,
   }
 
@@ -76,7 +76,7 @@ pub fn begin(town: Town, character: Character, period: Period, take rng: Rng) ->
 
   var traveler = Traveler {
     lived: proof_only(plan),
-    set_about: proof_only(plan),
+    opening: proof_only(story),
     plan,
     step,
     habits,
@@ -119,42 +119,38 @@ internal fn Traveler.carry_on(
   old_times: TripTimes,
 ) -> Diary {
   proved require @is_ready(character, period.start())
-  claim if succeeds {
-    identical(@set_about, old @plan)
-      and @has_carried_on(
-        town,
-        character,
-        result,
-        period,
-        old_times,
-        old @step.activity is :outing(_),
-      )
-  }
+  claim if succeeds { @has_carried_on(town, character, result, period, old_times) }
 
   claim if succeeds {
-    @is_ready(character, period.end()) and @bound_from == old @bound_from
+    @is_ready(character, period.end()) and @is_unchanged_from(old self)
   }
 
   claim if succeeds { has_all_it_needs(town, character) }
+  claim if fails ChangeError(e) { e is :too_late(_, _, _) }
   claim if fails Problem(_) {
     is_impossible(town, character, period.start(), old @bound_from)
   }
 
   (home, agenda) = settle(town, character, period, @bound_from)
   times = TripTimes { town, pace: character.pace }
-  @set_about = proof_only(@plan)
-  spec urges = @habits.urges
-  spec finishes_outing = @step.activity is :outing(_)
-  spec var since = @step.until
+  spec var story = Story {
+    diary: @plan,
+    outset: Outset { minute: @step.until, is_after_outing: @is_after_outing() },
+    urges: @habits.urges,
+    earlier_outings: @outings,
+  }
+
   if agenda.get(0) is some(next)
       and not @can_reach(times, next)
       and next.place < old_times.town.places.size
       and @can_reach(old_times, next) {
-    spec since += old_times.town.spec_paced_minutes(old_times.pace, @step.place, next.place)
+    spec story.outset.minute += old_times.town.spec_paced_minutes(
+      old_times.pace, @step.place, next.place,
+    )
     prove needs_old_time(
       town,
       character,
-      Entry { start: @step.until, end: since, kind: :trip(@step.place, next.place) },
+      Entry { start: @step.until, end: story.outset.minute, kind: :trip(@step.place, next.place) },
       @bound_from,
       old_times,
     ) by {
@@ -169,10 +165,10 @@ internal fn Traveler.carry_on(
     fail ChangeError.too_late(character.name, next.commitment, next.start)
   }
 
-  spec story = Story { diary: @plan, since, earlier_outings: @outings, finishes_outing, urges }
+  @opening = proof_only(story)
   proof in_order(town, character.pace, agenda, period.start())
   proof is_in_order(@plan)
-  proof has_no_outing_after(@plan, since)
+  proof has_no_outing_after(@plan, story.outset.minute)
   @live(town, character, home, agenda, kept, period, proof_only(story))
   diary = @hand_over(period)
   proof agenda_is_enough(town, character, agenda, period, @bound_from, story, @lived, diary)
@@ -198,6 +194,9 @@ fn settle(
   refuse_unserved(town, character.needs)
   (home, agenda_for(town, character.pace, character.commitments, period, bound_from))
 }
+
+// Whether its plan ends with an outing, even one that a change has made `:finishing`.
+fn Traveler.is_after_outing(self) -> Bool { @step.activity is :outing(_) }
 
 // Whether the plan has this appointment already.
 fn Traveler.is_keeping(self, appointment: Appointment) -> Bool {
@@ -245,7 +244,7 @@ fn Traveler.hurry(
     next,
     patience: character.patience,
     pace: old_times.pace,
-    is_after_outing: @step.activity is :outing(_),
+    is_after_outing: @is_after_outing(),
   }
 
   @step = situation.straight_to(next)
@@ -253,8 +252,7 @@ fn Traveler.hurry(
     edit @plan,
     situation,
     @step,
-    proof_only(situation.now),
-    proof_only(situation.is_after_outing),
+    proof_only(Outset { minute: situation.now, is_after_outing: situation.is_after_outing }),
   )
   @habits.record(character, @step)
 }
@@ -271,15 +269,15 @@ fn Traveler.live(
   period: Period,
   story: ProofOnly<Story>,
 ) {
-  proved require period.start() <= story.since <= @step.until
+  proved require period.start() <= story.outset.minute <= @step.until
   proved require town.is_named(home, character.home)
     and can_be_kept(town, character.pace, agenda, period.start())
   proved require every each in agenda { is_genuine(town, each, character.commitments, @bound_from) }
   proved require @is_on_course(town, character, agenda, already_kept, period, story)
   claim @has_sound_plan(town, character, agenda, period, story) and @is_in_step(character, story)
-  claim @step.until >= max(period.end(), story.since) and @plan.extends(old @plan)
+  claim @step.until >= max(period.end(), story.outset.minute) and @plan.extends(old @plan)
   claim @bound_from == old @bound_from
-  claim @outings == story.earlier_outings + @plan.outings_after(story.since)
+  claim @outings == story.earlier_outings + @plan.outings_after(story.outset.minute)
 
   end = period.end()
   var kept = already_kept
@@ -296,7 +294,7 @@ fn Traveler.live(
       next: agenda.get(kept),
       patience: character.patience,
       pace: character.pace,
-      is_after_outing: @step.activity is :outing(_),
+      is_after_outing: @is_after_outing(),
     }
 
     @step = next_step(
@@ -307,18 +305,13 @@ fn Traveler.live(
       end,
     )
     spec last = @plan.last()
-    write_step(
-      edit @plan,
-      situation,
-      @step,
-      proof_only(story.since),
-      proof_only(story.finishes_outing),
-    )
+    write_step(edit @plan, situation, @step, proof_only(story.outset))
     prove every entry in @plan.entries {
-      is_sound_entry(town, character, agenda, entry, story.since, end)
+      is_sound_entry(town, character, agenda, entry, story.outset.minute, end)
     } by {
       step_is_sound(
-        character, agenda, kept, situation, @step, last, entry, period, story.since, @bound_from,
+        character, agenda, kept, situation, @step, last, entry, period, story.outset.minute,
+        @bound_from,
       )
     }
 
@@ -326,7 +319,7 @@ fn Traveler.live(
     if @step.activity is :commitment(_) { kept += 1 }
   }
 
-  @outings = proof_only(story.earlier_outings + @plan.outings_after(story.since))
+  @outings = proof_only(story.earlier_outings + @plan.outings_after(story.outset.minute))
 }
 
 // Returns the period's diary, and keeps only the entries that the next one may need.
@@ -361,8 +354,7 @@ fn next_step(
   proved require habits.repertoire.is_of(character.curiosity, so_far.outings())
   proved require are_up_to_date(habits.urges, character, so_far)
   proved require situation.patience == character.patience and situation.pace == character.pace
-  proved require situation.is_after_outing
-    == was_outing(so_far.diary.last(), so_far.finishes_outing)
+  proved require situation.is_after_outing == so_far.outset.is_outing(so_far.diary.last())
   claim if situation.is_on_time() { situation.allows(character.needs, result) }
   claim follows_roll(
     character,
@@ -422,25 +414,19 @@ fn next_step(
   Step { ..pause, until: min(habits.next_outing_time(needs, paused), latest) }
 }
 
-fn write_step(
-  edit diary: Diary,
-  situation: Situation,
-  step: Step,
-  since: ProofOnly<Int>,
-  finishes_outing: ProofOnly<Bool>,
-) {
-  proved require ends_with_stay(diary, situation.here, situation.now) and since <= situation.now
+fn write_step(edit diary: Diary, situation: Situation, step: Step, outset: ProofOnly<Outset>) {
+  proved require ends_with_stay(diary, situation.here, situation.now)
+    and outset.minute <= situation.now
   proved require step.delay == 0 or (step.delay > 0 and step.activity is :outing(_))
   proved require situation.stay_start(step) < step.until
   proved require situation.may_stay_until(situation.now + step.delay)
-  proved require situation.is_after_outing == was_outing(diary.last(), finishes_outing)
+  proved require situation.is_after_outing == outset.is_outing(diary.last())
   proved require diary.last().kind is not :stay(_, :staying_on) and step.activity is not :staying_on
-  proved require stays_on_for_outings(situation.town, diary, since, finishes_outing)
-  claim stays_on_for_outings(situation.town, diary, since, finishes_outing)
-    and diary.extends(old diary)
+  proved require stays_on_for_outings(situation.town, diary, outset)
+  claim stays_on_for_outings(situation.town, diary, outset) and diary.extends(old diary)
   claim diary.end() == step.until and diary.last().kind == :stay(step.place, step.activity)
-  claim diary.outings_after(since)
-    == (old diary).outings_after(since) + outing_in(:stay(step.place, step.activity))
+  claim diary.outings_after(outset.minute)
+    == (old diary).outings_after(outset.minute) + outing_in(:stay(step.place, step.activity))
   claim every earlier in (old diary).entries {
     diary.entries.has(earlier)
       or earlier.kind == :stay(step.place, step.activity)
@@ -473,7 +459,14 @@ internal spec fn Traveler.has_begun(
   @has_handed_over(diary, period)
     and @bound_from == from_the_first
     and (every entry in diary.entries { is_numbered_truly(character, entry) })
-    and plans_by_rules(town, character, @lived, period.start(), period.end(), from_the_first, false)
+    and plans_by_rules(
+      town,
+      character,
+      @lived,
+      first_outset(period.start()),
+      period.end(),
+      from_the_first,
+    )
 }
 
 // Whether it finished its old plan and then kept the rules, perhaps after one trip at the old time,
@@ -485,34 +478,19 @@ internal spec fn Traveler.has_carried_on(
   diary: Diary,
   period: Period,
   old_times: TripTimes,
-  finishes_outing: Bool,
 ) -> Bool {
-  plan = @set_about
+  plan = @opening.diary
+  outset = @opening.outset
+  has_hurried = @lived.entries.get(plan.entries.size) is some(trip)
+    and trip.start == plan.end()
+    and trip.end == outset.minute
+    and needs_old_time(town, character, trip, @bound_from, old_times)
   @has_handed_over(diary, period)
     and @lived.extends(plan)
     and (diary.entries[0].kind == plan.entries[0].kind
       or leads_to(plan.entries[0].kind, diary.entries[0].kind))
-    and (plans_by_rules(
-      town,
-      character,
-      @lived,
-      plan.end(),
-      period.end(),
-      @bound_from,
-      finishes_outing,
-    )
-      or (@lived.entries.get(plan.entries.size) is some(trip)
-        and trip.start == plan.end()
-        and needs_old_time(town, character, trip, @bound_from, old_times)
-        and plans_by_rules(
-          town,
-          character,
-          @lived,
-          trip.end,
-          period.end(),
-          @bound_from,
-          finishes_outing,
-        )))
+    and (outset.minute == plan.end() or has_hurried)
+    and plans_by_rules(town, character, @lived, outset, period.end(), @bound_from)
     and every entry in diary.entries {
       misses_no_commitment(town, character, entry, @bound_from)
         and is_numbered_truly(character, entry)
@@ -543,12 +521,13 @@ internal spec fn Traveler.keeps_plan_of(
   old_character: Character,
   character: Character,
 ) -> Bool {
-  are_carried_over(before.plan, old_character, character, @set_about)
+  are_carried_over(before.plan, old_character, character, @opening.diary)
+    and @opening.outset.is_after_outing == before.is_after_outing()
 }
 
 // Whether it began from its old plan as that was, and passes over no more than it did.
 internal spec fn Traveler.is_unchanged_from(self, before: Traveler) -> Bool {
-  identical(@set_about, before.plan) and @bound_from == before.bound_from
+  identical(@opening.diary, before.plan)
+    and @opening.outset.is_after_outing == before.is_after_outing()
+    and @bound_from == before.bound_from
 }
-
-internal spec fn Traveler.ends_with_outing(self) -> Bool { @step.activity is :outing(_) }

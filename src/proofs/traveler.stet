@@ -78,10 +78,9 @@ spec fn Traveler.has_sound_plan(
   period: Period,
   story: Story,
 ) -> Bool {
-  stays_on_for_outings(town, @plan, story.since, story.finishes_outing)
-    and every entry in @plan.entries {
-      is_sound_entry(town, character, agenda, entry, story.since, period.end())
-    }
+  stays_on_for_outings(town, @plan, story.outset) and every entry in @plan.entries {
+    is_sound_entry(town, character, agenda, entry, story.outset.minute, period.end())
+  }
 }
 
 // Whether its habits take account of all of its plan.
@@ -89,9 +88,9 @@ spec fn Traveler.is_in_step(self, character: Character, story: Story) -> Bool {
   @ends_with_step()
     and @habits.repertoire.is_of(
       character.curiosity,
-      story.earlier_outings + @plan.outings_after(story.since),
+      story.earlier_outings + @plan.outings_after(story.outset.minute),
     )
-    and was_outing(@plan.last(), story.finishes_outing) == @ends_with_outing()
+    and story.outset.is_outing(@plan.last()) == @is_after_outing()
     and are_up_to_date(@habits.urges, character, Story { ..story, diary: @plan })
     and every urge in @habits.urges { urge.met <= @step.until }
 }
@@ -217,25 +216,17 @@ proof fn agenda_is_enough(
   whole: Diary,
   diary: Diary,
 ) {
-  spec since = story.since
+  spec since = story.outset.minute
 
   require is_agenda_for(town, character, agenda, period, bound_from)
   require period.start() <= since <= whole.end(),
     diary.is_part_of(whole, period.start(), period.end())
-  require stays_on_for_outings(town, whole, since, story.finishes_outing)
+  require stays_on_for_outings(town, whole, story.outset)
   require every entry in whole.entries {
     is_sound_entry(town, character, agenda, entry, since, period.end())
   }
 
-  claim plans_by_rules(
-    town,
-    character,
-    whole,
-    since,
-    period.end(),
-    bound_from,
-    story.finishes_outing,
-  )
+  claim plans_by_rules(town, character, whole, story.outset, period.end(), bound_from)
   claim every entry in diary.entries {
     misses_no_commitment(town, character, entry, bound_from) and is_numbered_truly(character, entry)
   }
@@ -319,10 +310,9 @@ proof fn trimming_keeps_rules(
     town,
     character,
     whole,
-    period.start(),
+    first_outset(period.start()),
     period.end(),
     from_the_first,
-    false,
   )
   require every entry in diary.entries {
     misses_no_commitment(town, character, entry, from_the_first)
@@ -343,7 +333,7 @@ spec fn is_up_to_date(urge: Urge, character: Character, story: Story, index: Int
   need = character.needs.get(index) else return false
   first = story.urges.get(index) else return false
   urge.builds_over(need.interval)
-    and first.met <= story.since
+    and first.met <= story.outset.minute
     and first.met <= urge.met
     and (every entry in story.diary.entries {
       if story.is_met_by(entry, character, index) { entry.end <= urge.met }
