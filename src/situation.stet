@@ -33,6 +33,8 @@ internal data Step {
   choice: Choice = Choice {},
 }
 
+internal fn Step.is_outing(self) -> Bool { @activity is :outing(_) }
+
 // How an outing came to be chosen, which only claims need to know.
 internal data Choice {
   // When the character chose, if it first had to stay put until some outing fitted.

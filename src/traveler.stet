@@ -3,9 +3,7 @@
 part proofs/traveler
 
 import random { Rng }
-import ./agenda {
-  Appointment, agenda_for, can_be_kept, in_order, is_complete, is_genuine, reaches_next,
-}
+import ./agenda { Appointment, in_order }
 import ./change { ChangeError, are_carried_over, renumbered }
 import ./character { Character, Need, Problem, from_the_first }
 import ./choices {
@@ -23,8 +21,9 @@ import ./rules {
   needs_old_time, part_since, plans_by_rules, stays_on_for_outings, suits_need, takes_travel_time,
   unending,
 }
+import ./setting { Setting }
 import ./situation { Choice, Situation, Step, first_step }
-import ./town { Pace, PlaceId, Town, TripTimes }
+import ./town { PlaceId, Town, TripTimes }
 import ./urge { Urge }
 
 pub type DayCount = Day where it >= 1
@@ -61,8 +60,8 @@ pub fn begin(town: Town, character: Character, period: Period, take rng: Rng) ->
     is_impossible(town, character, period.start(), from_the_first)
   }
 
-  (home, agenda) = settle(town, character, period, from_the_first)
-  step = first_step(town, character.pace, home, agenda.get(0), period.start())
+  setting = Setting.new(town, character, period, from_the_first)
+  step = first_step(town, character.pace, setting.home, setting.agenda.get(0), period.start())
   plan = Diary.new(step.place, step.activity, period.start(), step.until)
   var habits = Habits.new(character, period.start(), rng)
   spec story = Story {
@@ -83,12 +82,8 @@ pub fn begin(town: Town, character: Character, period: Period, take rng: Rng) ->
   }
 
   kept = if step.activity is :commitment(_) { 1 } else { 0 }
-  proof in_order(town, character.pace, agenda, period.start())
-  traveler.live(town, character, home, agenda, kept, period, proof_only(story))
-  diary = traveler.hand_over(period)
-  proof agenda_is_enough(
-    town, character, agenda, period, from_the_first, story, traveler.lived, diary,
-  )
+  proof in_order(town, character.pace, setting.agenda, period.start())
+  diary = traveler.live(setting, kept)
   proof trimming_keeps_rules(town, character, period, traveler.lived, diary)
   (traveler, diary)
 }
@@ -131,11 +126,11 @@ internal fn Traveler.carry_on(
     is_impossible(town, character, period.start(), old @bound_from)
   }
 
-  (home, agenda) = settle(town, character, period, @bound_from)
-  times = TripTimes { town, pace: character.pace }
+  setting = Setting.new(town, character, period, @bound_from)
+  (times, agenda) = (setting.trip_times(), setting.agenda[..])
   spec var story = Story {
     diary: @plan,
-    outset: Outset { minute: @step.until, is_after_outing: @is_after_outing() },
+    outset: Outset { minute: @step.until, is_after_outing: @step.is_outing() },
     urges: @habits.urges,
     earlier_outings: @outings,
   }
@@ -157,7 +152,7 @@ internal fn Traveler.carry_on(
       prove character.commitments[next.commitment].binds(next.start, @bound_from)
     }
 
-    @hurry(old_times, character, home, next)
+    @hurry(setting, old_times, next)
   }
 
   kept = if agenda.get(0) is some(first) and @is_keeping(first) { 1 } else { 0 }
@@ -169,34 +164,10 @@ internal fn Traveler.carry_on(
   proof in_order(town, character.pace, agenda, period.start())
   proof is_in_order(@plan)
   proof has_no_outing_after(@plan, story.outset.minute)
-  @live(town, character, home, agenda, kept, period, proof_only(story))
-  diary = @hand_over(period)
-  proof agenda_is_enough(town, character, agenda, period, @bound_from, story, @lived, diary)
+  diary = @live(setting, kept)
   proof nobody_jumps_at_a_join(@lived, diary, period)
   diary
 }
-
-// Returns the character's home and its appointments, unless its plans are impossible.
-fn settle(
-  town: Town,
-  character: Character,
-  period: Period,
-  bound_from: Int,
-) -> (PlaceId, List<Appointment>) {
-  claim if succeeds {
-    town.is_named(result.0, character.home) and has_all_it_needs(town, character)
-  }
-
-  claim if succeeds { is_agenda_for(town, character, result.1, period, bound_from) }
-  claim if fails { is_impossible(town, character, period.start(), bound_from) }
-
-  home = town.find(character.home) else fail Problem.unknown_place(character.home)
-  refuse_unserved(town, character.needs)
-  (home, agenda_for(town, character.pace, character.commitments, period, bound_from))
-}
-
-// Whether its plan ends with an outing, even one that a change has made `:finishing`.
-fn Traveler.is_after_outing(self) -> Bool { @step.activity is :outing(_) }
 
 // Whether the plan has this appointment already.
 fn Traveler.is_keeping(self, appointment: Appointment) -> Bool {
@@ -214,14 +185,8 @@ fn Traveler.can_reach(self, times: TripTimes, appointment: Appointment) -> Bool 
 
 // Adds a trip to the next appointment that takes the old time, and the stay that it leads to. As
 // they're in the plan, a later change leaves them alone.
-fn Traveler.hurry(
-  edit self,
-  old_times: TripTimes,
-  character: Character,
-  home: PlaceId,
-  next: Appointment,
-) {
-  proved require @ends_with_step() and @habits.urges.size == character.needs.size
+fn Traveler.hurry(edit self, setting: Setting, old_times: TripTimes, next: Appointment) {
+  proved require @ends_with_step() and @habits.urges.size == setting.character.needs.size
   proved require @step.until
       + old_times.town.spec_paced_minutes(old_times.pace, @step.place, next.place)
     <= next.start
@@ -229,22 +194,17 @@ fn Traveler.hurry(
   proved require @step.place != next.place
   claim @has_hurried(
     old self,
-    home,
+    setting.home,
     next,
     old_times.town.spec_paced_minutes(old_times.pace, old @step.place, next.place),
   )
   claim @ends_with_step() and @plan.extends(old @plan)
-  claim @habits.has_recorded(old @habits, character, @step)
+  claim @habits.has_recorded(old @habits, setting.character, @step)
 
   situation = Situation {
+    ..setting.situation_after(@step, next),
     town: old_times.town,
-    home,
-    here: @step.place,
-    now: @step.until,
-    next,
-    patience: character.patience,
     pace: old_times.pace,
-    is_after_outing: @is_after_outing(),
   }
 
   @step = situation.straight_to(next)
@@ -254,72 +214,51 @@ fn Traveler.hurry(
     @step,
     proof_only(Outset { minute: situation.now, is_after_outing: situation.is_after_outing }),
   )
-  @habits.record(character, @step)
+  @habits.record(setting.character, @step)
 }
 
-// Adds whole steps to the plan until it reaches the period's end. It has kept the first
-// appointments already.
-fn Traveler.live(
-  edit self,
-  town: Town,
-  character: Character,
-  home: PlaceId,
-  agenda: [Appointment],
-  already_kept: Int,
-  period: Period,
-  story: ProofOnly<Story>,
-) {
-  proved require period.start() <= story.outset.minute <= @step.until
-  proved require town.is_named(home, character.home)
-    and can_be_kept(town, character.pace, agenda, period.start())
-  proved require every each in agenda { is_genuine(town, each, character.commitments, @bound_from) }
-  proved require @is_on_course(town, character, agenda, already_kept, period, story)
-  claim @has_sound_plan(town, character, agenda, period, story) and @is_in_step(character, story)
-  claim @step.until >= max(period.end(), story.outset.minute) and @plan.extends(old @plan)
-  claim @bound_from == old @bound_from
-  claim @outings == story.earlier_outings + @plan.outings_after(story.outset.minute)
+// Lives to the period's end, and returns its diary. It has kept the first appointments already.
+fn Traveler.live(edit self, setting: Setting, kept: Int) -> Diary {
+  proved require @plan.start() <= setting.period.start() and @is_on_course(setting, kept)
+  claim @has_lived(setting.town, setting.character, result, setting.period)
+  claim @is_ready(setting.character, setting.period.end()) and @lived.extends(old @plan)
+  claim @bound_from == old @bound_from and identical(@opening, old @opening)
 
-  end = period.end()
+  @plan_to_the_end(setting, kept)
+  diary = @hand_over(setting.period)
+  proof agenda_is_enough(setting, @bound_from, @opening.outset, @lived, diary)
+  diary
+}
+
+// Adds whole steps to the plan until it reaches the period's end.
+fn Traveler.plan_to_the_end(edit self, setting: Setting, already_kept: Int) {
+  proved require @is_on_course(setting, already_kept)
+  claim @has_sound_plan(setting) and @is_in_step(setting.character)
+  claim @step.until >= max(setting.period.end(), @opening.outset.minute)
+    and @plan.extends(old @plan)
+  claim @bound_from == old @bound_from and identical(@opening, old @opening)
+  claim @outings == @story().outings()
+
+  end = setting.period.end()
   var kept = already_kept
   while @step.until < end {
-    invariant @is_on_course(town, character, agenda, kept, period, story)
+    invariant @is_on_course(setting, kept)
     decreases end - @step.until
 
     proof is_in_order(@plan)
-    situation = Situation {
-      town,
-      home,
-      here: @step.place,
-      now: @step.until,
-      next: agenda.get(kept),
-      patience: character.patience,
-      pace: character.pace,
-      is_after_outing: @is_after_outing(),
-    }
-
-    @step = next_step(
-      edit @habits,
-      character,
-      proof_only(Story { ..story, diary: @plan }),
-      situation,
-      end,
-    )
-    spec last = @plan.last()
+    spec (story, last) = (@story(), @plan.last())
+    situation = setting.situation_after(@step, setting.agenda.get(kept))
+    @step = next_step(edit @habits, setting.character, proof_only(story), situation, end)
     write_step(edit @plan, situation, @step, proof_only(story.outset))
-    prove every entry in @plan.entries {
-      is_sound_entry(town, character, agenda, entry, story.outset.minute, end)
-    } by {
-      step_is_sound(
-        character, agenda, kept, situation, @step, last, entry, period, story.outset.minute,
-        @bound_from,
-      )
+    prove every entry in @plan.entries { is_sound_entry(setting, entry, story.outset.minute) } by {
+      step_is_sound(setting, kept, situation, @step, last, entry, story.outset.minute, @bound_from)
     }
 
-    @habits.record(character, @step)
+    @habits.record(setting.character, @step)
     if @step.activity is :commitment(_) { kept += 1 }
   }
 
-  @outings = proof_only(story.earlier_outings + @plan.outings_after(story.outset.minute))
+  @outings = proof_only(@story().outings())
 }
 
 // Returns the period's diary, and keeps only the entries that the next one may need.
@@ -334,13 +273,6 @@ fn Traveler.hand_over(edit self, period: Period) -> Diary {
   var diary = replace(edit @plan, rest)
   diary.trim(period.start(), period.end())
   diary
-}
-
-// A misspelled purpose would otherwise be a need that's silently never met.
-fn refuse_unserved(town: Town, needs: [Need]) {
-  for need in needs {
-    if town.serving(need.purpose).is_empty() { fail Problem.unserved_need(need.purpose) }
-  }
 }
 
 // Commitments come first and needs second. Any other time passes until one of those calls.
@@ -456,21 +388,12 @@ internal spec fn Traveler.has_begun(
   diary: Diary,
   period: Period,
 ) -> Bool {
-  @has_handed_over(diary, period)
+  @has_lived(town, character, diary, period)
+    and @opening.outset == first_outset(period.start())
     and @bound_from == from_the_first
-    and (every entry in diary.entries { is_numbered_truly(character, entry) })
-    and plans_by_rules(
-      town,
-      character,
-      @lived,
-      first_outset(period.start()),
-      period.end(),
-      from_the_first,
-    )
 }
 
-// Whether it finished its old plan and then kept the rules, perhaps after one trip at the old time,
-// and missed no commitment that binds it at any time in the diary.
+// Whether it finished its old plan and then kept the rules, perhaps after one trip at the old time.
 internal spec fn Traveler.has_carried_on(
   self,
   town: Town,
@@ -485,12 +408,24 @@ internal spec fn Traveler.has_carried_on(
     and trip.start == plan.end()
     and trip.end == outset.minute
     and needs_old_time(town, character, trip, @bound_from, old_times)
-  @has_handed_over(diary, period)
+  @has_lived(town, character, diary, period)
     and @lived.extends(plan)
     and (diary.entries[0].kind == plan.entries[0].kind
       or leads_to(plan.entries[0].kind, diary.entries[0].kind))
     and (outset.minute == plan.end() or has_hurried)
-    and plans_by_rules(town, character, @lived, outset, period.end(), @bound_from)
+}
+
+// Whether all that it planned from the outset keeps the rules, and it missed no commitment that
+// binds it at any time in the diary.
+spec fn Traveler.has_lived(
+  self,
+  town: Town,
+  character: Character,
+  diary: Diary,
+  period: Period,
+) -> Bool {
+  @has_handed_over(diary, period)
+    and plans_by_rules(town, character, @lived, @opening.outset, period.end(), @bound_from)
     and every entry in diary.entries {
       misses_no_commitment(town, character, entry, @bound_from)
         and is_numbered_truly(character, entry)
@@ -522,12 +457,12 @@ internal spec fn Traveler.keeps_plan_of(
   character: Character,
 ) -> Bool {
   are_carried_over(before.plan, old_character, character, @opening.diary)
-    and @opening.outset.is_after_outing == before.is_after_outing()
+    and @opening.outset.is_after_outing == before.step.is_outing()
 }
 
 // Whether it began from its old plan as that was, and passes over no more than it did.
 internal spec fn Traveler.is_unchanged_from(self, before: Traveler) -> Bool {
   identical(@opening.diary, before.plan)
-    and @opening.outset.is_after_outing == before.is_after_outing()
+    and @opening.outset.is_after_outing == before.step.is_outing()
     and @bound_from == before.bound_from
 }

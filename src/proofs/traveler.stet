@@ -3,11 +3,13 @@
 part of traveler
 
 // Whether a step ends after the first appointments, and in time for the next.
-spec fn is_between(town: Town, pace: Pace, agenda: [Appointment], kept: Int, step: Step) -> Bool {
+spec fn is_between(setting: Setting, kept: Int, step: Step) -> Bool {
+  agenda = setting.agenda
   0 <= kept <= agenda.size
     and (kept == 0 or agenda[kept - 1].end <= step.until)
     and (kept == agenda.size
-      or step.until + town.spec_paced_minutes(pace, step.place, agenda[kept].place)
+      or step.until
+          + setting.town.spec_paced_minutes(setting.character.pace, step.place, agenda[kept].place)
         <= agenda[kept].start)
 }
 
@@ -56,75 +58,50 @@ spec fn Traveler.has_hurried(
     }
 }
 
-spec fn Traveler.is_on_course(
-  self,
-  town: Town,
-  character: Character,
-  agenda: [Appointment],
-  kept: Int,
-  period: Period,
-  story: Story,
-) -> Bool {
-  is_between(town, character.pace, agenda, kept, @step)
-    and @has_sound_plan(town, character, agenda, period, story)
-    and @is_in_step(character, story)
+// Its story up to the end of its plan.
+spec fn Traveler.story(self) -> Story { Story { ..@opening, diary: @plan } }
+
+// Whether it can take its next step, having kept the first appointments.
+spec fn Traveler.is_on_course(self, setting: Setting, kept: Int) -> Bool {
+  setting.is_right(@bound_from)
+    and setting.period.start() <= @opening.outset.minute <= @step.until
+    and is_between(setting, kept, @step)
+    and @has_sound_plan(setting)
+    and @is_in_step(setting.character)
 }
 
-spec fn Traveler.has_sound_plan(
-  self,
-  town: Town,
-  character: Character,
-  agenda: [Appointment],
-  period: Period,
-  story: Story,
-) -> Bool {
-  stays_on_for_outings(town, @plan, story.outset) and every entry in @plan.entries {
-    is_sound_entry(town, character, agenda, entry, story.outset.minute, period.end())
-  }
+spec fn Traveler.has_sound_plan(self, setting: Setting) -> Bool {
+  stays_on_for_outings(setting.town, @plan, @opening.outset)
+    and every entry in @plan.entries { is_sound_entry(setting, entry, @opening.outset.minute) }
 }
 
 // Whether its habits take account of all of its plan.
-spec fn Traveler.is_in_step(self, character: Character, story: Story) -> Bool {
+spec fn Traveler.is_in_step(self, character: Character) -> Bool {
   @ends_with_step()
-    and @habits.repertoire.is_of(
-      character.curiosity,
-      story.earlier_outings + @plan.outings_after(story.outset.minute),
-    )
-    and story.outset.is_outing(@plan.last()) == @is_after_outing()
-    and are_up_to_date(@habits.urges, character, Story { ..story, diary: @plan })
+    and @habits.repertoire.is_of(character.curiosity, @story().outings())
+    and @opening.outset.is_outing(@plan.last()) == @step.is_outing()
+    and are_up_to_date(@habits.urges, character, @story())
     and every urge in @habits.urges { urge.met <= @step.until }
 }
 
 // Whether an entry keeps to the agenda, and any part of it from `since` on keeps the other rules.
-spec fn is_sound_entry(
-  town: Town,
-  character: Character,
-  agenda: [Appointment],
-  entry: Entry,
-  since: Int,
-  end: Int,
-) -> Bool {
+spec fn is_sound_entry(setting: Setting, entry: Entry, since: Int) -> Bool {
+  (town, character) = (setting.town, setting.character)
   part = part_since(entry, since)
-  keeps_to(agenda, entry)
+  keeps_to(setting.agenda, entry)
     and is_numbered_truly(character, entry)
     and if entry.end > since {
       takes_travel_time(town, character.pace, part, unending)
         and suits_need(town, character.needs, part, unending)
         and is_labeled_truly(town, character, part)
-        and heeds_next_appointment(town, character, agenda, part, min(part.start, end))
+        and heeds_next_appointment(setting, part, min(part.start, setting.period.end()))
     }
 }
 
-spec fn heeds_next_appointment(
-  town: Town,
-  character: Character,
-  agenda: [Appointment],
-  entry: Entry,
-  now: Int,
-) -> Bool {
-  every i, each in agenda {
-    if now < each.end and (i == 0 or agenda[i - 1].end <= now) {
-      heeds(town, character, entry, each.place, each.start)
+spec fn heeds_next_appointment(setting: Setting, entry: Entry, now: Int) -> Bool {
+  every i, each in setting.agenda {
+    if now < each.end and (i == 0 or setting.agenda[i - 1].end <= now) {
+      heeds(setting.town, setting.character, entry, each.place, each.start)
     }
   }
 }
@@ -174,59 +151,52 @@ spec fn runs(entry: Entry, last: Entry, start: Int, end: Int) -> Bool {
 }
 
 proof fn step_is_sound(
-  character: Character,
-  agenda: [Appointment],
+  setting: Setting,
   kept: Int,
   situation: Situation,
   step: Step,
   last: Entry,
   entry: Entry,
-  period: Period,
   since: Int,
   bound_from: Int,
 ) {
-  require can_be_kept(situation.town, character.pace, agenda, period.start()),
-    0 <= kept <= agenda.size
+  spec agenda = setting.agenda
+
+  require setting.is_right(bound_from), 0 <= kept <= agenda.size
   require kept == 0 or agenda[kept - 1].end <= situation.now
-  require situation.next == agenda.get(kept),
-    situation.is_on_time(),
-    situation.allows(character.needs, step)
-  require situation.town.is_named(situation.home, character.home), situation.pace == character.pace
-  require every each in agenda {
-    is_genuine(situation.town, each, character.commitments, bound_from)
-  }
+  require identical(situation.town, setting.town), situation.home == setting.home
+  require situation.pace == setting.character.pace, situation.next == agenda.get(kept)
+  require situation.is_on_time(), situation.allows(setting.character.needs, step)
+  require is_sound_entry(setting, last, since)
+  require last.start < last.end,
+    last.end == situation.now,
+    since <= situation.now < setting.period.end()
 
-  require is_sound_entry(situation.town, character, agenda, last, since, period.end())
-  require last.start < last.end, last.end == situation.now, since <= situation.now < period.end()
-  claim if records(entry, last, situation, step) {
-    is_sound_entry(situation.town, character, agenda, entry, since, period.end())
-  }
+  claim if records(entry, last, situation, step) { is_sound_entry(setting, entry, since) }
 
-  in_order(situation.town, character.pace, agenda, period.start())
+  in_order(setting.town, setting.character.pace, agenda, setting.period.start())
 }
 
 // What's sound by the agenda keeps the rules on commitments.
 proof fn agenda_is_enough(
-  town: Town,
-  character: Character,
-  agenda: [Appointment],
-  period: Period,
+  setting: Setting,
   bound_from: Int,
-  story: Story,
+  outset: Outset,
   whole: Diary,
   diary: Diary,
 ) {
-  spec since = story.outset.minute
+  spec town = setting.town
+  spec character = setting.character
+  spec period = setting.period
+  spec since = outset.minute
 
-  require is_agenda_for(town, character, agenda, period, bound_from)
+  require setting.is_right(bound_from)
   require period.start() <= since <= whole.end(),
     diary.is_part_of(whole, period.start(), period.end())
-  require stays_on_for_outings(town, whole, story.outset)
-  require every entry in whole.entries {
-    is_sound_entry(town, character, agenda, entry, since, period.end())
-  }
+  require stays_on_for_outings(town, whole, outset)
+  require every entry in whole.entries { is_sound_entry(setting, entry, since) }
 
-  claim plans_by_rules(town, character, whole, story.outset, period.end(), bound_from)
+  claim plans_by_rules(town, character, whole, outset, period.end(), bound_from)
   claim every entry in diary.entries {
     misses_no_commitment(town, character, entry, bound_from) and is_numbered_truly(character, entry)
   }
@@ -243,10 +213,7 @@ proof fn agenda_is_enough(
     }
   } by {
     next_appointment_is_enough(
-      town,
-      character,
-      agenda,
-      period,
+      setting,
       bound_from,
       part_since(entry, since),
       min(max(entry.start, since), period.end()),
@@ -254,37 +221,16 @@ proof fn agenda_is_enough(
   }
 }
 
-spec fn is_agenda_for(
-  town: Town,
-  character: Character,
-  agenda: [Appointment],
-  period: Period,
-  bound_from: Int,
-) -> Bool {
-  is_complete(town, agenda, character.commitments, period.start(), period.end(), bound_from)
-    and reaches_next(town, agenda, character.commitments, period.end(), bound_from)
-    and can_be_kept(town, character.pace, agenda, period.start())
-    and every each in agenda { is_genuine(town, each, character.commitments, bound_from) }
-}
-
-proof fn next_appointment_is_enough(
-  town: Town,
-  character: Character,
-  agenda: [Appointment],
-  period: Period,
-  bound_from: Int,
-  entry: Entry,
-  now: Int,
-) {
-  require is_agenda_for(town, character, agenda, period, bound_from)
-  require period.start() <= now <= period.end()
-  claim if heeds_next_appointment(town, character, agenda, entry, now) {
-    heeds_next_commitment(town, character, entry, now, bound_from)
+proof fn next_appointment_is_enough(setting: Setting, bound_from: Int, entry: Entry, now: Int) {
+  require setting.is_right(bound_from), setting.period.start() <= now <= setting.period.end()
+  claim if heeds_next_appointment(setting, entry, now) {
+    heeds_next_commitment(setting.town, setting.character, entry, now, bound_from)
   }
 
   // An earlier appointment that wasn't over would have a minute before the next commitment's first.
-  prove every i in 1..agenda.size {
-    character.commitments[agenda[i - 1].commitment].binds(agenda[i - 1].end - 1, bound_from)
+  prove every i in 1..setting.agenda.size {
+    earlier = setting.agenda[i - 1]
+    setting.character.commitments[earlier.commitment].binds(earlier.end - 1, bound_from)
   }
 }
 
