@@ -1,6 +1,8 @@
 // What one character has to go by, for the days of one call.
 
-import ./agenda { Appointment, agenda_for, can_be_kept, is_complete, is_genuine, reaches_next }
+import ./agenda {
+  Appointment, agenda_for, can_be_kept, in_order, is_complete, is_genuine, reaches_next,
+}
 import ./character { Character, Need, Problem }
 import ./hours { Period }
 import ./rules { has_all_it_needs, is_impossible }
@@ -36,6 +38,7 @@ internal fn Setting.new(
   home = town.find(character.home) else fail Problem.unknown_place(character.home)
   refuse_unserved(town, character.needs)
   agenda = agenda_for(town, character.pace, character.commitments, period, bound_from)
+  proof in_order(town, character.pace, agenda, period.start())
   Setting { town, character, period, home, agenda }
 }
 
@@ -64,12 +67,16 @@ internal fn Setting.situation_after(self, step: Step, next: Appointment?) -> Sit
   }
 }
 
-// Whether the home is the character's, and the agenda has just the commitments that bind it.
+// Whether the home is the character's, and the agenda has just the commitments that bind it, in
+// order.
 internal spec fn Setting.is_right(self, bound_from: Int) -> Bool {
   commitments = @character.commitments
   @town.is_named(@home, @character.home)
     and is_complete(@town, @agenda, commitments, @period.start(), @period.end(), bound_from)
     and reaches_next(@town, @agenda, commitments, @period.end(), bound_from)
     and can_be_kept(@town, @character.pace, @agenda, @period.start())
+    and (every j in 0..@agenda.size {
+      every i in 0..j { @agenda[i].end <= @agenda[j].start }
+    })
     and every each in @agenda { is_genuine(@town, each, commitments, bound_from) }
 }

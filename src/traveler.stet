@@ -3,7 +3,7 @@
 part proofs/traveler
 
 import random { Rng }
-import ./agenda { Appointment, in_order }
+import ./agenda { Appointment }
 import ./change { ChangeError, are_carried_over, renumbered }
 import ./character { Character, Need, Problem, from_the_first }
 import ./choices {
@@ -82,7 +82,6 @@ pub fn begin(town: Town, character: Character, period: Period, take rng: Rng) ->
   }
 
   kept = if step.activity is :commitment(_) { 1 } else { 0 }
-  proof in_order(town, character.pace, setting.agenda, period.start())
   diary = traveler.live(setting, kept)
   proof trimming_keeps_rules(town, character, period, traveler.lived, diary)
   (traveler, diary)
@@ -127,46 +126,49 @@ internal fn Traveler.carry_on(
   }
 
   setting = Setting.new(town, character, period, @bound_from)
-  (times, agenda) = (setting.trip_times(), setting.agenda[..])
-  spec var story = Story {
-    diary: @plan,
-    outset: Outset { minute: @step.until, is_after_outing: @step.is_outing() },
-    urges: @habits.urges,
-    earlier_outings: @outings,
+  if @reason_to_hurry(setting, old_times) is some(next) { @hurry(setting, old_times, next) }
+  kept = if setting.agenda.get(0) is some(first) and @is_keeping(first) { 1 } else { 0 }
+  @refuse_lateness(setting, kept)
+
+  @opening = proof_only(@opening_after(old self))
+  proof joining_keeps_on_course(old self, self, setting, old_times, kept)
+  @live(setting, kept)
+}
+
+// Returns the next appointment, if only a trip at the old time would get it there.
+fn Traveler.reason_to_hurry(self, setting: Setting, old_times: TripTimes) -> Appointment? {
+  proved require setting.is_right(@bound_from)
+  claim if result is some(next) { @needs_old_time_for(next, setting, old_times) }
+
+  next = try setting.agenda.get(0)
+  if @can_reach(setting.trip_times(), next) { return none }
+
+  // A new place has no old time.
+  if next.place >= old_times.town.places.size or not @can_reach(old_times, next) { return none }
+  prove setting.character.commitments[next.commitment].binds(next.start, @bound_from)
+  next
+}
+
+// Adds a trip to the next appointment that takes the old time, and the stay that it leads to. As
+// they're in the plan, a later change leaves them alone.
+fn Traveler.hurry(edit self, setting: Setting, old_times: TripTimes, next: Appointment) {
+  proved require @ends_with_step() and @habits.urges.size == setting.character.needs.size
+  proved require @step.place != next.place
+    and @arrival_for(next, old_times) <= next.start < next.end
+  claim @has_hurried(old self, setting.home, next, (old self).arrival_for(next, old_times))
+  claim @ends_with_step() and @plan.extends(old @plan)
+  claim @habits.has_recorded(old @habits, setting.character, @step)
+
+  spec outset = Outset { minute: @step.until, is_after_outing: @step.is_outing() }
+  situation = Situation {
+    ..setting.situation_after(@step, next),
+    town: old_times.town,
+    pace: old_times.pace,
   }
 
-  if agenda.get(0) is some(next)
-      and not @can_reach(times, next)
-      and next.place < old_times.town.places.size
-      and @can_reach(old_times, next) {
-    spec story.outset.minute += old_times.town.spec_paced_minutes(
-      old_times.pace, @step.place, next.place,
-    )
-    prove needs_old_time(
-      town,
-      character,
-      Entry { start: @step.until, end: story.outset.minute, kind: :trip(@step.place, next.place) },
-      @bound_from,
-      old_times,
-    ) by {
-      prove character.commitments[next.commitment].binds(next.start, @bound_from)
-    }
-
-    @hurry(setting, old_times, next)
-  }
-
-  kept = if agenda.get(0) is some(first) and @is_keeping(first) { 1 } else { 0 }
-  if agenda.get(kept) is some(next) and not @can_reach(times, next) {
-    fail ChangeError.too_late(character.name, next.commitment, next.start)
-  }
-
-  @opening = proof_only(story)
-  proof in_order(town, character.pace, agenda, period.start())
-  proof is_in_order(@plan)
-  proof has_no_outing_after(@plan, story.outset.minute)
-  diary = @live(setting, kept)
-  proof nobody_jumps_at_a_join(@lived, diary, period)
-  diary
+  @step = situation.straight_to(next)
+  write_step(edit @plan, situation, @step, proof_only(outset))
+  @habits.record(setting.character, @step)
 }
 
 // Whether the plan has this appointment already.
@@ -177,44 +179,17 @@ fn Traveler.is_keeping(self, appointment: Appointment) -> Bool {
     and appointment.end <= last.end
 }
 
+// Fails if it can't finish its plan and be on time for the first appointment that it hasn't kept.
+fn Traveler.refuse_lateness(self, setting: Setting, kept: Int) {
+  if setting.agenda.get(kept) is some(next) and not @can_reach(setting.trip_times(), next) {
+    fail ChangeError.too_late(setting.character.name, next.commitment, next.start)
+  }
+}
+
 // Whether it would be on time if it left as soon as its plan was over.
 fn Traveler.can_reach(self, times: TripTimes, appointment: Appointment) -> Bool {
   @step.until + times.town.paced_minutes(times.pace, @step.place, appointment.place)
     <= appointment.start
-}
-
-// Adds a trip to the next appointment that takes the old time, and the stay that it leads to. As
-// they're in the plan, a later change leaves them alone.
-fn Traveler.hurry(edit self, setting: Setting, old_times: TripTimes, next: Appointment) {
-  proved require @ends_with_step() and @habits.urges.size == setting.character.needs.size
-  proved require @step.until
-      + old_times.town.spec_paced_minutes(old_times.pace, @step.place, next.place)
-    <= next.start
-    < next.end
-  proved require @step.place != next.place
-  claim @has_hurried(
-    old self,
-    setting.home,
-    next,
-    old_times.town.spec_paced_minutes(old_times.pace, old @step.place, next.place),
-  )
-  claim @ends_with_step() and @plan.extends(old @plan)
-  claim @habits.has_recorded(old @habits, setting.character, @step)
-
-  situation = Situation {
-    ..setting.situation_after(@step, next),
-    town: old_times.town,
-    pace: old_times.pace,
-  }
-
-  @step = situation.straight_to(next)
-  write_step(
-    edit @plan,
-    situation,
-    @step,
-    proof_only(Outset { minute: situation.now, is_after_outing: situation.is_after_outing }),
-  )
-  @habits.record(setting.character, @step)
 }
 
 // Lives to the period's end, and returns its diary. It has kept the first appointments already.
@@ -223,10 +198,12 @@ fn Traveler.live(edit self, setting: Setting, kept: Int) -> Diary {
   claim @has_lived(setting.town, setting.character, result, setting.period)
   claim @is_ready(setting.character, setting.period.end()) and @lived.extends(old @plan)
   claim @bound_from == old @bound_from and identical(@opening, old @opening)
+  claim if is_over_a_join(old @plan, setting.period.start()) { picks_up_from(old @plan, result) }
 
   @plan_to_the_end(setting, kept)
   diary = @hand_over(setting.period)
   proof agenda_is_enough(setting, @bound_from, @opening.outset, @lived, diary)
+  proof nobody_jumps_at_a_join(@lived, diary, setting.period)
   diary
 }
 
@@ -410,8 +387,7 @@ internal spec fn Traveler.has_carried_on(
     and needs_old_time(town, character, trip, @bound_from, old_times)
   @has_lived(town, character, diary, period)
     and @lived.extends(plan)
-    and (diary.entries[0].kind == plan.entries[0].kind
-      or leads_to(plan.entries[0].kind, diary.entries[0].kind))
+    and picks_up_from(plan, diary)
     and (outset.minute == plan.end() or has_hurried)
 }
 
@@ -430,6 +406,12 @@ spec fn Traveler.has_lived(
       misses_no_commitment(town, character, entry, @bound_from)
         and is_numbered_truly(character, entry)
     }
+}
+
+// Whether a diary begins with the plan's first stay or trip, or with one that may come after it.
+spec fn picks_up_from(plan: Diary, diary: Diary) -> Bool {
+  diary.entries[0].kind == plan.entries[0].kind
+    or leads_to(plan.entries[0].kind, diary.entries[0].kind)
 }
 
 spec fn Traveler.has_handed_over(self, diary: Diary, period: Period) -> Bool {

@@ -15,7 +15,7 @@ spec fn is_between(setting: Setting, kept: Int, step: Step) -> Bool {
 
 // Whether it can be carried on from this midnight, as this character.
 internal spec fn Traveler.is_ready(self, character: Character, midnight: Int) -> Bool {
-  @plan.start() < midnight <= @plan.entries[0].end
+  is_over_a_join(@plan, midnight)
     and midnight <= @step.until
     and @ends_with_step()
     and @habits.repertoire.is_of(character.curiosity, @outings)
@@ -24,6 +24,11 @@ internal spec fn Traveler.is_ready(self, character: Character, midnight: Int) ->
     and every index, urge in @habits.urges {
       urge.met <= @step.until and urge.builds_over(character.needs[index].interval)
     }
+}
+
+// Whether a diary's first entry has the minute before this midnight.
+spec fn is_over_a_join(diary: Diary, midnight: Int) -> Bool {
+  diary.start() < midnight <= diary.entries[0].end
 }
 
 spec fn Traveler.ends_with_step(self) -> Bool {
@@ -36,19 +41,36 @@ spec fn Traveler.ends_with_step(self) -> Bool {
   }
 }
 
-// Whether its plan has gained just a trip of these minutes to an appointment, and a stay there.
+// When it would get to an appointment, if it left as soon as its plan was over.
+spec fn Traveler.arrival_for(self, next: Appointment, times: TripTimes) -> Int {
+  @step.until + times.town.spec_paced_minutes(times.pace, @step.place, next.place)
+}
+
+// Whether the rules let it take the old time to this appointment.
+spec fn Traveler.needs_old_time_for(
+  self,
+  next: Appointment,
+  setting: Setting,
+  old_times: TripTimes,
+) -> Bool {
+  arrival = @arrival_for(next, old_times)
+  trip = Entry { start: @step.until, end: arrival, kind: :trip(@step.place, next.place) }
+  needs_old_time(setting.town, setting.character, trip, @bound_from, old_times)
+}
+
+// Whether its plan has gained just a trip to an appointment that arrives then, and a stay there.
 spec fn Traveler.has_hurried(
   self,
   before: Traveler,
   home: PlaceId,
   next: Appointment,
-  minutes: Int,
+  arrival: Int,
 ) -> Bool {
   [trip, stay] = @plan.entries.last_items(2) else return false
   @plan.entries == before.plan.entries + [trip, stay]
     and trip.kind == :trip(before.step.place, next.place)
     and trip.start == before.step.until
-    and trip.end == trip.start + minutes
+    and trip.end == arrival
     and stay.kind == :stay(next.place, @step.activity)
     and if stay.start == next.start {
       @step.activity == :commitment(next.commitment) and stay.end == next.end
@@ -56,6 +78,18 @@ spec fn Traveler.has_hurried(
       @step.activity == (if next.place == home { :at_home } else { :waiting })
         and stay.end <= next.start
     }
+}
+
+// How its story opens for a later call, given how it was at the join. If it has since added a trip
+// at the old time, the outset is that trip's end.
+spec fn Traveler.opening_after(self, before: Traveler) -> Story {
+  minute = @plan.entries.get(before.plan.entries.size)?.end else before.step.until
+  Story {
+    diary: before.plan,
+    outset: Outset { minute, is_after_outing: before.step.is_outing() },
+    urges: before.habits.urges,
+    earlier_outings: before.outings,
+  }
 }
 
 // Its story up to the end of its plan.
@@ -173,8 +207,36 @@ proof fn step_is_sound(
     since <= situation.now < setting.period.end()
 
   claim if records(entry, last, situation, step) { is_sound_entry(setting, entry, since) }
+}
 
-  in_order(setting.town, setting.character.pace, agenda, setting.period.start())
+// Someone who was ready at a join, and who is on time with or without hurrying, is on course.
+proof fn joining_keeps_on_course(
+  before: Traveler,
+  after: Traveler,
+  setting: Setting,
+  old_times: TripTimes,
+  kept: Int,
+) {
+  spec since = after.opening.outset.minute
+
+  require before.is_ready(setting.character, setting.period.start())
+  require setting.is_right(after.bound_from), identical(after.opening, after.opening_after(before))
+  require identical(after, Traveler { ..before, opening: after.opening })
+    or (setting.agenda.get(0) is some(next)
+      and after.has_hurried(before, setting.home, next, before.arrival_for(next, old_times))
+      and after.ends_with_step()
+      and after.habits.has_recorded(before.habits, setting.character, after.step))
+  require kept == 0
+    or (kept == 1 and setting.agenda.get(0) is some(first) and after.is_keeping(first))
+  require is_between(setting, kept, after.step)
+
+  claim after.is_on_course(setting, kept)
+
+  is_in_order(after.plan)
+  has_no_outing_after(after.plan, since)
+  prove every entry in after.plan.entries { keeps_to(setting.agenda, entry) }
+  prove every entry in after.plan.entries { is_numbered_truly(setting.character, entry) }
+  prove after.has_sound_plan(setting)
 }
 
 // What's sound by the agenda keeps the rules on commitments.
@@ -236,10 +298,8 @@ proof fn next_appointment_is_enough(setting: Setting, bound_from: Int, entry: En
 
 // A diary begins with the entry that has the minute before it, or with the next.
 proof fn nobody_jumps_at_a_join(whole: Diary, diary: Diary, period: Period) {
-  require whole.start() < period.start() <= whole.entries[0].end
   require diary.is_part_of(whole, period.start(), period.end())
-  claim diary.entries[0].kind == whole.entries[0].kind
-    or leads_to(whole.entries[0].kind, diary.entries[0].kind)
+  claim if is_over_a_join(whole, period.start()) { picks_up_from(whole, diary) }
 }
 
 // A first diary is its whole entries, with the last cut short.
