@@ -189,7 +189,8 @@ fn options_for(need: Need, situation: Situation, soonest_start: Int) -> List<Opt
   // A stay is worth a wait if it begins within the character's patience of one that it could leave
   // for now. That's this need's own soonest stay, so that its places compete with each other. Only
   // if it has none is it the `soonest_start` of any need, so that it competes with the other needs.
-  own_start = options.map(option => situation.now + option.minutes_away).min()
+  nearest = options.min_by(option => option.minutes_away)
+  own_start = nearest.map(option => situation.now + option.minutes_away)
   latest_start = (own_start else soonest_start) + situation.patience
   options + options_after_a_wait(others, need, situation, latest_start)
 }
