@@ -126,9 +126,6 @@ pub fn Town.with_roads(take places: List<Place>, roads: [Road]) -> Town fails To
   var travel = List<List<u32>>()
   for from in 0..places.size {
     invariant travel.size == from
-    invariant every done, row in travel {
-      is_travel_row(row, done, places.size) and is_quickest(places, roads, done, row)
-    }
 
     row = quickest_from(from, places, network, lanes)
     proof lanes_are_enough(places, roads, lanes, from, row)

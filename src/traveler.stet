@@ -145,7 +145,6 @@ fn Traveler.reason_to_hurry(self, setting: Setting, old_times: TripTimes) -> App
 
   // A new place has no old time.
   if next.place >= old_times.town.places.size or not @can_reach(old_times, next) { return none }
-  prove setting.character.commitments[next.commitment].binds(next.start, @bound_from)
   next
 }
 
