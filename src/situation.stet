@@ -33,7 +33,12 @@ internal data Step {
   choice: Choice = Choice {},
 }
 
-internal fn Step.is_outing(self) -> Bool { @activity is :outing(_) }
+// Claims call this too, so its own claim keeps a slip here from changing what they say.
+internal fn Step.is_outing(self) -> Bool {
+  claim result == (@activity is :outing(_))
+
+  @activity is :outing(_)
+}
 
 // How an outing came to be chosen, which only claims need to know.
 internal data Choice {
